@@ -1,0 +1,22 @@
+# Notes
+
+## Open questions about the spec
+- **How do orders and confirmations travel?** The spec names no radio equipment. Orders are lines on
+  standard output and confirmations are lines on standard input, for an operator or a radio bridge.
+- **What if a destination has no water?** The water rule wins. That herd is never sent there, the
+  other herds still move, and the report says why.
+- **May a herd spend the night in a spare pasture?** Yes, if parking it there gets another herd to
+  its destination. The spare always has water.
+- **May a herd that's already at its destination be moved out of another's way?** Yes, but only if
+  it's expected back before dark.
+
+## Rules that must always hold
+1. Two herds are never sent into the same lane or pasture.
+2. A move that nobody has confirmed keeps its whole route reserved, however long the radio is silent,
+   and even if the program is restarted.
+3. No move starts unless it's expected to end at water before dark.
+4. Any difference in head count is recorded against its move.
+5. A circular wait doesn't stop the day if there's a spare pasture and the daylight to use it.
+6. By dusk I'm told where every herd is, and where counts fell short.
+
+## Other rules
