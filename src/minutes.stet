@@ -1,0 +1,37 @@
+// The time, in whole minutes since the midnight that began moving day.
+
+// The range holds any reading of the clock, even one that's set to the wrong century.
+pub type Minute = Int where -(1 << 40) <= it <= 1 << 40
+
+pub const minutes_per_day = 24 * 60
+
+// Reads a time of day such as 7:05 or 19:30.
+pub fn parse_time(text: Str) -> Minute? {
+  (hour_digits, some(minute_digits)) = text.cut(':') else return none
+  hour = try hour_digits.parse_digits(10)
+  minute = try minute_digits.parse_digits(10)
+  if hour >= 24 or minute >= 60 or minute_digits.size != 2 { return none }
+  Int(hour) * 60 + Int(minute)
+}
+
+// What a clock on the wall shows at that minute.
+pub fn format_time(minute: Int) -> Text {
+  of_day = minute.floor_mod(minutes_per_day)
+  "{(of_day / 60).zero_pad(2)}:{(of_day % 60).zero_pad(2)}"
+}
+
+test parse_time {
+  "7:05"     => 425
+  "23:59"    => 1439
+  "24:00"    => none
+  "7:60"     => none
+  "7:5"      => none
+  "-1:00"    => none
+  "7"        => none
+  "07:05:00" => none
+}
+
+test format_time {
+  425  => "07:05"
+  1450 => "00:10"
+}
