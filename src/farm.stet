@@ -24,6 +24,12 @@ pub data Farm {
   places: List<Place>,
   gates: List<Gate>,
   herds: List<Herd>,
+} where start_apart(herds)
+
+fn start_apart(herds: [Herd]) -> Bool {
+  every a in 0..herds.size {
+    every b in 0..herds.size { a == b or herds[a].start != herds[b].start }
+  }
 }
 
 // Whoever types a name needn't match its capitals.
@@ -35,4 +41,23 @@ pub fn Farm.has_water(self, place: PlaceId) -> Bool {
 
 pub fn Farm.is_pasture(self, place: PlaceId) -> Bool {
   @places.get(place) is some(found) and found.ground is not :lane
+}
+
+pub fn Farm.gate_between(self, a: PlaceId, b: PlaceId) -> read Gate? {
+  @gates.first_where(gate => {
+    (gate.one_side == a and gate.other_side == b) or (gate.one_side == b and gate.other_side == a)
+  })
+}
+
+// Whether a herd could walk these places in order.
+pub fn Farm.is_route(self, route: [PlaceId]) -> Bool {
+  route.size >= 2
+    and route.all(place => place < @places.size)
+    and every i in 1..route.size { @gate_between(route[i - 1], route[i]) is not none }
+}
+
+// A move takes the time to cross every place on its route. That includes the first, where the herd
+// is gathered, and the last, where it's walked to the water.
+pub fn Farm.minutes_along(self, route: [PlaceId]) -> Int {
+  route.sum(place => @places[place].minutes)
 }

@@ -1,10 +1,9 @@
 // These tests run the real main on a simulated machine, whose clock starts just after 09:00.
 import server/scenarios { CommandResult, run_command, write_file }
-
-const estancia: [u8] = embed "../examples/estancia.txt"
+import ./farms { estancia_map }
 
 fn with_estancia(scene: fn()) {
-  scenarios.run(main, autostart: false, files: [("map", estancia)], scene)
+  scenarios.run(main, autostart: false, files: [("map", estancia_map)], scene)
 }
 
 test "plan lists the herds" with scenarios {

@@ -1,0 +1,127 @@
+// Where the herds are and which moves they've been sent on. The safety rules are all here. The
+// planner only proposes moves, and nothing outside this module can change a Day.
+import ./farm { Farm, Head, HerdId, PlaceId, RiderId }
+import ./minutes { Minute }
+
+// A position in the day's list of moves. On the radio, moves are numbered from 1.
+pub type MoveId = Size
+
+// The route begins with the pasture that the herd is in, and ends with the one it's sent to.
+pub data Order { herd: HerdId, rider: RiderId, route: List<PlaceId> }
+
+// Where a rider says that the herd is, and how many head were counted there.
+pub data Sighting { pasture: PlaceId, head: Head }
+
+pub data Move { order: Order, sent: Minute, confirmed: Sighting? = none }
+
+pub type Day {
+  pub readonly farm: Farm,
+  // The pasture that each herd was last confirmed in.
+  pub readonly positions: List<PlaceId>,
+  pub readonly moves: List<Move> = [],
+}
+  claim @positions.size == @farm.herds.size
+  claim every move in @moves { move.order.herd < @positions.size }
+  // No two herds are in the same pasture.
+  claim every a in 0..@positions.size {
+    every b in 0..@positions.size { a == b or @positions[a] != @positions[b] }
+  }
+  // The route of an unconfirmed move has its own herd on it, and no other.
+  claim every move in @moves {
+    every herd, pasture in @positions {
+      if move.confirmed is none { move.order.route.has(pasture) == (herd == move.order.herd) }
+    }
+  }
+  // Two unconfirmed moves share no lane, pasture or rider.
+  claim every a, first in @moves {
+    every b, second in @moves {
+      if a != b and first.confirmed is none and second.confirmed is none {
+        first.order.rider != second.order.rider
+          and every place in first.order.route { not second.order.route.has(place) }
+      }
+    }
+  }
+  // Every move was expected to end at water before dark.
+  claim every move in @moves {
+    is_expected_at_water_by_dark(@farm, move.order.route, move.sent)
+  }
+  // No move is forgotten or rerouted.
+  claim every method {
+    @moves.size >= (old @moves).size
+      and every id, move in old @moves { @moves[id].order == move.order }
+  }
+
+spec fn is_expected_at_water_by_dark(farm: Farm, route: [PlaceId], start: Int) -> Bool {
+  route.last() is some(end)
+    and farm.places.get(end) is some(pasture)
+    and pasture.ground == :watered_pasture
+    and start + route.sum(id => if farm.places.get(id) is some(place) { place.minutes } else { 0 })
+      < farm.dark
+}
+
+pub fn Day.new(take farm: Farm) -> Day {
+  claim result.moves.is_empty()
+  claim every id, herd in result.farm.herds { result.positions[id] == herd.start }
+
+  positions = farm.herds.map(herd => herd.start)
+  Day { farm, positions }
+}
+
+pub fn Move.is_open(self) -> Bool { @confirmed is none }
+
+pub fn Order.target(self) -> PlaceId { @route.last() else panic("a route has two ends") }
+
+pub table Refusal | message: Str {
+  no_such_herd    | "there's no such herd"
+  no_such_rider   | "there's no such rider"
+  no_such_route   | "gates don't lead that way from the herd's pasture"
+  rider_is_out    | "the rider is on another move"
+  route_is_taken  | "the route has another herd on it, or is reserved"
+  no_water        | "there's no water where it ends"
+  too_late        | "it wouldn't end before dark"
+}
+
+fn Day.is_rider_out(self, rider: RiderId) -> Bool {
+  @moves.any(move => move.is_open() and move.order.rider == rider)
+}
+
+fn Day.is_free_for(self, herd: HerdId, place: PlaceId) -> Bool {
+  (every other, pasture in @positions { other == herd or pasture != place })
+    and not @moves.any(move => move.is_open() and move.order.route.has(place))
+}
+
+// Why the order can't be given now, or none if it can.
+pub fn Day.refusal(self, order: Order, now: Minute) -> Refusal? {
+  position = @positions.get(order.herd) else return :no_such_herd
+  if order.rider >= @farm.riders.size { return :no_such_rider }
+  if not @farm.is_route(order.route) or order.route[0] != position { return :no_such_route }
+  if @is_rider_out(order.rider) { return :rider_is_out }
+  if not order.route.all(place => @is_free_for(order.herd, place)) { return :route_is_taken }
+  if not @farm.has_water(order.target()) { return :no_water }
+  if now + @farm.minutes_along(order.route) >= @farm.dark { return :too_late }
+  none
+}
+
+// Starts a move, which reserves its whole route.
+pub fn Day.send(edit self, order: Order, now: Minute) -> MoveId {
+  claim if succeeds { @moves == old @moves + [Move { order, sent: now }] }
+  claim if fails { @moves == old @moves }
+  claim @positions == old @positions
+
+  if @refusal(order, now) is some(reason) { fail reason }
+  @moves.push(Move { order, sent: now })
+  @moves.size - 1
+}
+
+// Ends a move, which frees its route. A rider who turned back or stopped on the way names that
+// pasture in place of the target. Returns false if the sighting isn't on the route.
+pub fn Day.confirm(edit self, id: MoveId, sighting: Sighting) -> Bool {
+  require id < @moves.size
+  claim every other, move in old @moves { other == id or @moves[other] == move }
+
+  move = @moves[id]
+  if not move.is_open() or not move.order.route.has(sighting.pasture) { return false }
+  @positions[move.order.herd] = sighting.pasture
+  @moves[id].confirmed = sighting
+  true
+}
