@@ -20,3 +20,8 @@
 6. By dusk I'm told where every herd is, and where counts fell short.
 
 ## Other rules
+- A report that puts a herd off its route, or in another pasture than its move was confirmed in,
+  holds all new moves until that move is reported in a pasture that fits. If the herd really is
+  elsewhere, the rider has to bring it back, or the foreman begins a new day from a corrected map.
+- A count is compared with the herd's count before that move, so a loss is charged only once. A count
+  that's too high is recorded too.

@@ -12,7 +12,15 @@ pub data Order { herd: HerdId, rider: RiderId, route: List<PlaceId> }
 // Where a rider says that the herd is, and how many head were counted there.
 pub data Sighting { pasture: PlaceId, head: Head }
 
-pub data Move { order: Order, sent: Minute, confirmed: Sighting? = none }
+pub data Move {
+  order: Order,
+  sent: Minute,
+  confirmed: Sighting? = none,
+  // Counts that a later one corrected, oldest first.
+  earlier_counts: List<Head> = [],
+  // The latest sighting, if it doesn't fit this move.
+  doubt: Sighting? = none,
+}
 
 pub type Day {
   pub readonly farm: Farm,
@@ -72,6 +80,7 @@ pub fn Move.is_open(self) -> Bool { @confirmed is none }
 pub fn Order.target(self) -> PlaceId { @route.last() else panic("a route has two ends") }
 
 pub table Refusal | message: Str {
+  herd_is_astray  | "nobody is sure where one of the herds is"
   no_such_herd    | "there's no such herd"
   no_such_rider   | "there's no such rider"
   no_such_route   | "gates don't lead that way from the herd's pasture"
@@ -80,6 +89,9 @@ pub table Refusal | message: Str {
   no_water        | "there's no water where it ends"
   too_late        | "it wouldn't end before dark"
 }
+
+// A herd that was seen where it shouldn't be could be in any lane, so no route is known to be free.
+pub fn Day.is_in_doubt(self) -> Bool { @moves.any(move => move.doubt is not none) }
 
 fn Day.is_rider_out(self, rider: RiderId) -> Bool {
   @moves.any(move => move.is_open() and move.order.rider == rider)
@@ -92,6 +104,7 @@ fn Day.is_free_for(self, herd: HerdId, place: PlaceId) -> Bool {
 
 // Why the order can't be given now, or none if it can.
 pub fn Day.refusal(self, order: Order, now: Minute) -> Refusal? {
+  if @is_in_doubt() { return :herd_is_astray }
   position = @positions.get(order.herd) else return :no_such_herd
   if order.rider >= @farm.riders.size { return :no_such_rider }
   if not @farm.is_route(order.route) or order.route[0] != position { return :no_such_route }
@@ -105,6 +118,10 @@ pub fn Day.refusal(self, order: Order, now: Minute) -> Refusal? {
 // Starts a move, which reserves its whole route.
 pub fn Day.send(edit self, order: Order, now: Minute) -> MoveId {
   claim if succeeds { @moves == old @moves + [Move { order, sent: now }] }
+  claim if succeeds {
+    every move in old @moves { move.doubt is none }
+  }
+
   claim if fails { @moves == old @moves }
   claim @positions == old @positions
 
@@ -113,15 +130,53 @@ pub fn Day.send(edit self, order: Order, now: Minute) -> MoveId {
   @moves.size - 1
 }
 
-// Ends a move, which frees its route. A rider who turned back or stopped on the way names that
-// pasture in place of the target. Returns false if the sighting isn't on the route.
-pub fn Day.confirm(edit self, id: MoveId, sighting: Sighting) -> Bool {
-  require id < @moves.size
-  claim every other, move in old @moves { other == id or @moves[other] == move }
+pub type Verdict = confirmed | recounted | repeated | doubted
 
-  move = @moves[id]
-  if not move.is_open() or not move.order.route.has(sighting.pasture) { return false }
-  @positions[move.order.herd] = sighting.pasture
-  @moves[id].confirmed = sighting
-  true
+// Takes in a rider's report on a move. The first one that's on the route ends the move and frees
+// the route. A rider who turned back or stopped on the way names that pasture and not the target.
+pub fn Day.hear(edit self, id: MoveId, sighting: Sighting) -> Verdict {
+  require id < @moves.size, @farm.is_pasture(sighting.pasture)
+  spec before = old @moves[id]
+
+  // A report never touches another move, and only frees a route if the herd was seen on it.
+  claim every other, move in old @moves { other == id or @moves[other] == move }
+  claim (result == :confirmed) == (before.is_open() and before.order.route.has(sighting.pasture))
+  claim if result == :doubted {
+    @moves[id] == Move { ..before, doubt: sighting }
+  } else {
+    @moves[id].confirmed == sighting and @moves[id].doubt is none
+  }
+
+  // A herd is only believed to have moved when its move is confirmed.
+  claim every herd, pasture in old @positions {
+    @positions[herd]
+      == if result == :confirmed and herd == before.order.herd { sighting.pasture } else { pasture }
+  }
+
+  // A correction doesn't erase the count before it.
+  claim if before.confirmed is some(known) and result != :doubted and known.head != sighting.head {
+    @moves[id].earlier_counts == before.earlier_counts + [known.head]
+  } else {
+    @moves[id].earlier_counts == before.earlier_counts
+  }
+
+  edit move = @moves[id]
+  if not move.fits(sighting.pasture) {
+    move.doubt = sighting
+    return :doubted
+  }
+
+  move.doubt = none
+  known = replace(edit move.confirmed, sighting) else {
+    @positions[move.order.herd] = sighting.pasture
+    return :confirmed
+  }
+
+  if known.head == sighting.head { return :repeated }
+  move.earlier_counts.push(known.head)
+  :recounted
+}
+
+fn Move.fits(self, pasture: PlaceId) -> Bool {
+  if @confirmed is some(known) { known.pasture == pasture } else { @order.route.has(pasture) }
 }
