@@ -25,3 +25,6 @@
   elsewhere, the rider has to bring it back, or the foreman begins a new day from a corrected map.
 - A count is compared with the herd's count before that move, so a loss is charged only once. A count
   that's too high is recorded too.
+- A route may cross empty pastures, with or without water. They're reserved like its lanes.
+- A move takes one rider, and any free rider can take any move. The time to ride to a herd isn't
+  counted, apart from what the map allows for the pasture that it starts in.

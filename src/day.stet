@@ -77,6 +77,9 @@ pub fn Day.new(take farm: Farm) -> Day {
 
 pub fn Move.is_open(self) -> Bool { @confirmed is none }
 
+// When the move is expected to end.
+pub fn Move.due(self, farm: Farm) -> Int { @sent + farm.minutes_along(@order.route) }
+
 pub fn Order.target(self) -> PlaceId { @route.last() else panic("a route has two ends") }
 
 pub table Refusal | message: Str {

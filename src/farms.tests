@@ -1,6 +1,7 @@
 // Maps that several modules' tests use.
 import ./farm { Farm, PlaceId }
 import ./map_file
+import ./minutes { format_time }
 
 pub const estancia_map: [u8] = embed "../examples/estancia.txt"
 
@@ -12,4 +13,27 @@ pub fn place(farm: Farm, name: Str) -> PlaceId {
 
 pub fn route(farm: Farm, names: Str) -> List<PlaceId> {
   names.words().map(name => place(farm, name))
+}
+
+// A farm in shorthand. Capitals are pastures and small letters are lanes, and each takes 10 minutes
+// to cross. In `paths`, a gate joins each letter to the next. In `herds`, AB is a herd of 100 that
+// goes from A to B.
+pub fn sketch(paths: Str, herds: Str, riders: Int = 3, dark: Int = 600, dry: Str = "") -> Farm {
+  var map = "dark {format_time(dark)}\n"
+  for rider in 1..=riders { map.add("rider R{rider}\n") }
+  for letter in Set.of(paths.replace(" ", "").char_list()) {
+    ground = if dry.contains("{letter}") { "dry" } else { "water" }
+    map.add(
+      if letter is 'a'..='z' { "lane {letter} 10\n" } else { "pasture {letter} {ground} 10\n" }
+    )
+  }
+
+  for number, path in paths.words().list() {
+    for at in 1..path.size {
+      map.add("gate g{number}.{at} {path[at - 1..at]} {path[at..at + 1]}\n")
+    }
+  }
+
+  for herd in herds.words() { map.add("herd {herd} 100 {herd[..1]} {herd[1..]}\n") }
+  map_file.parse(map)
 }

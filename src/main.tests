@@ -6,10 +6,34 @@ fn with_estancia(scene: fn()) {
   scenarios.run(main, autostart: false, files: [("map", estancia_map)], scene)
 }
 
-test "plan lists the herds" with scenarios {
+test "plan says which herds won't get home, and why" with scenarios {
   with_estancia(() => {
-    expect run_command("plan map").stdout.contains("Vacas: Sur to Norte\n")
+    write_file("map", estancia_map.utf8_lossy().replace("Monte   water", "Monte dry"))
+    expect run_command("plan map --start 19:30") == CommandResult {
+      exit_code: 1,
+      stdout: """
+        No moves.
+        Novillos ends the day in Norte: no way to Sur was found before dark.
+        Vacas ends the day in Sur: no way to Norte was found before dark.
+        Terneros ends the day in Bañado: Monte has no water.
+        Vaquillonas ends the day in Cerro: no way to Bañado was found before dark.
+
+        """,
+    }
   })
+}
+
+test "plan starts now, by the local clock" with scenarios {
+  scenarios.run(
+    main,
+    autostart: false,
+    settings: ["TZ=UYT3"],
+    files: [("map", estancia_map)],
+    () => {
+      expect run_command("plan map").stdout
+        .contains("06:00  06:35  Terneros     Bañado [Cimbra] Monte")
+    },
+  )
 }
 
 test "a map that's missing or wrong is refused" with scenarios {

@@ -1,0 +1,143 @@
+// A guess at the rest of the day, which the planner builds one move at a time. It supposes that
+// every move takes as long as the map says, and that the unconfirmed ones reach their targets.
+import graph
+import ./day { Day, Move }
+import ./farm { Farm, HerdId, PlaceId }
+import ./minutes { Minute }
+
+// A move that's planned and hasn't been sent.
+pub data Leg { herd: HerdId, route: List<PlaceId>, start: Int, end: Int }
+
+pub fn Leg.target(self) -> PlaceId { @route.last() else panic("a route has two ends") }
+
+pub type Timetable {
+  pub readonly farm: Frozen<Farm>,
+  // The places, with an edge for each gate.
+  pub readonly land: Frozen<graph.Graph>,
+  pub readonly legs: List<Leg> = [],
+  // Where the herds are after the last leg, by herd and by place.
+  pub readonly positions: List<PlaceId>,
+  pub readonly occupants: List<HerdId?>,
+  // When the last move that uses each place, and each rider, is expected to end.
+  places_free_at: List<Int>,
+  riders_free_at: List<Int>,
+}
+
+pub fn Timetable.new(day: Day, now: Minute) -> Timetable {
+  farm = day.farm
+  var positions = copy day.positions
+  var places_free_at = List<Int>.filled(farm.places.size, now)
+  var riders_free_at = List<Int>.filled(farm.riders.size, now)
+  for move in day.moves {
+    if not move.is_open() { continue }
+    free_at = expected_confirmation(farm, move, now)
+    positions[move.order.herd] = move.order.target()
+    riders_free_at[move.order.rider] = free_at
+    for place in move.order.route { places_free_at[place] = free_at }
+  }
+
+  var occupants = List<HerdId?>.filled(farm.places.size, none)
+  for herd, pasture in positions { occupants[pasture] = herd }
+  Timetable {
+    farm: Frozen.of(farm),
+    land: Frozen.of(land_of(farm)),
+    positions,
+    occupants,
+    places_free_at,
+    riders_free_at,
+  }
+}
+
+// This is always later than now, so no leg that starts now crosses a reserved route. A silence is
+// expected to last as long again, so the longer it goes on, the longer a detour is worth taking.
+fn expected_confirmation(farm: Farm, move: Move, now: Minute) -> Int {
+  claim result > now
+
+  due = move.due(farm)
+  if now < due { due } else { now + (now - due) + 1 }
+}
+
+fn land_of(farm: Farm) -> graph.Graph {
+  var neighbors = List<List<Int>>.filled(farm.places.size, [])
+  for gate in farm.gates {
+    neighbors[gate.one_side].push(gate.other_side)
+    neighbors[gate.other_side].push(gate.one_side)
+  }
+
+  graph.Graph.of_lists(neighbors)
+}
+
+pub fn Timetable.destination(self, herd: HerdId) -> PlaceId { @farm.herds[herd].destination }
+
+pub fn Timetable.is_home(self, herd: HerdId) -> Bool { @positions[herd] == @destination(herd) }
+
+// The herds that aren't at their destinations after the last leg.
+pub fn Timetable.away(self) -> List<HerdId> {
+  var away = List<HerdId>()
+  for herd in 0..@positions.size {
+    if not @is_home(herd) { away.push(herd) }
+  }
+
+  away
+}
+
+fn Timetable.next_rider(self) -> Size {
+  @riders_free_at.find_min_by(minute => minute) else panic("a map has a rider")
+}
+
+// Adds a leg that was worked out from this timetable as it is now.
+pub fn Timetable.add(edit self, take leg: Leg) {
+  @riders_free_at[@next_rider()] = leg.end
+  for place in leg.route { @places_free_at[place] = leg.end }
+  @occupants[@positions[leg.herd]] = none
+  @occupants[leg.target()] = leg.herd
+  @positions[leg.herd] = leg.target()
+  @legs.push(leg)
+}
+
+// Legs that take the herd to water before dark, past no other herd, for each pasture that
+// `is_wanted`. The soonest to end come first, and there are at most `limit`.
+pub fn Timetable.legs_for(
+  self,
+  herd: HerdId,
+  limit: Int,
+  is_wanted: fn(PlaceId) -> Bool,
+) -> List<Leg> {
+  from = @positions[herd]
+  ready = max(@riders_free_at[@next_rider()], @places_free_at[from])
+  gathered = ready + @farm.places[from].minutes
+
+  // A move waits until its whole route is free, so a busy place delays the start of any route
+  // through it. `starts` has the start of the best route to each place so far.
+  var starts = List<Int>.filled(@farm.places.size, ready), legs = List<Leg>()
+  var search = graph.Search.new(@land.node_count)
+  search.start([graph.Step { to: from, cost: 0 }])
+  while legs.size < limit and search.next() is some((place, cost)) {
+    end = gathered + cost
+    if place != from and @farm.has_water(place) and is_wanted(place) {
+      legs.push(Leg { herd, route: route_to(search.paths, place), start: starts[place], end })
+    }
+
+    for next in @land.successors(place) {
+      start = max(starts[place], @places_free_at[next])
+      extra = start - starts[place] + @farm.places[next].minutes
+      if @occupants[next] is not none or end + extra >= @farm.dark { continue }
+      if search.relax(graph.Step { to: next, cost: u32(extra) }) { starts[next] = start }
+    }
+  }
+
+  legs
+}
+
+fn route_to(paths: graph.ShortestPaths, place: PlaceId) -> List<PlaceId> {
+  path = paths.path(place) else panic("the search has reached this place")
+  path.nodes.map(node => PlaceId(node))
+}
+
+// The leg that takes the herd straight to its destination, if there's one.
+pub fn Timetable.leg_home(self, herd: HerdId) -> Leg? {
+  destination = @destination(herd)
+  if @occupants[destination] is not none { return none }
+  var legs = @legs_for(herd, 1, place => place == destination)
+  legs.pop()
+}

@@ -1,0 +1,15 @@
+// Reads the machine's clock as minutes of moving day.
+import system
+import zone
+import ./minutes { Minute }
+
+pub data WallClock { midnight: Moment }
+
+// Moving day is today, in the machine's time zone.
+pub fn WallClock.today() -> WallClock {
+  now = Clock.now()
+  local = zone.local(system.time_zone()).to_local(now)
+  WallClock { midnight: now - Duration.from_ms(local.time.ms_since_midnight()) }
+}
+
+pub fn WallClock.now(self) -> Minute { (Clock.now() - @midnight).ms().floor_div(60_000) }
