@@ -6,6 +6,22 @@ fn with_estancia(scene: fn()) {
   scenarios.run(main, autostart: false, files: [("map", estancia_map)], scene)
 }
 
+test "plan shows the day's moves" with scenarios {
+  with_estancia(() => {
+    expect run_command("plan map --start 07:00") == CommandResult {
+      stdout: """
+        Start  End    Herd         Route
+        07:00  07:35  Terneros     Bañado [Cimbra] Monte
+        07:00  07:55  Novillos     Norte [Blanca] Callejón [Molino] Tajamar
+        07:35  08:35  Vaquillonas  Cerro [Piedra] Costa [Paso] Bañado
+        07:55  08:55  Vacas        Sur [Vieja] Callejón [Blanca] Norte
+        08:55  09:50  Novillos     Tajamar [Molino] Callejón [Vieja] Sur
+
+        """,
+    }
+  })
+}
+
 test "plan says which herds won't get home, and why" with scenarios {
   with_estancia(() => {
     write_file("map", estancia_map.utf8_lossy().replace("Monte   water", "Monte dry"))

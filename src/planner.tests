@@ -34,3 +34,32 @@ test "no leg ends in the dark or without water" {
   expect legs_of(sketch("AxB", "AB", dark: 30)).is_empty()
   expect legs_of(sketch("AxB", "AB", dry: "B")).is_empty()
 }
+
+test "a swap parks one herd in a spare pasture" {
+  expect legs_of(sketch("AxB xS", "AB BA")) == ["0-30 AB AxS", "30-60 BA BxA", "60-90 AB SxB"]
+}
+
+test "a circle of three needs only one extra move" {
+  expect legs_of(sketch("AxB CxS", "AB BC CA"))
+    == ["0-30 AB AxS", "30-60 CA CxA", "60-90 BC BxC", "90-120 AB SxB"]
+}
+
+test "separate swaps run together, and swaps with one spare take turns" {
+  expect legs_of(sketch("AxB xS CyD yT xzy", "AB BA CD DC"))[..2] == ["0-30 AB AxS", "0-30 CD CyT"]
+  expect plan(Day.new(sketch("AxB CxD xS", "AB BA CD DC")), 0).away().is_empty()
+}
+
+test "a pasture that a herd has left can be the spare" {
+  expect legs_of(sketch("AxB xCD", "AB BA CD"))
+    == ["0-20 CD CD", "20-50 AB AxC", "50-80 BA BxA", "80-110 AB CxB"]
+}
+
+test "a dry pasture is no spare" {
+  expect legs_of(sketch("AxB xS", "AB BA", dry: "S")).is_empty()
+  expect legs_of(sketch("AxB xS xyT", "AB BA", dry: "S"))[0] == "0-40 AB AxyT"
+}
+
+test "a herd is only parked if another gets home by it" {
+  expect legs_of(sketch("AxB xS", "AB BA", dark: 60)).is_empty()
+  expect legs_of(sketch("AxB xS", "AB BA", dark: 61)) == ["0-30 AB AxS", "30-60 BA BxA"]
+}

@@ -95,6 +95,24 @@ pub fn Timetable.add(edit self, take leg: Leg) {
   @legs.push(leg)
 }
 
+// Adds legs from another timetable, in order, each as early as it can go here. Returns none if one
+// of them can't be made any more.
+pub fn Timetable.followed_by(self, legs: [Leg]) -> Timetable? {
+  var longer = copy self
+  for leg in legs { longer.add(try longer.retimed(leg)) }
+  longer
+}
+
+fn Timetable.retimed(self, leg: Leg) -> Leg? {
+  if @positions[leg.herd] != leg.route[0] { return none }
+  if leg.route[1..].any(place => @occupants[place] is not none) { return none }
+
+  var start = @riders_free_at[@next_rider()]
+  for place in leg.route { start = max(start, @places_free_at[place]) }
+  end = start + @farm.minutes_along(leg.route)
+  if end < @farm.dark { Leg { ..leg, start, end } } else { none }
+}
+
 // Legs that take the herd to water before dark, past no other herd, for each pasture that
 // `is_wanted`. The soonest to end come first, and there are at most `limit`.
 pub fn Timetable.legs_for(
@@ -140,4 +158,17 @@ pub fn Timetable.leg_home(self, herd: HerdId) -> Leg? {
   if @occupants[destination] is not none { return none }
   var legs = @legs_for(herd, 1, place => place == destination)
   legs.pop()
+}
+
+// The quickest ways from the herd's destination to each place, as if no herd were in the way.
+pub fn Timetable.ways_from_destination(self, herd: HerdId) -> graph.ShortestPaths {
+  var search = graph.Search.new(@land.node_count)
+  search.start([graph.Step { to: @destination(herd), cost: 0 }])
+  while search.next() is some((place, _)) {
+    for next in @land.successors(place) {
+      _ = search.relax(graph.Step { to: next, cost: u32(@farm.places[next].minutes) })
+    }
+  }
+
+  search.paths
 }
