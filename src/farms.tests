@@ -1,4 +1,5 @@
 // Maps that several modules' tests use.
+import random
 import ./farm { Farm, PlaceId }
 import ./map_file
 import ./minutes { format_time }
@@ -36,4 +37,28 @@ pub fn sketch(paths: Str, herds: Str, riders: Int = 3, dark: Int = 600, dry: Str
 
   for herd in herds.words() { map.add("herd {herd} 100 {herd[..1]} {herd[1..]}\n") }
   map_file.parse(map)
+}
+
+// Six pastures and two lanes, joined as a tree with up to two more gates, and up to four herds. One
+// pasture may be dry.
+pub fn random_farm(edit rng: random.Rng, dark: Int) -> Farm {
+  var places = "ABCDEFxy".char_list(), paths = ""
+  rng.shuffle(edit places)
+  for at in 1..places.size { paths.add("{places[at]}{places[rng.below(at)]} ") }
+  for _ in 0..rng.below(3) {
+    rng.shuffle(edit places)
+    paths.add("{places[0]}{places[1]} ")
+  }
+
+  var starts = "ABCDEF".char_list(), destinations = "ABCDEF".char_list(), herds = ""
+  rng.shuffle(edit starts)
+  rng.shuffle(edit destinations)
+  for herd in 0..=rng.below(4) { herds.add("{starts[herd]}{destinations[herd]} ") }
+  sketch(
+    paths,
+    herds,
+    riders: 1 + rng.below(3),
+    dark: dark,
+    dry: if rng.below(2) == 0 { "A" } else { "" },
+  )
 }

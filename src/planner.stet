@@ -4,10 +4,14 @@ import graph
 import ./day { Day }
 import ./farm { HerdId, PlaceId }
 import ./minutes { Minute }
-import ./timetable { Leg, Timetable }
+import ./timetable { Leg, Timetable, route_to }
 
 // The nearest spare isn't always the one that's most on the way, but that's seldom far off.
 const spares_considered = 8
+
+// About how many places one search may visit. Finding the best plan is a hard puzzle, and this
+// keeps the riders from waiting on it.
+const search_effort = 10_000_000
 
 // What stays the same while one plan is made.
 type Planner {
@@ -27,7 +31,9 @@ pub fn plan(day: Day, now: Minute) -> Timetable {
     destinations: Set.of(day.farm.herds.map(herd => herd.destination)),
   }
 
-  planner.finish(blank)
+  var best = planner.finish(blank)
+  while planner.improve(best) is some(better) { best = better }
+  best
 }
 
 // Adds the obvious legs for as long as there are any.
@@ -38,8 +44,34 @@ fn Planner.finish(self, take timetable: Timetable) -> Timetable {
 
 // Taking the leg that can start soonest keeps riders from waiting while there's a move to make.
 fn Planner.next_leg(self, timetable: Timetable) -> Leg? {
-  choices = timetable.away().flat_map(herd => @obvious_legs(timetable, herd))
-  choices.min_by(leg => (leg.start, @earliest_home(leg)))
+  var choices = timetable.away().flat_map(herd => @obvious_legs(timetable, herd))
+  choices.sort_by(leg => (leg.start, @earliest_home(leg)))
+  choices.first_where(leg => not shuts_a_herd_out(timetable, leg.target()))
+}
+
+// Whether a herd in this pasture would close another herd's last way home. Only herds that are home
+// count as obstacles beside it, since the others are going to move.
+fn shuts_a_herd_out(timetable: Timetable, pasture: PlaceId) -> Bool {
+  before = regions(timetable, none)
+  after = regions(timetable, pasture)
+  timetable.away().any(herd => {
+    (from, to) = (timetable.positions[herd], timetable.destination(herd))
+    to != pasture
+      and timetable.farm.has_water(to)
+      and before[from] == before[to]
+      and after[from] != after[to]
+  })
+}
+
+// Gives places the same label if gates lead between them, past no herd that's home and not through
+// `closed`.
+fn regions(timetable: Timetable, closed: PlaceId?) -> List<u32> {
+  is_open = List.filled_by(timetable.occupants.size, place => {
+    place != closed and not (timetable.occupants[place] is some(herd) and timetable.is_home(herd))
+  })
+
+  open_land = timetable.land.filter_edges((from, edge) => is_open[from] and is_open[edge.target])
+  open_land.connected_components().labels
 }
 
 // A herd goes home if it can, and to a spare pasture if it's in a circular wait.
@@ -70,6 +102,91 @@ fn is_in_circular_wait(timetable: Timetable, herd: HerdId) -> Bool {
   }
 
   false
+}
+
+// Looks for a plan that gets more herds home, by the cheapest search first. The last one starts
+// over, since some legs can't be undone: a herd never goes back to a dry pasture, and time doesn't
+// either.
+fn Planner.improve(self, plan: Timetable) -> Timetable? {
+  if not plan.away().any(herd => @has_way_home(herd)) { return none }
+  @untangle(plan, plan, :likely) else @untangle(plan, plan, :all) else @untangle(plan, @blank, :all)
+}
+
+// Which moves a search tries.
+type Breadth = likely | all
+
+// Searches for the fewest legs to add to `start`, after which the obvious ones get more herds home
+// than `plan` does. This is for herds that stand in each other's way, where pastures are crossed.
+fn Planner.untangle(self, plan: Timetable, start: Timetable, breadth: Breadth) -> Timetable? {
+  var seen = Set.of([start.positions]), level: List<Timetable> = [start]
+  var best: Timetable? = none, effort = 0
+  while best is none and not level.is_empty() {
+    var next_level = List<Timetable>()
+    for timetable in level {
+      for leg in @extra_legs(timetable, breadth) {
+        var trial = copy timetable
+        trial.add(leg)
+        if not seen.add(trial.positions) { continue }
+
+        finished = @finish(trial)
+        is_best = best is not some(other) or finished.beats(other)
+        if is_best and is_progress(plan, finished) { best = finished }
+
+        effort += effort_between(trial, finished)
+        if effort > search_effort { return best }
+        next_level.push(trial)
+      }
+    }
+
+    level = next_level
+  }
+
+  best
+}
+
+// Choosing a leg searches the land once for each herd that's away.
+fn effort_between(trial: Timetable, finished: Timetable) -> Int {
+  choices = 1 + max(finished.legs.size - trial.legs.size, 0)
+  choices * (1 + trial.away().size) * trial.farm.places.size
+}
+
+// More herds end at home, and none of those that were going to is given up for them.
+fn is_progress(before: Timetable, after: Timetable) -> Bool {
+  after.away().size < before.away().size and after.away().all(herd => not before.is_home(herd))
+}
+
+fn Planner.extra_legs(self, timetable: Timetable, breadth: Breadth) -> List<Leg> {
+  match breadth {
+    :likely => @legs_that_clear_the_way(timetable)
+    :all => all_legs(timetable)
+  }
+}
+
+fn all_legs(timetable: Timetable) -> List<Leg> {
+  var legs = List<Leg>()
+  for herd in 0..timetable.positions.size {
+    legs.append(timetable.legs_for(herd, timetable.farm.places.size, _ => true))
+  }
+
+  legs
+}
+
+// Each herd that can go home does so, or one that's on a quickest way home steps off all of them.
+fn Planner.legs_that_clear_the_way(self, timetable: Timetable) -> List<Leg> {
+  var ways = Set<PlaceId>()
+  for herd in timetable.away() {
+    if not @has_way_home(herd) { continue }
+    ways.extend(route_to(@ways_home[herd], timetable.positions[herd]))
+  }
+
+  var legs = timetable.away().filter_map(herd => timetable.leg_home(herd))
+  for herd, pasture in timetable.positions {
+    if ways.has(pasture) {
+      legs.append(timetable.legs_for(herd, 1, place => not ways.has(place)))
+    }
+  }
+
+  legs
 }
 
 // A herd may have been parked for another that then had no time to move. This takes out such legs.

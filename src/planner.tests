@@ -1,5 +1,6 @@
+import random
 import ./farm { Farm }
-import ./farms { sketch }
+import ./farms { random_farm, sketch }
 
 // Plans a day that starts at midnight, and lists its legs as "start-end herd route".
 fn legs_of(farm: Farm) -> List<Text> {
@@ -62,4 +63,63 @@ test "a dry pasture is no spare" {
 test "a herd is only parked if another gets home by it" {
   expect legs_of(sketch("AxB xS", "AB BA", dark: 60)).is_empty()
   expect legs_of(sketch("AxB xS", "AB BA", dark: 61)) == ["0-30 AB AxS", "30-60 BA BxA"]
+}
+
+test "a herd doesn't settle across another's only way" {
+  expect legs_of(sketch("AxBC xyD", "AB DC")) == ["0-50 DC DyxBC", "50-80 AB AxB"]
+}
+
+test "a herd that's home steps aside and comes back, if there's the time" {
+  expect legs_of(sketch("ABC BS", "AC BB")) == ["0-20 BB BS", "20-50 AC ABC", "50-70 BB SB"]
+  expect legs_of(sketch("ABC BS", "AC BB", dark: 70)).is_empty()
+}
+
+test "a herd that can't go home still makes room" {
+  expect legs_of(sketch("AxB xC xS", "AB BC", dry: "C")) == ["0-30 BC BxS", "30-60 AB AxB"]
+}
+
+test "a swap between an inner and an outer pasture takes two spares" {
+  expect legs_of(sketch("ABxS xT", "AB BA")).size == 4
+  expect plan(Day.new(sketch("ABxS xT", "AB BA")), 0).away().is_empty()
+}
+
+test "of two herds that can't pass each other, one gets home if there's room to back into" {
+  expect legs_of(sketch("AB", "AB BA")).is_empty()
+  expect legs_of(sketch("SABT", "AB BA")) == ["0-20 AB AS", "20-40 BA BA"]
+}
+
+// A model that tries every move from every arrangement, and ignores the time.
+fn can_all_get_home(farm: Farm) -> Bool {
+  arrangements = graph.reachable([farm.herds.map(herd => herd.start)], positions => {
+    var next = List<List<PlaceId>>()
+    for herd, from in positions {
+      for to in graph.reachable([from], place => free_neighbors(farm, positions, place)) {
+        var moved = copy positions
+        moved[herd] = to
+        if farm.places[to].ground is :watered_pasture { next.push(moved) }
+      }
+    }
+
+    next
+  })
+
+  arrangements.has(farm.herds.map(herd => herd.destination))
+}
+
+fn free_neighbors(farm: Farm, positions: [PlaceId], place: PlaceId) -> List<PlaceId> {
+  farm.gates
+    .flat_map(gate => [(gate.one_side, gate.other_side), (gate.other_side, gate.one_side)])
+    .filter(((from, to)) => from == place and not positions.has(to))
+    .map(((_, to)) => to)
+}
+
+test "on a small farm, every herd gets home if there's any way to do it" (seed: u32) {
+  var rng = random.new(seed)
+  farm = random_farm(edit rng, dark: 1439)
+  expect plan(Day.new(farm), -10_000).away().is_empty() == can_all_get_home(farm)
+}
+
+test "a herd stays in a dry pasture while its place at water is needed as a spare" {
+  farm = sketch("BED FxEAD Cxy", "FE AC BF CD", dry: "A")
+  expect plan(Day.new(farm), 0).away().is_empty()
 }

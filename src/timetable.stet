@@ -81,6 +81,11 @@ pub fn Timetable.away(self) -> List<HerdId> {
   away
 }
 
+// Whether this gets more herds home than the other, or as many with fewer moves.
+pub fn Timetable.beats(self, other: Timetable) -> Bool {
+  (@away().size, @legs.size) < (other.away().size, other.legs.size)
+}
+
 fn Timetable.next_rider(self) -> Size {
   @riders_free_at.find_min_by(minute => minute) else panic("a map has a rider")
 }
@@ -147,7 +152,7 @@ pub fn Timetable.legs_for(
   legs
 }
 
-fn route_to(paths: graph.ShortestPaths, place: PlaceId) -> List<PlaceId> {
+pub fn route_to(paths: graph.ShortestPaths, place: PlaceId) -> List<PlaceId> {
   path = paths.path(place) else panic("the search has reached this place")
   path.nodes.map(node => PlaceId(node))
 }
