@@ -1,0 +1,72 @@
+// What's said on the radio, in both directions.
+import ./counts
+import ./day { Day, MoveId, Sighting, Verdict }
+import ./farm { is_same_name }
+import ./map_file { parse_head }
+import ./minutes { format_time }
+import ./report { describe_count, describe_route }
+
+pub data Report { move: MoveId, sighting: Sighting }
+
+pub table Garbled | message: Str {
+  wrong_form      | "a report is MOVE HERD PASTURE HEAD"
+  unknown_move    | "there's no such move"
+  wrong_herd      | "that isn't the herd of that move"
+  unknown_place   | "there's no such pasture"
+  bad_count       | "the head count isn't a number"
+}
+
+// Reads a report such as "3 Novillos Sur 118". It has to name both the move and its herd, so that
+// one misheard digit can't free another rider's route.
+pub fn parse_report(day: Day, line: [u8]) -> Report {
+  words = (line.utf8() else fail Garbled.wrong_form).words().list()
+  [number_text, herd, pasture_name, head_text] = words else fail Garbled.wrong_form
+
+  number = number_text.to_int() else fail Garbled.wrong_form
+  if not 1 <= number <= day.moves.size { fail Garbled.unknown_move }
+  move = number - 1
+  if not is_same_name(herd, herd_name(day, move)) { fail Garbled.wrong_herd }
+
+  pasture = day.farm.places.find_where(place => {
+    place.ground is not :lane and is_same_name(place.name, pasture_name)
+  }) else fail Garbled.unknown_place
+
+  head = parse_head(head_text) else fail Garbled.bad_count
+  Report { move, sighting: Sighting { pasture, head } }
+}
+
+fn herd_name(day: Day, id: MoveId) -> Str { day.farm.herds[day.moves[id].order.herd].name }
+
+// Every message about a move begins with who it's for.
+fn address(day: Day, id: MoveId) -> Text {
+  "{day.farm.riders[day.moves[id].order.rider]}, move {id + 1}"
+}
+
+// The last minute at which the move could start, and still be expected to end before dark.
+fn latest_start(day: Day, id: MoveId) -> Int {
+  day.farm.dark - 1 - day.farm.minutes_along(day.moves[id].order.route)
+}
+
+// An order may be heard long after it's sent, so it says when it stops being safe to start.
+pub fn order_text(day: Day, id: MoveId) -> Text {
+  route = day.moves[id].order.route
+  "{address(day, id)}: take {herd_name(day, id)}, {counts.head_expected(day, id)} head, "
+    + "{describe_route(day.farm, route)}. About {day.farm.minutes_along(route)} min. "
+    + "Don't start after {format_time(latest_start(day, id))}."
+}
+
+// Reads a report back, so that the rider can tell whether it was heard right.
+pub fn answer_text(day: Day, report: Report, verdict: Verdict) -> Text {
+  id = report.move
+  seen = "{herd_name(day, id)} in {day.farm.places[report.sighting.pasture].name}"
+  answer = match verdict {
+    :confirmed => "copied, {seen}, {describe_count(day, id)}."
+    :recounted => "corrected, {seen}, {describe_count(day, id)}."
+    :repeated => "already copied, {seen}, {describe_count(day, id)}."
+    :doubted => "{seen} doesn't fit this move. No new move starts until you report it again."
+  }
+
+  "{address(day, id)}: {answer}"
+}
+
+pub fn say_again_text(reason: Garbled) -> Text { "Say again: {reason.message}." }

@@ -1,0 +1,61 @@
+import ./day { Order }
+import ./farms { estancia, place, route }
+
+// Ana has been sent with Terneros, and then Beto with Novillos.
+fn day_with_two_moves() -> Day {
+  var day = Day.new(estancia())
+  _ = day.send(Order { herd: 2, rider: 0, route: route(day.farm, "Bañado Monte") }, 540)
+  _ = day.send(Order { herd: 0, rider: 1, route: route(day.farm, "Norte Callejón Tajamar") }, 540)
+  day
+}
+
+test "an order names the rider, the gates and the last time to start" {
+  expect order_text(day_with_two_moves(), 1)
+    == "Beto, move 2: take Novillos, 120 head, Norte [Blanca] Callejón [Molino] Tajamar. "
+      + "About 55 min. Don't start after 19:04."
+}
+
+test "a report may have any spacing and capitals" {
+  day = day_with_two_moves()
+  expect parse_report(day, " 1  terneros\tBAÑADO 85 ")
+    == Report { move: 0, sighting: Sighting { pasture: place(day.farm, "Bañado"), head: 85 } }
+}
+
+fn garbling_of(line: Str) -> Garbled? {
+  day = day_with_two_moves()
+  _ = parse_report(day, line) catch reason { return reason }
+  none
+}
+
+test garbling_of {
+  "2 Novillos Tajamar 0"                    => none
+  "2 Novillos Tajamar"                      => :wrong_form
+  "2 Novillos Tajamar 1 20"                 => :wrong_form
+  "two Novillos Tajamar 120"                => :wrong_form
+  "0 Novillos Tajamar 120"                  => :unknown_move
+  "3 Novillos Tajamar 120"                  => :unknown_move
+  "1 Novillos Tajamar 120"                  => :wrong_herd
+  "2 Novillos Taj 120"                      => :unknown_place
+  "2 Novillos Callejón 120"                 => :unknown_place
+  "2 Novillos Tajamar -1"                   => :bad_count
+  "2 Novillos Tajamar 99999999999999999999" => :bad_count
+}
+
+fn answer_to(edit day: Day, line: Str) -> Text {
+  report = parse_report(day, line)
+  verdict = day.hear(report.move, report.sighting)
+  answer_text(day, report, verdict)
+}
+
+test "each report is read back" {
+  var day = day_with_two_moves()
+  expect answer_to(edit day, "1 Terneros Monte 83")
+    == "Ana, move 1: copied, Terneros in Monte, 83 head, 2 short of 85."
+  expect answer_to(edit day, "1 Terneros Monte 86")
+    == "Ana, move 1: corrected, Terneros in Monte, 86 head, 1 over 85."
+  expect answer_to(edit day, "1 Terneros Monte 86")
+    == "Ana, move 1: already copied, Terneros in Monte, 86 head, 1 over 85."
+  expect answer_to(edit day, "2 Novillos Sur 120")
+    == "Beto, move 2: Novillos in Sur doesn't fit this move. "
+      + "No new move starts until you report it again."
+}
