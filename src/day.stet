@@ -96,7 +96,7 @@ pub table Refusal | message: Str {
 // A herd that was seen where it shouldn't be could be in any lane, so no route is known to be free.
 pub fn Day.is_in_doubt(self) -> Bool { @moves.any(move => move.doubt is not none) }
 
-fn Day.is_rider_out(self, rider: RiderId) -> Bool {
+pub fn Day.is_rider_out(self, rider: RiderId) -> Bool {
   @moves.any(move => move.is_open() and move.order.rider == rider)
 }
 

@@ -22,8 +22,9 @@ type Planner {
   destinations: Set<PlaceId>,
 }
 
-// Plans the rest of the day.
-pub fn plan(day: Day, now: Minute) -> Timetable {
+// Plans the rest of the day. The `unsent` legs of the last plan are kept if they're still the
+// better way, so that a change of mind never has a herd shuttled from one spare to another.
+pub fn plan(day: Day, now: Minute, unsent: [Leg] = []) -> Timetable {
   blank = Timetable.new(day, now)
   planner = Planner {
     blank,
@@ -32,6 +33,11 @@ pub fn plan(day: Day, now: Minute) -> Timetable {
   }
 
   var best = planner.finish(blank)
+  if not unsent.is_empty() and blank.followed_by(unsent) is some(kept) {
+    finished = planner.finish(kept)
+    if finished.beats(best) { best = finished }
+  }
+
   while planner.improve(best) is some(better) { best = better }
   best
 }

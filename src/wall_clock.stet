@@ -13,3 +13,5 @@ pub fn WallClock.today() -> WallClock {
 }
 
 pub fn WallClock.now(self) -> Minute { (Clock.now() - @midnight).ms().floor_div(60_000) }
+
+pub fn WallClock.time_until(self, minute: Int) -> Duration { @midnight + 1m * minute - Clock.now() }
