@@ -77,6 +77,8 @@ pub fn Day.new(take farm: Farm) -> Day {
 
 pub fn Move.is_open(self) -> Bool { @confirmed is none }
 
+pub fn Move.needs_report(self) -> Bool { @is_open() or @doubt is not none }
+
 // When the move is expected to end.
 pub fn Move.due(self, farm: Farm) -> Int { @sent + farm.minutes_along(@order.route) }
 

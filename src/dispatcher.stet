@@ -1,10 +1,12 @@
 // Decides what to say on the radio, given the time and what has been heard. It uses no ports.
-import ./day { Day, Order }
+import ./day { Day, MoveId, Order }
 import ./farm { RiderId }
 import ./minutes { Minute }
 import ./planner
 import ./radio
 import ./timetable { Leg }
+
+const minutes_between_calls = 10
 
 pub type Dispatcher {
   pub readonly day: Day,
@@ -12,15 +14,19 @@ pub type Dispatcher {
   unsent: List<Leg> = [],
   // When that plan was made, or none if there has been news since.
   planned_at: Minute? = none,
+  // When to call each move's rider, if there's no news by then. A move that isn't listed is called
+  // about at once.
+  next_calls: Map<MoveId, Int> = Map(),
 }
 
 pub fn Dispatcher.new(take day: Day) -> Dispatcher { Dispatcher { day } }
 
 // Takes in a line from the radio, and returns the answer to it.
-pub fn Dispatcher.hear(edit self, line: [u8]) -> Text {
+pub fn Dispatcher.hear(edit self, line: [u8], now: Minute) -> Text {
   report = radio.parse_report(@day, line) catch reason { return radio.say_again_text(reason) }
   verdict = @day.hear(report.move, report.sighting)
   @planned_at = none
+  if verdict is :doubted { @next_calls[report.move] = now + minutes_between_calls }
   radio.answer_text(@day, report, verdict)
 }
 
@@ -38,6 +44,7 @@ pub fn Dispatcher.send_moves(edit self, now: Minute) -> List<Text> {
       panic("a planned move was refused: {reason.message}")
     }
 
+    @next_calls[id] = @day.moves[id].due(@day.farm) + minutes_between_calls
     orders.push(radio.order_text(@day, id))
   }
 
@@ -52,8 +59,20 @@ fn Dispatcher.free_rider(self) -> RiderId {
   panic("a leg only starts when a rider is free")
 }
 
+// Calls the riders who are overdue, or whose last report didn't fit.
+pub fn Dispatcher.call_riders(edit self, now: Minute) -> List<Text> {
+  var calls = List<Text>()
+  for id, move in @day.moves {
+    if not move.needs_report() or (@next_calls.get(id) is some(time) and now < time) { continue }
+    @next_calls[id] = now + minutes_between_calls
+    calls.push(radio.call_text(@day, id, now))
+  }
+
+  calls
+}
+
 // After `send_moves`, whether it's dark or there's nothing to wait for. A plan with legs in it
 // always has one that starts now, unless it's waiting for a confirmation.
 pub fn Dispatcher.is_finished(self, now: Minute) -> Bool {
-  now >= @day.farm.dark or not (@day.is_in_doubt() or @day.moves.any(move => move.is_open()))
+  now >= @day.farm.dark or not @day.moves.any(move => move.needs_report())
 }

@@ -17,22 +17,52 @@ test "a herd waits for a silent rider's lane for a while, and then goes around" 
 test "a move that turned back is sent again" {
   var dispatcher = Dispatcher.new(Day.new(sketch("AB", "AB")))
   expect orders_at(edit dispatcher, 0).size == 1
-  _ = dispatcher.hear("1 AB A 99")
+  _ = dispatcher.hear("1 AB A 99", 0)
   expect orders_at(edit dispatcher, 0) == ["R1, move 2: take AB, 99 head, A [g0.1] B"]
 }
 
 test "a confirmation that comes too late starts nothing" {
   var dispatcher = Dispatcher.new(Day.new(sketch("AxB CxD", "AB CD", dark: 100)))
   expect orders_at(edit dispatcher, 0).size == 1
-  _ = dispatcher.hear("1 AB B 100")
+  _ = dispatcher.hear("1 AB B 100", 70)
   expect orders_at(edit dispatcher, 70).is_empty() and dispatcher.is_finished(70)
 }
 
 test "the day waits while a herd's place is in doubt" {
   var dispatcher = Dispatcher.new(Day.new(sketch("AB CD", "AB CD", riders: 1)))
   expect orders_at(edit dispatcher, 0).size == 1
-  for line in ["1 AB B 100", "1 AB D 100"] { _ = dispatcher.hear(line) }
+  for line in ["1 AB B 100", "1 AB D 100"] { _ = dispatcher.hear(line, 20) }
   expect orders_at(edit dispatcher, 20).is_empty() and not dispatcher.is_finished(20)
-  _ = dispatcher.hear("1 AB B 100")
+  _ = dispatcher.hear("1 AB B 100", 20)
   expect orders_at(edit dispatcher, 20).size == 1
+}
+
+test "an overdue rider is called every ten minutes, with the order while it's still safe" {
+  var dispatcher = Dispatcher.new(Day.new(sketch("AB", "AB", dark: 61)))
+  _ = dispatcher.send_moves(0)
+  question = "R1, move 1: where is AB, and how many head? If you haven't started, "
+  again = question + "take AB, 100 head, A [g0.1] B. About 20 min. Don't start after 00:40."
+  for now in 0..=55 {
+    expected: List<Text> = match now {
+      30 | 40 => [again]
+      50 => [question + "stay there."]
+      else => []
+    }
+
+    expect dispatcher.call_riders(now) == expected
+  }
+
+  _ = dispatcher.hear("1 AB B 100", 55)
+  expect dispatcher.call_riders(60).is_empty()
+}
+
+test "a rider whose report didn't fit is called, and nobody is told to start meanwhile" {
+  var dispatcher = Dispatcher.new(Day.new(sketch("AB CD", "AB CD")))
+  _ = dispatcher.send_moves(0)
+  for line in ["1 AB B 100", "1 AB D 100"] { _ = dispatcher.hear(line, 20) }
+  expect dispatcher.call_riders(29).is_empty()
+  expect dispatcher.call_riders(30) == [
+    "R1, move 1: where is AB, and how many head?",
+    "R2, move 2: where is CD, and how many head? If you haven't started, stay there.",
+  ]
 }

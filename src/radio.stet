@@ -3,7 +3,7 @@ import ./counts
 import ./day { Day, MoveId, Sighting, Verdict }
 import ./farm { is_same_name }
 import ./map_file { parse_head }
-import ./minutes { format_time }
+import ./minutes { Minute, format_time }
 import ./report { describe_count, describe_route }
 
 pub data Report { move: MoveId, sighting: Sighting }
@@ -48,11 +48,25 @@ fn latest_start(day: Day, id: MoveId) -> Int {
 }
 
 // An order may be heard long after it's sent, so it says when it stops being safe to start.
-pub fn order_text(day: Day, id: MoveId) -> Text {
+fn instructions(day: Day, id: MoveId) -> Text {
   route = day.moves[id].order.route
-  "{address(day, id)}: take {herd_name(day, id)}, {counts.head_expected(day, id)} head, "
+  "take {herd_name(day, id)}, {counts.head_expected(day, id)} head, "
     + "{describe_route(day.farm, route)}. About {day.farm.minutes_along(route)} min. "
     + "Don't start after {format_time(latest_start(day, id))}."
+}
+
+pub fn order_text(day: Day, id: MoveId) -> Text { "{address(day, id)}: {instructions(day, id)}" }
+
+// Asks for news of a move. The order may have been lost, so it's repeated if it's still safe to
+// follow.
+pub fn call_text(day: Day, id: MoveId, now: Minute) -> Text {
+  question = "where is {herd_name(day, id)}, and how many head?"
+  if day.moves[id].is_open() and now <= latest_start(day, id) and not day.is_in_doubt() {
+    return "{address(day, id)}: {question} If you haven't started, {instructions(day, id)}"
+  }
+
+  warning = if day.moves[id].is_open() { " If you haven't started, stay there." } else { "" }
+  "{address(day, id)}: {question}{warning}"
 }
 
 // Reads a report back, so that the rider can tell whether it was heard right.

@@ -57,8 +57,7 @@ fn why_not_home(farm: Farm, herd: HerdId) -> Text {
 
 // Whether the foreman has nothing to look into: every herd is home, and every count matched.
 pub fn is_all_well(day: Day) -> Bool {
-  not day.is_in_doubt()
-    and (every id, move in day.moves { not move.is_open() and counts.difference(day, id) == 0 })
+  (every id, move in day.moves { not move.needs_report() and counts.difference(day, id) == 0 })
     and every id, herd in day.farm.herds { day.positions[id] == herd.destination }
 }
 

@@ -15,12 +15,15 @@ pub fn run(take day: Day, clock: WallClock) -> Day {
   loop {
     now = clock.now()
     messages.append(dispatcher.send_moves(now))
+    messages.append(dispatcher.call_riders(now))
     transmit(messages, now)
     messages.clear()
     if dispatcher.is_finished(now) { break }
 
     match listen(edit radio, clock.time_until(now + 1)) {
-      :line(line) => if not line.trim().is_empty() { messages.push(dispatcher.hear(line)) }
+      :line(line) => if not line.trim().is_empty() {
+        messages.push(dispatcher.hear(line, clock.now()))
+      }
       :silence => {}
       :closed => break
     }
