@@ -1,0 +1,155 @@
+// Whole days with simulated riders. They know only what they hear on the radio, and keep their own
+// account of where the cattle are, so these tests don't take the program's word for anything.
+import random
+import ./counts
+import ./day { Day }
+import ./dispatcher { Dispatcher }
+import ./farm { Farm, PlaceId }
+import ./farms { place, random_farm }
+import ./minutes { parse_time }
+import ./planner
+import ./report { day_report }
+
+// How often things go wrong, in percent.
+data Luck { radio: Int, trail: Int }
+
+data Drive {
+  number: Int,
+  herd: Size,
+  route: List<PlaceId>,
+  ends: Int,
+  // What the rider says on the radio, once the drive is over.
+  outcome: Text? = none,
+  lost: Int = 0,
+}
+
+type Range {
+  farm: Farm,
+  luck: Luck,
+  rng: random.Rng,
+  positions: List<PlaceId>,
+  heads: List<Int>,
+  drives: List<Drive> = [],
+  // Reports that are on their way, with the minute that each arrives.
+  airborne: List<(Int, Text)> = [],
+}
+
+fn Range.happens(edit self, percent: Int) -> Bool { @rng.below(100) < percent }
+
+fn between(text: Str, before: Str, after: Str) -> Str {
+  (text.cut_text(before).1 else panic("no {before} in {text}")).cut_text(after).0
+}
+
+// A rider who has finished answers any question, and one who hasn't started obeys any order.
+fn Range.hear(edit self, message: Str, now: Int) {
+  if not message.contains(", move ") or @happens(@luck.radio) { return }
+  number = between(message, ", move ", ":").to_int() else panic("no number in {message}")
+  if @drives.first_where(drive => drive.number == number) is some(drive) {
+    if message.contains("?") and drive.outcome is some(outcome) { @say(outcome, now) }
+  } else if message.contains("take ") {
+    @set_out(number, message, now)
+  }
+}
+
+fn Range.set_out(edit self, number: Int, order: Str, now: Int) {
+  herd = @farm.herds.find_where(herd => herd.name == between(order, "take ", ","))
+    else panic("no herd in {order}")
+  names = between(order, " head, ", ". About").words().filter(word => not word.starts_with("["))
+  route = names.map(name => place(@farm, name))
+  minutes = 10 * route.size
+
+  expect route[0] == @positions[herd]
+  expect @farm.places[route[route.size - 1]].ground is :watered_pasture
+  expect now + minutes < @farm.dark
+  expect parse_time(order.last_bytes(6).first_bytes(5)) == @farm.dark - 1 - minutes
+  for other, pasture in @positions { expect other == herd or not route.has(pasture) }
+  under_way = @drives.filter(drive => drive.outcome is none)
+  expect under_way.size < @farm.riders.size
+  for drive in under_way { expect not drive.route.any(place => route.has(place)) }
+
+  delay = if @happens(@luck.trail) { @rng.below(60) - 15 } else { 0 }
+  @drives.push(Drive { number, herd, route, ends: now + minutes + delay })
+}
+
+// Ends the drives whose time has come. Some stop short, and some lose or pick up an animal.
+fn Range.ride(edit self, now: Int) {
+  for index in 0..@drives.size {
+    drive = @drives[index]
+    if drive.ends != now { continue }
+    pastures = drive.route.filter(place => @farm.places[place].ground is not :lane)
+    stop = if @happens(@luck.trail) { @rng.below(pastures.size) } else { pastures.size - 1 }
+    lost = if @happens(@luck.trail) { @rng.below(4) - 1 } else { 0 }
+    @positions[drive.herd] = pastures[stop]
+    @heads[drive.herd] -= lost
+    outcome = "{drive.number} {@farm.herds[drive.herd].name} "
+      + "{@farm.places[pastures[stop]].name} {@heads[drive.herd]}"
+    @drives[index] = Drive { ..drive, outcome, lost }
+    @say(outcome, now)
+  }
+}
+
+// The radio loses, delays and repeats reports, and garbles their move numbers.
+fn Range.say(edit self, report: Text, now: Int) {
+  if @happens(@luck.radio) { @airborne.push((now + 1 + @rng.below(90), report)) }
+  if @happens(@luck.radio) { @airborne.push((now + 1, "99" + report)) }
+  if not @happens(@luck.radio) { @airborne.push((now, report)) }
+}
+
+fn live_a_day(farm: Farm, luck: Luck, seed: u32) -> (Day, Range) {
+  var dispatcher = Dispatcher.new(Day.new(farm))
+  var range = Range {
+    farm,
+    luck,
+    rng: random.new(seed),
+    positions: farm.herds.map(herd => herd.start),
+    heads: farm.herds.map(herd => herd.head),
+  }
+
+  for now in 0..=farm.dark {
+    range.ride(now)
+    for (arrives, report) in range.airborne {
+      if arrives <= now { _ = dispatcher.hear(report, now) }
+    }
+
+    range.airborne.retain(((arrives, _)) => arrives > now)
+    for message in dispatcher.send_moves(now) + dispatcher.call_riders(now) {
+      range.hear(message, now)
+    }
+
+    if dispatcher.is_finished(now) { break }
+  }
+
+  (dispatcher.day, range)
+}
+
+test "on a bad day, herds never meet, and the report matches the ground" (seed: u32) {
+  var rng = random.new(seed)
+  farm = random_farm(edit rng, dark: 60 + rng.below(400))
+  (day, range) = live_a_day(farm, Luck { radio: 30, trail: 25 }, seed)
+
+  for drive in range.drives {
+    id = drive.number - 1
+    if not day.moves[id].is_open() { expect counts.difference(day, id) == -drive.lost }
+  }
+
+  for herd, row in day_report(day).lines()[1..1 + farm.herds.size] {
+    pasture = farm.places[range.positions[herd]].name
+    if row.contains("UNCONFIRMED") {
+      expect between(row, ", on ", "\n").words().has(pasture)
+    } else {
+      words = row.replace(",", "").words().map(word => Text(word))
+      expect words[..3] == [farm.herds[herd].name, "{range.heads[herd]}", pasture]
+    }
+  }
+}
+
+test "on a good day, the riders do at least as well as the morning's plan" (seed: u32) {
+  var rng = random.new(seed)
+  farm = random_farm(edit rng, dark: 60 + rng.below(400))
+  (day, range) = live_a_day(farm, Luck { radio: 0, trail: 0 }, seed)
+
+  planned = planner.plan(Day.new(farm), 0)
+  away = List.filled_by(farm.herds.size, id => range.positions[id] != farm.herds[id].destination)
+  expect (away.count(is_away => is_away), day.moves.size)
+    <= (planned.away().size, planned.legs.size)
+}
