@@ -28,3 +28,5 @@
 - A route may cross empty pastures, with or without water. They're reserved like its lanes.
 - A move takes one rider, and any free rider can take any move. The time to ride to a herd isn't
   counted, apart from what the map allows for the pasture that it starts in.
+- A folder holds one day, whose date is that of the run that sent its first move. Its map can't
+  change, apart from comments and spacing.

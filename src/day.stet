@@ -22,11 +22,17 @@ pub data Move {
   doubt: Sighting? = none,
 }
 
+pub data Report { move: MoveId, sighting: Sighting }
+pub data Sent { order: Order, minute: Minute }
+pub type Event = sent(Sent) | heard(Report)
+
 pub type Day {
   pub readonly farm: Farm,
   // The pasture that each herd was last confirmed in.
   pub readonly positions: List<PlaceId>,
   pub readonly moves: List<Move> = [],
+  // Every change that has been made, in order.
+  pub readonly history: List<Event> = [],
 }
   claim @positions.size == @farm.herds.size
   claim every move in @moves { move.order.herd < @positions.size }
@@ -57,6 +63,10 @@ pub type Day {
   claim every method {
     @moves.size >= (old @moves).size
       and every id, move in old @moves { @moves[id].order == move.order }
+  }
+  // No change is left out of the history, which is what gets saved.
+  claim every method {
+    @history.size > (old @history).size or (@moves == old @moves and @positions == old @positions)
   }
 
 spec fn is_expected_at_water_by_dark(farm: Farm, route: [PlaceId], start: Int) -> Bool {
@@ -131,6 +141,7 @@ pub fn Day.send(edit self, order: Order, now: Minute) -> MoveId {
   claim @positions == old @positions
 
   if @refusal(order, now) is some(reason) { fail reason }
+  @history.push(:sent(Sent { order, minute: now }))
   @moves.push(Move { order, sent: now })
   @moves.size - 1
 }
@@ -165,6 +176,7 @@ pub fn Day.hear(edit self, id: MoveId, sighting: Sighting) -> Verdict {
     @moves[id].earlier_counts == before.earlier_counts
   }
 
+  @history.push(:heard(Report { move: id, sighting }))
   edit move = @moves[id]
   if not move.fits(sighting.pasture) {
     move.doubt = sighting

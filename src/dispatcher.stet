@@ -15,7 +15,7 @@ pub type Dispatcher {
   // When that plan was made, or none if there has been news since.
   planned_at: Minute? = none,
   // When to call each move's rider, if there's no news by then. A move that isn't listed is called
-  // about at once.
+  // about at once, since the last run may have stopped between saving its order and sending it.
   next_calls: Map<MoveId, Int> = Map(),
 }
 

@@ -5,6 +5,7 @@ import system
 import time
 import zone
 import ./day { Day }
+import ./journal { JournalError }
 import ./map_file { MapError }
 import ./planner
 import ./report
@@ -16,7 +17,9 @@ data Options { command: Command }
 
 type Command =
   | plan(map: cli.File, PlanOptions)  // show the moves, supposing that all of them run to time
-  | run(map: cli.File)  // send the moves, and read the riders' reports from standard input
+  // send the moves, and read the riders' reports from standard input
+  | run(map: cli.File, folder: cli.File)
+  | report(folder: cli.File)  // show where the herds are, even while the day is running
 
 data PlanOptions {
   start: time.TimeOfDay?,  // when the day starts, if not now
@@ -38,10 +41,23 @@ fn plan(map: Path, start: time.TimeOfDay?) -> u8 {
   if timetable.away().is_empty() { 0 } else { 1 }
 }
 
-fn run(map: Path) -> u8 {
-  farm = map_file.parse(io.read_text(map))
-  day = session.run(Day.new(farm), WallClock.today())
-  io.write_stdout("\n" + report.day_report(day))
+fn run(map: Path, folder: Path) -> u8 {
+  map_text = io.read_text(map)
+  farm = map_file.parse(map_text)
+  io.make_folders(folder)
+  _lock = journal.lock(folder)
+  (kept, day) = journal.load_or_begin(folder, map_text, farm)
+  if not day.moves.is_empty() {
+    io.print_error("herds: going on with the day of {kept.clock.date()}")
+  }
+
+  finished = session.run(day, kept)
+  io.write_stdout("\n")
+  print_report(finished)
+}
+
+fn print_report(day: Day) -> u8 {
+  io.write_stdout(report.day_report(day))
   if report.is_all_well(day) { 0 } else { 1 }
 }
 
@@ -51,10 +67,12 @@ fn main() -> u8 {
   options = cli.read<Options>("herds") catch e { return cli.report(e) }
   match options.command {
     :plan(map, plan_options) => plan(map.path(), plan_options.start)
-    :run(map) => run(map.path())
+    :run(map, folder) => run(map.path(), folder.path())
+    :report(folder) => print_report(journal.load(folder.path()).1)
   } catch e {
     match e {
       MapError(mistake) => give_up(mistake.describe())
+      JournalError(problem) => give_up(problem.message)
       io.Error(reason) => give_up("{reason}")
       zone.UnknownZone(reason) => give_up("{reason}")
     }

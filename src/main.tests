@@ -1,5 +1,8 @@
 // These tests run the real main on a simulated machine, whose clock starts just after 09:00.
-import server/scenarios { CommandResult, HostProcess, run_command, start_command, wait, write_file }
+import server/scenarios {
+  CommandResult, HostProcess, power_loss, read_file, run_command, set_disk_fault, start_command,
+  wait, write_file,
+}
 import ./farms { estancia_map }
 
 fn with_estancia(scene: fn()) {
@@ -77,7 +80,7 @@ fn radio_after(process: HostProcess, time: Duration, text: Str) {
 
 test "a whole day, with a swap and a short count" with scenarios {
   with_estancia(() => {
-    process = start_command("run map")
+    process = start_command("run map day")
     radio_after(process, 35m, "1 Terneros Monte 85\n")
     radio_after(process, 20m, "2 Novillos Taj\n\n2 Novillos Tajamar 118\n")
     radio_after(process, 40m, "4 Vacas Norte 200\n3 Vaquillonas Bañado 60\n4 Vacas Norte 200\n")
@@ -109,7 +112,7 @@ test "a whole day, with a swap and a short count" with scenarios {
 
 test "the report comes at dark, though a rider is still silent" with scenarios {
   with_estancia(() => {
-    process = start_command("run map")
+    process = start_command("run map day")
     radio_after(process, 1m, "1 Terneros Mon")
     radio_after(process, 5m, "te 85\n3 Vaquillonas Bañado 60\n")
     wait(10h + 53m)
@@ -130,8 +133,95 @@ test "the report comes at dark, though a rider is still silent" with scenarios {
 
 test "the report comes early if the radio closes" with scenarios {
   with_estancia(() => {
-    result = run_command("run map", input: "")
+    result = run_command("run map day", input: "")
     expect result.exit_code == 1 and result.stdout.starts_with(first_orders + "\nHerd ")
     expect result.stdout.count("UNCONFIRMED") == 2
+  })
+}
+
+test "after a power cut, routes are still reserved and counts are still there" with scenarios {
+  with_estancia(() => {
+    radio_after(start_command("run map day"), 35m, "1 Terneros Monte 84\n")
+    power_loss()
+    result = run_command("run map day", input: "")
+    expect result.stderr == "herds: going on with the day of 2027-03-01\n"
+    expect result.stdout.lines()[..3].map(line => Text(line.cut('?').0)) == [
+      "09:35 Beto, move 2: where is Novillos, and how many head",
+      "09:35 Ana, move 3: where is Vaquillonas, and how many head",
+      "",
+    ]
+    expect result.stdout.ends_with("to Monte with Ana: 84 head, 1 short of 85.\n")
+  })
+}
+
+test "a restart the next morning doesn't bring back the daylight" with scenarios {
+  with_estancia(() => {
+    _ = run_command("run map day", input: "")
+    wait(23h)
+    result = run_command("run map day", input: "1 Terneros Monte 85\n")
+    stay = "and how many head? If you haven't started, stay there."
+    expect result.stdout
+      == "08:00 Ana, move 1: where is Terneros, {stay}\n08:00 Beto, move 2: where is Novillos, {stay}\n\n"
+        + run_command("report day").stdout
+    expect result.stdout.count("UNCONFIRMED") == 2
+  })
+}
+
+test "whatever fails, an order that was heard is never forgotten" with scenarios {
+  with_estancia(() => {
+    reports = "1 Terneros Monte 84\n2 Novillos Tajamar 120\n"
+    var heard = ""
+    simulate(() => { heard = run_command("run map day", input: reports).stdout })
+    power_loss()
+
+    saved = run_command("report day").stdout
+    expect not heard.contains("move 1: copied") or saved.contains("1 short of 85")
+    expect not heard.contains("move 1: take")
+      or saved.contains("UNCONFIRMED: move 1")
+      or saved.contains("1 short")
+    expect not heard.contains("move 3: take") or saved.contains("UNCONFIRMED: move 3")
+    expect not heard.contains("move 4: take") or saved.contains("UNCONFIRMED: move 4")
+    expect run_command("run map day", input: reports).stdout.contains("UNCONFIRMED: move 4")
+  })
+}
+
+test "an order that can't be saved isn't sent" with scenarios {
+  with_estancia(() => {
+    process = start_command("run map day")
+    wait(1m)
+    set_disk_fault(:full)
+    process.type_text("1 Terneros Monte 85\n")
+    expect process.wait_for_exit(1m) == 2 and process.stdout() == first_orders
+  })
+}
+
+fn refused(message: Str) -> CommandResult {
+  CommandResult { exit_code: 2, stderr: "herds: {message}\n" }
+}
+
+test "a second run is kept out, but the report can be read meanwhile" with scenarios {
+  with_estancia(() => {
+    process = start_command("run map day")
+    wait(1s)
+    expect run_command("run map day") == refused("another herds command is using that folder")
+    expect run_command("report day").stdout.count("UNCONFIRMED") == 2
+    process.close_input()
+    expect process.wait_for_exit(1s) == 1
+  })
+}
+
+test "a day can't go on with another map, or from a damaged file" with scenarios {
+  with_estancia(() => {
+    expect run_command("report day") == refused("no move has been sent from that folder")
+    _ = run_command("run map day", input: "1 Terneros Monte 85\n")
+    write_file("other", estancia_map.utf8_lossy().replace("20:00", "21:00"))
+    expect run_command("run other day")
+      == refused("the day in that folder was begun with a different map")
+
+    saved = read_file("day/day.json") else panic("the day was saved")
+    for (was, now) in [(`"events"`, ""), (`"move":0`, `"move":9`), (`"rider":1`, `"rider":0`)] {
+      write_file("day/day.json", saved.replace(was, now))
+      expect run_command("run map day") == refused("day.json is damaged")
+    }
   })
 }

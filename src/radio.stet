@@ -1,12 +1,10 @@
 // What's said on the radio, in both directions.
 import ./counts
-import ./day { Day, MoveId, Sighting, Verdict }
+import ./day { Day, MoveId, Report, Sighting, Verdict }
 import ./farm { is_same_name }
 import ./map_file { parse_head }
 import ./minutes { Minute, format_time }
 import ./report { describe_count, describe_route }
-
-pub data Report { move: MoveId, sighting: Sighting }
 
 pub table Garbled | message: Str {
   wrong_form      | "a report is MOVE HERD PASTURE HEAD"

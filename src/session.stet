@@ -4,19 +4,20 @@ import io
 import tasks
 import ./day { Day }
 import ./dispatcher { Dispatcher }
+import ./journal { Journal }
 import ./minutes { Minute, format_time }
-import ./wall_clock { WallClock }
 
 type Heard = line(List<u8>) | silence | closed
 
 // Returns when it's dark, when no move is left to make or confirm, or when the radio closes.
-pub fn run(take day: Day, clock: WallClock) -> Day {
+pub fn run(take day: Day, take journal: Journal) -> Day {
+  clock = journal.clock
   var dispatcher = Dispatcher.new(day), radio = io.stdin(), messages = List<Text>()
   loop {
     now = clock.now()
     messages.append(dispatcher.send_moves(now))
     messages.append(dispatcher.call_riders(now))
-    transmit(messages, now)
+    save_and_transmit(edit journal, dispatcher.day, messages, now)
     messages.clear()
     if dispatcher.is_finished(now) { break }
 
@@ -32,7 +33,11 @@ pub fn run(take day: Day, clock: WallClock) -> Day {
   dispatcher.day
 }
 
-fn transmit(messages: [Text], now: Minute) {
+// If an order went out before it was saved, a restart could give its route to another herd.
+fn save_and_transmit(edit journal: Journal, day: Day, messages: [Text], now: Minute) {
+  claim before io.write_stdout(_) { Journal.save returned _ }
+
+  journal.save(day)
   for message in messages { io.write_stdout("{format_time(now)} {message}\n") }
 }
 
