@@ -8,6 +8,7 @@ import ./day { Day }
 import ./journal { JournalError }
 import ./map_file { MapError }
 import ./planner
+import ./radio { Garbled }
 import ./report
 import ./session
 import ./wall_clock { WallClock }
@@ -20,6 +21,7 @@ type Command =
   // send the moves, and read the riders' reports from standard input
   | run(map: cli.File, folder: cli.File)
   | report(folder: cli.File)  // show where the herds are, even while the day is running
+  | confirm(folder: cli.File, report: List<Text>)  // record a report that comes after the run
 
 data PlanOptions {
   start: time.TimeOfDay?,  // when the day starts, if not now
@@ -56,6 +58,17 @@ fn run(map: Path, folder: Path) -> u8 {
   print_report(finished)
 }
 
+// This sends no move, so it works after dark too.
+fn confirm(folder: Path, words: [Text]) -> u8 {
+  _lock = journal.lock(folder)
+  var (kept, day) = journal.load(folder)
+  heard = radio.parse_report(day, words.join(" "))
+  verdict = day.hear(heard.move, heard.sighting)
+  kept.save(day)
+  io.write_stdout("{radio.answer_text(day, heard, verdict)}\n\n")
+  print_report(day)
+}
+
 fn print_report(day: Day) -> u8 {
   io.write_stdout(report.day_report(day))
   if report.is_all_well(day) { 0 } else { 1 }
@@ -68,11 +81,13 @@ fn main() -> u8 {
   match options.command {
     :plan(map, plan_options) => plan(map.path(), plan_options.start)
     :run(map, folder) => run(map.path(), folder.path())
+    :confirm(folder, words) => confirm(folder.path(), words)
     :report(folder) => print_report(journal.load(folder.path()).1)
   } catch e {
     match e {
       MapError(mistake) => give_up(mistake.describe())
       JournalError(problem) => give_up(problem.message)
+      Garbled(problem) => give_up(problem.message)
       io.Error(reason) => give_up("{reason}")
       zone.UnknownZone(reason) => give_up("{reason}")
     }

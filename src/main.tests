@@ -1,7 +1,7 @@
 // These tests run the real main on a simulated machine, whose clock starts just after 09:00.
 import server/scenarios {
-  CommandResult, HostProcess, power_loss, read_file, run_command, set_disk_fault, start_command,
-  wait, write_file,
+  CommandResult, HostProcess, check_concurrent, power_loss, read_file, run_command, set_disk_fault,
+  start_command, wait, write_file,
 }
 import ./farms { estancia_map }
 
@@ -223,5 +223,36 @@ test "a day can't go on with another map, or from a damaged file" with scenarios
       write_file("day/day.json", saved.replace(was, now))
       expect run_command("run map day") == refused("day.json is damaged")
     }
+  })
+}
+
+test "a report that comes after dark can still be recorded" with scenarios {
+  with_estancia(() => {
+    _ = run_command("run map day", input: "")
+    wait(12h)
+    expect run_command("confirm day 1 Vacas Monte 80")
+      == refused("that isn't the herd of that move")
+    expect run_command("confirm day 1 Terneros Monte 80").stdout
+      == "Ana, move 1: copied, Terneros in Monte, 80 head, 5 short of 85.\n\n"
+        + run_command("report day").stdout
+    expect run_command("report day").stdout.ends_with("with Ana: 80 head, 5 short of 85.\n")
+  })
+}
+
+table Concurrent | arguments: Str {
+  first_move     | "confirm day 1 Terneros Monte 80"
+  second_move    | "confirm day 2 Novillos Tajamar 120"
+  report         | "report day"
+}
+
+test "two commands at once act as if one ran after the other" (
+  first: Concurrent,
+  second: Concurrent,
+) with scenarios {
+  with_estancia(() => {
+    _ = run_command("run map day", input: "")
+    check_concurrent(first.arguments, second.arguments, reads: ["report day"], busy: [
+      "is using that folder",
+    ])
   })
 }

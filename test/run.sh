@@ -50,3 +50,6 @@ wait_for 'Novillos   118  Sur, its destination'
 
 "$PROGRAM" report day > out || true
 wait_for 'Move 1, Novillos from Norte to Tajamar with Ana: 118 head, 2 short of 120.'
+
+"$PROGRAM" confirm day 1 Novillos Tajamar 120 > out || true
+wait_for 'Move 3, Novillos from Tajamar to Sur with Ana: 118 head, 2 short of 120.'
