@@ -62,7 +62,7 @@ test "a rider whose report didn't fit is called, and nobody is told to start mea
   for line in ["1 AB B 100", "1 AB D 100"] { _ = dispatcher.hear(line, 20) }
   expect dispatcher.call_riders(29).is_empty()
   expect dispatcher.call_riders(30) == [
-    "R1, move 1: where is AB, and how many head?",
+    "R1, move 1: did that move leave AB in B, and how many head?",
     "R2, move 2: where is CD, and how many head? If you haven't started, stay there.",
   ]
 }

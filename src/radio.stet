@@ -58,13 +58,16 @@ pub fn order_text(day: Day, id: MoveId) -> Text { "{address(day, id)}: {instruct
 // Asks for news of a move. The order may have been lost, so it's repeated if it's still safe to
 // follow.
 pub fn call_text(day: Day, id: MoveId, now: Minute) -> Text {
-  question = "where is {herd_name(day, id)}, and how many head?"
-  if day.moves[id].is_open() and now <= latest_start(day, id) and not day.is_in_doubt() {
-    return "{address(day, id)}: {question} If you haven't started, {instructions(day, id)}"
+  herd = herd_name(day, id)
+  if day.moves[id].confirmed is some(known) {
+    // The herd may have gone on since, so this asks about that move and not about now.
+    pasture = day.farm.places[known.pasture].name
+    return "{address(day, id)}: did that move leave {herd} in {pasture}, and how many head?"
   }
 
-  warning = if day.moves[id].is_open() { " If you haven't started, stay there." } else { "" }
-  "{address(day, id)}: {question}{warning}"
+  may_start = now <= latest_start(day, id) and not day.is_in_doubt()
+  advice = if may_start { instructions(day, id) } else { "stay there." }
+  "{address(day, id)}: where is {herd}, and how many head? If you haven't started, {advice}"
 }
 
 // Reads a report back, so that the rider can tell whether it was heard right.
