@@ -30,3 +30,6 @@
   counted, apart from what the map allows for the pasture that it starts in.
 - A folder holds one day, whose date is that of the run that sent its first move. Its map can't
   change, apart from comments and spacing.
+- The planner puts herds at their destinations first, and few moves second. It doesn't favor a large
+  herd, or one that starts without water.
+- The clock keeps the offset from UTC that it had when the day began.

@@ -1,4 +1,79 @@
 # Move the Herds Today
 
-Guides riders who move several cattle herds through shared lanes and gates. SPEC.md has the brief,
-and examples/estancia.txt is a map.
+`herds` guides riders who move several cattle herds through shared lanes and gates. It runs separate
+moves together, parks a herd in a spare pasture to untangle a swap, and by dark reports where every
+herd is and where counts fell short.
+
+    stet build                                          # writes tmp/main
+    tmp/main plan examples/estancia.txt --start 07:00   # look over the day first
+    tmp/main run examples/estancia.txt tmp/today        # run it, in daylight
+    tmp/main report tmp/today                           # at any time, even during the run
+    tmp/main confirm tmp/today 1 Terneros Monte 84      # a report that came after the run ended
+
+`run` keeps the day in the folder that you name. If it's stopped, run the same command again, and it
+goes on with the same routes reserved. Use a new folder for each day. Times are the machine's local
+time, so check its clock and time zone.
+
+The exit code is 0 if every herd is at its destination and every count matches, 1 if there's something
+to look into, and 2 if the command couldn't do its job.
+
+## The map
+Each line is one of these, and `#` begins a comment. [examples/estancia.txt](examples/estancia.txt) is
+a whole map.
+
+| Line | Meaning |
+|-|-|
+| `dark 20:00` | Every move has to be expected to end before this |
+| `rider Ana` | A rider, or a crew, who drives one herd at a time |
+| `pasture Norte water 15` | A pasture, with `water` or `dry`, and the minutes that a herd takes to cross it |
+| `lane Callejón 30` | A lane and its minutes. List a long lane in stretches if herds may use them at once |
+| `gate Blanca Norte Callejón` | A two-way gate between any two places that are listed above it |
+| `herd Novillos 120 Norte Sur` | A herd, its head count, where it is and where it has to go |
+
+Names are single words, and their capitals don't matter. List every herd on the land, and give one
+that stays put the same pasture twice. A move is expected to take the minutes of all the places on its
+route, including both ends.
+
+## The radio
+`run` prints what to say on the radio, with the gates in brackets. Type each rider's report as
+`MOVE HERD PASTURE HEAD`, or have a radio bridge write it to standard input.
+
+    09:00 Ana, move 1: take Terneros, 85 head, Bañado [Cimbra] Monte. About 35 min. Don't start after 19:24.
+    1 Terneros Monte 84
+    09:35 Ana, move 1: copied, Terneros in Monte, 84 head, 1 short of 85.
+
+- A rider who never left, turned back or stopped on the way reports that pasture, and the day is
+  planned again from there.
+- A garbled report gets "Say again", and a repeated one changes nothing. One with a new count corrects
+  the old count, and the final report shows both.
+- A rider who's ten minutes overdue is called every ten minutes. The route stays reserved, and other
+  herds wait for it or go around.
+- A report that puts a herd where it shouldn't be stops new moves until the rider clears it up.
+
+The run ends with its report at dark, or sooner if there's nothing left to move or confirm, or if
+standard input closes.
+
+## What's proved
+Every move goes through one check, in src/day.stet, when it's sent. It's proved that the moves which
+pass it keep these rules, for any map and whatever the riders report:
+
+- No two herds are on record in the same pasture. An unconfirmed move shares no lane, pasture or rider
+  with another, and its route has no other herd on it.
+- A move's route never changes, and stays reserved until a report puts its herd on that route.
+- By the map's minutes and the time that it was sent, every move ends at water before dark.
+- No move is sent while a report that doesn't fit is outstanding.
+- A move's difference is its count less the herd's count before it, so a herd's differences add up to
+  all that it has gained or lost. A corrected count is kept.
+
+The planner isn't proved to propose only such moves. That's checked on every call, and the program
+stops if it fails.
+
+## What's only tested
+- Reading the map, the clock and the riders' reports, and the wording of orders and of the dusk report.
+  Whole days are played against simulated riders, over a radio that loses, delays and repeats messages.
+- That an order survives a kill, a power cut or a full disk. The proof only says that the save is
+  called, and succeeds, before the order is printed.
+- That the planner finds a way. On generated farms of six pastures it gets every herd home whenever an
+  exhaustive search can, given enough daylight. Its search has a limit, so on a large tangled farm or a
+  short day it may bring home fewer herds than the best plan would. `plan` shows that beforehand. It
+  takes about a second for 60 herds in 200 pastures, and 6 seconds for 1,000 herds in 5,000.

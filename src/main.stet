@@ -17,10 +17,9 @@ import ./wall_clock { WallClock }
 data Options { command: Command }
 
 type Command =
-  | plan(map: cli.File, PlanOptions)  // show the moves, supposing that all of them run to time
-  // send the moves, and read the riders' reports from standard input
-  | run(map: cli.File, folder: cli.File)
-  | report(folder: cli.File)  // show where the herds are, even while the day is running
+  | plan(map: cli.File, PlanOptions)               // show the moves, if all of them run to time
+  | run(map: cli.File, folder: cli.File)           // send moves, and read reports from stdin
+  | report(folder: cli.File)                       // show where the herds are, even during a run
   | confirm(folder: cli.File, report: List<Text>)  // record a report that comes after the run
 
 data PlanOptions {
