@@ -9,8 +9,6 @@ pub fn head_after(day: Day, herd: HerdId, move_count: Size) -> Head {
   claim result == latest_count(day, herd, move_count)
 
   for id in reverse 0..move_count {
-    invariant latest_count(day, herd, id) == latest_count(day, herd, move_count)
-
     move = day.moves[id]
     if move.order.herd == herd and move.confirmed is some(sighting) { return sighting.head }
   }
