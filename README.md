@@ -60,7 +60,7 @@ pass it keep these rules, for any map and whatever the riders report:
 - No two herds are on record in the same pasture. An unconfirmed move shares no lane, pasture or rider
   with another, and its route has no other herd on it.
 - A move's route never changes, and stays reserved until a report puts its herd on that route.
-- By the map's minutes and the time that it was sent, every move ends at water before dark.
+- Every move is expected to end at water before dark, by the map's minutes and the time it was sent.
 - No move is sent while a report that doesn't fit is outstanding.
 - A move's difference is its count less the herd's count before it, so a herd's differences add up to
   all that it has gained or lost. A corrected count is kept.
