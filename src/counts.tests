@@ -1,11 +1,16 @@
-import ./day { Order, Sighting }
+import ./day { Order, Report, Sighting }
 import ./farms { estancia, route }
+
+fn arrival(day: Day, move: MoveId, head: Head) -> Report {
+  sighting = Sighting { pasture: day.moves[move].order.target(), head }
+  Report { move, sighting, is_stopped: false }
+}
 
 fn drive(edit day: Day, herd: HerdId, names: Str, head: Head) {
   order = Order { herd, rider: 0, route: route(day.farm, names) }
   id = day.send(order, 9 * 60)
   expect difference(day, id) == 0
-  expect day.hear(id, Sighting { pasture: order.target(), head }) == :confirmed
+  expect day.hear(arrival(day, id, head)) == :confirmed
 }
 
 fn differences(day: Day) -> List<Int> { List.filled_by(day.moves.size, id => difference(day, id)) }
@@ -24,6 +29,6 @@ test "a correction moves the difference to where it belongs" {
   drive(edit day, 0, "Norte Callejón Tajamar", 12)
   drive(edit day, 0, "Tajamar Callejón Norte", 119)
   expect differences(day) == [-108, 107]
-  expect day.hear(0, Sighting { pasture: day.moves[0].order.target(), head: 120 }) == :recounted
+  expect day.hear(arrival(day, 0, 120)) == :recounted
   expect differences(day) == [0, -1]
 }

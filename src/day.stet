@@ -1,5 +1,6 @@
 // Where the herds are and which moves they've been sent on. The safety rules are all here. The
 // planner only proposes moves, and nothing outside this module can change a Day.
+import json { Json }
 import ./farm { Farm, Head, HerdId, PlaceId, RiderId }
 import ./minutes { Minute }
 
@@ -22,7 +23,26 @@ pub data Move {
   doubt: Sighting? = none,
 }
 
-pub data Report { move: MoveId, sighting: Sighting }
+pub data Report {
+  move: MoveId,
+  sighting: Sighting,
+  // Whether the rider said that the herd stays there.
+  is_stopped: Bool,
+}
+
+pub Report is Json {
+  version = 2
+
+  // In version 1 any report on the route ended its move, and the route may have been given away.
+  fn upgrade(take old: ReportV1) -> Report {
+    Report { move: old.move, sighting: old.sighting, is_stopped: true }
+  }
+}
+
+data ReportV1 { move: MoveId, sighting: Sighting }
+
+pub ReportV1 is Json
+
 pub data Sent { order: Order, minute: Minute }
 pub type Event = sent(Sent) | heard(Report)
 
@@ -150,34 +170,37 @@ pub type Verdict = confirmed | recounted | repeated | doubted
 
 // Takes in a rider's report on a move. The first one that's on the route ends the move and frees
 // the route. A rider who turned back or stopped on the way names that pasture and not the target.
-pub fn Day.hear(edit self, id: MoveId, sighting: Sighting) -> Verdict {
-  require id < @moves.size, @farm.is_pasture(sighting.pasture)
+pub fn Day.hear(edit self, report: Report) -> Verdict {
+  require report.move < @moves.size, @farm.is_pasture(report.sighting.pasture)
+  spec id = report.move
+  spec seen = report.sighting
   spec before = old @moves[id]
 
   // A report never touches another move, and only frees a route if the herd was seen on it.
   claim every other, move in old @moves { other == id or @moves[other] == move }
-  claim (result == :confirmed) == (before.is_open() and before.order.route.has(sighting.pasture))
+  claim (result == :confirmed) == (before.is_open() and before.order.route.has(seen.pasture))
   claim if result == :doubted {
-    @moves[id] == Move { ..before, doubt: sighting }
+    @moves[id] == Move { ..before, doubt: seen }
   } else {
-    @moves[id].confirmed == sighting and @moves[id].doubt is none
+    @moves[id].confirmed == seen and @moves[id].doubt is none
   }
 
   // A herd is only believed to have moved when its move is confirmed.
   claim every herd, pasture in old @positions {
     @positions[herd]
-      == if result == :confirmed and herd == before.order.herd { sighting.pasture } else { pasture }
+      == if result == :confirmed and herd == before.order.herd { seen.pasture } else { pasture }
   }
 
   // A correction doesn't erase the count before it.
-  claim if before.confirmed is some(known) and result != :doubted and known.head != sighting.head {
+  claim if before.confirmed is some(known) and result != :doubted and known.head != seen.head {
     @moves[id].earlier_counts == before.earlier_counts + [known.head]
   } else {
     @moves[id].earlier_counts == before.earlier_counts
   }
 
-  @history.push(:heard(Report { move: id, sighting }))
-  edit move = @moves[id]
+  @history.push(:heard(report))
+  sighting = report.sighting
+  edit move = @moves[report.move]
   if not move.fits(sighting.pasture) {
     move.doubt = sighting
     return :doubted

@@ -15,6 +15,10 @@ fn seen_in(name: Str, head: Head) -> Sighting {
   Sighting { pasture: place(estancia(), name), head }
 }
 
+fn report_on(move: MoveId, name: Str, head: Head, is_stopped: Bool = false) -> Report {
+  Report { move, sighting: seen_in(name, head), is_stopped }
+}
+
 // Ana has been sent to park Novillos in Tajamar, and that's move 0.
 fn day_with_one_move() -> Day {
   var day = Day.new(estancia())
@@ -50,7 +54,7 @@ test "a move has to end at least a minute before dark" {
 test "a dry pasture is no place to end a move" {
   var day = Day.new(estancia())
   id = day.send(order(vaquillonas, ana, "Cerro Costa Callejón Tajamar"), nine)
-  expect day.hear(id, seen_in("Tajamar", 60)) == :confirmed
+  expect day.hear(report_on(id, "Tajamar", 60)) == :confirmed
   expect day.refusal(order(terneros, ana, "Bañado Costa Cerro"), nine) == :no_water
 }
 
@@ -58,45 +62,45 @@ test "only a confirmation frees a route" {
   var day = day_with_one_move()
   next = order(1, beto, "Sur Callejón Norte")
   expect day.send(next, 18 * 60) fails :route_is_taken
-  expect day.hear(0, seen_in("Monte", 120)) == :doubted
+  expect day.hear(report_on(0, "Monte", 120)) == :doubted
   expect day.moves[0].is_open()
   expect day.send(next, 18 * 60) fails :herd_is_astray
-  expect day.hear(0, seen_in("Tajamar", 120)) == :confirmed
+  expect day.hear(report_on(0, "Tajamar", 120)) == :confirmed
   expect day.send(next, 18 * 60) == 1
 }
 
 test "a herd that turned back still holds its pasture" {
   var day = day_with_one_move()
-  expect day.hear(0, seen_in("Norte", 120)) == :confirmed
+  expect day.hear(report_on(0, "Norte", 120)) == :confirmed
   expect day.refusal(order(1, beto, "Sur Callejón Norte"), nine) == :route_is_taken
   expect day.refusal(order(1, beto, "Sur Callejón Tajamar"), nine) is none
 }
 
 test "a repeat changes nothing, and a new count corrects the old one" {
   var day = day_with_one_move()
-  expect day.hear(0, seen_in("Tajamar", 12)) == :confirmed
-  expect day.hear(0, seen_in("Tajamar", 12)) == :repeated
-  expect day.hear(0, seen_in("Tajamar", 120)) == :recounted
+  expect day.hear(report_on(0, "Tajamar", 12)) == :confirmed
+  expect day.hear(report_on(0, "Tajamar", 12)) == :repeated
+  expect day.hear(report_on(0, "Tajamar", 120)) == :recounted
   expect day.moves[0].confirmed == seen_in("Tajamar", 120) and day.moves[0].earlier_counts == [12]
 }
 
 test "a late repeat doesn't bring a herd back from its next move" {
   var day = day_with_one_move()
-  expect day.hear(0, seen_in("Tajamar", 120)) == :confirmed
+  expect day.hear(report_on(0, "Tajamar", 120)) == :confirmed
   expect day.send(order(novillos, ana, "Tajamar Callejón Norte"), nine) == 1
-  expect day.hear(0, seen_in("Tajamar", 120)) == :repeated
+  expect day.hear(report_on(0, "Tajamar", 120)) == :repeated
   expect day.moves[1].is_open()
-  expect day.hear(1, seen_in("Norte", 120)) == :confirmed
-  expect day.hear(0, seen_in("Tajamar", 120)) == :repeated
+  expect day.hear(report_on(1, "Norte", 120)) == :confirmed
+  expect day.hear(report_on(0, "Tajamar", 120)) == :repeated
   expect day.positions[novillos] == place(day.farm, "Norte")
 }
 
 test "a report that contradicts a confirmation holds every move until it's cleared up" {
   var day = day_with_one_move()
   elsewhere = order(terneros, beto, "Bañado Monte")
-  expect day.hear(0, seen_in("Tajamar", 120)) == :confirmed
-  expect day.hear(0, seen_in("Norte", 120)) == :doubted
+  expect day.hear(report_on(0, "Tajamar", 120)) == :confirmed
+  expect day.hear(report_on(0, "Norte", 120)) == :doubted
   expect day.refusal(elsewhere, nine) == :herd_is_astray
-  expect day.hear(0, seen_in("Tajamar", 120)) == :repeated
+  expect day.hear(report_on(0, "Tajamar", 120)) == :repeated
   expect day.refusal(elsewhere, nine) is none
 }

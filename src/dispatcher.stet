@@ -24,7 +24,7 @@ pub fn Dispatcher.new(take day: Day) -> Dispatcher { Dispatcher { day } }
 // Takes in a line from the radio, and returns the answer to it.
 pub fn Dispatcher.hear(edit self, line: [u8], now: Minute) -> Text {
   report = radio.parse_report(@day, line) catch reason { return radio.say_again_text(reason) }
-  verdict = @day.hear(report.move, report.sighting)
+  verdict = @day.hear(report)
   @planned_at = none
   if verdict is :doubted { @next_calls[report.move] = now + minutes_between_calls }
   radio.answer_text(@day, report, verdict)

@@ -44,7 +44,7 @@ fn replay(saved: Saved) -> Day {
       :heard(report) => {
         is_known = report.move < day.moves.size and day.farm.is_pasture(report.sighting.pasture)
         if not is_known { fail JournalError.damaged }
-        _ = day.hear(report.move, report.sighting)
+        _ = day.hear(report)
       }
     }
   }

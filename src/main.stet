@@ -62,7 +62,7 @@ fn confirm(folder: Path, words: [Text]) -> u8 {
   _lock = journal.lock(folder)
   var (kept, day) = journal.load(folder)
   heard = radio.parse_report(day, words.join(" "))
-  verdict = day.hear(heard.move, heard.sighting)
+  verdict = day.hear(heard)
   kept.save(day)
   io.write_stdout("{radio.answer_text(day, heard, verdict)}\n\n")
   print_report(day)

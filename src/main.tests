@@ -256,3 +256,88 @@ test "two commands at once act as if one ran after the other" (
     ])
   })
 }
+
+// Vacas and Toros both need Calle, and Vacas cross the pasture Bajo on their way.
+const calle_map = """
+  dark 20:00
+  rider Ana
+  rider Beto
+  pasture Sur water 10
+  pasture Bajo water 10
+  pasture Norte water 10
+  pasture Cerro water 10
+  pasture Isla water 10
+  pasture Monte water 10
+  lane Calle 20
+  gate Vieja Sur Calle
+  gate Paso Calle Bajo
+  gate Blanca Bajo Norte
+  gate Piedra Cerro Calle
+  gate Molino Calle Isla
+  gate Cimbra Isla Monte
+  herd Terneros 85 Isla Monte
+  herd Vacas 200 Sur Norte
+  herd Toros 20 Cerro Isla
+
+  """
+
+// A day that was saved with version 1 reports. Terneros are home, and Beto has move 2, with Vacas.
+fn with_version_1_day(later_events: [Str], scene: fn()) {
+  var events: List<Str> = [
+    `{"sent":{"order":{"herd":0,"rider":0,"route":[4,5]},"minute":420}}`,
+    `{"sent":{"order":{"herd":1,"rider":1,"route":[0,6,1,2]},"minute":420}}`,
+    `{"heard":{"move":0,"sighting":{"pasture":5,"head":85}}}`,
+  ]
+  events.extend(later_events)
+  saved = `{"map":"MAP","midnight":"2027-01-08T03:00:00.000Z","events":[EVENTS]}`
+    .replace("MAP", calle_map.replace("\n", `\n`))
+    .replace("EVENTS", events.join(","))
+  scenarios.run(main, autostart: false, files: [("day/day.json", saved.bytes)], scene)
+}
+
+// What's printed for that day, with the rest of two herds' rows.
+fn calle_report(
+  vacas: Str,
+  toros: Str = "20  Cerro, NOT in Isla",
+  counts: Str = "No confirmed count differs.",
+) -> Text {
+  """
+    Herd      Head  Where
+    Terneros    85  Monte, its destination
+    Vacas      {vacas}
+    Toros       {toros}
+
+    {counts}
+
+    """
+}
+
+fn unsettled(stdout: Str) -> CommandResult { CommandResult { exit_code: 1, stdout } }
+
+test "a report may end with stopped, and with no other word" with scenarios {
+  with_version_1_day([], () => {
+    expect run_command("confirm day 2 Vacas Sur 200 going")
+      == refused("a report is MOVE HERD PASTURE HEAD")
+    expect run_command("confirm day 2 Vacas Norte 200 stopped") == unsettled(
+      "Beto, move 2: copied, Vacas in Norte, 200 head.\n\n"
+        + calle_report("200  Norte, its destination")
+    )
+  })
+}
+
+test "a move that a version 1 report ended stays ended, even once it's saved again" with scenarios {
+  later_events: List<Str> = [
+    `{"heard":{"move":1,"sighting":{"pasture":0,"head":200}}}`,
+    `{"sent":{"order":{"herd":2,"rider":0,"route":[3,6,4]},"minute":480}}`,
+  ]
+  with_version_1_day(later_events, () => {
+    expected = calle_report(
+      "200  Sur, NOT in Norte",
+      "20  UNCONFIRMED: move 3 with Ana, due 08:40, on Cerro [Piedra] Calle [Molino] Isla",
+    )
+    expect run_command("report day") == unsettled(expected)
+    expect run_command("confirm day 2 Vacas Sur 200")
+      == unsettled("Beto, move 2: already copied, Vacas in Sur, 200 head.\n\n" + expected)
+    expect run_command("report day") == unsettled(expected)
+  })
+}

@@ -14,11 +14,13 @@ pub table Garbled | message: Str {
   bad_count       | "the head count isn't a number"
 }
 
-// Reads a report such as "3 Novillos Sur 118". It has to name both the move and its herd, so that
-// one misheard digit can't free another rider's route.
+// Reads a report such as "3 Novillos Sur 118", which may end with "stopped". It has to name both
+// the move and its herd, so that one misheard digit can't free another rider's route.
 pub fn parse_report(day: Day, line: [u8]) -> Report {
   words = (line.utf8() else fail Garbled.wrong_form).words().list()
-  [number_text, herd, pasture_name, head_text] = words else fail Garbled.wrong_form
+  [number_text, herd, pasture_name, head_text, ..] = words else fail Garbled.wrong_form
+  is_stopped = words[4..] is [word] and word.equals_no_case_ascii("stopped")
+  if words.size > 4 and not is_stopped { fail Garbled.wrong_form }
 
   number = number_text.to_int() else fail Garbled.wrong_form
   if not 1 <= number <= day.moves.size { fail Garbled.unknown_move }
@@ -30,7 +32,7 @@ pub fn parse_report(day: Day, line: [u8]) -> Report {
   }) else fail Garbled.unknown_place
 
   head = parse_head(head_text) else fail Garbled.bad_count
-  Report { move, sighting: Sighting { pasture, head } }
+  Report { move, sighting: Sighting { pasture, head }, is_stopped }
 }
 
 fn herd_name(day: Day, id: MoveId) -> Str { day.farm.herds[day.moves[id].order.herd].name }

@@ -17,8 +17,11 @@ test "an order names the rider, the gates and the last time to start" {
 
 test "a report may have any spacing and capitals" {
   day = day_with_two_moves()
+  sighting = Sighting { pasture: place(day.farm, "Bañado"), head: 85 }
   expect parse_report(day, " 1  terneros\tBAÑADO 85 ")
-    == Report { move: 0, sighting: Sighting { pasture: place(day.farm, "Bañado"), head: 85 } }
+    == Report { move: 0, sighting, is_stopped: false }
+  expect parse_report(day, "1 Terneros Bañado 85  {each("stopped", "STOPPED", "sToPPed")} ")
+    == Report { move: 0, sighting, is_stopped: true }
 }
 
 fn garbling_of(line: Str) -> Garbled? {
@@ -31,6 +34,10 @@ test garbling_of {
   "2 Novillos Tajamar 0"                    => none
   "2 Novillos Tajamar"                      => :wrong_form
   "2 Novillos Tajamar 1 20"                 => :wrong_form
+  "2 Novillos Tajamar 120 stop"             => :wrong_form
+  "2 Novillos Tajamar 120 not stopped"      => :wrong_form
+  "2 Novillos Tajamar 120 stopped briefly"  => :wrong_form
+  "2 Novillos Tajamar stopped"              => :bad_count
   "two Novillos Tajamar 120"                => :wrong_form
   "0 Novillos Tajamar 120"                  => :unknown_move
   "3 Novillos Tajamar 120"                  => :unknown_move
@@ -43,7 +50,7 @@ test garbling_of {
 
 fn answer_to(edit day: Day, line: Str) -> Text {
   report = parse_report(day, line)
-  verdict = day.hear(report.move, report.sighting)
+  verdict = day.hear(report)
   answer_text(day, report, verdict)
 }
 

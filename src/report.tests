@@ -1,4 +1,4 @@
-import ./day { Order, Sighting }
+import ./day { Order, Report, Sighting }
 import ./farms { estancia, place, route, sketch }
 
 fn send(edit day: Day, herd: HerdId, rider: Size, names: Str) -> MoveId {
@@ -6,7 +6,8 @@ fn send(edit day: Day, herd: HerdId, rider: Size, names: Str) -> MoveId {
 }
 
 fn hear(edit day: Day, id: MoveId, pasture: Str, head: Size) {
-  _ = day.hear(id, Sighting { pasture: place(day.farm, pasture), head })
+  sighting = Sighting { pasture: place(day.farm, pasture), head }
+  _ = day.hear(Report { move: id, sighting, is_stopped: false })
 }
 
 test "the report says where each herd is, and which counts differed" {
