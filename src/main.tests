@@ -341,3 +341,20 @@ test "a move that a version 1 report ended stays ended, even once it's saved aga
     expect run_command("report day") == unsettled(expected)
   })
 }
+
+test "a rider who answers a call and rides on keeps the lane" with scenarios {
+  scenarios.run(main, autostart: false, files: [("map", calle_map.bytes)], () => {
+    process = start_command("run map day")
+    radio_after(process, 20m, "1 Terneros Monte 85\n")
+    wait(40m)
+    expect process.stdout().contains("10:00 Beto, move 2: where is Vacas, and how many head?")
+
+    radio_after(process, 1m, "2 Vacas {each("Sur", "Bajo")} 200\n")
+    wait(10m)
+    expect not process.stdout().contains("move 3")
+    expect process.stdout().contains("10:10 Beto, move 2: where is Vacas, and how many head?")
+
+    radio_after(process, 1m, "2 Vacas Norte 200\n")
+    expect process.stdout().contains("10:12 Ana, move 3: take Toros")
+  })
+}
