@@ -75,6 +75,10 @@ pub type Day {
       }
     }
   }
+  // A move only gives up its route once its rider has said that the herd has arrived or stopped.
+  claim every id, move in @moves {
+    move.confirmed is none or @history.any(event => says_herd_is_at_rest(event, id, move.order))
+  }
   // Every move was expected to end at water before dark.
   claim every move in @moves {
     is_expected_at_water_by_dark(@farm, move.order.route, move.sent)
@@ -88,6 +92,13 @@ pub type Day {
   claim every method {
     @history.size > (old @history).size or (@moves == old @moves and @positions == old @positions)
   }
+
+spec fn says_herd_is_at_rest(event: Event, id: Int, order: Order) -> Bool {
+  event is :heard(report)
+    and report.move == id
+    and order.route.has(report.sighting.pasture)
+    and (report.is_stopped or order.route.last() == report.sighting.pasture)
+}
 
 spec fn is_expected_at_water_by_dark(farm: Farm, route: [PlaceId], start: Int) -> Bool {
   route.last() is some(end)

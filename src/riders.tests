@@ -32,6 +32,8 @@ type Range {
   drives: List<Drive> = [],
   // Reports that are on their way, with the minute that each arrives.
   airborne: List<(Int, Text)> = [],
+  // Reports that got through, in order.
+  arrived: List<Text> = [],
 }
 
 fn Range.happens(edit self, percent: Int) -> Bool { @rng.below(100) < percent }
@@ -40,20 +42,48 @@ fn between(text: Str, before: Str, after: Str) -> Str {
   (text.cut_text(before).1 else panic("no {before} in {text}")).cut_text(after).0
 }
 
-// A rider who has finished answers any question, and one who hasn't started obeys any order.
+// A rider answers any question truthfully, whether before, during or after the drive. One who
+// hasn't started obeys any order.
 fn Range.hear(edit self, message: Str, now: Int) {
   if not message.contains(", move ") or @happens(@luck.radio) { return }
   number = between(message, ", move ", ":").to_int() else panic("no number in {message}")
   if @drives.first_where(drive => drive.number == number) is some(drive) {
-    if message.contains("?") and drive.outcome is some(outcome) { @say(outcome, now) }
-  } else if message.contains("take ") {
-    @set_out(number, message, now)
+    if not message.contains("?") { return }
+    answer = drive.outcome else @news_of(drive)
+    @say(answer, now)
+    return
   }
+
+  if message.contains("where is ") {
+    herd = @herd_named(between(message, "where is ", ","))
+    @say(@wording(number, herd, @positions[herd], @heads[herd]), now)
+  }
+
+  if message.contains("take ") { @set_out(number, message, now) }
+}
+
+fn Range.herd_named(self, name: Str) -> Size {
+  @farm.herds.find_where(herd => herd.name == name) else panic("no herd {name}")
+}
+
+fn Range.pastures_of(self, drive: Drive) -> List<PlaceId> {
+  drive.route.filter(place => @farm.places[place].ground is not :lane)
+}
+
+fn Range.wording(self, number: Int, herd: Size, pasture: PlaceId, head: Int) -> Text {
+  "{number} {@farm.herds[herd].name} {@farm.places[pasture].name} {head}"
+}
+
+// A herd that's under way is in any pasture but its last, and may have stragglers.
+fn Range.news_of(edit self, drive: Drive) -> Text {
+  pastures = @pastures_of(drive)
+  pasture = pastures[@rng.below(pastures.size - 1)]
+  head = @heads[drive.herd] - @rng.below(3)
+  @wording(drive.number, drive.herd, pasture, head)
 }
 
 fn Range.set_out(edit self, number: Int, order: Str, now: Int) {
-  herd = @farm.herds.find_where(herd => herd.name == between(order, "take ", ","))
-    else panic("no herd in {order}")
+  herd = @herd_named(between(order, "take ", ","))
   names = between(order, " head, ", ". About").words().filter(word => not word.starts_with("["))
   route = names.map(name => place(@farm, name))
   minutes = 10 * route.size
@@ -76,13 +106,13 @@ fn Range.ride(edit self, now: Int) {
   for index in 0..@drives.size {
     drive = @drives[index]
     if drive.ends != now { continue }
-    pastures = drive.route.filter(place => @farm.places[place].ground is not :lane)
+    pastures = @pastures_of(drive)
     stop = if @happens(@luck.trail) { @rng.below(pastures.size) } else { pastures.size - 1 }
     lost = if @happens(@luck.trail) { @rng.below(4) - 1 } else { 0 }
     @positions[drive.herd] = pastures[stop]
     @heads[drive.herd] -= lost
-    outcome = "{drive.number} {@farm.herds[drive.herd].name} "
-      + "{@farm.places[pastures[stop]].name} {@heads[drive.herd]}"
+    var outcome = @wording(drive.number, drive.herd, pastures[stop], @heads[drive.herd])
+    if stop < pastures.size - 1 or @happens(50) { outcome.add(" stopped") }
     @drives[index] = Drive { ..drive, outcome, lost }
     @say(outcome, now)
   }
@@ -93,6 +123,14 @@ fn Range.say(edit self, report: Text, now: Int) {
   if @happens(@luck.radio) { @airborne.push((now + 1 + @rng.below(90), report)) }
   if @happens(@luck.radio) { @airborne.push((now + 1, "99" + report)) }
   if not @happens(@luck.radio) { @airborne.push((now, report)) }
+}
+
+// Whether an answer from on the way got through after the drive's outcome did. Nothing tells that
+// from a correction, so the rider has to give the outcome again.
+fn Range.is_contradicted(self, drive: Drive) -> Bool {
+  drive.outcome is some(outcome)
+    and @arrived.has(outcome)
+    and @arrived.last_where(report => report.starts_with("{drive.number} ")) != outcome
 }
 
 fn live_a_day(farm: Farm, luck: Luck, seed: u32) -> (Day, Range) {
@@ -108,7 +146,9 @@ fn live_a_day(farm: Farm, luck: Luck, seed: u32) -> (Day, Range) {
   for now in 0..=farm.dark {
     range.ride(now)
     for (arrives, report) in range.airborne {
-      if arrives <= now { _ = dispatcher.hear(report, now) }
+      if arrives > now { continue }
+      _ = dispatcher.hear(report, now)
+      range.arrived.push(report)
     }
 
     range.airborne.retain(((arrives, _)) => arrives > now)
@@ -117,6 +157,12 @@ fn live_a_day(farm: Farm, luck: Luck, seed: u32) -> (Day, Range) {
     }
 
     if dispatcher.is_finished(now) { break }
+  }
+
+  for drive in range.drives {
+    if range.is_contradicted(drive) and drive.outcome is some(outcome) {
+      _ = dispatcher.hear(outcome, farm.dark)
+    }
   }
 
   (dispatcher.day, range)
