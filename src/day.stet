@@ -16,6 +16,8 @@ pub data Sighting { pasture: PlaceId, head: Head }
 pub data Move {
   order: Order,
   sent: Minute,
+  // The latest sighting on the way, until the move is confirmed.
+  news: Sighting? = none,
   confirmed: Sighting? = none,
   // Counts that a later one corrected, oldest first.
   earlier_counts: List<Head> = [],
@@ -177,23 +179,28 @@ pub fn Day.send(edit self, order: Order, now: Minute) -> MoveId {
   @moves.size - 1
 }
 
-pub type Verdict = confirmed | recounted | repeated | doubted
+pub type Verdict = noted | confirmed | recounted | repeated | doubted
 
-// Takes in a rider's report on a move. The first one that's on the route ends the move and frees
-// the route. A rider who turned back or stopped on the way names that pasture and not the target.
+// Takes in a rider's report on a move. It ends the move, and frees the route, if the herd has
+// reached the target or has stopped on the route. Otherwise the rider may still be driving it.
 pub fn Day.hear(edit self, report: Report) -> Verdict {
   require report.move < @moves.size, @farm.is_pasture(report.sighting.pasture)
   spec id = report.move
   spec seen = report.sighting
   spec before = old @moves[id]
+  spec is_on_open_route = before.is_open() and before.order.route.has(seen.pasture)
 
-  // A report never touches another move, and only frees a route if the herd was seen on it.
+  // A report never touches another move. It frees a route just when the herd is at rest on it.
   claim every other, move in old @moves { other == id or @moves[other] == move }
-  claim (result == :confirmed) == (before.is_open() and before.order.route.has(seen.pasture))
+  claim (result == :confirmed)
+    == (is_on_open_route and says_herd_is_at_rest(:heard(report), id, before.order))
+  claim (result == :noted) == (is_on_open_route and result != :confirmed)
   claim if result == :doubted {
     @moves[id] == Move { ..before, doubt: seen }
+  } else if result == :noted {
+    @moves[id] == Move { ..before, news: seen, doubt: none }
   } else {
-    @moves[id].confirmed == seen and @moves[id].doubt is none
+    @moves[id].confirmed == seen and @moves[id].doubt is none and @moves[id].news is none
   }
 
   // A herd is only believed to have moved when its move is confirmed.
@@ -218,6 +225,12 @@ pub fn Day.hear(edit self, report: Report) -> Verdict {
   }
 
   move.doubt = none
+  if move.is_open() and not report.is_stopped and sighting.pasture != move.order.target() {
+    move.news = sighting
+    return :noted
+  }
+
+  move.news = none
   known = replace(edit move.confirmed, sighting) else {
     @positions[move.order.herd] = sighting.pasture
     return :confirmed

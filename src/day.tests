@@ -71,7 +71,7 @@ test "only a confirmation frees a route" {
 
 test "a herd that turned back still holds its pasture" {
   var day = day_with_one_move()
-  expect day.hear(report_on(0, "Norte", 120)) == :confirmed
+  expect day.hear(report_on(0, "Norte", 120, is_stopped: true)) == :confirmed
   expect day.refusal(order(1, beto, "Sur Callejón Norte"), nine) == :route_is_taken
   expect day.refusal(order(1, beto, "Sur Callejón Tajamar"), nine) is none
 }
@@ -103,4 +103,22 @@ test "a report that contradicts a confirmation holds every move until it's clear
   expect day.refusal(elsewhere, nine) == :herd_is_astray
   expect day.hear(report_on(0, "Tajamar", 120)) == :repeated
   expect day.refusal(elsewhere, nine) is none
+}
+
+test "news frees nothing, and clears up a doubt" {
+  var day = day_with_one_move()
+  expect day.hear(report_on(0, "Monte", 120, is_stopped: each(false, true))) == :doubted
+  expect day.hear(report_on(0, "Norte", 118)) == :noted
+  expect day.refusal(order(1, beto, "Sur Callejón Tajamar"), nine) == :route_is_taken
+  expect day.refusal(order(terneros, ana, "Bañado Monte"), nine) == :rider_is_out
+  expect day.refusal(order(terneros, beto, "Bañado Monte"), nine) is none
+}
+
+test "once a move has ended, the word stopped makes no difference" {
+  var day = day_with_one_move()
+  is_stopped = each(false, true)
+  expect day.hear(report_on(0, "Norte", 120, is_stopped: true)) == :confirmed
+  expect day.hear(report_on(0, "Norte", 120, is_stopped)) == :repeated
+  expect day.hear(report_on(0, "Norte", 119, is_stopped)) == :recounted
+  expect day.hear(report_on(0, "Tajamar", 119, is_stopped)) == :doubted
 }

@@ -17,7 +17,7 @@ test "a herd waits for a silent rider's lane for a while, and then goes around" 
 test "a move that turned back is sent again" {
   var dispatcher = Dispatcher.new(Day.new(sketch("AB", "AB")))
   expect orders_at(edit dispatcher, 0).size == 1
-  _ = dispatcher.hear("1 AB A 99", 0)
+  _ = dispatcher.hear("1 AB A 99 stopped", 0)
   expect orders_at(edit dispatcher, 0) == ["R1, move 2: take AB, 99 head, A [g0.1] B"]
 }
 

@@ -358,3 +358,19 @@ test "a rider who answers a call and rides on keeps the lane" with scenarios {
     expect process.stdout().contains("10:12 Ana, move 3: take Toros")
   })
 }
+
+const vacas_unconfirmed =
+  "200  UNCONFIRMED: move 2 with Beto, due 07:50, on Sur [Vieja] Calle [Paso] Bajo [Blanca] Norte"
+
+fn noted(news: Str) -> Text {
+  "Beto, move 2: noted, {news}. The route is still yours. "
+    + "If the herd stays there, report again and add \"stopped\".\n\n"
+}
+
+test "confirm takes a report on the way as news, which clears up a doubt" with scenarios {
+  with_version_1_day([`{"heard":{"move":1,"sighting":{"pasture":3,"head":200}}}`], () => {
+    expect run_command("report day").stdout.contains("IN DOUBT")
+    expect run_command("confirm day 2 Vacas Bajo 200")
+      == unsettled(noted("Vacas in Bajo, 200 head") + calle_report(vacas_unconfirmed))
+  })
+}

@@ -4,7 +4,7 @@ import ./day { Day, MoveId, Report, Sighting, Verdict }
 import ./farm { is_same_name }
 import ./map_file { parse_head }
 import ./minutes { Minute, format_time }
-import ./report { describe_count, describe_route }
+import ./report { describe_count, describe_news_count, describe_route }
 
 pub table Garbled | message: Str {
   wrong_form      | "a report is MOVE HERD PASTURE HEAD"
@@ -77,6 +77,8 @@ pub fn answer_text(day: Day, report: Report, verdict: Verdict) -> Text {
   id = report.move
   seen = "{herd_name(day, id)} in {day.farm.places[report.sighting.pasture].name}"
   answer = match verdict {
+    :noted => "noted, {seen}, {describe_news_count(day, id, report.sighting)}. "
+      + `The route is still yours. If the herd stays there, report again and add "stopped".`
     :confirmed => "copied, {seen}, {describe_count(day, id)}."
     :recounted => "corrected, {seen}, {describe_count(day, id)}."
     :repeated => "already copied, {seen}, {describe_count(day, id)}."

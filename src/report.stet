@@ -1,7 +1,7 @@
 // The tables that the foreman reads.
 import unicode
 import ./counts
-import ./day { Day, MoveId }
+import ./day { Day, MoveId, Sighting }
 import ./farm { Farm, HerdId, PlaceId }
 import ./minutes { format_time }
 import ./timetable { Timetable }
@@ -23,8 +23,16 @@ pub fn describe_route(farm: Farm, route: [PlaceId]) -> Text {
 
 // The count of a confirmed move, as in "118 head, 2 short of 120".
 pub fn describe_count(day: Day, id: MoveId) -> Text {
+  describe_difference(counts.head_expected(day, id), counts.difference(day, id))
+}
+
+// The same for a count on the way, which isn't the herd's count until the move is confirmed.
+pub fn describe_news_count(day: Day, id: MoveId, news: Sighting) -> Text {
   expected = counts.head_expected(day, id)
-  difference = counts.difference(day, id)
+  describe_difference(expected, news.head - expected)
+}
+
+fn describe_difference(expected: Int, difference: Int) -> Text {
   counted = "{expected + difference} head"
   if difference < 0 { return "{counted}, {-difference} short of {expected}" }
   if difference > 0 { return "{counted}, {difference} over {expected}" }
