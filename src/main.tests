@@ -374,3 +374,40 @@ test "confirm takes a report on the way as news, which clears up a doubt" with s
       == unsettled(noted("Vacas in Bajo, 200 head") + calle_report(vacas_unconfirmed))
   })
 }
+
+test "news is kept and listed, until the report that ends the move replaces it" with scenarios {
+  with_version_1_day([], () => {
+    expect run_command("confirm day 2 Vacas Sur 200")
+      == unsettled(noted("Vacas in Sur, 200 head") + calle_report(vacas_unconfirmed))
+
+    on_the_way = calle_report(
+      vacas_unconfirmed,
+      counts: "Move 2, Vacas from Sur to Norte with Beto: on the way in Bajo, 198 head, 2 short of 200.",
+    )
+    expect run_command("confirm day 2 Vacas Bajo 198")
+      == unsettled(noted("Vacas in Bajo, 198 head, 2 short of 200") + on_the_way)
+    power_loss()
+    expect run_command("report day") == unsettled(on_the_way)
+
+    stopped = calle_report(
+      "199  Bajo, NOT in Norte",
+      counts: "Move 2, Vacas from Sur to Bajo with Beto: 199 head, 1 short of 200.",
+    )
+    expect run_command("confirm day 2 vacas bajo 199 STOPPED")
+      == unsettled("Beto, move 2: copied, Vacas in Bajo, 199 head, 1 short of 200.\n\n" + stopped)
+    expect run_command("report day") == unsettled(stopped)
+  })
+}
+
+test "after a restart, news still holds the lane, and stopped frees it" with scenarios {
+  scenarios.run(main, autostart: false, files: [("map", calle_map.bytes)], () => {
+    _ = run_command("run map day", input: "1 Terneros Monte 85\n2 Vacas Bajo 198\n")
+    power_loss()
+    waiting = run_command("run map day", input: "").stdout
+    expect waiting.starts_with("09:00 Beto, move 2: where is Vacas")
+    expect not waiting.contains("move 3")
+    expect waiting.ends_with("on the way in Bajo, 198 head, 2 short of 200.\n")
+    expect run_command("run map day", input: "2 Vacas Bajo 198 stopped\n").stdout
+      .contains("take Toros")
+  })
+}

@@ -119,8 +119,13 @@ fn move_title(day: Day, id: MoveId) -> Text {
   "Move {id + 1}, {herd} from {from} to {to} with {farm.riders[move.order.rider]}"
 }
 
-// This is none if every count that was heard for the move matched.
+// This is none if the move's latest news matched, or every count since it was confirmed.
 fn count_note(day: Day, id: MoveId) -> Text? {
+  if day.moves[id].news is some(news) and news.head != counts.head_expected(day, id) {
+    pasture = day.farm.places[news.pasture].name
+    return "on the way in {pasture}, {describe_news_count(day, id, news)}"
+  }
+
   earlier = day.moves[id].earlier_counts.map(head => "{head}")
   if not earlier.is_empty() {
     return "{describe_count(day, id)} (earlier counts: {earlier.join(", ")})"

@@ -43,6 +43,43 @@ test "an unconfirmed herd may be anywhere on its route" {
     """
 }
 
+fn count_lines(day: Day) -> Text {
+  day_report(day).cut_text("\n\n").1 else panic("no blank line")
+}
+
+test "only the latest news is listed, if its count differs, and only until the move ends" {
+  var day = Day.new(sketch("ABCD", "AC"))
+  id = send(edit day, 0, 0, "A B C")
+  title = "Move 1, AC from A to C with R1"
+  none_differs = "No confirmed count differs.\n"
+  over = "{title}: on the way in B, 101 head, 1 over 100.\n"
+  steps: List<(Text, Size, Text)> = [
+    ("A", 98, "{title}: on the way in A, 98 head, 2 short of 100.\n"),
+    ("B", 100, none_differs),
+    ("B", 101, over),
+    ("D", 90, over + "{title}: last reported in D with 90 head, which doesn't fit.\n"),
+    ("C", 100, none_differs),
+  ]
+  for (pasture, head, expected) in steps {
+    expect not is_all_well(day)
+    hear(edit day, id, pasture, head)
+    expect count_lines(day) == expected
+  }
+
+  expect is_all_well(day)
+}
+
+test "news is compared with the herd's count before the move, even a corrected one" {
+  var day = Day.new(sketch("ABC", "AC"))
+  first = send(edit day, 0, 0, "A B")
+  hear(edit day, first, "B", 98)
+  second = send(edit day, 0, 0, "B C")
+  hear(edit day, second, "B", 98)
+  expect not count_lines(day).contains("Move 2")
+  hear(edit day, first, "B", 100)
+  expect count_lines(day).ends_with("on the way in B, 98 head, 2 short of 100.\n")
+}
+
 test "all is well only with every herd confirmed at home and no count off" {
   var day = Day.new(sketch("AB", "AB"))
   expect not is_all_well(day)
