@@ -47,6 +47,7 @@ for line in program.stdout:
         assert route[0] == positions[herd] and taken.isdisjoint(route), line
         unconfirmed[number] = (herd, route)
         most_at_once = max(most_at_once, len(unconfirmed))
+        program.stdin.write(f"{number} {herd} {route[0]} 99\n")  # This is only news.
         program.stdin.write(f"{number} {herd} {route[-1]} 100\n")
     elif answer := re.search(r"move (\d+): copied", line):
         herd, route = unconfirmed.pop(answer[1])
