@@ -9,15 +9,19 @@
   its destination. The spare always has water.
 - **May a herd that's already at its destination be moved out of another's way?** Yes, but only if
   it's expected back before dark.
+- **What if news is delayed until after its move has ended?** Nothing tells it from a correction, so
+  it's taken as one. From another pasture it holds new moves, and from the same one its count replaces
+  the last. Either way it's read back, and the rider has to give the last report again.
 
 ## Rules that must always hold
 1. Two herds are never sent into the same lane or pasture.
-2. A move that nobody has confirmed keeps its whole route reserved, however long the radio is silent,
-   and even if the program is restarted.
+2. A move keeps its whole route reserved until its rider says that the herd has arrived or stopped,
+   however long the radio is silent, and even if the program is restarted.
 3. No move starts unless it's expected to end at water before dark.
 4. Any difference in head count is recorded against its move.
 5. A circular wait doesn't stop the day if there's a spare pasture and the daylight to use it.
 6. By dusk I'm told where every herd is, and where counts fell short.
+7. In a day that was saved before reports could say `stopped`, every move that had ended stays ended.
 
 ## Other rules
 - A report that puts a herd off its route, or in another pasture than its move was confirmed in,
@@ -25,6 +29,8 @@
   elsewhere, the rider has to bring it back, or the foreman begins a new day from a corrected map.
 - A count is compared with the herd's count before that move, so a loss is charged only once. A count
   that's too high is recorded too.
+- A count in news is compared the same way, but doesn't become the herd's count. A report that doesn't
+  fit leaves the move's latest news listed.
 - A route may cross empty pastures, with or without water. They're reserved like its lanes.
 - A move takes one rider, and any free rider can take any move. The time to ride to a herd isn't
   counted, apart from what the map allows for the pasture that it starts in.

@@ -42,10 +42,26 @@ route, including both ends.
     1 Terneros Monte 84
     09:35 Ana, move 1: copied, Terneros in Monte, 84 head, 1 short of 85.
 
-- A rider who never left, turned back or stopped on the way reports that pasture, and the day is
-  planned again from there.
-- A garbled report gets "Say again", and a repeated one changes nothing. One with a new count corrects
-  the old count, and the final report shows both.
+**A move keeps its whole route until its rider says that the herd has arrived or stopped.** A report
+may end with the word `stopped`, in any capitals, and any other fifth word is garbled. The rule is the
+same on the radio and for `confirm`:
+
+| The report names | Without `stopped` | With `stopped` |
+|-|-|-|
+| The move's last pasture | Ends the move | Ends the move |
+| Any other pasture of the route, including the first | Is only news | Ends the move there |
+
+    2 Novillos Norte 118
+    09:40 Beto, move 2: noted, Novillos in Norte, 118 head, 2 short of 120. The route is still yours. If the herd stays there, report again and add "stopped".
+
+- After news the move is still unconfirmed, its rider is still out, and calls go on. News clears up a
+  doubt about the move, and survives a restart. If the latest news has a count that differs, the day's
+  report lists it as "on the way". The report that ends the move replaces all its news.
+- A rider who won't leave, has turned back or has stopped on the way adds `stopped`, and the day is
+  planned again from there. The route may go to another herd at once, so that rider mustn't ride on.
+- The word makes no difference off the route, or once the move has ended.
+- A garbled report gets "Say again", and a repeated one changes nothing. Once a move has ended, a new
+  count corrects the old one, and the final report shows both.
 - A rider who's ten minutes overdue is called every ten minutes. The route stays reserved, and other
   herds wait for it or go around.
 - A report that puts a herd where it shouldn't be stops new moves until the rider clears it up.
@@ -59,18 +75,22 @@ pass it keep these rules, for any map and whatever the riders report:
 
 - No two herds are on record in the same pasture. An unconfirmed move shares no lane, pasture or rider
   with another, and its route has no other herd on it.
-- A move's route never changes, and stays reserved until a report puts its herd on that route.
+- A move's route never changes. It stays reserved until a report puts its herd in the route's last
+  pasture, or says that it has stopped on the route, and such a report always ends the move.
 - Every move is expected to end at water before dark, by the map's minutes and the time it was sent.
 - No move is sent while a report that doesn't fit is outstanding.
-- A move's difference is its count less the herd's count before it, so a herd's differences add up to
-  all that it has gained or lost. A corrected count is kept.
+- A confirmed move's difference is its count less the herd's count before it, so a herd's differences
+  add up to all that it has gained or lost. A corrected count is kept.
 
 The planner isn't proved to propose only such moves. That's checked on every call, and the program
 stops if it fails.
 
 ## What's only tested
 - Reading the map, the clock and the riders' reports, and the wording of orders and of the dusk report.
-  Whole days are played against simulated riders, over a radio that loses, delays and repeats messages.
+  Whole days are played against simulated riders, who also answer calls on the way, over a radio that
+  loses, delays and repeats messages.
+- That news survives a restart, and how its count is listed.
+- That a move which had ended in a day saved by an earlier version stays ended.
 - That an order survives a kill, a power cut or a full disk. The proof only says that the save is
   called, and succeeds, before the order is printed.
 - That the planner finds a way. On generated farms of six pastures it gets every herd home whenever an
