@@ -141,8 +141,17 @@ pub table Refusal | message: Str {
 // A herd that was seen where it shouldn't be could be in any lane, so no route is known to be free.
 pub fn Day.is_in_doubt(self) -> Bool { @moves.any(move => move.doubt is not none) }
 
-pub fn Day.is_rider_out(self, rider: RiderId) -> Bool {
+fn Day.is_rider_out(self, rider: RiderId) -> Bool {
   @moves.any(move => move.is_open() and move.order.rider == rider)
+}
+
+// The first rider on the map who isn't out.
+pub fn Day.free_rider(self) -> RiderId? {
+  for rider in 0..@farm.riders.size {
+    if not @is_rider_out(rider) { return rider }
+  }
+
+  none
 }
 
 fn Day.is_free_for(self, herd: HerdId, place: PlaceId) -> Bool {

@@ -1,6 +1,5 @@
 // Decides what to say on the radio, given the time and what has been heard. It uses no ports.
 import ./day { Day, MoveId, Order }
-import ./farm { RiderId }
 import ./minutes { Minute }
 import ./planner
 import ./radio
@@ -39,7 +38,8 @@ pub fn Dispatcher.send_moves(edit self, now: Minute) -> List<Text> {
   @unsent = legs.filter(leg => leg.start > now)
   var orders = List<Text>()
   for leg in legs.filter(leg => leg.start == now) {
-    order = Order { herd: leg.herd, rider: @free_rider(), route: leg.route }
+    rider = @day.free_rider() else panic("a leg only starts when a rider is free")
+    order = Order { herd: leg.herd, rider, route: leg.route }
     id = @day.send(order, now) catch reason {
       panic("a planned move was refused: {reason.message}")
     }
@@ -49,14 +49,6 @@ pub fn Dispatcher.send_moves(edit self, now: Minute) -> List<Text> {
   }
 
   orders
-}
-
-fn Dispatcher.free_rider(self) -> RiderId {
-  for rider in 0..@day.farm.riders.size {
-    if not @day.is_rider_out(rider) { return rider }
-  }
-
-  panic("a leg only starts when a rider is free")
 }
 
 // Calls the riders who are overdue, or whose last report didn't fit.

@@ -1,6 +1,6 @@
 // Maps that several modules' tests use.
 import random
-import ./farm { Farm, PlaceId }
+import ./farm { Farm, Place, PlaceId }
 import ./map_file
 import ./minutes { format_time }
 
@@ -37,6 +37,12 @@ pub fn sketch(paths: Str, herds: Str, riders: Int = 3, dark: Int = 600, dry: Str
 
   for herd in herds.words() { map.add("herd {herd} 100 {herd[..1]} {herd[1..]}\n") }
   map_file.parse(map)
+}
+
+// The same farm, where each place takes from 1 to 30 minutes.
+pub fn with_uneven_minutes(edit rng: random.Rng, farm: Farm) -> Farm {
+  places = farm.places.map(each_place => Place { ..each_place, minutes: 1 + rng.below(30) })
+  Farm { ..farm, places }
 }
 
 // Six pastures and two lanes, joined as a tree with up to two more gates, and up to four herds. One

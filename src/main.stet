@@ -9,6 +9,7 @@ import ./journal { JournalError }
 import ./map_file { MapError }
 import ./planner
 import ./radio { Garbled }
+import ./rehearsal { rehearse }
 import ./report
 import ./session
 import ./wall_clock { WallClock }
@@ -37,7 +38,12 @@ fn plan(map: Path, start: time.TimeOfDay?) -> u8 {
     WallClock.today().now()
   }
 
-  timetable = planner.plan(Day.new(farm), now)
+  day = Day.new(farm)
+  timetable = planner.plan(day, now)
+  _ = rehearse(day, timetable.legs) catch reason {
+    panic("a planned move was refused: {reason.message}")
+  }
+
   io.write_stdout(report.plan_report(timetable))
   if timetable.away().is_empty() { 0 } else { 1 }
 }

@@ -1,6 +1,7 @@
 import random
 import ./farm { Farm }
-import ./farms { random_farm, sketch }
+import ./farms { random_farm, sketch, with_uneven_minutes }
+import ./rehearsal { rehearse }
 
 // Plans a day that starts at midnight, and lists its legs as "start-end herd route".
 fn legs_of(farm: Farm) -> List<Text> {
@@ -86,6 +87,17 @@ test "a swap between an inner and an outer pasture takes two spares" {
 test "of two herds that can't pass each other, one gets home if there's room to back into" {
   expect legs_of(sketch("AB", "AB BA")).is_empty()
   expect legs_of(sketch("SABT", "AB BA")) == ["0-20 AB AS", "20-40 BA BA"]
+}
+
+test "every leg of a plan passes the check, and the day goes as the plan says" (seed: u32) {
+  var rng = random.new(seed)
+  even = random_farm(edit rng, dark: 20 + rng.below(300))
+  farm = with_uneven_minutes(edit rng, even)
+  timetable = plan(Day.new(farm), 0)
+  evening = rehearse(Day.new(farm), timetable.legs)
+  expect evening.positions == timetable.positions
+  expect evening.moves.map(move => move.due(farm))
+    == timetable.legs.sorted_by(leg => leg.start).map(leg => leg.end)
 }
 
 // A model that tries every move from every arrangement, and ignores the time.
