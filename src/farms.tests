@@ -1,6 +1,6 @@
 // Maps that several modules' tests use.
 import random
-import ./farm { Farm, Place, PlaceId }
+import ./farm { Farm, Herd, Place, PlaceId }
 import ./map_file
 import ./minutes { format_time }
 
@@ -43,6 +43,15 @@ pub fn sketch(paths: Str, herds: Str, riders: Int = 3, dark: Int = 600, dry: Str
 pub fn with_uneven_minutes(edit rng: random.Rng, farm: Farm) -> Farm {
   places = farm.places.map(each_place => Place { ..each_place, minutes: 1 + rng.below(30) })
   Farm { ..farm, places }
+}
+
+// The same farm, where each herd waits for the next to leave, and the last for the first.
+pub fn with_a_circular_wait(farm: Farm) -> Farm {
+  herds = List.filled_by(farm.herds.size, id => {
+    Herd { ..farm.herds[id], destination: farm.herds[(id + 1) % farm.herds.size].start }
+  })
+
+  Farm { ..farm, herds }
 }
 
 // Six pastures and two lanes, joined as a tree with up to two more gates, and up to four herds. One

@@ -13,6 +13,9 @@ const spares_considered = 8
 // keeps the riders from waiting on it.
 const search_effort = 10_000_000
 
+// The same for the last search, which keeps more of what it tries in memory.
+const timed_search_effort = 1_000_000
+
 // What stays the same while one plan is made.
 type Planner {
   // The timetable before any leg is added.
@@ -110,12 +113,63 @@ fn is_in_circular_wait(timetable: Timetable, herd: HerdId) -> Bool {
   false
 }
 
-// Looks for a plan that gets more herds home, by the cheapest search first. The last one starts
+// Looks for a plan that gets more herds home, by the cheapest search first. The last two start
 // over, since some legs can't be undone: a herd never goes back to a dry pasture, and time doesn't
 // either.
 fn Planner.improve(self, plan: Timetable) -> Timetable? {
-  if not plan.away().any(herd => @has_way_home(herd)) { return none }
-  @untangle(plan, plan, :likely) else @untangle(plan, plan, :all) else @untangle(plan, @blank, :all)
+  if not @could_lead_to_progress(plan, @blank) { return none }
+  @untangle(plan, plan, :likely)
+    else @untangle(plan, plan, :all)
+    else @untangle(plan, @blank, :all)
+    else @beat_the_dark(plan)
+}
+
+// Whether there's still time for the herds that `plan` gets home, and for one more.
+fn Planner.could_lead_to_progress(self, plan: Timetable, timetable: Timetable) -> Bool {
+  timetable.away().all(herd => not plan.is_home(herd) or @has_time(timetable, herd))
+    and plan.away().any(herd => timetable.is_home(herd) or @has_time(timetable, herd))
+}
+
+// Whether the herd could get home before dark, if no other were in its way.
+fn Planner.has_time(self, timetable: Timetable, herd: HerdId) -> Bool {
+  destination = timetable.destination(herd)
+  minutes_to_gate = @ways_home[herd].cost(timetable.positions[herd]) else return false
+  end = timetable.ready_at(herd) + minutes_to_gate + timetable.farm.places[destination].minutes
+  timetable.farm.has_water(destination) and end < timetable.farm.dark
+}
+
+// `untangle` tries each arrangement of the herds once, by the quickest routes. On a short day it
+// also matters how soon the arrangement is reached, so this tries every order and every route.
+fn Planner.beat_the_dark(self, plan: Timetable) -> Timetable? {
+  places = @blank.farm.places.size
+  var waiting = Deque<Timetable>(), effort = 0
+  var free_times_seen = Map<List<PlaceId>, List<List<Int>>>()
+  waiting.push_back(@blank)
+  while waiting.pop_front() is some(timetable) {
+    for herd in 0..timetable.positions.size {
+      for leg in timetable.legs_by_any_route(herd, timed_search_effort / places) {
+        effort += places
+        if effort > timed_search_effort { return none }
+
+        var trial = copy timetable
+        trial.add(leg)
+        if is_progress(plan, trial) { return @finish(trial) }
+        if not @could_lead_to_progress(plan, trial) { continue }
+
+        free_times = trial.free_times()
+        edit seen = free_times_seen.get_or_insert(trial.positions, [])
+        if seen.any(other => is_no_later(other, free_times)) { continue }
+        seen.push(free_times)
+        waiting.push_back(trial)
+      }
+    }
+  }
+
+  none
+}
+
+fn is_no_later(times: [Int], than: [Int]) -> Bool {
+  every at, time in times { time <= than[at] }
 }
 
 // Which moves a search tries.

@@ -1,5 +1,5 @@
 import random
-import ./farm { Farm }
+import ./farm { Farm, Place }
 import ./farms { random_farm, sketch, with_uneven_minutes }
 import ./rehearsal { rehearse }
 
@@ -64,6 +64,14 @@ test "a dry pasture is no spare" {
 test "a herd is only parked if another gets home by it" {
   expect legs_of(sketch("AxB xS", "AB BA", dark: 60)).is_empty()
   expect legs_of(sketch("AxB xS", "AB BA", dark: 61)) == ["0-30 AB AxS", "30-60 BA BxA"]
+}
+
+test "on a short day, a parked herd moves on while it waits for its destination" {
+  even = sketch("ASTBA", "AB BA", dark: 102)
+  minutes = [20, 7, 16, 19]
+  places = List.filled_by(4, id => Place { ..even.places[id], minutes: minutes[id] })
+  expect legs_of(Farm { ..even, places })
+    == ["0-27 AB AS", "27-50 AB ST", "27-66 BA BA", "66-101 AB TB"]
 }
 
 test "a herd doesn't settle across another's only way" {

@@ -104,18 +104,56 @@ pub fn Timetable.add(edit self, take leg: Leg) {
 // of them can't be made any more.
 pub fn Timetable.followed_by(self, legs: [Leg]) -> Timetable? {
   var longer = copy self
-  for leg in legs { longer.add(try longer.retimed(leg)) }
+  for leg in legs { longer.add(try longer.leg_along(leg.herd, leg.route)) }
   longer
 }
 
-fn Timetable.retimed(self, leg: Leg) -> Leg? {
-  if @positions[leg.herd] != leg.route[0] { return none }
-  if leg.route[1..].any(place => @occupants[place] is not none) { return none }
+// The herd's soonest leg along the route, if it starts where the herd is, passes no other and ends
+// before dark.
+fn Timetable.leg_along(self, herd: HerdId, route: [PlaceId]) -> Leg? {
+  if @positions[herd] != route[0] { return none }
+  if route[1..].any(place => @occupants[place] is not none) { return none }
 
   var start = @riders_free_at[@next_rider()]
-  for place in leg.route { start = max(start, @places_free_at[place]) }
-  end = start + @farm.minutes_along(leg.route)
-  if end < @farm.dark { Leg { ..leg, start, end } } else { none }
+  for place in route { start = max(start, @places_free_at[place]) }
+  end = start + @farm.minutes_along(route)
+  if end < @farm.dark { Leg { herd, route, start, end } } else { none }
+}
+
+// The first minute at which the herd could set out again.
+pub fn Timetable.ready_at(self, herd: HerdId) -> Int {
+  max(@riders_free_at[@next_rider()], @places_free_at[@positions[herd]])
+}
+
+// When each rider, soonest first, and each place could next be used, by a leg that starts no sooner
+// than those before it. Any plan can be put in that order.
+pub fn Timetable.free_times(self) -> List<Int> {
+  riders = @riders_free_at.sorted()
+  var soonest = riders[0]
+  for leg in @legs { soonest = max(soonest, leg.start) }
+  (riders + @places_free_at).map(minute => max(minute, soonest))
+}
+
+// Legs that take the herd to water by any route, since a slower one may leave a lane to another
+// herd. It stops at about `limit` routes, and tries those with the fewest places first.
+pub fn Timetable.legs_by_any_route(self, herd: HerdId, limit: Int) -> List<Leg> {
+  var routes: List<List<PlaceId>> = [[@positions[herd]]], legs = List<Leg>(), at = 0
+  while at < routes.size < limit {
+    so_far = copy routes[at]
+    at += 1
+    for next in @land.successors(so_far[so_far.size - 1]) {
+      // If an earlier place has a gate to this one too, the places between are used for nothing.
+      if so_far[..so_far.size - 1].any(place => @land.successors(place).has(next)) { continue }
+      if so_far.has(next) { continue }
+
+      route = so_far + [PlaceId(next)]
+      leg = @leg_along(herd, route) else continue
+      if @farm.has_water(next) { legs.push(leg) }
+      routes.push(route)
+    }
+  }
+
+  legs
 }
 
 // Legs that take the herd to water before dark, past no other herd, for each pasture that
@@ -127,7 +165,7 @@ pub fn Timetable.legs_for(
   is_wanted: fn(PlaceId) -> Bool,
 ) -> List<Leg> {
   from = @positions[herd]
-  ready = max(@riders_free_at[@next_rider()], @places_free_at[from])
+  ready = @ready_at(herd)
   gathered = ready + @farm.places[from].minutes
 
   // A move waits until its whole route is free, so a busy place delays the start of any route

@@ -1,0 +1,128 @@
+// Compares the planner with an exhaustive search that keeps the time. The search works from the map
+// alone, and shares no code with the planner.
+import random
+import ./day { Day }
+import ./farm { Farm, HerdId, PlaceId }
+import ./farms { random_farm, with_a_circular_wait, with_uneven_minutes }
+import ./planner
+import ./rehearsal { rehearse }
+
+data Drive { herd: HerdId, route: List<PlaceId>, minutes_left: Int }
+
+// A herd that's being driven is listed in the pasture that it's going to.
+data Scene { positions: List<PlaceId>, drives: List<Drive> }
+
+// Every route that goes on from this one through places that nobody is using, quickest or not.
+fn routes_after(farm: Farm, scene: Scene, route: List<PlaceId>) -> List<List<PlaceId>> {
+  var routes = List<List<PlaceId>>()
+  for gate in farm.gates {
+    for (from, to) in [(gate.one_side, gate.other_side), (gate.other_side, gate.one_side)] {
+      if from != route.last() or route.has(to) or scene.positions.has(to) { continue }
+      if scene.drives.any(drive => drive.route.has(to)) { continue }
+      longer = route + [to]
+      if farm.places[to].ground is :watered_pasture { routes.push(longer) }
+      routes.append(routes_after(farm, scene, longer))
+    }
+  }
+
+  routes
+}
+
+fn with_one_more_drive(farm: Farm, scene: Scene) -> List<Scene> {
+  var scenes = List<Scene>()
+  if scene.drives.size == farm.riders.size { return scenes }
+  for herd, pasture in scene.positions {
+    if scene.drives.any(drive => drive.herd == herd) { continue }
+    for route in routes_after(farm, scene, [pasture]) {
+      var next = copy scene
+      next.positions[herd] = route[route.size - 1]
+      next.drives.push(Drive {
+        herd,
+        route,
+        minutes_left: route.sum(id => farm.places[id].minutes),
+      })
+
+      next.drives.sort_by(drive => drive.herd)
+      scenes.push(next)
+    }
+  }
+
+  scenes
+}
+
+fn after_minutes(take scene: Scene, minutes: Int) -> Scene {
+  for edit drive in scene.drives { drive.minutes_left -= minutes }
+  scene.drives.retain(drive => drive.minutes_left > 0)
+  scene
+}
+
+// Which herds are home.
+type Outcome = List<Bool>
+
+fn outcome_of(farm: Farm, positions: [PlaceId]) -> Outcome {
+  List.filled_by(positions.size, herd => positions[herd] == farm.herds[herd].destination)
+}
+
+// The first minute by which each outcome can be reached, if that's before dark. Moves start at
+// midnight or as another ends, since nothing else frees a place or a rider.
+fn earliest_outcomes(farm: Farm) -> Map<Outcome, Int> {
+  var waiting = List<List<Scene>>.filled(farm.dark, [])
+  var seen = Set<Scene>(), earliest = Map<Outcome, Int>()
+  waiting[0].push(Scene { positions: farm.herds.map(herd => herd.start), drives: [] })
+  for now in 0..farm.dark {
+    while waiting[now].pop() is some(scene) {
+      if not seen.add(scene) { continue }
+      waiting[now].append(with_one_more_drive(farm, scene))
+      wait = scene.drives.map(drive => drive.minutes_left).min() else {
+        _ = earliest.get_or_insert(outcome_of(farm, scene.positions), now)
+        continue
+      }
+
+      if now + wait < farm.dark { waiting[now + wait].push(after_minutes(scene, wait)) }
+    }
+  }
+
+  earliest
+}
+
+// Whether it has another herd home, and gives up none for it.
+fn is_better(outcome: Outcome, than: Outcome) -> Bool {
+  outcome != than and every herd, is_home in than { not is_home or outcome[herd] }
+}
+
+// Tries each day that's just long enough for some outcome, and each that's a minute too short.
+fn expect_best_use_of_daylight(long_day: Farm) {
+  earliest = earliest_outcomes(long_day)
+  for dark in Set.of(earliest.values().flat_map(minute => [max(minute, 1), minute + 1])) {
+    farm = Farm { ..long_day, dark }
+    evening = rehearse(Day.new(farm), planner.plan(Day.new(farm), 0).legs)
+    planned = outcome_of(farm, evening.positions)
+    expect earliest.get(planned) is some(minute) and minute < dark
+    expect earliest
+      .filter((outcome, minute) => minute < dark and is_better(outcome, planned))
+      .is_empty()
+
+    // A herd that's home only steps aside if it's back by dark.
+    expect farm.herds.all(
+      herd => herd.start != herd.destination or evening.positions.has(herd.start)
+    )
+  }
+}
+
+test "however short the day, no other plan gets one more herd home" (seed: u32) {
+  var rng = random.new(seed)
+  even = random_farm(edit rng, dark: 1439)
+  expect_best_use_of_daylight(with_uneven_minutes(edit rng, even))
+}
+
+test "a circular wait is broken if there's the daylight, to the minute" (seed: u32) {
+  var rng = random.new(seed)
+  even = with_a_circular_wait(random_farm(edit rng, dark: 1439))
+  expect_best_use_of_daylight(with_uneven_minutes(edit rng, even))
+}
+
+test "a farm on which the planner once left a herd behind" {
+  var rng = random.new(58)
+  even = random_farm(edit rng, dark: 1439)
+  expect_best_use_of_daylight(with_uneven_minutes(edit rng, even))
+}
