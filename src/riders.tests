@@ -5,13 +5,13 @@ import ./counts
 import ./day { Day }
 import ./dispatcher { Dispatcher }
 import ./farm { Farm, PlaceId }
-import ./farms { place, random_farm }
+import ./farms { place, random_farm, with_uneven_minutes }
 import ./minutes { parse_time }
 import ./planner
 import ./report { day_report }
 
 // How often things go wrong, in percent.
-data Luck { radio: Int, trail: Int }
+data Luck { radio: Int, trail: Int, slips: Int = 0 }
 
 data Drive {
   number: Int,
@@ -34,6 +34,8 @@ type Range {
   airborne: List<(Int, Text)> = [],
   // Reports that got through, in order.
   arrived: List<Text> = [],
+  // The moves whose last report to get through didn't fit, and the minute that it did.
+  doubts: Map<Int, Int> = Map(),
 }
 
 fn Range.happens(edit self, percent: Int) -> Bool { @rng.below(100) < percent }
@@ -45,12 +47,13 @@ fn between(text: Str, before: Str, after: Str) -> Str {
 // A rider answers any question truthfully, whether before, during or after the drive. One who
 // hasn't started obeys any order.
 fn Range.hear(edit self, message: Str, now: Int) {
+  expect @doubts.is_empty() or not message.contains("take ")
   if not message.contains(", move ") or @happens(@luck.radio) { return }
   number = between(message, ", move ", ":").to_int() else panic("no number in {message}")
-  if @drives.first_where(drive => drive.number == number) is some(drive) {
+  if copy @drives.first_where(drive => drive.number == number) is some(drive) {
     if not message.contains("?") { return }
     answer = drive.outcome else @news_of(drive)
-    @say(answer, now)
+    @say(@maybe_slip(drive, answer), now)
     return
   }
 
@@ -86,7 +89,7 @@ fn Range.set_out(edit self, number: Int, order: Str, now: Int) {
   herd = @herd_named(between(order, "take ", ","))
   names = between(order, " head, ", ". About").words().filter(word => not word.starts_with("["))
   route = names.map(name => place(@farm, name))
-  minutes = 10 * route.size
+  minutes = route.sum(id => @farm.places[id].minutes)
 
   expect route[0] == @positions[herd]
   expect @farm.places[route[route.size - 1]].ground is :watered_pasture
@@ -98,7 +101,7 @@ fn Range.set_out(edit self, number: Int, order: Str, now: Int) {
   for drive in under_way { expect not drive.route.any(place => route.has(place)) }
 
   delay = if @happens(@luck.trail) { @rng.below(60) - 15 } else { 0 }
-  @drives.push(Drive { number, herd, route, ends: now + minutes + delay })
+  @drives.push(Drive { number, herd, route, ends: now + max(minutes + delay, 1) })
 }
 
 // Ends the drives whose time has come. Some stop short, and some lose or pick up an animal.
@@ -114,8 +117,18 @@ fn Range.ride(edit self, now: Int) {
     var outcome = @wording(drive.number, drive.herd, pastures[stop], @heads[drive.herd])
     if stop < pastures.size - 1 or @happens(50) { outcome.add(" stopped") }
     @drives[index] = Drive { ..drive, outcome, lost }
-    @say(outcome, now)
+    @say(@maybe_slip(drive, outcome), now)
   }
+}
+
+// Now and then a rider names a pasture that isn't on the route.
+fn Range.maybe_slip(edit self, drive: Drive, report: Text) -> Text {
+  if not @happens(@luck.slips) { return report }
+  wrong = @rng.below(@farm.places.size)
+  if drive.route.has(wrong) or @farm.places[wrong].ground is :lane { return report }
+  var words = report.words().map(word => Text(word))
+  words[2] = @farm.places[wrong].name
+  words.join(" ")
 }
 
 // The radio loses, delays and repeats reports, and garbles their move numbers.
@@ -125,6 +138,29 @@ fn Range.say(edit self, report: Text, now: Int) {
   if not @happens(@luck.radio) { @airborne.push((now, report)) }
 }
 
+// The next report that gets through by now.
+fn Range.next_report(edit self, now: Int) -> Text? {
+  at = try @airborne.find_where(((arrives, _)) => arrives <= now)
+  (_, report) = @airborne.remove(at)
+  @note_arrival(report, now)
+  report
+}
+
+fn Range.note_arrival(edit self, report: Text, now: Int) {
+  @arrived.push(report)
+  drive = @drives.first_where(drive => report.starts_with("{drive.number} ")) else return
+  pasture = pasture_in(report)
+  fits = if drive.outcome is some(outcome) and @arrived.has(outcome) {
+    pasture == pasture_in(outcome)
+  } else {
+    drive.route.has(place(@farm, pasture))
+  }
+
+  if fits { _ = @doubts.swap_remove(drive.number) } else { @doubts[drive.number] = now }
+}
+
+fn pasture_in(report: Str) -> Str { report.words().get(2) else panic("no pasture in {report}") }
+
 // Whether an answer from on the way got through after the drive's outcome did. Nothing tells that
 // from a correction, so the rider has to give the outcome again.
 fn Range.is_contradicted(self, drive: Drive) -> Bool {
@@ -133,69 +169,113 @@ fn Range.is_contradicted(self, drive: Drive) -> Bool {
     and @arrived.last_where(report => report.starts_with("{drive.number} ")) != outcome
 }
 
-fn live_a_day(farm: Farm, luck: Luck, seed: u32) -> (Day, Range) {
-  var dispatcher = Dispatcher.new(Day.new(farm))
-  var range = Range {
+// What the riders have to say again in the evening.
+fn Range.last_words(self) -> List<Text> {
+  @drives.filter(drive => @is_contradicted(drive)).filter_map(drive => drive.outcome)
+}
+
+// The report has each herd where it is, or else says that it isn't sure. It lists each count that
+// was off, against the drive that lost or found the animals.
+fn Range.expect_true_report(self, report: Str) {
+  @expect_doubts_in(report)
+  for herd, row in report.lines()[1..1 + @farm.herds.size] {
+    pasture = @farm.places[@positions[herd]].name
+    if row.contains("UNCONFIRMED") {
+      expect between(row, ", on ", "\n").words().has(pasture)
+    } else {
+      words = row.replace(",", "").words().map(word => Text(word))
+      expect words[..3] == [@farm.herds[herd].name, "{@heads[herd]}", pasture]
+    }
+  }
+
+  for drive in @drives {
+    if drive.outcome is not some(outcome) or not @arrived.has(outcome) { continue }
+    line = report.lines().first_where(line => line.starts_with("Move {drive.number}, ")) else ""
+    expect line.contains(" head, {drive.lost} short of ") == (drive.lost > 0)
+    expect line.contains(" head, {-drive.lost} over ") == (drive.lost < 0)
+  }
+}
+
+fn Range.expect_doubts_in(self, report: Str) {
+  for herd, row in report.lines()[1..1 + @farm.herds.size] {
+    expect row.contains("IN DOUBT")
+      == @drives.any(drive => drive.herd == herd and @doubts.has(drive.number))
+  }
+}
+
+fn Range.new(farm: Farm, luck: Luck, seed: u32) -> Range {
+  Range {
     farm,
     luck,
     rng: random.new(seed),
     positions: farm.herds.map(herd => herd.start),
     heads: farm.herds.map(herd => herd.head),
   }
+}
 
+fn Range.herds_away(self) -> Int {
+  List
+    .filled_by(@positions.size, id => @positions[id] != @farm.herds[id].destination)
+    .count(is_away => is_away)
+}
+
+fn live_a_day(farm: Farm, luck: Luck, seed: u32) -> (Day, Range) {
+  var dispatcher = Dispatcher.new(Day.new(farm)), range = Range.new(farm, luck, seed)
   for now in 0..=farm.dark {
     range.ride(now)
-    for (arrives, report) in range.airborne {
-      if arrives > now { continue }
-      _ = dispatcher.hear(report, now)
-      range.arrived.push(report)
-    }
-
-    range.airborne.retain(((arrives, _)) => arrives > now)
+    while range.next_report(now) is some(report) { _ = dispatcher.hear(report, now) }
     for message in dispatcher.send_moves(now) + dispatcher.call_riders(now) {
       range.hear(message, now)
     }
 
+    // On a good radio, the next call brings another report.
+    if luck.radio == 0 { expect range.doubts.all((_, since) => now <= since + 10) }
     if dispatcher.is_finished(now) { break }
   }
 
-  for drive in range.drives {
-    if range.is_contradicted(drive) and drive.outcome is some(outcome) {
-      _ = dispatcher.hear(outcome, farm.dark)
-    }
+  range.expect_doubts_in(day_report(dispatcher.day))
+  for report in range.last_words() {
+    _ = dispatcher.hear(report, farm.dark)
+    range.note_arrival(report, farm.dark)
   }
 
   (dispatcher.day, range)
 }
 
-test "on a bad day, herds never meet, and the report matches the ground" (seed: u32) {
+// One farm on which every place takes as long, and so with many ties, and one on which few do.
+fn each_farm(seed: u32, dark: Int? = none) -> Farm {
   var rng = random.new(seed)
-  farm = random_farm(edit rng, dark: 60 + rng.below(400))
-  (day, range) = live_a_day(farm, Luck { radio: 30, trail: 25 }, seed)
+  even = random_farm(edit rng, dark: dark else (60 + rng.below(400)))
+  if each(false, true) { with_uneven_minutes(edit rng, even) } else { even }
+}
+
+test "on a bad day, herds never meet, and the report matches the ground" (seed: u32) {
+  set_time_limit(120s)
+  (day, range) =
+    live_a_day(each_farm(seed), Luck { radio: 30, trail: 25, slips: each(0, 40) }, seed)
 
   for drive in range.drives {
     id = drive.number - 1
     if not day.moves[id].is_open() { expect counts.difference(day, id) == -drive.lost }
   }
 
-  for herd, row in day_report(day).lines()[1..1 + farm.herds.size] {
-    pasture = farm.places[range.positions[herd]].name
-    if row.contains("UNCONFIRMED") {
-      expect between(row, ", on ", "\n").words().has(pasture)
-    } else {
-      words = row.replace(",", "").words().map(word => Text(word))
-      expect words[..3] == [farm.herds[herd].name, "{range.heads[herd]}", pasture]
-    }
-  }
+  range.expect_true_report(day_report(day))
 }
 
 test "on a good day, the riders do at least as well as the morning's plan" (seed: u32) {
-  var rng = random.new(seed)
-  farm = random_farm(edit rng, dark: 60 + rng.below(400))
+  farm = each_farm(seed)
   (day, range) = live_a_day(farm, Luck { radio: 0, trail: 0 }, seed)
 
   planned = planner.plan(Day.new(farm), 0)
-  away = List.filled_by(farm.herds.size, id => range.positions[id] != farm.herds[id].destination)
-  expect (away.count(is_away => is_away), day.moves.size)
-    <= (planned.away().size, planned.legs.size)
+  expect (range.herds_away(), day.moves.size) <= (planned.away().size, planned.legs.size)
+}
+
+test "on a long day, every slip is cleared up and only costs time" (seed: u32) {
+  set_time_limit(120s)
+  farm = each_farm(seed, dark: 1439)
+  (day, range) = live_a_day(farm, Luck { radio: 0, trail: 0, slips: 60 }, seed)
+
+  range.expect_true_report(day_report(day))
+  expect range.doubts.is_empty()
+  expect range.herds_away() <= planner.plan(Day.new(farm), 0).away().size
 }
