@@ -39,6 +39,30 @@ pub fn sketch(paths: Str, herds: Str, riders: Int = 3, dark: Int = 600, dry: Str
   map_file.parse(map)
 }
 
+// The farm as a map file.
+pub fn map_of(farm: Farm) -> Text {
+  names = farm.places.map(each_place => each_place.name)
+  var map = "dark {format_time(farm.dark)}\n"
+  for rider in farm.riders { map.add("rider {rider}\n") }
+  for Place { name, ground, minutes } in farm.places {
+    map.add(match ground {
+      :watered_pasture => "pasture {name} water {minutes}\n"
+      :dry_pasture => "pasture {name} dry {minutes}\n"
+      :lane => "lane {name} {minutes}\n"
+    })
+  }
+
+  for gate in farm.gates {
+    map.add("gate {gate.name} {names[gate.one_side]} {names[gate.other_side]}\n")
+  }
+
+  for herd in farm.herds {
+    map.add("herd {herd.name} {herd.head} {names[herd.start]} {names[herd.destination]}\n")
+  }
+
+  map
+}
+
 // The same farm, where each place takes from 1 to 30 minutes.
 pub fn with_uneven_minutes(edit rng: random.Rng, farm: Farm) -> Farm {
   places = farm.places.map(each_place => Place { ..each_place, minutes: 1 + rng.below(30) })

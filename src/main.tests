@@ -1,9 +1,12 @@
 // These tests run the real main on a simulated machine, whose clock starts just after 09:00.
+import random
 import server/scenarios {
   CommandResult, HostProcess, check_concurrent, power_loss, read_file, run_command, set_disk_fault,
   start_command, wait, write_file,
 }
-import ./farms { estancia_map }
+import ./farm { Farm }
+import ./farms { estancia_map, map_of, random_farm, with_uneven_minutes }
+import ./riders { Luck, Range }
 
 fn with_estancia(scene: fn()) {
   scenarios.run(main, autostart: false, files: [("map", estancia_map)], scene)
@@ -409,5 +412,66 @@ test "after a restart, news still holds the lane, and stopped frees it" with sce
     expect waiting.ends_with("on the way in Bajo, 198 head, 2 short of 200.\n")
     expect run_command("run map day", input: "2 Vacas Bajo 198 stopped\n").stdout
       .contains("take Toros")
+  })
+}
+
+// Gives the run a moment, and then lets the riders hear the lines that are new since `lines_heard`.
+fn relay(process: HostProcess, edit lines_heard: Size, edit range: Range, now: Int) {
+  wait(100ms)
+  for line in process.stdout().cut_text("Herd  ").0.lines()[lines_heard..] {
+    range.hear(line, now)
+    lines_heard += 1
+  }
+}
+
+// Runs the day from midnight, and returns the report that it ends with. Now and then the run is
+// killed or the power fails, and the reports of the next few minutes wait until it's run again.
+fn run_with_restarts(farm: Farm, edit range: Range) -> Text {
+  midnight = Clock.now()
+  var process = start_command("run map day"), lines_heard: Size = 0, restart_at = -1
+  for now in 0..=farm.dark + 10 {
+    wait(midnight + 1m * now - Clock.now())
+    range.ride(now)
+    if now < restart_at { continue }
+    if now == restart_at { (process, lines_heard) = (start_command("run map day"), 0) }
+
+    relay(process, edit lines_heard, edit range, now)
+    while process.exit_code() is none and range.next_report(now) is some(line) {
+      process.type_text("{line}\n")
+      relay(process, edit lines_heard, edit range, now)
+    }
+
+    if process.exit_code() is not none { break }
+    if range.happens(4) {
+      if range.happens(50) { power_loss() } else { process.signal(:kill) }
+      restart_at = now + 1 + now % 10
+    }
+  }
+
+  expect process.exit_code() is some(code) and code <= 1
+  process.stdout().cut_text("\nHerd  ").1.map(rest => "Herd  {rest}") else panic("no report")
+}
+
+test "on a bad day with restarts, herds never meet, and the report matches the ground" (seed: u32)
+    with scenarios {
+  set_time_limit(120s)
+  var rng = random.new(seed)
+  even = random_farm(edit rng, dark: 60 + rng.below(300))
+  farm = with_uneven_minutes(edit rng, even)
+  map = map_of(farm)
+  scenarios.run(main, autostart: false, settings: ["TZ=UYT9"], files: [("map", map.bytes)], () => {
+    var range = Range.new(farm, Luck { radio: 30, trail: 25, slips: 40 }, seed)
+    var dusk_report = run_with_restarts(farm, edit range)
+    range.expect_doubts_in(dusk_report)
+    if read_file("day/day.json") is not none {
+      expect run_command("report day").stdout == dusk_report
+    }
+
+    for line in range.last_words() {
+      dusk_report = run_command("confirm day {line}").stdout.cut_text("\n\n").1 else ""
+      range.note_arrival(line, farm.dark)
+    }
+
+    range.expect_true_report(dusk_report)
   })
 }

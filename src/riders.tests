@@ -11,7 +11,7 @@ import ./planner
 import ./report { day_report }
 
 // How often things go wrong, in percent.
-data Luck { radio: Int, trail: Int, slips: Int = 0 }
+pub data Luck { radio: Int, trail: Int, slips: Int = 0, restarts: Int = 0 }
 
 data Drive {
   number: Int,
@@ -23,7 +23,7 @@ data Drive {
   lost: Int = 0,
 }
 
-type Range {
+pub type Range {
   farm: Farm,
   luck: Luck,
   rng: random.Rng,
@@ -38,7 +38,7 @@ type Range {
   doubts: Map<Int, Int> = Map(),
 }
 
-fn Range.happens(edit self, percent: Int) -> Bool { @rng.below(100) < percent }
+pub fn Range.happens(edit self, percent: Int) -> Bool { @rng.below(100) < percent }
 
 fn between(text: Str, before: Str, after: Str) -> Str {
   (text.cut_text(before).1 else panic("no {before} in {text}")).cut_text(after).0
@@ -46,7 +46,7 @@ fn between(text: Str, before: Str, after: Str) -> Str {
 
 // A rider answers any question truthfully, whether before, during or after the drive. One who
 // hasn't started obeys any order.
-fn Range.hear(edit self, message: Str, now: Int) {
+pub fn Range.hear(edit self, message: Str, now: Int) {
   expect @doubts.is_empty() or not message.contains("take ")
   if not message.contains(", move ") or @happens(@luck.radio) { return }
   number = between(message, ", move ", ":").to_int() else panic("no number in {message}")
@@ -105,7 +105,7 @@ fn Range.set_out(edit self, number: Int, order: Str, now: Int) {
 }
 
 // Ends the drives whose time has come. Some stop short, and some lose or pick up an animal.
-fn Range.ride(edit self, now: Int) {
+pub fn Range.ride(edit self, now: Int) {
   for index in 0..@drives.size {
     drive = @drives[index]
     if drive.ends != now { continue }
@@ -139,14 +139,14 @@ fn Range.say(edit self, report: Text, now: Int) {
 }
 
 // The next report that gets through by now.
-fn Range.next_report(edit self, now: Int) -> Text? {
+pub fn Range.next_report(edit self, now: Int) -> Text? {
   at = try @airborne.find_where(((arrives, _)) => arrives <= now)
   (_, report) = @airborne.remove(at)
   @note_arrival(report, now)
   report
 }
 
-fn Range.note_arrival(edit self, report: Text, now: Int) {
+pub fn Range.note_arrival(edit self, report: Text, now: Int) {
   @arrived.push(report)
   drive = @drives.first_where(drive => report.starts_with("{drive.number} ")) else return
   pasture = pasture_in(report)
@@ -170,13 +170,13 @@ fn Range.is_contradicted(self, drive: Drive) -> Bool {
 }
 
 // What the riders have to say again in the evening.
-fn Range.last_words(self) -> List<Text> {
+pub fn Range.last_words(self) -> List<Text> {
   @drives.filter(drive => @is_contradicted(drive)).filter_map(drive => drive.outcome)
 }
 
 // The report has each herd where it is, or else says that it isn't sure. It lists each count that
 // was off, against the drive that lost or found the animals.
-fn Range.expect_true_report(self, report: Str) {
+pub fn Range.expect_true_report(self, report: Str) {
   @expect_doubts_in(report)
   for herd, row in report.lines()[1..1 + @farm.herds.size] {
     pasture = @farm.places[@positions[herd]].name
@@ -196,14 +196,14 @@ fn Range.expect_true_report(self, report: Str) {
   }
 }
 
-fn Range.expect_doubts_in(self, report: Str) {
+pub fn Range.expect_doubts_in(self, report: Str) {
   for herd, row in report.lines()[1..1 + @farm.herds.size] {
     expect row.contains("IN DOUBT")
       == @drives.any(drive => drive.herd == herd and @doubts.has(drive.number))
   }
 }
 
-fn Range.new(farm: Farm, luck: Luck, seed: u32) -> Range {
+pub fn Range.new(farm: Farm, luck: Luck, seed: u32) -> Range {
   Range {
     farm,
     luck,
@@ -222,6 +222,8 @@ fn Range.herds_away(self) -> Int {
 fn live_a_day(farm: Farm, luck: Luck, seed: u32) -> (Day, Range) {
   var dispatcher = Dispatcher.new(Day.new(farm)), range = Range.new(farm, luck, seed)
   for now in 0..=farm.dark {
+    // A restart keeps the day, and forgets the plan and when each rider was called.
+    if range.happens(luck.restarts) { dispatcher = Dispatcher.new(dispatcher.day) }
     range.ride(now)
     while range.next_report(now) is some(report) { _ = dispatcher.hear(report, now) }
     for message in dispatcher.send_moves(now) + dispatcher.call_riders(now) {
@@ -278,4 +280,15 @@ test "on a long day, every slip is cleared up and only costs time" (seed: u32) {
   range.expect_true_report(day_report(day))
   expect range.doubts.is_empty()
   expect range.herds_away() <= planner.plan(Day.new(farm), 0).away().size
+}
+
+test "restarts don't cost the daylight that gets every herd home" (seed: u32) {
+  set_time_limit(120s)
+  long_day = each_farm(seed, dark: 1439)
+  planned = planner.plan(Day.new(long_day), 0)
+  farm = Farm { ..long_day, dark: 1 + (planned.legs.map(leg => leg.end).max() else 0) }
+  (day, range) = live_a_day(farm, Luck { radio: 0, trail: 0, restarts: each(5, 100) }, seed)
+
+  range.expect_true_report(day_report(day))
+  expect range.herds_away() == 0 or not planned.away().is_empty()
 }
