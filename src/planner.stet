@@ -4,7 +4,7 @@ import graph
 import ./day { Day }
 import ./farm { HerdId, PlaceId }
 import ./minutes { Minute }
-import ./timetable { Leg, Timetable, route_to }
+import ./timetable { Leg, Timetable }
 
 // The nearest spare isn't always the one that's most on the way, but that's seldom far off.
 const spares_considered = 8
@@ -247,6 +247,11 @@ fn Planner.legs_that_clear_the_way(self, timetable: Timetable) -> List<Leg> {
   }
 
   legs
+}
+
+fn route_to(paths: graph.ShortestPaths, place: PlaceId) -> List<PlaceId> {
+  path = paths.path(place) else panic("the search has reached this place")
+  path.nodes.map(node => PlaceId(node))
 }
 
 // A herd may have been parked for another that then had no time to move. This takes out such legs.

@@ -12,8 +12,10 @@ pub fn Leg.target(self) -> PlaceId { @route.last() else panic("a route has two e
 
 pub type Timetable {
   pub readonly farm: Frozen<Farm>,
-  // The places, with an edge for each gate.
+  // The places, with an edge for each gate. `neighbors` is the same, in a form that proofs can
+  // read.
   pub readonly land: Frozen<graph.Graph>,
+  neighbors: Frozen<List<List<PlaceId>>>,
   pub readonly legs: List<Leg> = [],
   // Where the herds are after the last leg, by herd and by place.
   pub readonly positions: List<PlaceId>,
@@ -38,9 +40,11 @@ pub fn Timetable.new(day: Day, now: Minute) -> Timetable {
 
   var occupants = List<HerdId?>.filled(farm.places.size, none)
   for herd, pasture in positions { occupants[pasture] = herd }
+  neighbors = neighbors_of(farm)
   Timetable {
     farm: Frozen.of(farm),
-    land: Frozen.of(land_of(farm)),
+    land: Frozen.of(land_of(neighbors)),
+    neighbors: Frozen.of(neighbors),
     positions,
     occupants,
     places_free_at,
@@ -57,14 +61,18 @@ fn expected_confirmation(farm: Farm, move: Move, now: Minute) -> Int {
   if now < due { due } else { now + (now - due) + 1 }
 }
 
-fn land_of(farm: Farm) -> graph.Graph {
-  var neighbors = List<List<Int>>.filled(farm.places.size, [])
+fn neighbors_of(farm: Farm) -> List<List<PlaceId>> {
+  var neighbors = List<List<PlaceId>>.filled(farm.places.size, [])
   for gate in farm.gates {
     neighbors[gate.one_side].push(gate.other_side)
     neighbors[gate.other_side].push(gate.one_side)
   }
 
-  graph.Graph.of_lists(neighbors)
+  neighbors
+}
+
+fn land_of(neighbors: [List<PlaceId>]) -> graph.Graph {
+  graph.Graph.of(neighbors, (edit land, places) => for place in places { land.add(place) })
 }
 
 pub fn Timetable.destination(self, herd: HerdId) -> PlaceId { @farm.herds[herd].destination }
@@ -141,12 +149,12 @@ pub fn Timetable.legs_by_any_route(self, herd: HerdId, limit: Int) -> List<Leg> 
   while at < routes.size < limit {
     so_far = copy routes[at]
     at += 1
-    for next in @land.successors(so_far[so_far.size - 1]) {
+    for next in @neighbors[so_far[so_far.size - 1]] {
       // If an earlier place has a gate to this one too, the places between are used for nothing.
-      if so_far[..so_far.size - 1].any(place => @land.successors(place).has(next)) { continue }
+      if so_far[..so_far.size - 1].any(place => @neighbors[place].has(next)) { continue }
       if so_far.has(next) { continue }
 
-      route = so_far + [PlaceId(next)]
+      route = so_far + [next]
       leg = @leg_along(herd, route) else continue
       if @farm.has_water(next) { legs.push(leg) }
       routes.push(route)
@@ -168,31 +176,48 @@ pub fn Timetable.legs_for(
   ready = @ready_at(herd)
   gathered = ready + @farm.places[from].minutes
 
-  // A move waits until its whole route is free, so a busy place delays the start of any route
-  // through it. `starts` has the start of the best route to each place so far.
-  var starts = List<Int>.filled(@farm.places.size, ready), legs = List<Leg>()
+  // `search` only says which place to go on from. The routes and their times come from `steps`,
+  // and `best` has the last step of the best route to each place so far.
+  var steps: List<Step> = [Step { place: from, previous: 0, start: ready, end: gathered }]
+  steps.reserve(@farm.places.size)
+  var best = List<Size>.filled(@farm.places.size, 0), legs = List<Leg>()
   var search = graph.Search.new(@land.node_count)
   search.start([graph.Step { to: from, cost: 0 }])
-  while legs.size < limit and search.next() is some((place, cost)) {
-    end = gathered + cost
-    if place != from and @farm.has_water(place) and is_wanted(place) {
-      legs.push(Leg { herd, route: route_to(search.paths, place), start: starts[place], end })
+  while legs.size < limit and search.next() is some((place, _)) {
+    at = best[place]
+    step = copy steps[at]
+    if at > 0 and @farm.has_water(step.place) and is_wanted(step.place) {
+      legs.push(Leg { herd, route: route_of(steps, at), start: step.start, end: step.end })
     }
 
-    for next in @land.successors(place) {
-      start = max(starts[place], @places_free_at[next])
-      extra = start - starts[place] + @farm.places[next].minutes
-      if @occupants[next] is not none or end + extra >= @farm.dark { continue }
-      if search.relax(graph.Step { to: next, cost: u32(extra) }) { starts[next] = start }
+    for next in @neighbors[step.place] {
+      // A move waits until its whole route is free, so a busy place delays its start.
+      start = max(step.start, @places_free_at[next])
+      end = step.end + (start - step.start) + @farm.places[next].minutes
+      if @occupants[next] is not none or end >= @farm.dark { continue }
+      if search.relax(graph.Step { to: next, cost: u32(end - step.end) }) {
+        best[next] = steps.size
+        steps.push(Step { place: next, previous: at, start, end })
+      }
     }
   }
 
   legs
 }
 
-pub fn route_to(paths: graph.ShortestPaths, place: PlaceId) -> List<PlaceId> {
-  path = paths.path(place) else panic("the search has reached this place")
-  path.nodes.map(node => PlaceId(node))
+// The last place of a route, and when a move along that route would start and end. `previous` is
+// the position of the step before it, in a list whose first step is where the herd is.
+data Step { place: PlaceId, previous: Size, start: Int, end: Int }
+
+fn route_of(steps: [Step], last: Size) -> List<PlaceId> {
+  var backward: List<PlaceId> = [steps[last].place], at = last
+  while at > 0 {
+    at = steps[at].previous
+    backward.push(steps[at].place)
+  }
+
+  backward.reverse()
+  backward
 }
 
 // The leg that takes the herd straight to its destination, if there's one.
