@@ -1,7 +1,7 @@
 // Where the herds are and which moves they've been sent on. The safety rules are all here. The
 // planner only proposes moves, and nothing outside this module can change a Day.
 import json { Json }
-import ./farm { Farm, Head, HerdId, PlaceId, RiderId }
+import ./farm { Farm, Head, HerdId, PlaceId, RiderId, leads_to_water, total_minutes }
 import ./minutes { Minute }
 
 // A position in the day's list of moves. On the radio, moves are numbered from 1.
@@ -110,6 +110,33 @@ spec fn is_expected_at_water_by_dark(farm: Farm, route: [PlaceId], start: Int) -
       < farm.dark
 }
 
+// The route starts where the herd is, has no other herd on it, and isn't reserved.
+pub spec fn is_clear_for(day: Day, herd: Int, route: [PlaceId]) -> Bool {
+  0 <= herd < day.positions.size
+    and route.first() == day.positions[herd]
+    and (every other, pasture in day.positions { other == herd or not route.has(pasture) })
+    and every move in day.moves {
+      move.confirmed is not none or every place in route { not move.order.route.has(place) }
+    }
+}
+
+pub spec fn is_out(moves: [Move], rider: Int) -> Bool {
+  any move in moves { move.confirmed is none and move.order.rider == rider }
+}
+
+pub spec fn idle_riders(day: Day) -> Int {
+  range_list(0, day.farm.riders.size).count(rider => not is_out(day.moves, rider))
+}
+
+spec fn may_be_sent(day: Day, order: Order, now: Int) -> Bool {
+  (every move in day.moves { move.doubt is none })
+    and order.rider < day.farm.riders.size
+    and not is_out(day.moves, order.rider)
+    and is_clear_for(day, order.herd, order.route)
+    and leads_to_water(day.farm, order.route)
+    and now + total_minutes(day.farm, order.route) < day.farm.dark
+}
+
 pub fn Day.new(take farm: Farm) -> Day {
   claim result.moves.is_empty()
   claim every id, herd in result.farm.herds { result.positions[id] == herd.start }
@@ -147,6 +174,9 @@ fn Day.is_rider_out(self, rider: RiderId) -> Bool {
 
 // The first rider on the map who isn't out.
 pub fn Day.free_rider(self) -> RiderId? {
+  claim (result is not none) == (idle_riders(self) > 0)
+  claim if result is some(rider) { rider < @farm.riders.size and not is_out(@moves, rider) }
+
   for rider in 0..@farm.riders.size {
     if not @is_rider_out(rider) { return rider }
   }
@@ -161,6 +191,8 @@ fn Day.is_free_for(self, herd: HerdId, place: PlaceId) -> Bool {
 
 // Why the order can't be given now, or none if it can.
 pub fn Day.refusal(self, order: Order, now: Minute) -> Refusal? {
+  claim (result is none) == may_be_sent(self, order, now)
+
   if @is_in_doubt() { return :herd_is_astray }
   position = @positions.get(order.herd) else return :no_such_herd
   if order.rider >= @farm.riders.size { return :no_such_rider }
@@ -174,6 +206,13 @@ pub fn Day.refusal(self, order: Order, now: Minute) -> Refusal? {
 
 // Starts a move, which reserves its whole route.
 pub fn Day.send(edit self, order: Order, now: Minute) -> MoveId {
+  // An order is refused only if it would break a rule.
+  claim succeeds == may_be_sent(old self, order, now)
+  claim if succeeds {
+    result == (old @moves).size and idle_riders(self) == idle_riders(old self) - 1
+  }
+
+  claim @farm == old @farm
   claim if succeeds { @moves == old @moves + [Move { order, sent: now }] }
   claim if succeeds {
     every move in old @moves { move.doubt is none }
@@ -185,7 +224,21 @@ pub fn Day.send(edit self, order: Order, now: Minute) -> MoveId {
   if @refusal(order, now) is some(reason) { fail reason }
   @history.push(:sent(Sent { order, minute: now }))
   @moves.push(Move { order, sent: now })
+  proof one_more_is_out(old @moves, @moves, order.rider, @farm.riders.size)
   @moves.size - 1
+}
+
+proof fn one_more_is_out(before: [Move], after: [Move], sent: Int, riders: Size) {
+  require 0 <= sent, not is_out(before, sent)
+  require every rider in 0..riders {
+    is_out(after, rider) == (rider == sent or is_out(before, rider))
+  }
+
+  claim range_list(0, riders).count(rider => not is_out(after, rider))
+    == range_list(0, riders).count(rider => not is_out(before, rider))
+      - if sent < riders { 1 } else { 0 }
+
+  if riders > 0 { one_more_is_out(before, after, sent, riders - 1) }
 }
 
 pub type Verdict = noted | confirmed | recounted | repeated | doubted

@@ -44,6 +44,9 @@ pub fn Farm.is_pasture(self, place: PlaceId) -> Bool {
 }
 
 pub fn Farm.gate_between(self, a: PlaceId, b: PlaceId) -> read Gate? {
+  claim (result is not none) == has_gate(self, a, b)
+  claim if result is some(gate) { @gates.has(gate) and joins(gate, a, b) }
+
   @gates.first_where(gate => {
     (gate.one_side == a and gate.other_side == b) or (gate.one_side == b and gate.other_side == a)
   })
@@ -51,6 +54,8 @@ pub fn Farm.gate_between(self, a: PlaceId, b: PlaceId) -> read Gate? {
 
 // Whether a herd could walk these places in order.
 pub fn Farm.is_route(self, route: [PlaceId]) -> Bool {
+  claim result == (route.size >= 2 and follows_gates(self, route))
+
   route.size >= 2
     and route.all(place => place < @places.size)
     and every i in 1..route.size { @gate_between(route[i - 1], route[i]) is not none }
@@ -59,5 +64,32 @@ pub fn Farm.is_route(self, route: [PlaceId]) -> Bool {
 // A move takes the time to cross every place on its route. That includes the first, where the herd
 // is gathered, and the last, where it's walked to the water.
 pub fn Farm.minutes_along(self, route: [PlaceId]) -> Int {
+  claim result == total_minutes(self, route)
+
   route.sum(place => @places[place].minutes)
+}
+
+pub spec fn joins(gate: Gate, a: Int, b: Int) -> Bool {
+  (gate.one_side == a and gate.other_side == b) or (gate.one_side == b and gate.other_side == a)
+}
+
+pub spec fn has_gate(farm: Farm, a: Int, b: Int) -> Bool {
+  any gate in farm.gates { joins(gate, a, b) }
+}
+
+pub spec fn follows_gates(farm: Farm, route: [PlaceId]) -> Bool {
+  (every place in route { place < farm.places.size })
+    and every i in 1..route.size { has_gate(farm, route[i - 1], route[i]) }
+}
+
+pub spec fn total_minutes(farm: Farm, route: [PlaceId]) -> Int {
+  claim result >= 0
+
+  route.sum(id => if farm.places.get(id) is some(place) { place.minutes } else { 0 })
+}
+
+pub spec fn leads_to_water(farm: Farm, route: [PlaceId]) -> Bool {
+  route.size >= 2
+    and follows_gates(farm, route)
+    and farm.places[route[route.size - 1]].ground == :watered_pasture
 }
