@@ -85,6 +85,7 @@ pub type Day {
   claim every move in @moves {
     is_expected_at_water_by_dark(@farm, move.order.route, move.sent)
   }
+  claim every method { @farm == old @farm }
   // No move is forgotten or rerouted.
   claim every method {
     @moves.size >= (old @moves).size
@@ -212,7 +213,6 @@ pub fn Day.send(edit self, order: Order, now: Minute) -> MoveId {
     result == (old @moves).size and idle_riders(self) == idle_riders(old self) - 1
   }
 
-  claim @farm == old @farm
   claim if succeeds { @moves == old @moves + [Move { order, sent: now }] }
   claim if succeeds {
     every move in old @moves { move.doubt is none }

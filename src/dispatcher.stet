@@ -1,5 +1,6 @@
 // Decides what to say on the radio, given the time and what has been heard. It uses no ports.
 import ./day { Day, MoveId, Order }
+import ./farm { leads_to_water }
 import ./minutes { Minute }
 import ./planner
 import ./radio
@@ -17,6 +18,7 @@ pub type Dispatcher {
   // about at once, since the last run may have stopped between saving its order and sending it.
   next_calls: Map<MoveId, Int> = Map(),
 }
+  claim every leg in @unsent { leads_to_water(@day.farm, leg.route) }
 
 pub fn Dispatcher.new(take day: Day) -> Dispatcher { Dispatcher { day } }
 

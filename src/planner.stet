@@ -2,9 +2,9 @@
 // every order.
 import graph
 import ./day { Day }
-import ./farm { HerdId, PlaceId }
+import ./farm { HerdId, PlaceId, leads_to_water }
 import ./minutes { Minute }
-import ./timetable { Leg, Timetable }
+import ./timetable { Leg, Timetable, can_add, have_same_outset }
 
 // The nearest spare isn't always the one that's most on the way, but that's seldom far off.
 const spares_considered = 8
@@ -28,6 +28,9 @@ type Planner {
 // Plans the rest of the day. The `unsent` legs of the last plan are kept if they're still the
 // better way, so that a change of mind never has a herd shuttled from one spare to another.
 pub fn plan(day: Day, now: Minute, unsent: [Leg] = []) -> Timetable {
+  proved require every leg in unsent { leads_to_water(day.farm, leg.route) }
+  claim result.day == day and result.now == now
+
   blank = Timetable.new(day, now)
   planner = Planner {
     blank,
@@ -47,12 +50,17 @@ pub fn plan(day: Day, now: Minute, unsent: [Leg] = []) -> Timetable {
 
 // Adds the obvious legs for as long as there are any.
 fn Planner.finish(self, take timetable: Timetable) -> Timetable {
+  proved require have_same_outset(timetable, @blank)
+  claim have_same_outset(result, @blank)
+
   while @next_leg(timetable) is some(leg) { timetable.add(leg) }
   @without_needless_parking(timetable)
 }
 
 // Taking the leg that can start soonest keeps riders from waiting while there's a move to make.
 fn Planner.next_leg(self, timetable: Timetable) -> Leg? {
+  claim if result is some(leg) { can_add(timetable, leg) }
+
   var choices = timetable.away().flat_map(herd => @obvious_legs(timetable, herd))
   choices.sort_by(leg => (leg.start, @earliest_home(leg)))
   choices.first_where(leg => not shuts_a_herd_out(timetable, leg.target()))
@@ -85,6 +93,8 @@ fn regions(timetable: Timetable, closed: PlaceId?) -> List<u32> {
 
 // A herd goes home if it can, and to a spare pasture if it's in a circular wait.
 fn Planner.obvious_legs(self, timetable: Timetable, herd: HerdId) -> List<Leg> {
+  claim every leg in result { can_add(timetable, leg) }
+
   if timetable.leg_home(herd) is some(leg) { return [leg] }
   if not is_in_circular_wait(timetable, herd) or not @has_way_home(herd) { return [] }
   timetable.legs_for(herd, spares_considered, place => not @destinations.has(place))
@@ -117,6 +127,9 @@ fn is_in_circular_wait(timetable: Timetable, herd: HerdId) -> Bool {
 // over, since some legs can't be undone: a herd never goes back to a dry pasture, and time doesn't
 // either.
 fn Planner.improve(self, plan: Timetable) -> Timetable? {
+  proved require have_same_outset(plan, @blank)
+  claim if result is some(better) { have_same_outset(better, @blank) }
+
   if not @could_lead_to_progress(plan, @blank) { return none }
   @untangle(plan, plan, :likely)
     else @untangle(plan, plan, :all)
@@ -141,11 +154,15 @@ fn Planner.has_time(self, timetable: Timetable, herd: HerdId) -> Bool {
 // `untangle` tries each arrangement of the herds once, by the quickest routes. On a short day it
 // also matters how soon the arrangement is reached, so this tries every order and every route.
 fn Planner.beat_the_dark(self, plan: Timetable) -> Timetable? {
+  claim if result is some(better) { have_same_outset(better, @blank) }
+
   places = @blank.farm.places.size
   var waiting = Deque<Timetable>(), effort = 0
   var free_times_seen = Map<List<PlaceId>, List<List<Int>>>()
   waiting.push_back(@blank)
   while waiting.pop_front() is some(timetable) {
+    invariant every other in waiting { have_same_outset(other, @blank) }
+
     for herd in 0..timetable.positions.size {
       for leg in timetable.legs_by_any_route(herd, timed_search_effort / places) {
         effort += places
@@ -178,11 +195,18 @@ type Breadth = likely | all
 // Searches for the fewest legs to add to `start`, after which the obvious ones get more herds home
 // than `plan` does. This is for herds that stand in each other's way, where pastures are crossed.
 fn Planner.untangle(self, plan: Timetable, start: Timetable, breadth: Breadth) -> Timetable? {
+  proved require have_same_outset(start, @blank)
+  claim if result is some(better) { have_same_outset(better, @blank) }
+
   var seen = Set.of([start.positions]), level: List<Timetable> = [start]
   var best: Timetable? = none, effort = 0
   while best is none and not level.is_empty() {
+    invariant every other in level { have_same_outset(other, @blank) }
+
     var next_level = List<Timetable>()
     for timetable in level {
+      invariant every other in next_level { have_same_outset(other, @blank) }
+
       for leg in @extra_legs(timetable, breadth) {
         var trial = copy timetable
         trial.add(leg)
@@ -216,6 +240,8 @@ fn is_progress(before: Timetable, after: Timetable) -> Bool {
 }
 
 fn Planner.extra_legs(self, timetable: Timetable, breadth: Breadth) -> List<Leg> {
+  claim every leg in result { can_add(timetable, leg) }
+
   match breadth {
     :likely => @legs_that_clear_the_way(timetable)
     :all => all_legs(timetable)
@@ -223,6 +249,8 @@ fn Planner.extra_legs(self, timetable: Timetable, breadth: Breadth) -> List<Leg>
 }
 
 fn all_legs(timetable: Timetable) -> List<Leg> {
+  claim every leg in result { can_add(timetable, leg) }
+
   var legs = List<Leg>()
   for herd in 0..timetable.positions.size {
     legs.append(timetable.legs_for(herd, timetable.farm.places.size, _ => true))
@@ -233,6 +261,8 @@ fn all_legs(timetable: Timetable) -> List<Leg> {
 
 // Each herd that can go home does so, or one that's on a quickest way home steps off all of them.
 fn Planner.legs_that_clear_the_way(self, timetable: Timetable) -> List<Leg> {
+  claim every leg in result { can_add(timetable, leg) }
+
   var ways = Set<PlaceId>()
   for herd in timetable.away() {
     if not @has_way_home(herd) { continue }
@@ -256,6 +286,9 @@ fn route_to(paths: graph.ShortestPaths, place: PlaceId) -> List<PlaceId> {
 
 // A herd may have been parked for another that then had no time to move. This takes out such legs.
 fn Planner.without_needless_parking(self, take timetable: Timetable) -> Timetable {
+  proved require have_same_outset(timetable, @blank)
+  claim have_same_outset(result, @blank)
+
   for index in reverse 0..timetable.legs.size {
     if timetable.is_home(timetable.legs[index].herd) { continue }
     others = timetable.legs[..index] + timetable.legs[index + 1..]

@@ -1,8 +1,8 @@
 // A guess at the rest of the day, which the planner builds one move at a time. It supposes that
 // every move takes as long as the map says, and that the unconfirmed ones reach their targets.
 import graph
-import ./day { Day, Move }
-import ./farm { Farm, HerdId, PlaceId }
+import ./day { Day, Move, idle_riders, is_clear_for, is_out }
+import ./farm { Farm, HerdId, PlaceId, follows_gates, has_gate, leads_to_water, total_minutes }
 import ./minutes { Minute }
 
 // A move that's planned and hasn't been sent.
@@ -23,14 +23,112 @@ pub type Timetable {
   // When the last move that uses each place, and each rider, is expected to end.
   places_free_at: List<Int>,
   riders_free_at: List<Int>,
+  // What it was begun from.
+  pub readonly day: ProofOnly<Day>,
+  pub readonly now: ProofOnly<Minute>,
+}
+  // Every leg follows gates, takes the map's minutes, and ends at water before dark.
+  claim every leg in @legs { is_sound(@farm, leg) and leg.start >= @now }
+  // Legs that share a lane or a pasture don't overlap in time.
+  claim every later in 0..@legs.size {
+    every earlier in 0..later {
+      every place in @legs[later].route {
+        if @legs[earlier].route.has(place) { @legs[earlier].end <= @legs[later].start }
+      }
+    }
+  }
+  // A leg that starts now has its route clear, and a rider.
+  claim every leg in @legs {
+    if leg.start == @now { is_clear_for(@day, leg.herd, leg.route) }
+  }
+  claim @legs.count(leg => leg.start == @now) + @riders_free_at.count(minute => minute == @now)
+    <= idle_riders(@day)
+  // The rest say what the fields hold.
+  claim @farm == @day.farm and are_neighbors(@farm, @neighbors)
+  claim @places_free_at.size == @farm.places.size and @occupants.size == @farm.places.size
+  claim @positions.size == @day.positions.size and @positions.size == @farm.herds.size
+  claim every herd, pasture in @positions {
+    @occupants.get(pasture) is some(some(found)) and found == herd
+  }
+  claim every minute in @riders_free_at { minute >= @now }
+  claim every leg in @legs {
+    every place in leg.route { is_busy_after(@places_free_at, place, leg.end - 1) }
+  }
+  claim every move in @day.moves {
+    every place in move.order.route {
+      if move.confirmed is none { is_busy_after(@places_free_at, place, @now) }
+    }
+  }
+  claim every herd, pasture in @day.positions {
+    @positions.get(herd) is some(planned)
+      and (planned == pasture
+        or (is_busy_after(@places_free_at, pasture, @now)
+          and is_busy_after(@places_free_at, planned, @now)))
+  }
+
+pub spec fn is_sound(farm: Farm, leg: Leg) -> Bool {
+  leads_to_water(farm, leg.route)
+    and leg.start < leg.end < farm.dark
+    and leg.end == leg.start + total_minutes(farm, leg.route)
+}
+
+spec fn is_busy_after(free_at: [Int], place: Int, minute: Int) -> Bool {
+  0 <= place < free_at.size and free_at[place] > minute
+}
+
+spec fn are_neighbors(farm: Farm, neighbors: [List<PlaceId>]) -> Bool {
+  every place, others in neighbors {
+    every other in others { other < farm.places.size and has_gate(farm, place, other) }
+  }
+}
+
+// From `start` on, a rider and the whole route are free for the herd, which is at its first place.
+pub spec fn is_free_from(timetable: Timetable, herd: Int, route: [PlaceId], start: Int) -> Bool {
+  0 <= herd < timetable.positions.size
+    and route.size > 0
+    and route[0] == timetable.positions[herd]
+    and (any minute in timetable.riders_free_at { minute <= start })
+    and every i, place in route {
+      place < timetable.occupants.size
+        and timetable.places_free_at[place] <= start
+        and (i == 0 or timetable.occupants[place] is none)
+    }
+}
+
+pub spec fn can_add(timetable: Timetable, leg: Leg) -> Bool {
+  is_sound(timetable.farm, leg) and is_free_from(timetable, leg.herd, leg.route, leg.start)
+}
+
+pub spec fn have_same_outset(a: Timetable, b: Timetable) -> Bool {
+  a.day == b.day and a.now == b.now
 }
 
 pub fn Timetable.new(day: Day, now: Minute) -> Timetable {
+  claim result.day == day and result.now == now
+
   farm = day.farm
   var positions = copy day.positions
   var places_free_at = List<Int>.filled(farm.places.size, now)
   var riders_free_at = List<Int>.filled(farm.riders.size, now)
-  for move in day.moves {
+  for id, move in day.moves {
+    invariant every rider, minute in riders_free_at {
+      minute >= now and (minute == now) == not is_out(day.moves[..id], rider)
+    }
+
+    invariant every earlier in day.moves[..id] {
+      every place in earlier.order.route {
+        if earlier.confirmed is none { is_busy_after(places_free_at, place, now) }
+      }
+    }
+
+    invariant every herd, pasture in positions {
+      pasture == day.positions[herd] or any earlier in day.moves[..id] {
+        earlier.confirmed is none
+          and earlier.order.herd == herd
+          and earlier.order.route.has(pasture)
+      }
+    }
+
     if not move.is_open() { continue }
     free_at = expected_confirmation(farm, move, now)
     positions[move.order.herd] = move.order.target()
@@ -39,7 +137,18 @@ pub fn Timetable.new(day: Day, now: Minute) -> Timetable {
   }
 
   var occupants = List<HerdId?>.filled(farm.places.size, none)
-  for herd, pasture in positions { occupants[pasture] = herd }
+  prove every a in 0..positions.size {
+    every b in 0..positions.size { a == b or positions[a] != positions[b] }
+  }
+
+  for herd, pasture in positions {
+    invariant every other in 0..herd {
+      occupants.get(positions[other]) is some(some(found)) and found == other
+    }
+
+    occupants[pasture] = herd
+  }
+
   neighbors = neighbors_of(farm)
   Timetable {
     farm: Frozen.of(farm),
@@ -49,6 +158,8 @@ pub fn Timetable.new(day: Day, now: Minute) -> Timetable {
     occupants,
     places_free_at,
     riders_free_at,
+    day: proof_only(day),
+    now: proof_only(now),
   }
 }
 
@@ -62,6 +173,8 @@ fn expected_confirmation(farm: Farm, move: Move, now: Minute) -> Int {
 }
 
 fn neighbors_of(farm: Farm) -> List<List<PlaceId>> {
+  claim are_neighbors(farm, result)
+
   var neighbors = List<List<PlaceId>>.filled(farm.places.size, [])
   for gate in farm.gates {
     neighbors[gate.one_side].push(gate.other_side)
@@ -100,6 +213,9 @@ fn Timetable.next_rider(self) -> Size {
 
 // Adds a leg that was worked out from this timetable as it is now.
 pub fn Timetable.add(edit self, take leg: Leg) {
+  proved require can_add(self, leg)
+  claim have_same_outset(self, old self)
+
   @riders_free_at[@next_rider()] = leg.end
   for place in leg.route { @places_free_at[place] = leg.end }
   @occupants[@positions[leg.herd]] = none
@@ -111,6 +227,9 @@ pub fn Timetable.add(edit self, take leg: Leg) {
 // Adds legs from another timetable, in order, each as early as it can go here. Returns none if one
 // of them can't be made any more.
 pub fn Timetable.followed_by(self, legs: [Leg]) -> Timetable? {
+  proved require every leg in legs { leads_to_water(@farm, leg.route) }
+  claim if result is some(longer) { have_same_outset(longer, self) }
+
   var longer = copy self
   for leg in legs { longer.add(try longer.leg_along(leg.herd, leg.route)) }
   longer
@@ -119,6 +238,8 @@ pub fn Timetable.followed_by(self, legs: [Leg]) -> Timetable? {
 // The herd's soonest leg along the route, if it starts where the herd is, passes no other and ends
 // before dark.
 fn Timetable.leg_along(self, herd: HerdId, route: [PlaceId]) -> Leg? {
+  claim if result is some(leg) and leads_to_water(@farm, route) { can_add(self, leg) }
+
   if @positions[herd] != route[0] { return none }
   if route[1..].any(place => @occupants[place] is not none) { return none }
 
@@ -145,8 +266,13 @@ pub fn Timetable.free_times(self) -> List<Int> {
 // Legs that take the herd to water by any route, since a slower one may leave a lane to another
 // herd. It stops at about `limit` routes, and tries those with the fewest places first.
 pub fn Timetable.legs_by_any_route(self, herd: HerdId, limit: Int) -> List<Leg> {
+  claim every leg in result { can_add(self, leg) }
+
   var routes: List<List<PlaceId>> = [[@positions[herd]]], legs = List<Leg>(), at = 0
   while at < routes.size < limit {
+    invariant every route in routes { route.size > 0 and follows_gates(@farm, route) }
+    invariant every leg in legs { can_add(self, leg) }
+
     so_far = copy routes[at]
     at += 1
     for next in @neighbors[so_far[so_far.size - 1]] {
@@ -172,18 +298,29 @@ pub fn Timetable.legs_for(
   limit: Int,
   is_wanted: fn(PlaceId) -> Bool,
 ) -> List<Leg> {
+  claim every leg in result { can_add(self, leg) }
+
   from = @positions[herd]
   ready = @ready_at(herd)
   gathered = ready + @farm.places[from].minutes
 
   // `search` only says which place to go on from. The routes and their times come from `steps`,
   // and `best` has the last step of the best route to each place so far.
-  var steps: List<Step> = [Step { place: from, previous: 0, start: ready, end: gathered }]
+  var steps: List<Step> = [
+    Step { place: from, previous: 0, start: ready, end: gathered, route: proof_only([from]) },
+  ]
   steps.reserve(@farm.places.size)
   var best = List<Size>.filled(@farm.places.size, 0), legs = List<Leg>()
   var search = graph.Search.new(@land.node_count)
   search.start([graph.Step { to: from, cost: 0 }])
   while legs.size < limit and search.next() is some((place, _)) {
+    invariant are_linked(steps)
+    invariant every i, step in steps {
+      is_open_step(self, herd, step) and (i == 0 or step.end < @farm.dark)
+    }
+
+    invariant every leg in legs { can_add(self, leg) }
+
     at = best[place]
     step = copy steps[at]
     if at > 0 and @farm.has_water(step.place) and is_wanted(step.place) {
@@ -191,13 +328,24 @@ pub fn Timetable.legs_for(
     }
 
     for next in @neighbors[step.place] {
+      invariant are_linked(steps) and at < steps.size and steps[at] == step
+      invariant every i, other in steps {
+        is_open_step(self, herd, other) and (i == 0 or other.end < @farm.dark)
+      }
+
       // A move waits until its whole route is free, so a busy place delays its start.
       start = max(step.start, @places_free_at[next])
       end = step.end + (start - step.start) + @farm.places[next].minutes
       if @occupants[next] is not none or end >= @farm.dark { continue }
       if search.relax(graph.Step { to: next, cost: u32(end - step.end) }) {
         best[next] = steps.size
-        steps.push(Step { place: next, previous: at, start, end })
+        steps.push(Step {
+          place: next,
+          previous: at,
+          start,
+          end,
+          route: proof_only(step.route + [next]),
+        })
       }
     }
   }
@@ -207,21 +355,47 @@ pub fn Timetable.legs_for(
 
 // The last place of a route, and when a move along that route would start and end. `previous` is
 // the position of the step before it, in a list whose first step is where the herd is.
-data Step { place: PlaceId, previous: Size, start: Int, end: Int }
+data Step { place: PlaceId, previous: Size, start: Int, end: Int, route: ProofOnly<List<PlaceId>> }
+
+spec fn are_linked(steps: [Step]) -> Bool {
+  every i, step in steps {
+    if i == 0 {
+      step.route == [step.place]
+    } else {
+      step.previous < i and step.route == steps[step.previous].route + [step.place]
+    }
+  }
+}
+
+spec fn is_open_step(timetable: Timetable, herd: Int, step: Step) -> Bool {
+  is_free_from(timetable, herd, step.route, step.start)
+    and step.route.last() == step.place
+    and follows_gates(timetable.farm, step.route)
+    and step.start < step.end
+    and step.end == step.start + total_minutes(timetable.farm, step.route)
+}
 
 fn route_of(steps: [Step], last: Size) -> List<PlaceId> {
-  var backward: List<PlaceId> = [steps[last].place], at = last
+  proved require are_linked(steps), last < steps.size
+  claim result == steps[last].route
+
+  var backward = List<PlaceId>(), at = last
   while at > 0 {
-    at = steps[at].previous
+    invariant at <= last and steps[at].route + backward.reversed() == steps[last].route
+
     backward.push(steps[at].place)
+    at = steps[at].previous
   }
 
+  backward.push(steps[0].place)
   backward.reverse()
   backward
 }
 
 // The leg that takes the herd straight to its destination, if there's one.
 pub fn Timetable.leg_home(self, herd: HerdId) -> Leg? {
+  claim if result is some(leg) { can_add(self, leg) }
+
   destination = @destination(herd)
   if @occupants[destination] is not none { return none }
   var legs = @legs_for(herd, 1, place => place == destination)
