@@ -1,5 +1,5 @@
 // Decides what to say on the radio, given the time and what has been heard. It uses no ports.
-import ./day { Day, MoveId, Order }
+import ./day { Day, MoveId, Order, idle_riders, is_clear_for }
 import ./farm { leads_to_water }
 import ./minutes { Minute }
 import ./planner
@@ -33,13 +33,25 @@ pub fn Dispatcher.hear(edit self, line: [u8], now: Minute) -> Text {
 
 // Starts every move that can start now, and returns the orders.
 pub fn Dispatcher.send_moves(edit self, now: Minute) -> List<Text> {
+  // The check refuses none of the planner's moves, and each finds a rider.
+  claim Day.send never failed
+  claim every Day.free_rider(_) returned rider { rider is not none }
+
   if @day.is_in_doubt() or @planned_at == now { return [] }
 
   legs = planner.plan(@day, now, @unsent).legs
   @planned_at = now
   @unsent = legs.filter(leg => leg.start > now)
   var orders = List<Text>()
-  for leg in legs.filter(leg => leg.start == now) {
+  for at, leg in legs {
+    invariant every move in @day.moves { move.doubt is none }
+    invariant every later in at..legs.size {
+      if legs[later].start == now { is_clear_for(@day, legs[later].herd, legs[later].route) }
+    }
+
+    invariant legs[at..].count(later => later.start == now) <= idle_riders(@day)
+
+    if leg.start != now { continue }
     rider = @day.free_rider() else panic("a leg only starts when a rider is free")
     order = Order { herd: leg.herd, rider, route: leg.route }
     id = @day.send(order, now) catch reason {
