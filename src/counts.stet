@@ -30,7 +30,7 @@ pub fn difference(day: Day, id: MoveId) -> Int {
   sighting.head - head_expected(day, id)
 }
 
-spec fn latest_count(day: Day, herd: Int, move_count: Int) -> Int {
+pub spec fn latest_count(day: Day, herd: Int, move_count: Int) -> Int {
   if move_count <= 0 { return day.farm.herds.get(herd)?.head else 0 }
   if day.moves.get(move_count - 1) is some(move)
       and move.order.herd == herd

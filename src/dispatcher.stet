@@ -37,12 +37,17 @@ pub fn Dispatcher.send_moves(edit self, now: Minute) -> List<Text> {
   claim Day.send never failed
   claim every Day.free_rider(_) returned rider { rider is not none }
 
+  // Each new move gets its order, and there's no other.
+  spec first = (old @day).moves.size
+  claim result.size == @day.moves.size - first
+  claim every at, order in result { order == radio.spelled_order(@day, first + at) }
+
   if @day.is_in_doubt() or @planned_at == now { return [] }
 
   legs = planner.plan(@day, now, @unsent).legs
   @planned_at = now
   @unsent = legs.filter(leg => leg.start > now)
-  var orders = List<Text>()
+  sent_before = @day.moves.size
   for at, leg in legs {
     invariant every move in @day.moves { move.doubt is none }
     invariant every later in at..legs.size {
@@ -59,14 +64,17 @@ pub fn Dispatcher.send_moves(edit self, now: Minute) -> List<Text> {
     }
 
     @next_calls[id] = @day.moves[id].due(@day.farm) + minutes_between_calls
-    orders.push(radio.order_text(@day, id))
   }
 
-  orders
+  List.filled_by(@day.moves.size - sent_before, at => radio.order_text(@day, sent_before + at))
 }
 
 // Calls the riders who are overdue, or whose last report didn't fit.
 pub fn Dispatcher.call_riders(edit self, now: Minute) -> List<Text> {
+  claim every call in result {
+    any id in 0..@day.moves.size { call == radio.call_text(@day, id, now) }
+  }
+
   var calls = List<Text>()
   for id, move in @day.moves {
     if not move.needs_report() or (@next_calls.get(id) is some(time) and now < time) { continue }

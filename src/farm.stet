@@ -45,7 +45,7 @@ pub fn Farm.is_pasture(self, place: PlaceId) -> Bool {
 
 pub fn Farm.gate_between(self, a: PlaceId, b: PlaceId) -> read Gate? {
   claim (result is not none) == has_gate(self, a, b)
-  claim if result is some(gate) { @gates.has(gate) and joins(gate, a, b) }
+  claim result?.name == @gates.first_where(gate => joins(gate, a, b))?.name
 
   @gates.first_where(gate => {
     (gate.one_side == a and gate.other_side == b) or (gate.one_side == b and gate.other_side == a)

@@ -16,8 +16,18 @@ pub fn parse_time(text: Str) -> Minute? {
 
 // What a clock on the wall shows at that minute.
 pub fn format_time(minute: Int) -> Text {
+  claim result == clock_face(minute)
+
   of_day = minute.floor_mod(minutes_per_day)
   "{(of_day / 60).zero_pad(2)}:{(of_day % 60).zero_pad(2)}"
+}
+
+pub spec fn clock_face(minute: Int) -> [u8] {
+  two_digits(minute.floor_mod(1440) / 60) + ":" + two_digits(minute.floor_mod(60))
+}
+
+spec fn two_digits(number: Int) -> [u8] {
+  (if number < 10 { "0" } else { "" }) + signed_decimal(number)
 }
 
 test parse_time {

@@ -1,10 +1,10 @@
 // What's said on the radio, in both directions.
 import ./counts
 import ./day { Day, MoveId, Report, Sighting, Verdict }
-import ./farm { is_same_name }
+import ./farm { is_same_name, total_minutes }
 import ./map_file { parse_head }
-import ./minutes { Minute, format_time }
-import ./report { describe_count, describe_news_count, describe_route }
+import ./minutes { Minute, clock_face, format_time }
+import ./report { describe_count, describe_news_count, describe_route, spelled_route }
 
 pub table Garbled | message: Str {
   wrong_form      | "a report is MOVE HERD PASTURE HEAD"
@@ -49,17 +49,61 @@ fn latest_start(day: Day, id: MoveId) -> Int {
 
 // An order may be heard long after it's sent, so it says when it stops being safe to start.
 fn instructions(day: Day, id: MoveId) -> Text {
+  claim result == spelled_instructions(day, id)
+
   route = day.moves[id].order.route
   "take {herd_name(day, id)}, {counts.head_expected(day, id)} head, "
     + "{describe_route(day.farm, route)}. About {day.farm.minutes_along(route)} min. "
     + "Don't start after {format_time(latest_start(day, id))}."
 }
 
-pub fn order_text(day: Day, id: MoveId) -> Text { "{address(day, id)}: {instructions(day, id)}" }
+pub fn order_text(day: Day, id: MoveId) -> Text {
+  claim result == spelled_order(day, id)
+
+  "{address(day, id)}: {instructions(day, id)}"
+}
+
+// An order names the move's rider, its herd and the whole of the route that's reserved for it.
+pub spec fn spelled_order(day: Day, id: Int) -> [u8] {
+  spelled_address(day, id) + spelled_instructions(day, id)
+}
+
+spec fn spelled_address(day: Day, id: Int) -> [u8] {
+  move = day.moves.get(id) else return []
+  "{day.farm.riders.get(move.order.rider) else ""}, move {id + 1}: "
+}
+
+spec fn spelled_instructions(day: Day, id: Int) -> [u8] {
+  order = day.moves.get(id)?.order else return []
+  herd = day.farm.herds.get(order.herd) else return []
+  minutes = total_minutes(day.farm, order.route)
+  "take {herd.name}, {counts.latest_count(day, order.herd, id)} head, "
+    + spelled_route(day.farm, order.route)
+    + ". About {minutes} min. Don't start after "
+    + clock_face(day.farm.dark - minutes - 1)
+    + "."
+}
 
 // Asks for news of a move. The order may have been lost, so it's repeated if it's still safe to
 // follow.
 pub fn call_text(day: Day, id: MoveId, now: Minute) -> Text {
+  spec move = day.moves[id]
+  spec is_safe = now + total_minutes(day.farm, move.order.route) < day.farm.dark
+    and every other in day.moves { other.doubt is none }
+  spec name = day.farm.herds[move.order.herd].name
+
+  // It repeats the order just when the route is still reserved, and it would be safe to start.
+  claim if move.confirmed is some(known) {
+    result
+      == spelled_address(day, id)
+        + "did that move leave {name} in {day.farm.places[known.pasture].name}, and how many head?"
+  } else {
+    result
+      == spelled_address(day, id)
+        + "where is {name}, and how many head? If you haven't started, "
+        + if is_safe { spelled_instructions(day, id) } else { "stay there." }
+  }
+
   herd = herd_name(day, id)
   if day.moves[id].confirmed is some(known) {
     // The herd may have gone on since, so this asks about that move and not about now.

@@ -2,14 +2,18 @@
 import unicode
 import ./counts
 import ./day { Day, MoveId, Sighting }
-import ./farm { Farm, HerdId, PlaceId }
+import ./farm { Farm, HerdId, PlaceId, joins }
 import ./minutes { format_time }
 import ./timetable { Timetable }
 
 // Names each place on a route, and in brackets the gate that leads to the next.
 pub fn describe_route(farm: Farm, route: [PlaceId]) -> Text {
+  claim result == spelled_route(farm, route)
+
   var text = ""
   for index, place in route {
+    invariant text == spelled_route(farm, route[..index])
+
     if index > 0 {
       gate = farm.gate_between(route[index - 1], place) else panic("a route follows gates")
       text.add(" [{gate.name}] ")
@@ -19,6 +23,14 @@ pub fn describe_route(farm: Farm, route: [PlaceId]) -> Text {
   }
 
   text
+}
+
+pub spec fn spelled_route(farm: Farm, route: [PlaceId]) -> [u8] {
+  last = route.last() else return []
+  name = farm.places.get(last)?.name else ""
+  if route.size == 1 { return name }
+  gate = farm.gates.first_where(each_gate => joins(each_gate, route[route.size - 2], last))
+  spelled_route(farm, route[..route.size - 1]) + " [" + (gate?.name else "") + "] " + name
 }
 
 // The count of a confirmed move, as in "118 head, 2 short of 120".
