@@ -41,7 +41,7 @@ pub spec fn latest_count(day: Day, herd: Int, move_count: Int) -> Int {
   latest_count(day, herd, move_count - 1)
 }
 
-spec fn change_in_move(day: Day, id: Int) -> Int {
+pub spec fn change_in_move(day: Day, id: Int) -> Int {
   move = day.moves.get(id) else return 0
   sighting = move.confirmed else return 0
   sighting.head - latest_count(day, move.order.herd, id)

@@ -81,6 +81,7 @@ pub type Day {
   claim every id, move in @moves {
     move.confirmed is none or @history.any(event => says_herd_is_at_rest(event, id, move.order))
   }
+  claim every move in @moves { move.confirmed is none or move.news is none }
   // Every move was expected to end at water before dark.
   claim every move in @moves {
     is_expected_at_water_by_dark(@farm, move.order.route, move.sent)

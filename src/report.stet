@@ -27,7 +27,7 @@ pub fn describe_route(farm: Farm, route: [PlaceId]) -> Text {
 
 pub spec fn spelled_route(farm: Farm, route: [PlaceId]) -> [u8] {
   last = route.last() else return []
-  name = farm.places.get(last)?.name else ""
+  name = place_name(farm, last)
   if route.size == 1 { return name }
   gate = farm.gates.first_where(each_gate => joins(each_gate, route[route.size - 2], last))
   spelled_route(farm, route[..route.size - 1]) + " [" + (gate?.name else "") + "] " + name
@@ -83,22 +83,42 @@ pub fn is_all_well(day: Day) -> Bool {
 
 // Where every herd is, and which moves' counts differed.
 pub fn day_report(day: Day) -> Text {
-  var rows: List<List<Text>> = [["Herd", "Head", "Where"]]
-  for id, herd in day.farm.herds {
-    rows.push([herd.name, "{counts.head_now(day, id)}", whereabouts(day, id)])
-  }
+  claim result.starts_with(unicode.format_table(herd_rows(day), [:left, :right]))
+  claim every id in 0..day.moves.size { lists_difference(day, id, result) }
 
   var count_lines = "", doubt_lines = ""
   for id, _ in day.moves {
+    invariant every earlier in 0..id { lists_difference(day, earlier, count_lines) }
+
     if count_note(day, id) is some(note) { count_lines.add("{move_title(day, id)}: {note}.\n") }
     if doubt_note(day, id) is some(note) { doubt_lines.add("{move_title(day, id)}: {note}.\n") }
   }
 
   if count_lines.is_empty() { count_lines = "No confirmed count differs.\n" }
-  unicode.format_table(rows, [:left, :right]) + "\n" + count_lines + doubt_lines
+  unicode.format_table(herd_rows(day), [:left, :right]) + "\n" + count_lines + doubt_lines
+}
+
+fn herd_rows(day: Day) -> List<List<Text>> {
+  // Below the heading, each herd has one row, with its latest count and where it is.
+  claim result.size == 1 + day.farm.herds.size
+  claim every id, herd in day.farm.herds {
+    result[1 + id] is [name, head, place]
+      and name == herd.name
+      and head == signed_decimal(counts.latest_count(day, id, day.moves.size))
+      and tells_where(day, id, place)
+  }
+
+  var rows: List<List<Text>> = [["Herd", "Head", "Where"]]
+  for id, herd in day.farm.herds {
+    rows.push([herd.name, "{counts.head_now(day, id)}", whereabouts(day, id)])
+  }
+
+  rows
 }
 
 fn whereabouts(day: Day, herd: HerdId) -> Text {
+  claim tells_where(day, herd, result)
+
   is_doubted = day.moves.any(move => move.order.herd == herd and move.doubt is not none)
   if is_doubted { "IN DOUBT: {on_record(day, herd)}" } else { on_record(day, herd) }
 }
@@ -123,6 +143,8 @@ fn describe_pasture(farm: Farm, pasture: PlaceId) -> Text {
 }
 
 fn move_title(day: Day, id: MoveId) -> Text {
+  claim result + ": " == spelled_title(day, id)
+
   farm = day.farm
   move = day.moves[id]
   from = farm.places[move.order.route[0]].name
@@ -133,6 +155,15 @@ fn move_title(day: Day, id: MoveId) -> Text {
 
 // This is none if the move's latest news matched, or every count since it was confirmed.
 fn count_note(day: Day, id: MoveId) -> Text? {
+  spec move = day.moves[id]
+  claim if counts.change_in_move(day, id) != 0 and move.confirmed is some(seen) {
+    result is some(note) and note.starts_with(spelled_count(day, id, seen))
+  }
+
+  claim if move.news is some(seen) and seen.head != counts.latest_count(day, move.order.herd, id) {
+    result is some(note) and note == spelled_news(day, id, seen)
+  }
+
   if day.moves[id].news is some(news) and news.head != counts.head_expected(day, id) {
     pasture = day.farm.places[news.pasture].name
     return "on the way in {pasture}, {describe_news_count(day, id, news)}"
@@ -149,4 +180,64 @@ fn count_note(day: Day, id: MoveId) -> Text? {
 fn doubt_note(day: Day, id: MoveId) -> Text? {
   doubt = try day.moves[id].doubt
   "last reported in {day.farm.places[doubt.pasture].name} with {doubt.head} head, which doesn't fit"
+}
+
+// A herd is either in its pasture or somewhere on the route of an unconfirmed move, and is marked
+// if a report about it didn't fit.
+spec fn tells_where(day: Day, herd: Int, text: [u8]) -> Bool {
+  is_doubted = any move in day.moves { move.order.herd == herd and move.doubt is not none }
+  mark = if is_doubted { "IN DOUBT: " } else { "" }
+  if day.moves.first_where(move => move.order.herd == herd and move.confirmed is none)
+      is some(open) {
+    return text.starts_with(mark + "UNCONFIRMED: ")
+      and text.ends_with(", on " + spelled_route(day.farm, open.order.route))
+  }
+
+  pasture = day.positions.get(herd) else return false
+  name = mark + place_name(day.farm, pasture)
+  text.starts_with(name + ", ") or text.starts_with(name + " (no water), ")
+}
+
+// If the move's count differs, the text says so against that move. That goes for its final count,
+// or until it has one, for the latest from on the way.
+spec fn lists_difference(day: Day, id: Int, text: [u8]) -> Bool {
+  move = day.moves.get(id) else return false
+  seen = (move.confirmed else move.news) else return true
+  if seen.head == counts.latest_count(day, move.order.herd, id) { return true }
+  note = if move.confirmed is none {
+    spelled_news(day, id, seen)
+  } else {
+    spelled_count(day, id, seen)
+  }
+
+  text.contains(spelled_title(day, id) + note)
+}
+
+spec fn place_name(farm: Farm, place: Int?) -> [u8] {
+  id = place else return []
+  farm.places.get(id)?.name else ""
+}
+
+spec fn spelled_title(day: Day, id: Int) -> [u8] {
+  move = day.moves.get(id) else return []
+  "Move {id + 1}, {day.farm.herds.get(move.order.herd)?.name else ""} from "
+    + place_name(day.farm, move.order.route.first())
+    + " to "
+    + place_name(day.farm, move.confirmed?.pasture else move.order.route.last())
+    + " with {day.farm.riders.get(move.order.rider) else ""}: "
+}
+
+// A count that differs from the herd's count before the move.
+spec fn spelled_count(day: Day, id: Int, seen: Sighting) -> [u8] {
+  move = day.moves.get(id) else return []
+  before = counts.latest_count(day, move.order.herd, id)
+  if seen.head < before {
+    return "{seen.head} head, {before - seen.head} short of {before}"
+  }
+
+  "{seen.head} head, {seen.head - before} over {before}"
+}
+
+spec fn spelled_news(day: Day, id: Int, seen: Sighting) -> [u8] {
+  "on the way in " + place_name(day.farm, seen.pasture) + ", " + spelled_count(day, id, seen)
 }
