@@ -140,7 +140,7 @@ spec fn may_be_sent(day: Day, order: Order, now: Int) -> Bool {
 }
 
 pub fn Day.new(take farm: Farm) -> Day {
-  claim result.moves.is_empty()
+  claim result.moves.is_empty() and result.history.is_empty()
   claim every id, herd in result.farm.herds { result.positions[id] == herd.start }
 
   positions = farm.herds.map(herd => herd.start)
@@ -219,6 +219,10 @@ pub fn Day.send(edit self, order: Order, now: Minute) -> MoveId {
     every move in old @moves { move.doubt is none }
   }
 
+  claim if succeeds {
+    @history == old @history + [:sent(Sent { order, minute: now })]
+  }
+
   claim if fails { @moves == old @moves }
   claim @positions == old @positions
 
@@ -252,6 +256,8 @@ pub fn Day.hear(edit self, report: Report) -> Verdict {
   spec seen = report.sighting
   spec before = old @moves[id]
   spec is_on_open_route = before.is_open() and before.order.route.has(seen.pasture)
+
+  claim @history == old @history + [:heard(report)]
 
   // A report never touches another move. It frees a route just when the herd is at rest on it.
   claim every other, move in old @moves { other == id or @moves[other] == move }

@@ -37,8 +37,12 @@ pub fn load(folder: Path) -> (Journal, Day) {
 }
 
 fn replay(saved: Saved) -> Day {
+  claim if succeeds { result.history == saved.events }
+
   var day = Day.new(map_file.parse(saved.map))
-  for event in saved.events {
+  for at, event in saved.events {
+    invariant day.history == saved.events[..at]
+
     match event {
       :sent(sent) => _ = day.send(sent.order, sent.minute)
       :heard(report) => {
@@ -64,6 +68,14 @@ pub fn load_or_begin(folder: Path, map: Str, farm: Farm) -> (Journal, Day) {
 
 // When this returns, all that has happened in the day would survive a power cut.
 pub fn Journal.save(edit self, day: Day) {
+  claim if succeeds and day.history.size != old @events_saved {
+    any io.save(_, bytes, _) returned _ {
+      json.spells(bytes, Saved { map: @map, midnight: @clock.midnight, events: day.history })
+    }
+  }
+
+  claim @events_saved == if succeeds { day.history.size } else { old @events_saved }
+
   if day.history.size == @events_saved { return }
   saved = Saved { map: @map, midnight: @clock.midnight, events: day.history }
   io.save("{@folder}/day.json", json.encode(saved))

@@ -31,6 +31,8 @@ Options is cli.Cli { command as "COMMAND" }
 PlanOptions is cli.Cli { start as "--start HH:MM" }
 
 fn plan(map: Path, start: time.TimeOfDay?) -> u8 {
+  claim before io.write_stdout(_) { rehearse returned _ }
+
   farm = map_file.parse(io.read_text(map))
   now = if start is some(time_of_day) {
     time_of_day.hour * 60 + time_of_day.minute
@@ -49,6 +51,10 @@ fn plan(map: Path, start: time.TimeOfDay?) -> u8 {
 }
 
 fn run(map: Path, folder: Path) -> u8 {
+  claim if succeeds {
+    any session.run(_, _) returned evening { print_report(evening) returned _ }
+  }
+
   map_text = io.read_text(map)
   farm = map_file.parse(map_text)
   io.make_folders(folder)
@@ -75,6 +81,8 @@ fn confirm(folder: Path, words: [Text]) -> u8 {
 }
 
 fn print_report(day: Day) -> u8 {
+  claim if succeeds { io.printed() == report.day_report(day) }
+
   io.write_stdout(report.day_report(day))
   if report.is_all_well(day) { 0 } else { 1 }
 }

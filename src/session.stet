@@ -5,12 +5,14 @@ import tasks
 import ./day { Day }
 import ./dispatcher { Dispatcher }
 import ./journal { Journal }
-import ./minutes { Minute, format_time }
+import ./minutes { Minute, clock_face, format_time }
 
 type Heard = line(List<u8>) | silence | closed
 
 // Returns when it's dark, when no move is left to make or confirm, or when the radio closes.
 pub fn run(take day: Day, take journal: Journal) -> Day {
+  claim never uses io.write_stdout except [save_and_transmit]
+
   clock = journal.clock
   var dispatcher = Dispatcher.new(day), radio = io.stdin(), messages = List<Text>()
   loop {
@@ -35,7 +37,13 @@ pub fn run(take day: Day, take journal: Journal) -> Day {
 
 // If an order went out before it was saved, a restart could give its route to another herd.
 fn save_and_transmit(edit journal: Journal, day: Day, messages: [Text], now: Minute) {
-  claim before io.write_stdout(_) { Journal.save returned _ }
+  claim before io.write_stdout(_) {
+    any Journal.save(_, saved) returned _ { saved == day }
+  }
+
+  claim if succeeds {
+    io.printed() == messages.flat_map(message => clock_face(now) + " " + message + "\n")
+  }
 
   journal.save(day)
   for message in messages { io.write_stdout("{format_time(now)} {message}\n") }
