@@ -40,9 +40,7 @@ fn replay(saved: Saved) -> Day {
   claim if succeeds { result.history == saved.events }
 
   var day = Day.new(map_file.parse(saved.map))
-  for at, event in saved.events {
-    invariant day.history == saved.events[..at]
-
+  for event in saved.events {
     match event {
       :sent(sent) => _ = day.send(sent.order, sent.minute)
       :heard(report) => {

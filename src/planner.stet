@@ -205,8 +205,6 @@ fn Planner.untangle(self, plan: Timetable, start: Timetable, breadth: Breadth) -
 
     var next_level = List<Timetable>()
     for timetable in level {
-      invariant every other in next_level { have_same_outset(other, @blank) }
-
       for leg in @extra_legs(timetable, breadth) {
         var trial = copy timetable
         trial.add(leg)

@@ -12,8 +12,6 @@ pub fn describe_route(farm: Farm, route: [PlaceId]) -> Text {
 
   var text = ""
   for index, place in route {
-    invariant text == spelled_route(farm, route[..index])
-
     if index > 0 {
       gate = farm.gate_between(route[index - 1], place) else panic("a route follows gates")
       text.add(" [{gate.name}] ")

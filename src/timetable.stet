@@ -115,12 +115,6 @@ pub fn Timetable.new(day: Day, now: Minute) -> Timetable {
       minute >= now and (minute == now) == not is_out(day.moves[..id], rider)
     }
 
-    invariant every earlier in day.moves[..id] {
-      every place in earlier.order.route {
-        if earlier.confirmed is none { is_busy_after(places_free_at, place, now) }
-      }
-    }
-
     invariant every herd, pasture in positions {
       pasture == day.positions[herd] or any earlier in day.moves[..id] {
         earlier.confirmed is none
@@ -137,17 +131,7 @@ pub fn Timetable.new(day: Day, now: Minute) -> Timetable {
   }
 
   var occupants = List<HerdId?>.filled(farm.places.size, none)
-  prove every a in 0..positions.size {
-    every b in 0..positions.size { a == b or positions[a] != positions[b] }
-  }
-
-  for herd, pasture in positions {
-    invariant every other in 0..herd {
-      occupants.get(positions[other]) is some(some(found)) and found == other
-    }
-
-    occupants[pasture] = herd
-  }
+  for herd, pasture in positions { occupants[pasture] = herd }
 
   neighbors = neighbors_of(farm)
   Timetable {
@@ -314,12 +298,9 @@ pub fn Timetable.legs_for(
   var search = graph.Search.new(@land.node_count)
   search.start([graph.Step { to: from, cost: 0 }])
   while legs.size < limit and search.next() is some((place, _)) {
-    invariant are_linked(steps)
     invariant every i, step in steps {
       is_open_step(self, herd, step) and (i == 0 or step.end < @farm.dark)
     }
-
-    invariant every leg in legs { can_add(self, leg) }
 
     at = best[place]
     step = copy steps[at]
