@@ -369,8 +369,7 @@ fn route_of(steps: [Step], last: Size) -> List<PlaceId> {
   }
 
   backward.push(steps[0].place)
-  backward.reverse()
-  backward
+  backward.reversed()  // The copy has no spare room, and a search may hold millions of routes.
 }
 
 // The leg that takes the herd straight to its destination, if there's one.
