@@ -12,6 +12,9 @@
 - **What if news is delayed until after its move has ended?** Nothing tells it from a correction, so
   it's taken as one. From another pasture it holds new moves, and from the same one its count replaces
   the last. Either way it's read back, and the rider has to give the last report again.
+- **What if an older report is delayed until after one that didn't fit?** Reports carry no time, so
+  the older one clears up the doubt, and new moves start again. That's harmless if the rider only named
+  the wrong pasture. If the herd really has strayed, the doubt is back only when the rider says so again.
 
 ## Rules that must always hold
 1. Two herds are never sent into the same lane or pasture.
@@ -37,5 +40,6 @@
 - A folder holds one day, whose date is that of the run that sent its first move. Its map can't
   change, apart from comments and spacing.
 - The planner puts herds at their destinations first, and few moves second. It doesn't favor a large
-  herd, or one that starts without water.
+  herd, or one that starts without water. If not all can get home, it looks for a plan that adds a herd
+  to those that do, and not for one that gives up one herd for two others.
 - The clock keeps the offset from UTC that it had when the day began.

@@ -70,30 +70,61 @@ The run ends with its report at dark, or sooner if there's nothing left to move 
 standard input closes.
 
 ## What's proved
-Every move goes through one check, in src/day.stet, when it's sent. It's proved that the moves which
-pass it keep these rules, for any map and whatever the riders report:
+These hold for any map, and whatever the riders report.
 
+**The record** (src/day.stet, src/counts.stet). Every move goes through one check when it's sent.
 - No two herds are on record in the same pasture. An unconfirmed move shares no lane, pasture or rider
   with another, and its route has no other herd on it.
 - A move's route never changes. It stays reserved until a report puts its herd in the route's last
   pasture, or says that it has stopped on the route, and such a report always ends the move.
 - Every move is expected to end at water before dark, by the map's minutes and the time it was sent.
 - No move is sent while a report that doesn't fit is outstanding.
+- A move that keeps these rules, along gates and with one of the map's riders, is never refused.
 - A confirmed move's difference is its count less the herd's count before it, so a herd's differences
   add up to all that it has gained or lost. A corrected count is kept.
 
-The planner isn't proved to propose only such moves. That's checked on every call, and the program
-stops if it fails.
+**The planner** (src/timetable.stet, src/dispatcher.stet).
+- In a run, the check never refuses a planned move, and a rider is always free for it.
+- Every move of a plan, even a later one, follows gates and ends at water before dark. Two that share a
+  lane or a pasture don't overlap in time.
+- A planner that made no moves would meet these too. That it finds a way, and doesn't hang or crash
+  while it looks, is only tested.
+
+**The radio** (src/radio.stet, src/dispatcher.stet, src/session.stet).
+- Each move that's sent gets one order. It names that move's rider, herd and count, every place of the
+  reserved route with the gates between, and the last minute to start.
+- A call repeats that order just when the move is unconfirmed, nothing is in doubt, and there's still
+  the daylight.
+- Before a batch of messages is printed, the day's history is written, if it has grown. Reading it back
+  skips no event. That the run's loop passes on every message, with the day that it came from, is only tested.
+
+**The dusk report** (src/report.stet, src/main.stet). A run that ends without an error prints it.
+- Every herd has a row, with its latest count, and its pasture or else the route of its unconfirmed
+  move. The row says IN DOUBT just when a report about that herd doesn't fit.
+- Every count that differs is listed against its move, with the difference. That's the final count, or
+  until there's one, the latest from on the way.
+- The proof stops at the rows' cells. A library lays them out as a table, which is only tested.
+
+## What's checked at run time
+`plan` plays its moves through the same check before it prints them, and stops if one is refused. It isn't
+proved that a plan's later moves all pass. In a run, each is planned again and covered by the proof when
+its minute comes. A saved day goes through the check too, as it's read.
 
 ## What's only tested
-- Reading the map, the clock and the riders' reports, and the wording of orders and of the dusk report.
-  Whole days are played against simulated riders, who also answer calls on the way, over a radio that
-  loses, delays and repeats messages.
-- That news survives a restart, and how its count is listed.
+- Reading the map, the clock and the riders' reports, when riders are called, and the exit code.
+- The rest of the wording: reports that are read back, `plan`'s table, and in the dusk report the
+  destinations, earlier counts and details of a doubt, and that no count is listed that shouldn't be.
+- Whole days, against simulated riders who keep their own account of the herds. They answer calls on the
+  way, stop short, lose animals and name pastures off their route, over a radio that loses, delays and
+  repeats messages. On some days the run is killed or loses power, and is started again. A rider may
+  name the wrong pasture, but no simulated herd really leaves its route.
+- That an order, news and a doubt survive a kill or a power cut, and that no order goes out on a full disk.
 - That a move which had ended in a day saved by an earlier version stays ended.
-- That an order survives a kill, a power cut or a full disk. The proof only says that the save is
-  called, and succeeds, before the order is printed.
-- That the planner finds a way. On generated farms of six pastures it gets every herd home whenever an
-  exhaustive search can, given enough daylight. Its search has a limit, so on a large tangled farm or a
-  short day it may bring home fewer herds than the best plan would. `plan` shows that beforehand. It
-  takes about a second for 60 herds in 200 pastures, and 6 seconds for 1,000 herds in 5,000.
+- That the planner finds a way. On generated farms of six pastures and up to four herds, it's compared
+  with an exhaustive search, with uneven minutes and on days with no minute to spare. No other plan
+  gets one more herd home without giving up one of the planner's, so all get home whenever they can.
+  Its searches have a limit, so on a larger farm that's tangled or short of time, it may bring home
+  fewer herds than the best plan would. `plan` shows that beforehand.
+
+Planning takes under a second for 60 herds in 200 pastures. With every herd in a circular wait, and
+not all getting home, it took 5 seconds for 300 herds in 1,250 pastures, and two minutes for 1,000 in 5,000.
