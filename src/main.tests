@@ -5,7 +5,7 @@ import server/scenarios {
   start_command, wait, write_file,
 }
 import ./farm { Farm }
-import ./farms { estancia_map, map_of, random_farm, with_uneven_minutes }
+import ./farms { estancia_map, map_of, random_farm, sketch, with_uneven_minutes }
 import ./riders { Luck, Range }
 
 fn with_estancia(scene: fn()) {
@@ -473,5 +473,33 @@ test "on a bad day with restarts, herds never meet, and the report matches the g
     }
 
     range.expect_true_report(dusk_report)
+  })
+}
+
+// Terneros have move 1, and Vaquillonas wait for the pasture that they leave.
+test "a report that's already waiting holds the next order" with scenarios {
+  with_estancia(() => {
+    _ = run_command("run map day", input: "")
+    backlog = "1 Terneros Monte 85\n1 Terneros Bañado 85\n"
+    expect not run_command("run map day", input: backlog).stdout.contains("take ")
+  })
+}
+
+test "a correction that comes with the day's last report is recorded" with scenarios {
+  map = map_of(sketch("AB", "AB", dark: 1200))
+  scenarios.run(main, autostart: false, files: [("map", map.bytes)], () => {
+    process = start_command("run map day")
+    radio_after(process, 20m, "1 AB B 100\n1 AB B 90\n")
+    expect process.exit_code() == 1
+    expect process.stdout().ends_with("90 head, 10 short of 100 (earlier counts: 100).\n")
+  })
+}
+
+test "reports that are waiting at dark are in the day's report" with scenarios {
+  with_estancia(() => {
+    _ = run_command("run map day", input: "")
+    wait(11h)
+    dusk = run_command("run map day", input: "1 Terneros Monte 80\n2 Novillos Tajamar 120\n").stdout
+    expect dusk.ends_with("80 head, 5 short of 85.\n") and not dusk.contains("UNCONFIRMED")
   })
 }
