@@ -426,7 +426,8 @@ fn relay(process: HostProcess, edit lines_heard: Size, edit range: Range, now: I
 
 // Runs the day from midnight, and returns the report that it ends with. Now and then the run is
 // killed or the power fails, and the reports of the next few minutes wait until it's run again.
-fn run_with_restarts(farm: Farm, edit range: Range) -> Text {
+// With `in_bursts`, all of a minute's reports come in before the run can answer any.
+fn run_with_restarts(farm: Farm, edit range: Range, in_bursts: Bool) -> Text {
   midnight = Clock.now()
   var process = start_command("run map day"), lines_heard: Size = 0, restart_at = -1
   for now in 0..=farm.dark + 10 {
@@ -435,12 +436,13 @@ fn run_with_restarts(farm: Farm, edit range: Range) -> Text {
     if now < restart_at { continue }
     if now == restart_at { (process, lines_heard) = (start_command("run map day"), 0) }
 
-    relay(process, edit lines_heard, edit range, now)
+    if not in_bursts { relay(process, edit lines_heard, edit range, now) }
     while process.exit_code() is none and range.next_report(now) is some(line) {
       process.type_text("{line}\n")
-      relay(process, edit lines_heard, edit range, now)
+      if not in_bursts { relay(process, edit lines_heard, edit range, now) }
     }
 
+    relay(process, edit lines_heard, edit range, now)
     if process.exit_code() is not none { break }
     if range.happens(4) {
       if range.happens(50) { power_loss() } else { process.signal(:kill) }
@@ -459,9 +461,10 @@ test "on a bad day with restarts, herds never meet, and the report matches the g
   even = random_farm(edit rng, dark: 60 + rng.below(300))
   farm = with_uneven_minutes(edit rng, even)
   map = map_of(farm)
+  in_bursts = each(false, true)
   scenarios.run(main, autostart: false, settings: ["TZ=UYT9"], files: [("map", map.bytes)], () => {
     var range = Range.new(farm, Luck { radio: 30, trail: 25, slips: 40 }, seed)
-    var dusk_report = run_with_restarts(farm, edit range)
+    var dusk_report = run_with_restarts(farm, edit range, in_bursts)
     range.expect_doubts_in(dusk_report)
     if read_file("day/day.json") is not none {
       expect run_command("report day").stdout == dusk_report
