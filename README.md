@@ -64,10 +64,12 @@ same on the radio and for `confirm`:
   count corrects the old one, and the final report shows both.
 - A rider who's ten minutes overdue is called every ten minutes. The route stays reserved, and other
   herds wait for it or go around.
-- A report that puts a herd where it shouldn't be stops new moves until the rider clears it up.
+- A report that puts a herd where it shouldn't be stops new moves until the rider clears it up. That
+  holds as soon as it has come in, even if other reports are waiting ahead of it.
 
 The run ends with its report at dark, or sooner if there's nothing left to move or confirm, or if
-standard input closes.
+standard input closes. It first answers the reports that have come in. One that gets no answer wasn't
+recorded, so give it to `confirm`.
 
 ## What's proved
 These hold for any map, and whatever the riders report.

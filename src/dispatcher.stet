@@ -31,6 +31,17 @@ pub fn Dispatcher.hear(edit self, line: [u8], now: Minute) -> Text {
   radio.answer_text(@day, report, verdict)
 }
 
+// The last of these lines that wouldn't fit its move, if they were heard in turn.
+pub fn Dispatcher.find_last_doubt(self, lines: [List<u8>]) -> Size? {
+  var day = copy @day, last: Size? = none
+  for at, line in lines {
+    report = radio.parse_report(day, line) catch _ { continue }
+    if day.hear(report) is :doubted { last = at }
+  }
+
+  last
+}
+
 // Starts every move that can start now, and returns the orders.
 pub fn Dispatcher.send_moves(edit self, now: Minute) -> List<Text> {
   // The check refuses none of the planner's moves, and each finds a rider.

@@ -164,9 +164,10 @@ test "a restart the next morning doesn't bring back the daylight" with scenarios
     result = run_command("run map day", input: "1 Terneros Monte 85\n")
     stay = "and how many head? If you haven't started, stay there."
     expect result.stdout
-      == "08:00 Ana, move 1: where is Terneros, {stay}\n08:00 Beto, move 2: where is Novillos, {stay}\n\n"
+      == "08:00 Ana, move 1: where is Terneros, {stay}\n08:00 Beto, move 2: where is Novillos, {stay}\n"
+        + "08:00 Ana, move 1: copied, Terneros in Monte, 85 head.\n\n"
         + run_command("report day").stdout
-    expect result.stdout.count("UNCONFIRMED") == 2
+    expect result.stdout.count("UNCONFIRMED") == 1
   })
 }
 

@@ -7,32 +7,43 @@ import ./dispatcher { Dispatcher }
 import ./journal { Journal }
 import ./minutes { Minute, clock_face, format_time }
 
-type Heard = line(List<u8>) | silence | closed
+// Long enough to read what has already come in, and too short to keep a rider waiting.
+const time_to_catch_up = 20ms
 
-// Returns when it's dark, when no move is left to make or confirm, or when the radio closes.
+type Heard { lines: List<List<u8>> = [], is_closed: Bool = false }
+
+// Returns when it's dark, when no move is left to make or confirm, or when the radio closes. It
+// first answers the reports that have come in by then.
 pub fn run(take day: Day, take journal: Journal) -> Day {
   claim never uses io.write_stdout except [save_and_transmit]
 
   clock = journal.clock
-  var dispatcher = Dispatcher.new(day), radio = io.stdin(), messages = List<Text>()
+  var dispatcher = Dispatcher.new(day), radio = io.stdin(), patience = 0s
   loop {
-    now = clock.now()
-    messages.append(dispatcher.send_moves(now))
-    messages.append(dispatcher.call_riders(now))
-    save_and_transmit(edit journal, dispatcher.day, messages, now)
-    messages.clear()
-    if dispatcher.is_finished(now) { break }
-
-    match listen(edit radio, clock.time_until(now + 1)) {
-      :line(line) => if not line.trim().is_empty() {
-        messages.push(dispatcher.hear(line, clock.now()))
-      }
-      :silence => {}
-      :closed => break
+    was_dark = clock.now() >= dispatcher.day.farm.dark
+    heard = listen(edit radio, patience)
+    last_doubt = dispatcher.find_last_doubt(heard.lines)
+    for at, line in heard.lines {
+      is_doubt_waiting = last_doubt is some(last) and at <= last
+      if not is_doubt_waiting { give_orders(edit dispatcher, edit journal, clock.now()) }
+      answer = dispatcher.hear(line, clock.now())
+      save_and_transmit(edit journal, dispatcher.day, [answer], clock.now())
     }
+
+    now = clock.now()
+    give_orders(edit dispatcher, edit journal, now)
+    is_finished = dispatcher.is_finished(now)
+    if heard.is_closed or (is_finished and (was_dark or heard.lines.is_empty())) { break }
+    patience = if is_finished { 0s } else { clock.time_until(now + 1) }
   }
 
   dispatcher.day
+}
+
+fn give_orders(edit dispatcher: Dispatcher, edit journal: Journal, now: Minute) {
+  orders = dispatcher.send_moves(now)
+  calls = dispatcher.call_riders(now)
+  save_and_transmit(edit journal, dispatcher.day, orders + calls, now)
 }
 
 // If an order went out before it was saved, a restart could give its route to another herd.
@@ -49,14 +60,34 @@ fn save_and_transmit(edit journal: Journal, day: Day, messages: [Text], now: Min
   for message in messages { io.write_stdout("{format_time(now)} {message}\n") }
 }
 
-// Part of a line stays in the reader, so it isn't lost when the time is up.
-fn listen(edit radio: io.Reader, limit: Duration) -> Heard {
-  tasks.limit_waits(limit, () => {
-    line = radio.read_line() catch e {
-      if tasks.is_canceled() { return Heard.silence }
-      fail e
+// Waits for a line, and takes those that came with it. It reads what's waiting even with no
+// `patience` left, or a plan that takes past the minute would keep the run from ever hearing.
+fn listen(edit radio: io.Reader, patience: Duration) -> Heard {
+  var heard = Heard {}
+  tasks.limit_waits(max(patience, time_to_catch_up), () => {
+    heard.read_from(edit radio) catch e {
+      if not tasks.is_canceled() { fail e }
     }
-
-    if line is some(bytes) { :line(bytes) } else { :closed }
   })
+
+  if heard.lines.is_empty() { return heard }
+
+  // If the radio fails here, the lines before that are answered, and the next wait reports it.
+  tasks.limit_waits(time_to_catch_up, () => {
+    while not heard.is_closed { heard.read_from(edit radio) }
+  }) catch _ {}
+
+  heard
+}
+
+// Adds the next line that isn't blank. Part of a line stays in the reader, so it isn't lost when
+// the time is up.
+fn Heard.read_from(edit self, edit radio: io.Reader) {
+  while radio.read_line() is some(line) {
+    if line.trim().is_empty() { continue }
+    @lines.push(line)
+    return
+  }
+
+  @is_closed = true
 }
