@@ -5,7 +5,7 @@ import ./counts
 import ./day { Day }
 import ./dispatcher { Dispatcher }
 import ./farm { Farm, PlaceId }
-import ./farms { place, random_farm, with_uneven_minutes }
+import ./farms { place, random_farm, sketch, with_uneven_minutes }
 import ./minutes { parse_time }
 import ./planner
 import ./report { day_report }
@@ -291,4 +291,11 @@ test "restarts don't cost the daylight that gets every herd home" (seed: u32) {
 
   range.expect_true_report(day_report(day))
   expect range.herds_away() == 0 or not planned.away().is_empty()
+}
+
+// EF has to cross BD's pasture, and BD can only leave it through CC's.
+test "a herd that steps aside for another is brought back" {
+  farm = sketch("EBF BCDG", "CC EF BD", riders: 1, dark: each(151, 600))
+  (_, range) = live_a_day(farm, Luck { radio: 0, trail: 0 }, 0)
+  expect range.positions[0] == place(farm, "C")
 }
