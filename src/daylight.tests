@@ -1,16 +1,21 @@
 // Compares the planner with an exhaustive search that keeps the time. The search works from the map
 // alone, and shares no code with the planner.
 import random
-import ./day { Day }
+import ./day { Day, Move }
 import ./farm { Farm, HerdId, PlaceId }
-import ./farms { random_farm, with_a_circular_wait, with_uneven_minutes }
+import ./farms { random_farm, with_a_circular_wait, with_a_herd_that_stays, with_uneven_minutes }
 import ./planner
 import ./rehearsal { rehearse }
 
 data Drive { herd: HerdId, route: List<PlaceId>, minutes_left: Int }
 
-// A herd that's being driven is listed in the pasture that it's going to.
-data Scene { positions: List<PlaceId>, drives: List<Drive> }
+data Scene {
+  // A herd that's being driven is listed in the pasture that it's going to.
+  positions: List<PlaceId>,
+  drives: List<Drive> = [],
+  // The herds that have been driven from their destinations. A day can't end until they're back.
+  stepped_aside: List<HerdId> = [],
+}
 
 // Every route that goes on from this one through places that nobody is using, quickest or not.
 fn routes_after(farm: Farm, scene: Scene, route: List<PlaceId>) -> List<List<PlaceId>> {
@@ -43,6 +48,9 @@ fn with_one_more_drive(farm: Farm, scene: Scene) -> List<Scene> {
       })
 
       next.drives.sort_by(drive => drive.herd)
+      destination = farm.herds[herd].destination
+      if pasture == destination { next.stepped_aside.push(herd) }
+      if route.last() == destination { next.stepped_aside.retain(other => other != herd) }
       scenes.push(next)
     }
   }
@@ -67,14 +75,22 @@ fn outcome_of(farm: Farm, positions: [PlaceId]) -> Outcome {
 // midnight or as another ends, since nothing else frees a place or a rider.
 fn earliest_outcomes(farm: Farm) -> Map<Outcome, Int> {
   var waiting = List<List<Scene>>.filled(farm.dark, [])
-  var seen = Set<Scene>(), earliest = Map<Outcome, Int>()
-  waiting[0].push(Scene { positions: farm.herds.map(herd => herd.start), drives: [] })
+  var seen = Map<(List<PlaceId>, List<Drive>), List<List<HerdId>>>()
+  var earliest = Map<Outcome, Int>()
+  waiting[0].push(Scene { positions: farm.herds.map(herd => herd.start) })
   for now in 0..farm.dark {
     while waiting[now].pop() is some(scene) {
-      if not seen.add(scene) { continue }
+      // It's no help to come to the same scene later, with the same herds to bring back and more.
+      edit before = seen.get_or_insert((scene.positions, scene.drives), [])
+      if before.any(herds => herds.all(herd => scene.stepped_aside.has(herd))) { continue }
+      before.push(scene.stepped_aside)
+
       waiting[now].append(with_one_more_drive(farm, scene))
       wait = scene.drives.map(drive => drive.minutes_left).min() else {
-        _ = earliest.get_or_insert(outcome_of(farm, scene.positions), now)
+        if scene.stepped_aside.is_empty() {
+          _ = earliest.get_or_insert(outcome_of(farm, scene.positions), now)
+        }
+
         continue
       }
 
@@ -103,9 +119,9 @@ fn expect_best_use_of_daylight(long_day: Farm) {
       .is_empty()
 
     // A herd that's home only steps aside if it's back by dark.
-    expect farm.herds.all(
-      herd => herd.start != herd.destination or evening.positions.has(herd.start)
-    )
+    for Move { order, .. } in evening.moves {
+      expect order.route[0] != farm.herds[order.herd].destination or planned[order.herd]
+    }
   }
 }
 
@@ -118,6 +134,12 @@ test "however short the day, no other plan gets one more herd home" (seed: u32) 
 test "a circular wait is broken if there's the daylight, to the minute" (seed: u32) {
   var rng = random.new(seed)
   even = with_a_circular_wait(random_farm(edit rng, dark: 1439))
+  expect_best_use_of_daylight(with_uneven_minutes(edit rng, even))
+}
+
+test "a herd that's home only steps aside if it gets back, however short the day" (seed: u32) {
+  var rng = random.new(seed)
+  even = with_a_herd_that_stays(random_farm(edit rng, dark: 1439))
   expect_best_use_of_daylight(with_uneven_minutes(edit rng, even))
 }
 

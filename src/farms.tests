@@ -78,6 +78,18 @@ pub fn with_a_circular_wait(farm: Farm) -> Farm {
   Farm { ..farm, herds }
 }
 
+// The same farm, where the first herd is to stay where it is.
+pub fn with_a_herd_that_stays(farm: Farm) -> Farm {
+  Herd { start, destination, .. } = farm.herds[0]
+  var herds = copy farm.herds
+  for edit herd in herds {
+    if herd.destination == start { herd.destination = destination }
+  }
+
+  herds[0].destination = start
+  Farm { ..farm, herds }
+}
+
 // Six pastures and two lanes, joined as a tree with up to two more gates, and up to four herds. One
 // pasture may be dry.
 pub fn random_farm(edit rng: random.Rng, dark: Int) -> Farm {

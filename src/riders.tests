@@ -5,7 +5,7 @@ import ./counts
 import ./day { Day }
 import ./dispatcher { Dispatcher }
 import ./farm { Farm, PlaceId }
-import ./farms { place, random_farm, sketch, with_uneven_minutes }
+import ./farms { place, random_farm, sketch, with_a_herd_that_stays, with_uneven_minutes }
 import ./minutes { parse_time }
 import ./planner
 import ./report { day_report }
@@ -298,4 +298,19 @@ test "a herd that steps aside for another is brought back" {
   farm = sketch("EBF BCDG", "CC EF BD", riders: 1, dark: each(151, 600))
   (_, range) = live_a_day(farm, Luck { radio: 0, trail: 0 }, 0)
   expect range.positions[0] == place(farm, "C")
+}
+
+test "on a good day, no herd is driven from its destination and left elsewhere" (seed: u32) {
+  set_time_limit(120s)
+  var rng = random.new(seed)
+  for _ in 0..20 {
+    even = with_a_herd_that_stays(random_farm(edit rng, dark: 60 + rng.below(400)))
+    farm = with_uneven_minutes(edit rng, even)
+    luck = Luck { radio: 0, trail: 0, restarts: rng.below(2) * 100 }
+    (_, range) = live_a_day(farm, luck, seed)
+    for drive in range.drives {
+      destination = farm.herds[drive.herd].destination
+      expect drive.route[0] != destination or range.positions[drive.herd] == destination
+    }
+  }
 }
