@@ -437,7 +437,7 @@ fn run_with_restarts(farm: Farm, edit range: Range, in_bursts: Bool) -> Text {
     if now < restart_at { continue }
     if now == restart_at { (process, lines_heard) = (start_command("run map day"), 0) }
 
-    if not in_bursts { relay(process, edit lines_heard, edit range, now) }
+    if not in_bursts or now != restart_at { relay(process, edit lines_heard, edit range, now) }
     while process.exit_code() is none and range.next_report(now) is some(line) {
       process.type_text("{line}\n")
       if not in_bursts { relay(process, edit lines_heard, edit range, now) }
