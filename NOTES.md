@@ -42,4 +42,6 @@
 - The planner puts herds at their destinations first, and few moves second. It doesn't favor a large
   herd, or one that starts without water. If not all can get home, it looks for a plan that adds a herd
   to those that do, and not for one that gives up one herd for two others.
+- A herd that was sent from its destination, out of another's way, comes before all the others. If a
+  delay leaves too little daylight, it's brought back even if others then don't get home.
 - The clock keeps the offset from UTC that it had when the day began.

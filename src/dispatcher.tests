@@ -66,3 +66,10 @@ test "a rider whose report didn't fit is called, and nobody is told to start mea
     "R2, move 2: where is CD, and how many head? If you haven't started, stay there.",
   ]
 }
+
+test "when a delay leaves time for only one move, the herd that stepped aside gets it" {
+  var dispatcher = Dispatcher.new(Day.new(sketch("ABC BxS", "AC BB", riders: 1, dark: 200)))
+  expect orders_at(edit dispatcher, 0) is [order] and order.contains("take BB")
+  _ = dispatcher.hear("1 BB S 100", 160)
+  expect orders_at(edit dispatcher, 160) == ["R1, move 2: take BB, 100 head, S [g1.2] x [g1.1] B"]
+}

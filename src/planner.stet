@@ -1,7 +1,7 @@
 // Chooses the moves. Nothing here has to be right for the herds to be safe, since `Day.send` tests
 // every order.
 import graph
-import ./day { Day }
+import ./day { Day, Order }
 import ./farm { HerdId, PlaceId, leads_to_water }
 import ./minutes { Minute }
 import ./timetable { Leg, Timetable, can_add, have_same_outset }
@@ -23,6 +23,8 @@ type Planner {
   // For each herd, the ways between its destination and every place.
   ways_home: List<graph.ShortestPaths>,
   destinations: Set<PlaceId>,
+  // The herds that have been sent from their destinations today, and so were expected back.
+  stepped_aside: Set<HerdId>,
 }
 
 // Plans the rest of the day. The `unsent` legs of the last plan are kept if they're still the
@@ -36,16 +38,32 @@ pub fn plan(day: Day, now: Minute, unsent: [Leg] = []) -> Timetable {
     blank,
     ways_home: List.filled_by(day.farm.herds.size, herd => blank.ways_from_destination(herd)),
     destinations: Set.of(day.farm.herds.map(herd => herd.destination)),
+    stepped_aside: Set.of(day.moves.filter_map(move => {
+      Order { herd, route, .. } = move.order
+      if route[0] == blank.destination(herd) { herd } else { none }
+    })),
   }
 
   var best = planner.finish(blank)
   if not unsent.is_empty() and blank.followed_by(unsent) is some(kept) {
     finished = planner.finish(kept)
-    if finished.beats(best) { best = finished }
+    if planner.beats(finished, best) { best = finished }
   }
 
   while planner.improve(best) is some(better) { best = better }
   best
+}
+
+// The herds that have stepped aside, and that this plan doesn't bring back.
+fn Planner.stranded(self, plan: Timetable) -> List<HerdId> {
+  plan.away().filter(herd => @stepped_aside.has(herd))
+}
+
+// A plan is judged first by the herds that it brings back, then by all that it gets home, and then
+// by how few moves it takes.
+fn Planner.beats(self, plan: Timetable, other: Timetable) -> Bool {
+  (@stranded(plan).size, plan.away().size, plan.legs.size)
+    < (@stranded(other).size, other.away().size, other.legs.size)
 }
 
 // Adds the obvious legs for as long as there are any.
@@ -137,14 +155,17 @@ fn Planner.improve(self, plan: Timetable) -> Timetable? {
     else @beat_the_dark(plan)
 }
 
-// Whether there's still time for the herds that `plan` gets home, and for one more.
+// Whether there's still time for a herd that `plan` strands, or else for the herds that it gets
+// home and for one more.
 fn Planner.could_lead_to_progress(self, plan: Timetable, timetable: Timetable) -> Bool {
+  if @stranded(plan).any(herd => @has_time(timetable, herd)) { return true }
   timetable.away().all(herd => not plan.is_home(herd) or @has_time(timetable, herd))
-    and plan.away().any(herd => timetable.is_home(herd) or @has_time(timetable, herd))
+    and plan.away().any(herd => @has_time(timetable, herd))
 }
 
-// Whether the herd could get home before dark, if no other were in its way.
+// Whether the herd is home, or could get there before dark if no other were in its way.
 fn Planner.has_time(self, timetable: Timetable, herd: HerdId) -> Bool {
+  if timetable.is_home(herd) { return true }
   destination = timetable.destination(herd)
   minutes_to_gate = @ways_home[herd].cost(timetable.positions[herd]) else return false
   end = timetable.ready_at(herd) + minutes_to_gate + timetable.farm.places[destination].minutes
@@ -158,7 +179,7 @@ fn Planner.beat_the_dark(self, plan: Timetable) -> Timetable? {
 
   places = @blank.farm.places.size
   var waiting = Deque<Timetable>(), effort = 0
-  var free_times_seen = Map<List<PlaceId>, List<List<Int>>>()
+  var reached = Reached {}
   waiting.push_back(@blank)
   while waiting.pop_front() is some(timetable) {
     invariant every other in waiting { have_same_outset(other, @blank) }
@@ -170,14 +191,9 @@ fn Planner.beat_the_dark(self, plan: Timetable) -> Timetable? {
 
         var trial = copy timetable
         trial.add(leg)
-        if is_progress(plan, trial) { return @finish(trial) }
+        if @is_progress(plan, trial) { return @finish(trial) }
         if not @could_lead_to_progress(plan, trial) { continue }
-
-        free_times = trial.free_times()
-        edit seen = free_times_seen.get_or_insert(trial.positions, [])
-        if seen.any(other => is_no_later(other, free_times)) { continue }
-        seen.push(free_times)
-        waiting.push_back(trial)
+        if reached.add(trial, trial.free_times()) { waiting.push_back(trial) }
       }
     }
   }
@@ -185,8 +201,23 @@ fn Planner.beat_the_dark(self, plan: Timetable) -> Timetable? {
   none
 }
 
-fn is_no_later(times: [Int], than: [Int]) -> Bool {
-  every at, time in times { time <= than[at] }
+// The ways in which a search has reached each arrangement of the herds.
+type Reached { ways: Map<List<PlaceId>, List<Way>> = Map() }
+
+data Way { evicted: List<HerdId>, free_times: List<Int> }
+
+// Returns false if the arrangement was already reached as soon, with no other herd to bring back.
+fn Reached.add(edit self, timetable: Timetable, take free_times: List<Int> = []) -> Bool {
+  way = Way { evicted: timetable.evicted(), free_times }
+  edit ways = @ways.get_or_insert(timetable.positions, [])
+  if ways.any(other => other.is_as_good_as(way)) { return false }
+  ways.push(way)
+  true
+}
+
+fn Way.is_as_good_as(self, other: Way) -> Bool {
+  (every at, time in @free_times { time <= other.free_times[at] })
+    and @evicted.all(herd => other.evicted.has(herd))
 }
 
 // Which moves a search tries.
@@ -198,8 +229,9 @@ fn Planner.untangle(self, plan: Timetable, start: Timetable, breadth: Breadth) -
   proved require have_same_outset(start, @blank)
   claim if result is some(better) { have_same_outset(better, @blank) }
 
-  var seen = Set.of([start.positions]), level: List<Timetable> = [start]
+  var reached = Reached {}, level: List<Timetable> = [start]
   var best: Timetable? = none, effort = 0
+  _ = reached.add(start)
   while best is none and not level.is_empty() {
     invariant every other in level { have_same_outset(other, @blank) }
 
@@ -208,11 +240,11 @@ fn Planner.untangle(self, plan: Timetable, start: Timetable, breadth: Breadth) -
       for leg in @extra_legs(timetable, breadth) {
         var trial = copy timetable
         trial.add(leg)
-        if not seen.add(trial.positions) { continue }
+        if not reached.add(trial) { continue }
 
         finished = @finish(trial)
-        is_best = best is not some(other) or finished.beats(other)
-        if is_best and is_progress(plan, finished) { best = finished }
+        is_best = best is not some(other) or @beats(finished, other)
+        if is_best and @is_progress(plan, finished) { best = finished }
 
         effort += effort_between(trial, finished)
         if effort > search_effort { return best }
@@ -232,9 +264,16 @@ fn effort_between(trial: Timetable, finished: Timetable) -> Int {
   choices * (1 + trial.away().size) * trial.farm.places.size
 }
 
-// More herds end at home, and none of those that were going to is given up for them.
-fn is_progress(before: Timetable, after: Timetable) -> Bool {
-  after.away().size < before.away().size and after.away().all(herd => not before.is_home(herd))
+// More herds end at home, and none of those that were going to is given up for them, except to
+// bring back one that has stepped aside. No herd is ever taken from its destination for good.
+fn Planner.is_progress(self, before: Timetable, after: Timetable) -> Bool {
+  after.evicted().is_empty()
+    and (are_fewer(after.away(), before.away()) or are_fewer(@stranded(after), @stranded(before)))
+}
+
+// Whether these are some of the others, and not all.
+fn are_fewer(herds: [HerdId], others: [HerdId]) -> Bool {
+  herds.size < others.size and herds.all(herd => others.has(herd))
 }
 
 fn Planner.extra_legs(self, timetable: Timetable, breadth: Breadth) -> List<Leg> {

@@ -186,9 +186,11 @@ pub fn Timetable.away(self) -> List<HerdId> {
   away
 }
 
-// Whether this gets more herds home than the other, or as many with fewer moves.
-pub fn Timetable.beats(self, other: Timetable) -> Bool {
-  (@away().size, @legs.size) < (other.away().size, other.legs.size)
+// The herds that a leg takes from their destinations, and that no later leg brings back.
+pub fn Timetable.evicted(self) -> List<HerdId> {
+  @away().filter(herd => {
+    @legs.any(leg => leg.herd == herd and leg.route[0] == @destination(herd))
+  })
 }
 
 fn Timetable.next_rider(self) -> Size {
