@@ -1,0 +1,54 @@
+#!/usr/bin/env python3
+"""The riders wait while a plan is made, so a search that finds nothing has to give up in time."""
+import os
+import resource
+import subprocess
+
+# Each of these plans takes a second or two. The rest is for a slower machine.
+CPU_SECONDS = 12
+
+
+def grid(name, side, minutes):
+    """Map lines for a square of lanes, and the lanes' names."""
+    lines, lanes = [], []
+    for x in range(side):
+        for y in range(side):
+            lane = f"{name}{x}.{y}"
+            lanes.append(lane)
+            lines.append(f"lane {lane} {minutes}")
+            if x > 0:
+                lines.append(f"gate west{lane} {lane} {name}{x - 1}.{y}")
+            if y > 0:
+                lines.append(f"gate north{lane} {lane} {name}{x}.{y - 1}")
+    return lines, lanes
+
+
+def pasture(name, lane, minutes):
+    return [f"pasture {name} water {minutes}", f"gate to{name} {name} {lane}"]
+
+
+def expect_quick_plan(title, lines):
+    with open("map", "w") as map_file:
+        map_file.write("\n".join(["dark 20:00", "rider Ana", "rider Beto"] + lines))
+    result = subprocess.run(
+        [os.environ["PROGRAM"], "plan", "map", "--start", "07:00"],
+        capture_output=True, text=True,
+        preexec_fn=lambda: resource.setrlimit(resource.RLIMIT_CPU, (CPU_SECONDS, CPU_SECONDS)),
+    )
+    assert result.returncode >= 0, f"{title}: no plan after {CPU_SECONDS} seconds"
+    assert result.returncode == 1 and "no way to" in result.stdout, (title, result)
+
+
+def swap_with_no_spare():
+    """Two herds can't swap among many lanes, and the only spare is across the river."""
+    lines, lanes = grid("L", 7, 5)
+    for n, lane in enumerate(lanes[::3]):
+        lines += pasture(f"P{n}", lane, 10)
+    lines += [f"herd H{n} 100 P{n} P{1 - n if n < 2 else n}" for n in range(len(lanes[::3]))]
+    lines.append("lane Across 10")
+    for n in range(7):
+        lines += pasture(f"Q{n}", "Across", 7 + n)
+    return lines + [f"herd G{n} 100 Q{n} Q{n}" for n in range(5)]
+
+
+expect_quick_plan("a swap with no spare", swap_with_no_spare())
