@@ -1,6 +1,7 @@
 #!/usr/bin/env python3
 """The riders wait while a plan is made, so a search that finds nothing has to give up in time."""
 import os
+import random
 import resource
 import subprocess
 
@@ -51,4 +52,19 @@ def swap_with_no_spare():
     return lines + [f"herd G{n} 100 Q{n} Q{n}" for n in range(5)]
 
 
+def hopeless_farm(rng):
+    """Two herds that can never pass each other, so every search runs to its end on the other land."""
+    lines = ["pasture X water 5", "pasture Y water 5", "gate XY X Y"]
+    lines += ["herd XY 100 X Y", "herd YX 100 Y X"]
+    for part, sides, spares in (("A", [3, 5, 7, 9], [0, 0, 1]), ("B", [1, 2, 3], [1, 2, 10])):
+        land, lanes = grid(part, rng.choice(sides), rng.randint(2, 8))
+        herds = rng.choice([4, 8, 30])
+        for n in range(herds + rng.choice(spares)):
+            land += pasture(f"P{part}{n}", rng.choice(lanes), rng.randint(3, 15))
+        lines += land + [f"herd {part}{n} 100 P{part}{n} P{part}{n}" for n in range(herds)]
+    return lines
+
+
 expect_quick_plan("a swap with no spare", swap_with_no_spare())
+for seed in range(16):
+    expect_quick_plan(f"seed {seed}", hopeless_farm(random.Random(seed)))
