@@ -16,6 +16,9 @@ const search_effort = 10_000_000
 // The same for the last search, which keeps more of what it tries in memory.
 const timed_search_effort = 1_000_000
 
+// How many routes that search may try in all. Among many lanes, most of them lead nowhere.
+const timed_search_routes = 1_000_000
+
 // What stays the same while one plan is made.
 type Planner {
   // The timetable before any leg is added.
@@ -178,14 +181,19 @@ fn Planner.beat_the_dark(self, plan: Timetable) -> Timetable? {
   claim if result is some(better) { have_same_outset(better, @blank) }
 
   places = @blank.farm.places.size
-  var waiting = Deque<Timetable>(), effort = 0
+  var waiting = Deque<Timetable>(), effort = 0, routes_tried = 0
   var reached = Reached {}
   waiting.push_back(@blank)
   while waiting.pop_front() is some(timetable) {
     invariant every other in waiting { have_same_outset(other, @blank) }
 
     for herd in 0..timetable.positions.size {
-      for leg in timetable.legs_by_any_route(herd, timed_search_effort / places) {
+      if routes_tried > timed_search_routes { return none }
+      for leg in timetable.legs_by_any_route(
+        herd,
+        timed_search_effort / places,
+        edit routes_tried,
+      ) {
         effort += places
         if effort > timed_search_effort { return none }
 

@@ -250,8 +250,14 @@ pub fn Timetable.free_times(self) -> List<Int> {
 }
 
 // Legs that take the herd to water by any route, since a slower one may leave a lane to another
-// herd. It stops at about `limit` routes, and tries those with the fewest places first.
-pub fn Timetable.legs_by_any_route(self, herd: HerdId, limit: Int) -> List<Leg> {
+// herd. It stops at about `limit` routes, and tries those with the fewest places first. Each
+// counts in `routes_tried`, whether or not it reaches water.
+pub fn Timetable.legs_by_any_route(
+  self,
+  herd: HerdId,
+  limit: Int,
+  edit routes_tried: Int,
+) -> List<Leg> {
   claim every leg in result { can_add(self, leg) }
 
   var routes: List<List<PlaceId>> = [[@positions[herd]]], legs = List<Leg>(), at = 0
@@ -273,6 +279,7 @@ pub fn Timetable.legs_by_any_route(self, herd: HerdId, limit: Int) -> List<Leg> 
     }
   }
 
+  routes_tried += routes.size
   legs
 }
 
