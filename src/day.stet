@@ -264,6 +264,10 @@ pub fn Day.hear(edit self, report: Report) -> Verdict {
   claim (result == :confirmed)
     == (is_on_open_route and says_herd_is_at_rest(:heard(report), id, before.order))
   claim (result == :noted) == (is_on_open_route and result != :confirmed)
+
+  // A report is doubted just when it puts the herd off its route, or away from where the move
+  // ended.
+  claim (result == :doubted) == not (is_on_open_route or before.confirmed?.pasture == seen.pasture)
   claim if result == :doubted {
     @moves[id] == Move { ..before, doubt: seen }
   } else if result == :noted {
