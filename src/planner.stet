@@ -181,19 +181,15 @@ fn Planner.beat_the_dark(self, plan: Timetable) -> Timetable? {
   claim if result is some(better) { have_same_outset(better, @blank) }
 
   places = @blank.farm.places.size
-  var waiting = Deque<Timetable>(), effort = 0, routes_tried = 0
-  var reached = Reached {}
+  routes_each = timed_search_effort / places
+  var waiting = Deque<Timetable>(), reached = Reached {}, effort = 0, routes_tried = 0
   waiting.push_back(@blank)
   while waiting.pop_front() is some(timetable) {
     invariant every other in waiting { have_same_outset(other, @blank) }
 
     for herd in 0..timetable.positions.size {
       if routes_tried > timed_search_routes { return none }
-      for leg in timetable.legs_by_any_route(
-        herd,
-        timed_search_effort / places,
-        edit routes_tried,
-      ) {
+      for leg in timetable.legs_by_any_route(herd, routes_each, edit routes_tried) {
         effort += places
         if effort > timed_search_effort { return none }
 
