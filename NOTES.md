@@ -14,7 +14,20 @@
   the last. Either way it's read back, and the rider has to give the last report again.
 - **What if an older report is delayed until after one that didn't fit?** Reports carry no time, so
   the older one clears up the doubt, and new moves start again. That's harmless if the rider only named
-  the wrong pasture. If the herd really has strayed, the doubt is back only when the rider says so again.
+  the wrong pasture. If the herd really has strayed, another can be sent into the pasture that it's in,
+  until the rider says so again. A radio that repeats an old report does the same, and can also undo a
+  corrected count. Telling them apart would take a time or a number in each report.
+- **Should riders who are already out be warned of a doubt?** They aren't, even if the herd is reported
+  on their route. They hear the read-back if they're listening, and are only called once they're overdue.
+- **Should a herd in a dry pasture be taken to water if it can't get home?** It isn't, unless it's in
+  another's way, and that includes one that stopped there on a move. The report says "(no water)".
+- **What if the radio closes in the middle of a line?** The part that came is taken as a whole report, so
+  a count of 85 that's cut to 8 is recorded as 77 short. Requiring a line ending would drop the last
+  report of a file that lacks one.
+- **How long may riders wait for a better plan?** The searches stop after a second or two. With ten times
+  the effort, 8 of 400 generated farms, many of them crowded, got one or two more herds home.
+- **What if a run is started again with the wrong folder?** It begins a new day from the map's pastures,
+  and knows nothing of the routes that are reserved. Only the missing "going on with the day" shows it.
 
 ## Rules that must always hold
 1. Two herds are never sent into the same lane or pasture.

@@ -60,8 +60,9 @@ same on the radio and for `confirm`:
 - A rider who won't leave, has turned back or has stopped on the way adds `stopped`, and the day is
   planned again from there. The route may go to another herd at once, so that rider mustn't ride on.
 - The word makes no difference off the route, or once the move has ended.
-- A garbled report gets "Say again", and a repeated one changes nothing. Once a move has ended, a new
-  count corrects the old one, and the final report shows both.
+- A garbled report gets "Say again", and repeating a move's latest report changes nothing. Once a move
+  has ended, a new count corrects the old one, and the final report shows both. Reports carry no time,
+  so an old one that comes late is taken as the latest.
 - A rider who's ten minutes overdue is called every ten minutes. The route stays reserved, and other
   herds wait for it or go around.
 - A report that puts a herd where it shouldn't be stops new moves until the rider clears it up. That
@@ -79,8 +80,10 @@ These hold for any map, and whatever the riders report.
   with another, and its route has no other herd on it.
 - A move's route never changes. It stays reserved until a report puts its herd in the route's last
   pasture, or says that it has stopped on the route, and such a report always ends the move.
-- Every move is expected to end at water before dark, by the map's minutes and the time it was sent.
-- No move is sent while a report that doesn't fit is outstanding.
+- Every move is expected to end at water before dark, by the map's minutes and the minute in which
+  it was planned.
+- A report doesn't fit just when it puts a herd off its route, or away from where its move ended. Once
+  one is on record, no move is sent until it's cleared up.
 - A move that keeps these rules, along gates and with one of the map's riders, is never refused.
 - A confirmed move's difference is its count less the herd's count before it, so a herd's differences
   add up to all that it has gained or lost. A corrected count is kept.
@@ -114,19 +117,23 @@ its minute comes. A saved day goes through the check too, as it's read.
 
 ## What's only tested
 - Reading the map, the clock and the riders' reports, when riders are called, and the exit code.
+- That reports which are waiting get answered before the run ends, and that one of them that doesn't fit
+  holds new moves before its turn comes.
 - The rest of the wording: reports that are read back, `plan`'s table, and in the dusk report the
   destinations, earlier counts and details of a doubt, and that no count is listed that shouldn't be.
 - Whole days, against simulated riders who keep their own account of the herds. They answer calls on the
   way, stop short, lose animals and name pastures off their route, over a radio that loses, delays and
-  repeats messages. On some days the run is killed or loses power, and is started again. A rider may
-  name the wrong pasture, but no simulated herd really leaves its route.
+  repeats messages, or delivers them in bursts. On some days the run is killed or loses power, and is
+  started again. A rider may name the wrong pasture, but no simulated herd really leaves its route.
+- That a herd which is sent from its destination is brought back, on a day that runs to time.
 - That an order, news and a doubt survive a kill or a power cut, and that no order goes out on a full disk.
 - That a move which had ended in a day saved by an earlier version stays ended.
 - That the planner finds a way. On generated farms of six pastures and up to four herds, it's compared
   with an exhaustive search, with uneven minutes and on days with no minute to spare. No other plan
-  gets one more herd home without giving up one of the planner's, so all get home whenever they can.
-  Its searches have a limit, so on a larger farm that's tangled or short of time, it may bring home
-  fewer herds than the best plan would. `plan` shows that beforehand.
+  gets one more herd home without giving up one of the planner's or taking one from its destination for
+  good, so all get home whenever they can. Its searches have a limit, so on a larger farm that's tangled
+  or short of time, it may bring home fewer herds than the best plan would. `plan` shows that beforehand.
 
-Planning takes under a second for 60 herds in 200 pastures. With every herd in a circular wait, and
-not all getting home, it took 5 seconds for 300 herds in 1,250 pastures, and two minutes for 1,000 in 5,000.
+For up to 60 herds in 200 pastures, planning takes under a second, or about two if the farm is tangled.
+With every herd in a circular wait, and not all getting home, it took 5 seconds for 300 herds in 1,250
+pastures, and two minutes for 1,000 in 5,000. A run plans again every minute and after every report.
