@@ -507,3 +507,14 @@ test "reports that are waiting at dark are in the day's report" with scenarios {
     expect dusk.ends_with("80 head, 5 short of 85.\n") and not dusk.contains("UNCONFIRMED")
   })
 }
+
+test "the radio's repeat of an old report sends no herd in with a stray" with scenarios {
+  with_estancia(() => {
+    is_restarted = each(true, false)
+    if is_restarted { _ = run_command("run map day", input: "") }
+    reports = "1 Terneros Monte 85\n1 Terneros Bañado 85\n1 Terneros Monte 85\n"
+    expect not run_command("run map day", input: reports).stdout.contains("take Vaquillonas")
+    power_loss()
+    expect not run_command("run map day", input: "1 Terneros Monte 85\n").stdout.contains("take ")
+  })
+}
