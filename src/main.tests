@@ -464,7 +464,7 @@ test "on a bad day with restarts, herds never meet, and the report matches the g
   map = map_of(farm)
   in_bursts = each(false, true)
   scenarios.run(main, autostart: false, settings: ["TZ=UYT9"], files: [("map", map.bytes)], () => {
-    var range = Range.new(farm, Luck { radio: 30, trail: 25, slips: 40 }, seed)
+    var range = Range.new(farm, Luck { radio: 30, trail: 25, slips: 40, strays: each(0, 20) }, seed)
     var dusk_report = run_with_restarts(farm, edit range, in_bursts)
     range.expect_doubts_in(dusk_report)
     if read_file("day/day.json") is not none {

@@ -11,7 +11,7 @@ import ./planner
 import ./report { day_report }
 
 // How often things go wrong, in percent.
-pub data Luck { radio: Int, trail: Int, slips: Int = 0, restarts: Int = 0 }
+pub data Luck { radio: Int, trail: Int, slips: Int = 0, strays: Int = 0, restarts: Int = 0 }
 
 data Drive {
   number: Int,
@@ -21,7 +21,11 @@ data Drive {
   // What the rider says on the radio, once the drive is over.
   outcome: Text? = none,
   lost: Int = 0,
+  stray: Stray? = none,
 }
+
+// Where a herd that has broken away really is, and when its rider will have it back.
+data Stray { pasture: PlaceId, back_at: Int }
 
 pub type Range {
   farm: Farm,
@@ -47,12 +51,13 @@ fn between(text: Str, before: Str, after: Str) -> Str {
 // A rider answers any question truthfully, whether before, during or after the drive. One who
 // hasn't started obeys any order.
 pub fn Range.hear(edit self, message: Str, now: Int) {
+  expect @strays().is_empty() or not message.contains("take ")
   expect @doubts.is_empty() or not message.contains("take ")
   if not message.contains(", move ") or @happens(@luck.radio) { return }
   number = between(message, ", move ", ":").to_int() else panic("no number in {message}")
   if copy @drives.first_where(drive => drive.number == number) is some(drive) {
     if not message.contains("?") { return }
-    answer = drive.outcome else @news_of(drive)
+    answer = @word_of_stray(drive) else drive.outcome else @news_of(drive)
     @say(@maybe_slip(drive, answer), now)
     return
   }
@@ -104,8 +109,37 @@ fn Range.set_out(edit self, number: Int, order: Str, now: Int) {
   @drives.push(Drive { number, herd, route, ends: now + max(minutes + delay, 1) })
 }
 
+// The pastures that have a stray herd in them.
+fn Range.strays(self) -> List<PlaceId> { @drives.filter_map(drive => drive.stray?.pasture) }
+
+fn Range.word_of_stray(self, drive: Drive) -> Text? {
+  @wording(drive.number, drive.herd, try drive.stray?.pasture, @heads[drive.herd])
+}
+
+// Now and then a herd breaks away into an empty pasture, during its latest drive or after it. Its
+// rider says so until that gets through, since no program could act on a stray that it's not told
+// of.
+fn Range.maybe_stray(edit self, now: Int) -> Text? {
+  if @drives.is_empty() or not @happens(@luck.strays) { return none }
+  (index, pasture) = (@rng.below(@drives.size), @rng.below(@farm.places.size))
+  drive = copy @drives[index]
+  if drive.stray is not none or @drives[index + 1..].any(later => later.herd == drive.herd) {
+    return none
+  }
+
+  is_empty = not @positions.has(pasture) and not @strays().has(pasture)
+  if not @farm.is_pasture(pasture) or not is_empty or @fits(drive, pasture) { return none }
+  @drives[index].stray = Stray { pasture, back_at: now + 1 + @rng.below(40) }
+  @word_of_stray(@drives[index])
+}
+
 // Ends the drives whose time has come. Some stop short, and some lose or pick up an animal.
 pub fn Range.ride(edit self, now: Int) {
+  for edit drive in @drives {
+    if drive.stray?.back_at == now { drive.stray = none }
+    if drive.outcome is none and drive.stray is not none { drive.ends += 1 }
+  }
+
   for index in 0..@drives.size {
     drive = @drives[index]
     if drive.ends != now { continue }
@@ -140,6 +174,7 @@ fn Range.say(edit self, report: Text, now: Int) {
 
 // The next report that gets through by now.
 pub fn Range.next_report(edit self, now: Int) -> Text? {
+  if @maybe_stray(now) is some(word) { @airborne.insert(0, (now, word)) }
   at = try @airborne.find_where(((arrives, _)) => arrives <= now)
   (_, report) = @airborne.remove(at)
   @note_arrival(report, now)
@@ -149,14 +184,20 @@ pub fn Range.next_report(edit self, now: Int) -> Text? {
 pub fn Range.note_arrival(edit self, report: Text, now: Int) {
   @arrived.push(report)
   drive = @drives.first_where(drive => report.starts_with("{drive.number} ")) else return
-  pasture = pasture_in(report)
-  fits = if drive.outcome is some(outcome) and @arrived.has(outcome) {
-    pasture == pasture_in(outcome)
+  if @fits(drive, place(@farm, pasture_in(report))) {
+    _ = @doubts.swap_remove(drive.number)
   } else {
-    drive.route.has(place(@farm, pasture))
+    @doubts[drive.number] = now
+  }
+}
+
+// Whether the drive's herd could be in that pasture, by the reports that have got through.
+fn Range.fits(self, drive: Drive, pasture: PlaceId) -> Bool {
+  if drive.outcome is some(outcome) and @arrived.has(outcome) {
+    return @farm.places[pasture].name == pasture_in(outcome)
   }
 
-  if fits { _ = @doubts.swap_remove(drive.number) } else { @doubts[drive.number] = now }
+  drive.route.has(pasture)
 }
 
 fn pasture_in(report: Str) -> Str { report.words().get(2) else panic("no pasture in {report}") }
@@ -169,8 +210,9 @@ fn Range.is_contradicted(self, drive: Drive) -> Bool {
     and @arrived.last_where(report => report.starts_with("{drive.number} ")) != outcome
 }
 
-// What the riders have to say again in the evening.
-pub fn Range.last_words(self) -> List<Text> {
+// What the riders have to say again in the evening, once they've brought back the strays.
+pub fn Range.last_words(edit self) -> List<Text> {
+  for edit drive in @drives { drive.stray = none }
   @drives.filter(drive => @is_contradicted(drive)).filter_map(drive => drive.outcome)
 }
 
@@ -198,6 +240,10 @@ pub fn Range.expect_true_report(self, report: Str) {
 
 pub fn Range.expect_doubts_in(self, report: Str) {
   for herd, row in report.lines()[1..1 + @farm.herds.size] {
+    if @drives.any(drive => drive.herd == herd and drive.stray is not none) {
+      expect row.contains("IN DOUBT")
+    }
+
     expect row.contains("IN DOUBT")
       == @drives.any(drive => drive.herd == herd and @doubts.has(drive.number))
   }
@@ -253,8 +299,8 @@ fn each_farm(seed: u32, dark: Int? = none) -> Farm {
 
 test "on a bad day, herds never meet, and the report matches the ground" (seed: u32) {
   set_time_limit(120s)
-  (day, range) =
-    live_a_day(each_farm(seed), Luck { radio: 30, trail: 25, slips: each(0, 40) }, seed)
+  luck = Luck { radio: 30, trail: 25, slips: each(0, 40), strays: each(0, 20) }
+  (day, range) = live_a_day(each_farm(seed), luck, seed)
 
   for drive in range.drives {
     id = drive.number - 1
