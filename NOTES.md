@@ -12,11 +12,6 @@
 - **What if news is delayed until after its move has ended?** Nothing tells it from a correction, so
   it's taken as one. From another pasture it holds new moves, and from the same one its count replaces
   the last. Either way it's read back, and the rider has to give the last report again.
-- **What if an older report is delayed until after one that didn't fit?** Reports carry no time, so
-  the older one clears up the doubt, and new moves start again. That's harmless if the rider only named
-  the wrong pasture. If the herd really has strayed, another can be sent into the pasture that it's in,
-  until the rider says so again. A radio that repeats an old report does the same, and can also undo a
-  corrected count. Telling them apart would take a time or a number in each report.
 - **Should riders who are already out be warned of a doubt?** They aren't, even if the herd is reported
   on their route. They hear the read-back if they're listening, and are only called once they're overdue.
 - **Should a herd in a dry pasture be taken to water if it can't get home?** It isn't, unless it's in
@@ -38,11 +33,14 @@
 5. A circular wait doesn't stop the day if there's a spare pasture and the daylight to use it.
 6. By dusk I'm told where every herd is, and where counts fell short.
 7. In a day that was saved before reports could say `stopped`, every move that had ended stays ended.
+8. No report without the right `not` clears up a doubt, even after a restart.
+9. In a day that was saved before reports could say `not`, a doubt that was cleared up stays cleared up.
 
 ## Other rules
 - A report that puts a herd off its route, or in another pasture than its move was confirmed in,
-  holds all new moves until that move is reported in a pasture that fits. If the herd really is
-  elsewhere, the rider has to bring it back, or the foreman begins a new day from a corrected map.
+  holds all new moves until the doubt is cleared up. If the herd really is elsewhere, the rider has
+  to bring it back, or the foreman begins a new day from a corrected map.
+- A lane after `not` is garbled, like any other name that isn't a pasture's.
 - A count is compared with the herd's count before that move, so a loss is charged only once. A count
   that's too high is recorded too.
 - A count in news is compared the same way, but doesn't become the herd's count. A report that doesn't

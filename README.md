@@ -36,15 +36,15 @@ route, including both ends.
 
 ## The radio
 `run` prints what to say on the radio, with the gates in brackets. Type each rider's report as
-`MOVE HERD PASTURE HEAD`, or have a radio bridge write it to standard input.
+`MOVE HERD PASTURE HEAD [stopped] [not PASTURE]`, or have a radio bridge write it to standard input.
 
     09:00 Ana, move 1: take Terneros, 85 head, Bañado [Cimbra] Monte. About 35 min. Don't start after 19:24.
     1 Terneros Monte 84
     09:35 Ana, move 1: copied, Terneros in Monte, 84 head, 1 short of 85.
 
 **A move keeps its whole route until its rider says that the herd has arrived or stopped.** A report
-may end with the word `stopped`, in any capitals, and any other fifth word is garbled. The rule is the
-same on the radio and for `confirm`:
+may have the word `stopped` after its count, in any capitals. The rule is the same on the radio and for
+`confirm`:
 
 | The report names | Without `stopped` | With `stopped` |
 |-|-|-|
@@ -54,9 +54,9 @@ same on the radio and for `confirm`:
     2 Novillos Norte 118
     09:40 Beto, move 2: noted, Novillos in Norte, 118 head, 2 short of 120. The route is still yours. If the herd stays there, report again and add "stopped".
 
-- After news the move is still unconfirmed, its rider is still out, and calls go on. News clears up a
-  doubt about the move, and survives a restart. If the latest news has a count that differs, the day's
-  report lists it as "on the way". The report that ends the move replaces all its news.
+- After news the move is still unconfirmed, its rider is still out, and calls go on. News survives a
+  restart. If the latest news has a count that differs, the day's report lists it as "on the way". The
+  report that ends the move replaces all its news.
 - A rider who won't leave, has turned back or has stopped on the way adds `stopped`, and the day is
   planned again from there. The route may go to another herd at once, so that rider mustn't ride on.
 - The word makes no difference off the route, or once the move has ended.
@@ -65,8 +65,18 @@ same on the radio and for `confirm`:
   so an old one that comes late is taken as the latest.
 - A rider who's ten minutes overdue is called every ten minutes. The route stays reserved, and other
   herds wait for it or go around.
-- A report that puts a herd where it shouldn't be stops new moves until the rider clears it up. That
-  holds as soon as it has come in, even if other reports are waiting ahead of it.
+
+**A report that puts a herd where it shouldn't be puts its move in doubt, and stops all new moves.** That
+holds as soon as it has come in, even if other reports are waiting ahead of it.
+
+    1 Terneros Bañado 84
+    09:42 Ana, move 1: Terneros in Bañado doesn't fit this move. No new move starts until you report it again with "not Bañado".
+    1 Terneros Monte 84 not Bañado
+
+- A doubt is cleared up only by a report on that move which fits, and whose `not` names the pasture of
+  the move's latest report that didn't. Each read-back and call about the move says which that is.
+- Any other report that fits is recorded as usual, but the doubt stays. Otherwise `not PASTURE`, in any
+  capitals, makes no difference, though an unknown pasture is garbled.
 
 The run ends with its report at dark, or sooner if there's nothing left to move or confirm, or if
 standard input closes. It first answers the reports that have come in. One that gets no answer wasn't

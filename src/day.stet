@@ -21,23 +21,45 @@ pub data Move {
   confirmed: Sighting? = none,
   // Counts that a later one corrected, oldest first.
   earlier_counts: List<Head> = [],
-  // The latest sighting, if it doesn't fit this move.
+  // The latest sighting that didn't fit this move, until a report that fits denies it.
   doubt: Sighting? = none,
 }
+
+// Where a rider says that the herd is not. Reports carry no time, so this is all that tells the
+// answer to a doubt from an older report. Only a report that an earlier version saved denies
+// `any_pasture`.
+pub type Denial = nothing | pasture(PlaceId) | any_pasture
 
 pub data Report {
   move: MoveId,
   sighting: Sighting,
   // Whether the rider said that the herd stays there.
   is_stopped: Bool,
+  denies: Denial = :nothing,
 }
 
 pub Report is Json {
+  version = 3
+
+  // In version 2 any report that fit cleared up a doubt, and moves may have been sent since.
+  fn upgrade(take old: ReportV2) -> Report {
+    Report {
+      move: old.move,
+      sighting: old.sighting,
+      is_stopped: old.is_stopped,
+      denies: :any_pasture,
+    }
+  }
+}
+
+data ReportV2 { move: MoveId, sighting: Sighting, is_stopped: Bool }
+
+pub ReportV2 is Json {
   version = 2
 
   // In version 1 any report on the route ended its move, and the route may have been given away.
-  fn upgrade(take old: ReportV1) -> Report {
-    Report { move: old.move, sighting: old.sighting, is_stopped: true }
+  fn upgrade(take old: ReportV1) -> ReportV2 {
+    ReportV2 { move: old.move, sighting: old.sighting, is_stopped: true }
   }
 }
 
@@ -271,9 +293,16 @@ pub fn Day.hear(edit self, report: Report) -> Verdict {
   claim if result == :doubted {
     @moves[id] == Move { ..before, doubt: seen }
   } else if result == :noted {
-    @moves[id] == Move { ..before, news: seen, doubt: none }
+    @moves[id] == Move { ..before, news: seen, doubt: @moves[id].doubt }
   } else {
-    @moves[id].confirmed == seen and @moves[id].doubt is none and @moves[id].news is none
+    @moves[id].confirmed == seen and @moves[id].news is none
+  }
+
+  // A report that fits clears up a doubt just when it denies that doubt's pasture.
+  spec is_denied = before.doubt is some(doubt)
+    and (report.denies == :pasture(doubt.pasture) or report.denies == :any_pasture)
+  claim if result != :doubted {
+    @moves[id].doubt == if is_denied { none } else { before.doubt }
   }
 
   // A herd is only believed to have moved when its move is confirmed.
@@ -297,7 +326,7 @@ pub fn Day.hear(edit self, report: Report) -> Verdict {
     return :doubted
   }
 
-  move.doubt = none
+  if move.doubt is some(doubt) and report.denies.covers(doubt.pasture) { move.doubt = none }
   if move.is_open() and not report.is_stopped and sighting.pasture != move.order.target() {
     move.news = sighting
     return :noted
@@ -316,4 +345,12 @@ pub fn Day.hear(edit self, report: Report) -> Verdict {
 
 fn Move.fits(self, pasture: PlaceId) -> Bool {
   if @confirmed is some(known) { known.pasture == pasture } else { @order.route.has(pasture) }
+}
+
+fn Denial.covers(self, pasture: PlaceId) -> Bool {
+  match self {
+    :nothing => false
+    :pasture(denied) => denied == pasture
+    :any_pasture => true
+  }
 }

@@ -19,6 +19,10 @@ fn report_on(move: MoveId, name: Str, head: Head, is_stopped: Bool = false) -> R
   Report { move, sighting: seen_in(name, head), is_stopped }
 }
 
+fn Report.denying(self, name: Str) -> Report {
+  Report { ..self, denies: :pasture(place(estancia(), name)) }
+}
+
 // Ana has been sent to park Novillos in Tajamar, and that's move 0.
 fn day_with_one_move() -> Day {
   var day = Day.new(estancia())
@@ -65,7 +69,7 @@ test "only a confirmation frees a route" {
   expect day.hear(report_on(0, "Monte", 120)) == :doubted
   expect day.moves[0].is_open()
   expect day.send(next, 18 * 60) fails :herd_is_astray
-  expect day.hear(report_on(0, "Tajamar", 120)) == :confirmed
+  expect day.hear(report_on(0, "Tajamar", 120).denying("Monte")) == :confirmed
   expect day.send(next, 18 * 60) == 1
 }
 
@@ -101,14 +105,28 @@ test "a report that contradicts a confirmation holds every move until it's clear
   expect day.hear(report_on(0, "Tajamar", 120)) == :confirmed
   expect day.hear(report_on(0, "Norte", 120)) == :doubted
   expect day.refusal(elsewhere, nine) == :herd_is_astray
-  expect day.hear(report_on(0, "Tajamar", 120)) == :repeated
+  expect day.hear(report_on(0, "Tajamar", 120).denying("Norte")) == :repeated
   expect day.refusal(elsewhere, nine) is none
 }
 
-test "news frees nothing, and clears up a doubt" {
+test "only a report that fits and denies the latest doubt clears it up" {
+  var day = day_with_one_move()
+  for name in ["Monte", "Sur"] { expect day.hear(report_on(0, name, 120)) == :doubted }
+  expect day.hear(report_on(0, "Norte", 120)) == :noted
+  expect day.hear(report_on(0, "Tajamar", 120).denying("Monte")) == :confirmed
+  expect day.hear(report_on(0, "Tajamar", 119).denying("Tajamar")) == :recounted
+  expect day.moves[0].doubt == seen_in("Sur", 120)
+  expect day.hear(report_on(0, "Cerro", 119).denying("Sur")) == :doubted
+  expect day.hear(report_on(0, "Tajamar", 119).denying("Sur")) == :repeated
+  expect day.is_in_doubt()
+  expect day.hear(report_on(0, "Tajamar", 119).denying("Cerro")) == :repeated
+  expect not day.is_in_doubt()
+}
+
+test "news frees nothing, but can clear up a doubt" {
   var day = day_with_one_move()
   expect day.hear(report_on(0, "Monte", 120, is_stopped: each(false, true))) == :doubted
-  expect day.hear(report_on(0, "Norte", 118)) == :noted
+  expect day.hear(report_on(0, "Norte", 118).denying("Monte")) == :noted
   expect day.refusal(order(1, beto, "Sur Callejón Tajamar"), nine) == :route_is_taken
   expect day.refusal(order(terneros, ana, "Bañado Monte"), nine) == :rider_is_out
   expect day.refusal(order(terneros, beto, "Bañado Monte"), nine) is none

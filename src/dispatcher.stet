@@ -31,11 +31,11 @@ pub fn Dispatcher.hear(edit self, line: [u8], now: Minute) -> Text {
   radio.answer_text(@day, report, verdict)
 }
 
-// The last of these lines that wouldn't fit its move, if they were heard in turn.
-pub fn Dispatcher.find_last_doubt(self, lines: [List<u8>]) -> Size? {
+// The last of these lines that wouldn't fit its move, if they were heard in turn from `first` on.
+pub fn Dispatcher.find_last_doubt(self, lines: [List<u8>], first: Size) -> Size? {
   var day = copy @day, last: Size? = none
-  for at, line in lines {
-    report = radio.parse_report(day, line) catch _ { continue }
+  for at in first..lines.size {
+    report = radio.parse_report(day, lines[at]) catch _ { continue }
     if day.hear(report) is :doubted { last = at }
   }
 
@@ -80,7 +80,7 @@ pub fn Dispatcher.send_moves(edit self, now: Minute) -> List<Text> {
   List.filled_by(@day.moves.size - sent_before, at => radio.order_text(@day, sent_before + at))
 }
 
-// Calls the riders who are overdue, or whose last report didn't fit.
+// Calls the riders who are overdue, or whose move is in doubt.
 pub fn Dispatcher.call_riders(edit self, now: Minute) -> List<Text> {
   claim every call in result {
     any id in 0..@day.moves.size { call == radio.call_text(@day, id, now) }

@@ -33,7 +33,7 @@ test "the day waits while a herd's place is in doubt" {
   expect orders_at(edit dispatcher, 0).size == 1
   for line in ["1 AB B 100", "1 AB D 100"] { _ = dispatcher.hear(line, 20) }
   expect orders_at(edit dispatcher, 20).is_empty() and not dispatcher.is_finished(20)
-  _ = dispatcher.hear("1 AB B 100", 20)
+  _ = dispatcher.hear("1 AB B 100 not D", 20)
   expect orders_at(edit dispatcher, 20).size == 1
 }
 
@@ -62,8 +62,19 @@ test "a rider whose report didn't fit is called, and nobody is told to start mea
   for line in ["1 AB B 100", "1 AB D 100"] { _ = dispatcher.hear(line, 20) }
   expect dispatcher.call_riders(29).is_empty()
   expect dispatcher.call_riders(30) == [
-    "R1, move 1: did that move leave AB in B, and how many head?",
+    "R1, move 1: did that move leave AB in B, and how many head? "
+      + `No new move starts until you report it again with "not D".`,
     "R2, move 2: where is CD, and how many head? If you haven't started, stay there.",
+  ]
+}
+
+test "a call about an unconfirmed move says how to clear up its doubt too" {
+  var dispatcher = Dispatcher.new(Day.new(sketch("ABC", "AB")))
+  _ = dispatcher.send_moves(0)
+  for line in ["1 AB C 100", "1 AB A 100"] { _ = dispatcher.hear(line, 5) }
+  expect dispatcher.call_riders(15) == [
+    "R1, move 1: where is AB, and how many head? If you haven't started, stay there. "
+      + `No new move starts until you report it again with "not C".`,
   ]
 }
 

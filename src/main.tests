@@ -92,7 +92,7 @@ test "a whole day, with a swap and a short count" with scenarios {
     expect process.stdout() == first_orders + """
       09:35 Ana, move 1: copied, Terneros in Monte, 85 head.
       09:35 Ana, move 3: take Vaquillonas, 60 head, Cerro [Piedra] Costa [Paso] Bañado. About 60 min. Don't start after 18:59.
-      09:55 Say again: a report is MOVE HERD PASTURE HEAD.
+      09:55 Say again: a report is MOVE HERD PASTURE HEAD [stopped] [not PASTURE].
       09:55 Beto, move 2: copied, Novillos in Tajamar, 118 head, 2 short of 120.
       09:55 Beto, move 4: take Vacas, 200 head, Sur [Vieja] Callejón [Blanca] Norte. About 60 min. Don't start after 18:59.
       10:35 Beto, move 4: copied, Vacas in Norte, 200 head.
@@ -285,7 +285,7 @@ const calle_map = """
 
   """
 
-// A day that was saved with version 1 reports. Terneros are home, and Beto has move 2, with Vacas.
+// A day that was begun with version 1 reports. Terneros are home, and Beto has move 2, with Vacas.
 fn with_version_1_day(later_events: [Str], scene: fn()) {
   var events: List<Str> = [
     `{"sent":{"order":{"herd":0,"rider":0,"route":[4,5]},"minute":420}}`,
@@ -318,10 +318,10 @@ fn calle_report(
 
 fn unsettled(stdout: Str) -> CommandResult { CommandResult { exit_code: 1, stdout } }
 
-test "a report may end with stopped, and with no other word" with scenarios {
+test "a report may end with stopped, and with no other single word" with scenarios {
   with_version_1_day([], () => {
     expect run_command("confirm day 2 Vacas Sur 200 going")
-      == refused("a report is MOVE HERD PASTURE HEAD")
+      == refused("a report is MOVE HERD PASTURE HEAD [stopped] [not PASTURE]")
     expect run_command("confirm day 2 Vacas Norte 200 stopped") == unsettled(
       "Beto, move 2: copied, Vacas in Norte, 200 head.\n\n"
         + calle_report("200  Norte, its destination")
@@ -366,16 +366,70 @@ test "a rider who answers a call and rides on keeps the lane" with scenarios {
 const vacas_unconfirmed =
   "200  UNCONFIRMED: move 2 with Beto, due 07:50, on Sur [Vieja] Calle [Paso] Bajo [Blanca] Norte"
 
-fn noted(news: Str) -> Text {
+fn noted(news: Str, ending: Str = "") -> Text {
   "Beto, move 2: noted, {news}. The route is still yours. "
-    + "If the herd stays there, report again and add \"stopped\".\n\n"
+    + "If the herd stays there, report again and add \"stopped\".{ending}\n\n"
 }
 
-test "confirm takes a report on the way as news, which clears up a doubt" with scenarios {
+fn until_not(pasture: Str) -> Text {
+  " No new move starts until you report it again with \"not {pasture}\"."
+}
+
+const vacas_seen_in_cerro = "last reported in Cerro with 200 head, which doesn't fit."
+
+test "confirm takes a report on the way as news, which clears up a doubt only with not"
+    with scenarios {
   with_version_1_day([`{"heard":{"move":1,"sighting":{"pasture":3,"head":200}}}`], () => {
     expect run_command("report day").stdout.contains("IN DOUBT")
-    expect run_command("confirm day 2 Vacas Bajo 200")
+    expect run_command("confirm day 2 Vacas Bajo 200") == unsettled(
+      noted("Vacas in Bajo, 200 head", until_not("Cerro"))
+        + calle_report(vacas_unconfirmed.replace("UNCONFIRMED", "IN DOUBT: UNCONFIRMED"))
+        + "Move 2, Vacas from Sur to Norte with Beto: {vacas_seen_in_cerro}\n"
+    )
+    expect run_command("confirm day 2 Vacas Bajo 200 not Cerro")
       == unsettled(noted("Vacas in Bajo, 200 head") + calle_report(vacas_unconfirmed))
+  })
+}
+
+// A report of 200 head on Beto's move, as version 2 saved it.
+fn version_2_report(pasture: Int) -> Text {
+  `{"heard":{"stet_version":2,"move":1,"sighting":{"pasture":ID,"head":200},"is_stopped":false}}`.replace(
+    "ID",
+    "{pasture}",
+  )
+}
+
+test "a move can end in doubt, and not has to name the latest pasture that didn't fit"
+    with scenarios {
+  (isla, cerro) = (version_2_report(4), version_2_report(3))
+  with_version_1_day([isla, cerro], () => {
+    count = "199 head, 1 short of 200."
+    title = "Move 2, Vacas from Sur to Bajo with Beto"
+    expect run_command("confirm day 2 Vacas Bajo 199 stopped not Isla") == unsettled(
+      "Beto, move 2: copied, Vacas in Bajo, {count}{until_not("Cerro")}\n\n"
+        + calle_report("199  IN DOUBT: Bajo, NOT in Norte", counts: "{title}: {count}")
+        + "{title}: {vacas_seen_in_cerro}\n"
+    )
+
+    cleared = calle_report("199  Bajo, NOT in Norte", counts: "{title}: {count}")
+    expect run_command("confirm day 2 Vacas Bajo 199 stopped not Cerro")
+      == unsettled("Beto, move 2: already copied, Vacas in Bajo, {count}\n\n" + cleared)
+    expect run_command("report day") == unsettled(cleared)
+  })
+}
+
+test "a doubt that a version 2 report cleared up stays so, even once it's saved again"
+    with scenarios {
+  (cerro, norte) = (version_2_report(3), version_2_report(2))
+  toros_sent = `{"sent":{"order":{"herd":2,"rider":0,"route":[3,6,4]},"minute":480}}`
+  with_version_1_day([cerro, norte, toros_sent], () => {
+    expected = calle_report(
+      "200  Norte, its destination",
+      "20  UNCONFIRMED: move 3 with Ana, due 08:40, on Cerro [Piedra] Calle [Molino] Isla",
+    )
+    expect run_command("report day") == unsettled(expected)
+    expect run_command("confirm day 2 Vacas Norte 200").stdout.ends_with(expected)
+    expect run_command("report day") == unsettled(expected)
   })
 }
 
@@ -516,5 +570,7 @@ test "the radio's repeat of an old report sends no herd in with a stray" with sc
     expect not run_command("run map day", input: reports).stdout.contains("take Vaquillonas")
     power_loss()
     expect not run_command("run map day", input: "1 Terneros Monte 85\n").stdout.contains("take ")
+    expect run_command("run map day", input: "1 Terneros Monte 85 not Bañado\n").stdout
+      .contains("take Vaquillonas")
   })
 }

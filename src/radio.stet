@@ -1,38 +1,53 @@
 // What's said on the radio, in both directions.
 import ./counts
-import ./day { Day, MoveId, Report, Sighting, Verdict }
-import ./farm { is_same_name, total_minutes }
+import ./day { Day, Denial, MoveId, Report, Sighting, Verdict }
+import ./farm { PlaceId, is_same_name, total_minutes }
 import ./map_file { parse_head }
 import ./minutes { Minute, clock_face, format_time }
 import ./report { describe_count, describe_news_count, describe_route, spelled_route }
 
 pub table Garbled | message: Str {
-  wrong_form      | "a report is MOVE HERD PASTURE HEAD"
+  wrong_form      | "a report is MOVE HERD PASTURE HEAD [stopped] [not PASTURE]"
   unknown_move    | "there's no such move"
   wrong_herd      | "that isn't the herd of that move"
   unknown_place   | "there's no such pasture"
   bad_count       | "the head count isn't a number"
 }
 
-// Reads a report such as "3 Novillos Sur 118", which may end with "stopped". It has to name both
-// the move and its herd, so that one misheard digit can't free another rider's route.
+// Reads a report such as "3 Novillos Sur 118", which may go on with "stopped" and "not Norte". It
+// has to name both the move and its herd, so that one misheard digit can't free another rider's
+// route.
 pub fn parse_report(day: Day, line: [u8]) -> Report {
+  claim if succeeds { result.denies is not :any_pasture }
+
   words = (line.utf8() else fail Garbled.wrong_form).words().list()
   [number_text, herd, pasture_name, head_text, ..] = words else fail Garbled.wrong_form
-  is_stopped = words[4..] is [word] and word.equals_no_case_ascii("stopped")
-  if words.size > 4 and not is_stopped { fail Garbled.wrong_form }
+  is_stopped = words[4..] is [word, ..] and word.equals_no_case_ascii("stopped")
+  denied_name: Str? = match words[if is_stopped { 5 } else { 4 }..] {
+    [] => none
+    [word, name] if word.equals_no_case_ascii("not") => name
+    else => fail Garbled.wrong_form
+  }
 
   number = number_text.to_int() else fail Garbled.wrong_form
   if not 1 <= number <= day.moves.size { fail Garbled.unknown_move }
   move = number - 1
   if not is_same_name(herd, herd_name(day, move)) { fail Garbled.wrong_herd }
 
-  pasture = day.farm.places.find_where(place => {
-    place.ground is not :lane and is_same_name(place.name, pasture_name)
-  }) else fail Garbled.unknown_place
-
+  pasture = pasture_named(day, pasture_name)
   head = parse_head(head_text) else fail Garbled.bad_count
-  Report { move, sighting: Sighting { pasture, head }, is_stopped }
+  denies: Denial = if denied_name is some(name) {
+    :pasture(pasture_named(day, name))
+  } else {
+    :nothing
+  }
+
+  Report { move, sighting: Sighting { pasture, head }, is_stopped, denies }
+}
+
+fn pasture_named(day: Day, name: Str) -> PlaceId {
+  day.farm.places.find_where(place => place.ground is not :lane and is_same_name(place.name, name))
+    else fail Garbled.unknown_place
 }
 
 fn herd_name(day: Day, id: MoveId) -> Str { day.farm.herds[day.moves[id].order.herd].name }
@@ -84,6 +99,13 @@ spec fn spelled_instructions(day: Day, id: Int) -> [u8] {
     + "."
 }
 
+// How to clear up the move's doubt, if it has one. This ends each call and read-back.
+fn reminder(day: Day, id: MoveId) -> Text {
+  doubt = day.moves[id].doubt else return ""
+  pasture = day.farm.places[doubt.pasture].name
+  " No new move starts until you report it again with \"not {pasture}\"."
+}
+
 // Asks for news of a move. The order may have been lost, so it's repeated if it's still safe to
 // follow.
 pub fn call_text(day: Day, id: MoveId, now: Minute) -> Text {
@@ -97,11 +119,13 @@ pub fn call_text(day: Day, id: MoveId, now: Minute) -> Text {
     result
       == spelled_address(day, id)
         + "did that move leave {name} in {day.farm.places[known.pasture].name}, and how many head?"
+        + reminder(day, id)
   } else {
     result
       == spelled_address(day, id)
         + "where is {name}, and how many head? If you haven't started, "
-        + if is_safe { spelled_instructions(day, id) } else { "stay there." }
+        + (if is_safe { spelled_instructions(day, id) } else { "stay there." })
+        + reminder(day, id)
   }
 
   herd = herd_name(day, id)
@@ -109,11 +133,13 @@ pub fn call_text(day: Day, id: MoveId, now: Minute) -> Text {
     // The herd may have gone on since, so this asks about that move and not about now.
     pasture = day.farm.places[known.pasture].name
     return "{address(day, id)}: did that move leave {herd} in {pasture}, and how many head?"
+      + reminder(day, id)
   }
 
   may_start = now <= latest_start(day, id) and not day.is_in_doubt()
   advice = if may_start { instructions(day, id) } else { "stay there." }
   "{address(day, id)}: where is {herd}, and how many head? If you haven't started, {advice}"
+    + reminder(day, id)
 }
 
 // Reads a report back, so that the rider can tell whether it was heard right.
@@ -126,10 +152,10 @@ pub fn answer_text(day: Day, report: Report, verdict: Verdict) -> Text {
     :confirmed => "copied, {seen}, {describe_count(day, id)}."
     :recounted => "corrected, {seen}, {describe_count(day, id)}."
     :repeated => "already copied, {seen}, {describe_count(day, id)}."
-    :doubted => "{seen} doesn't fit this move. No new move starts until you report it again."
+    :doubted => "{seen} doesn't fit this move."
   }
 
-  "{address(day, id)}: {answer}"
+  "{address(day, id)}: {answer}{reminder(day, id)}"
 }
 
 pub fn say_again_text(reason: Garbled) -> Text { "Say again: {reason.message}." }

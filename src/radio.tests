@@ -22,6 +22,12 @@ test "a report may have any spacing and capitals" {
     == Report { move: 0, sighting, is_stopped: false }
   expect parse_report(day, "1 Terneros Bañado 85  {each("stopped", "STOPPED", "sToPPed")} ")
     == Report { move: 0, sighting, is_stopped: true }
+
+  denies: Denial = :pasture(place(day.farm, "Sur"))
+  expect parse_report(day, "1 Terneros Bañado 85 {each("not Sur", "NOT  sur")}")
+    == Report { move: 0, sighting, is_stopped: false, denies }
+  expect parse_report(day, "1 Terneros Bañado 85 Stopped Not SUR")
+    == Report { move: 0, sighting, is_stopped: true, denies }
 }
 
 fn garbling_of(line: Str) -> Garbled? {
@@ -35,7 +41,12 @@ test garbling_of {
   "2 Novillos Tajamar"                      => :wrong_form
   "2 Novillos Tajamar 1 20"                 => :wrong_form
   "2 Novillos Tajamar 120 stop"             => :wrong_form
-  "2 Novillos Tajamar 120 not stopped"      => :wrong_form
+  "2 Novillos Tajamar 120 not stopped"      => :unknown_place
+  "2 Novillos Tajamar 120 not Callejón"     => :unknown_place
+  "2 Novillos Tajamar 120 not"              => :wrong_form
+  "2 Novillos Tajamar 120 nor Sur"          => :wrong_form
+  "2 Novillos Tajamar 120 not Sur stopped"  => :wrong_form
+  "2 Novillos Tajamar 120 stopped not"      => :wrong_form
   "2 Novillos Tajamar 120 stopped briefly"  => :wrong_form
   "2 Novillos Tajamar stopped"              => :bad_count
   "two Novillos Tajamar 120"                => :wrong_form
@@ -64,5 +75,5 @@ test "each report is read back" {
     == "Ana, move 1: already copied, Terneros in Monte, 86 head, 1 over 85."
   expect answer_to(edit day, "2 Novillos Sur 120")
     == "Beto, move 2: Novillos in Sur doesn't fit this move. "
-      + "No new move starts until you report it again."
+      + `No new move starts until you report it again with "not Sur".`
 }

@@ -1,13 +1,20 @@
-import ./day { Order, Report, Sighting }
+import ./day { Denial, Order, Report, Sighting }
 import ./farms { estancia, place, route, sketch }
 
 fn send(edit day: Day, herd: HerdId, rider: Size, names: Str) -> MoveId {
   day.send(Order { herd, rider, route: route(day.farm, names) }, 9 * 60)
 }
 
+// A report that fits also clears up the move's doubt.
 fn hear(edit day: Day, id: MoveId, pasture: Str, head: Size) {
   sighting = Sighting { pasture: place(day.farm, pasture), head }
-  _ = day.hear(Report { move: id, sighting, is_stopped: false })
+  denies: Denial = if day.moves[id].doubt is some(doubt) {
+    :pasture(doubt.pasture)
+  } else {
+    :nothing
+  }
+
+  _ = day.hear(Report { move: id, sighting, is_stopped: false, denies })
 }
 
 test "the report says where each herd is, and which counts differed" {

@@ -22,10 +22,15 @@ data Drive {
   outcome: Text? = none,
   lost: Int = 0,
   stray: Stray? = none,
+  // Whether the rider has ever said "not".
+  has_denied: Bool = false,
 }
 
 // Where a herd that has broken away really is, and when its rider will have it back.
 data Stray { pasture: PlaceId, back_at: Int }
+
+// The pasture of a move's latest report that didn't fit, and the minute of its latest report.
+data Doubt { pasture: Text, last_heard: Int }
 
 pub type Range {
   farm: Farm,
@@ -36,10 +41,10 @@ pub type Range {
   drives: List<Drive> = [],
   // Reports that are on their way, with the minute that each arrives.
   airborne: List<(Int, Text)> = [],
-  // Reports that got through, in order.
+  // Reports that got through, in order, and without any "not PASTURE".
   arrived: List<Text> = [],
-  // The moves whose last report to get through didn't fit, and the minute that it did.
-  doubts: Map<Int, Int> = Map(),
+  // The moves that are in doubt, by the reports that got through.
+  doubts: Map<Int, Doubt> = Map(),
 }
 
 pub fn Range.happens(edit self, percent: Int) -> Bool { @rng.below(100) < percent }
@@ -55,10 +60,17 @@ pub fn Range.hear(edit self, message: Str, now: Int) {
   expect @doubts.is_empty() or not message.contains("take ")
   if not message.contains(", move ") or @happens(@luck.radio) { return }
   number = between(message, ", move ", ":").to_int() else panic("no number in {message}")
-  if copy @drives.first_where(drive => drive.number == number) is some(drive) {
+  if @drives.find_where(drive => drive.number == number) is some(index) {
     if not message.contains("?") { return }
+    drive = copy @drives[index]
     answer = @word_of_stray(drive) else drive.outcome else @news_of(drive)
-    @say(@maybe_slip(drive, answer), now)
+    var denial = ""
+    if drive.stray is none and message.contains(`"not `) {
+      denial = " not " + between(message, `"not `, `"`)
+      @drives[index].has_denied = true
+    }
+
+    @say(@maybe_slip(drive, answer + denial), now)
     return
   }
 
@@ -127,6 +139,9 @@ fn Range.maybe_stray(edit self, now: Int) -> Text? {
     return none
   }
 
+  // A repeat of that "not" could clear up the new doubt, which README.md gives as a limit.
+  if drive.has_denied { return none }
+
   is_empty = not @positions.has(pasture) and not @strays().has(pasture)
   if not @farm.is_pasture(pasture) or not is_empty or @fits(drive, pasture) { return none }
   @drives[index].stray = Stray { pasture, back_at: now + 1 + @rng.below(40) }
@@ -181,13 +196,16 @@ pub fn Range.next_report(edit self, now: Int) -> Text? {
   report
 }
 
-pub fn Range.note_arrival(edit self, report: Text, now: Int) {
+pub fn Range.note_arrival(edit self, line: Text, now: Int) {
+  (report, denied) = line.cut_text(" not ")
   @arrived.push(report)
   drive = @drives.first_where(drive => report.starts_with("{drive.number} ")) else return
-  if @fits(drive, place(@farm, pasture_in(report))) {
-    _ = @doubts.swap_remove(drive.number)
-  } else {
-    @doubts[drive.number] = now
+  pasture = pasture_in(report)
+  if not @fits(drive, place(@farm, pasture)) {
+    @doubts[drive.number] = Doubt { pasture, last_heard: now }
+  } else if edit @doubts.get(drive.number) is some(doubt) {
+    doubt.last_heard = now
+    if denied == doubt.pasture[..] { _ = @doubts.swap_remove(drive.number) }
   }
 }
 
@@ -213,7 +231,14 @@ fn Range.is_contradicted(self, drive: Drive) -> Bool {
 // What the riders have to say again in the evening, once they've brought back the strays.
 pub fn Range.last_words(edit self) -> List<Text> {
   for edit drive in @drives { drive.stray = none }
-  @drives.filter(drive => @is_contradicted(drive)).filter_map(drive => drive.outcome)
+  @drives.filter_map(drive => {
+    outcome = try drive.outcome
+    if @arrived.has(outcome) and @doubts.get(drive.number) is some(doubt) {
+      return "{outcome} not {doubt.pasture}"
+    }
+
+    if @is_contradicted(drive) { outcome } else { none }
+  })
 }
 
 // The report has each herd where it is, or else says that it isn't sure. It lists each count that
@@ -277,7 +302,10 @@ fn live_a_day(farm: Farm, luck: Luck, seed: u32) -> (Day, Range) {
     }
 
     // On a good radio, the next call brings another report.
-    if luck.radio == 0 { expect range.doubts.all((_, since) => now <= since + 10) }
+    if luck.radio == 0 {
+      expect range.doubts.all((_, doubt) => now <= doubt.last_heard + 10)
+    }
+
     if dispatcher.is_finished(now) { break }
   }
 

@@ -22,13 +22,7 @@ pub fn run(take day: Day, take journal: Journal) -> Day {
   loop {
     was_dark = clock.now() >= dispatcher.day.farm.dark
     heard = listen(edit radio, patience)
-    last_doubt = dispatcher.find_last_doubt(heard.lines)
-    for at, line in heard.lines {
-      is_doubt_waiting = last_doubt is some(last) and at <= last
-      if not is_doubt_waiting { give_orders(edit dispatcher, edit journal, clock.now()) }
-      answer = dispatcher.hear(line, clock.now())
-      save_and_transmit(edit journal, dispatcher.day, [answer], clock.now())
-    }
+    answer_in_turn(edit dispatcher, edit journal, heard.lines)
 
     now = clock.now()
     give_orders(edit dispatcher, edit journal, now)
@@ -38,6 +32,27 @@ pub fn run(take day: Day, take journal: Journal) -> Day {
   }
 
   dispatcher.day
+}
+
+// Orders go out between the answers, unless one of the lines that are still waiting doesn't fit.
+fn answer_in_turn(edit dispatcher: Dispatcher, edit journal: Journal, lines: [List<u8>]) {
+  clock = journal.clock
+  var last_doubt = dispatcher.find_last_doubt(lines, 0)
+  for at, line in lines {
+    is_doubt_waiting = last_doubt is some(last) and at <= last
+    if not is_doubt_waiting {
+      sent_before = dispatcher.day.moves.size
+      give_orders(edit dispatcher, edit journal, clock.now())
+
+      // When a day is played from a file, a line can be about a move that has only now been sent.
+      if dispatcher.day.moves.size > sent_before {
+        last_doubt = dispatcher.find_last_doubt(lines, at)
+      }
+    }
+
+    answer = dispatcher.hear(line, clock.now())
+    save_and_transmit(edit journal, dispatcher.day, [answer], clock.now())
+  }
 }
 
 fn give_orders(edit dispatcher: Dispatcher, edit journal: Journal, now: Minute) {
