@@ -574,3 +574,17 @@ test "the radio's repeat of an old report sends no herd in with a stray" with sc
       .contains("take Vaquillonas")
   })
 }
+
+const hold_novillos =
+  "Beto, move 2: hold Novillos. Terneros was reported in Tajamar, on your route."
+
+test "a rider is told of a stray on the route" with scenarios {
+  with_estancia(() => {
+    process = start_command("run map day")
+    radio_after(process, 5m, "1 Terneros Tajamar 85\n")
+    expect process.stdout()
+      == first_orders
+        + "09:05 Ana, move 1: Terneros in Tajamar doesn't fit this move.{until_not("Tajamar")}\n"
+        + "09:05 {hold_novillos}\n"
+  })
+}
