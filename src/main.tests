@@ -498,6 +498,7 @@ fn run_with_restarts(farm: Farm, edit range: Range, in_bursts: Bool) -> Text {
     }
 
     relay(process, edit lines_heard, edit range, now)
+    range.expect_riders_warned(now)
     if process.exit_code() is not none { break }
     if range.happens(4) {
       if range.happens(50) { power_loss() } else { process.signal(:kill) }

@@ -24,6 +24,8 @@ data Drive {
   stray: Stray? = none,
   // Whether the rider has ever said "not".
   has_denied: Bool = false,
+  // Whether the rider has been told to hold the herd, and not yet that it can go on.
+  is_holding: Bool = false,
 }
 
 // Where a herd that has broken away really is, and when its rider will have it back.
@@ -31,6 +33,9 @@ data Stray { pasture: PlaceId, back_at: Int }
 
 // The pasture of a move's latest report that didn't fit, and the minute of its latest report.
 data Doubt { pasture: Text, last_heard: Int }
+
+// What a rider whose route had a stray reported on it has to be told, and by which minute.
+data Warning { text: Text, due: Int }
 
 pub type Range {
   farm: Farm,
@@ -45,6 +50,8 @@ pub type Range {
   arrived: List<Text> = [],
   // The moves that are in doubt, by the reports that got through.
   doubts: Map<Int, Doubt> = Map(),
+  // The moves that should be held.
+  warnings: Map<Int, Warning> = Map(),
 }
 
 pub fn Range.happens(edit self, percent: Int) -> Bool { @rng.below(100) < percent }
@@ -58,9 +65,19 @@ fn between(text: Str, before: Str, after: Str) -> Str {
 pub fn Range.hear(edit self, message: Str, now: Int) {
   expect @strays().is_empty() or not message.contains("take ")
   expect @doubts.is_empty() or not message.contains("take ")
-  if not message.contains(", move ") or @happens(@luck.radio) { return }
+  if not message.contains(", move ") { return }
   number = between(message, ", move ", ":").to_int() else panic("no number in {message}")
+  if edit @warnings.get(number) is some(warning) and message.ends_with(warning.text) {
+    warning.due = now + 10
+  }
+
+  if @happens(@luck.radio) { return }
   if @drives.find_where(drive => drive.number == number) is some(index) {
+    if message.contains(": hold ") { @drives[index].is_holding = true }
+    if message.contains("clear again") or message.contains("take ") {
+      @drives[index].is_holding = false
+    }
+
     if not message.contains("?") { return }
     drive = copy @drives[index]
     answer = @word_of_stray(drive) else drive.outcome else @news_of(drive)
@@ -152,12 +169,18 @@ fn Range.maybe_stray(edit self, now: Int) -> Text? {
 pub fn Range.ride(edit self, now: Int) {
   for edit drive in @drives {
     if drive.stray?.back_at == now { drive.stray = none }
-    if drive.outcome is none and drive.stray is not none { drive.ends += 1 }
+    if drive.outcome is none and (drive.stray is not none or drive.is_holding) { drive.ends += 1 }
   }
 
   for index in 0..@drives.size {
     drive = @drives[index]
     if drive.ends != now { continue }
+
+    // Only a warning that the radio lost can let a herd be driven in with a stray.
+    if @luck.radio == 0 {
+      expect not @strays().any(pasture => drive.route.has(pasture))
+    }
+
     pastures = @pastures_of(drive)
     stop = if @happens(@luck.trail) { @rng.below(pastures.size) } else { pastures.size - 1 }
     lost = if @happens(@luck.trail) { @rng.below(4) - 1 } else { 0 }
@@ -203,10 +226,29 @@ pub fn Range.note_arrival(edit self, line: Text, now: Int) {
   pasture = pasture_in(report)
   if not @fits(drive, place(@farm, pasture)) {
     @doubts[drive.number] = Doubt { pasture, last_heard: now }
+    for other in @drives {
+      if other.herd == drive.herd or not other.route.has(place(@farm, pasture)) { continue }
+      (held, stray) = (@farm.herds[other.herd].name, @farm.herds[drive.herd].name)
+      text = ": hold {held}. {stray} was reported in {pasture}, on your route."
+      @warnings[other.number] = Warning { text, due: now }
+    }
   } else if edit @doubts.get(drive.number) is some(doubt) {
     doubt.last_heard = now
     if denied == doubt.pasture[..] { _ = @doubts.swap_remove(drive.number) }
   }
+
+  for other in @drives {
+    if @doubts.is_empty() or @has_ended(other) { _ = @warnings.swap_remove(other.number) }
+  }
+}
+
+fn Range.has_ended(self, drive: Drive) -> Bool {
+  drive.outcome is some(outcome) and @arrived.has(outcome)
+}
+
+// Every rider whose route had a stray reported on it was told at once, and every ten minutes since.
+pub fn Range.expect_riders_warned(self, now: Int) {
+  expect @warnings.all((_, warning) => warning.due > now)
 }
 
 // Whether the drive's herd could be in that pasture, by the reports that have got through.
@@ -296,10 +338,12 @@ fn live_a_day(farm: Farm, luck: Luck, seed: u32) -> (Day, Range) {
     // A restart keeps the day, and forgets the plan and when each rider was called.
     if range.happens(luck.restarts) { dispatcher = Dispatcher.new(dispatcher.day) }
     range.ride(now)
-    while range.next_report(now) is some(report) { _ = dispatcher.hear(report, now) }
+    while range.next_report(now) is some(report) { range.hear(dispatcher.hear(report, now), now) }
     for message in dispatcher.send_moves(now) + dispatcher.call_riders(now) {
       range.hear(message, now)
     }
+
+    range.expect_riders_warned(now)
 
     // On a good radio, the next call brings another report.
     if luck.radio == 0 {
@@ -354,6 +398,15 @@ test "on a long day, every slip is cleared up and only costs time" (seed: u32) {
   range.expect_true_report(day_report(day))
   expect range.doubts.is_empty()
   expect range.herds_away() <= planner.plan(Day.new(farm), 0).away().size
+}
+
+test "on a good radio, no herd is driven in with a stray, and every held one goes on" (seed: u32) {
+  set_time_limit(120s)
+  farm = each_farm(seed, dark: 1439)
+  (day, range) = live_a_day(farm, Luck { radio: 0, trail: 0, strays: 20 }, seed)
+
+  range.expect_true_report(day_report(day))
+  expect range.drives.all(drive => drive.outcome is not none)
 }
 
 test "restarts don't cost the daylight that gets every herd home" (seed: u32) {
