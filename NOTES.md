@@ -12,8 +12,10 @@
 - **What if news is delayed until after its move has ended?** Nothing tells it from a correction, so
   it's taken as one. From another pasture it holds new moves, and from the same one its count replaces
   the last. Either way it's read back, and the rider has to give the last report again.
-- **Should riders who are already out be warned of a doubt?** They aren't, even if the herd is reported
-  on their route. They hear the read-back if they're listening, and are only called once they're overdue.
+- **What if the radio loses "your route is clear again"?** It's said once. That rider can only tell from
+  the warnings stopping, and from the calls once the move is overdue.
+- **What if a hold uses up the daylight?** The rider is told that the route is clear all the same. One who
+  hasn't started still has the order's "Don't start after", but one who's on the way may finish in the dark.
 - **Should a herd in a dry pasture be taken to water if it can't get home?** It isn't, unless it's in
   another's way, and that includes one that stopped there on a move. The report says "(no water)".
 - **What if the radio closes in the middle of a line?** The part that came is taken as a whole report, so
@@ -35,11 +37,14 @@
 7. In a day that was saved before reports could say `stopped`, every move that had ended stays ended.
 8. No report without the right `not` clears up a doubt, even after a restart.
 9. In a day that was saved before reports could say `not`, a doubt that was cleared up stays cleared up.
+10. Every rider whose route has a stray reported on it is told.
 
 ## Other rules
 - A report that puts a herd off its route, or in another pasture than its move was confirmed in,
   holds all new moves until the doubt is cleared up. If the herd really is elsewhere, the rider has
   to bring it back, or the foreman begins a new day from a corrected map.
+- A held move's rider is still called when it's overdue. A warning's ten minutes run from when it was
+  last said, and it comes before the calls of that minute.
 - A lane after `not` is garbled, like any other name that isn't a pasture's.
 - A count is compared with the herd's count before that move, so a loss is charged only once. A count
   that's too high is recorded too.

@@ -78,6 +78,15 @@ holds as soon as it has come in, even if other reports are waiting ahead of it.
 - Any other report that fits is recorded as usual, but the doubt stays. Otherwise `not PASTURE`, in any
   capitals, makes no difference, though an unknown pasture is garbled.
 
+If the pasture is on the route of another herd's unconfirmed move, the read-back is followed by a warning:
+
+    09:42 Beto, move 2: hold Novillos. Terneros was reported in Tajamar, on your route.
+
+- That move is held until it ends or no doubt is left in the day, and its route stays reserved. The run
+  repeats its latest warning every ten minutes, and at once after a restart.
+- The read-back that clears up the last doubt is followed by `Beto, move 2: your route is clear again.`
+  for each held move. `confirm` prints these lines too.
+
 The run ends with its report at dark, or sooner if there's nothing left to move or confirm, or if
 standard input closes. It first answers the reports that have come in. One that gets no answer wasn't
 recorded, so give it to `confirm`.

@@ -67,6 +67,9 @@ data ReportV1 { move: MoveId, sighting: Sighting }
 
 pub ReportV1 is Json
 
+// A herd that was reported where it shouldn't be.
+pub data Stray { herd: HerdId, pasture: PlaceId }
+
 pub data Sent { order: Order, minute: Minute }
 pub type Event = sent(Sent) | heard(Report)
 
@@ -75,6 +78,8 @@ pub type Day {
   // The pasture that each herd was last confirmed in.
   pub readonly positions: List<PlaceId>,
   pub readonly moves: List<Move> = [],
+  // The moves that are held, each with the latest stray that was reported on its route.
+  pub readonly holds: Map<MoveId, Stray> = Map(),
   // Every change that has been made, in order.
   pub readonly history: List<Event> = [],
 }
@@ -104,6 +109,18 @@ pub type Day {
     move.confirmed is none or @history.any(event => says_herd_is_at_rest(event, id, move.order))
   }
   claim every move in @moves { move.confirmed is none or move.news is none }
+  // No herd is left to ride on toward the pasture where another is in doubt.
+  claim every doubted in @moves {
+    every id, move in @moves {
+      if doubted.doubt is some(seen)
+          and is_headed_for_stray(move, doubted.order.herd, seen.pasture) {
+        @holds.has(id)
+      }
+    }
+  }
+  // No hold outlasts its move, or the day's last doubt.
+  claim every id, _ in @holds { id < @moves.size and @moves[id].confirmed is none }
+  claim @holds.is_empty() or any move in @moves { move.doubt is not none }
   // Every move was expected to end at water before dark.
   claim every move in @moves {
     is_expected_at_water_by_dark(@farm, move.order.route, move.sent)
@@ -116,7 +133,8 @@ pub type Day {
   }
   // No change is left out of the history, which is what gets saved.
   claim every method {
-    @history.size > (old @history).size or (@moves == old @moves and @positions == old @positions)
+    @history.size > (old @history).size
+      or (@moves == old @moves and @positions == old @positions and @holds == old @holds)
   }
 
 spec fn says_herd_is_at_rest(event: Event, id: Int, order: Order) -> Bool {
@@ -124,6 +142,12 @@ spec fn says_herd_is_at_rest(event: Event, id: Int, order: Order) -> Bool {
     and report.move == id
     and order.route.has(report.sighting.pasture)
     and (report.is_stopped or order.route.last() == report.sighting.pasture)
+}
+
+pub spec fn is_headed_for_stray(move: Move, herd: Int, pasture: Int) -> Bool {
+  move.confirmed is none
+    and move.order.herd != herd
+    and any place in move.order.route { place == pasture }
 }
 
 spec fn is_expected_at_water_by_dark(farm: Farm, route: [PlaceId], start: Int) -> Bool {
@@ -191,6 +215,15 @@ pub table Refusal | message: Str {
 
 // A herd that was seen where it shouldn't be could be in any lane, so no route is known to be free.
 pub fn Day.is_in_doubt(self) -> Bool { @moves.any(move => move.doubt is not none) }
+
+// The unconfirmed move of another herd whose route has the report's pasture on it. There's at most
+// one, since such routes don't meet.
+pub fn Day.move_in_the_way(self, report: Report) -> MoveId? {
+  herd = @moves[report.move].order.herd
+  @moves.find_where(move => {
+    move.is_open() and move.order.herd != herd and move.order.route.has(report.sighting.pasture)
+  })
+}
 
 fn Day.is_rider_out(self, rider: RiderId) -> Bool {
   @moves.any(move => move.is_open() and move.order.rider == rider)
@@ -318,21 +351,41 @@ pub fn Day.hear(edit self, report: Report) -> Verdict {
     @moves[id].earlier_counts == before.earlier_counts
   }
 
+  // A stray holds the move whose route it's on. That lasts until the move ends or no doubt is left.
+  claim every other, move in @moves {
+    if result == :doubted and is_headed_for_stray(move, before.order.herd, seen.pasture) {
+      @holds.get(other) == Stray { herd: before.order.herd, pasture: seen.pasture }
+    } else if move.confirmed is none and @is_in_doubt() {
+      @holds.get(other) == (old @holds).get(other)
+    } else {
+      not @holds.has(other)
+    }
+  }
+
   @history.push(:heard(report))
   sighting = report.sighting
-  edit move = @moves[report.move]
-  if not move.fits(sighting.pasture) {
-    move.doubt = sighting
+  if not @moves[report.move].fits(sighting.pasture) {
+    if @move_in_the_way(report) is some(held) {
+      @holds[held] = Stray { herd: @moves[report.move].order.herd, pasture: sighting.pasture }
+    }
+
+    @moves[report.move].doubt = sighting
     return :doubted
   }
 
-  if move.doubt is some(doubt) and report.denies.covers(doubt.pasture) { move.doubt = none }
+  if @moves[report.move].doubt is some(doubt) and report.denies.covers(doubt.pasture) {
+    @moves[report.move].doubt = none
+    if @moves.all(move => move.doubt is none) { @holds.clear() }
+  }
+
+  edit move = @moves[report.move]
   if move.is_open() and not report.is_stopped and sighting.pasture != move.order.target() {
     move.news = sighting
     return :noted
   }
 
   move.news = none
+  _ = @holds.swap_remove(report.move)
   known = replace(edit move.confirmed, sighting) else {
     @positions[move.order.herd] = sighting.pasture
     return :confirmed

@@ -17,18 +17,25 @@ pub type Dispatcher {
   // When to call each move's rider, if there's no news by then. A move that isn't listed is called
   // about at once, since the last run may have stopped between saving its order and sending it.
   next_calls: Map<MoveId, Int> = Map(),
+  // The same for the warning to each held move's rider.
+  next_warnings: Map<MoveId, Int> = Map(),
 }
   claim every leg in @unsent { leads_to_water(@day.farm, leg.route) }
 
 pub fn Dispatcher.new(take day: Day) -> Dispatcher { Dispatcher { day } }
 
-// Takes in a line from the radio, and returns the answer to it.
-pub fn Dispatcher.hear(edit self, line: [u8], now: Minute) -> Text {
-  report = radio.parse_report(@day, line) catch reason { return radio.say_again_text(reason) }
+// Takes in a line from the radio, and returns the answers to it.
+pub fn Dispatcher.hear(edit self, line: [u8], now: Minute) -> List<Text> {
+  report = radio.parse_report(@day, line) catch reason { return [radio.say_again_text(reason)] }
+  held = @day.holds.keys()
   verdict = @day.hear(report)
   @planned_at = none
-  if verdict is :doubted { @next_calls[report.move] = now + minutes_between_calls }
-  radio.answer_text(@day, report, verdict)
+  if verdict is :doubted {
+    @next_calls[report.move] = now + minutes_between_calls
+    if @day.move_in_the_way(report) is some(id) { @next_warnings[id] = now + minutes_between_calls }
+  }
+
+  radio.answers(@day, report, verdict, held)
 }
 
 // The last of these lines that wouldn't fit its move, if they were heard in turn from `first` on.
@@ -78,6 +85,18 @@ pub fn Dispatcher.send_moves(edit self, now: Minute) -> List<Text> {
   }
 
   List.filled_by(@day.moves.size - sent_before, at => radio.order_text(@day, sent_before + at))
+}
+
+// Repeats the warnings to the riders of held moves, who may not have heard them.
+pub fn Dispatcher.warn_riders(edit self, now: Minute) -> List<Text> {
+  var warnings = List<Text>()
+  for id in @day.holds.keys().sorted() {
+    if @next_warnings.get(id) is some(time) and now < time { continue }
+    @next_warnings[id] = now + minutes_between_calls
+    warnings.push(radio.warning_text(@day, id))
+  }
+
+  warnings
 }
 
 // Calls the riders who are overdue, or whose move is in doubt.

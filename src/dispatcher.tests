@@ -84,3 +84,78 @@ test "when a delay leaves time for only one move, the herd that stepped aside ge
   _ = dispatcher.hear("1 BB S 100", 160)
   expect orders_at(edit dispatcher, 160) == ["R1, move 2: take BB, 100 head, S [g1.2] x [g1.1] B"]
 }
+
+// What follows the read-back of a report.
+fn after_read_back(edit dispatcher: Dispatcher, line: Str, now: Minute = 5) -> List<Text> {
+  copy dispatcher.hear(line, now)[1..]
+}
+
+// Moves 1, 2 and 3 are under way, and nobody needs G.
+fn three_riders_out() -> Dispatcher {
+  var dispatcher = Dispatcher.new(Day.new(sketch("AB CD EF FG", "AB CD EF")))
+  expect dispatcher.send_moves(0).size == 3
+  dispatcher
+}
+
+test "a held move's latest warning is repeated every ten minutes, until the move ends" {
+  var dispatcher = three_riders_out()
+  first = "R2, move 2: hold CD. AB was reported in D, on your route."
+  latest = "R2, move 2: hold CD. EF was reported in C, on your route."
+  expect after_read_back(edit dispatcher, "1 AB D 100", 5) == [first]
+  for now in 5..=60 {
+    if now == 18 {
+      expect after_read_back(edit dispatcher, "3 EF C 100", now) == [latest]
+    }
+
+    if now == 30 {
+      expect after_read_back(edit dispatcher, "3 EF F 100 not C", now).is_empty()
+    }
+
+    if now == 45 {
+      expect after_read_back(edit dispatcher, "2 CD C 100 stopped", now).is_empty()
+    }
+
+    expected: List<Text> = match now {
+      15 => [first]
+      28 | 38 => [latest]
+      else => []
+    }
+
+    expect dispatcher.warn_riders(now) == expected
+  }
+
+  expect after_read_back(edit dispatcher, "1 AB B 100 not D", 60).is_empty()
+}
+
+test "held moves are let go by number, once no doubt is left anywhere" {
+  var dispatcher = three_riders_out()
+  for line in ["1 AB F 100", "1 AB D 100"] {
+    expect after_read_back(edit dispatcher, line).size == 1
+  }
+
+  for line in ["3 EF G 100", "1 AB B 100 not D", "2 CD C 100"] {
+    expect after_read_back(edit dispatcher, line).is_empty()
+  }
+
+  expect after_read_back(edit dispatcher, "3 EF E 100 not G")
+    == ["R2, move 2: your route is clear again.", "R3, move 3: your route is clear again."]
+  expect dispatcher.warn_riders(60).is_empty()
+}
+
+test "a move that the last doubt's answer ends isn't let go on" {
+  var dispatcher = three_riders_out()
+  for line in ["1 AB D 100", "2 CD G 100", "1 AB B 100 not D"] { _ = dispatcher.hear(line, 5) }
+  expect after_read_back(edit dispatcher, "2 CD D 100 not G").is_empty()
+}
+
+test "nobody is warned of the herd that they're driving, or on a move that has ended" {
+  var dispatcher = Dispatcher.new(Day.new(sketch("ABC DE", "AC DE")))
+  _ = dispatcher.send_moves(0)
+  for line in ["1 DE E 100", "2 AC B 100 stopped"] { _ = dispatcher.hear(line, 5) }
+  expect orders_at(edit dispatcher, 5) == ["R1, move 3: take AC, 100 head, B [g0.2] C"]
+  for line in ["2 AC C 100", "2 AC D 100"] {
+    expect after_read_back(edit dispatcher, line).is_empty()
+  }
+
+  expect dispatcher.day.is_in_doubt() and dispatcher.warn_riders(60).is_empty()
+}

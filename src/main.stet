@@ -74,9 +74,10 @@ fn confirm(folder: Path, words: [Text]) -> u8 {
   _lock = journal.lock(folder)
   var (kept, day) = journal.load(folder)
   heard = radio.parse_report(day, words.join(" "))
+  held = day.holds.keys()
   verdict = day.hear(heard)
   kept.save(day)
-  io.write_stdout("{radio.answer_text(day, heard, verdict)}\n\n")
+  io.write_stdout(radio.answers(day, heard, verdict, held).join("\n") + "\n\n")
   print_report(day)
 }
 

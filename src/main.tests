@@ -589,3 +589,38 @@ test "a rider is told of a stray on the route" with scenarios {
         + "09:05 {hold_novillos}\n"
   })
 }
+
+test "a warning is repeated every ten minutes, and at once after a restart" with scenarios {
+  with_estancia(() => {
+    first = start_command("run map day")
+    radio_after(first, 5m, "1 Terneros Tajamar 85\n")
+    wait(12m)
+    expect first.stdout().count("hold") == 2 and first.stdout().contains("09:15 {hold_novillos}")
+    power_loss()
+    again = run_command("run map day", input: "1 Terneros Monte 85 not Tajamar\n").stdout
+    expect again.starts_with("09:17 {hold_novillos}\n")
+    expect again.contains("85 head.\n09:17 Beto, move 2: your route is clear again.\n")
+  })
+}
+
+test "confirm warns a rider too, and says when the route is clear" with scenarios {
+  with_version_1_day([], () => {
+    title = "Move 1, Terneros from Isla to Monte with Ana"
+    in_doubt = calle_report(vacas_unconfirmed).replace("85  Monte", "85  IN DOUBT: Monte")
+      + "{title}: last reported in Bajo with 85 head, which doesn't fit.\n"
+    expect run_command("confirm day 1 Terneros Bajo 85") == unsettled(
+      "Ana, move 1: Terneros in Bajo doesn't fit this move.{until_not("Bajo")}\n"
+        + "Beto, move 2: hold Vacas. Terneros was reported in Bajo, on your route.\n\n{in_doubt}"
+    )
+    expect run_command("confirm day 1 Terneros Monte 85") == unsettled(
+      "Ana, move 1: already copied, Terneros in Monte, 85 head.{until_not("Bajo")}\n\n{in_doubt}"
+    )
+
+    counts = "{title}: 84 head, 1 short of 85 (earlier counts: 85)."
+    expect run_command("confirm day 1 terneros monte 84 NOT bajo") == unsettled(
+      "Ana, move 1: corrected, Terneros in Monte, 84 head, 1 short of 85.\n"
+        + "Beto, move 2: your route is clear again.\n\n"
+        + calle_report(vacas_unconfirmed, counts: counts).replace("85  Monte", "84  Monte")
+    )
+  })
+}

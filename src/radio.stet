@@ -142,8 +142,31 @@ pub fn call_text(day: Day, id: MoveId, now: Minute) -> Text {
     + reminder(day, id)
 }
 
+pub fn warning_text(day: Day, id: MoveId) -> Text {
+  stray = day.holds.get(id) else panic("only a held move is warned")
+  "{address(day, id)}: hold {herd_name(day, id)}. {day.farm.herds[stray.herd].name} was reported in "
+    + "{day.farm.places[stray.pasture].name}, on your route."
+}
+
+// All that's said once the day has heard a report: its read-back, and then a word to each rider
+// whom it holds or lets go on. `held_before` is the moves that were held until then.
+pub fn answers(day: Day, report: Report, verdict: Verdict, held_before: [MoveId]) -> List<Text> {
+  var messages: List<Text> = [answer_text(day, report, verdict)]
+  if verdict is :doubted and day.move_in_the_way(report) is some(id) {
+    messages.push(warning_text(day, id))
+  }
+
+  for id in held_before.sorted() {
+    if day.moves[id].is_open() and not day.holds.has(id) {
+      messages.push("{address(day, id)}: your route is clear again.")
+    }
+  }
+
+  messages
+}
+
 // Reads a report back, so that the rider can tell whether it was heard right.
-pub fn answer_text(day: Day, report: Report, verdict: Verdict) -> Text {
+fn answer_text(day: Day, report: Report, verdict: Verdict) -> Text {
   id = report.move
   seen = "{herd_name(day, id)} in {day.farm.places[report.sighting.pasture].name}"
   answer = match verdict {

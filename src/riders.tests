@@ -338,8 +338,12 @@ fn live_a_day(farm: Farm, luck: Luck, seed: u32) -> (Day, Range) {
     // A restart keeps the day, and forgets the plan and when each rider was called.
     if range.happens(luck.restarts) { dispatcher = Dispatcher.new(dispatcher.day) }
     range.ride(now)
-    while range.next_report(now) is some(report) { range.hear(dispatcher.hear(report, now), now) }
-    for message in dispatcher.send_moves(now) + dispatcher.call_riders(now) {
+    while range.next_report(now) is some(report) {
+      for answer in dispatcher.hear(report, now) { range.hear(answer, now) }
+    }
+
+    orders = dispatcher.send_moves(now)
+    for message in orders + dispatcher.warn_riders(now) + dispatcher.call_riders(now) {
       range.hear(message, now)
     }
 

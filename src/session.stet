@@ -50,15 +50,16 @@ fn answer_in_turn(edit dispatcher: Dispatcher, edit journal: Journal, lines: [Li
       }
     }
 
-    answer = dispatcher.hear(line, clock.now())
-    save_and_transmit(edit journal, dispatcher.day, [answer], clock.now())
+    answers = dispatcher.hear(line, clock.now())
+    save_and_transmit(edit journal, dispatcher.day, answers, clock.now())
   }
 }
 
 fn give_orders(edit dispatcher: Dispatcher, edit journal: Journal, now: Minute) {
   orders = dispatcher.send_moves(now)
+  warnings = dispatcher.warn_riders(now)
   calls = dispatcher.call_riders(now)
-  save_and_transmit(edit journal, dispatcher.day, orders + calls, now)
+  save_and_transmit(edit journal, dispatcher.day, orders + warnings + calls, now)
 }
 
 // If an order went out before it was saved, a restart could give its route to another herd.
