@@ -624,3 +624,42 @@ test "confirm warns a rider too, and says when the route is clear" with scenario
     )
   })
 }
+
+// From 18:00, Toros can't reach Lejos by dark.
+const dry_map = """
+  dark 20:00
+  rider Ana
+  pasture Cerro dry 10
+  pasture Tajamar water 10
+  pasture Lejos water 10
+  lane Calle 20
+  lane Larga 120
+  gate Piedra Cerro Calle
+  gate Molino Calle Tajamar
+  gate Cruce Calle Larga
+  gate Fondo Larga Lejos
+  herd Toros 20 Cerro Lejos
+
+  """
+
+test "a herd in a dry pasture that can't get home is taken to water that no other needs"
+    with scenarios {
+  scenarios.run(main, autostart: false, files: [("map", dry_map.bytes)], () => {
+    expect run_command("plan map --start 18:00") == unsettled("""
+      Start  End    Herd   Route
+      18:00  18:40  Toros  Cerro [Piedra] Calle [Molino] Tajamar
+      Toros ends the day in Tajamar: no way to Lejos was found before dark.
+
+      """)
+
+    vacas = "pasture Sur water 10\ngate Vieja Sur Calle\nherd Vacas 200 Sur Tajamar\n"
+    write_file("map", dry_map + vacas)
+    expect run_command("plan map --start 18:00") == unsettled("""
+      Start  End    Herd   Route
+      18:00  18:40  Vacas  Sur [Vieja] Calle [Molino] Tajamar
+      18:40  19:20  Toros  Cerro [Piedra] Calle [Vieja] Sur
+      Toros ends the day in Sur: no way to Lejos was found before dark.
+
+      """)
+  })
+}
