@@ -3,9 +3,12 @@
 import random
 import ./day { Day, Move }
 import ./farm { Farm, HerdId, PlaceId }
-import ./farms { random_farm, with_a_circular_wait, with_a_herd_that_stays, with_uneven_minutes }
+import ./farms {
+  random_farm, with_a_circular_wait, with_a_herd_that_stays, with_dry_starts, with_uneven_minutes,
+}
 import ./planner
 import ./rehearsal { rehearse }
+import ./timetable { Leg }
 
 data Drive { herd: HerdId, route: List<PlaceId>, minutes_left: Int }
 
@@ -147,4 +150,43 @@ test "a farm on which the planner once left a herd behind" {
   var rng = random.new(58)
   even = random_farm(edit rng, dark: 1439)
   expect_best_use_of_daylight(with_uneven_minutes(edit rng, even))
+}
+
+fn passes_the_check(farm: Farm, legs: [Leg]) -> Bool {
+  _ = rehearse(Day.new(farm), legs) catch _ { return false }
+  true
+}
+
+// Tries every route to water for each herd that the plan leaves dry, from midnight and from the end
+// of each move. None may fit in beside the plan's moves.
+fn expect_no_water_in_reach(farm: Farm) {
+  legs = planner.plan(Day.new(farm), 0).legs
+  for herd, pasture in rehearse(Day.new(farm), legs).positions {
+    if farm.has_water(pasture) or pasture == farm.herds[herd].destination { continue }
+    for route in routes_after(farm, Scene { positions: [] }, [pasture]) {
+      for start in [0] + legs.map(leg => leg.end) {
+        to_water = Leg { herd, route, start, end: start + farm.minutes_along(route) }
+        expect not passes_the_check(farm, legs + [to_water])
+      }
+    }
+  }
+}
+
+fn dry_farm(edit rng: random.Rng, dark: Int) -> Farm {
+  even = random_farm(edit rng, dark)
+  uneven = with_uneven_minutes(edit rng, even)
+  with_dry_starts(edit rng, uneven)
+}
+
+test "no herd is left dry if a move to water fits in beside the others" (seed: u32) {
+  var rng = random.new(seed)
+  for _ in 0..10 {
+    dark = 20 + rng.below(200)
+    expect_no_water_in_reach(dry_farm(edit rng, dark))
+  }
+}
+
+test "however short the day, watering keeps no herd from getting home" (seed: u32) {
+  var rng = random.new(seed)
+  expect_best_use_of_daylight(dry_farm(edit rng, dark: 1439))
 }

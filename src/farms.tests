@@ -90,6 +90,16 @@ pub fn with_a_herd_that_stays(farm: Farm) -> Farm {
   Farm { ..farm, herds }
 }
 
+// The same farm, where about half of the herds start in a dry pasture.
+pub fn with_dry_starts(edit rng: random.Rng, take farm: Farm) -> Farm {
+  var places = copy farm.places
+  for herd in farm.herds {
+    if rng.below(2) == 0 { places[herd.start].ground = :dry_pasture }
+  }
+
+  Farm { ..farm, places }
+}
+
 // Six pastures and two lanes, joined as a tree with up to two more gates, and up to four herds. One
 // pasture may be dry.
 pub fn random_farm(edit rng: random.Rng, dark: Int) -> Farm {

@@ -5,7 +5,9 @@ import ./counts
 import ./day { Day }
 import ./dispatcher { Dispatcher }
 import ./farm { Farm, PlaceId }
-import ./farms { place, random_farm, sketch, with_a_herd_that_stays, with_uneven_minutes }
+import ./farms {
+  place, random_farm, sketch, with_a_herd_that_stays, with_dry_starts, with_uneven_minutes,
+}
 import ./minutes { parse_time }
 import ./planner
 import ./report { day_report }
@@ -442,6 +444,32 @@ test "on a good day, no herd is driven from its destination and left elsewhere" 
     for drive in range.drives {
       destination = farm.herds[drive.herd].destination
       expect drive.route[0] != destination or range.positions[drive.herd] == destination
+    }
+  }
+}
+
+test "on a good day with a herd to water, none loses the home or the water that was planned" (
+  seed: u32,
+) {
+  set_time_limit(120s)
+  var rng = random.new(seed)
+  for _ in 0..10 {
+    even = random_farm(edit rng, dark: 20 + rng.below(200))
+    uneven = with_uneven_minutes(edit rng, even)
+    farm = with_dry_starts(edit rng, uneven)
+    planned = planner.plan(Day.new(farm), 0)
+    if not planned.legs.any(
+      leg => not planned.is_home(leg.herd) and not farm.has_water(leg.route[0])
+    ) {
+      continue
+    }
+
+    // A later plan may get more herds home, and that comes first.
+    (_, range) = live_a_day(farm, Luck { radio: 0, trail: 0 }, seed)
+    if range.herds_away() < planned.away().size { continue }
+    for herd, pasture in planned.positions {
+      if planned.is_home(herd) { expect range.positions[herd] == pasture }
+      if farm.has_water(pasture) { expect farm.has_water(range.positions[herd]) }
     }
   }
 }
