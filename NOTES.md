@@ -16,8 +16,8 @@
   the warnings stopping, and from the calls once the move is overdue.
 - **What if a hold uses up the daylight?** The rider is told that the route is clear all the same. One who
   hasn't started still has the order's "Don't start after", but one who's on the way may finish in the dark.
-- **Should a herd in a dry pasture be taken to water if it can't get home?** It isn't, unless it's in
-  another's way, and that includes one that stopped there on a move. The report says "(no water)".
+- **May another herd be moved so that a dry one gets water?** Its move may be delayed or rerouted, so long
+  as it still gets home. But none is sent aside just for that, so a dry herd that's shut in stays dry.
 - **What if the radio closes in the middle of a line?** The part that came is taken as a whole report, so
   a count of 85 that's cut to 8 is recorded as 77 short. Requiring a line ending would drop the last
   report of a file that lacks one.
@@ -38,6 +38,7 @@
 8. No report without the right `not` clears up a doubt, even after a restart.
 9. In a day that was saved before reports could say `not`, a doubt that was cleared up stays cleared up.
 10. Every rider whose route has a stray reported on it is told.
+11. On a day that runs to time, watering one herd never costs another its destination.
 
 ## Other rules
 - A report that puts a herd off its route, or in another pasture than its move was confirmed in,
@@ -58,6 +59,11 @@
 - The planner puts herds at their destinations first, and few moves second. It doesn't favor a large
   herd, or one that starts without water. If not all can get home, it looks for a plan that adds a herd
   to those that do, and not for one that gives up one herd for two others.
+- A dry herd's quickest route is the one that gets it to free water soonest, counting the wait for a lane
+  or a rider. It goes after the moves that need those, unless only going ahead of them gets it there.
+  It goes to farther water if that lets another dry herd have some too.
+- Water is free if no herd is to end the day there, even if it's the destination of one that can't get home.
+- On a day with a herd to water, a new plan only takes a herd's planned home or water if it gets more home.
 - A herd that was sent from its destination, out of another's way, comes before all the others. If a
   delay leaves too little daylight, it's brought back even if others then don't get home.
 - The clock keeps the offset from UTC that it had when the day began.

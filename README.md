@@ -34,6 +34,10 @@ Names are single words, and their capitals don't matter. List every herd on the 
 that stays put the same pasture twice. A move is expected to take the minutes of all the places on its
 route, including both ends.
 
+A herd that would end the day in a dry pasture, other than its destination, is taken to a free pasture with
+water by its quickest route. It has to be expected there before dark, and keep no other herd from getting
+home. `plan` shows that move, and still says why the herd isn't home.
+
 ## The radio
 `run` prints what to say on the radio, with the gates in brackets. Type each rider's report as
 `MOVE HERD PASTURE HEAD [stopped] [not PASTURE]`, or have a radio bridge write it to standard input.

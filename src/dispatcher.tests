@@ -159,3 +159,12 @@ test "nobody is warned of the herd that they're driving, or on a move that has e
 
   expect dispatcher.day.is_in_doubt() and dispatcher.warn_riders(60).is_empty()
 }
+
+test "a herd that stops in a dry pasture, too late to get home, is taken to water" {
+  var dispatcher = Dispatcher.new(Day.new(sketch("AxByzC BS", "AC", dark: 100, dry: "B")))
+  expect orders_at(edit dispatcher, 0).size == 1
+  _ = dispatcher.hear("1 AC B 100 stopped", 70)
+  expect orders_at(edit dispatcher, 70) == ["R1, move 2: take AC, 100 head, B [g1.1] S"]
+  _ = dispatcher.hear("2 AC S 100", 90)
+  expect orders_at(edit dispatcher, 90).is_empty() and dispatcher.is_finished(90)
+}

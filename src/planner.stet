@@ -48,12 +48,22 @@ pub fn plan(day: Day, now: Minute, unsent: [Leg] = []) -> Timetable {
   }
 
   var best = planner.finish(blank)
-  if not unsent.is_empty() and blank.followed_by(unsent) is some(kept) {
+  last_plan = blank.followed_by(unsent)
+  if not unsent.is_empty() and last_plan is some(kept) {
     finished = planner.finish(kept)
     if planner.beats(finished, best) { best = finished }
   }
 
   while planner.improve(best) is some(better) { best = better }
+  best = planner.water(best)
+
+  // A move to water was fitted around the last plan, and another might pay for it with a herd.
+  is_watering = day.moves.any(move => is_to_water(blank, move.order.herd, move.order.route))
+    or unsent.any(leg => is_to_water(blank, leg.herd, leg.route))
+  if is_watering and last_plan is some(kept) and planner.trades_a_herd(best, kept) {
+    return planner.water(kept)
+  }
+
   best
 }
 
@@ -69,13 +79,13 @@ fn Planner.beats(self, plan: Timetable, other: Timetable) -> Bool {
     < (@stranded(other).size, other.away().size, other.legs.size)
 }
 
-// Adds the obvious legs for as long as there are any.
-fn Planner.finish(self, take timetable: Timetable) -> Timetable {
+// Adds the obvious legs for as long as there are any. The first `legs_to_keep` aren't taken out.
+fn Planner.finish(self, take timetable: Timetable, legs_to_keep: Size = 0) -> Timetable {
   proved require have_same_outset(timetable, @blank)
   claim have_same_outset(result, @blank)
 
   while @next_leg(timetable) is some(leg) { timetable.add(leg) }
-  @without_needless_parking(timetable)
+  @without_needless_parking(timetable, legs_to_keep)
 }
 
 // Taking the leg that can start soonest keeps riders from waiting while there's a move to make.
@@ -326,15 +336,127 @@ fn route_to(paths: graph.ShortestPaths, place: PlaceId) -> List<PlaceId> {
 }
 
 // A herd may have been parked for another that then had no time to move. This takes out such legs.
-fn Planner.without_needless_parking(self, take timetable: Timetable) -> Timetable {
+fn Planner.without_needless_parking(
+  self,
+  take timetable: Timetable,
+  legs_to_keep: Size,
+) -> Timetable {
   proved require have_same_outset(timetable, @blank)
   claim have_same_outset(result, @blank)
 
-  for index in reverse 0..timetable.legs.size {
+  for index in reverse legs_to_keep..timetable.legs.size {
     if timetable.is_home(timetable.legs[index].herd) { continue }
     others = timetable.legs[..index] + timetable.legs[index + 1..]
     if @blank.followed_by(others) is some(shorter) { timetable = shorter }
   }
 
   timetable
+}
+
+// Takes the herds that `plan` leaves dry to water, where that keeps no other from getting home. The
+// ways that least disturb the other legs are tried first.
+fn Planner.water(self, take plan: Timetable) -> Timetable {
+  proved require have_same_outset(plan, @blank)
+  claim have_same_outset(result, @blank)
+
+  var best = with_water_last(plan), effort = 0
+  while (@fit_in_water(best) else @plan_around_water(best, edit effort)) is some(better) {
+    best = with_water_last(better)
+  }
+
+  best
+}
+
+// Whether a herd is left dry while a pasture with water stands empty.
+fn has_water_to_spare(plan: Timetable) -> Bool {
+  not plan.thirsty().is_empty()
+    and any place, occupant in plan.occupants { occupant is none and plan.farm.has_water(place) }
+}
+
+// These legs come after all the others that use their places or riders, and so delay none.
+fn with_water_last(take timetable: Timetable) -> Timetable {
+  claim have_same_outset(result, old timetable)
+
+  var is_any_watered = true
+  while is_any_watered and has_water_to_spare(timetable) {
+    is_any_watered = false
+    for herd in timetable.thirsty() {
+      leg = timetable.quickest_leg(herd, _ => true) else continue
+      timetable.add(leg)
+      is_any_watered = true
+    }
+  }
+
+  timetable
+}
+
+// Looks for a plan that waters more herds, by sending each ahead of as few legs as it can. Those
+// keep their routes, and may start later.
+fn Planner.fit_in_water(self, plan: Timetable) -> Timetable? {
+  proved require have_same_outset(plan, @blank)
+  claim if result is some(better) { have_same_outset(better, @blank) }
+
+  var best = copy plan, legs = plan.legs.sorted_by(leg => leg.start)
+  for cut in reverse 0..=legs.size {
+    if not has_water_to_spare(best) { break }
+    before = @blank.followed_by(legs[..cut]) else continue
+    needed = Set.of(legs[cut..].flat_map(leg => leg.route))
+    for herd in best.thirsty() {
+      leg = before.quickest_leg(herd, to => not needed.has(to) and best.occupants[to] is none)
+        else continue
+      best = before.followed_by([leg] + legs[cut..]) else continue
+      legs.insert(cut, leg)
+    }
+  }
+
+  if legs.size > plan.legs.size { best } else { none }
+}
+
+// The same, by sending one herd to water and planning the rest of the day again. That may be a herd
+// that `plan` waters already, since other water for it can leave room for the next.
+fn Planner.plan_around_water(self, plan: Timetable, edit effort: Int) -> Timetable? {
+  claim if result is some(better) { have_same_outset(better, @blank) }
+
+  if not has_water_to_spare(plan) { return none }
+  effort_per_herd = @blank.farm.places.size * @blank.farm.riders.size
+  legs = plan.legs.sorted_by(leg => leg.start)
+  for cut in reverse 0..=legs.size {
+    before = @blank.followed_by(legs[..cut]) else continue
+    for herd in before.thirsty().filter(herd => not plan.is_home(herd)) {
+      for choice in before.legs_for(herd, spares_considered, _ => true) {
+        leg = before.quickest_leg(herd, to => to == choice.target()) else choice
+        var trial = copy before
+        trial.add(leg)
+        finished = @finish(trial, trial.legs.size)
+        effort += effort_between(trial, finished) + finished.thirsty().size * effort_per_herd
+        watered = with_water_last(finished)
+        if keeps_homes(watered, plan) and are_fewer(watered.thirsty(), plan.thirsty()) {
+          return watered
+        }
+
+        if effort > search_effort { return none }
+      }
+
+      effort += @blank.farm.places.size
+      if effort > search_effort { return none }
+    }
+  }
+
+  none
+}
+
+// Whether every herd that's home in `other` is home in `plan` too.
+fn keeps_homes(plan: Timetable, other: Timetable) -> Bool {
+  plan.away().all(herd => not other.is_home(herd))
+}
+
+// Whether the route takes the herd out of a dry pasture, and not home.
+fn is_to_water(timetable: Timetable, herd: HerdId, route: [PlaceId]) -> Bool {
+  not timetable.farm.has_water(route[0]) and route.last() != timetable.destination(herd)
+}
+
+// Whether `plan` takes a herd's home or water that `other` has, and gets no more herds home for it.
+fn Planner.trades_a_herd(self, plan: Timetable, other: Timetable) -> Bool {
+  (@stranded(plan).size, plan.away().size) >= (@stranded(other).size, other.away().size)
+    and not (keeps_homes(plan, other) and Set.of(other.thirsty()).has_all(Set.of(plan.thirsty())))
 }

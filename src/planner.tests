@@ -143,3 +143,40 @@ test "a herd stays in a dry pasture while its place at water is needed as a spar
   farm = sketch("BED FxEAD Cxy", "FE AC BF CD", dry: "A")
   expect plan(Day.new(farm), 0).away().is_empty()
 }
+
+test "a dry herd goes to the nearest free water, if it's there before dark" {
+  expect legs_of(sketch("AxyT xS yzwD", "AD", dark: 60, dry: "A")) == ["0-30 AD AxS"]
+  expect legs_of(sketch("AxyT xS yzwD", "AD SS", dark: 41, dry: "A")) == ["0-40 AD AxyT"]
+  expect legs_of(sketch("AxyT xS yzwD", "AD SS", dark: 40, dry: "A")).is_empty()
+}
+
+test "a herd stays in a dry destination, but doesn't stay dry for one" {
+  expect legs_of(sketch("AxS xD", "AA", dry: "AD")).is_empty()
+  expect legs_of(sketch("AxS xD", "AD", dry: "AD")) == ["0-30 AD AxS"]
+}
+
+test "a dry herd gets no rider, lane or pasture that another needs to get home" {
+  expect legs_of(sketch("AS CD AZ", "AZ CD", riders: 1, dark: 40, dry: "AZ")) == ["0-20 CD CD"]
+  expect legs_of(sketch("AxS CxD AZ", "AZ CD", dark: 60, dry: "AZ")) == ["0-30 CD CxD"]
+  expect legs_of(sketch("ZAD CD", "AZ CD", dry: "AZ")) == ["0-20 CD CD"]
+}
+
+test "a dry herd goes first if another's destination is on its way" {
+  expect legs_of(sketch("ZADS CD", "AZ CD", dry: "AZC")) == ["0-30 AZ ADS", "30-50 CD CD"]
+}
+
+test "a herd goes home the long way, to leave the water to a dry one" {
+  expect legs_of(sketch("ZAS CSD CxyD", "AZ CD", dark: 41, dry: "AZC"))
+    == ["0-20 AZ AS", "0-40 CD CxyD"]
+}
+
+test "dry herds share out the water so that more of them get some" {
+  expect legs_of(sketch("YZABST", "AZ BY", dry: "ABYZ")) == ["0-30 BY BST", "30-60 AZ ABS"]
+  expect legs_of(sketch("YZABS", "AZ BY", dry: "ABYZ")) == ["0-20 BY BS"]
+}
+
+// The way to y is through x, which is free at 30, or else through the two other lanes.
+test "a dry herd that has to wait for a lane anyway takes no detour" {
+  farm = sketch("ZAxyS Atuy CxD EpqryF", "AZ CD EF", dry: "AZCE")
+  expect legs_of(farm).last() == "60-100 AZ AxyS"
+}

@@ -448,28 +448,32 @@ test "on a good day, no herd is driven from its destination and left elsewhere" 
   }
 }
 
-test "on a good day with a herd to water, none loses the home or the water that was planned" (
-  seed: u32,
-) {
+// Draws a farm, and if its plan waters a herd, lives a day that runs to time.
+fn expect_homes_and_water_as_planned(edit rng: random.Rng) {
+  even = random_farm(edit rng, dark: 20 + rng.below(200))
+  uneven = with_uneven_minutes(edit rng, even)
+  farm = with_dry_starts(edit rng, uneven)
+  planned = planner.plan(Day.new(farm), 0)
+  is_watering =
+    planned.legs.any(leg => not planned.is_home(leg.herd) and not farm.has_water(leg.route[0]))
+  if not is_watering { return }
+
+  // A later plan may get more herds home, and that comes first.
+  (_, range) = live_a_day(farm, Luck { radio: 0, trail: 0 }, 0)
+  if range.herds_away() < planned.away().size { return }
+  for herd, pasture in planned.positions {
+    if planned.is_home(herd) { expect range.positions[herd] == pasture }
+    if farm.has_water(pasture) { expect farm.has_water(range.positions[herd]) }
+  }
+}
+
+test "on a good day with a herd to water, none loses its planned home or water" (seed: u32) {
   set_time_limit(120s)
   var rng = random.new(seed)
-  for _ in 0..10 {
-    even = random_farm(edit rng, dark: 20 + rng.below(200))
-    uneven = with_uneven_minutes(edit rng, even)
-    farm = with_dry_starts(edit rng, uneven)
-    planned = planner.plan(Day.new(farm), 0)
-    if not planned.legs.any(
-      leg => not planned.is_home(leg.herd) and not farm.has_water(leg.route[0])
-    ) {
-      continue
-    }
+  for _ in 0..10 { expect_homes_and_water_as_planned(edit rng) }
+}
 
-    // A later plan may get more herds home, and that comes first.
-    (_, range) = live_a_day(farm, Luck { radio: 0, trail: 0 }, seed)
-    if range.herds_away() < planned.away().size { continue }
-    for herd, pasture in planned.positions {
-      if planned.is_home(herd) { expect range.positions[herd] == pasture }
-      if farm.has_water(pasture) { expect farm.has_water(range.positions[herd]) }
-    }
-  }
+test "farms on which a fresh plan would take one herd's water, and another's home" {
+  var rng = random.new(each(799, 36225))
+  expect_homes_and_water_as_planned(edit rng)
 }

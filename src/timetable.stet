@@ -186,6 +186,11 @@ pub fn Timetable.away(self) -> List<HerdId> {
   away
 }
 
+// The herds that are away and have no water after the last leg.
+pub fn Timetable.thirsty(self) -> List<HerdId> {
+  @away().filter(herd => not @farm.has_water(@positions[herd]))
+}
+
 // The herds that a leg takes from their destinations, and that no later leg brings back.
 pub fn Timetable.evicted(self) -> List<HerdId> {
   @away().filter(herd => {
@@ -290,11 +295,12 @@ pub fn Timetable.legs_for(
   herd: HerdId,
   limit: Int,
   is_wanted: fn(PlaceId) -> Bool,
+  not_before: Int? = none,
 ) -> List<Leg> {
   claim every leg in result { can_add(self, leg) }
 
   from = @positions[herd]
-  ready = @ready_at(herd)
+  ready = if not_before is some(minute) { max(@ready_at(herd), minute) } else { @ready_at(herd) }
   gathered = ready + @farm.places[from].minutes
 
   // `search` only says which place to go on from. The routes and their times come from `steps`,
@@ -341,6 +347,24 @@ pub fn Timetable.legs_for(
   }
 
   legs
+}
+
+// The leg that gets the herd to a wanted pasture soonest, by the shortest route that does so.
+// `legs_for` can keep a detour that's no help once the leg has to wait for a later place, so this
+// searches from each minute when a move ends.
+pub fn Timetable.quickest_leg(self, herd: HerdId, is_wanted: fn(PlaceId) -> Bool) -> Leg? {
+  claim if result is some(leg) { can_add(self, leg) }
+
+  var quickest: Leg? = none, end = @farm.dark
+  for minute in Set.of(@riders_free_at.sorted()) {
+    if minute >= end { break }
+    if @legs_for(herd, 1, is_wanted, minute) is [leg] and leg.end <= end {
+      end = leg.end
+      quickest = leg
+    }
+  }
+
+  quickest
 }
 
 // The last place of a route, and when a move along that route would start and end. `previous` is

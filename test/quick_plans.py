@@ -65,6 +65,20 @@ def hopeless_farm(rng):
     return lines
 
 
+def drought(rng):
+    """Every herd starts dry, half of them can't get home, and some water is out of their reach."""
+    lines, lanes = grid("L", 10, 20)
+    for n in range(60):
+        for name, ground in ((f"P{n}", "dry"), (f"Q{n}", rng.choice(["water", "dry"]))):
+            lines += [f"pasture {name} {ground} 5", f"gate to{name} {name} {rng.choice(lanes)}"]
+        lines.append(f"herd H{n} 100 P{n} Q{n}")
+    for n in range(20):
+        lines += pasture(f"S{n}", rng.choice(lanes), 5)
+    return lines + ["pasture Island water 5"] + [f"rider R{n}" for n in range(18)]
+
+
 expect_quick_plan("a swap with no spare", swap_with_no_spare())
 for seed in range(16):
     expect_quick_plan(f"seed {seed}", hopeless_farm(random.Random(seed)))
+for seed in range(4):
+    expect_quick_plan(f"drought {seed}", drought(random.Random(seed)))
