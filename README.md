@@ -68,7 +68,8 @@ may have the word `stopped` after its count, in any capitals. The rule is the sa
   has ended, a new count corrects the old one, and the final report shows both. Reports carry no time,
   so an old one that comes late is taken as the latest.
 - A rider who's ten minutes overdue is called every ten minutes. The route stays reserved, and other
-  herds wait for it or go around.
+  herds wait for it or go around. While it's safe to start, the call repeats the order, after `If you
+  haven't started or said "stopped"`.
 
 **A report that puts a herd where it shouldn't be puts its move in doubt, and stops all new moves.** That
 holds as soon as it has come in, even if other reports are waiting ahead of it.

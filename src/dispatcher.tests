@@ -40,12 +40,13 @@ test "the day waits while a herd's place is in doubt" {
 test "an overdue rider is called every ten minutes, with the order while it's still safe" {
   var dispatcher = Dispatcher.new(Day.new(sketch("AB", "AB", dark: 61)))
   _ = dispatcher.send_moves(0)
-  question = "R1, move 1: where is AB, and how many head? If you haven't started, "
-  again = question + "take AB, 100 head, A [g0.1] B. About 20 min. Don't start after 00:40."
+  question = "R1, move 1: where is AB, and how many head? If you haven't started"
+  again = question
+    + " or said \"stopped\", take AB, 100 head, A [g0.1] B. About 20 min. Don't start after 00:40."
   for now in 0..=55 {
     expected: List<Text> = match now {
       30 | 40 => [again]
-      50 => [question + "stay there."]
+      50 => [question + ", stay there."]
       else => []
     }
 

@@ -107,7 +107,7 @@ fn reminder(day: Day, id: MoveId) -> Text {
 }
 
 // Asks for news of a move. The order may have been lost, so it's repeated if it's still safe to
-// follow.
+// follow. A rider who has said "stopped" mustn't follow it, since that word may be on its way.
 pub fn call_text(day: Day, id: MoveId, now: Minute) -> Text {
   spec move = day.moves[id]
   spec is_safe = now + total_minutes(day.farm, move.order.route) < day.farm.dark
@@ -123,8 +123,12 @@ pub fn call_text(day: Day, id: MoveId, now: Minute) -> Text {
   } else {
     result
       == spelled_address(day, id)
-        + "where is {name}, and how many head? If you haven't started, "
-        + (if is_safe { spelled_instructions(day, id) } else { "stay there." })
+        + "where is {name}, and how many head? If you haven't started"
+        + (if is_safe {
+          ` or said "stopped", ` + spelled_instructions(day, id)
+        } else {
+          ", stay there."
+        })
         + reminder(day, id)
   }
 
@@ -137,9 +141,13 @@ pub fn call_text(day: Day, id: MoveId, now: Minute) -> Text {
   }
 
   may_start = now <= latest_start(day, id) and not day.is_in_doubt()
-  advice = if may_start { instructions(day, id) } else { "stay there." }
-  "{address(day, id)}: where is {herd}, and how many head? If you haven't started, {advice}"
-    + reminder(day, id)
+  advice = if may_start {
+    "If you haven't started or said \"stopped\", {instructions(day, id)}"
+  } else {
+    "If you haven't started, stay there."
+  }
+
+  "{address(day, id)}: where is {herd}, and how many head? {advice}" + reminder(day, id)
 }
 
 pub fn warning_text(day: Day, id: MoveId) -> Text {
