@@ -89,14 +89,17 @@ pub fn Dispatcher.send_moves(edit self, now: Minute) -> List<Text> {
 
 // Repeats the warnings to the riders of held moves, who may not have heard them.
 pub fn Dispatcher.warn_riders(edit self, now: Minute) -> List<Text> {
-  var warnings = List<Text>()
-  for id in @day.holds.keys().sorted() {
-    if @next_warnings.get(id) is some(time) and now < time { continue }
-    @next_warnings[id] = now + minutes_between_calls
-    warnings.push(radio.warning_text(@day, id))
+  // No held move is passed over unless its next warning is still to come.
+  claim every id, _ in @day.holds {
+    ((old @next_warnings).get(id) is some(time) and now < time)
+      or result.has(radio.warning_text(@day, id))
   }
 
-  warnings
+  due = @day.holds.keys()
+    .sorted()
+    .filter(id => @next_warnings.get(id) is not some(time) or time <= now)
+  for id in due { @next_warnings[id] = now + minutes_between_calls }
+  due.map(id => radio.warning_text(@day, id))
 }
 
 // Calls the riders who are overdue, or whose move is in doubt.

@@ -398,10 +398,16 @@ fn Planner.fit_in_water(self, plan: Timetable) -> Timetable? {
 
   var best = copy plan, legs = plan.legs.sorted_by(leg => leg.start)
   for cut in reverse 0..=legs.size {
+    invariant have_same_outset(best, @blank)
+    invariant every leg in legs { leads_to_water(@blank.farm, leg.route) }
+
     if not has_water_to_spare(best) { break }
     before = @blank.followed_by(legs[..cut]) else continue
     needed = Set.of(legs[cut..].flat_map(leg => leg.route))
     for herd in best.thirsty() {
+      invariant have_same_outset(best, @blank)
+      invariant every leg in legs { leads_to_water(@blank.farm, leg.route) }
+
       leg = before.quickest_leg(herd, to => not needed.has(to) and best.occupants[to] is none)
         else continue
       best = before.followed_by([leg] + legs[cut..]) else continue
@@ -415,6 +421,7 @@ fn Planner.fit_in_water(self, plan: Timetable) -> Timetable? {
 // The same, by sending one herd to water and planning the rest of the day again. That may be a herd
 // that `plan` waters already, since other water for it can leave room for the next.
 fn Planner.plan_around_water(self, plan: Timetable, edit effort: Int) -> Timetable? {
+  proved require have_same_outset(plan, @blank)
   claim if result is some(better) { have_same_outset(better, @blank) }
 
   if not has_water_to_spare(plan) { return none }

@@ -1,6 +1,6 @@
 // What's said on the radio, in both directions.
 import ./counts
-import ./day { Day, Denial, MoveId, Report, Sighting, Verdict }
+import ./day { Day, Denial, MoveId, Report, Sighting, Verdict, is_headed_for_stray }
 import ./farm { PlaceId, is_same_name, total_minutes }
 import ./map_file { parse_head }
 import ./minutes { Minute, clock_face, format_time }
@@ -159,6 +159,14 @@ pub fn warning_text(day: Day, id: MoveId) -> Text {
 // All that's said once the day has heard a report: its read-back, and then a word to each rider
 // whom it holds or lets go on. `held_before` is the moves that were held until then.
 pub fn answers(day: Day, report: Report, verdict: Verdict, held_before: [MoveId]) -> List<Text> {
+  // The rider with a stray on the route is warned, straight after the read-back.
+  spec stray = day.moves[report.move].order.herd
+  claim every id, move in day.moves {
+    if verdict == :doubted and is_headed_for_stray(move, stray, report.sighting.pasture) {
+      result.size > 1 and result[1] == warning_text(day, id)
+    }
+  }
+
   var messages: List<Text> = [answer_text(day, report, verdict)]
   if verdict is :doubted and day.move_in_the_way(report) is some(id) {
     messages.push(warning_text(day, id))
