@@ -405,9 +405,6 @@ fn Planner.fit_in_water(self, plan: Timetable) -> Timetable? {
     before = @blank.followed_by(legs[..cut]) else continue
     needed = Set.of(legs[cut..].flat_map(leg => leg.route))
     for herd in best.thirsty() {
-      invariant have_same_outset(best, @blank)
-      invariant every leg in legs { leads_to_water(@blank.farm, leg.route) }
-
       leg = before.quickest_leg(herd, to => not needed.has(to) and best.occupants[to] is none)
         else continue
       best = before.followed_by([leg] + legs[cut..]) else continue

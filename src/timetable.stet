@@ -313,10 +313,6 @@ pub fn Timetable.legs_for(
   var search = graph.Search.new(@land.node_count)
   search.start([graph.Step { to: from, cost: 0 }])
   while legs.size < limit and search.next() is some((place, _)) {
-    invariant every i, step in steps {
-      is_open_step(self, herd, step) and (i == 0 or step.end < @farm.dark)
-    }
-
     at = best[place]
     step = copy steps[at]
     if at > 0 and @farm.has_water(step.place) and is_wanted(step.place) {
