@@ -6,25 +6,15 @@
 - **What if a destination has no water?** The water rule wins. That herd is never sent there, the
   other herds still move, and the report says why.
 - **May a herd spend the night in a spare pasture?** Yes, if parking it there gets another herd to
-  its destination. The spare always has water.
+  its destination, or if it would otherwise have no water. The spare always has water.
 - **May a herd that's already at its destination be moved out of another's way?** Yes, but only if
   it's expected back before dark.
-- **What if news is delayed until after its move has ended?** Nothing tells it from a correction, so
-  it's taken as one. From another pasture it holds new moves, and from the same one its count replaces
-  the last. Either way it's read back, and the rider has to give the last report again.
 - **What if the radio loses "your route is clear again"?** It's said once. That rider can only tell from
   the warnings stopping, and from the calls once the move is overdue.
 - **What if a hold uses up the daylight?** The rider is told that the route is clear all the same. One who
   hasn't started still has the order's "Don't start after", but one who's on the way may finish in the dark.
 - **May another herd be moved so that a dry one gets water?** Its move may be delayed or rerouted, so long
   as it still gets home. But none is sent aside just for that, so a dry herd that's shut in stays dry.
-- **What if the radio closes in the middle of a line?** The part that came is taken as a whole report, so
-  a count of 85 that's cut to 8 is recorded as 77 short. Requiring a line ending would drop the last
-  report of a file that lacks one.
-- **How long may riders wait for a better plan?** The searches stop after a second or two. With ten times
-  the effort, 8 of 400 generated farms, many of them crowded, got one or two more herds home.
-- **What if a run is started again with the wrong folder?** It begins a new day from the map's pastures,
-  and knows nothing of the routes that are reserved. Only the missing "going on with the day" shows it.
 
 ## Rules that must always hold
 1. Two herds are never sent into the same lane or pasture.

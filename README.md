@@ -96,6 +96,19 @@ The run ends with its report at dark, or sooner if there's nothing left to move 
 standard input closes. It first answers the reports that have come in. One that gets no answer wasn't
 recorded, so give it to `confirm`.
 
+## Limits
+- **A repeated `not` report can clear up a later doubt about the same pasture.** If a herd strays into
+  Bañado twice on one move, the radio's repeat of the first `not Bañado` lets new moves start.
+- **News that's delayed until after its move has ended is taken as a correction.** From the same pasture
+  its count replaces the last, and from another it puts the move in doubt. Either way it's read back, and
+  the rider has to give the last report again.
+- **If the radio closes in the middle of a line,** the part that came is taken as a whole report, so a count
+  of 85 that's cut to 8 is recorded as 77 short.
+- **The planner's searches have a limit,** of a second or two each. On a large farm that's tangled or short of
+  time, it may get fewer herds home, or to water, than the best plan would. `plan` shows that beforehand.
+- **A run that's started again with the wrong folder begins a new day** from the map's pastures, and knows
+  nothing of the routes that are reserved. Only the missing "going on with the day" shows it.
+
 ## What's proved
 These hold for any map, and whatever the riders report.
 
@@ -108,6 +121,10 @@ These hold for any map, and whatever the riders report.
   it was planned.
 - A report doesn't fit just when it puts a herd off its route, or away from where its move ended. Once
   one is on record, no move is sent until it's cleared up.
+- A doubt is cleared up just by a report on its move that fits and denies its pasture. The one exception is
+  a report that an earlier version saved, and no line from the radio or `confirm` is read as one of those.
+- A report that doesn't fit holds any other herd's unconfirmed move whose route has that pasture. The move
+  is held, with its latest stray, just until it ends or no doubt is left.
 - A move that keeps these rules, along gates and with one of the map's riders, is never refused.
 - A confirmed move's difference is its count less the herd's count before it, so a herd's differences
   add up to all that it has gained or lost. A corrected count is kept.
@@ -124,12 +141,14 @@ These hold for any map, and whatever the riders report.
   reserved route with the gates between, and the last minute to start.
 - A call repeats that order just when the move is unconfirmed, nothing is in doubt, and there's still
   the daylight.
+- When a report holds a move, its answer includes the warning to that rider. When warnings are repeated, a
+  held move is only passed over if its next one isn't due. Setting that time is only tested.
 - Before a batch of messages is printed, the day's history is written, if it has grown. Reading it back
   skips no event. That the run's loop passes on every message, with the day that it came from, is only tested.
 
 **The dusk report** (src/report.stet, src/main.stet). A run that ends without an error prints it.
 - Every herd has a row, with its latest count, and its pasture or else the route of its unconfirmed
-  move. The row says IN DOUBT just when a report about that herd doesn't fit.
+  move. The row says IN DOUBT just when one of that herd's moves is in doubt.
 - Every count that differs is listed against its move, with the difference. That's the final count, or
   until there's one, the latest from on the way.
 - The proof stops at the rows' cells. A library lays them out as a table, which is only tested.
@@ -143,21 +162,31 @@ its minute comes. A saved day goes through the check too, as it's read.
 - Reading the map, the clock and the riders' reports, when riders are called, and the exit code.
 - That reports which are waiting get answered before the run ends, and that one of them that doesn't fit
   holds new moves before its turn comes.
-- The rest of the wording: reports that are read back, `plan`'s table, and in the dusk report the
-  destinations, earlier counts and details of a doubt, and that no count is listed that shouldn't be.
+- That riders are told when their route is clear again, and that `confirm` prints the same lines as a run.
+- The rest of the wording: read-backs, warnings, the sentence on clearing up a doubt, `plan`'s table, and in
+  the dusk report the destinations, earlier counts and details of a doubt, and that no count is listed that
+  shouldn't be.
 - Whole days, against simulated riders who keep their own account of the herds. They answer calls on the
   way, stop short, lose animals and name pastures off their route, over a radio that loses, delays and
   repeats messages, or delivers them in bursts. On some days the run is killed or loses power, and is
-  started again. A rider may name the wrong pasture, but no simulated herd really leaves its route.
+  started again. Some herds really stray, and once that's reported no move may start until they're back.
+  Every rider with a stray on the route has to be warned at once, and every ten minutes. No herd strays once
+  its rider has said `not` on that move, because of the first limit above.
 - That a herd which is sent from its destination is brought back, on a day that runs to time.
-- That an order, news and a doubt survive a kill or a power cut, and that no order goes out on a full disk.
-- That a move which had ended in a day saved by an earlier version stays ended.
+- That an order, news, a doubt and a hold survive a kill or a power cut, and that no order goes out on a
+  full disk.
+- That in a day saved by an earlier version, a move that had ended stays ended, and a doubt that was cleared
+  up stays cleared up.
 - That the planner finds a way. On generated farms of six pastures and up to four herds, it's compared
   with an exhaustive search, with uneven minutes and on days with no minute to spare. No other plan
   gets one more herd home without giving up one of the planner's or taking one from its destination for
-  good, so all get home whenever they can. Its searches have a limit, so on a larger farm that's tangled
-  or short of time, it may bring home fewer herds than the best plan would. `plan` shows that beforehand.
+  good, so all get home whenever they can.
+- That dry herds are watered, and that this costs no herd its destination. On such farms with dry pastures,
+  the same comparison holds, and no herd is left dry if any move to water fits in beside the plan's. On a day
+  that runs to time, each herd gets the home or the water that was planned, unless more herds get home.
 
 For up to 60 herds in 200 pastures, planning takes under a second, or about two if the farm is tangled.
 With every herd in a circular wait, and not all getting home, it took 5 seconds for 300 herds in 1,250
-pastures, and two minutes for 1,000 in 5,000. A run plans again every minute and after every report.
+pastures, and two minutes for 1,000 in 5,000. With every herd starting dry, watering added up to 10
+seconds for 300 herds, and a minute and a half for 1,000.
+A run plans again every minute and after every report.
