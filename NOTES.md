@@ -1,20 +1,11 @@
 # Notes
 
 ## Open questions about the spec
-- **How do orders and confirmations travel?** The spec names no radio equipment. Orders are lines on
-  standard output and confirmations are lines on standard input, for an operator or a radio bridge.
-- **What if a destination has no water?** The water rule wins. That herd is never sent there, the
-  other herds still move, and the report says why.
-- **May a herd spend the night in a spare pasture?** Yes, if parking it there gets another herd to
-  its destination, or if it would otherwise have no water. The spare always has water.
-- **May a herd that's already at its destination be moved out of another's way?** Yes, but only if
-  it's expected back before dark.
-- **What if the radio loses "your route is clear again"?** It's said once. That rider can only tell from
-  the warnings stopping, and from the calls once the move is overdue.
-- **What if a hold uses up the daylight?** The rider is told that the route is clear all the same. One who
-  hasn't started still has the order's "Don't start after", but one who's on the way may finish in the dark.
-- **May another herd be moved so that a dry one gets water?** Its move may be delayed or rerouted, so long
-  as it still gets home. But none is sent aside just for that, so a dry herd that's shut in stays dry.
+- **What does a plan expect of a move that has a closure on its route?** That it arrives, as of any
+  unconfirmed move, since the herd may be past the closure. Nothing is sent onto its route meanwhile, but a
+  herd elsewhere may be parked for a move that then can't be made.
+- **What if a closure cuts off a herd that was sent out of another's way?** It's brought back if there's an
+  open way in time. Otherwise it spends the night in its spare, which has water.
 
 ## Rules that must always hold
 1. Two herds are never sent into the same lane or pasture.
@@ -29,13 +20,28 @@
 9. In a day that was saved before reports could say `not`, a doubt that was cleared up stays cleared up.
 10. Every rider whose route has a stray reported on it is told.
 11. On a day that runs to time, watering one herd never costs another its destination.
+12. No move is sent through a gate or lane that's closed, even after a restart.
+13. Closing or opening never frees or changes a reserved route.
+14. A repeated `open` never opens a later closure.
 
 ## Other rules
+- A herd is never sent to a destination without water. The other herds still move, and the report says why.
+- A herd may spend the night in a spare pasture if that gets another herd to its destination, or if it
+  would otherwise have no water. The spare always has water.
+- A herd that's at its destination is only moved out of another's way if it's expected back before dark.
+- Another herd's move may be delayed or rerouted so that a dry one gets water, so long as it still gets
+  home. None is sent aside just for that, so a dry herd that's shut in stays dry.
+- "Your route is clear again" is said once, even if the hold or closure has used up the daylight.
 - A report that puts a herd off its route, or in another pasture than its move was confirmed in,
   holds all new moves until the doubt is cleared up. If the herd really is elsewhere, the rider has
   to bring it back, or the foreman begins a new day from a corrected map.
-- A held move's rider is still called when it's overdue. A warning's ten minutes run from when it was
+- A held move's rider is still called when it's overdue. Each warning's ten minutes run from when it was
   last said, and it comes before the calls of that minute.
+- An answer about one closure is followed by that closure's warning alone. An opening that leaves the
+  move held, or with another closure, is followed by none.
+- While a `close` waits its turn behind other lines, no order or call goes out. The lines are answered in
+  the order that they came.
+- The number after `open` is digits alone. A line of the wrong form is told so, whatever it names.
 - A lane after `not` is garbled, like any other name that isn't a pasture's.
 - A count is compared with the herd's count before that move, so a loss is charged only once. A count
   that's too high is recorded too.
@@ -44,8 +50,8 @@
 - A route may cross empty pastures, with or without water. They're reserved like its lanes.
 - A move takes one rider, and any free rider can take any move. The time to ride to a herd isn't
   counted, apart from what the map allows for the pasture that it starts in.
-- A folder holds one day, whose date is that of the run that sent its first move. Its map can't
-  change, apart from comments and spacing.
+- A folder holds one day, whose date is that of the run that sent its first move. Once a move has been
+  sent or anything has been closed, its map can't change, apart from comments and spacing.
 - The planner puts herds at their destinations first, and few moves second. It doesn't favor a large
   herd, or one that starts without water. If not all can get home, it looks for a plan that adds a herd
   to those that do, and not for one that gives up one herd for two others.
