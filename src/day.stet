@@ -1,7 +1,10 @@
 // Where the herds are and which moves they've been sent on. The safety rules are all here. The
 // planner only proposes moves, and nothing outside this module can change a Day.
 import json { Json }
-import ./farm { Farm, Head, HerdId, PlaceId, RiderId, leads_to_water, total_minutes }
+import ./closures { Closures, are_first_open_gates, is_open_along }
+import ./farm {
+  Farm, GateId, Head, HerdId, Passage, PlaceId, RiderId, leads_to_water, total_minutes,
+}
 import ./minutes { Minute }
 
 // A position in the day's list of moves. On the radio, moves are numbered from 1.
@@ -15,6 +18,9 @@ pub data Sighting { pasture: PlaceId, head: Head }
 
 pub data Move {
   order: Order,
+  // The gate from each place of the route to the next. These aren't saved, since a replay finds the
+  // same ones open.
+  gates: List<GateId>,
   sent: Minute,
   // The latest sighting on the way, until the move is confirmed.
   news: Sighting? = none,
@@ -80,6 +86,7 @@ pub type Day {
   pub readonly moves: List<Move> = [],
   // The moves that are held, each with the latest stray that was reported on its route.
   pub readonly holds: Map<MoveId, Stray> = Map(),
+  pub readonly closures: Closures,
   // Every change that has been made, in order.
   pub readonly history: List<Event> = [],
 }
@@ -128,8 +135,9 @@ pub type Day {
   claim every method { @farm == old @farm }
   // No move is forgotten or rerouted.
   claim every method {
-    @moves.size >= (old @moves).size
-      and every id, move in old @moves { @moves[id].order == move.order }
+    @moves.size >= (old @moves).size and every id, move in old @moves {
+      @moves[id].order == move.order and @moves[id].gates == move.gates
+    }
   }
   // No change is left out of the history, which is what gets saved.
   claim every method {
@@ -182,15 +190,20 @@ spec fn may_be_sent(day: Day, order: Order, now: Int) -> Bool {
     and not is_out(day.moves, order.rider)
     and is_clear_for(day, order.herd, order.route)
     and leads_to_water(day.farm, order.route)
+    and is_open_along(day.farm, day.closures, order.route)
     and now + total_minutes(day.farm, order.route) < day.farm.dark
 }
 
 pub fn Day.new(take farm: Farm) -> Day {
   claim result.moves.is_empty() and result.history.is_empty()
   claim every id, herd in result.farm.herds { result.positions[id] == herd.start }
+  claim every passage: Passage {
+    result.closures.has(passage) == result.farm.closed.has(passage)
+  }
 
   positions = farm.herds.map(herd => herd.start)
-  Day { farm, positions }
+  closures = Closures.new(farm.closed)
+  Day { farm, positions, closures }
 }
 
 pub fn Move.is_open(self) -> Bool { @confirmed is none }
@@ -207,6 +220,7 @@ pub table Refusal | message: Str {
   no_such_herd    | "there's no such herd"
   no_such_rider   | "there's no such rider"
   no_such_route   | "gates don't lead that way from the herd's pasture"
+  route_is_closed | "a gate or a lane on the route is closed"
   rider_is_out    | "the rider is on another move"
   route_is_taken  | "the route has another herd on it, or is reserved"
   no_water        | "there's no water where it ends"
@@ -254,6 +268,7 @@ pub fn Day.refusal(self, order: Order, now: Minute) -> Refusal? {
   position = @positions.get(order.herd) else return :no_such_herd
   if order.rider >= @farm.riders.size { return :no_such_rider }
   if not @farm.is_route(order.route) or order.route[0] != position { return :no_such_route }
+  if @closures.gates_along(@farm, order.route) is none { return :route_is_closed }
   if @is_rider_out(order.rider) { return :rider_is_out }
   if not order.route.all(place => @is_free_for(order.herd, place)) { return :route_is_taken }
   if not @farm.has_water(order.target()) { return :no_water }
@@ -269,7 +284,11 @@ pub fn Day.send(edit self, order: Order, now: Minute) -> MoveId {
     result == (old @moves).size and idle_riders(self) == idle_riders(old self) - 1
   }
 
-  claim if succeeds { @moves == old @moves + [Move { order, sent: now }] }
+  claim if succeeds {
+    @moves == old @moves + [Move { order, gates: @moves[result].gates, sent: now }]
+      and are_first_open_gates(@farm, @closures, order.route, @moves[result].gates)
+  }
+
   claim if succeeds {
     every move in old @moves { move.doubt is none }
   }
@@ -279,11 +298,12 @@ pub fn Day.send(edit self, order: Order, now: Minute) -> MoveId {
   }
 
   claim if fails { @moves == old @moves }
-  claim @positions == old @positions
+  claim @positions == old @positions and identical(@closures, old @closures)
 
   if @refusal(order, now) is some(reason) { fail reason }
+  gates = @closures.gates_along(@farm, order.route) else panic("the route is open")
   @history.push(:sent(Sent { order, minute: now }))
-  @moves.push(Move { order, sent: now })
+  @moves.push(Move { order, gates, sent: now })
   proof one_more_is_out(old @moves, @moves, order.rider, @farm.riders.size)
   @moves.size - 1
 }

@@ -1,4 +1,5 @@
-import ./farms { estancia, place, route }
+import ./farms { estancia, estancia_map, place, route }
+import ./map_file
 
 const novillos = 0
 const terneros = 2
@@ -139,4 +140,11 @@ test "once a move has ended, the word stopped makes no difference" {
   expect day.hear(report_on(0, "Norte", 120, is_stopped)) == :repeated
   expect day.hear(report_on(0, "Norte", 119, is_stopped)) == :recounted
   expect day.hear(report_on(0, "Tajamar", 119, is_stopped)) == :doubted
+}
+
+test "no move is sent through a gate or a lane that's closed" {
+  closed = each("gate Blanca", "gate Molino", "lane Callejón")
+  day = Day.new(map_file.parse("{estancia_map.utf8_lossy()}closed {closed}"))
+  expect day.refusal(order(novillos, ana, "Norte Callejón Tajamar"), nine) == :route_is_closed
+  expect day.refusal(order(terneros, ana, "Bañado Monte"), nine) is none
 }

@@ -4,6 +4,7 @@ import ./minutes { Minute, minutes_per_day }
 
 // Each of these is a position in one of the farm's lists.
 pub type PlaceId = Size
+pub type GateId = Size
 pub type HerdId = Size
 pub type RiderId = Size
 
@@ -16,6 +17,9 @@ pub data Place { name: Text, ground: Ground, minutes: CrossingMinutes }
 // A herd can pass a gate in either direction.
 pub data Gate { name: Text, one_side: PlaceId, other_side: PlaceId }
 
+// What can be closed.
+pub type Passage = gate(GateId) | lane(PlaceId)
+
 pub data Herd { name: Text, head: Head, start: PlaceId, destination: PlaceId }
 
 pub data Farm {
@@ -24,6 +28,7 @@ pub data Farm {
   places: List<Place>,
   gates: List<Gate>,
   herds: List<Herd>,
+  closed: List<Passage> = [],
 } where start_apart(herds)
 
 fn start_apart(herds: [Herd]) -> Bool {
@@ -43,22 +48,19 @@ pub fn Farm.is_pasture(self, place: PlaceId) -> Bool {
   @places.get(place) is some(found) and found.ground is not :lane
 }
 
-pub fn Farm.gate_between(self, a: PlaceId, b: PlaceId) -> read Gate? {
-  claim (result is not none) == has_gate(self, a, b)
-  claim result?.name == @gates.first_where(gate => joins(gate, a, b))?.name
+pub fn Gate.is_between(self, a: PlaceId, b: PlaceId) -> Bool {
+  claim result == joins(self, a, b)
 
-  @gates.first_where(gate => {
-    (gate.one_side == a and gate.other_side == b) or (gate.one_side == b and gate.other_side == a)
-  })
+  (@one_side == a and @other_side == b) or (@one_side == b and @other_side == a)
 }
 
-// Whether a herd could walk these places in order.
+// Whether a herd could walk these places in order, with nothing closed.
 pub fn Farm.is_route(self, route: [PlaceId]) -> Bool {
   claim result == (route.size >= 2 and follows_gates(self, route))
 
   route.size >= 2
     and route.all(place => place < @places.size)
-    and every i in 1..route.size { @gate_between(route[i - 1], route[i]) is not none }
+    and every i in 1..route.size { @gates.any(gate => gate.is_between(route[i - 1], route[i])) }
 }
 
 // A move takes the time to cross every place on its route. That includes the first, where the herd

@@ -1,6 +1,6 @@
 // Maps that several modules' tests use.
 import random
-import ./farm { Farm, Herd, Place, PlaceId }
+import ./farm { Farm, Gate, Herd, Passage, Place, PlaceId }
 import ./map_file
 import ./minutes { format_time }
 
@@ -60,7 +60,39 @@ pub fn map_of(farm: Farm) -> Text {
     map.add("herd {herd.name} {herd.head} {names[herd.start]} {names[herd.destination]}\n")
   }
 
+  for passage in farm.closed { map.add("closed {words_for(farm, passage)}\n") }
   map
+}
+
+pub fn words_for(farm: Farm, passage: Passage) -> Text {
+  match passage {
+    :gate(id) => "gate {farm.gates[id].name}"
+    :lane(id) => "lane {farm.places[id].name}"
+  }
+}
+
+// Every gate and lane.
+pub fn passages(farm: Farm) -> List<Passage> {
+  var all = List<Passage>.filled_by(farm.gates.size, id => :gate(id))
+  for id, each_place in farm.places {
+    if each_place.ground is :lane { all.push(:lane(id)) }
+  }
+
+  all
+}
+
+// The same farm with a second gate beside some, where a few gates and lanes begin the day closed.
+pub fn with_closures(edit rng: random.Rng, take farm: Farm) -> Farm {
+  var gates = copy farm.gates
+  for gate in farm.gates {
+    if rng.below(3) == 0 { gates.push(Gate { ..gate, name: "{gate.name}b" }) }
+  }
+
+  rng.shuffle(edit gates)
+  var closed = passages(Farm { ..farm, gates })
+  rng.shuffle(edit closed)
+  closed.truncate(rng.below(4))
+  Farm { ..farm, gates, closed }
 }
 
 // The same farm, where each place takes from 1 to 30 minutes.

@@ -46,7 +46,7 @@ fn plan(map: Path, start: time.TimeOfDay?) -> u8 {
     panic("a planned move was refused: {reason.message}")
   }
 
-  io.write_stdout(report.plan_report(timetable))
+  io.write_stdout(report.plan_report(day, timetable))
   if timetable.away().is_empty() { 0 } else { 1 }
 }
 

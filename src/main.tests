@@ -663,3 +663,57 @@ test "a herd in a dry pasture that can't get home is taken to water that no othe
       """)
   })
 }
+
+// Vacas have a short way by Calle and a long one by Costa, which has two gates from Sur.
+const costa_map = """
+  dark 20:00
+  rider Ana
+  rider Beto
+  pasture Sur water 10
+  pasture Norte water 10
+  pasture Bajo water 15
+  pasture Cerro water 10
+  pasture Isla water 10
+  lane Calle 20
+  lane Costa 40
+  gate Vieja Sur Calle
+  gate Blanca Calle Norte
+  gate Paso Sur Costa
+  gate Nueva Sur Costa
+  gate Puente Costa Bajo
+  gate Cimbra Bajo Norte
+  gate Piedra Cerro Calle
+  gate Molino Calle Isla
+  herd Vacas 200 Sur Norte
+  herd Toros 20 Cerro Isla
+
+  """
+
+fn with_costa(more_lines: Str, scene: fn()) {
+  map = costa_map + more_lines
+  scenarios.run(main, autostart: false, files: [("map", map.bytes)], scene)
+}
+
+test "plan goes around what the map closes, and ends with how to open it" with scenarios {
+  with_costa("closed lane Calle\nclosed gate Paso\n", () => {
+    expect run_command("plan map --start 07:00") == unsettled("""
+      Start  End    Herd   Route
+      07:00  08:15  Vacas  Sur [Nueva] Costa [Puente] Bajo [Cimbra] Norte
+      Toros ends the day in Cerro: no way to Isla was found before dark.
+      Lane Calle is closed. To open it, say "open lane Calle 1".
+      Gate Paso is closed. To open it, say "open gate Paso 2".
+
+      """)
+  })
+}
+
+test "a closure is in the day's report, and alone is nothing to look into" with scenarios {
+  with_costa("closed gate Paso\n", () => {
+    expect run_command("plan map").exit_code == 0
+    result = run_command("run map day", input: "1 Vacas Norte 200\n2 Toros Isla 20\n")
+    expect result.exit_code == 0
+    expect result.stdout.ends_with(
+      "differs.\nGate Paso is closed. To open it, say \"open gate Paso 1\".\n"
+    )
+  })
+}

@@ -1,6 +1,6 @@
 // Reads a map. README.md describes the format.
 import unicode
-import ./farm { CrossingMinutes, Farm, Gate, Ground, Head, Herd, Place, PlaceId }
+import ./farm { CrossingMinutes, Farm, Gate, GateId, Ground, Head, Herd, Passage, Place, PlaceId }
 import ./minutes { Minute, parse_time }
 
 // `line` is none if the mistake is something that the whole map lacks.
@@ -19,6 +19,7 @@ table Entry | form: Str {
   lane      | "lane NAME MINUTES"
   gate      | "gate NAME PLACE PLACE"
   herd      | "herd NAME HEAD FROM TO"
+  closed    | "closed gate|lane NAME"
 }
 
 // The part of the map that has been read so far.
@@ -28,6 +29,7 @@ type Draft {
   places: List<Place> = [],
   gates: List<Gate> = [],
   herds: List<Herd> = [],
+  closed: Set<Passage> = Set(),
   // Each name's position in its list, by the kind of thing that it names and its `name_key`.
   names: Map<(Text, Text), Size> = Map(),
 }
@@ -43,7 +45,14 @@ pub fn parse(text: Str) -> Farm {
 
   dark = draft.dark else fail MapError { line: none, message: "it doesn't say when it's dark" }
   if draft.riders.is_empty() { fail MapError { line: none, message: "it has no rider" } }
-  Farm { dark, riders: draft.riders, places: draft.places, gates: draft.gates, herds: draft.herds }
+  Farm {
+    dark,
+    riders: draft.riders,
+    places: draft.places,
+    gates: draft.gates,
+    herds: draft.herds,
+    closed: draft.closed.keys(),
+  }
 }
 
 fn mistake(take message: Text) -> Mistake { Mistake { message } }
@@ -56,7 +65,7 @@ fn Draft.add_line(edit self, line: Str) {
 
   keyword = words.first() else return
   entry = Entry.from_name(keyword)
-    else fail mistake("a line begins with dark, rider, pasture, lane, gate or herd")
+    else fail mistake("a line begins with dark, rider, pasture, lane, gate, herd or closed")
   match (entry, words[1..]) {
     (:dark, [time]) => @set_dark(time)
     (:rider, [name]) => @add_rider(name)
@@ -65,6 +74,8 @@ fn Draft.add_line(edit self, line: Str) {
     (:lane, [name, minutes]) => @add_place(name, :lane, minutes)
     (:gate, [name, one_side, other_side]) => @add_gate(name, one_side, other_side)
     (:herd, [name, head, from, to]) => @add_herd(name, head, from, to)
+    (:closed, ["gate", name]) => @add_closed(:gate(@gate(name)), name)
+    (:closed, ["lane", name]) => @add_closed(:lane(@lane(name)), name)
     else => fail mistake("expected: {entry.form}")
   }
 }
@@ -110,6 +121,11 @@ fn Draft.add_herd(edit self, name: Str, head_text: Str, from: Str, to: Str) {
   @herds.push(herd)
 }
 
+fn Draft.add_closed(edit self, passage: Passage, name: Str) {
+  if @closed.has(passage) { fail mistake("{name} is already closed") }
+  @closed.add(passage)
+}
+
 fn Draft.add_name(edit self, kind: Str, name: Str, position: Size) {
   key: (Text, Text) = (kind, unicode.name_key(name))
   if @names.has(key) { fail mistake("there's already a {kind} called {name}") }
@@ -125,4 +141,15 @@ fn Draft.pasture(self, name: Str) -> PlaceId {
   place = @place(name)
   if @places[place].ground is :lane { fail mistake("{name} is a lane, and not a pasture") }
   place
+}
+
+fn Draft.lane(self, name: Str) -> PlaceId {
+  place = @place(name)
+  if @places[place].ground is not :lane { fail mistake("{name} is a pasture, and not a lane") }
+  place
+}
+
+fn Draft.gate(self, name: Str) -> GateId {
+  key: (Text, Text) = ("gate", unicode.name_key(name))
+  @names.get(key) else fail mistake("no gate above is called {name}")
 }

@@ -34,7 +34,7 @@ fn mistake_in(last_line: Str) -> Text {
 }
 
 test mistake_in {
-  "fence A"                    => "a line begins with dark, rider, pasture, lane, gate or herd"
+  "fence A"                    => "a line begins with dark, rider, pasture, lane, gate, herd or closed"
   "pasture Sur wet 5"          => "expected: pasture NAME water|dry MINUTES"
   "dark 20:00"                 => "dark is given twice"
   "rider ana"                  => "there's already a rider called ana"
@@ -49,6 +49,22 @@ test mistake_in {
   "herd Toros 9 Cerro Cerro"   => "Vacas is already in Cerro"
   "herd Toros 9 Bañado Bañado" => "Vacas is already going to Bañado"
   "herd Toros 9 Bañado Cerro"  => "none"
+  "closed gate Costa"          => "no gate above is called Costa"
+  "closed lane Paso"           => "no pasture or lane above is called Paso"
+  "closed lane Cerro"          => "Cerro is a pasture, and not a lane"
+  "closed pasture Cerro"       => "expected: closed gate|lane NAME"
+  "closed gate Paso 1"         => "expected: closed gate|lane NAME"
+}
+
+test "a map lists what's closed in its own order, once each, and below what it names" {
+  map = "{small_map}\nclosed lane COSTA\nclosed gate paso"
+  expect parse(map).closed == [:lane(2), :gate(0)]
+  expect parse("{map}\nclosed gate Paso") fails MapError {
+    line: 11,
+    message: "Paso is already closed",
+  }
+
+  expect parse("closed gate Paso\n{small_map}") fails MapError { line: 1, .. }
 }
 
 test "a map needs the time of dark and a rider" {

@@ -1,7 +1,8 @@
 import random
-import ./farm { Farm, Place }
-import ./farms { random_farm, sketch, with_uneven_minutes }
+import ./farm { Farm, Gate, Passage, Place }
+import ./farms { random_farm, sketch, with_closures, with_dry_starts, with_uneven_minutes }
 import ./rehearsal { rehearse }
+import ./report { plan_report }
 
 // Plans a day that starts at midnight, and lists its legs as "start-end herd route".
 fn legs_of(farm: Farm) -> List<Text> {
@@ -179,4 +180,29 @@ test "dry herds share out the water so that more of them get some" {
 test "a dry herd that has to wait for a lane anyway takes no detour" {
   farm = sketch("ZAxyS Atuy CxD EpqryF", "AZ CD EF", dry: "AZCE")
   expect legs_of(farm).last() == "60-100 AZ AxyS"
+}
+
+// The farm as it would be mapped if its closed gates, and the gates into its closed lanes, were
+// fence.
+fn fenced_off(farm: Farm) -> Farm {
+  var gates = List<Gate>()
+  for id, gate in farm.gates {
+    needed: List<Passage> = [:gate(id), :lane(gate.one_side), :lane(gate.other_side)]
+    if not needed.any(passage => farm.closed.has(passage)) { gates.push(gate) }
+  }
+
+  Farm { ..farm, gates, closed: [] }
+}
+
+test "a plan with closures is the plan for the land that's open, gate for gate" (seed: u32) {
+  var rng = random.new(seed)
+  even = random_farm(edit rng, dark: 20 + rng.below(300))
+  uneven = with_uneven_minutes(edit rng, even)
+  dry = if each(false, true) { with_dry_starts(edit rng, uneven) } else { uneven }
+  day = Day.new(with_closures(edit rng, dry))
+  timetable = plan(day, 0)
+  expect rehearse(day, timetable.legs).positions == timetable.positions
+
+  fenced = Day.new(fenced_off(day.farm))
+  expect plan_report(day, timetable).starts_with(plan_report(fenced, plan(fenced, 0)))
 }

@@ -66,9 +66,9 @@ fn latest_start(day: Day, id: MoveId) -> Int {
 fn instructions(day: Day, id: MoveId) -> Text {
   claim result == spelled_instructions(day, id)
 
-  route = day.moves[id].order.route
+  (route, gates) = (day.moves[id].order.route, day.moves[id].gates)
   "take {herd_name(day, id)}, {counts.head_expected(day, id)} head, "
-    + "{describe_route(day.farm, route)}. About {day.farm.minutes_along(route)} min. "
+    + "{describe_route(day.farm, route, gates)}. About {day.farm.minutes_along(route)} min. "
     + "Don't start after {format_time(latest_start(day, id))}."
 }
 
@@ -93,7 +93,7 @@ spec fn spelled_instructions(day: Day, id: Int) -> [u8] {
   herd = day.farm.herds.get(order.herd) else return []
   minutes = total_minutes(day.farm, order.route)
   "take {herd.name}, {counts.latest_count(day, order.herd, id)} head, "
-    + spelled_route(day.farm, order.route)
+    + spelled_route(day.farm, order.route, day.moves[id].gates)
     + ". About {minutes} min. Don't start after "
     + clock_face(day.farm.dark - minutes - 1)
     + "."

@@ -2,33 +2,54 @@
 import unicode
 import ./counts
 import ./day { Day, MoveId, Sighting }
-import ./farm { Farm, HerdId, PlaceId, joins }
+import ./farm { Farm, GateId, HerdId, Passage, PlaceId }
 import ./minutes { format_time }
 import ./timetable { Timetable }
 
 // Names each place on a route, and in brackets the gate that leads to the next.
-pub fn describe_route(farm: Farm, route: [PlaceId]) -> Text {
-  claim result == spelled_route(farm, route)
+pub fn describe_route(farm: Farm, route: [PlaceId], gates: [GateId]) -> Text {
+  claim result == spelled_route(farm, route, gates)
 
   var text = ""
   for index, place in route {
-    if index > 0 {
-      gate = farm.gate_between(route[index - 1], place) else panic("a route follows gates")
-      text.add(" [{gate.name}] ")
-    }
-
+    if index > 0 { text.add(" [{farm.gates[gates[index - 1]].name}] ") }
     text.add(farm.places[place].name)
   }
 
   text
 }
 
-pub spec fn spelled_route(farm: Farm, route: [PlaceId]) -> [u8] {
+pub spec fn spelled_route(farm: Farm, route: [PlaceId], gates: [GateId]) -> [u8] {
   last = route.last() else return []
   name = place_name(farm, last)
   if route.size == 1 { return name }
-  gate = farm.gates.first_where(each_gate => joins(each_gate, route[route.size - 2], last))
-  spelled_route(farm, route[..route.size - 1]) + " [" + (gate?.name else "") + "] " + name
+  spelled_route(farm, route[..route.size - 1], gates)
+    + " ["
+    + gate_name(farm, gates.get(route.size - 2))
+    + "] "
+    + name
+}
+
+// As in "gate Blanca".
+pub fn describe_passage(farm: Farm, passage: Passage) -> Text {
+  match passage {
+    :gate(id) => "gate {farm.gates[id].name}"
+    :lane(id) => "lane {farm.places[id].name}"
+  }
+}
+
+// Whether it's open or closed, and how to open it.
+pub fn describe_state(day: Day, passage: Passage) -> Text {
+  words = describe_passage(day.farm, passage)
+  subject = words[..1].upper_ascii() + words[1..]
+  number = day.closures.numbers.get(passage) else return "{subject} is open."
+  "{subject} is closed. To open it, say \"open {words} {number}\"."
+}
+
+fn closure_lines(day: Day) -> Text {
+  var lines = ""
+  for passage, _ in day.closures.numbers { lines.add("{describe_state(day, passage)}\n") }
+  lines
 }
 
 // The count of a confirmed move, as in "118 head, 2 short of 120".
@@ -49,12 +70,14 @@ fn describe_difference(expected: Int, difference: Int) -> Text {
   counted
 }
 
-pub fn plan_report(timetable: Timetable) -> Text {
+pub fn plan_report(day: Day, timetable: Timetable) -> Text {
   farm = timetable.farm
   var rows: List<List<Text>> = [["Start", "End", "Herd", "Route"]]
   for leg in timetable.legs.sorted_by(leg => leg.start) {
     name = farm.herds[leg.herd].name
-    rows.push([format_time(leg.start), format_time(leg.end), name, describe_route(farm, leg.route)])
+    gates = day.closures.gates_along(farm, leg.route) else panic("a plan keeps to open land")
+    route = describe_route(farm, leg.route, gates)
+    rows.push([format_time(leg.start), format_time(leg.end), name, route])
   }
 
   var text = if timetable.legs.is_empty() { "No moves.\n" } else { unicode.format_table(rows, []) }
@@ -63,7 +86,7 @@ pub fn plan_report(timetable: Timetable) -> Text {
     text.add("{farm.herds[herd].name} ends the day in {pasture}: {why_not_home(farm, herd)}.\n")
   }
 
-  text
+  text + closure_lines(day)
 }
 
 fn why_not_home(farm: Farm, herd: HerdId) -> Text {
@@ -79,7 +102,7 @@ pub fn is_all_well(day: Day) -> Bool {
     and every id, herd in day.farm.herds { day.positions[id] == herd.destination }
 }
 
-// Where every herd is, and which moves' counts differed.
+// Where every herd is, which moves' counts differed, and what's still closed.
 pub fn day_report(day: Day) -> Text {
   claim result.starts_with(unicode.format_table(herd_rows(day), [:left, :right]))
   claim every id in 0..day.moves.size { lists_difference(day, id, result) }
@@ -93,7 +116,11 @@ pub fn day_report(day: Day) -> Text {
   }
 
   if count_lines.is_empty() { count_lines = "No confirmed count differs.\n" }
-  unicode.format_table(herd_rows(day), [:left, :right]) + "\n" + count_lines + doubt_lines
+  unicode.format_table(herd_rows(day), [:left, :right])
+    + "\n"
+    + count_lines
+    + doubt_lines
+    + closure_lines(day)
 }
 
 fn herd_rows(day: Day) -> List<List<Text>> {
@@ -126,7 +153,7 @@ fn on_record(day: Day, herd: HerdId) -> Text {
   if day.moves.find_where(move => move.is_open() and move.order.herd == herd) is some(id) {
     move = day.moves[id]
     return "UNCONFIRMED: move {id + 1} with {farm.riders[move.order.rider]}, "
-      + "due {format_time(move.due(farm))}, on {describe_route(farm, move.order.route)}"
+      + "due {format_time(move.due(farm))}, on {describe_route(farm, move.order.route, move.gates)}"
   }
 
   (pasture, destination) = (day.positions[herd], farm.herds[herd].destination)
@@ -188,7 +215,7 @@ spec fn tells_where(day: Day, herd: Int, text: [u8]) -> Bool {
   if day.moves.first_where(move => move.order.herd == herd and move.confirmed is none)
       is some(open) {
     return text.starts_with(mark + "UNCONFIRMED: ")
-      and text.ends_with(", on " + spelled_route(day.farm, open.order.route))
+      and text.ends_with(", on " + spelled_route(day.farm, open.order.route, open.gates))
   }
 
   pasture = day.positions.get(herd) else return false
@@ -214,6 +241,11 @@ spec fn lists_difference(day: Day, id: Int, text: [u8]) -> Bool {
 spec fn place_name(farm: Farm, place: Int?) -> [u8] {
   id = place else return []
   farm.places.get(id)?.name else ""
+}
+
+spec fn gate_name(farm: Farm, gate: Int?) -> [u8] {
+  id = gate else return []
+  farm.gates.get(id)?.name else ""
 }
 
 spec fn spelled_title(day: Day, id: Int) -> [u8] {

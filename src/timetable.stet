@@ -12,7 +12,7 @@ pub fn Leg.target(self) -> PlaceId { @route.last() else panic("a route has two e
 
 pub type Timetable {
   pub readonly farm: Frozen<Farm>,
-  // The places, with an edge for each gate. `neighbors` is the same, in a form that proofs can
+  // The places, with an edge for each open gate. `neighbors` is the same, in a form that proofs can
   // read.
   pub readonly land: Frozen<graph.Graph>,
   neighbors: Frozen<List<List<PlaceId>>>,
@@ -133,7 +133,7 @@ pub fn Timetable.new(day: Day, now: Minute) -> Timetable {
   var occupants = List<HerdId?>.filled(farm.places.size, none)
   for herd, pasture in positions { occupants[pasture] = herd }
 
-  neighbors = neighbors_of(farm)
+  neighbors = neighbors_of(day)
   Timetable {
     farm: Frozen.of(farm),
     land: Frozen.of(land_of(neighbors)),
@@ -156,11 +156,12 @@ fn expected_confirmation(farm: Farm, move: Move, now: Minute) -> Int {
   if now < due { due } else { now + (now - due) + 1 }
 }
 
-fn neighbors_of(farm: Farm) -> List<List<PlaceId>> {
-  claim are_neighbors(farm, result)
+fn neighbors_of(day: Day) -> List<List<PlaceId>> {
+  claim are_neighbors(day.farm, result)
 
-  var neighbors = List<List<PlaceId>>.filled(farm.places.size, [])
-  for gate in farm.gates {
+  var neighbors = List<List<PlaceId>>.filled(day.farm.places.size, [])
+  for id, gate in day.farm.gates {
+    if not day.closures.lets_through(day.farm, id) { continue }
     neighbors[gate.one_side].push(gate.other_side)
     neighbors[gate.other_side].push(gate.one_side)
   }
