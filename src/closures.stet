@@ -37,6 +37,20 @@ pub fn Closures.close(edit self, passage: Passage) -> Bool {
   true
 }
 
+// Returns false unless `number` is that of the closure in force.
+pub fn Closures.open(edit self, passage: Passage, number: Int) -> Bool {
+  claim result == ((old @numbers).get(passage) == number)
+  claim @count == old @count
+  claim every other: Passage {
+    @numbers.get(other)
+      == if result and other == passage { none } else { (old @numbers).get(other) }
+  }
+
+  if @numbers.get(passage) != number { return false }
+  @numbers.retain((other, _) => other != passage)
+  true
+}
+
 // Whether the gate is open, and so is any lane that it leads into.
 pub fn Closures.lets_through(self, farm: Farm, id: GateId) -> Bool {
   claim result == is_passable(farm, self, id)

@@ -77,7 +77,8 @@ pub ReportV1 is Json
 pub data Stray { herd: HerdId, pasture: PlaceId }
 
 pub data Sent { order: Order, minute: Minute }
-pub type Event = sent(Sent) | heard(Report)
+pub data Opened { passage: Passage, number: Int }
+pub type Event = sent(Sent) | heard(Report) | closed(Passage) | opened(Opened)
 
 pub type Day {
   pub readonly farm: Farm,
@@ -142,7 +143,10 @@ pub type Day {
   // No change is left out of the history, which is what gets saved.
   claim every method {
     @history.size > (old @history).size
-      or (@moves == old @moves and @positions == old @positions and @holds == old @holds)
+      or (@moves == old @moves
+        and @positions == old @positions
+        and @holds == old @holds
+        and @closures == old @closures)
   }
 
 spec fn says_herd_is_at_rest(event: Event, id: Int, order: Order) -> Bool {
@@ -321,6 +325,34 @@ proof fn one_more_is_out(before: [Move], after: [Move], sent: Int, riders: Size)
   if riders > 0 { one_more_is_out(before, after, sent, riders - 1) }
 }
 
+// Returns false if it was closed already.
+pub fn Day.close(edit self, passage: Passage) -> Bool {
+  claim @closures.has(passage) and result == not (old @closures).has(passage)
+  claim @history == if result { old @history + [:closed(passage)] } else { old @history }
+
+  // No reserved route is freed or changed.
+  claim @moves == old @moves and @positions == old @positions and identical(@holds, old @holds)
+
+  if not @closures.close(passage) { return false }
+  @history.push(:closed(passage))
+  true
+}
+
+// Returns false unless `number` is that of the closure in force.
+pub fn Day.open(edit self, passage: Passage, number: Int) -> Bool {
+  claim result == ((old @closures).numbers.get(passage) == number)
+  claim @closures.has(passage) == ((old @closures).has(passage) and not result)
+  claim @history
+    == if result { old @history + [:opened(Opened { passage, number })] } else { old @history }
+
+  // No reserved route is freed or changed.
+  claim @moves == old @moves and @positions == old @positions and identical(@holds, old @holds)
+
+  if not @closures.open(passage, number) { return false }
+  @history.push(:opened(Opened { passage, number }))
+  true
+}
+
 pub type Verdict = noted | confirmed | recounted | repeated | doubted
 
 // Takes in a rider's report on a move. It ends the move, and frees the route, if the herd has
@@ -332,7 +364,7 @@ pub fn Day.hear(edit self, report: Report) -> Verdict {
   spec before = old @moves[id]
   spec is_on_open_route = before.is_open() and before.order.route.has(seen.pasture)
 
-  claim @history == old @history + [:heard(report)]
+  claim @history == old @history + [:heard(report)] and identical(@closures, old @closures)
 
   // A report never touches another move. It frees a route just when the herd is at rest on it.
   claim every other, move in old @moves { other == id or @moves[other] == move }

@@ -1,9 +1,10 @@
 // Decides what to say on the radio, given the time and what has been heard. It uses no ports.
-import ./day { Day, MoveId, Order, idle_riders, is_clear_for }
+import ./day { Day, MoveId, Order, Report, idle_riders, is_clear_for }
 import ./farm { leads_to_water }
 import ./minutes { Minute }
 import ./planner
-import ./radio
+import ./radio { Message }
+import ./report { describe_state }
 import ./timetable { Leg }
 
 const minutes_between_calls = 10
@@ -26,10 +27,35 @@ pub fn Dispatcher.new(take day: Day) -> Dispatcher { Dispatcher { day } }
 
 // Takes in a line from the radio, and returns the answers to it.
 pub fn Dispatcher.hear(edit self, line: [u8], now: Minute) -> List<Text> {
-  report = radio.parse_report(@day, line) catch reason { return [radio.say_again_text(reason)] }
+  message = radio.parse(@day, line) catch reason { return [radio.say_again_text(reason)] }
+  @answer(message, now)
+}
+
+// The same, for a line that has been understood.
+pub fn Dispatcher.answer(edit self, message: Message, now: Minute) -> List<Text> {
+  @planned_at = none
+  match message {
+    :report(report) => @answer_report(report, now)
+    :close(passage) => {
+      _ = @day.close(passage)
+
+      // The last plan's other legs may have counted on one that's now cut off, so none is kept.
+      if @unsent.any(leg => @day.closures.gates_along(@day.farm, leg.route) is none) {
+        @unsent = []
+      }
+
+      [describe_state(@day, passage)]
+    }
+    :open(passage, number) => {
+      if number is some(given) { _ = @day.open(passage, given) }
+      [describe_state(@day, passage)]
+    }
+  }
+}
+
+fn Dispatcher.answer_report(edit self, report: Report, now: Minute) -> List<Text> {
   held = @day.holds.keys()
   verdict = @day.hear(report)
-  @planned_at = none
   if verdict is :doubted {
     @next_calls[report.move] = now + minutes_between_calls
     if @day.move_in_the_way(report) is some(id) { @next_warnings[id] = now + minutes_between_calls }
@@ -42,8 +68,8 @@ pub fn Dispatcher.hear(edit self, line: [u8], now: Minute) -> List<Text> {
 pub fn Dispatcher.find_last_doubt(self, lines: [List<u8>], first: Size) -> Size? {
   var day = copy @day, last: Size? = none
   for at in first..lines.size {
-    report = radio.parse_report(day, lines[at]) catch _ { continue }
-    if day.hear(report) is :doubted { last = at }
+    message = radio.parse(day, lines[at]) catch _ { continue }
+    if message is :report(report) and day.hear(report) is :doubted { last = at }
   }
 
   last

@@ -1,3 +1,4 @@
+import ./farm { Farm }
 import ./farms { sketch }
 
 // Each order, without what follows its route.
@@ -168,4 +169,52 @@ test "a herd that stops in a dry pasture, too late to get home, is taken to wate
   expect orders_at(edit dispatcher, 70) == ["R1, move 2: take AC, 100 head, B [g1.1] S"]
   _ = dispatcher.hear("2 AC S 100", 90)
   expect orders_at(edit dispatcher, 90).is_empty() and dispatcher.is_finished(90)
+}
+
+test "closures are numbered through the day, and only the current number opens one" {
+  farm = sketch("AxB", "AB")
+  var dispatcher = Dispatcher.new(Day.new(Farm { ..farm, closed: [:gate(1)] }))
+  closed_again = `Lane x is closed. To open it, say "open lane x 3".`
+  steps: List<(Text, Text)> = [
+    ("close gate g0.2", `Gate g0.2 is closed. To open it, say "open gate g0.2 1".`),
+    ("open lane x 2", "Lane x is open."),
+    ("close lane x", `Lane x is closed. To open it, say "open lane x 2".`),
+    ("open lane x 2", "Lane x is open."),
+    ("open lane x 2", "Lane x is open."),
+    ("close lane x", closed_again),
+    ("close lane x", closed_again),
+    ("open lane x 2", closed_again),
+    ("open lane x 1", closed_again),
+    ("open lane x", closed_again),
+    ("open gate g0.2 1", "Gate g0.2 is open."),
+    ("open gate x 3", "Say again: there's no such gate."),
+    ("open x 3", "Say again: it's close gate|lane NAME, or open gate|lane NAME NUMBER."),
+  ]
+  for (line, answer) in steps { expect dispatcher.hear(line, 0) == [answer] }
+}
+
+test "a closing or an opening has the day planned again in the same minute" {
+  var dispatcher = Dispatcher.new(Day.new(sketch("AxB CxD CtuvwyzD", "AB CD")))
+  expect orders_at(edit dispatcher, 0).size == 1
+  for line in ["close lane t", "close gate g1.2", "1 AB B 100"] { _ = dispatcher.hear(line, 30) }
+  expect orders_at(edit dispatcher, 30).is_empty()
+  _ = dispatcher.hear("open lane t 1", 30)
+  expect orders_at(edit dispatcher, 30) is [order] and order.contains(" t ")
+}
+
+test "a herd isn't sent aside by the last plan once the move that it made room for is cut off" {
+  var dispatcher = Dispatcher.new(Day.new(sketch("ABC BS DE", "DE AC BB", riders: 1)))
+  expect orders_at(edit dispatcher, 0) is [order] and order.contains("take DE")
+  for line in ["close gate g0.2", "1 DE E 100"] { _ = dispatcher.hear(line, 20) }
+  expect orders_at(edit dispatcher, 20).is_empty()
+}
+
+test "a move takes the first open gate, and keeps it when another opens" {
+  var dispatcher = Dispatcher.new(Day.new(sketch("AB AB AB", "AB")))
+  _ = dispatcher.hear("close gate g0.1", 0)
+  expect orders_at(edit dispatcher, 0) == ["R1, move 1: take AB, 100 head, A [g1.1] B"]
+  expect dispatcher.hear("open gate g0.1 1", 5) == ["Gate g0.1 is open."]
+  expect dispatcher.call_riders(30) is [call] and call.contains("A [g1.1] B")
+  _ = dispatcher.hear("1 AB A 100 stopped", 30)
+  expect orders_at(edit dispatcher, 30) == ["R1, move 2: take AB, 100 head, A [g0.1] B"]
 }

@@ -48,6 +48,13 @@ pub fn Farm.is_pasture(self, place: PlaceId) -> Bool {
   @places.get(place) is some(found) and found.ground is not :lane
 }
 
+pub fn Farm.has_passage(self, passage: Passage) -> Bool {
+  match passage {
+    :gate(id) => id < @gates.size
+    :lane(id) => @places.get(id) is some(found) and found.ground is :lane
+  }
+}
+
 pub fn Gate.is_between(self, a: PlaceId, b: PlaceId) -> Bool {
   claim result == joins(self, a, b)
 

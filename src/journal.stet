@@ -48,6 +48,12 @@ fn replay(saved: Saved) -> Day {
         if not is_known { fail JournalError.damaged }
         _ = day.hear(report)
       }
+      :closed(passage) => {
+        if not day.farm.has_passage(passage) or not day.close(passage) { fail JournalError.damaged }
+      }
+      :opened(opened) => {
+        if not day.open(opened.passage, opened.number) { fail JournalError.damaged }
+      }
     }
   }
 

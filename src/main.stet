@@ -5,6 +5,7 @@ import system
 import time
 import zone
 import ./day { Day }
+import ./dispatcher { Dispatcher }
 import ./journal { JournalError }
 import ./map_file { MapError }
 import ./planner
@@ -21,7 +22,7 @@ type Command =
   | plan(map: cli.File, PlanOptions)               // show the moves, if all of them run to time
   | run(map: cli.File, folder: cli.File)           // send moves, and read reports from stdin
   | report(folder: cli.File)                       // show where the herds are, even during a run
-  | confirm(folder: cli.File, report: List<Text>)  // record a report that comes after the run
+  | confirm(folder: cli.File, report: List<Text>)  // record a report, close or open after the run
 
 data PlanOptions {
   start: time.TimeOfDay?,  // when the day starts, if not now
@@ -73,12 +74,12 @@ fn run(map: Path, folder: Path) -> u8 {
 fn confirm(folder: Path, words: [Text]) -> u8 {
   _lock = journal.lock(folder)
   var (kept, day) = journal.load(folder)
-  heard = radio.parse_report(day, words.join(" "))
-  held = day.holds.keys()
-  verdict = day.hear(heard)
-  kept.save(day)
-  io.write_stdout(radio.answers(day, heard, verdict, held).join("\n") + "\n\n")
-  print_report(day)
+  message = radio.parse(day, words.join(" "))
+  var dispatcher = Dispatcher.new(day)
+  answers = dispatcher.answer(message, kept.clock.now())
+  kept.save(dispatcher.day)
+  io.write_stdout(answers.join("\n") + "\n\n")
+  print_report(dispatcher.day)
 }
 
 fn print_report(day: Day) -> u8 {

@@ -717,3 +717,48 @@ test "a closure is in the day's report, and alone is nothing to look into" with 
     )
   })
 }
+
+test "closures, their numbers and a move's gates survive a power cut" with scenarios {
+  with_costa("closed lane Calle\nclosed gate Paso\n", () => {
+    _ = run_command("run map day", input: "")
+    _ = run_command("run map day", input: "open gate Paso 2\nclose gate Molino\n")
+    _ = run_command("confirm day close gate Paso")
+    power_loss()
+    expect run_command("confirm day open gate Paso 2").stdout.starts_with("Gate Paso is closed.")
+    expect run_command("confirm day open lane Calle 1").stdout.starts_with("Lane Calle is open.")
+    expect not run_command("run map day", input: "").stdout.contains("take Toros")
+    expect run_command("report day") == unsettled("""
+      Herd   Head  Where
+      Vacas   200  UNCONFIRMED: move 1 with Ana, due 10:15, on Sur [Nueva] Costa [Puente] Bajo [Cimbra] Norte
+      Toros    20  Cerro, NOT in Isla
+
+      No confirmed count differs.
+      Gate Molino is closed. To open it, say "open gate Molino 3".
+      Gate Paso is closed. To open it, say "open gate Paso 4".
+
+      """)
+  })
+}
+
+test "a saved day is damaged if its closures couldn't have happened" with scenarios {
+  closed = `{"closed":{"gate":3}}`
+  events: List<Str> = match each(0..5) {
+    0 => [`{"closed":{"gate":6}}`]
+    1 => [`{"closed":{"lane":0}}`]
+    2 => [closed, closed]
+    3 => [closed, `{"opened":{"passage":{"gate":3},"number":2}}`]
+    else => [
+      closed,
+      `{"heard":{"move":1,"sighting":{"pasture":2,"head":200}}}`,
+      `{"sent":{"order":{"herd":2,"rider":0,"route":[3,6,4]},"minute":480}}`,
+    ]
+  }
+
+  with_version_1_day(events, () => {
+    expect run_command("report day") == refused("day.json is damaged")
+  })
+
+  with_version_1_day([closed], () => {
+    expect run_command("report day").stdout.ends_with("open gate Piedra 1\".\n")
+  })
+}

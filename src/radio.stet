@@ -1,7 +1,7 @@
 // What's said on the radio, in both directions.
 import ./counts
 import ./day { Day, Denial, MoveId, Report, Sighting, Verdict, is_headed_for_stray }
-import ./farm { PlaceId, is_same_name, total_minutes }
+import ./farm { Passage, PlaceId, is_same_name, total_minutes }
 import ./map_file { parse_head }
 import ./minutes { Minute, clock_face, format_time }
 import ./report { describe_count, describe_news_count, describe_route, spelled_route }
@@ -12,12 +12,48 @@ pub table Garbled | message: Str {
   wrong_herd      | "that isn't the herd of that move"
   unknown_place   | "there's no such pasture"
   bad_count       | "the head count isn't a number"
+  wrong_change    | "it's close gate|lane NAME, or open gate|lane NAME NUMBER"
+  unknown_gate    | "there's no such gate"
+  unknown_lane    | "there's no such lane"
+}
+
+// An `open` has no number if it gave none that a closure could have.
+pub type Message = report(Report) | close(Passage) | open(Passage, number: Int?)
+
+pub fn parse(day: Day, line: [u8]) -> Message {
+  claim if succeeds and result is :report(report) { report.denies is not :any_pasture }
+
+  words = line.words().list()
+  is_closing = words is [word, ..] and word.equals_no_case_ascii("close")
+  is_opening = words is [word, ..] and word.equals_no_case_ascii("open")
+  if not is_closing and not is_opening { return :report(parse_report(day, line)) }
+
+  match words[1..] {
+    [kind, name] if is_closing => :close(passage_named(day, kind, name))
+    [kind, name] => :open(passage_named(day, kind, name), none)
+    [kind, name, digits] if is_opening and digits.all(byte => byte.is_digit()) =>
+      :open(passage_named(day, kind, name), digits.to_int())
+    else => fail Garbled.wrong_change
+  }
+}
+
+fn passage_named(day: Day, kind: [u8], name_bytes: [u8]) -> Passage {
+  name = name_bytes.utf8() else fail Garbled.wrong_change
+  if kind.equals_no_case_ascii("gate") {
+    gate = day.farm.gates.find_where(gate => is_same_name(gate.name, name))
+    return :gate(gate else fail Garbled.unknown_gate)
+  }
+
+  if not kind.equals_no_case_ascii("lane") { fail Garbled.wrong_change }
+  lane =
+    day.farm.places.find_where(place => place.ground is :lane and is_same_name(place.name, name))
+  :lane(lane else fail Garbled.unknown_lane)
 }
 
 // Reads a report such as "3 Novillos Sur 118", which may go on with "stopped" and "not Norte". It
 // has to name both the move and its herd, so that one misheard digit can't free another rider's
 // route.
-pub fn parse_report(day: Day, line: [u8]) -> Report {
+fn parse_report(day: Day, line: [u8]) -> Report {
   claim if succeeds { result.denies is not :any_pasture }
 
   words = (line.utf8() else fail Garbled.wrong_form).words().list()

@@ -1,5 +1,5 @@
 import ./day { Order }
-import ./farms { estancia, place, route }
+import ./farms { estancia, place, route, words_for }
 
 // Ana has been sent with Terneros, and then Beto with Novillos.
 fn day_with_two_moves() -> Day {
@@ -76,4 +76,41 @@ test "each report is read back" {
   expect answer_to(edit day, "2 Novillos Sur 120")
     == "Beto, move 2: Novillos in Sur doesn't fit this move. "
       + `No new move starts until you report it again with "not Sur".`
+}
+
+// What the line is read as, with a gate or a lane by its name on the map.
+fn reading_of(line: [u8]) -> Text {
+  day = day_with_two_moves()
+  match parse(day, line) catch reason { return reason.name } {
+    :report(_) => "report"
+    :close(passage) => "close {words_for(day.farm, passage)}"
+    :open(passage, some(number)) => "open {words_for(day.farm, passage)} {number}"
+    :open(passage, none) => "open {words_for(day.farm, passage)}"
+  }
+}
+
+test reading_of {
+  "2 Novillos Tajamar 120"               => "report"
+  "close gate Blanca"                    => "close gate Blanca"
+  " CLOSE\tLane  CALLEJÓN "              => "close lane Callejón"
+  "Open GATE paso 12"                    => "open gate Paso 12"
+  "open lane Costa"                      => "open lane Costa"
+  "open lane Costa 99999999999999999999" => "open lane Costa"
+  "close gate Costa"                     => "unknown_gate"
+  "open gate Negra 1"                    => "unknown_gate"
+  "close lane Blanca"                    => "unknown_lane"
+  "open lane Sur 1"                      => "unknown_lane"
+  "close"                                => "wrong_change"
+  "open gate"                            => "wrong_change"
+  "close Blanca"                         => "wrong_change"
+  "close pasture Sur"                    => "wrong_change"
+  "close gate Blanca 1"                  => "wrong_change"
+  "open gate Blanca one"                 => "wrong_change"
+  "open gate Blanca -1"                  => "wrong_change"
+  "open gate Blanca 1 now"               => "wrong_change"
+  "closed gate Blanca"                   => "wrong_form"
+}
+
+test "a closing that isn't UTF-8 is told the form of a closing" {
+  expect reading_of(concat(["close gate Ba", [0xf1], "ado"])) == "wrong_change"
 }
