@@ -162,6 +162,18 @@ pub spec fn is_headed_for_stray(move: Move, herd: Int, pasture: Int) -> Bool {
     and any place in move.order.route { place == pasture }
 }
 
+pub spec fn is_closed_on_route(day: Day, id: Int, passage: Passage) -> Bool {
+  day.moves.get(id) is some(move)
+    and move.confirmed is none
+    and day.closures.numbers.has(passage)
+    and goes_through(move, passage)
+}
+
+pub spec fn goes_through(move: Move, passage: Passage) -> Bool {
+  (any gate in move.gates { passage == :gate(gate) })
+    or any place in move.order.route { passage == :lane(place) }
+}
+
 spec fn is_expected_at_water_by_dark(farm: Farm, route: [PlaceId], start: Int) -> Bool {
   route.last() is some(end)
     and farm.places.get(end) is some(pasture)
@@ -214,6 +226,13 @@ pub fn Move.is_open(self) -> Bool { @confirmed is none }
 
 pub fn Move.needs_report(self) -> Bool { @is_open() or @doubt is not none }
 
+pub fn Move.uses(self, passage: Passage) -> Bool {
+  match passage {
+    :gate(id) => @gates.has(id)
+    :lane(id) => @order.route.has(id)
+  }
+}
+
 // When the move is expected to end.
 pub fn Move.due(self, farm: Farm) -> Int { @sent + farm.minutes_along(@order.route) }
 
@@ -241,6 +260,15 @@ pub fn Day.move_in_the_way(self, report: Report) -> MoveId? {
   @moves.find_where(move => {
     move.is_open() and move.order.herd != herd and move.order.route.has(report.sighting.pasture)
   })
+}
+
+// What's closed on the route of an unconfirmed move, by number.
+pub fn Day.closures_on(self, id: MoveId) -> List<Passage> {
+  claim every passage: Passage { result.has(passage) == is_closed_on_route(self, id, passage) }
+
+  move = @moves[id]
+  if not move.is_open() { return [] }
+  @closures.numbers.keys().filter(passage => move.uses(passage))
 }
 
 fn Day.is_rider_out(self, rider: RiderId) -> Bool {
@@ -295,6 +323,11 @@ pub fn Day.send(edit self, order: Order, now: Minute) -> MoveId {
 
   claim if succeeds {
     every move in old @moves { move.doubt is none }
+  }
+
+  // Nothing that's closed is on the new move's way.
+  claim if succeeds {
+    every passage, _ in @closures.numbers { not goes_through(@moves[result], passage) }
   }
 
   claim if succeeds {

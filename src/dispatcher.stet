@@ -1,10 +1,9 @@
 // Decides what to say on the radio, given the time and what has been heard. It uses no ports.
-import ./day { Day, MoveId, Order, Report, idle_riders, is_clear_for }
-import ./farm { leads_to_water }
+import ./day { Day, MoveId, Order, Report, idle_riders, is_clear_for, is_closed_on_route }
+import ./farm { Passage, leads_to_water }
 import ./minutes { Minute }
 import ./planner
-import ./radio { Message }
-import ./report { describe_state }
+import ./radio { Message, Warning }
 import ./timetable { Leg }
 
 const minutes_between_calls = 10
@@ -18,8 +17,8 @@ pub type Dispatcher {
   // When to call each move's rider, if there's no news by then. A move that isn't listed is called
   // about at once, since the last run may have stopped between saving its order and sending it.
   next_calls: Map<MoveId, Int> = Map(),
-  // The same for the warning to each held move's rider.
-  next_warnings: Map<MoveId, Int> = Map(),
+  // The same for each warning.
+  next_warnings: Map<Warning, Int> = Map(),
 }
   claim every leg in @unsent { leads_to_water(@day.farm, leg.route) }
 
@@ -33,35 +32,40 @@ pub fn Dispatcher.hear(edit self, line: [u8], now: Minute) -> List<Text> {
 
 // The same, for a line that has been understood.
 pub fn Dispatcher.answer(edit self, message: Message, now: Minute) -> List<Text> {
-  @planned_at = none
-  match message {
+  answers = match message {
     :report(report) => @answer_report(report, now)
-    :close(passage) => {
-      _ = @day.close(passage)
+    :close(passage) => @answer_close(passage)
+    :open(passage, number) => @answer_open(passage, number)
+  }
 
-      // The last plan's other legs may have counted on one that's now cut off, so none is kept.
-      if @unsent.any(leg => @day.closures.gates_along(@day.farm, leg.route) is none) {
-        @unsent = []
-      }
-
-      [describe_state(@day, passage)]
-    }
-    :open(passage, number) => {
-      if number is some(given) { _ = @day.open(passage, given) }
-      [describe_state(@day, passage)]
+  @planned_at = none
+  for warning in radio.warnings(@day) {
+    if answers.has(radio.warning_text(@day, warning)) {
+      @next_warnings[warning] = now + minutes_between_calls
     }
   }
+
+  answers
 }
 
 fn Dispatcher.answer_report(edit self, report: Report, now: Minute) -> List<Text> {
   held = @day.holds.keys()
   verdict = @day.hear(report)
-  if verdict is :doubted {
-    @next_calls[report.move] = now + minutes_between_calls
-    if @day.move_in_the_way(report) is some(id) { @next_warnings[id] = now + minutes_between_calls }
-  }
-
+  if verdict is :doubted { @next_calls[report.move] = now + minutes_between_calls }
   radio.answers(@day, report, verdict, held)
+}
+
+fn Dispatcher.answer_close(edit self, passage: Passage) -> List<Text> {
+  _ = @day.close(passage)
+
+  // The last plan's other legs may have counted on one that's now cut off, so none is kept.
+  if @unsent.any(leg => @day.closures.gates_along(@day.farm, leg.route) is none) { @unsent = [] }
+  radio.passage_answers(@day, passage, was_opened: false)
+}
+
+fn Dispatcher.answer_open(edit self, passage: Passage, number: Int?) -> List<Text> {
+  was_opened = number is some(given) and @day.open(passage, given)
+  radio.passage_answers(@day, passage, was_opened)
 }
 
 // The last of these lines that wouldn't fit its move, if they were heard in turn from `first` on.
@@ -113,19 +117,26 @@ pub fn Dispatcher.send_moves(edit self, now: Minute) -> List<Text> {
   List.filled_by(@day.moves.size - sent_before, at => radio.order_text(@day, sent_before + at))
 }
 
-// Repeats the warnings to the riders of held moves, who may not have heard them.
+// Repeats the warnings of holds and closures, which their riders may not have heard.
 pub fn Dispatcher.warn_riders(edit self, now: Minute) -> List<Text> {
-  // No held move is passed over unless its next warning is still to come.
+  // No hold or closure on a route is passed over unless its next warning is still to come.
   claim every id, _ in @day.holds {
-    ((old @next_warnings).get(id) is some(time) and now < time)
-      or result.has(radio.warning_text(@day, id))
+    ((old @next_warnings).get(:hold(id)) is some(time) and now < time)
+      or result.has(radio.warning_text(@day, :hold(id)))
   }
 
-  due = @day.holds.keys()
-    .sorted()
-    .filter(id => @next_warnings.get(id) is not some(time) or time <= now)
-  for id in due { @next_warnings[id] = now + minutes_between_calls }
-  due.map(id => radio.warning_text(@day, id))
+  claim every id in 0..@day.moves.size {
+    every passage, _ in @day.closures.numbers {
+      not is_closed_on_route(@day, id, passage)
+        or ((old @next_warnings).get(:closure(id, passage)) is some(time) and now < time)
+        or result.has(radio.warning_text(@day, :closure(id, passage)))
+    }
+  }
+
+  due = radio.warnings(@day)
+    .filter(warning => @next_warnings.get(warning) is not some(time) or time <= now)
+  for warning in due { @next_warnings[warning] = now + minutes_between_calls }
+  due.map(warning => radio.warning_text(@day, warning))
 }
 
 // Calls the riders who are overdue, or whose move is in doubt.

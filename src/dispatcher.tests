@@ -218,3 +218,99 @@ test "a move takes the first open gate, and keeps it when another opens" {
   _ = dispatcher.hear("1 AB A 100 stopped", 30)
   expect orders_at(edit dispatcher, 30) == ["R1, move 2: take AB, 100 head, A [g0.1] B"]
 }
+
+// Move 1 is on A [g0.1] x [g0.2] B, beside the gate g3.1, and move 2 is elsewhere.
+fn rider_in_a_lane() -> Dispatcher {
+  var dispatcher = Dispatcher.new(Day.new(sketch("AxB CyzD DE Ax", "AB CD")))
+  expect dispatcher.send_moves(0).size == 2
+  dispatcher
+}
+
+fn told_of(passage: Str) -> Text { "R1, move 1: {passage} is closed, on your route." }
+
+fn sent_back_from(passage: Str) -> Text {
+  told_of(passage) + ` If you aren't past it, go back to a pasture and report "stopped".`
+}
+
+const route_is_clear = "R1, move 1: your route is clear again."
+
+test "each answer that says closed warns the rider, and the last opening lets the move go on" {
+  var dispatcher = rider_in_a_lane()
+  steps: List<(Text, List<Text>)> = [
+    ("close gate g3.1", []),
+    ("open lane x 1", []),
+    ("close lane x", [sent_back_from("lane x")]),
+    ("close gate g0.1", [sent_back_from("gate g0.1")]),
+    ("close lane x", [sent_back_from("lane x")]),
+    ("open gate g0.1", [sent_back_from("gate g0.1")]),
+    ("open lane x 2", []),
+    ("open gate g0.1 3", [route_is_clear]),
+    ("open gate g0.1 3", []),
+    ("open gate g3.1 1", []),
+    ("1 AB B 100", []),
+    ("close lane x", []),
+    ("open lane x 4", []),
+  ]
+  for (line, expected) in steps { expect after_read_back(edit dispatcher, line) == expected }
+}
+
+test "each closure's warning comes every ten minutes, until it's opened or the move ends" {
+  var dispatcher = rider_in_a_lane()
+  lines = Map<Int, Text>.of_pairs([
+    (5, "close gate g0.2"),
+    (8, "close lane x"),
+    (20, "1 AB A 100"),
+    (21, "close lane x"),
+    (26, "open gate g0.2 1"),
+    (45, "1 AB A 100 stopped"),
+  ])
+  for now in 0..=60 {
+    if lines.get(now) is some(line) { _ = dispatcher.hear(line, now) }
+    expected: List<Text> = match now {
+      15 | 25 => [sent_back_from("gate g0.2")]
+      18 | 31 | 41 => [sent_back_from("lane x")]
+      else => []
+    }
+
+    expect dispatcher.warn_riders(now) == expected
+  }
+}
+
+test "a held rider isn't sent back until the hold ends, and a restart repeats it all in order" {
+  var dispatcher = rider_in_a_lane()
+  hold = "R1, move 1: hold AB. CD was reported in A, on your route."
+  _ = dispatcher.hear("close lane x", 5)
+  expect after_read_back(edit dispatcher, "2 CD A 100") == [hold]
+  expect after_read_back(edit dispatcher, "close gate g0.1") == [told_of("gate g0.1")]
+
+  dispatcher = Dispatcher.new(dispatcher.day)
+  expect dispatcher.warn_riders(6) == [hold, told_of("lane x"), told_of("gate g0.1")]
+  both = [sent_back_from("lane x"), sent_back_from("gate g0.1")]
+  expect after_read_back(edit dispatcher, "2 CD D 100 not A", 9) == both
+  expect dispatcher.warn_riders(18).is_empty() and dispatcher.warn_riders(19) == both
+}
+
+test "an opening doesn't let a held move go on" {
+  var dispatcher = rider_in_a_lane()
+  for line in ["close lane x", "2 CD A 100"] { _ = dispatcher.hear(line, 5) }
+  expect after_read_back(edit dispatcher, "open lane x 1").is_empty()
+  expect after_read_back(edit dispatcher, "2 CD D 100 not A") == [route_is_clear]
+}
+
+test "a call doesn't repeat an order whose own gate is closed, though another is open beside it" {
+  var dispatcher = rider_in_a_lane()
+  for line in ["close gate g0.1", "2 CD D 100"] { _ = dispatcher.hear(line, 5) }
+  expect dispatcher.call_riders(40)
+    == ["R1, move 1: where is AB, and how many head? If you haven't started, stay there."]
+  _ = dispatcher.hear("open gate g0.1 1", 45)
+  expect dispatcher.call_riders(50) is [call] and call.contains("take AB")
+}
+
+test "a closure frees no route, and the herd may still arrive" {
+  var dispatcher = Dispatcher.new(Day.new(sketch("AxB CxD", "AB CD")))
+  expect orders_at(edit dispatcher, 0).size == 1
+  _ = dispatcher.hear("close gate g0.1", 20)
+  expect orders_at(edit dispatcher, 20).is_empty()
+  expect dispatcher.hear("1 AB B 100", 30) == ["R1, move 1: copied, AB in B, 100 head."]
+  expect orders_at(edit dispatcher, 30).size == 1
+}

@@ -285,6 +285,12 @@ const calle_map = """
 
   """
 
+fn saved_day(map: Str, events: [Str]) -> Text {
+  `{"map":"MAP","midnight":"2027-01-08T03:00:00.000Z","events":[EVENTS]}`
+    .replace("MAP", map.replace("\n", `\n`))
+    .replace("EVENTS", events.join(","))
+}
+
 // A day that was begun with version 1 reports. Terneros are home, and Beto has move 2, with Vacas.
 fn with_version_1_day(later_events: [Str], scene: fn()) {
   var events: List<Str> = [
@@ -293,9 +299,7 @@ fn with_version_1_day(later_events: [Str], scene: fn()) {
     `{"heard":{"move":0,"sighting":{"pasture":5,"head":85}}}`,
   ]
   events.extend(later_events)
-  saved = `{"map":"MAP","midnight":"2027-01-08T03:00:00.000Z","events":[EVENTS]}`
-    .replace("MAP", calle_map.replace("\n", `\n`))
-    .replace("EVENTS", events.join(","))
+  saved = saved_day(calle_map, events)
   scenarios.run(main, autostart: false, files: [("day/day.json", saved.bytes)], scene)
 }
 
@@ -760,5 +764,93 @@ test "a saved day is damaged if its closures couldn't have happened" with scenar
 
   with_version_1_day([closed], () => {
     expect run_command("report day").stdout.ends_with("open gate Piedra 1\".\n")
+  })
+}
+
+// A day on that map, as it was saved before anything could be closed.
+fn with_costa_day(events: [Str], scene: fn()) {
+  scenarios.run(
+    main,
+    autostart: false,
+    files: [("day/day.json", saved_day(costa_map, events).bytes)],
+    scene,
+  )
+}
+
+const go_back = ` If you aren't past it, go back to a pasture and report "stopped".`
+
+test "confirm warns a rider of a closed gate, and a repeated open doesn't open it again"
+    with scenarios {
+  with_costa_day([`{"sent":{"order":{"herd":0,"rider":0,"route":[0,5,1]},"minute":420}}`], () => {
+    herds = """
+      Herd   Head  Where
+      Vacas   200  UNCONFIRMED: move 1 with Ana, due 07:40, on Sur [Vieja] Calle [Blanca] Norte
+      Toros    20  Cerro, NOT in Isla
+
+      No confirmed count differs.
+
+      """
+    warning = "Ana, move 1: gate Blanca is closed, on your route.{go_back}\n\n"
+    first = "Gate Blanca is closed. To open it, say \"open gate Blanca 1\".\n"
+    second = "Gate Blanca is closed. To open it, say \"open gate Blanca 2\".\n"
+    expect run_command("confirm day close gate blanca")
+      == unsettled(first + warning + herds + first)
+    expect run_command("confirm day OPEN Gate Blanca 1")
+      == unsettled("Gate Blanca is open.\nAna, move 1: your route is clear again.\n\n" + herds)
+    for line in ["close gate Blanca", "open gate Blanca 1"] {
+      expect run_command("confirm day {line}") == unsettled(second + warning + herds + second)
+    }
+
+    expect run_command("confirm day close lane Bajo") == refused("there's no such lane")
+  })
+}
+
+test "confirm sends a held rider back from a closed gate only when the hold ends" with scenarios {
+  events: List<Str> = [
+    `{"sent":{"order":{"herd":0,"rider":0,"route":[0,6,2,1]},"minute":420}}`,
+    `{"sent":{"order":{"herd":1,"rider":1,"route":[3,5,4]},"minute":420}}`,
+    `{"heard":{"stet_version":3,"move":1,"sighting":{"pasture":2,"head":20},"is_stopped":false,"denies":"nothing"}}`,
+  ]
+  with_costa_day(events, () => {
+    expect run_command("confirm day close gate Paso") == unsettled("""
+      Gate Paso is closed. To open it, say "open gate Paso 1".
+      Ana, move 1: gate Paso is closed, on your route.
+
+      Herd   Head  Where
+      Vacas   200  UNCONFIRMED: move 1 with Ana, due 08:15, on Sur [Paso] Costa [Puente] Bajo [Cimbra] Norte
+      Toros    20  IN DOUBT: UNCONFIRMED: move 2 with Beto, due 07:40, on Cerro [Piedra] Calle [Molino] Isla
+
+      No confirmed count differs.
+      Move 2, Toros from Cerro to Isla with Beto: last reported in Bajo with 20 head, which doesn't fit.
+      Gate Paso is closed. To open it, say "open gate Paso 1".
+
+      """)
+    expect run_command("confirm day 2 Toros Isla 20 not Bajo") == unsettled("""
+      Beto, move 2: copied, Toros in Isla, 20 head.
+      Ana, move 1: gate Paso is closed, on your route.{go_back}
+
+      Herd   Head  Where
+      Vacas   200  UNCONFIRMED: move 1 with Ana, due 08:15, on Sur [Paso] Costa [Puente] Bajo [Cimbra] Norte
+      Toros    20  Isla, its destination
+
+      No confirmed count differs.
+      Gate Paso is closed. To open it, say "open gate Paso 1".
+
+      """)
+  })
+}
+
+test "a rider who says close and then stopped is warned, even after a restart, and sent another way"
+    with scenarios {
+  with_costa("", () => {
+    warning = "Ana, move 1: gate Blanca is closed, on your route.{go_back}\n"
+    first = start_command("run map day")
+    radio_after(first, 5m, "close gate Blanca\n")
+    wait(12m)
+    expect first.stdout().ends_with("09:05 {warning}09:15 {warning}")
+    power_loss()
+    again = run_command("run map day", input: "1 Vacas Sur 200 stopped\n").stdout
+    expect again.starts_with("09:17 {warning}")
+    expect again.contains("take Vacas, 200 head, Sur [Paso] Costa [Puente] Bajo [Cimbra] Norte.")
   })
 }

@@ -1,10 +1,16 @@
 // What's said on the radio, in both directions.
 import ./counts
-import ./day { Day, Denial, MoveId, Report, Sighting, Verdict, is_headed_for_stray }
+import ./day {
+  Day, Denial, MoveId, Report, Sighting, Verdict, goes_through, is_closed_on_route,
+  is_headed_for_stray,
+}
 import ./farm { Passage, PlaceId, is_same_name, total_minutes }
 import ./map_file { parse_head }
 import ./minutes { Minute, clock_face, format_time }
-import ./report { describe_count, describe_news_count, describe_route, spelled_route }
+import ./report {
+  describe_count, describe_news_count, describe_passage, describe_route, describe_state,
+  spelled_route,
+}
 
 pub table Garbled | message: Str {
   wrong_form      | "a report is MOVE HERD PASTURE HEAD [stopped] [not PASTURE]"
@@ -147,7 +153,8 @@ fn reminder(day: Day, id: MoveId) -> Text {
 pub fn call_text(day: Day, id: MoveId, now: Minute) -> Text {
   spec move = day.moves[id]
   spec is_safe = now + total_minutes(day.farm, move.order.route) < day.farm.dark
-    and every other in day.moves { other.doubt is none }
+    and (every other in day.moves { other.doubt is none })
+    and every passage, _ in day.closures.numbers { not goes_through(move, passage) }
   spec name = day.farm.herds[move.order.herd].name
 
   // It repeats the order just when the route is still reserved, and it would be safe to start.
@@ -176,7 +183,8 @@ pub fn call_text(day: Day, id: MoveId, now: Minute) -> Text {
       + reminder(day, id)
   }
 
-  may_start = now <= latest_start(day, id) and not day.is_in_doubt()
+  may_start =
+    now <= latest_start(day, id) and not day.is_in_doubt() and day.closures_on(id).is_empty()
   advice = if may_start {
     "If you haven't started or said \"stopped\", {instructions(day, id)}"
   } else {
@@ -186,10 +194,64 @@ pub fn call_text(day: Day, id: MoveId, now: Minute) -> Text {
   "{address(day, id)}: where is {herd}, and how many head? {advice}" + reminder(day, id)
 }
 
-pub fn warning_text(day: Day, id: MoveId) -> Text {
+// Why the rider of an unconfirmed move shouldn't ride on.
+pub type Warning = hold(MoveId) | closure(MoveId, Passage)
+
+// Every warning in force, by move. A move's closures come after its hold.
+pub fn warnings(day: Day) -> List<Warning> {
+  var all = List<Warning>()
+  for id in 0..day.moves.size {
+    if day.holds.has(id) { all.push(:hold(id)) }
+    for passage in day.closures_on(id) { all.push(:closure(id, passage)) }
+  }
+
+  all
+}
+
+pub fn warning_text(day: Day, warning: Warning) -> Text {
+  match warning {
+    :hold(id) => hold_text(day, id)
+    :closure(id, passage) => closure_text(day, id, passage)
+  }
+}
+
+fn hold_text(day: Day, id: MoveId) -> Text {
   stray = day.holds.get(id) else panic("only a held move is warned")
   "{address(day, id)}: hold {herd_name(day, id)}. {day.farm.herds[stray.herd].name} was reported in "
     + "{day.farm.places[stray.pasture].name}, on your route."
+}
+
+// A held herd isn't told to go back, since the stray may be behind it.
+fn closure_text(day: Day, id: MoveId, passage: Passage) -> Text {
+  closed = "{address(day, id)}: {describe_passage(day.farm, passage)} is closed, on your route."
+  if day.holds.has(id) { return closed }
+  closed + ` If you aren't past it, go back to a pasture and report "stopped".`
+}
+
+fn clear_text(day: Day, id: MoveId) -> Text { "{address(day, id)}: your route is clear again." }
+
+fn is_route_clear(day: Day, id: MoveId) -> Bool {
+  not day.holds.has(id) and day.closures_on(id).is_empty()
+}
+
+// All that's said once the day has heard a `close` or an `open`: how things now stand, and then a
+// word to the rider who's out that way.
+pub fn passage_answers(day: Day, passage: Passage, was_opened: Bool) -> List<Text> {
+  claim every id in 0..day.moves.size {
+    if is_closed_on_route(day, id, passage) { result.has(warning_text(day, :closure(id, passage))) }
+  }
+
+  var messages: List<Text> = [describe_state(day, passage)]
+  for id, move in day.moves {
+    if not move.is_open() or not move.uses(passage) { continue }
+    if day.closures.has(passage) {
+      messages.push(warning_text(day, :closure(id, passage)))
+    } else if was_opened and is_route_clear(day, id) {
+      messages.push(clear_text(day, id))
+    }
+  }
+
+  messages
 }
 
 // All that's said once the day has heard a report: its read-back, and then a word to each rider
@@ -199,19 +261,19 @@ pub fn answers(day: Day, report: Report, verdict: Verdict, held_before: [MoveId]
   spec stray = day.moves[report.move].order.herd
   claim every id, move in day.moves {
     if verdict == :doubted and is_headed_for_stray(move, stray, report.sighting.pasture) {
-      result.size > 1 and result[1] == warning_text(day, id)
+      result.size > 1 and result[1] == warning_text(day, :hold(id))
     }
   }
 
   var messages: List<Text> = [answer_text(day, report, verdict)]
   if verdict is :doubted and day.move_in_the_way(report) is some(id) {
-    messages.push(warning_text(day, id))
+    messages.push(warning_text(day, :hold(id)))
   }
 
   for id in held_before.sorted() {
-    if day.moves[id].is_open() and not day.holds.has(id) {
-      messages.push("{address(day, id)}: your route is clear again.")
-    }
+    if not day.moves[id].is_open() or day.holds.has(id) { continue }
+    if is_route_clear(day, id) { messages.push(clear_text(day, id)) }
+    for passage in day.closures_on(id) { messages.push(warning_text(day, :closure(id, passage))) }
   }
 
   messages
