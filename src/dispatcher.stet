@@ -68,12 +68,17 @@ fn Dispatcher.answer_open(edit self, passage: Passage, number: Int?) -> List<Tex
   radio.passage_answers(@day, passage, was_opened)
 }
 
-// The last of these lines that wouldn't fit its move, if they were heard in turn from `first` on.
-pub fn Dispatcher.find_last_doubt(self, lines: [List<u8>], first: Size) -> Size? {
+// The last of these lines that would close something or wouldn't fit its move, if they were heard
+// in turn from `first` on.
+pub fn Dispatcher.find_last_alarm(self, lines: [List<u8>], first: Size) -> Size? {
   var day = copy @day, last: Size? = none
   for at in first..lines.size {
     message = radio.parse(day, lines[at]) catch _ { continue }
-    if message is :report(report) and day.hear(report) is :doubted { last = at }
+    match message {
+      :report(report) => if day.hear(report) is :doubted { last = at }
+      :close(passage) => if day.close(passage) { last = at }
+      :open(passage, number) => if number is some(given) { _ = day.open(passage, given) }
+    }
   }
 
   last
@@ -158,5 +163,7 @@ pub fn Dispatcher.call_riders(edit self, now: Minute) -> List<Text> {
 // After `send_moves`, whether it's dark or there's nothing to wait for. A plan with legs in it
 // always has one that starts now, unless it's waiting for a confirmation.
 pub fn Dispatcher.is_finished(self, now: Minute) -> Bool {
-  now >= @day.farm.dark or not @day.moves.any(move => move.needs_report())
+  is_any_away = any id, herd in @day.farm.herds { @day.positions[id] != herd.destination }
+  waits_for_opening = is_any_away and not @day.closures.numbers.is_empty()
+  now >= @day.farm.dark or not (waits_for_opening or @day.moves.any(move => move.needs_report()))
 }

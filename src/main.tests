@@ -854,3 +854,45 @@ test "a rider who says close and then stopped is warned, even after a restart, a
     expect again.contains("take Vacas, 200 head, Sur [Paso] Costa [Puente] Bajo [Cimbra] Norte.")
   })
 }
+
+test "a close that's waiting behind other lines keeps every order from going that way"
+    with scenarios {
+  with_estancia(() => {
+    _ = run_command("run map day", input: "")
+    wait(1h)
+    ahead = each("", "close gate Paso\nopen gate Paso 1\n")
+    backlog = "{ahead}what?\n1 Terneros Monte 85\n2 Novillos Norte 120\nclose gate Paso\nclose gate Molino\n"
+    said = run_command("run map day", input: backlog).stdout
+    expect said.contains("move 1: copied") and not said.contains("take ")
+  })
+}
+
+test "a close that's waiting counts for the day's first orders, and after the open that's ahead of it"
+    with scenarios {
+  with_costa("closed gate Blanca\n", () => {
+    backlog = "open gate Blanca 1\nwhat?\nclose gate Blanca\n"
+    said = run_command("run map day", input: backlog).stdout
+    expect said.contains("take Vacas, 200 head, Sur [Paso]") and not said.contains("[Blanca]")
+  })
+}
+
+test "the run waits for an opening, until dark or until its input closes" with scenarios {
+  with_costa("closed lane Calle\nclosed lane Costa\n", () => {
+    expect run_command("run map day", input: "").exit_code == 1
+    process = start_command("run map day")
+    radio_after(process, 2h, "open lane Costa 2\n")
+    expect process.stdout().starts_with("11:00 Lane Costa is open.\n11:00 Ana, move 1: take Vacas")
+    radio_after(process, 1h, "1 Vacas Norte 200\n")
+    wait(7h + 59m)
+    expect process.exit_code() is none
+    expect process.wait_for_exit(1m) == 1
+  })
+}
+
+test "the run doesn't wait for an opening once every herd is home" with scenarios {
+  with_costa("closed lane Costa\n", () => {
+    process = start_command("run map day")
+    radio_after(process, 1h, "1 Vacas Norte 200\n2 Toros Isla 20\n")
+    expect process.exit_code() == 0
+  })
+}

@@ -12,8 +12,8 @@ const time_to_catch_up = 20ms
 
 type Heard { lines: List<List<u8>> = [], is_closed: Bool = false }
 
-// Returns when it's dark, when no move is left to make or confirm, or when the radio closes. It
-// first answers the reports that have come in by then.
+// Returns when it's dark, when there's no move or opening left to wait for, or when the radio
+// closes. It first answers the reports that have come in by then.
 pub fn run(take day: Day, take journal: Journal) -> Day {
   claim never uses io.write_stdout except [save_and_transmit]
 
@@ -34,19 +34,20 @@ pub fn run(take day: Day, take journal: Journal) -> Day {
   dispatcher.day
 }
 
-// Orders go out between the answers, unless one of the lines that are still waiting doesn't fit.
+// Orders go out between the answers, unless one of the lines that are still waiting closes
+// something or doesn't fit.
 fn answer_in_turn(edit dispatcher: Dispatcher, edit journal: Journal, lines: [List<u8>]) {
   clock = journal.clock
-  var last_doubt = dispatcher.find_last_doubt(lines, 0)
+  var last_alarm = dispatcher.find_last_alarm(lines, 0)
   for at, line in lines {
-    is_doubt_waiting = last_doubt is some(last) and at <= last
-    if not is_doubt_waiting {
+    is_alarm_waiting = last_alarm is some(last) and at <= last
+    if not is_alarm_waiting {
       sent_before = dispatcher.day.moves.size
       give_orders(edit dispatcher, edit journal, clock.now())
 
       // When a day is played from a file, a line can be about a move that has only now been sent.
       if dispatcher.day.moves.size > sent_before {
-        last_doubt = dispatcher.find_last_doubt(lines, at)
+        last_alarm = dispatcher.find_last_alarm(lines, at)
       }
     }
 
