@@ -62,11 +62,20 @@ fn replay(saved: Saved) -> Day {
 
 // Goes on with the folder's day, or begins one today. `farm` is what `map` says.
 pub fn load_or_begin(folder: Path, map: Str, farm: Farm) -> (Journal, Day) {
-  (journal, day) = load(folder) catch JournalError.not_begun {
-    return (Journal { clock: WallClock.today(), folder, map, events_saved: 0 }, Day.new(farm))
-  }
-
+  var (journal, day) = load(folder) catch JournalError.not_begun { return begin(folder, map, farm) }
   if day.farm != farm { fail JournalError.other_map }
+
+  // Closures alone don't fix the date, so those from the evening before still hold in the morning.
+  if day.moves.is_empty() { journal.clock = WallClock.today() }
+  (journal, day)
+}
+
+fn begin(folder: Path, map: Str, farm: Farm) -> (Journal, Day) {
+  journal = Journal { clock: WallClock.today(), folder, map, events_saved: 0 }
+  day = Day.new(farm)
+
+  // The map's closures may keep every move waiting, and `report` and `confirm` have to find them.
+  if not farm.closed.is_empty() { journal.write(day) }
   (journal, day)
 }
 
@@ -81,7 +90,11 @@ pub fn Journal.save(edit self, day: Day) {
   claim @events_saved == if succeeds { day.history.size } else { old @events_saved }
 
   if day.history.size == @events_saved { return }
+  @write(day)
+  @events_saved = day.history.size
+}
+
+fn Journal.write(self, day: Day) {
   saved = Saved { map: @map, midnight: @clock.midnight, events: day.history }
   io.save("{@folder}/day.json", json.encode(saved))
-  @events_saved = day.history.size
 }

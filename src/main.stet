@@ -61,7 +61,7 @@ fn run(map: Path, folder: Path) -> u8 {
   io.make_folders(folder)
   _lock = journal.lock(folder)
   (kept, day) = journal.load_or_begin(folder, map_text, farm)
-  if not day.moves.is_empty() {
+  if not day.history.is_empty() {
     io.print_error("herds: going on with the day of {kept.clock.date()}")
   }
 

@@ -247,6 +247,9 @@ table Concurrent | arguments: Str {
   first_move     | "confirm day 1 Terneros Monte 80"
   second_move    | "confirm day 2 Novillos Tajamar 120"
   report         | "report day"
+  close_gate     | "confirm day close gate Blanca"
+  close_lane     | "confirm day close lane Costa"
+  open_gate      | "confirm day open gate Blanca 1"
 }
 
 test "two commands at once act as if one ran after the other" (
@@ -894,5 +897,27 @@ test "the run doesn't wait for an opening once every herd is home" with scenario
     process = start_command("run map day")
     radio_after(process, 1h, "1 Vacas Norte 200\n2 Toros Isla 20\n")
     expect process.exit_code() == 0
+  })
+}
+
+test "a day whose closures have let no move start can be reported on, and opened by confirm"
+    with scenarios {
+  with_costa("closed lane Calle\nclosed lane Costa\n", () => {
+    expect run_command("run map day", input: "").stdout == "\n" + run_command("report day").stdout
+    expect run_command("confirm day open lane Calle 1").stdout.starts_with("Lane Calle is open.\n")
+    expect run_command("run map day", input: "").stdout.contains("take Vacas")
+  })
+}
+
+test "a gate that's closed the evening before is still closed when the day begins" with scenarios {
+  with_costa("", () => {
+    wait(12h)
+    _ = run_command("run map day", input: "close gate Blanca\n")
+    wait(12h)
+    morning = run_command("run map day", input: "")
+    expect morning.stderr == "herds: going on with the day of 2027-03-02\n"
+    expect morning.stdout.contains("take Vacas, 200 head, Sur [Paso]")
+    wait(24h)
+    expect run_command("run map day", input: "").stderr == morning.stderr
   })
 }
