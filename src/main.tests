@@ -5,7 +5,7 @@ import server/scenarios {
   start_command, wait, write_file,
 }
 import ./farm { Farm }
-import ./farms { estancia_map, map_of, random_farm, sketch, with_uneven_minutes }
+import ./farms { estancia_map, map_of, random_farm, sketch, with_closures, with_uneven_minutes }
 import ./riders { Luck, Range }
 
 fn with_estancia(scene: fn()) {
@@ -517,16 +517,11 @@ fn run_with_restarts(farm: Farm, edit range: Range, in_bursts: Bool) -> Text {
   process.stdout().cut_text("\nHerd  ").1.map(rest => "Herd  {rest}") else panic("no report")
 }
 
-test "on a bad day with restarts, herds never meet, and the report matches the ground" (seed: u32)
-    with scenarios {
-  set_time_limit(120s)
-  var rng = random.new(seed)
-  even = random_farm(edit rng, dark: 60 + rng.below(300))
-  farm = with_uneven_minutes(edit rng, even)
+fn expect_true_day_with_restarts(farm: Farm, luck: Luck, seed: u32) {
   map = map_of(farm)
   in_bursts = each(false, true)
   scenarios.run(main, autostart: false, settings: ["TZ=UYT9"], files: [("map", map.bytes)], () => {
-    var range = Range.new(farm, Luck { radio: 30, trail: 25, slips: 40, strays: each(0, 20) }, seed)
+    var range = Range.new(farm, luck, seed)
     var dusk_report = run_with_restarts(farm, edit range, in_bursts)
     range.expect_doubts_in(dusk_report)
     if read_file("day/day.json") is not none {
@@ -540,6 +535,28 @@ test "on a bad day with restarts, herds never meet, and the report matches the g
 
     range.expect_true_report(dusk_report)
   })
+}
+
+test "on a bad day with restarts, herds never meet, and the report matches the ground" (seed: u32)
+    with scenarios {
+  set_time_limit(120s)
+  var rng = random.new(seed)
+  even = random_farm(edit rng, dark: 60 + rng.below(300))
+  farm = with_uneven_minutes(edit rng, even)
+  expect_true_day_with_restarts(
+    farm,
+    Luck { radio: 30, trail: 25, slips: 40, strays: each(0, 20) },
+    seed,
+  )
+}
+
+test "on a bad day with restarts and closures, no herd is sent that way" (seed: u32)
+    with scenarios {
+  set_time_limit(120s)
+  var rng = random.new(seed)
+  even = random_farm(edit rng, dark: 60 + rng.below(300))
+  farm = with_closures(edit rng, even)
+  expect_true_day_with_restarts(farm, Luck { radio: 30, trail: 25, strays: 2, closures: 8 }, seed)
 }
 
 // Terneros have move 1, and Vaquillonas wait for the pasture that they leave.

@@ -6,19 +6,29 @@ import ./day { Day }
 import ./dispatcher { Dispatcher }
 import ./farm { Farm, PlaceId }
 import ./farms {
-  place, random_farm, sketch, with_a_herd_that_stays, with_dry_starts, with_uneven_minutes,
+  passages, place, random_farm, sketch, with_a_herd_that_stays, with_closures, words_for,
+  with_dry_starts, with_uneven_minutes,
 }
 import ./minutes { parse_time }
 import ./planner
 import ./report { day_report }
 
 // How often things go wrong, in percent.
-pub data Luck { radio: Int, trail: Int, slips: Int = 0, strays: Int = 0, restarts: Int = 0 }
+pub data Luck {
+  radio: Int,
+  trail: Int,
+  slips: Int = 0,
+  strays: Int = 0,
+  closures: Int = 0,
+  restarts: Int = 0,
+}
 
 data Drive {
   number: Int,
   herd: Size,
   route: List<PlaceId>,
+  // The order's gates and lanes, as in "gate Blanca".
+  way: List<Text>,
   ends: Int,
   // What the rider says on the radio, once the drive is over.
   outcome: Text? = none,
@@ -28,6 +38,7 @@ data Drive {
   has_denied: Bool = false,
   // Whether the rider has been told to hold the herd, and not yet that it can go on.
   is_holding: Bool = false,
+  is_turning_back: Bool = false,
 }
 
 // Where a herd that has broken away really is, and when its rider will have it back.
@@ -38,6 +49,8 @@ data Doubt { pasture: Text, last_heard: Int }
 
 // What a rider whose route had a stray reported on it has to be told, and by which minute.
 data Warning { text: Text, due: Int }
+
+data Closure { words: Text, is_over: Bool = false }
 
 pub type Range {
   farm: Farm,
@@ -54,6 +67,10 @@ pub type Range {
   doubts: Map<Int, Doubt> = Map(),
   // The moves that should be held.
   warnings: Map<Int, Warning> = Map(),
+  // What's been closed, by the map and the lines that got through, in order.
+  closures: List<Closure>,
+  // The minute by which a move's rider has to be told of each closure on the route.
+  closure_warnings: Map<(Int, Text), Int> = Map(),
 }
 
 pub fn Range.happens(edit self, percent: Int) -> Bool { @rng.below(100) < percent }
@@ -73,10 +90,13 @@ pub fn Range.hear(edit self, message: Str, now: Int) {
     warning.due = now + 10
   }
 
+  @check_against_closures(number, message, now)
   if @happens(@luck.radio) { return }
   if @drives.find_where(drive => drive.number == number) is some(index) {
     if message.contains(": hold ") { @drives[index].is_holding = true }
-    if message.contains("clear again") or message.contains("take ") {
+    is_sent_back = message.contains("go back to a pasture")
+    if is_sent_back and @happens(50) { @drives[index].is_turning_back = true }
+    if message.contains("clear again") or message.contains("take ") or is_sent_back {
       @drives[index].is_holding = false
     }
 
@@ -99,6 +119,65 @@ pub fn Range.hear(edit self, message: Str, now: Int) {
   }
 
   if message.contains("take ") { @set_out(number, message, now) }
+}
+
+// No order names what's closed, and a call that repeats one names the same gates.
+fn Range.check_against_closures(edit self, number: Int, message: Str, now: Int) {
+  if message.contains("take ") {
+    way = @way_in(message)
+    expect not way.any(words => @is_closed(words))
+    for drive in @drives { expect drive.number != number or drive.way == way }
+  }
+
+  if message.contains(" is closed, on your route.") {
+    key: (Int, Text) = (number, between(message, ": ", " is closed"))
+    if edit @closure_warnings.get(key) is some(due) { due = now + 10 }
+  }
+}
+
+fn Range.way_in(self, order: Str) -> List<Text> {
+  between(order, " head, ", ". About").words().filter_map(word => {
+    if word.starts_with("[") { return "gate {between(word, "[", "]")}" }
+    if @farm.is_pasture(place(@farm, word)) { none } else { "lane {word}" }
+  })
+}
+
+fn Range.is_closed(self, words: Str) -> Bool {
+  @closures.any(closure => closure.words == words and not closure.is_over)
+}
+
+// Gates jam and lanes flood in the day's first three hours. Now and then someone says that one of
+// the closures is over, even if it has been for hours, and after four hours all are.
+fn Range.close_and_open(edit self, now: Int) {
+  if now < 180 and @happens(@luck.closures) {
+    all = passages(@farm)
+    @say("close {words_for(@farm, all[@rng.below(all.size)])}", now)
+  }
+
+  for at in 0..@closures.size {
+    is_over = @closures[at].is_over
+    if @rng.below(if is_over { 500 } else { 100 }) < @luck.closures
+        or (now >= 240 and not is_over) {
+      @say("open {@closures[at].words} {at + 1}", now)
+    }
+  }
+}
+
+fn Range.note_closing_or_opening(edit self, line: Str, now: Int) {
+  [verb, kind, name, ..] = line.words().list() else panic("no name in {line}")
+  words = "{kind} {name}"
+  if verb == "close" and not @is_closed(words) { @closures.push(Closure { words }) }
+  for at, edit closure in @closures {
+    if line == "open {closure.words} {at + 1}" { closure.is_over = true }
+  }
+
+  for drive in @drives {
+    if @is_closed(words) and drive.way.has(words) and not @has_ended(drive) {
+      @closure_warnings[(drive.number, words)] = now
+    } else {
+      _ = @closure_warnings.swap_remove((drive.number, words))
+    }
+  }
 }
 
 fn Range.herd_named(self, name: Str) -> Size {
@@ -137,7 +216,13 @@ fn Range.set_out(edit self, number: Int, order: Str, now: Int) {
   for drive in under_way { expect not drive.route.any(place => route.has(place)) }
 
   delay = if @happens(@luck.trail) { @rng.below(60) - 15 } else { 0 }
-  @drives.push(Drive { number, herd, route, ends: now + max(minutes + delay, 1) })
+  @drives.push(Drive {
+    number,
+    herd,
+    route,
+    way: @way_in(order),
+    ends: now + max(minutes + delay, 1),
+  })
 }
 
 // The pastures that have a stray herd in them.
@@ -169,6 +254,7 @@ fn Range.maybe_stray(edit self, now: Int) -> Text? {
 
 // Ends the drives whose time has come. Some stop short, and some lose or pick up an animal.
 pub fn Range.ride(edit self, now: Int) {
+  if @luck.closures > 0 { @close_and_open(now) }
   for edit drive in @drives {
     if drive.stray?.back_at == now { drive.stray = none }
     if drive.outcome is none and (drive.stray is not none or drive.is_holding) { drive.ends += 1 }
@@ -184,7 +270,8 @@ pub fn Range.ride(edit self, now: Int) {
     }
 
     pastures = @pastures_of(drive)
-    stop = if @happens(@luck.trail) { @rng.below(pastures.size) } else { pastures.size - 1 }
+    is_cut_short = drive.is_turning_back or @happens(@luck.trail)
+    stop = if is_cut_short { @rng.below(pastures.size) } else { pastures.size - 1 }
     lost = if @happens(@luck.trail) { @rng.below(4) - 1 } else { 0 }
     @positions[drive.herd] = pastures[stop]
     @heads[drive.herd] -= lost
@@ -222,6 +309,11 @@ pub fn Range.next_report(edit self, now: Int) -> Text? {
 }
 
 pub fn Range.note_arrival(edit self, line: Text, now: Int) {
+  if line.starts_with("close ") or line.starts_with("open ") {
+    @note_closing_or_opening(line, now)
+    return
+  }
+
   (report, denied) = line.cut_text(" not ")
   @arrived.push(report)
   drive = @drives.first_where(drive => report.starts_with("{drive.number} ")) else return
@@ -241,6 +333,7 @@ pub fn Range.note_arrival(edit self, line: Text, now: Int) {
 
   for other in @drives {
     if @doubts.is_empty() or @has_ended(other) { _ = @warnings.swap_remove(other.number) }
+    if @has_ended(other) { @closure_warnings.retain((key, _) => key.0 != other.number) }
   }
 }
 
@@ -248,9 +341,11 @@ fn Range.has_ended(self, drive: Drive) -> Bool {
   drive.outcome is some(outcome) and @arrived.has(outcome)
 }
 
-// Every rider whose route had a stray reported on it was told at once, and every ten minutes since.
+// Every rider whose route had a stray or a closure reported on it was told at once, and every ten
+// minutes since.
 pub fn Range.expect_riders_warned(self, now: Int) {
   expect @warnings.all((_, warning) => warning.due > now)
+  expect @closure_warnings.all((_, due) => due > now)
 }
 
 // Whether the drive's herd could be in that pasture, by the reports that have got through.
@@ -289,6 +384,7 @@ pub fn Range.last_words(edit self) -> List<Text> {
 // was off, against the drive that lost or found the animals.
 pub fn Range.expect_true_report(self, report: Str) {
   @expect_doubts_in(report)
+  @expect_closures_in(report)
   for herd, row in report.lines()[1..1 + @farm.herds.size] {
     pasture = @farm.places[@positions[herd]].name
     if row.contains("UNCONFIRMED") {
@@ -305,6 +401,18 @@ pub fn Range.expect_true_report(self, report: Str) {
     expect line.contains(" head, {drive.lost} short of ") == (drive.lost > 0)
     expect line.contains(" head, {-drive.lost} over ") == (drive.lost < 0)
   }
+}
+
+fn Range.expect_closures_in(self, report: Str) {
+  var expected = List<Text>()
+  for at, closure in @closures {
+    if not closure.is_over { expected.push("open {closure.words} {at + 1}") }
+  }
+
+  expect report.lines()
+      .filter(line => line.contains(" is closed."))
+      .map(line => Text(between(line, `"`, `"`)))
+    == expected
 }
 
 pub fn Range.expect_doubts_in(self, report: Str) {
@@ -325,6 +433,7 @@ pub fn Range.new(farm: Farm, luck: Luck, seed: u32) -> Range {
     rng: random.new(seed),
     positions: farm.herds.map(herd => herd.start),
     heads: farm.herds.map(herd => herd.head),
+    closures: farm.closed.map(passage => Closure { words: words_for(farm, passage) }),
   }
 }
 
@@ -386,6 +495,36 @@ test "on a bad day, herds never meet, and the report matches the ground" (seed: 
   }
 
   range.expect_true_report(day_report(day))
+}
+
+test "on a bad day with closures, no herd is sent that way, and riders who are out are told" (
+  seed: u32,
+) {
+  set_time_limit(120s)
+  var rng = random.new(seed)
+  even = random_farm(edit rng, dark: 60 + rng.below(300))
+  uneven = with_uneven_minutes(edit rng, even)
+  farm = with_closures(edit rng, uneven)
+  luck = Luck { radio: 30, trail: 25, strays: rng.below(2) * 5, closures: 5, restarts: 2 }
+  (day, range) = live_a_day(farm, luck, seed)
+  range.expect_true_report(day_report(day))
+}
+
+// A herd can't go back to a dry pasture, so with one of those a closure may cost more than time.
+test "on a long day with water everywhere, closures that are opened again only cost time" (
+  seed: u32,
+) {
+  set_time_limit(120s)
+  var rng = random.new(seed)
+  var farm = each_farm(seed, dark: 1439)
+  for edit each_place in farm.places {
+    if each_place.ground is :dry_pasture { each_place.ground = :watered_pasture }
+  }
+
+  (day, range) =
+    live_a_day(with_closures(edit rng, farm), Luck { radio: 0, trail: 0, closures: 5 }, seed)
+  range.expect_true_report(day_report(day))
+  expect range.herds_away() == 0 or not planner.plan(Day.new(farm), 0).away().is_empty()
 }
 
 test "on a good day, the riders do at least as well as the morning's plan" (seed: u32) {
