@@ -129,6 +129,10 @@ pub type Day {
   // No hold outlasts its move, or the day's last doubt.
   claim every id, _ in @holds { id < @moves.size and @moves[id].confirmed is none }
   claim @holds.is_empty() or any move in @moves { move.doubt is not none }
+  // What's closed follows from the map and the history, so a restart changes none of it.
+  claim every passage: Passage {
+    @closures.has(passage) == is_left_closed(@farm, @history, passage)
+  }
   // Every move was expected to end at water before dark.
   claim every move in @moves {
     is_expected_at_water_by_dark(@farm, move.order.route, move.sent)
@@ -138,6 +142,12 @@ pub type Day {
   claim every method {
     @moves.size >= (old @moves).size and every id, move in old @moves {
       @moves[id].order == move.order and @moves[id].gates == move.gates
+    }
+  }
+  // A new closure never gets a number that has been given out, so no earlier `open` fits it.
+  claim every method {
+    @closures.count >= (old @closures).count and every passage, number in @closures.numbers {
+      number > (old @closures).count or (old @closures).numbers.get(passage) == number
     }
   }
   // No change is left out of the history, which is what gets saved.
@@ -154,6 +164,13 @@ spec fn says_herd_is_at_rest(event: Event, id: Int, order: Order) -> Bool {
     and report.move == id
     and order.route.has(report.sighting.pasture)
     and (report.is_stopped or order.route.last() == report.sighting.pasture)
+}
+
+spec fn is_left_closed(farm: Farm, history: [Event], passage: Passage) -> Bool {
+  last = history.last() else return farm.closed.has(passage)
+  if last == :closed(passage) { return true }
+  if last is :opened(opened) and opened.passage == passage { return false }
+  is_left_closed(farm, history[..history.size - 1], passage)
 }
 
 pub spec fn is_headed_for_stray(move: Move, herd: Int, pasture: Int) -> Bool {
@@ -361,6 +378,10 @@ proof fn one_more_is_out(before: [Move], after: [Move], sent: Int, riders: Size)
 // Returns false if it was closed already.
 pub fn Day.close(edit self, passage: Passage) -> Bool {
   claim @closures.has(passage) and result == not (old @closures).has(passage)
+  claim every other: Passage {
+    other == passage or @closures.has(other) == (old @closures).has(other)
+  }
+
   claim @history == if result { old @history + [:closed(passage)] } else { old @history }
 
   // No reserved route is freed or changed.
@@ -375,6 +396,10 @@ pub fn Day.close(edit self, passage: Passage) -> Bool {
 pub fn Day.open(edit self, passage: Passage, number: Int) -> Bool {
   claim result == ((old @closures).numbers.get(passage) == number)
   claim @closures.has(passage) == ((old @closures).has(passage) and not result)
+  claim every other: Passage {
+    other == passage or @closures.has(other) == (old @closures).has(other)
+  }
+
   claim @history
     == if result { old @history + [:opened(Opened { passage, number })] } else { old @history }
 

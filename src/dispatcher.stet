@@ -1,10 +1,10 @@
 // Decides what to say on the radio, given the time and what has been heard. It uses no ports.
 import ./day { Day, MoveId, Order, Report, idle_riders, is_clear_for, is_closed_on_route }
-import ./farm { Passage, leads_to_water }
+import ./farm { Passage }
 import ./minutes { Minute }
 import ./planner
 import ./radio { Message, Warning }
-import ./timetable { Leg }
+import ./timetable { Leg, is_way_to_water }
 
 const minutes_between_calls = 10
 
@@ -20,7 +20,7 @@ pub type Dispatcher {
   // The same for each warning.
   next_warnings: Map<Warning, Int> = Map(),
 }
-  claim every leg in @unsent { leads_to_water(@day.farm, leg.route) }
+  claim every leg in @unsent { is_way_to_water(@day, leg.route) }
 
 pub fn Dispatcher.new(take day: Day) -> Dispatcher { Dispatcher { day } }
 

@@ -2,9 +2,9 @@
 // every order.
 import graph
 import ./day { Day, Order }
-import ./farm { HerdId, PlaceId, leads_to_water }
+import ./farm { HerdId, PlaceId }
 import ./minutes { Minute }
-import ./timetable { Leg, Timetable, can_add, have_same_outset }
+import ./timetable { Leg, Timetable, can_add, have_same_outset, is_way_to_water }
 
 // The nearest spare isn't always the one that's most on the way, but that's seldom far off.
 const spares_considered = 8
@@ -33,8 +33,8 @@ type Planner {
 // Plans the rest of the day. The `unsent` legs of the last plan are kept if they're still the
 // better way, so that a change of mind never has a herd shuttled from one spare to another.
 pub fn plan(day: Day, now: Minute, unsent: [Leg] = []) -> Timetable {
-  proved require every leg in unsent { leads_to_water(day.farm, leg.route) }
-  claim result.day == day and result.now == now
+  proved require every leg in unsent { is_way_to_water(day, leg.route) }
+  claim identical(result.day, day) and result.now == now
 
   blank = Timetable.new(day, now)
   planner = Planner {
@@ -345,6 +345,8 @@ fn Planner.without_needless_parking(
   claim have_same_outset(result, @blank)
 
   for index in reverse legs_to_keep..timetable.legs.size {
+    invariant have_same_outset(timetable, @blank)
+
     if timetable.is_home(timetable.legs[index].herd) { continue }
     others = timetable.legs[..index] + timetable.legs[index + 1..]
     if @blank.followed_by(others) is some(shorter) { timetable = shorter }
@@ -399,7 +401,7 @@ fn Planner.fit_in_water(self, plan: Timetable) -> Timetable? {
   var best = copy plan, legs = plan.legs.sorted_by(leg => leg.start)
   for cut in reverse 0..=legs.size {
     invariant have_same_outset(best, @blank)
-    invariant every leg in legs { leads_to_water(@blank.farm, leg.route) }
+    invariant every leg in legs { is_way_to_water(@blank.day, leg.route) }
 
     if not has_water_to_spare(best) { break }
     before = @blank.followed_by(legs[..cut]) else continue

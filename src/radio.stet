@@ -199,10 +199,24 @@ pub type Warning = hold(MoveId) | closure(MoveId, Passage)
 
 // Every warning in force, by move. A move's closures come after its hold.
 pub fn warnings(day: Day) -> List<Warning> {
+  claim every id, _ in day.holds { result.has(:hold(id)) }
+  claim every id in 0..day.moves.size {
+    every passage, _ in day.closures.numbers {
+      if is_closed_on_route(day, id, passage) { result.has(:closure(id, passage)) }
+    }
+  }
+
   var all = List<Warning>()
   for id in 0..day.moves.size {
+    invariant every held, _ in day.holds { held >= id or all.has(:hold(held)) }
+    invariant every earlier in 0..id {
+      every passage, _ in day.closures.numbers {
+        if is_closed_on_route(day, earlier, passage) { all.has(:closure(earlier, passage)) }
+      }
+    }
+
     if day.holds.has(id) { all.push(:hold(id)) }
-    for passage in day.closures_on(id) { all.push(:closure(id, passage)) }
+    all.append(day.closures_on(id).map(passage => Warning.closure(id, passage)))
   }
 
   all

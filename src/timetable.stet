@@ -1,8 +1,9 @@
 // A guess at the rest of the day, which the planner builds one move at a time. It supposes that
 // every move takes as long as the map says, and that the unconfirmed ones reach their targets.
 import graph
+import ./closures { has_open_gate, is_open_along }
 import ./day { Day, Move, idle_riders, is_clear_for, is_out }
-import ./farm { Farm, HerdId, PlaceId, follows_gates, has_gate, leads_to_water, total_minutes }
+import ./farm { Farm, HerdId, PlaceId, follows_gates, leads_to_water, total_minutes }
 import ./minutes { Minute }
 
 // A move that's planned and hasn't been sent.
@@ -27,8 +28,8 @@ pub type Timetable {
   pub readonly day: ProofOnly<Day>,
   pub readonly now: ProofOnly<Minute>,
 }
-  // Every leg follows gates, takes the map's minutes, and ends at water before dark.
-  claim every leg in @legs { is_sound(@farm, leg) and leg.start >= @now }
+  // Every leg follows open gates, takes the map's minutes, and ends at water before dark.
+  claim every leg in @legs { is_sound(@day, leg) and leg.start >= @now }
   // Legs that share a lane or a pasture don't overlap in time.
   claim every later in 0..@legs.size {
     every earlier in 0..later {
@@ -44,7 +45,7 @@ pub type Timetable {
   claim @legs.count(leg => leg.start == @now) + @riders_free_at.count(minute => minute == @now)
     <= idle_riders(@day)
   // The rest say what the fields hold.
-  claim @farm == @day.farm and are_neighbors(@farm, @neighbors)
+  claim @farm == @day.farm and are_neighbors(@day, @neighbors)
   claim @places_free_at.size == @farm.places.size and @occupants.size == @farm.places.size
   claim @positions.size == @day.positions.size and @positions.size == @farm.herds.size
   claim every herd, pasture in @positions {
@@ -66,19 +67,29 @@ pub type Timetable {
           and is_busy_after(@places_free_at, planned, @now)))
   }
 
-pub spec fn is_sound(farm: Farm, leg: Leg) -> Bool {
-  leads_to_water(farm, leg.route)
-    and leg.start < leg.end < farm.dark
-    and leg.end == leg.start + total_minutes(farm, leg.route)
+pub spec fn is_sound(day: Day, leg: Leg) -> Bool {
+  is_way_to_water(day, leg.route)
+    and leg.start < leg.end < day.farm.dark
+    and leg.end == leg.start + total_minutes(day.farm, leg.route)
+}
+
+pub spec fn is_way_to_water(day: Day, route: [PlaceId]) -> Bool {
+  leads_to_water(day.farm, route) and is_open_along(day.farm, day.closures, route)
+}
+
+spec fn follows_open_gates(day: Day, route: [PlaceId]) -> Bool {
+  follows_gates(day.farm, route) and is_open_along(day.farm, day.closures, route)
 }
 
 spec fn is_busy_after(free_at: [Int], place: Int, minute: Int) -> Bool {
   0 <= place < free_at.size and free_at[place] > minute
 }
 
-spec fn are_neighbors(farm: Farm, neighbors: [List<PlaceId>]) -> Bool {
+spec fn are_neighbors(day: Day, neighbors: [List<PlaceId>]) -> Bool {
   every place, others in neighbors {
-    every other in others { other < farm.places.size and has_gate(farm, place, other) }
+    every other in others {
+      other < day.farm.places.size and has_open_gate(day.farm, day.closures, place, other)
+    }
   }
 }
 
@@ -96,15 +107,15 @@ pub spec fn is_free_from(timetable: Timetable, herd: Int, route: [PlaceId], star
 }
 
 pub spec fn can_add(timetable: Timetable, leg: Leg) -> Bool {
-  is_sound(timetable.farm, leg) and is_free_from(timetable, leg.herd, leg.route, leg.start)
+  is_sound(timetable.day, leg) and is_free_from(timetable, leg.herd, leg.route, leg.start)
 }
 
 pub spec fn have_same_outset(a: Timetable, b: Timetable) -> Bool {
-  a.day == b.day and a.now == b.now
+  identical(a.day, b.day) and a.now == b.now
 }
 
 pub fn Timetable.new(day: Day, now: Minute) -> Timetable {
-  claim result.day == day and result.now == now
+  claim identical(result.day, day) and result.now == now
 
   farm = day.farm
   var positions = copy day.positions
@@ -157,7 +168,7 @@ fn expected_confirmation(farm: Farm, move: Move, now: Minute) -> Int {
 }
 
 fn neighbors_of(day: Day) -> List<List<PlaceId>> {
-  claim are_neighbors(day.farm, result)
+  claim are_neighbors(day, result)
 
   var neighbors = List<List<PlaceId>>.filled(day.farm.places.size, [])
   for id, gate in day.farm.gates {
@@ -219,7 +230,7 @@ pub fn Timetable.add(edit self, take leg: Leg) {
 // Adds legs from another timetable, in order, each as early as it can go here. Returns none if one
 // of them can't be made any more.
 pub fn Timetable.followed_by(self, legs: [Leg]) -> Timetable? {
-  proved require every leg in legs { leads_to_water(@farm, leg.route) }
+  proved require every leg in legs { is_way_to_water(@day, leg.route) }
   claim if result is some(longer) { have_same_outset(longer, self) }
 
   var longer = copy self
@@ -230,7 +241,7 @@ pub fn Timetable.followed_by(self, legs: [Leg]) -> Timetable? {
 // The herd's soonest leg along the route, if it starts where the herd is, passes no other and ends
 // before dark.
 fn Timetable.leg_along(self, herd: HerdId, route: [PlaceId]) -> Leg? {
-  claim if result is some(leg) and leads_to_water(@farm, route) { can_add(self, leg) }
+  claim if result is some(leg) and is_way_to_water(@day, route) { can_add(self, leg) }
 
   if @positions[herd] != route[0] { return none }
   if route[1..].any(place => @occupants[place] is not none) { return none }
@@ -268,7 +279,7 @@ pub fn Timetable.legs_by_any_route(
 
   var routes: List<List<PlaceId>> = [[@positions[herd]]], legs = List<Leg>(), at = 0
   while at < routes.size < limit {
-    invariant every route in routes { route.size > 0 and follows_gates(@farm, route) }
+    invariant every route in routes { route.size > 0 and follows_open_gates(@day, route) }
     invariant every leg in legs { can_add(self, leg) }
 
     so_far = copy routes[at]
@@ -381,7 +392,7 @@ spec fn are_linked(steps: [Step]) -> Bool {
 spec fn is_open_step(timetable: Timetable, herd: Int, step: Step) -> Bool {
   is_free_from(timetable, herd, step.route, step.start)
     and step.route.last() == step.place
-    and follows_gates(timetable.farm, step.route)
+    and follows_open_gates(timetable.day, step.route)
     and step.start < step.end
     and step.end == step.start + total_minutes(timetable.farm, step.route)
 }
