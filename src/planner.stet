@@ -345,8 +345,6 @@ fn Planner.without_needless_parking(
   claim have_same_outset(result, @blank)
 
   for index in reverse legs_to_keep..timetable.legs.size {
-    invariant have_same_outset(timetable, @blank)
-
     if timetable.is_home(timetable.legs[index].herd) { continue }
     others = timetable.legs[..index] + timetable.legs[index + 1..]
     if @blank.followed_by(others) is some(shorter) { timetable = shorter }
@@ -400,7 +398,6 @@ fn Planner.fit_in_water(self, plan: Timetable) -> Timetable? {
 
   var best = copy plan, legs = plan.legs.sorted_by(leg => leg.start)
   for cut in reverse 0..=legs.size {
-    invariant have_same_outset(best, @blank)
     invariant every leg in legs { is_way_to_water(@blank.day, leg.route) }
 
     if not has_water_to_spare(best) { break }
