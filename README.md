@@ -29,6 +29,7 @@ a whole map.
 | `lane Callejón 30` | A lane and its minutes. List a long lane in stretches if herds may use them at once |
 | `gate Blanca Norte Callejón` | A two-way gate between any two places that are listed above it |
 | `herd Novillos 120 Norte Sur` | A herd, its head count, where it is and where it has to go |
+| `closed gate Blanca` | A gate, or with `closed lane` a lane, that's listed above it and begins the day closed |
 
 Names are single words, and their capitals don't matter. List every herd on the land, and give one
 that stays put the same pasture twice. A move is expected to take the minutes of all the places on its
@@ -90,15 +91,41 @@ If the pasture is on the route of another herd's unconfirmed move, the read-back
 - That move is held until it ends or no doubt is left in the day, and its route stays reserved. The run
   repeats its latest warning every ten minutes, and at once after a restart.
 - The read-back that clears up the last doubt is followed by `Beto, move 2: your route is clear again.`
-  for each held move. `confirm` prints these lines too.
+  for each held move that has no closure on its route. `confirm` prints these lines too.
 
 The run ends with its report at dark, or sooner if there's nothing left to move or confirm, or if
-standard input closes. It first answers the reports that have come in. One that gets no answer wasn't
-recorded, so give it to `confirm`.
+standard input closes. While something is closed and a herd isn't home, it waits for an opening. It first
+answers the reports that have come in. One that gets no answer wasn't recorded, so give it to `confirm`.
+
+## Closing gates and lanes
+The radio and `confirm` take `close gate NAME` and `open gate NAME NUMBER`, or the same with `lane`, in any
+capitals. **A rider who has to turn back says `close` before `stopped`,** so as not to be sent the same way
+again.
+
+    close gate Blanca
+    09:10 Gate Blanca is closed. To open it, say "open gate Blanca 1".
+    09:10 Beto, move 2: gate Blanca is closed, on your route. If you aren't past it, go back to a pasture and report "stopped".
+    2 Novillos Norte 120 stopped
+
+- Closures are numbered from 1 through the day, the map's first. The radio repeats itself, so `open` changes
+  nothing without the number of the current closure. Nor does closing what's closed. Either is answered
+  with how things now stand.
+- Each change has the day planned again, on the land that's open. A `close` counts as soon as it has come
+  in, even if other lines are waiting ahead of it.
+- Where several gates join two places, a new move takes the first open one on the map, and keeps it.
+- A move that's already out keeps its whole route, and its reports count as usual, since the herd may be past
+  the closure. Its calls say `If you haven't started, stay there.`
+- Its rider is warned after each answer that says it's closed, every ten minutes, and at once after a restart.
+  While the move is held for a stray, the warning doesn't say to go back. It's given in full when the hold ends.
+- `your route is clear again.` follows the answer that clears a move of its last hold or closure.
+- `plan` and the day's report end with everything that's still closed, and how to open it.
 
 ## Limits
 - **A repeated `not` report can clear up a later doubt about the same pasture.** If a herd strays into
   Bañado twice on one move, the radio's repeat of the first `not Bañado` lets new moves start.
+- **A repeated `close` that comes after the opening closes it again,** under a new number.
+- **A line that comes in while the run is planning, or answering earlier ones, is read when that's done.** On
+  a large farm an order may go out in those seconds. If it goes through what the line closes, its rider is warned.
 - **News that's delayed until after its move has ended is taken as a correction.** From the same pasture
   its count replaces the last, and from another it puts the move in doubt. Either way it's read back, and
   the rider has to give the last report again.
@@ -125,24 +152,29 @@ These hold for any map, and whatever the riders report.
   a report that an earlier version saved, and no line from the radio or `confirm` is read as one of those.
 - A report that doesn't fit holds any other herd's unconfirmed move whose route has that pasture. The move
   is held, with its latest stray, just until it ends or no doubt is left.
-- A move that keeps these rules, along gates and with one of the map's riders, is never refused.
+- No move is sent through a gate or lane that's closed. It takes the first open gate between each two places,
+  and its gates never change. What's closed is just what the map and the day's history leave closed.
+- Closing or opening changes no move, and no herd's place. An `open` works just when it has the number of
+  the closure in force, and no closure gets a number that was given out before.
+- A move that keeps these rules, along open gates and with one of the map's riders, is never refused.
 - A confirmed move's difference is its count less the herd's count before it, so a herd's differences
   add up to all that it has gained or lost. A corrected count is kept.
 
 **The planner** (src/timetable.stet, src/dispatcher.stet).
 - In a run, the check never refuses a planned move, and a rider is always free for it.
-- Every move of a plan, even a later one, follows gates and ends at water before dark. Two that share a
-  lane or a pasture don't overlap in time.
+- Every move of a plan, even a later one, keeps to open gates and lanes, and ends at water before dark. Two
+  that share a lane or a pasture don't overlap in time.
 - A planner that made no moves would meet these too. That it finds a way, and doesn't hang or crash
   while it looks, is only tested.
 
 **The radio** (src/radio.stet, src/dispatcher.stet, src/session.stet).
 - Each move that's sent gets one order. It names that move's rider, herd and count, every place of the
   reserved route with the gates between, and the last minute to start.
-- A call repeats that order just when the move is unconfirmed, nothing is in doubt, and there's still
-  the daylight.
-- When a report holds a move, its answer includes the warning to that rider. When warnings are repeated, a
-  held move is only passed over if its next one isn't due. Setting that time is only tested.
+- A call repeats that order just when the move is unconfirmed, nothing is in doubt, nothing on its
+  route is closed, and there's still the daylight.
+- When a report holds a move, its answer includes the warning to that rider. So does an answer that says a gate
+  or lane of an unconfirmed move is closed. When warnings are repeated, a hold or such a closure is only passed
+  over if its next one isn't due. Setting that time is only tested.
 - Before a batch of messages is printed, the day's history is written, if it has grown. Reading it back
   skips no event. That the run's loop passes on every message, with the day that it came from, is only tested.
 
@@ -159,21 +191,25 @@ proved that a plan's later moves all pass. In a run, each is planned again and c
 its minute comes. A saved day goes through the check too, as it's read.
 
 ## What's only tested
-- Reading the map, the clock and the riders' reports, when riders are called, and the exit code.
-- That reports which are waiting get answered before the run ends, and that one of them that doesn't fit
-  holds new moves before its turn comes.
+- Reading the map, the clock and the riders' lines, when riders are called, and the exit code.
+- That reports which are waiting get answered before the run ends, and that one of them that doesn't fit,
+  or a `close`, holds new moves before its turn comes.
+- That a change has the day planned again, and that the run waits for an opening. On generated farms, the plan
+  with closures is the same as for a map without those gates.
 - That riders are told when their route is clear again, and that `confirm` prints the same lines as a run.
-- The rest of the wording: read-backs, warnings, the sentence on clearing up a doubt, `plan`'s table, and in
-  the dusk report the destinations, earlier counts and details of a doubt, and that no count is listed that
-  shouldn't be.
+- The rest of the wording: read-backs, warnings and their order, the sentence on clearing up a doubt, the
+  answers to `close` and `open`, `plan`'s table, and in the dusk report the destinations, earlier counts,
+  details of a doubt and what's still closed, and that no count is listed that shouldn't be.
 - Whole days, against simulated riders who keep their own account of the herds. They answer calls on the
   way, stop short, lose animals and name pastures off their route, over a radio that loses, delays and
   repeats messages, or delivers them in bursts. On some days the run is killed or loses power, and is
   started again. Some herds really stray, and once that's reported no move may start until they're back.
   Every rider with a stray on the route has to be warned at once, and every ten minutes. No herd strays once
-  its rider has said `not` on that move, because of the first limit above.
+  its rider has said `not` on that move, because of the first limit above. On some days gates and lanes are
+  closed and opened over the same radio. No order may name one that's closed, and a rider who's out that way
+  has to be warned in the same way.
 - That a herd which is sent from its destination is brought back, on a day that runs to time.
-- That an order, news, a doubt and a hold survive a kill or a power cut, and that no order goes out on a
+- That an order, news, a doubt, a hold and a closure survive a kill or a power cut, and that no order goes out on a
   full disk.
 - That in a day saved by an earlier version, a move that had ended stays ended, and a doubt that was cleared
   up stays cleared up.
