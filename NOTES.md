@@ -59,7 +59,8 @@
   or a rider. It goes after the moves that need those, unless only going ahead of them gets it there.
   It goes to farther water if that lets another dry herd have some too.
 - Water is free if no herd is to end the day there, even if it's the destination of one that can't get home.
-- On a day with a herd to water, a new plan only takes a herd's planned home or water if it gets more home.
+- On a day with a herd to water, a new plan only takes a herd's planned home or water if it gets more home,
+  or if a closure has cut off one of the old plan's moves.
 - A herd that was sent from its destination, out of another's way, comes before all the others. If a
   delay leaves too little daylight, it's brought back even if others then don't get home.
 - The clock keeps the offset from UTC that it had when the day began.
