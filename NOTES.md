@@ -1,11 +1,9 @@
 # Notes
 
 ## Open questions about the spec
-- **What does a plan expect of a move that has a closure on its route?** That it arrives, as of any
-  unconfirmed move, since the herd may be past the closure. Nothing is sent onto its route meanwhile, but a
-  herd elsewhere may be parked for a move that then can't be made.
-- **What if a closure cuts off a herd that was sent out of another's way?** It's brought back if there's an
-  open way in time. Otherwise it spends the night in its spare, which has water.
+- **Does news from a lane take a short count off the day's report?** No. It takes the place of the earlier
+  news as to where the herd is. But nobody counts in a lane, so dropping "on the way in Bajo, 198 head" would
+  hide a loss at dusk, against rules 4 and 6. That line stays until the herd is counted again.
 
 ## Rules that must always hold
 1. Two herds are never sent into the same lane or pasture.
@@ -23,6 +21,8 @@
 12. No move is sent through a gate or lane that's closed, even after a restart.
 13. Closing or opening never frees or changes a reserved route.
 14. A repeated `open` never opens a later closure.
+15. A report from a lane never ends a move or frees any of its route.
+16. A herd that's reported in a lane off its route stops all new moves, until that's cleared up.
 
 ## Other rules
 - A herd is never sent to a destination without water. The other herds still move, and the report says why.
@@ -32,7 +32,11 @@
 - Another herd's move may be delayed or rerouted so that a dry one gets water, so long as it still gets
   home. None is sent aside just for that, so a dry herd that's shut in stays dry.
 - "Your route is clear again" is said once, even if the hold or closure has used up the daylight.
-- A report that puts a herd off its route, or in another pasture than its move was confirmed in,
+- A plan expects a move with a closure on its route to arrive, since the herd may be past the closure. So a
+  herd elsewhere may be parked for a move that then can't be made.
+- If a closure cuts off a herd that was sent out of another's way, it's brought back if there's an open way
+  in time. Otherwise it spends the night in its spare.
+- A report that puts a herd off its route, or anywhere but the pasture that its move was confirmed in,
   holds all new moves until the doubt is cleared up. If the herd really is elsewhere, the rider has
   to bring it back, or the foreman begins a new day from a corrected map.
 - A held move's rider is still called when it's overdue. Each warning's ten minutes run from when it was
@@ -42,7 +46,8 @@
 - While a `close` waits its turn behind other lines, no order or call goes out. The lines are answered in
   the order that they came.
 - The number after `open` is digits alone. A line of the wrong form is told so, whatever it names.
-- A lane after `not` is garbled, like any other name that isn't a pasture's.
+- A report is from a lane if its third word names one. A count or `stopped` after that is told the lane's
+  form, even if the move or herd is wrong too. An unknown name after `not` gets "there's no such pasture".
 - A count is compared with the herd's count before that move, so a loss is charged only once. A count
   that's too high is recorded too.
 - A count in news is compared the same way, but doesn't become the herd's count. A report that doesn't
