@@ -373,6 +373,10 @@ test "a rider who answers a call and rides on keeps the lane" with scenarios {
 const vacas_unconfirmed =
   "200  UNCONFIRMED: move 2 with Beto, due 07:50, on Sur [Vieja] Calle [Paso] Bajo [Blanca] Norte"
 
+fn vacas_heard_in(place: Str) -> Text {
+  vacas_unconfirmed.replace("07:50, ", "07:50, last heard in {place}, ")
+}
+
 fn noted(news: Str, ending: Str = "") -> Text {
   "Beto, move 2: noted, {news}. The route is still yours. "
     + "If the herd stays there, report again and add \"stopped\".{ending}\n\n"
@@ -390,11 +394,11 @@ test "confirm takes a report on the way as news, which clears up a doubt only wi
     expect run_command("report day").stdout.contains("IN DOUBT")
     expect run_command("confirm day 2 Vacas Bajo 200") == unsettled(
       noted("Vacas in Bajo, 200 head", until_not("Cerro"))
-        + calle_report(vacas_unconfirmed.replace("UNCONFIRMED", "IN DOUBT: UNCONFIRMED"))
+        + calle_report(vacas_heard_in("Bajo").replace("UNCONFIRMED", "IN DOUBT: UNCONFIRMED"))
         + "Move 2, Vacas from Sur to Norte with Beto: {vacas_seen_in_cerro}\n"
     )
     expect run_command("confirm day 2 Vacas Bajo 200 not Cerro")
-      == unsettled(noted("Vacas in Bajo, 200 head") + calle_report(vacas_unconfirmed))
+      == unsettled(noted("Vacas in Bajo, 200 head") + calle_report(vacas_heard_in("Bajo")))
   })
 }
 
@@ -443,10 +447,10 @@ test "a doubt that a version 2 report cleared up stays so, even once it's saved 
 test "news is kept and listed, until the report that ends the move replaces it" with scenarios {
   with_version_1_day([], () => {
     expect run_command("confirm day 2 Vacas Sur 200")
-      == unsettled(noted("Vacas in Sur, 200 head") + calle_report(vacas_unconfirmed))
+      == unsettled(noted("Vacas in Sur, 200 head") + calle_report(vacas_heard_in("Sur")))
 
     on_the_way = calle_report(
-      vacas_unconfirmed,
+      vacas_heard_in("Bajo"),
       counts: "Move 2, Vacas from Sur to Norte with Beto: on the way in Bajo, 198 head, 2 short of 200.",
     )
     expect run_command("confirm day 2 Vacas Bajo 198")

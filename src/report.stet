@@ -152,8 +152,15 @@ fn on_record(day: Day, herd: HerdId) -> Text {
   farm = day.farm
   if day.moves.find_where(move => move.is_open() and move.order.herd == herd) is some(id) {
     move = day.moves[id]
+    heard = if move.news is some(news) {
+      ", last heard in {farm.places[news.pasture].name}"
+    } else {
+      ""
+    }
+
     return "UNCONFIRMED: move {id + 1} with {farm.riders[move.order.rider]}, "
-      + "due {format_time(move.due(farm))}, on {describe_route(farm, move.order.route, move.gates)}"
+      + "due {format_time(move.due(farm))}{heard}, "
+      + "on {describe_route(farm, move.order.route, move.gates)}"
   }
 
   (pasture, destination) = (day.positions[herd], farm.herds[herd].destination)
@@ -207,15 +214,19 @@ fn doubt_note(day: Day, id: MoveId) -> Text? {
   "last reported in {day.farm.places[doubt.pasture].name} with {doubt.head} head, which doesn't fit"
 }
 
-// A herd is either in its pasture or somewhere on the route of an unconfirmed move, and is marked
-// if a report about it didn't fit.
+// A herd is either in its pasture or somewhere on the route of an unconfirmed move, whose latest
+// news is given. It's marked if a report about it didn't fit.
 spec fn tells_where(day: Day, herd: Int, text: [u8]) -> Bool {
   is_doubted = any move in day.moves { move.order.herd == herd and move.doubt is not none }
   mark = if is_doubted { "IN DOUBT: " } else { "" }
   if day.moves.first_where(move => move.order.herd == herd and move.confirmed is none)
       is some(open) {
+    route = ", on " + spelled_route(day.farm, open.order.route, open.gates)
     return text.starts_with(mark + "UNCONFIRMED: ")
-      and text.ends_with(", on " + spelled_route(day.farm, open.order.route, open.gates))
+      and text.ends_with(route)
+      and if open.news is some(news) {
+        text.ends_with(", last heard in " + place_name(day.farm, news.pasture) + route)
+      }
   }
 
   pasture = day.positions.get(herd) else return false

@@ -50,6 +50,18 @@ test "an unconfirmed herd may be anywhere on its route" {
     """
 }
 
+test "an unconfirmed move's row gives its latest news, even after a report that doesn't fit" {
+  var day = Day.new(sketch("ABCD", "AC"))
+  id = send(edit day, 0, 0, "A B C")
+  for (pasture, heard) in [("B", "B"), ("A", "A"), ("D", "A")] {
+    hear(edit day, id, pasture, 100)
+    expect whereabouts(day, 0).ends_with("due 09:30, last heard in {heard}, on A [g0.1] B [g0.2] C")
+  }
+
+  hear(edit day, id, "C", 100)
+  expect whereabouts(day, 0) == "C, its destination"
+}
+
 fn count_lines(day: Day) -> Text {
   day_report(day).cut_text("\n\n").1 else panic("no blank line")
 }
