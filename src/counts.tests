@@ -3,7 +3,7 @@ import ./farms { estancia, route }
 
 fn arrival(day: Day, move: MoveId, head: Head) -> Report {
   sighting = Sighting { pasture: day.moves[move].order.target(), head }
-  Report { move, sighting, is_stopped: false }
+  Report { move, location: :pasture(sighting), is_stopped: false }
 }
 
 fn drive(edit day: Day, herd: HerdId, names: Str, head: Head) {

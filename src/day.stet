@@ -13,8 +13,11 @@ pub type MoveId = Size
 // The route begins with the pasture that the herd is in, and ends with the one it's sent to.
 pub data Order { herd: HerdId, rider: RiderId, route: List<PlaceId> }
 
-// Where a rider says that the herd is, and how many head were counted there.
+// The pasture that a rider says the herd is in, and how many head were counted there.
 pub data Sighting { pasture: PlaceId, head: Head }
+
+// Where a rider says that the herd is. Nobody can count in a lane.
+pub type Location = pasture(Sighting) | lane(PlaceId)
 
 pub data Move {
   order: Order,
@@ -22,38 +25,59 @@ pub data Move {
   // same ones open.
   gates: List<GateId>,
   sent: Minute,
-  // The latest sighting on the way, until the move is confirmed.
-  news: Sighting? = none,
+  // Where the herd was last heard of on the way, until the move is confirmed.
+  news: PlaceId? = none,
+  // The latest count in that news. News from a lane leaves it, so that it can't hide a loss.
+  news_count: Sighting? = none,
   confirmed: Sighting? = none,
   // Counts that a later one corrected, oldest first.
   earlier_counts: List<Head> = [],
-  // The latest sighting that didn't fit this move, until a report that fits denies it.
-  doubt: Sighting? = none,
+  // The latest location that didn't fit this move, until a report that fits denies it.
+  doubt: Location? = none,
 }
 
 // Where a rider says that the herd is not. Reports carry no time, so this is all that tells the
 // answer to a doubt from an older report. Only a report that an earlier version saved denies
-// `any_pasture`.
-pub type Denial = nothing | pasture(PlaceId) | any_pasture
+// `any_place`.
+pub type Denial = nothing | place(PlaceId) | any_place
+
+// These were first saved when only a pasture could be denied.
+pub Denial is Json { place as "pasture", any_place as "any_pasture" }
 
 pub data Report {
   move: MoveId,
-  sighting: Sighting,
-  // Whether the rider said that the herd stays there.
+  location: Location,
+  // Whether the rider said that the herd stays in that pasture.
   is_stopped: Bool,
   denies: Denial = :nothing,
 }
 
 pub Report is Json {
+  version = 4
+
+  // In version 3 every report came from a pasture.
+  fn upgrade(take old: ReportV3) -> Report {
+    Report {
+      move: old.move,
+      location: :pasture(old.sighting),
+      is_stopped: old.is_stopped,
+      denies: old.denies,
+    }
+  }
+}
+
+data ReportV3 { move: MoveId, sighting: Sighting, is_stopped: Bool, denies: Denial = :nothing }
+
+pub ReportV3 is Json {
   version = 3
 
   // In version 2 any report that fit cleared up a doubt, and moves may have been sent since.
-  fn upgrade(take old: ReportV2) -> Report {
-    Report {
+  fn upgrade(take old: ReportV2) -> ReportV3 {
+    ReportV3 {
       move: old.move,
       sighting: old.sighting,
       is_stopped: old.is_stopped,
-      denies: :any_pasture,
+      denies: :any_place,
     }
   }
 }
@@ -74,7 +98,7 @@ data ReportV1 { move: MoveId, sighting: Sighting }
 pub ReportV1 is Json
 
 // A herd that was reported where it shouldn't be.
-pub data Stray { herd: HerdId, pasture: PlaceId }
+pub data Stray { herd: HerdId, place: PlaceId }
 
 pub data Sent { order: Order, minute: Minute }
 pub data Opened { passage: Passage, number: Int }
@@ -116,12 +140,14 @@ pub type Day {
   claim every id, move in @moves {
     move.confirmed is none or @history.any(event => says_herd_is_at_rest(event, id, move.order))
   }
-  claim every move in @moves { move.confirmed is none or move.news is none }
-  // No herd is left to ride on toward the pasture where another is in doubt.
+  claim every move in @moves {
+    move.confirmed is none or (move.news is none and move.news_count is none)
+  }
+  // No herd is left to ride on toward the place where another is in doubt.
   claim every doubted in @moves {
     every id, move in @moves {
       if doubted.doubt is some(seen)
-          and is_headed_for_stray(move, doubted.order.herd, seen.pasture) {
+          and is_headed_for_stray(move, doubted.order.herd, seen.place()) {
         @holds.has(id)
       }
     }
@@ -162,8 +188,13 @@ pub type Day {
 spec fn says_herd_is_at_rest(event: Event, id: Int, order: Order) -> Bool {
   event is :heard(report)
     and report.move == id
-    and order.route.has(report.sighting.pasture)
-    and (report.is_stopped or order.route.last() == report.sighting.pasture)
+    and report.location is :pasture(seen)
+    and order.route.has(seen.pasture)
+    and (report.is_stopped or order.route.last() == seen.pasture)
+}
+
+spec fn count_in(location: Location) -> Sighting? {
+  if location is :pasture(seen) { seen } else { none }
 }
 
 spec fn is_left_closed(farm: Farm, history: [Event], passage: Passage) -> Bool {
@@ -173,10 +204,10 @@ spec fn is_left_closed(farm: Farm, history: [Event], passage: Passage) -> Bool {
   is_left_closed(farm, history[..history.size - 1], passage)
 }
 
-pub spec fn is_headed_for_stray(move: Move, herd: Int, pasture: Int) -> Bool {
+pub spec fn is_headed_for_stray(move: Move, herd: Int, stray_place: Int) -> Bool {
   move.confirmed is none
     and move.order.herd != herd
-    and any place in move.order.route { place == pasture }
+    and any place in move.order.route { place == stray_place }
 }
 
 pub spec fn is_closed_on_route(day: Day, id: Int, passage: Passage) -> Bool {
@@ -239,6 +270,21 @@ pub fn Day.new(take farm: Farm) -> Day {
   Day { farm, positions, closures }
 }
 
+pub fn Location.place(self) -> PlaceId {
+  match self {
+    :pasture(sighting) => sighting.pasture
+    :lane(id) => id
+  }
+}
+
+// Whether the map has such a pasture, or such a lane.
+pub fn Location.is_on(self, farm: Farm) -> Bool {
+  match self {
+    :pasture(sighting) => farm.is_pasture(sighting.pasture)
+    :lane(id) => farm.is_lane(id)
+  }
+}
+
 pub fn Move.is_open(self) -> Bool { @confirmed is none }
 
 pub fn Move.needs_report(self) -> Bool { @is_open() or @doubt is not none }
@@ -270,12 +316,12 @@ pub table Refusal | message: Str {
 // A herd that was seen where it shouldn't be could be in any lane, so no route is known to be free.
 pub fn Day.is_in_doubt(self) -> Bool { @moves.any(move => move.doubt is not none) }
 
-// The unconfirmed move of another herd whose route has the report's pasture on it. There's at most
+// The unconfirmed move of another herd whose route has the report's place on it. There's at most
 // one, since such routes don't meet.
 pub fn Day.move_in_the_way(self, report: Report) -> MoveId? {
   herd = @moves[report.move].order.herd
   @moves.find_where(move => {
-    move.is_open() and move.order.herd != herd and move.order.route.has(report.sighting.pasture)
+    move.is_open() and move.order.herd != herd and move.order.route.has(report.location.place())
   })
 }
 
@@ -414,13 +460,14 @@ pub fn Day.open(edit self, passage: Passage, number: Int) -> Bool {
 pub type Verdict = noted | confirmed | recounted | repeated | doubted
 
 // Takes in a rider's report on a move. It ends the move, and frees the route, if the herd has
-// reached the target or has stopped on the route. Otherwise the rider may still be driving it.
+// reached the target or has stopped in a pasture of the route. Otherwise the rider may still be
+// driving it.
 pub fn Day.hear(edit self, report: Report) -> Verdict {
-  require report.move < @moves.size, @farm.is_pasture(report.sighting.pasture)
+  require report.move < @moves.size, report.location.is_on(@farm)
   spec id = report.move
-  spec seen = report.sighting
+  spec seen_in = report.location.place()
   spec before = old @moves[id]
-  spec is_on_open_route = before.is_open() and before.order.route.has(seen.pasture)
+  spec is_on_open_route = before.is_open() and before.order.route.has(seen_in)
 
   claim @history == old @history + [:heard(report)] and identical(@closures, old @closures)
 
@@ -432,18 +479,36 @@ pub fn Day.hear(edit self, report: Report) -> Verdict {
 
   // A report is doubted just when it puts the herd off its route, or away from where the move
   // ended.
-  claim (result == :doubted) == not (is_on_open_route or before.confirmed?.pasture == seen.pasture)
+  spec is_where_it_ended = report.location is :pasture(_) and before.confirmed?.pasture == seen_in
+  claim (result == :doubted) == not (is_on_open_route or is_where_it_ended)
+
+  // News takes the place of earlier news, but only a count takes the place of a count.
+  spec counted = count_in(report.location)
   claim if result == :doubted {
-    @moves[id] == Move { ..before, doubt: seen }
+    @moves[id] == Move { ..before, doubt: report.location }
   } else if result == :noted {
-    @moves[id] == Move { ..before, news: seen, doubt: @moves[id].doubt }
+    @moves[id] == Move {
+      ..before,
+      news: seen_in,
+      news_count: counted else before.news_count,
+      doubt: @moves[id].doubt,
+    }
   } else {
-    @moves[id].confirmed == seen and @moves[id].news is none
+    counted is not none and @moves[id].confirmed == counted and @moves[id].news is none
   }
 
-  // A report that fits clears up a doubt just when it denies that doubt's pasture.
+  // A report from a lane ends no move, and so frees no route.
+  claim if @farm.is_lane(seen_in) {
+    @positions == old @positions
+      and every other, move in old @moves { @moves[other].confirmed == move.confirmed }
+  }
+
+  // A herd in a lane that isn't reserved for its move stops all new moves.
+  claim if @farm.is_lane(seen_in) and not is_on_open_route { @is_in_doubt() }
+
+  // A report that fits clears up a doubt just when it denies that doubt's place.
   spec is_denied = before.doubt is some(doubt)
-    and (report.denies == :pasture(doubt.pasture) or report.denies == :any_pasture)
+    and (report.denies == :place(doubt.place()) or report.denies == :any_place)
   claim if result != :doubted {
     @moves[id].doubt == if is_denied { none } else { before.doubt }
   }
@@ -451,11 +516,11 @@ pub fn Day.hear(edit self, report: Report) -> Verdict {
   // A herd is only believed to have moved when its move is confirmed.
   claim every herd, pasture in old @positions {
     @positions[herd]
-      == if result == :confirmed and herd == before.order.herd { seen.pasture } else { pasture }
+      == if result == :confirmed and herd == before.order.herd { seen_in } else { pasture }
   }
 
   // A correction doesn't erase the count before it.
-  claim if before.confirmed is some(known) and result != :doubted and known.head != seen.head {
+  claim if before.confirmed is some(known) and result != :doubted and counted?.head != known.head {
     @moves[id].earlier_counts == before.earlier_counts + [known.head]
   } else {
     @moves[id].earlier_counts == before.earlier_counts
@@ -463,8 +528,8 @@ pub fn Day.hear(edit self, report: Report) -> Verdict {
 
   // A stray holds the move whose route it's on. That lasts until the move ends or no doubt is left.
   claim every other, move in @moves {
-    if result == :doubted and is_headed_for_stray(move, before.order.herd, seen.pasture) {
-      @holds.get(other) == Stray { herd: before.order.herd, pasture: seen.pasture }
+    if result == :doubted and is_headed_for_stray(move, before.order.herd, seen_in) {
+      @holds.get(other) == Stray { herd: before.order.herd, place: seen_in }
     } else if move.confirmed is none and @is_in_doubt() {
       @holds.get(other) == (old @holds).get(other)
     } else {
@@ -473,28 +538,35 @@ pub fn Day.hear(edit self, report: Report) -> Verdict {
   }
 
   @history.push(:heard(report))
-  sighting = report.sighting
-  if not @moves[report.move].fits(sighting.pasture) {
+  place = report.location.place()
+  if not @moves[report.move].fits(report.location) {
     if @move_in_the_way(report) is some(held) {
-      @holds[held] = Stray { herd: @moves[report.move].order.herd, pasture: sighting.pasture }
+      @holds[held] = Stray { herd: @moves[report.move].order.herd, place }
     }
 
-    @moves[report.move].doubt = sighting
+    @moves[report.move].doubt = report.location
     return :doubted
   }
 
-  if @moves[report.move].doubt is some(doubt) and report.denies.covers(doubt.pasture) {
+  if @moves[report.move].doubt is some(doubt) and report.denies.covers(doubt.place()) {
     @moves[report.move].doubt = none
     if @moves.all(move => move.doubt is none) { @holds.clear() }
   }
 
   edit move = @moves[report.move]
-  if move.is_open() and not report.is_stopped and sighting.pasture != move.order.target() {
-    move.news = sighting
+  :pasture(sighting) = report.location else {
+    move.news = place
+    return :noted
+  }
+
+  if move.is_open() and not report.is_stopped and place != move.order.target() {
+    move.news = place
+    move.news_count = sighting
     return :noted
   }
 
   move.news = none
+  move.news_count = none
   _ = @holds.swap_remove(report.move)
   known = replace(edit move.confirmed, sighting) else {
     @positions[move.order.herd] = sighting.pasture
@@ -506,14 +578,15 @@ pub fn Day.hear(edit self, report: Report) -> Verdict {
   :recounted
 }
 
-fn Move.fits(self, pasture: PlaceId) -> Bool {
-  if @confirmed is some(known) { known.pasture == pasture } else { @order.route.has(pasture) }
+fn Move.fits(self, location: Location) -> Bool {
+  known = @confirmed else return @order.route.has(location.place())
+  location is :pasture(sighting) and sighting.pasture == known.pasture
 }
 
-fn Denial.covers(self, pasture: PlaceId) -> Bool {
+fn Denial.covers(self, place: PlaceId) -> Bool {
   match self {
     :nothing => false
-    :pasture(denied) => denied == pasture
-    :any_pasture => true
+    :place(denied) => denied == place
+    :any_place => true
   }
 }

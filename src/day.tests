@@ -17,11 +17,15 @@ fn seen_in(name: Str, head: Head) -> Sighting {
 }
 
 fn report_on(move: MoveId, name: Str, head: Head, is_stopped: Bool = false) -> Report {
-  Report { move, sighting: seen_in(name, head), is_stopped }
+  Report { move, location: :pasture(seen_in(name, head)), is_stopped }
+}
+
+fn from_lane(move: MoveId, name: Str) -> Report {
+  Report { move, location: :lane(place(estancia(), name)), is_stopped: false }
 }
 
 fn Report.denying(self, name: Str) -> Report {
-  Report { ..self, denies: :pasture(place(estancia(), name)) }
+  Report { ..self, denies: :place(place(estancia(), name)) }
 }
 
 // Ana has been sent to park Novillos in Tajamar, and that's move 0.
@@ -116,7 +120,7 @@ test "only a report that fits and denies the latest doubt clears it up" {
   expect day.hear(report_on(0, "Norte", 120)) == :noted
   expect day.hear(report_on(0, "Tajamar", 120).denying("Monte")) == :confirmed
   expect day.hear(report_on(0, "Tajamar", 119).denying("Tajamar")) == :recounted
-  expect day.moves[0].doubt == seen_in("Sur", 120)
+  expect day.moves[0].doubt == :pasture(seen_in("Sur", 120))
   expect day.hear(report_on(0, "Cerro", 119).denying("Sur")) == :doubted
   expect day.hear(report_on(0, "Tajamar", 119).denying("Sur")) == :repeated
   expect day.is_in_doubt()
@@ -147,4 +151,36 @@ test "no move is sent through a gate or a lane that's closed" {
   day = Day.new(map_file.parse("{estancia_map.utf8_lossy()}closed {closed}"))
   expect day.refusal(order(novillos, ana, "Norte Callejón Tajamar"), nine) == :route_is_closed
   expect day.refusal(order(terneros, ana, "Bañado Monte"), nine) is none
+}
+
+test "a lane on the route is news, which frees nothing, even of what the herd has passed" {
+  var day = Day.new(estancia())
+  id = day.send(order(vaquillonas, ana, "Cerro Costa Callejón Tajamar"), nine)
+  expect day.hear(from_lane(id, "Callejón")) == :noted
+  expect day.moves[id].news == place(day.farm, "Callejón")
+  expect day.refusal(order(terneros, beto, "Bañado Costa Cerro"), nine) == :route_is_taken
+  expect day.refusal(order(terneros, ana, "Bañado Monte"), nine) == :rider_is_out
+  expect day.refusal(order(terneros, beto, "Bañado Monte"), nine) is none
+}
+
+test "a lane off the route stops all new moves, until a report that fits denies it" {
+  var day = day_with_one_move()
+  elsewhere = order(terneros, beto, "Bañado Monte")
+  fitting = each(from_lane(0, "Callejón"), report_on(0, "Norte", 120), report_on(0, "Tajamar", 120))
+  expect day.hear(from_lane(0, "Costa")) == :doubted
+  for report in [fitting, fitting.denying("Callejón"), fitting.denying("Monte")] {
+    expect day.hear(report) != :doubted
+    expect day.refusal(elsewhere, nine) == :herd_is_astray
+  }
+
+  expect day.hear(fitting.denying("Costa")) != :doubted
+  expect day.refusal(elsewhere, nine) is none
+}
+
+test "no lane fits a move that has ended, and so none clears up its doubt" {
+  var day = day_with_one_move()
+  expect day.hear(report_on(0, each("Norte", "Tajamar"), 120, is_stopped: true)) == :confirmed
+  expect day.hear(from_lane(0, "Callejón")) == :doubted
+  expect day.hear(from_lane(0, "Callejón").denying("Callejón")) == :doubted
+  expect day.refusal(order(terneros, beto, "Bañado Monte"), nine) == :herd_is_astray
 }

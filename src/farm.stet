@@ -48,10 +48,14 @@ pub fn Farm.is_pasture(self, place: PlaceId) -> Bool {
   @places.get(place) is some(found) and found.ground is not :lane
 }
 
+pub fn Farm.is_lane(self, place: PlaceId) -> Bool {
+  @places.get(place) is some(found) and found.ground is :lane
+}
+
 pub fn Farm.has_passage(self, passage: Passage) -> Bool {
   match passage {
     :gate(id) => id < @gates.size
-    :lane(id) => @places.get(id) is some(found) and found.ground is :lane
+    :lane(id) => @is_lane(id)
   }
 }
 

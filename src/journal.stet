@@ -44,7 +44,7 @@ fn replay(saved: Saved) -> Day {
     match event {
       :sent(sent) => _ = day.send(sent.order, sent.minute)
       :heard(report) => {
-        is_known = report.move < day.moves.size and day.farm.is_pasture(report.sighting.pasture)
+        is_known = report.move < day.moves.size and report.location.is_on(day.farm)
         if not is_known { fail JournalError.damaged }
         _ = day.hear(report)
       }

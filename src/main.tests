@@ -942,3 +942,40 @@ test "a gate that's closed the evening before is still closed when the day begin
     expect run_command("run map day", input: "").stderr == morning.stderr
   })
 }
+
+// Ana has move 1, with Vacas by Costa, and Beto has move 2, with Toros by Calle.
+const vacas_by_costa = `{"sent":{"order":{"herd":0,"rider":0,"route":[0,6,2,1]},"minute":420}}`
+const toros_by_calle = `{"sent":{"order":{"herd":1,"rider":1,"route":[3,5,4]},"minute":420}}`
+
+test "a version 3 report clears up just the doubt that it did, even once it's saved again"
+    with scenarios {
+  denied = each(0, 2)
+  events: List<Text> = [
+    vacas_by_costa,
+    toros_by_calle,
+    `{"heard":{"stet_version":3,"move":1,"sighting":{"pasture":2,"head":20},"is_stopped":false,"denies":"nothing"}}`,
+    `{"heard":{"stet_version":3,"move":1,"sighting":{"pasture":3,"head":20},"is_stopped":true,"denies":{"pasture":ID}}}`.replace(
+      "ID",
+      "{denied}",
+    ),
+  ]
+  with_costa_day(events.map(event => event[..]), () => {
+    before = run_command("report day").stdout
+    expect before.contains("Cerro, NOT in Isla") and before.contains("IN DOUBT") == (denied != 2)
+    expect run_command("confirm day 2 Toros Cerro 20").stdout.contains("already copied")
+    expect run_command("report day").stdout == before
+  })
+}
+
+test "a saved day is damaged if a report has a lane for a pasture, or the reverse" with scenarios {
+  report =
+    `{"heard":{"stet_version":4,"move":0,"location":PLACE,"is_stopped":false,"denies":"nothing"}}`
+  wrong = each(`{"lane":1}`, `{"lane":7}`, `{"pasture":{"pasture":6,"head":200}}`)
+  with_costa_day([vacas_by_costa, report.replace("PLACE", wrong)], () => {
+    expect run_command("report day") == refused("day.json is damaged")
+  })
+
+  with_costa_day([vacas_by_costa, report.replace("PLACE", `{"lane":6}`)], () => {
+    expect run_command("report day").stdout.contains("last heard in Costa")
+  })
+}

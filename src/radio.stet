@@ -27,7 +27,7 @@ pub table Garbled | message: Str {
 pub type Message = report(Report) | close(Passage) | open(Passage, number: Int?)
 
 pub fn parse(day: Day, line: [u8]) -> Message {
-  claim if succeeds and result is :report(report) { report.denies is not :any_pasture }
+  claim if succeeds and result is :report(report) { report.denies is not :any_place }
 
   words = line.words().list()
   is_closing = words is [word, ..] and word.equals_no_case_ascii("close")
@@ -60,7 +60,7 @@ fn passage_named(day: Day, kind: [u8], name_bytes: [u8]) -> Passage {
 // has to name both the move and its herd, so that one misheard digit can't free another rider's
 // route.
 fn parse_report(day: Day, line: [u8]) -> Report {
-  claim if succeeds { result.denies is not :any_pasture }
+  claim if succeeds { result.denies is not :any_place }
 
   words = (line.utf8() else fail Garbled.wrong_form).words().list()
   [number_text, herd, pasture_name, head_text, ..] = words else fail Garbled.wrong_form
@@ -79,12 +79,12 @@ fn parse_report(day: Day, line: [u8]) -> Report {
   pasture = pasture_named(day, pasture_name)
   head = parse_head(head_text) else fail Garbled.bad_count
   denies: Denial = if denied_name is some(name) {
-    :pasture(pasture_named(day, name))
+    :place(pasture_named(day, name))
   } else {
     :nothing
   }
 
-  Report { move, sighting: Sighting { pasture, head }, is_stopped, denies }
+  Report { move, location: :pasture(Sighting { pasture, head }), is_stopped, denies }
 }
 
 fn pasture_named(day: Day, name: Str) -> PlaceId {
@@ -144,8 +144,8 @@ spec fn spelled_instructions(day: Day, id: Int) -> [u8] {
 // How to clear up the move's doubt, if it has one. This ends each call and read-back.
 fn reminder(day: Day, id: MoveId) -> Text {
   doubt = day.moves[id].doubt else return ""
-  pasture = day.farm.places[doubt.pasture].name
-  " No new move starts until you report it again with \"not {pasture}\"."
+  place = day.farm.places[doubt.place()].name
+  " No new move starts until you report it again with \"not {place}\"."
 }
 
 // Asks for news of a move. The order may have been lost, so it's repeated if it's still safe to
@@ -232,7 +232,7 @@ pub fn warning_text(day: Day, warning: Warning) -> Text {
 fn hold_text(day: Day, id: MoveId) -> Text {
   stray = day.holds.get(id) else panic("only a held move is warned")
   "{address(day, id)}: hold {herd_name(day, id)}. {day.farm.herds[stray.herd].name} was reported in "
-    + "{day.farm.places[stray.pasture].name}, on your route."
+    + "{day.farm.places[stray.place].name}, on your route."
 }
 
 // A held herd isn't told to go back, since the stray may be behind it.
@@ -274,7 +274,7 @@ pub fn answers(day: Day, report: Report, verdict: Verdict, held_before: [MoveId]
   // The rider with a stray on the route is warned, straight after the read-back.
   spec stray = day.moves[report.move].order.herd
   claim every id, move in day.moves {
-    if verdict == :doubted and is_headed_for_stray(move, stray, report.sighting.pasture) {
+    if verdict == :doubted and is_headed_for_stray(move, stray, report.location.place()) {
       result.size > 1 and result[1] == warning_text(day, :hold(id))
     }
   }
@@ -296,10 +296,13 @@ pub fn answers(day: Day, report: Report, verdict: Verdict, held_before: [MoveId]
 // Reads a report back, so that the rider can tell whether it was heard right.
 fn answer_text(day: Day, report: Report, verdict: Verdict) -> Text {
   id = report.move
-  seen = "{herd_name(day, id)} in {day.farm.places[report.sighting.pasture].name}"
+  seen = "{herd_name(day, id)} in {day.farm.places[report.location.place()].name}"
   answer = match verdict {
-    :noted => "noted, {seen}, {describe_news_count(day, id, report.sighting)}. "
-      + `The route is still yours. If the herd stays there, report again and add "stopped".`
+    :noted => match report.location {
+      :pasture(sighting) => "noted, {seen}, {describe_news_count(day, id, sighting)}. "
+        + `The route is still yours. If the herd stays there, report again and add "stopped".`
+      :lane(_) => "noted, {seen}. The route is still yours."
+    }
     :confirmed => "copied, {seen}, {describe_count(day, id)}."
     :recounted => "corrected, {seen}, {describe_count(day, id)}."
     :repeated => "already copied, {seen}, {describe_count(day, id)}."

@@ -1,4 +1,4 @@
-import ./day { Order }
+import ./day { Location, Order }
 import ./farms { estancia, place, route, words_for }
 
 // Ana has been sent with Terneros, and then Beto with Novillos.
@@ -17,17 +17,17 @@ test "an order names the rider, the gates and the last time to start" {
 
 test "a report may have any spacing and capitals" {
   day = day_with_two_moves()
-  sighting = Sighting { pasture: place(day.farm, "Bañado"), head: 85 }
+  location: Location = :pasture(Sighting { pasture: place(day.farm, "Bañado"), head: 85 })
   expect parse_report(day, " 1  terneros\tBAÑADO 85 ")
-    == Report { move: 0, sighting, is_stopped: false }
+    == Report { move: 0, location, is_stopped: false }
   expect parse_report(day, "1 Terneros Bañado 85  {each("stopped", "STOPPED", "sToPPed")} ")
-    == Report { move: 0, sighting, is_stopped: true }
+    == Report { move: 0, location, is_stopped: true }
 
-  denies: Denial = :pasture(place(day.farm, "Sur"))
+  denies: Denial = :place(place(day.farm, "Sur"))
   expect parse_report(day, "1 Terneros Bañado 85 {each("not Sur", "NOT  sur")}")
-    == Report { move: 0, sighting, is_stopped: false, denies }
+    == Report { move: 0, location, is_stopped: false, denies }
   expect parse_report(day, "1 Terneros Bañado 85 Stopped Not SUR")
-    == Report { move: 0, sighting, is_stopped: true, denies }
+    == Report { move: 0, location, is_stopped: true, denies }
 }
 
 fn garbling_of(line: Str) -> Garbled? {

@@ -21,6 +21,6 @@ fn confirm_arrivals(edit day: Day, now: Int) {
     move = day.moves[id]
     if not move.is_open() or move.due(day.farm) > now { continue }
     sighting = Sighting { pasture: move.order.target(), head: counts.head_expected(day, id) }
-    _ = day.hear(Report { move: id, sighting, is_stopped: false })
+    _ = day.hear(Report { move: id, location: :pasture(sighting), is_stopped: false })
   }
 }

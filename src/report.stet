@@ -152,11 +152,7 @@ fn on_record(day: Day, herd: HerdId) -> Text {
   farm = day.farm
   if day.moves.find_where(move => move.is_open() and move.order.herd == herd) is some(id) {
     move = day.moves[id]
-    heard = if move.news is some(news) {
-      ", last heard in {farm.places[news.pasture].name}"
-    } else {
-      ""
-    }
+    heard = if move.news is some(place) { ", last heard in {farm.places[place].name}" } else { "" }
 
     return "UNCONFIRMED: move {id + 1} with {farm.riders[move.order.rider]}, "
       + "due {format_time(move.due(farm))}{heard}, "
@@ -185,18 +181,20 @@ fn move_title(day: Day, id: MoveId) -> Text {
   "Move {id + 1}, {herd} from {from} to {to} with {farm.riders[move.order.rider]}"
 }
 
-// This is none if the move's latest news matched, or every count since it was confirmed.
+// This is none if the move's latest count on the way matched, or every count since it was
+// confirmed.
 fn count_note(day: Day, id: MoveId) -> Text? {
   spec move = day.moves[id]
   claim if counts.change_in_move(day, id) != 0 and move.confirmed is some(seen) {
     result is some(note) and note.starts_with(spelled_count(day, id, seen))
   }
 
-  claim if move.news is some(seen) and seen.head != counts.latest_count(day, move.order.herd, id) {
+  claim if move.news_count is some(seen)
+      and seen.head != counts.latest_count(day, move.order.herd, id) {
     result is some(note) and note == spelled_news(day, id, seen)
   }
 
-  if day.moves[id].news is some(news) and news.head != counts.head_expected(day, id) {
+  if day.moves[id].news_count is some(news) and news.head != counts.head_expected(day, id) {
     pasture = day.farm.places[news.pasture].name
     return "on the way in {pasture}, {describe_news_count(day, id, news)}"
   }
@@ -211,7 +209,8 @@ fn count_note(day: Day, id: MoveId) -> Text? {
 
 fn doubt_note(day: Day, id: MoveId) -> Text? {
   doubt = try day.moves[id].doubt
-  "last reported in {day.farm.places[doubt.pasture].name} with {doubt.head} head, which doesn't fit"
+  count = if doubt is :pasture(sighting) { " with {sighting.head} head" } else { "" }
+  "last reported in {day.farm.places[doubt.place()].name}{count}, which doesn't fit"
 }
 
 // A herd is either in its pasture or somewhere on the route of an unconfirmed move, whose latest
@@ -224,8 +223,8 @@ spec fn tells_where(day: Day, herd: Int, text: [u8]) -> Bool {
     route = ", on " + spelled_route(day.farm, open.order.route, open.gates)
     return text.starts_with(mark + "UNCONFIRMED: ")
       and text.ends_with(route)
-      and if open.news is some(news) {
-        text.ends_with(", last heard in " + place_name(day.farm, news.pasture) + route)
+      and if open.news is some(place) {
+        text.ends_with(", last heard in " + place_name(day.farm, place) + route)
       }
   }
 
@@ -238,7 +237,7 @@ spec fn tells_where(day: Day, herd: Int, text: [u8]) -> Bool {
 // or until it has one, for the latest from on the way.
 spec fn lists_difference(day: Day, id: Int, text: [u8]) -> Bool {
   move = day.moves.get(id) else return false
-  seen = (move.confirmed else move.news) else return true
+  seen = (move.confirmed else move.news_count) else return true
   if seen.head == counts.latest_count(day, move.order.herd, id) { return true }
   note = if move.confirmed is none {
     spelled_news(day, id, seen)

@@ -1,4 +1,4 @@
-import ./day { Denial, Order, Report, Sighting }
+import ./day { Denial, Location, Order, Report, Sighting }
 import ./farms { estancia, place, route, sketch }
 
 fn send(edit day: Day, herd: HerdId, rider: Size, names: Str) -> MoveId {
@@ -6,15 +6,14 @@ fn send(edit day: Day, herd: HerdId, rider: Size, names: Str) -> MoveId {
 }
 
 // A report that fits also clears up the move's doubt.
-fn hear(edit day: Day, id: MoveId, pasture: Str, head: Size) {
-  sighting = Sighting { pasture: place(day.farm, pasture), head }
-  denies: Denial = if day.moves[id].doubt is some(doubt) {
-    :pasture(doubt.pasture)
-  } else {
-    :nothing
-  }
+fn hear_from(edit day: Day, id: MoveId, location: Location) {
+  denies: Denial = if day.moves[id].doubt is some(doubt) { :place(doubt.place()) } else { :nothing }
 
-  _ = day.hear(Report { move: id, sighting, is_stopped: false, denies })
+  _ = day.hear(Report { move: id, location, is_stopped: false, denies })
+}
+
+fn hear(edit day: Day, id: MoveId, pasture: Str, head: Size) {
+  hear_from(edit day, id, :pasture(Sighting { pasture: place(day.farm, pasture), head }))
 }
 
 test "the report says where each herd is, and which counts differed" {
@@ -86,6 +85,24 @@ test "only the latest news is listed, if its count differs, and only until the m
   }
 
   expect is_all_well(day)
+}
+
+test "news from a lane moves the herd's row on, but doesn't hide a count that was short" {
+  var day = Day.new(sketch("AxBC Ay", "AC"))
+  id = send(edit day, 0, 0, "A x B C")
+  hear(edit day, id, "A", 98)
+  for lane in ["x", "y"] { hear_from(edit day, id, :lane(place(day.farm, lane))) }
+  expect day_report(day) == """
+    Herd  Head  Where
+    AC     100  IN DOUBT: UNCONFIRMED: move 1 with R1, due 09:40, last heard in x, on A [g0.1] x [g0.2] B [g0.3] C
+
+    Move 1, AC from A to C with R1: on the way in A, 98 head, 2 short of 100.
+    Move 1, AC from A to C with R1: last reported in y, which doesn't fit.
+
+    """
+
+  hear(edit day, id, "B", 100)
+  expect count_lines(day) == "No confirmed count differs.\n"
 }
 
 test "news is compared with the herd's count before the move, even a corrected one" {
