@@ -314,3 +314,27 @@ test "a closure frees no route, and the herd may still arrive" {
   expect dispatcher.hear("1 AB B 100", 30) == ["R1, move 1: copied, AB in B, 100 head."]
   expect orders_at(edit dispatcher, 30).size == 1
 }
+
+test "a rider who answers from a lane, even a closed one, is called and warned as before" {
+  var silent = rider_in_a_lane()
+  if each(false, true) { _ = silent.hear("close lane x", 0) }
+  var answering = copy silent
+  for now in 0..=70 {
+    expect answering.hear("1 AB x", now)
+      == ["R1, move 1: noted, AB in x. The route is still yours."]
+    expect answering.warn_riders(now) == silent.warn_riders(now)
+    expect answering.call_riders(now) == silent.call_riders(now)
+  }
+}
+
+test "a late report from a lane holds the move that has been given that lane since" {
+  var dispatcher = Dispatcher.new(Day.new(sketch("AxB CxD", "AB CD")))
+  expect orders_at(edit dispatcher, 0).size == 1
+  _ = dispatcher.hear("1 AB B 100", 30)
+  expect orders_at(edit dispatcher, 30).size == 1
+  hold = "R1, move 2: hold CD. AB was reported in x, on your route."
+  expect after_read_back(edit dispatcher, "1 AB x", 31) == [hold]
+  expect dispatcher.warn_riders(40).is_empty() and dispatcher.warn_riders(41) == [hold]
+  expect after_read_back(edit dispatcher, "1 AB B 100 not x", 42)
+    == ["R1, move 2: your route is clear again."]
+}

@@ -247,6 +247,8 @@ table Concurrent | arguments: Str {
   first_move     | "confirm day 1 Terneros Monte 80"
   second_move    | "confirm day 2 Novillos Tajamar 120"
   report         | "report day"
+  from_lane      | "confirm day 2 Novillos Callejón"
+  stray_in_lane  | "confirm day 1 Terneros Callejón"
   close_gate     | "confirm day close gate Blanca"
   close_lane     | "confirm day close lane Costa"
   open_gate      | "confirm day open gate Blanca 1"
@@ -977,5 +979,92 @@ test "a saved day is damaged if a report has a lane for a pasture, or the revers
 
   with_costa_day([vacas_by_costa, report.replace("PLACE", `{"lane":6}`)], () => {
     expect run_command("report day").stdout.contains("last heard in Costa")
+  })
+}
+
+// What's printed for a day with both those moves.
+fn costa_report(vacas_heard: Str, toros: Str, counts: Str = "No confirmed count differs.") -> Text {
+  """
+    Herd   Head  Where
+    Vacas   200  UNCONFIRMED: move 1 with Ana, due 08:15, last heard in {vacas_heard}, on Sur [Paso] Costa [Puente] Bajo [Cimbra] Norte
+    Toros    20  {toros}
+
+    {counts}
+
+    """
+}
+
+fn toros_seen_in(lane: Str) -> Text {
+  "Move 2, Toros from Cerro to Isla with Beto: last reported in {lane}, which doesn't fit.\n"
+}
+
+test "confirm takes a lane on the route as news, and doubts any other" with scenarios {
+  in_sur = `{"heard":{"stet_version":3,"move":0,"sighting":{"pasture":0,"head":200},"is_stopped":false,"denies":"nothing"}}`
+  with_costa_day([vacas_by_costa, toros_by_calle, in_sur], () => {
+    out = "UNCONFIRMED: move 2 with Beto, due 07:40, on Cerro [Piedra] Calle [Molino] Isla"
+    expect run_command("confirm day 1 vacas COSTA") == unsettled(
+      "Ana, move 1: noted, Vacas in Costa. The route is still yours.\n\n"
+        + costa_report("Costa", out)
+    )
+    expect run_command("confirm day 1 Vacas Costa 200 stopped")
+      == refused("from a lane it's MOVE HERD LANE [not PLACE]")
+    expect run_command("confirm day 2 Toros Costa") == unsettled(
+      "Beto, move 2: Toros in Costa doesn't fit this move.{until_not("Costa")}\n"
+        + "Ana, move 1: hold Vacas. Toros was reported in Costa, on your route.\n\n"
+        + costa_report("Costa", "IN DOUBT: {out}")
+        + toros_seen_in("Costa")
+    )
+    expect run_command("confirm day 2 Toros Calle NOT costa") == unsettled(
+      "Beto, move 2: noted, Toros in Calle. The route is still yours.\n"
+        + "Ana, move 1: your route is clear again.\n\n"
+        + costa_report("Costa", out.replace("07:40, ", "07:40, last heard in Calle, "))
+    )
+
+    home = "Isla, its destination"
+    expect run_command("confirm day 2 Toros Isla 20") == unsettled(
+      "Beto, move 2: copied, Toros in Isla, 20 head.\n\n" + costa_report("Costa", home)
+    )
+    expect run_command("confirm day 2 Toros Calle") == unsettled(
+      "Beto, move 2: Toros in Calle doesn't fit this move.{until_not("Calle")}\n\n"
+        + costa_report("Costa", "IN DOUBT: {home}")
+        + toros_seen_in("Calle")
+    )
+    expect run_command("confirm day 2 Toros Isla 20 not Calle") == unsettled(
+      "Beto, move 2: already copied, Toros in Isla, 20 head.\n\n" + costa_report("Costa", home)
+    )
+
+    count = "198 head, 2 short of 200."
+    expect run_command("confirm day 1 Vacas Bajo 198") == unsettled(
+      "Ana, move 1: noted, Vacas in Bajo, {count} The route is still yours. "
+        + "If the herd stays there, report again and add \"stopped\".\n\n"
+        + costa_report(
+          "Bajo",
+          home,
+          "Move 1, Vacas from Sur to Norte with Ana: on the way in Bajo, {count}",
+        )
+    )
+  })
+}
+
+test "news from a lane, and a stray in one, survive a power cut" with scenarios {
+  with_estancia(() => {
+    first = start_command("run map day")
+    radio_after(
+      first,
+      5m,
+      "2 Novillos Norte 118\n2 Novillos Callejón\n1 Terneros Monte 85\n1 Terneros Callejón\n",
+    )
+    power_loss()
+    again = run_command("run map day", input: "1 Terneros Monte 85\n").stdout
+    expect again.starts_with(
+      "09:05 Beto, move 2: hold Novillos. Terneros was reported in Callejón,"
+    )
+    expect again.contains("due 09:55, last heard in Callejón, on Norte")
+    expect again.contains("on the way in Norte, 118 head, 2 short of 120.")
+
+    // The stray's report was waiting when the pasture for Vaquillonas came free.
+    expect not first.stdout().contains("move 3") and not again.contains("take ")
+    expect run_command("run map day", input: "1 Terneros Monte 85 not Callejón\n").stdout
+      .contains("take Vaquillonas")
   })
 }

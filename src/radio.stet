@@ -14,6 +14,7 @@ import ./report {
 
 pub table Garbled | message: Str {
   wrong_form      | "a report is MOVE HERD PASTURE HEAD [stopped] [not PASTURE]"
+  wrong_lane_form | "from a lane it's MOVE HERD LANE [not PLACE]"
   unknown_move    | "there's no such move"
   wrong_herd      | "that isn't the herd of that move"
   unknown_place   | "there's no such pasture"
@@ -56,40 +57,65 @@ fn passage_named(day: Day, kind: [u8], name_bytes: [u8]) -> Passage {
   :lane(lane else fail Garbled.unknown_lane)
 }
 
-// Reads a report such as "3 Novillos Sur 118", which may go on with "stopped" and "not Norte". It
-// has to name both the move and its herd, so that one misheard digit can't free another rider's
-// route.
+// Reads a report such as "3 Novillos Sur 118", which may go on with "stopped" and "not Norte", or
+// "3 Novillos Calle", which may go on with "not Norte". It has to name both the move and its herd,
+// so that one misheard digit can't free another rider's route.
 fn parse_report(day: Day, line: [u8]) -> Report {
-  claim if succeeds { result.denies is not :any_place }
+  claim if succeeds {
+    result.denies is not :any_place and result.location.is_on(day.farm)
+  }
 
   words = (line.utf8() else fail Garbled.wrong_form).words().list()
-  [number_text, herd, pasture_name, head_text, ..] = words else fail Garbled.wrong_form
+  [number_text, herd, place_name, ..] = words else fail Garbled.wrong_form
+  place = place_named(day, place_name)
+  if place is some(lane) and day.farm.is_lane(lane) {
+    denied_name = name_after_not(words[3..], :wrong_lane_form)
+    move = move_named(day, number_text, herd)
+    return Report {
+      move,
+      location: :lane(lane),
+      is_stopped: false,
+      denies: denial_of(day, denied_name),
+    }
+  }
+
+  head_text = words.get(3) else fail Garbled.wrong_form
   is_stopped = words[4..] is [word, ..] and word.equals_no_case_ascii("stopped")
-  denied_name: Str? = match words[if is_stopped { 5 } else { 4 }..] {
-    [] => none
-    [word, name] if word.equals_no_case_ascii("not") => name
-    else => fail Garbled.wrong_form
-  }
-
-  number = number_text.to_int() else fail Garbled.wrong_form
-  if not 1 <= number <= day.moves.size { fail Garbled.unknown_move }
-  move = number - 1
-  if not is_same_name(herd, herd_name(day, move)) { fail Garbled.wrong_herd }
-
-  pasture = pasture_named(day, pasture_name)
+  denied_name = name_after_not(words[if is_stopped { 5 } else { 4 }..], :wrong_form)
+  move = move_named(day, number_text, herd)
+  pasture = place else fail Garbled.unknown_place
   head = parse_head(head_text) else fail Garbled.bad_count
-  denies: Denial = if denied_name is some(name) {
-    :place(pasture_named(day, name))
-  } else {
-    :nothing
+  Report {
+    move,
+    location: :pasture(Sighting { pasture, head }),
+    is_stopped,
+    denies: denial_of(day, denied_name),
   }
-
-  Report { move, location: :pasture(Sighting { pasture, head }), is_stopped, denies }
 }
 
-fn pasture_named(day: Day, name: Str) -> PlaceId {
-  day.farm.places.find_where(place => place.ground is not :lane and is_same_name(place.name, name))
-    else fail Garbled.unknown_place
+// A report's last words are "not PLACE" or nothing. Any others are `garbled`.
+fn name_after_not(last_words: [Str], garbled: Garbled) -> Str? {
+  match last_words {
+    [] => none
+    [word, name] if word.equals_no_case_ascii("not") => name
+    else => fail garbled
+  }
+}
+
+fn move_named(day: Day, number_text: Str, herd: Str) -> MoveId {
+  number = number_text.to_int() else fail Garbled.wrong_form
+  if not 1 <= number <= day.moves.size { fail Garbled.unknown_move }
+  if not is_same_name(herd, herd_name(day, number - 1)) { fail Garbled.wrong_herd }
+  number - 1
+}
+
+fn denial_of(day: Day, denied_name: Str?) -> Denial {
+  name = denied_name else return :nothing
+  :place(place_named(day, name) else fail Garbled.unknown_place)
+}
+
+fn place_named(day: Day, name: Str) -> PlaceId? {
+  day.farm.places.find_where(place => is_same_name(place.name, name))
 }
 
 fn herd_name(day: Day, id: MoveId) -> Str { day.farm.herds[day.moves[id].order.herd].name }

@@ -30,6 +30,15 @@ test "a report may have any spacing and capitals" {
     == Report { move: 0, location, is_stopped: true, denies }
 }
 
+test "a report from a lane may have any spacing and capitals" {
+  day = day_with_two_moves()
+  location: Location = :lane(place(day.farm, "Callejón"))
+  expect parse_report(day, " 2  novillos\tCALLEJÓN ")
+    == Report { move: 1, location, is_stopped: false }
+  expect parse_report(day, "2 Novillos Callejón NOT costa")
+    == Report { move: 1, location, is_stopped: false, denies: :place(place(day.farm, "Costa")) }
+}
+
 fn garbling_of(line: Str) -> Garbled? {
   day = day_with_two_moves()
   _ = parse_report(day, line) catch reason { return reason }
@@ -42,7 +51,7 @@ test garbling_of {
   "2 Novillos Tajamar 1 20"                 => :wrong_form
   "2 Novillos Tajamar 120 stop"             => :wrong_form
   "2 Novillos Tajamar 120 not stopped"      => :unknown_place
-  "2 Novillos Tajamar 120 not Callejón"     => :unknown_place
+  "2 Novillos Tajamar 120 not Callejón"     => none
   "2 Novillos Tajamar 120 not"              => :wrong_form
   "2 Novillos Tajamar 120 nor Sur"          => :wrong_form
   "2 Novillos Tajamar 120 not Sur stopped"  => :wrong_form
@@ -54,9 +63,24 @@ test garbling_of {
   "3 Novillos Tajamar 120"                  => :unknown_move
   "1 Novillos Tajamar 120"                  => :wrong_herd
   "2 Novillos Taj 120"                      => :unknown_place
-  "2 Novillos Callejón 120"                 => :unknown_place
   "2 Novillos Tajamar -1"                   => :bad_count
   "2 Novillos Tajamar 99999999999999999999" => :bad_count
+  "2 Novillos Callejón"                     => none
+  "2 Novillos Callejón not Sur"             => none
+  "2 Novillos Callejón 120"                 => :wrong_lane_form
+  "2 Novillos Callejón stopped"             => :wrong_lane_form
+  "2 Novillos Callejón 120 not Sur"         => :wrong_lane_form
+  "2 Novillos Callejón stopped not Sur"     => :wrong_lane_form
+  "2 Novillos Callejón not"                 => :wrong_lane_form
+  "2 Novillos Callejón not Sur stopped"     => :wrong_lane_form
+  "3 Novillos Callejón 120"                 => :wrong_lane_form
+  "two Novillos Callejón"                   => :wrong_form
+  "3 Novillos Callejón"                     => :unknown_move
+  "1 Novillos Callejón"                     => :wrong_herd
+  "2 Novillos Callejón not Blanca"          => :unknown_place
+  "2 Novillos Tajamar not Callejón"         => :wrong_form
+  "2 Novillos Calle"                        => :wrong_form
+  "2 Novillos"                              => :wrong_form
 }
 
 fn answer_to(edit day: Day, line: Str) -> Text {
@@ -76,6 +100,11 @@ test "each report is read back" {
   expect answer_to(edit day, "2 Novillos Sur 120")
     == "Beto, move 2: Novillos in Sur doesn't fit this move. "
       + `No new move starts until you report it again with "not Sur".`
+  expect answer_to(edit day, "2 Novillos Callejón")
+    == "Beto, move 2: noted, Novillos in Callejón. The route is still yours. "
+      + `No new move starts until you report it again with "not Sur".`
+  expect answer_to(edit day, "2 Novillos Callejón not Sur")
+    == "Beto, move 2: noted, Novillos in Callejón. The route is still yours."
 }
 
 // What the line is read as, with a gate or a lane by its name on the map.
