@@ -42,10 +42,10 @@ data Drive {
 }
 
 // Where a herd that has broken away really is, and when its rider will have it back.
-data Stray { pasture: PlaceId, back_at: Int }
+data Stray { place: PlaceId, back_at: Int }
 
-// The pasture of a move's latest report that didn't fit, and the minute of its latest report.
-data Doubt { pasture: Text, last_heard: Int }
+// The place of a move's latest report that didn't fit, and the minute of its latest report.
+data Doubt { place: Text, last_heard: Int }
 
 // What a rider whose route had a stray reported on it has to be told, and by which minute.
 data Warning { text: Text, due: Int }
@@ -61,7 +61,7 @@ pub type Range {
   drives: List<Drive> = [],
   // Reports that are on their way, with the minute that each arrives.
   airborne: List<(Int, Text)> = [],
-  // Reports that got through, in order, and without any "not PASTURE".
+  // Reports that got through, in order, and without any "not PLACE".
   arrived: List<Text> = [],
   // The moves that are in doubt, by the reports that got through.
   doubts: Map<Int, Doubt> = Map(),
@@ -188,16 +188,17 @@ fn Range.pastures_of(self, drive: Drive) -> List<PlaceId> {
   drive.route.filter(place => @farm.places[place].ground is not :lane)
 }
 
-fn Range.wording(self, number: Int, herd: Size, pasture: PlaceId, head: Int) -> Text {
-  "{number} {@farm.herds[herd].name} {@farm.places[pasture].name} {head}"
+// Nobody can count in a lane.
+fn Range.wording(self, number: Int, herd: Size, here: PlaceId, head: Int) -> Text {
+  words = "{number} {@farm.herds[herd].name} {@farm.places[here].name}"
+  if @farm.places[here].ground is :lane { words } else { "{words} {head}" }
 }
 
-// A herd that's under way is in any pasture but its last, and may have stragglers.
+// A herd that's under way is in any place but its last, and may have stragglers.
 fn Range.news_of(edit self, drive: Drive) -> Text {
-  pastures = @pastures_of(drive)
-  pasture = pastures[@rng.below(pastures.size - 1)]
+  here = drive.route[@rng.below(drive.route.size - 1)]
   head = @heads[drive.herd] - @rng.below(3)
-  @wording(drive.number, drive.herd, pasture, head)
+  @wording(drive.number, drive.herd, here, head)
 }
 
 fn Range.set_out(edit self, number: Int, order: Str, now: Int) {
@@ -225,19 +226,19 @@ fn Range.set_out(edit self, number: Int, order: Str, now: Int) {
   })
 }
 
-// The pastures that have a stray herd in them.
-fn Range.strays(self) -> List<PlaceId> { @drives.filter_map(drive => drive.stray?.pasture) }
+// The places that have a stray herd in them.
+fn Range.strays(self) -> List<PlaceId> { @drives.filter_map(drive => drive.stray?.place) }
 
 fn Range.word_of_stray(self, drive: Drive) -> Text? {
-  @wording(drive.number, drive.herd, try drive.stray?.pasture, @heads[drive.herd])
+  @wording(drive.number, drive.herd, try drive.stray?.place, @heads[drive.herd])
 }
 
-// Now and then a herd breaks away into an empty pasture, during its latest drive or after it. Its
-// rider says so until that gets through, since no program could act on a stray that it's not told
-// of.
+// Now and then a herd breaks away into a lane or an empty pasture, during its latest drive or after
+// it. Its rider says so until that gets through, since no program could act on a stray that it's
+// not told of.
 fn Range.maybe_stray(edit self, now: Int) -> Text? {
   if @drives.is_empty() or not @happens(@luck.strays) { return none }
-  (index, pasture) = (@rng.below(@drives.size), @rng.below(@farm.places.size))
+  (index, here) = (@rng.below(@drives.size), @rng.below(@farm.places.size))
   drive = copy @drives[index]
   if drive.stray is not none or @drives[index + 1..].any(later => later.herd == drive.herd) {
     return none
@@ -246,9 +247,9 @@ fn Range.maybe_stray(edit self, now: Int) -> Text? {
   // A repeat of that "not" could clear up the new doubt, which README.md gives as a limit.
   if drive.has_denied { return none }
 
-  is_empty = not @positions.has(pasture) and not @strays().has(pasture)
-  if not @farm.is_pasture(pasture) or not is_empty or @fits(drive, pasture) { return none }
-  @drives[index].stray = Stray { pasture, back_at: now + 1 + @rng.below(40) }
+  is_empty = not @positions.has(here) and not @strays().has(here)
+  if not is_empty or @fits(drive, here) { return none }
+  @drives[index].stray = Stray { place: here, back_at: now + 1 + @rng.below(40) }
   @word_of_stray(@drives[index])
 }
 
@@ -265,9 +266,7 @@ pub fn Range.ride(edit self, now: Int) {
     if drive.ends != now { continue }
 
     // Only a warning that the radio lost can let a herd be driven in with a stray.
-    if @luck.radio == 0 {
-      expect not @strays().any(pasture => drive.route.has(pasture))
-    }
+    if @luck.radio == 0 { expect not @strays().any(here => drive.route.has(here)) }
 
     pastures = @pastures_of(drive)
     is_cut_short = drive.is_turning_back or @happens(@luck.trail)
@@ -282,14 +281,16 @@ pub fn Range.ride(edit self, now: Int) {
   }
 }
 
-// Now and then a rider names a pasture that isn't on the route.
+// Now and then a rider names a pasture or a lane that isn't on the route.
 fn Range.maybe_slip(edit self, drive: Drive, report: Text) -> Text {
   if not @happens(@luck.slips) { return report }
   wrong = @rng.below(@farm.places.size)
-  if drive.route.has(wrong) or @farm.places[wrong].ground is :lane { return report }
-  var words = report.words().map(word => Text(word))
-  words[2] = @farm.places[wrong].name
-  words.join(" ")
+  if drive.route.has(wrong) { return report }
+  (said, denied) = report.cut_text(" not ")
+  var slip = @wording(drive.number, drive.herd, wrong, count_in(said) else @heads[drive.herd])
+  if said.ends_with(" stopped") and @farm.is_pasture(wrong) { slip.add(" stopped") }
+  if denied is some(name) { slip.add(" not {name}") }
+  slip
 }
 
 // The radio loses, delays and repeats reports, and garbles their move numbers.
@@ -317,18 +318,18 @@ pub fn Range.note_arrival(edit self, line: Text, now: Int) {
   (report, denied) = line.cut_text(" not ")
   @arrived.push(report)
   drive = @drives.first_where(drive => report.starts_with("{drive.number} ")) else return
-  pasture = pasture_in(report)
-  if not @fits(drive, place(@farm, pasture)) {
-    @doubts[drive.number] = Doubt { pasture, last_heard: now }
+  name = place_in(report)
+  if not @fits(drive, place(@farm, name)) {
+    @doubts[drive.number] = Doubt { place: name, last_heard: now }
     for other in @drives {
-      if other.herd == drive.herd or not other.route.has(place(@farm, pasture)) { continue }
+      if other.herd == drive.herd or not other.route.has(place(@farm, name)) { continue }
       (held, stray) = (@farm.herds[other.herd].name, @farm.herds[drive.herd].name)
-      text = ": hold {held}. {stray} was reported in {pasture}, on your route."
+      text = ": hold {held}. {stray} was reported in {name}, on your route."
       @warnings[other.number] = Warning { text, due: now }
     }
   } else if edit @doubts.get(drive.number) is some(doubt) {
     doubt.last_heard = now
-    if denied == doubt.pasture[..] { _ = @doubts.swap_remove(drive.number) }
+    if denied == doubt.place[..] { _ = @doubts.swap_remove(drive.number) }
   }
 
   for other in @drives {
@@ -348,16 +349,18 @@ pub fn Range.expect_riders_warned(self, now: Int) {
   expect @closure_warnings.all((_, due) => due > now)
 }
 
-// Whether the drive's herd could be in that pasture, by the reports that have got through.
-fn Range.fits(self, drive: Drive, pasture: PlaceId) -> Bool {
+// Whether the drive's herd could be in that place, by the reports that have got through.
+fn Range.fits(self, drive: Drive, here: PlaceId) -> Bool {
   if drive.outcome is some(outcome) and @arrived.has(outcome) {
-    return @farm.places[pasture].name == pasture_in(outcome)
+    return @farm.places[here].name == place_in(outcome)
   }
 
-  drive.route.has(pasture)
+  drive.route.has(here)
 }
 
-fn pasture_in(report: Str) -> Str { report.words().get(2) else panic("no pasture in {report}") }
+fn place_in(report: Str) -> Str { report.words().get(2) else panic("no place in {report}") }
+
+fn count_in(report: Str) -> Int? { (try report.words().get(3)).to_int() }
 
 // Whether an answer from on the way got through after the drive's outcome did. Nothing tells that
 // from a correction, so the rider has to give the outcome again.
@@ -373,7 +376,7 @@ pub fn Range.last_words(edit self) -> List<Text> {
   @drives.filter_map(drive => {
     outcome = try drive.outcome
     if @arrived.has(outcome) and @doubts.get(drive.number) is some(doubt) {
-      return "{outcome} not {doubt.pasture}"
+      return "{outcome} not {doubt.place}"
     }
 
     if @is_contradicted(drive) { outcome } else { none }
@@ -385,6 +388,7 @@ pub fn Range.last_words(edit self) -> List<Text> {
 pub fn Range.expect_true_report(self, report: Str) {
   @expect_doubts_in(report)
   @expect_closures_in(report)
+  @expect_news_in(report)
   for herd, row in report.lines()[1..1 + @farm.herds.size] {
     pasture = @farm.places[@positions[herd]].name
     if row.contains("UNCONFIRMED") {
@@ -400,6 +404,33 @@ pub fn Range.expect_true_report(self, report: Str) {
     line = report.lines().first_where(line => line.starts_with("Move {drive.number}, ")) else ""
     expect line.contains(" head, {drive.lost} short of ") == (drive.lost > 0)
     expect line.contains(" head, {-drive.lost} over ") == (drive.lost < 0)
+  }
+}
+
+fn Range.expect_news_in(self, report: Str) {
+  for row in report.lines() {
+    if row.contains("UNCONFIRMED") { @expect_news_of_row(report, row) }
+  }
+}
+
+// An unconfirmed move's row has the last place on its route that got through. The last count from
+// there is listed if it's off, whatever has come from a lane since.
+fn Range.expect_news_of_row(self, report: Str, row: Str) {
+  number = between(row, "UNCONFIRMED: move ", " ")
+  route = between(row, ", on ", "\n").words().list()
+  news = @arrived.filter(line => line.starts_with("{number} ") and route.has(place_in(line)))
+  heard = if news.last() is some(line) { ", last heard in {place_in(line)}" } else { "" }
+  expect between(row, ", due ", ", on ")[5..] == heard
+
+  listed = report.lines()
+    .filter(line => line.starts_with("Move {number}, ") and line.contains(": on the way "))
+  head = row.words().get(1) else panic("no count in {row}")
+  if news.last_where(line => count_in(line) is not none) is some(counted)
+      and count_in(counted) is some(count)
+      and count != head.to_int() {
+    expect listed is [line] and line.contains(" in {place_in(counted)}, {count} head, ")
+  } else {
+    expect listed.is_empty()
   }
 }
 
@@ -450,7 +481,10 @@ fn live_a_day(farm: Farm, luck: Luck, seed: u32) -> (Day, Range) {
     if range.happens(luck.restarts) { dispatcher = Dispatcher.new(dispatcher.day) }
     range.ride(now)
     while range.next_report(now) is some(report) {
-      for answer in dispatcher.hear(report, now) { range.hear(answer, now) }
+      for answer in dispatcher.hear(report, now) {
+        if answer.contains(": noted, ") { range.expect_news_in(day_report(dispatcher.day)) }
+        range.hear(answer, now)
+      }
     }
 
     orders = dispatcher.send_moves(now)

@@ -48,10 +48,12 @@ for line in program.stdout:
         unconfirmed[number] = (herd, route)
         most_at_once = max(most_at_once, len(unconfirmed))
         program.stdin.write(f"{number} {herd} {route[0]} 99\n")  # This is only news.
+        program.stdin.write(f"{number} {herd} {route[1]}\n")  # So is this, from a lane.
         program.stdin.write(f"{number} {herd} {route[-1]} 100\n")
     elif answer := re.search(r"move (\d+): copied", line):
         herd, route = unconfirmed.pop(answer[1])
         positions[herd] = route[-1]
+    assert "Say again" not in line and "doesn't fit" not in line, line
 
 assert program.wait() == 0
 assert positions == destinations
