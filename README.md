@@ -41,7 +41,8 @@ home. `plan` shows that move, and still says why the herd isn't home.
 
 ## The radio
 `run` prints what to say on the radio, with the gates in brackets. Type each rider's report as
-`MOVE HERD PASTURE HEAD [stopped] [not PASTURE]`, or have a radio bridge write it to standard input.
+`MOVE HERD PASTURE HEAD [stopped] [not PLACE]`, or from a lane as `MOVE HERD LANE [not PLACE]`, or have a
+radio bridge write it to standard input. A place is a pasture or a lane.
 
     09:00 Ana, move 1: take Terneros, 85 head, Bañado [Cimbra] Monte. About 35 min. Don't start after 19:24.
     1 Terneros Monte 84
@@ -55,13 +56,17 @@ may have the word `stopped` after its count, in any capitals. The rule is the sa
 |-|-|-|
 | The move's last pasture | Ends the move | Ends the move |
 | Any other pasture of the route, including the first | Is only news | Ends the move there |
+| A lane of the route, with no count | Is only news | Is garbled, as it is with a count |
 
     2 Novillos Norte 118
     09:40 Beto, move 2: noted, Novillos in Norte, 118 head, 2 short of 120. The route is still yours. If the herd stays there, report again and add "stopped".
+    2 Novillos Callejón
+    09:50 Beto, move 2: noted, Novillos in Callejón. The route is still yours.
 
 - After news the move is still unconfirmed, its rider is still out, and calls go on. News survives a
-  restart. If the latest news has a count that differs, the day's report lists it as "on the way". The
-  report that ends the move replaces all its news.
+  restart. The herd's row in the day's report gives the latest, as `last heard in Callejón`.
+- If the latest count in a move's news differs, the day's report lists it as "on the way", even after news
+  from a lane. The report that ends the move replaces all its news.
 - A rider who won't leave, has turned back or has stopped on the way adds `stopped`, and the day is
   planned again from there. The route may go to another herd at once, so that rider mustn't ride on.
 - The word makes no difference off the route, or once the move has ended.
@@ -73,18 +78,19 @@ may have the word `stopped` after its count, in any capitals. The rule is the sa
   haven't started or said "stopped"`.
 
 **A report that puts a herd where it shouldn't be puts its move in doubt, and stops all new moves.** That
-holds as soon as it has come in, even if other reports are waiting ahead of it.
+holds as soon as it has come in, even if other reports are waiting ahead of it. It goes for a lane off the
+route too, and for any lane once the move has ended.
 
     1 Terneros Bañado 84
     09:42 Ana, move 1: Terneros in Bañado doesn't fit this move. No new move starts until you report it again with "not Bañado".
     1 Terneros Monte 84 not Bañado
 
-- A doubt is cleared up only by a report on that move which fits, and whose `not` names the pasture of
+- A doubt is cleared up only by a report on that move which fits, and whose `not` names the place of
   the move's latest report that didn't. Each read-back and call about the move says which that is.
-- Any other report that fits is recorded as usual, but the doubt stays. Otherwise `not PASTURE`, in any
-  capitals, makes no difference, though an unknown pasture is garbled.
+- Any other report that fits is recorded as usual, but the doubt stays. Otherwise `not PLACE`, in any
+  capitals, makes no difference, though an unknown place is garbled.
 
-If the pasture is on the route of another herd's unconfirmed move, the read-back is followed by a warning:
+If the place is on the route of another herd's unconfirmed move, the read-back is followed by a warning:
 
     09:42 Beto, move 2: hold Novillos. Terneros was reported in Tajamar, on your route.
 
@@ -121,14 +127,14 @@ again.
 - `plan` and the day's report end with everything that's still closed, and how to open it.
 
 ## Limits
-- **A repeated `not` report can clear up a later doubt about the same pasture.** If a herd strays into
+- **A repeated `not` report can clear up a later doubt about the same place.** If a herd strays into
   Bañado twice on one move, the radio's repeat of the first `not Bañado` lets new moves start.
 - **A repeated `close` that comes after the opening closes it again,** under a new number.
 - **A line that comes in while the run is planning, or answering earlier ones, is read when that's done.** On
   a large farm an order may go out in those seconds. If it goes through what the line closes, its rider is warned.
 - **News that's delayed until after its move has ended is taken as a correction.** From the same pasture
-  its count replaces the last, and from another it puts the move in doubt. Either way it's read back, and
-  the rider has to give the last report again.
+  its count replaces the last, and from another, or from a lane, it puts the move in doubt. Either way it's
+  read back, and the rider has to give the last report again.
 - **If the radio closes in the middle of a line,** the part that came is taken as a whole report, so a count
   of 85 that's cut to 8 is recorded as 77 short.
 - **The planner's searches have a limit,** of a second or two each. On a large farm that's tangled or short of
@@ -143,14 +149,16 @@ These hold for any map, and whatever the riders report.
 - No two herds are on record in the same pasture. An unconfirmed move shares no lane, pasture or rider
   with another, and its route has no other herd on it.
 - A move's route never changes. It stays reserved until a report puts its herd in the route's last
-  pasture, or says that it has stopped on the route, and such a report always ends the move.
+  pasture, or says that it has stopped in another of its pastures, and such a report always ends the move.
+- A report from a lane ends no move, and frees none of its route. It's news if the lane is on the route of
+  that unconfirmed move, and otherwise it doesn't fit. News from a lane leaves the latest count as it was.
 - Every move is expected to end at water before dark, by the map's minutes and the minute in which
   it was planned.
 - A report doesn't fit just when it puts a herd off its route, or away from where its move ended. Once
   one is on record, no move is sent until it's cleared up.
-- A doubt is cleared up just by a report on its move that fits and denies its pasture. The one exception is
+- A doubt is cleared up just by a report on its move that fits and denies its place. The one exception is
   a report that an earlier version saved, and no line from the radio or `confirm` is read as one of those.
-- A report that doesn't fit holds any other herd's unconfirmed move whose route has that pasture. The move
+- A report that doesn't fit holds any other herd's unconfirmed move whose route has that place. The move
   is held, with its latest stray, just until it ends or no doubt is left.
 - No move is sent through a gate or lane that's closed. It takes the first open gate between each two places,
   and its gates never change. What's closed is just what the map and the day's history leave closed.
@@ -180,7 +188,7 @@ These hold for any map, and whatever the riders report.
 
 **The dusk report** (src/report.stet, src/main.stet). A run that ends without an error prints it.
 - Every herd has a row, with its latest count, and its pasture or else the route of its unconfirmed
-  move. The row says IN DOUBT just when one of that herd's moves is in doubt.
+  move, with the place of any latest news. The row says IN DOUBT just when one of that herd's moves is in doubt.
 - Every count that differs is listed against its move, with the difference. That's the final count, or
   until there's one, the latest from on the way.
 - The proof stops at the rows' cells. A library lays them out as a table, which is only tested.
@@ -199,11 +207,11 @@ its minute comes. A saved day goes through the check too, as it's read.
 - That riders are told when their route is clear again, and that `confirm` prints the same lines as a run.
 - The rest of the wording: read-backs, warnings and their order, the sentence on clearing up a doubt, the
   answers to `close` and `open`, `plan`'s table, and in the dusk report the destinations, earlier counts,
-  details of a doubt and what's still closed, and that no count is listed that shouldn't be.
-- Whole days, against simulated riders who keep their own account of the herds. They answer calls on the
-  way, stop short, lose animals and name pastures off their route, over a radio that loses, delays and
-  repeats messages, or delivers them in bursts. On some days the run is killed or loses power, and is
-  started again. Some herds really stray, and once that's reported no move may start until they're back.
+  details of a doubt and what's still closed, and that no news or count is listed that shouldn't be.
+- Whole days, against simulated riders who keep their own account of the herds. They answer calls on the way,
+  from pastures and lanes, stop short, lose animals and name places off their route, over a radio that loses,
+  delays and repeats messages, or delivers them in bursts. On some days the run is killed or loses power, and
+  is started again. Some herds really stray, and once that's reported no move may start until they're back.
   Every rider with a stray on the route has to be warned at once, and every ten minutes. No herd strays once
   its rider has said `not` on that move, because of the first limit above. On some days gates and lanes are
   closed and opened over the same radio. No order may name one that's closed, and a rider who's out that way
