@@ -143,7 +143,9 @@ again.
   nothing of the routes that are reserved. Only the missing "going on with the day" shows it.
 
 ## What's proved
-These hold for any map, and whatever the riders report.
+These hold for any map, and whatever the riders report. The steps between the parts are only tested: that
+each line from the radio or `confirm` reaches the record, and that each order, answer and warning is passed
+on to be printed, along with the latest record.
 
 **The record** (src/day.stet, src/counts.stet). Every move goes through one check when it's sent.
 - No two herds are on record in the same pasture. An unconfirmed move shares no lane, pasture or rider
@@ -154,12 +156,13 @@ These hold for any map, and whatever the riders report.
   that unconfirmed move, and otherwise it doesn't fit. News from a lane leaves the latest count as it was.
 - Every move is expected to end at water before dark, by the map's minutes and the minute in which
   it was planned.
-- A report doesn't fit just when it puts a herd off its route, or away from where its move ended. Once
-  one is on record, no move is sent until it's cleared up.
-- A doubt is cleared up just by a report on its move that fits and denies its place. The one exception is
-  a report that an earlier version saved, and no line from the radio or `confirm` is read as one of those.
-- A report that doesn't fit holds any other herd's unconfirmed move whose route has that place. The move
-  is held, with its latest stray, just until it ends or no doubt is left.
+- A report fits unless it puts a herd off its route, or away from where its move ended. One that doesn't
+  fit puts its move in doubt, and no move is sent while any is in doubt.
+- A move keeps only its latest doubt, so the place of an earlier one never has to be denied.
+- A report on that move clears up the doubt if it fits and its `not` names the doubt's place. Nothing else
+  does, except a report that was saved before reports could say `not`.
+- A report that doesn't fit holds any other herd's unconfirmed move whose route has that place. The hold
+  lasts until that move ends or no doubt is left, and no longer.
 - No move is sent through a gate or lane that's closed. It takes the first open gate between each two places,
   and its gates never change. What's closed is just what the map and the day's history leave closed.
 - Closing or opening changes no move, and no herd's place. An `open` works just when it has the number of
@@ -178,19 +181,23 @@ These hold for any map, and whatever the riders report.
 **The radio** (src/radio.stet, src/dispatcher.stet, src/session.stet).
 - Each move that's sent gets one order. It names that move's rider, herd and count, every place of the
   reserved route with the gates between, and the last minute to start.
-- A call repeats that order just when the move is unconfirmed, nothing is in doubt, nothing on its
-  route is closed, and there's still the daylight.
+- A call repeats that order if the move is unconfirmed, nothing is in doubt, nothing on its route is
+  closed, and there's still the daylight. Otherwise it doesn't.
 - When a report holds a move, its answer includes the warning to that rider. So does an answer that says a gate
-  or lane of an unconfirmed move is closed. When warnings are repeated, a hold or such a closure is only passed
-  over if its next one isn't due. Setting that time is only tested.
+  or lane of an unconfirmed move is closed.
+- Each round of warnings has every one that's due. That they fall due every ten minutes is only tested.
 - Before a batch of messages is printed, the day's history is written, if it has grown. Reading it back
-  skips no event. That the run's loop passes on every message, with the day that it came from, is only tested.
+  skips no event.
 
-**The dusk report** (src/report.stet, src/main.stet). A run that ends without an error prints it.
-- Every herd has a row, with its latest count, and its pasture or else the route of its unconfirmed
-  move, with the place of any latest news. The row says IN DOUBT just when one of that herd's moves is in doubt.
-- Every count that differs is listed against its move, with the difference. That's the final count, or
-  until there's one, the latest from on the way.
+**The dusk report** (src/report.stet, src/main.stet). A run that ends without an error prints it. That the run
+ends when it's dark is only tested.
+- Every herd has a row, with its last confirmed count, or else the map's. A count from on the way doesn't change it.
+- The row gives the herd's pasture, or the route of its unconfirmed move and where on it the herd was last
+  heard of. It says IN DOUBT if one of that herd's moves is in doubt, and not otherwise.
+- If a move's final count differs, it's listed against that move, with the difference. Until there's a final
+  count, the same goes for the latest from a pasture on the route.
+- **A count in a report that doesn't fit isn't covered.** It's shown only until that doubt is replaced or cleared
+  up, even by a report from a lane, which has no count. See bug 1 in [REVIEWS.md](REVIEWS.md).
 - The proof stops at the rows' cells. A library lays them out as a table, which is only tested.
 
 ## What's checked at run time
