@@ -80,3 +80,102 @@ Each of these was seen, and could hurt, but follows a ticket, README.md or NOTES
 
 Planning 30 swaps between inner and outer pastures (60 herds, 120 pastures) took 5.4 s, where README.md says
 about two.
+
+## 2027-01-09, a second review, at 16cf39b
+The code is the same as above, so bugs 1 and 2 are still open. This review looked where that one didn't.
+
+### What was tried
+- Days that don't run to time, played through the dispatcher by a throwaway caller: about 5,400 with riders who
+  are early, late or silent, and 3,000 with riders who stop short while gates close and open. None crashed, and on
+  the 3,000 no herd with a clear way home, or from a dry pasture to water, was left standing with all riders in.
+- Whether separate moves run together, on 3,000 generated plans and on farms made of copies of one corner.
+- `plan` on generated farms of 4 to 6 herds, more than the tests compare, with a long day. It got all home
+  whenever a search of my own could, one move at a time.
+- 600 days that were saved by five earlier versions, each built from its commit. All opened with the same
+  report, apart from `last heard in`, and took new reports.
+- On the built program: lines that come in pieces, CR LF, a byte-order mark, Latin-1, NULs, a line of 50 MB,
+  3,000 repeats, control characters in a map's comments, closed input, a full disk for the output, SIGTERM and
+  SIGHUP, and eight ways to give `TZ`. Nothing was lost or misread.
+
+### Bugs
+**3. A move waits for hours on land that it doesn't use, while a rider stands idle.** No gate joins the two
+halves of this farm:
+
+    dark 20:00
+    rider Ana
+    rider Beto
+    lane Calle 120
+    pasture Norte water 15
+    pasture Sur water 15
+    pasture Este water 15
+    pasture Oeste water 15
+    gate a Norte Calle
+    gate b Sur Calle
+    gate c Este Calle
+    gate d Oeste Calle
+    pasture Cerro water 10
+    pasture Tajamar water 10
+    pasture Monte water 10
+    pasture Bajo water 10
+    gate e Cerro Tajamar
+    gate f Tajamar Monte
+    gate g Tajamar Bajo
+    herd Novillos 100 Norte Sur
+    herd Vacas 100 Este Oeste
+    herd Toros 30 Cerro Monte
+    herd Terneros 30 Tajamar Tajamar
+
+- Right: Beto starts at 07:00, and has Toros and Terneros home at 08:10, as `plan` shows without Vacas. Vacas
+  have to wait for Calle in any case, and Ana is free when it is. SPEC.md says that separate moves run together.
+- Seen: `plan --start 07:00` gives Beto nothing until 09:30. If Ana is silent, he gets his first order at 13:30,
+  through the caller. It's the same in real time, with Calle 3, every pasture 1 and dark at 07:20: Ana is sent at
+  07:00, and Beto at 07:09.
+- **It keeps a herd from water too.** Leave out Terneros, and make Cerro and Monte dry. Toros are 20 minutes from
+  Tajamar, but wait until 09:30, or 13:30 if Ana is silent. NOTES.md only has a dry herd wait for a lane or a
+  rider that another move needs, and none needs Beto before 09:30.
+- It's worse with more tangles. Take 8 lanes of 5 minutes in a row. Each has two spares, an outer pasture and an
+  inner one behind that, all watered and of 10 minutes. The outer and inner herds swap, which takes one rider two
+  hours. With 4 riders all can be home at 11:00, but the plan starts one move at 07:00, and ends at 15:25. With
+  dark at 14:00 it leaves two herds in spares, and so does an on-time run through the caller. That loss may come
+  under the searches' limit, but 3 such swaps with 3 riders also start with one move, and take four hours.
+
+**4. A herd that stepped aside loses its home for the night, to a herd that's only passing through.** Start
+this map at 07:00. Confirm Beto's moves on time, and let Ana stay silent:
+
+    dark 07:20
+    rider Ana
+    rider Beto
+    lane Calle 3
+    pasture Norte water 1
+    pasture Sur water 1
+    pasture Cerro dry 2
+    pasture Bajo water 1
+    pasture Monte water 1
+    gate a Norte Calle
+    gate b Sur Calle
+    gate c Bajo Calle
+    gate d Cerro Bajo
+    gate e Monte Bajo
+    herd Vacas 200 Norte Sur
+    herd Toros 30 Cerro Norte
+    herd Terneros 85 Bajo Bajo
+
+- Right: Terneros, who step aside to Monte for Toros, are back in Bajo by dark. NOTES.md says that such a herd
+  "comes before all the others", and is "brought back even if others then don't get home". Their way back was
+  free, with Beto idle, from 07:02.
+- Seen, in real time: at 07:08, with Ana already overdue, the run says `Beto, move 3: take Toros, 30 head, Cerro
+  [d] Bajo.` Toros can only leave Bajo by Ana's lane. The day ends with `Toros 30 Bajo, NOT in Norte` and
+  `Terneros 85 Monte, NOT in Bajo`.
+- It isn't a matter of a tight day. Through the caller, with Calle 40, pastures of 10 to 15 and dark at 20:00,
+  the same order goes out at 13:15, when Ana is five hours overdue and Terneros have waited for six.
+- Toros do get water by it. If the owner prefers that, it's the rule in NOTES.md that has to change.
+
+### For the owner to decide
+- **A silent rider can have a herd driven out and straight back.** With water in bug 4's Cerro, Toros are sent to
+  Bajo, and in the minute that they're confirmed there, back to Cerro. On one generated farm, a herd was driven
+  through four extra moves while one rider was late. Both were seen through the caller.
+- **Nothing says that two herds may have mixed, if one of them is standing.** On examples/estancia.txt,
+  `1 Terneros Sur 85` puts Terneros in with Vacas. New moves stop, but no answer mentions Vacas, and their row
+  has no mark.
+- **A `close` waits for all of an earlier burst.** On 30 of bug 3's swaps, with 10 riders, one that came half a
+  second after 15 lines of news was answered 23 s later. `plan` took 8.7 s there, where README.md says about two.
