@@ -1068,3 +1068,77 @@ test "news from a lane, and a stray in one, survive a power cut" with scenarios 
       .contains("take Vaquillonas")
   })
 }
+
+// No gate joins the pastures on Calle to those around Tajamar.
+const halves_map = """
+  dark 20:00
+  rider Ana
+  rider Beto
+  lane Calle 120
+  pasture Norte water 15
+  pasture Sur water 15
+  pasture Este water 20
+  pasture Oeste water 15
+  gate a Norte Calle
+  gate b Sur Calle
+  gate c Este Calle
+  gate d Oeste Calle
+  pasture Cerro water 10
+  pasture Tajamar water 10
+  pasture Monte water 10
+  pasture Bajo water 10
+  gate e Cerro Tajamar
+  gate f Tajamar Monte
+  gate g Tajamar Bajo
+  herd Novillos 100 Norte Sur
+  herd Vacas 100 Este Oeste
+  herd Toros 30 Cerro Monte
+
+  """
+
+fn with_map(map: Str, scene: fn()) {
+  scenarios.run(main, autostart: false, files: [("map", map.bytes)], scene)
+}
+
+test "a rider works one half of the farm while a herd waits for a lane in the other"
+    with scenarios {
+  with_map(halves_map + "herd Terneros 30 Tajamar Tajamar\n", () => {
+    expect run_command("plan map --start 07:00") == CommandResult {
+      stdout: """
+        Start  End    Herd      Route
+        07:00  09:30  Novillos  Norte [a] Calle [b] Sur
+        07:00  07:20  Terneros  Tajamar [g] Bajo
+        07:20  07:50  Toros     Cerro [e] Tajamar [f] Monte
+        07:50  08:10  Terneros  Bajo [g] Tajamar
+        09:30  12:05  Vacas     Este [c] Calle [d] Oeste
+
+        """,
+    }
+
+    process = start_command("run map day")
+    radio_after(process, 20m, "2 Terneros Bajo 30\n")
+    radio_after(process, 30m, "3 Toros Monte 30\n")
+    for order in [
+      "09:00 Beto, move 2: take Terneros",
+      "09:20 Beto, move 3: take Toros",
+      "09:50 Beto, move 4: take Terneros",
+    ] {
+      expect process.stdout().contains(order)
+    }
+  })
+}
+
+test "a dry herd doesn't wait for water while a rider is free" with scenarios {
+  map = halves_map.replace("Cerro water", "Cerro dry").replace("Monte water", "Monte dry")
+  with_map(map, () => {
+    expect run_command("plan map --start 07:00") == unsettled("""
+      Start  End    Herd      Route
+      07:00  09:30  Novillos  Norte [a] Calle [b] Sur
+      07:00  07:20  Toros     Cerro [e] Tajamar
+      09:30  12:05  Vacas     Este [c] Calle [d] Oeste
+      Toros ends the day in Tajamar: Monte has no water.
+
+      """)
+    expect run_command("run map day", input: "").stdout.contains("09:00 Beto, move 2: take Toros")
+  })
+}

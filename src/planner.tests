@@ -93,6 +93,14 @@ test "a swap between an inner and an outer pasture takes two spares" {
   expect plan(Day.new(sketch("ABxS xT", "AB BA")), 0).away().is_empty()
 }
 
+// Each swap takes one rider 140 minutes.
+test "separate tangles are undone side by side" {
+  paths = "ABxC xD EFyG yH IJzK zL" + each("", " xyz")
+  timetable = plan(Day.new(sketch(paths, "AB BA EF FE IJ JI", dark: each(141, 600))), 0)
+  expect timetable.away().is_empty()
+  expect timetable.legs.map(leg => leg.end).max() == 140
+}
+
 test "of two herds that can't pass each other, one gets home if there's room to back into" {
   expect legs_of(sketch("AB", "AB BA")).is_empty()
   expect legs_of(sketch("SABT", "AB BA")) == ["0-20 AB AS", "20-40 BA BA"]
