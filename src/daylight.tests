@@ -4,7 +4,8 @@ import random
 import ./day { Day, Move }
 import ./farm { Farm, HerdId, PlaceId }
 import ./farms {
-  random_farm, with_a_circular_wait, with_a_herd_that_stays, with_dry_starts, with_uneven_minutes,
+  farm_in_halves, random_farm, with_a_circular_wait, with_a_herd_that_stays, with_dry_starts,
+  with_uneven_minutes,
 }
 import ./planner
 import ./rehearsal { rehearse }
@@ -189,4 +190,28 @@ test "no herd is left dry if a move to water fits in beside the others" (seed: u
 test "however short the day, watering keeps no herd from getting home" (seed: u32) {
   var rng = random.new(seed)
   expect_best_use_of_daylight(dry_farm(edit rng, dark: 1439))
+}
+
+// Tries each move from midnight and from the end of each other move, with the others as planned.
+fn expect_no_needless_wait(farm: Farm) {
+  legs = planner.plan(Day.new(farm), 0).legs
+  expect passes_the_check(farm, legs)
+  for at, leg in legs {
+    for start in ([0] + legs.map(other => other.end)).filter(minute => minute < leg.start) {
+      var sooner = copy legs
+      sooner[at] = Leg { ..leg, start, end: start + farm.minutes_along(leg.route) }
+      expect not passes_the_check(farm, sooner)
+    }
+  }
+}
+
+test "no move of a plan could be made sooner without delaying another" (seed: u32) {
+  set_time_limit(120s)
+  var rng = random.new(seed)
+  for _ in 0..3 {
+    dark = 100 + rng.below(500)
+    halves = farm_in_halves(edit rng, dark)
+    expect_no_needless_wait(with_dry_starts(edit rng, halves))
+    expect_no_needless_wait(dry_farm(edit rng, dark))
+  }
 }

@@ -1,5 +1,7 @@
+import random
 import ./farm { Farm }
-import ./farms { sketch }
+import ./farms { farm_in_halves, sketch }
+import ./rehearsal { rehearse }
 
 // Each order, without what follows its route.
 fn orders_at(edit dispatcher: Dispatcher, now: Minute) -> List<Text> {
@@ -337,4 +339,48 @@ test "a late report from a lane holds the move that has been given that lane sin
   expect dispatcher.warn_riders(40).is_empty() and dispatcher.warn_riders(41) == [hold]
   expect after_read_back(edit dispatcher, "1 AB B 100 not x", 42)
     == ["R1, move 2: your route is clear again."]
+}
+
+// The rider reports that the herd has arrived.
+fn confirm(edit dispatcher: Dispatcher, id: MoveId, now: Minute) {
+  (farm, order) = (dispatcher.day.farm, dispatcher.day.moves[id].order)
+  line = "{id + 1} {farm.herds[order.herd].name} {farm.places[order.target()].name} 100"
+  expect dispatcher.hear(line, now) is [answer] and answer.contains("copied")
+}
+
+// The unconfirmed moves that are due in that minute.
+fn moves_due(day: Day, minute: Int) -> List<MoveId> {
+  List
+    .filled_by(day.moves.size, id => MoveId(id))
+    .filter(id => day.moves[id].is_open() and day.moves[id].due(day.farm) == minute)
+}
+
+// Whether the planned move could be sent now, and all the others when they're planned.
+fn Dispatcher.could_send(self, at: Size, now: Minute) -> Bool {
+  var day = copy @day, others = copy @unsent
+  Leg { herd, route, .. } = others.remove(at)
+  rider = day.free_rider() else return false
+  _ = day.send(Order { herd, rider, route }, now) catch _ { return false }
+  _ = rehearse(day, others) catch _ { return false }
+  true
+}
+
+// With two riders, one is idle only if just the other is out, so it doesn't matter to the rehearsal
+// when a late rider is expected back.
+test "no rider stands idle while a planned move could be made without delaying another" (
+  seed: u32,
+) {
+  set_time_limit(120s)
+  var rng = random.new(seed)
+  delay = each(0, 7)
+  halves = farm_in_halves(edit rng, dark: 600)
+  farm = if delay == 0 { halves } else { Farm { ..halves, riders: ["R1", "R2"] } }
+  var dispatcher = Dispatcher.new(Day.new(farm))
+  for now in 0..farm.dark {
+    arrivals = moves_due(dispatcher.day, now - delay)
+    if now > 0 and arrivals.is_empty() { continue }
+    for id in arrivals { confirm(edit dispatcher, id, now) }
+    _ = dispatcher.send_moves(now)
+    for at in 0..dispatcher.unsent.size { expect not dispatcher.could_send(at, now) }
+  }
 }

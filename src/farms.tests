@@ -155,3 +155,30 @@ pub fn random_farm(edit rng: random.Rng, dark: Int) -> Farm {
     dry: if rng.below(2) == 0 { "A" } else { "" },
   )
 }
+
+// Two such farms with uneven minutes and up to two herds each, which share only their riders.
+pub fn farm_in_halves(edit rng: random.Rng, dark: Int) -> Farm {
+  west = random_farm(edit rng, dark)
+  east = random_farm(edit rng, dark)
+  shift = west.places.size
+  places = east.places.map(each_place => Place { ..each_place, name: "{each_place.name}2" })
+  gates = east.gates.map(gate => Gate {
+    name: "{gate.name}e",
+    one_side: gate.one_side + shift,
+    other_side: gate.other_side + shift,
+  })
+
+  herds = east.herds.first_items(2).map(herd => Herd {
+    ..herd,
+    name: "{herd.name}2",
+    start: herd.start + shift,
+    destination: herd.destination + shift,
+  })
+
+  with_uneven_minutes(edit rng, Farm {
+    ..west,
+    places: west.places + places,
+    gates: west.gates + gates,
+    herds: west.herds.first_items(2) + herds,
+  })
+}
