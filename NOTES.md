@@ -23,6 +23,7 @@
 14. A repeated `open` never opens a later closure.
 15. A report from a lane never ends a move or frees any of its route.
 16. A herd that's reported in a lane off its route stops all new moves, until that's cleared up.
+17. No rider stands idle while a planned move could be made without delaying another.
 
 ## Other rules
 - A herd is never sent to a destination without water. The other herds still move, and the report says why.
@@ -53,6 +54,8 @@
 - A count in news is compared the same way, but doesn't become the herd's count. A report that doesn't
   fit leaves the move's latest news listed.
 - A route may cross empty pastures, with or without water. They're reserved like its lanes.
+- No move waits if it could be made sooner on the same route, with every other move left where it is. It may
+  go ahead of one that was planned first. Nothing is rerouted or delayed just to keep a rider busy.
 - A move takes one rider, and any free rider can take any move. The time to ride to a herd isn't
   counted, apart from what the map allows for the pasture that it starts in.
 - A folder holds one day, whose date is that of the run that sent its first move. Once a move has been

@@ -54,7 +54,11 @@ pub fn plan(day: Day, now: Minute, unsent: [Leg] = []) -> Timetable {
     if planner.beats(finished, best) { best = finished }
   }
 
-  while planner.improve(best) is some(better) { best = better }
+  // Parking is only seen to be needless if the other legs fit the day, which may take packing.
+  while planner.improve(best) is some(better) {
+    best = planner.without_needless_parking(planner.packed(better), 0)
+  }
+
   best = planner.water(best)
 
   // A move to water was fitted around the last plan, and another might pay for it with a herd.
@@ -86,6 +90,14 @@ fn Planner.finish(self, take timetable: Timetable, legs_to_keep: Size = 0) -> Ti
 
   while @next_leg(timetable) is some(leg) { timetable.add(leg) }
   @without_needless_parking(timetable, legs_to_keep)
+}
+
+// A leg is added after all that use its places or its rider, which leaves gaps. This closes them.
+fn Planner.packed(self, plan: Timetable) -> Timetable {
+  proved require have_same_outset(plan, @blank)
+  claim have_same_outset(result, @blank)
+
+  @blank.packed_with(plan.legs)
 }
 
 // Taking the leg that can start soonest keeps riders from waiting while there's a move to make.
@@ -162,8 +174,9 @@ fn Planner.improve(self, plan: Timetable) -> Timetable? {
   claim if result is some(better) { have_same_outset(better, @blank) }
 
   if not @could_lead_to_progress(plan, @blank) { return none }
-  @untangle(plan, plan, :likely)
-    else @untangle(plan, plan, :all)
+  packed = @packed(plan)
+  @untangle(plan, packed, :likely)
+    else @untangle(plan, packed, :all)
     else @untangle(plan, @blank, :all)
     else @beat_the_dark(plan)
 }
@@ -354,17 +367,17 @@ fn Planner.without_needless_parking(
 }
 
 // Takes the herds that `plan` leaves dry to water, where that keeps no other from getting home. The
-// ways that least disturb the other legs are tried first.
+// ways that least disturb the other legs are tried first. The result has no gaps to close.
 fn Planner.water(self, take plan: Timetable) -> Timetable {
   proved require have_same_outset(plan, @blank)
   claim have_same_outset(result, @blank)
 
-  var best = with_water_last(plan), effort = 0
-  while (@fit_in_water(best) else @plan_around_water(best, edit effort)) is some(better) {
+  var best = with_water_last(@packed(plan)), effort = 0
+  while (@fit_in_water(@packed(best)) else @plan_around_water(best, edit effort)) is some(better) {
     best = with_water_last(better)
   }
 
-  best
+  @packed(best)
 }
 
 // Whether a herd is left dry while a pasture with water stands empty.
@@ -422,9 +435,10 @@ fn Planner.plan_around_water(self, plan: Timetable, edit effort: Int) -> Timetab
 
   if not has_water_to_spare(plan) { return none }
   effort_per_herd = @blank.farm.places.size * @blank.farm.riders.size
-  legs = plan.legs.sorted_by(leg => leg.start)
-  for cut in reverse 0..=legs.size {
-    before = @blank.followed_by(legs[..cut]) else continue
+
+  // Cutting in the order of adding, and not of time, lets a herd that was watered at once wait.
+  for cut in reverse 0..=plan.legs.size {
+    before = @blank.followed_by(plan.legs[..cut]) else continue
     for herd in before.thirsty().filter(herd => not plan.is_home(herd)) {
       for choice in before.legs_for(herd, spares_considered, _ => true) {
         leg = before.quickest_leg(herd, to => to == choice.target()) else choice

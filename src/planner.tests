@@ -101,6 +101,12 @@ test "separate tangles are undone side by side" {
   expect timetable.legs.map(leg => leg.end).max() == 140
 }
 
+test "no herd is parked in a tangle that the riders have no time left for" {
+  farm = sketch("ABxC xD EFyG yH IJzK zL", "AB BA EF FE IJ JI", riders: 2, dark: 171)
+  timetable = plan(Day.new(farm), 0)
+  expect timetable.away().size == 2 and timetable.legs.size == 8
+}
+
 test "of two herds that can't pass each other, one gets home if there's room to back into" {
   expect legs_of(sketch("AB", "AB BA")).is_empty()
   expect legs_of(sketch("SABT", "AB BA")) == ["0-20 AB AS", "20-40 BA BA"]
@@ -188,6 +194,16 @@ test "dry herds share out the water so that more of them get some" {
 test "a dry herd that has to wait for a lane anyway takes no detour" {
   farm = sketch("ZAxyS Atuy CxD EpqryF", "AZ CD EF", dry: "AZCE")
   expect legs_of(farm).last() == "60-100 AZ AxyS"
+}
+
+test "a dry herd goes to farther water with an idle rider, if that's sooner than a lane is free" {
+  farm = sketch("AxB CxD ZExS EtuvwyF", "AB CD EZ", riders: 2, dry: "EZ")
+  expect legs_of(farm) == ["0-30 AB AxB", "0-70 EZ EtuvwyF", "30-60 CD CxD"]
+}
+
+test "a dry herd leaves the nearest water to another, though a rider could take it there at once" {
+  farm = sketch("YZFECBAG", "AG BA EZ FY", riders: 2, dry: "EFYZ")
+  expect legs_of(farm) == ["0-20 AG AG", "20-40 BA BA", "40-70 EZ ECB", "70-100 FY FEC"]
 }
 
 // The farm as it would be mapped if its closed gates, and the gates into its closed lanes, were

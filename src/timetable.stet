@@ -214,12 +214,30 @@ fn Timetable.next_rider(self) -> Size {
   @riders_free_at.find_min_by(minute => minute) else panic("a map has a rider")
 }
 
+// Of the riders who are in by then, the one who has waited least.
+fn Timetable.last_rider_in_by(self, minute: Int) -> Size {
+  var last = @next_rider()
+  for rider, free_at in @riders_free_at {
+    if @riders_free_at[last] < free_at <= minute { last = rider }
+  }
+
+  last
+}
+
 // Adds a leg that was worked out from this timetable as it is now.
 pub fn Timetable.add(edit self, take leg: Leg) {
   proved require can_add(self, leg)
   claim have_same_outset(self, old self)
 
-  @riders_free_at[@next_rider()] = leg.end
+  @add_with(@next_rider(), leg)
+}
+
+fn Timetable.add_with(edit self, rider: Size, take leg: Leg) {
+  proved require can_add(self, leg)
+  proved require rider < @riders_free_at.size and @riders_free_at[rider] <= leg.start
+  claim have_same_outset(self, old self)
+
+  @riders_free_at[rider] = leg.end
   for place in leg.route { @places_free_at[place] = leg.end }
   @occupants[@positions[leg.herd]] = none
   @occupants[leg.target()] = leg.herd
@@ -250,6 +268,64 @@ fn Timetable.leg_along(self, herd: HerdId, route: [PlaceId]) -> Leg? {
   for place in route { start = max(start, @places_free_at[place]) }
   end = start + @farm.minutes_along(route)
   if end < @farm.dark { Leg { herd, route, start, end } } else { none }
+}
+
+// Adds legs that can all be made at the times that they give, each as early as it can go without
+// delaying another, even if that's ahead of it. As few riders as possible are kept busy.
+pub fn Timetable.packed_with(self, legs: [Leg]) -> Timetable {
+  proved require every leg in legs { is_way_to_water(@day, leg.route) }
+  claim have_same_outset(result, self)
+
+  // The time that a leg gives up is too late for those before it, so one pass is enough.
+  var moved_up = List<Leg>()
+  for leg in legs.sorted_by(leg => leg.start) {
+    invariant every other in moved_up { is_way_to_water(@day, other.route) }
+
+    start = @first_gap(moved_up, leg)
+    moved_up.push(Leg { ..leg, start, end: start + (leg.end - leg.start) })
+  }
+
+  var packed = copy self
+  for Leg { herd, route, .. } in moved_up.sorted_by(leg => leg.start) {
+    invariant have_same_outset(packed, self)
+
+    leg = packed.leg_along(herd, route) else panic("a leg that's moved up can still be made")
+    packed.add_with(packed.last_rider_in_by(leg.start), leg)
+  }
+
+  packed
+}
+
+// The first minute from which the leg has a rider and its whole route, with `others` as they are.
+fn Timetable.first_gap(self, others: [Leg], leg: Leg) -> Int {
+  rider_returns = (@riders_free_at + others.map(other => other.end)).sorted()
+  var start = rider_returns[0]
+  for place in leg.route { start = max(start, @places_free_at[place]) }
+
+  // The spans in which all riders are out, and those in which another herd is on the route.
+  var taken = List<(Int, Int)>()
+  for at, departure in others.map(other => other.start).sorted() {
+    if departure < rider_returns[at + 1] { taken.push((departure, rider_returns[at + 1])) }
+  }
+
+  var standing_since = List<Int>.filled(@positions.size, start)
+  for other in others {
+    if other.herd == leg.herd or other.route.has(leg.target()) {
+      start = max(start, other.end)
+    } else if leg.route.has(other.route[0]) {
+      taken.push((standing_since[other.herd], other.end))
+    } else if other.route.any(place => leg.route.has(place)) {
+      taken.push((other.start, other.end))
+    }
+
+    standing_since[other.herd] = other.end
+  }
+
+  for (from, until) in taken.sorted() {
+    if from < start + (leg.end - leg.start) { start = max(start, until) }
+  }
+
+  start
 }
 
 // The first minute at which the herd could set out again.
