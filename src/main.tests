@@ -1142,3 +1142,68 @@ test "a dry herd doesn't wait for water while a rider is free" with scenarios {
     expect run_command("run map day", input: "").stdout.contains("09:00 Beto, move 2: take Toros")
   })
 }
+
+// A day on the example farm, as it was saved while counts from off the route could be lost.
+fn with_estancia_day(reports: [Str], scene: fn()) {
+  var events: List<Str> = [
+    `{"sent":{"order":{"herd":2,"rider":0,"route":[4,5]},"minute":420}}`,
+    `{"sent":{"order":{"herd":0,"rider":1,"route":[0,6,2]},"minute":420}}`,
+    `{"heard":{"stet_version":4,"move":1,"location":{"pasture":{"pasture":3,"head":100}},"is_stopped":false,"denies":"nothing"}}`,
+  ]
+  events.extend(reports)
+  saved = saved_day(estancia_map.utf8_lossy(), events)
+  scenarios.run(main, autostart: false, files: [("day/day.json", saved.bytes)], scene)
+}
+
+test "a short count from off the route outlasts reports from a lane, and its doubt" with scenarios {
+  with_estancia_day([], () => {
+    expect run_command("confirm day 2 Novillos Costa") == unsettled("""
+      Beto, move 2: Novillos in Costa doesn't fit this move. No new move starts until you report it again with "not Costa".
+
+      Herd         Head  Where
+      Novillos      120  IN DOUBT: UNCONFIRMED: move 2 with Beto, due 07:55, on Norte [Blanca] Callejón [Molino] Tajamar
+      Vacas         200  Sur, NOT in Norte
+      Terneros       85  UNCONFIRMED: move 1 with Ana, due 07:35, on Bañado [Cimbra] Monte
+      Vaquillonas    60  Cerro (no water), NOT in Bañado
+
+      Move 2, Novillos from Norte to Tajamar with Beto: counted in Cerro, 100 head, 20 short of 120.
+      Move 2, Novillos from Norte to Tajamar with Beto: last reported in Costa, which doesn't fit.
+
+      """)
+    expect run_command("confirm day 2 Novillos Callejón not Costa") == unsettled("""
+      Beto, move 2: noted, Novillos in Callejón. The route is still yours.
+
+      Herd         Head  Where
+      Novillos      120  UNCONFIRMED: move 2 with Beto, due 07:55, last heard in Callejón, on Norte [Blanca] Callejón [Molino] Tajamar
+      Vacas         200  Sur, NOT in Norte
+      Terneros       85  UNCONFIRMED: move 1 with Ana, due 07:35, on Bañado [Cimbra] Monte
+      Vaquillonas    60  Cerro (no water), NOT in Bañado
+
+      Move 2, Novillos from Norte to Tajamar with Beto: counted in Cerro, 100 head, 20 short of 120.
+
+      """)
+  })
+}
+
+test "a count that didn't fit comes after its move's other count, until a later one replaces it"
+    with scenarios {
+  reports: List<Str> = [
+    `{"heard":{"stet_version":4,"move":0,"location":{"pasture":{"pasture":5,"head":84}},"is_stopped":false,"denies":"nothing"}}`,
+    `{"heard":{"stet_version":4,"move":0,"location":{"pasture":{"pasture":4,"head":87}},"is_stopped":false,"denies":"nothing"}}`,
+    `{"heard":{"stet_version":4,"move":1,"location":{"pasture":{"pasture":0,"head":120}},"is_stopped":false,"denies":{"pasture":3}}}`,
+  ]
+  with_estancia_day(reports, () => {
+    expect run_command("report day") == unsettled("""
+      Herd         Head  Where
+      Novillos      120  UNCONFIRMED: move 2 with Beto, due 07:55, last heard in Norte, on Norte [Blanca] Callejón [Molino] Tajamar
+      Vacas         200  Sur, NOT in Norte
+      Terneros       84  IN DOUBT: Monte, its destination
+      Vaquillonas    60  Cerro (no water), NOT in Bañado
+
+      Move 1, Terneros from Bañado to Monte with Ana: 84 head, 1 short of 85.
+      Move 1, Terneros from Bañado to Monte with Ana: counted in Bañado, 87 head, 2 over 85.
+      Move 1, Terneros from Bañado to Monte with Ana: last reported in Bañado with 87 head, which doesn't fit.
+
+      """)
+  })
+}
