@@ -197,6 +197,16 @@ spec fn count_in(location: Location) -> Sighting? {
   if location is :pasture(seen) { seen } else { none }
 }
 
+// The count in the last report on that move that had one, whether or not it fit.
+pub spec fn last_count_heard(history: [Event], id: Int) -> Sighting? {
+  last = history.last() else return none
+  if last is :heard(report) and report.move == id and report.location is :pasture(seen) {
+    return seen
+  }
+
+  last_count_heard(history[..history.size - 1], id)
+}
+
 spec fn is_left_closed(farm: Farm, history: [Event], passage: Passage) -> Bool {
   last = history.last() else return farm.closed.has(passage)
   if last == :closed(passage) { return true }

@@ -1,7 +1,7 @@
 // The tables that the foreman reads.
 import unicode
 import ./counts
-import ./day { Day, MoveId, Sighting }
+import ./day { Day, MoveId, Sighting, last_count_heard }
 import ./farm { Farm, GateId, HerdId, Passage, PlaceId }
 import ./minutes { format_time }
 import ./timetable { Timetable }
@@ -106,6 +106,7 @@ pub fn is_all_well(day: Day) -> Bool {
 pub fn day_report(day: Day) -> Text {
   claim result.starts_with(unicode.format_table(herd_rows(day), [:left, :right]))
   claim every id in 0..day.moves.size { lists_difference(day, id, result) }
+  claim every id in 0..day.moves.size { lists_last_count_heard(day, id, result) }
 
   var count_lines = "", doubt_lines = ""
   for id, _ in day.moves {
@@ -248,6 +249,16 @@ spec fn lists_difference(day: Day, id: Int, text: [u8]) -> Bool {
   text.contains(spelled_title(day, id) + note)
 }
 
+// Whatever a rider last counted on the move, and wherever, the text has it if it differs.
+spec fn lists_last_count_heard(day: Day, id: Int, text: [u8]) -> Bool {
+  move = day.moves.get(id) else return false
+  seen = last_count_heard(day.history, id) else return true
+  seen.head == counts.latest_count(day, move.order.herd, id)
+    or text.contains(spelled_title(day, id) + spelled_count(day, id, seen))
+    or text.contains(spelled_title(day, id) + spelled_news(day, id, seen))
+    or text.contains(spelled_title(day, id) + spelled_stray_count(day, id, seen))
+}
+
 spec fn place_name(farm: Farm, place: Int?) -> [u8] {
   id = place else return []
   farm.places.get(id)?.name else ""
@@ -280,4 +291,8 @@ spec fn spelled_count(day: Day, id: Int, seen: Sighting) -> [u8] {
 
 spec fn spelled_news(day: Day, id: Int, seen: Sighting) -> [u8] {
   "on the way in " + place_name(day.farm, seen.pasture) + ", " + spelled_count(day, id, seen)
+}
+
+spec fn spelled_stray_count(day: Day, id: Int, seen: Sighting) -> [u8] {
+  "counted in " + place_name(day.farm, seen.pasture) + ", " + spelled_count(day, id, seen)
 }

@@ -126,3 +126,33 @@ test "all is well only with every herd confirmed at home and no count off" {
     expect is_all_well(day) == is_well
   }
 }
+
+// A, x and B are the route, and C and y are off it.
+type Spot = a | x | b | c | y
+type Count = Int where 99 <= it <= 101
+data Said { spot: Spot, head: Count, is_stopped: Bool }
+
+test "a count that didn't fit is listed just while it's the move's latest, and differs" (
+  reports: List<Said>,
+) {
+  var day = Day.new(sketch("AxB Cy", "AB")), expected = List<Text>()
+  id = send(edit day, 0, 0, "A x B")
+  for Said { spot, head, is_stopped } in reports {
+    if spot is :x | :y {
+      hear_from(edit day, id, :lane(place(day.farm, spot.name)))
+    } else {
+      name = spot.name.upper_ascii()
+      location: Location = :pasture(Sighting { pasture: place(day.farm, name), head })
+      fits = day.hear(Report { move: id, location, is_stopped }) != :doubted
+      difference = if head < 100 { "1 short of" } else { "1 over" }
+      expected = if fits or head == 100 { [] } else { ["{name}, {head} head, {difference} 100."] }
+    }
+
+    lines = count_lines(day)
+    expect lines.lines()
+        .filter_map(line => line.cut_text(": counted in ").1.map(rest => Text(rest)))
+      == expected
+    expect expected.is_empty() or not (lines.contains("No confirmed") or is_all_well(day))
+    expect counts.head_now(day, 0) == (day.moves[id].confirmed?.head else 100)
+  }
+}
