@@ -1,9 +1,7 @@
 # Notes
 
 ## Open questions about the spec
-- **Does news from a lane take a short count off the day's report?** No. It takes the place of the earlier
-  news as to where the herd is. But nobody counts in a lane, so dropping "on the way in Bajo, 198 head" would
-  hide a loss at dusk, against rules 4 and 6. That line stays until the herd is counted again.
+None.
 
 ## Rules that must always hold
 1. Two herds are never sent into the same lane or pasture.
@@ -24,6 +22,7 @@
 15. A report from a lane never ends a move or frees any of its route.
 16. A herd that's reported in a lane off its route stops all new moves, until that's cleared up.
 17. No rider stands idle while a planned move could be made without delaying another.
+18. A move's latest count, if it differs, is always in the day's report against that move.
 
 ## Other rules
 - A herd is never sent to a destination without water. The other herds still move, and the report says why.
@@ -52,7 +51,9 @@
 - A count is compared with the herd's count before that move, so a loss is charged only once. A count
   that's too high is recorded too.
 - A count in news is compared the same way, but doesn't become the herd's count. A report that doesn't
-  fit leaves the move's latest news listed.
+  fit leaves the move's latest news listed. So does news from a lane, since nobody counts there.
+- A count in a report that doesn't fit is compared the same way too. If the move's next count doesn't fit
+  either, it takes that one's place, even if it matches.
 - A route may cross empty pastures, with or without water. They're reserved like its lanes.
 - No move waits if it could be made sooner on the same route, with every other move left where it is. It may
   go ahead of one that was planned first. Nothing is rerouted or delayed just to keep a rider busy.

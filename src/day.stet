@@ -34,6 +34,8 @@ pub data Move {
   earlier_counts: List<Head> = [],
   // The latest location that didn't fit this move, until a report that fits denies it.
   doubt: Location? = none,
+  // The move's latest count, if its report didn't fit. Only another count replaces it.
+  stray_count: Sighting? = none,
 }
 
 // Where a rider says that the herd is not. Reports carry no time, so this is all that tells the
@@ -142,6 +144,15 @@ pub type Day {
   }
   claim every move in @moves {
     move.confirmed is none or (move.news is none and move.news_count is none)
+  }
+  // No move forgets its latest count.
+  claim every id: Int {
+    last_count_heard(@history, id)
+      == if @moves.get(id) is some(move) {
+        move.stray_count else move.confirmed else move.news_count
+      } else {
+        none
+      }
   }
   // No herd is left to ride on toward the place where another is in doubt.
   claim every doubted in @moves {
@@ -494,14 +505,24 @@ pub fn Day.hear(edit self, report: Report) -> Verdict {
 
   // News takes the place of earlier news, but only a count takes the place of a count.
   spec counted = count_in(report.location)
+  claim @moves[id].stray_count
+    == if counted is none {
+      before.stray_count
+    } else if result == :doubted {
+      counted
+    } else {
+      none
+    }
+
   claim if result == :doubted {
-    @moves[id] == Move { ..before, doubt: report.location }
+    @moves[id] == Move { ..before, doubt: report.location, stray_count: @moves[id].stray_count }
   } else if result == :noted {
     @moves[id] == Move {
       ..before,
       news: seen_in,
       news_count: counted else before.news_count,
       doubt: @moves[id].doubt,
+      stray_count: @moves[id].stray_count,
     }
   } else {
     counted is not none and @moves[id].confirmed == counted and @moves[id].news is none
@@ -547,14 +568,16 @@ pub fn Day.hear(edit self, report: Report) -> Verdict {
     }
   }
 
+  in_the_way = @move_in_the_way(report)
   @history.push(:heard(report))
   place = report.location.place()
   if not @moves[report.move].fits(report.location) {
-    if @move_in_the_way(report) is some(held) {
+    if in_the_way is some(held) {
       @holds[held] = Stray { herd: @moves[report.move].order.herd, place }
     }
 
     @moves[report.move].doubt = report.location
+    if report.location is :pasture(sighting) { @moves[report.move].stray_count = sighting }
     return :doubted
   }
 
@@ -569,6 +592,7 @@ pub fn Day.hear(edit self, report: Report) -> Verdict {
     return :noted
   }
 
+  move.stray_count = none
   if move.is_open() and not report.is_stopped and place != move.order.target() {
     move.news = place
     move.news_count = sighting

@@ -57,7 +57,7 @@ pub fn describe_count(day: Day, id: MoveId) -> Text {
   describe_difference(counts.head_expected(day, id), counts.difference(day, id))
 }
 
-// The same for a count on the way, which isn't the herd's count until the move is confirmed.
+// The same for a count from on the way or off the route, which doesn't become the herd's count.
 pub fn describe_news_count(day: Day, id: MoveId, news: Sighting) -> Text {
   expected = counts.head_expected(day, id)
   describe_difference(expected, news.head - expected)
@@ -111,8 +111,13 @@ pub fn day_report(day: Day) -> Text {
   var count_lines = "", doubt_lines = ""
   for id, _ in day.moves {
     invariant every earlier in 0..id { lists_difference(day, earlier, count_lines) }
+    invariant every earlier in 0..id { lists_last_count_heard(day, earlier, count_lines) }
 
     if count_note(day, id) is some(note) { count_lines.add("{move_title(day, id)}: {note}.\n") }
+    if stray_count_note(day, id) is some(note) {
+      count_lines.add("{move_title(day, id)}: {note}.\n")
+    }
+
     if doubt_note(day, id) is some(note) { doubt_lines.add("{move_title(day, id)}: {note}.\n") }
   }
 
@@ -206,6 +211,18 @@ fn count_note(day: Day, id: MoveId) -> Text? {
   }
 
   if counts.difference(day, id) == 0 { none } else { describe_count(day, id) }
+}
+
+fn stray_count_note(day: Day, id: MoveId) -> Text? {
+  spec move = day.moves[id]
+  claim if move.stray_count is some(seen)
+      and seen.head != counts.latest_count(day, move.order.herd, id) {
+    result is some(note) and note == spelled_stray_count(day, id, seen)
+  }
+
+  sighting = try day.moves[id].stray_count
+  if sighting.head == counts.head_expected(day, id) { return none }
+  "counted in {day.farm.places[sighting.pasture].name}, {describe_news_count(day, id, sighting)}"
 }
 
 fn doubt_note(day: Day, id: MoveId) -> Text? {

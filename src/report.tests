@@ -32,6 +32,7 @@ test "the report says where each herd is, and which counts differed" {
 
     Move 1, Novillos from Norte to Tajamar with Ana: 117 head, 3 short of 120.
     Move 2, Terneros from Bañado to Monte with Ana: 85 head (earlier counts: 8).
+    Move 2, Terneros from Bañado to Monte with Ana: counted in Bañado, 84 head, 1 short of 85.
     Move 2, Terneros from Bañado to Monte with Ana: last reported in Bañado with 84 head, which doesn't fit.
 
     """
@@ -71,11 +72,12 @@ test "only the latest news is listed, if its count differs, and only until the m
   title = "Move 1, AC from A to C with R1"
   none_differs = "No confirmed count differs.\n"
   over = "{title}: on the way in B, 101 head, 1 over 100.\n"
+  short = "{title}: counted in D, 90 head, 10 short of 100.\n"
   steps: List<(Text, Size, Text)> = [
     ("A", 98, "{title}: on the way in A, 98 head, 2 short of 100.\n"),
     ("B", 100, none_differs),
     ("B", 101, over),
-    ("D", 90, over + "{title}: last reported in D with 90 head, which doesn't fit.\n"),
+    ("D", 90, over + short + "{title}: last reported in D with 90 head, which doesn't fit.\n"),
     ("C", 100, none_differs),
   ]
   for (pasture, head, expected) in steps {
