@@ -1,6 +1,7 @@
 import random
 import ./farm { Farm }
 import ./farms { farm_in_halves, sketch }
+import ./map_file
 import ./rehearsal { rehearse }
 
 // Each order, without what follows its route.
@@ -383,4 +384,65 @@ test "no rider stands idle while a planned move could be made without delaying a
     _ = dispatcher.send_moves(now)
     for at in 0..dispatcher.unsent.size { expect not dispatcher.could_send(at, now) }
   }
+}
+
+// Terneros step aside for Toros, who then need the lane that Ana takes first.
+const bajo_map = """
+  dark 20:00
+  rider Ana
+  rider Beto
+  lane Calle 20
+  pasture Norte water 10
+  pasture Sur water 10
+  pasture Cerro water 45
+  pasture Bajo water 10
+  pasture Monte water 10
+  gate Blanca Norte Calle
+  gate Vieja Sur Calle
+  gate Paso Bajo Calle
+  gate Piedra Cerro Bajo
+  gate Cimbra Monte Bajo
+  herd Vacas 200 Norte Sur
+  herd Toros 30 Cerro Norte
+  herd Terneros 85 Bajo Bajo
+  """
+
+// Runs to dark with every move on time, except that the first is confirmed at `first_ends` or
+// never.
+fn day_with_a_late_move(farm: Farm, start: Minute, first_ends: Int? = none) -> Day {
+  var dispatcher = Dispatcher.new(Day.new(farm))
+  for now in start..farm.dark {
+    if now == first_ends { confirm(edit dispatcher, 0, now) }
+    for id in moves_due(dispatcher.day, now) {
+      if id > 0 { confirm(edit dispatcher, id, now) }
+    }
+
+    _ = dispatcher.send_moves(now)
+  }
+
+  dispatcher.day
+}
+
+fn destinations_of_moves(day: Day) -> List<Text> {
+  day.moves.map(move => {
+    "{day.farm.herds[move.order.herd].name} to {day.farm.places[move.order.target()].name}"
+  })
+}
+
+test "a herd isn't sent to wait for a silent rider in the pasture of one that stepped aside" {
+  day = day_with_a_late_move(map_file.parse(bajo_map), each(17, 7) * 60)
+  expect destinations_of_moves(day) == ["Vacas to Sur", "Terneros to Monte", "Terneros to Bajo"]
+  expect not day.moves[2].is_open()
+}
+
+test "a dry herd may be, since water matters more" {
+  farm = map_file.parse(bajo_map.replace("Cerro water", "Cerro dry"))
+  expect destinations_of_moves(day_with_a_late_move(farm, 17 * 60))
+    == ["Vacas to Sur", "Terneros to Monte", "Toros to Bajo"]
+}
+
+test "every herd still gets home if the late rider reports in time" {
+  farm = map_file.parse(bajo_map)
+  day = day_with_a_late_move(farm, 17 * 60, 17 * 60 + each(40, 55))
+  expect day.positions == farm.herds.map(herd => herd.destination)
 }
