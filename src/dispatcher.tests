@@ -1,6 +1,7 @@
+import graph
 import random
-import ./farm { Farm }
-import ./farms { farm_in_halves, sketch }
+import ./farm { Farm, PlaceId }
+import ./farms { farm_in_halves, sketch, with_uneven_minutes }
 import ./map_file
 import ./rehearsal { rehearse }
 
@@ -445,4 +446,53 @@ test "every herd still gets home if the late rider reports in time" {
   farm = map_file.parse(bajo_map)
   day = day_with_a_late_move(farm, 17 * 60, 17 * 60 + each(40, 55))
   expect day.positions == farm.herds.map(herd => herd.destination)
+}
+
+// CC has to step aside for a herd from D, while AB has the lane x. The rest is drawn.
+fn farm_with_a_crossing(edit rng: random.Rng) -> Farm {
+  var paths = "AxB xCD CE", places = "ABCDEFGxy".char_list()
+  for place in ["F", "G", "y"] { paths.add(" {place}{places[rng.below(5)]}") }
+  for _ in 0..rng.below(3) {
+    rng.shuffle(edit places)
+    paths.add(" {places[0]}{places[1]}")
+  }
+
+  herds: List<Text> = ["DA", "DF", "DF FA", "DA FD", "DF FD"]
+  even = sketch(
+    paths,
+    "AB CC {herds[rng.below(herds.size)]}",
+    riders: 2 + rng.below(2),
+    dark: 100 + rng.below(200),
+  )
+  with_uneven_minutes(edit rng, even)
+}
+
+// The places that gates lead to from this one, without any of `avoided`.
+fn reachable(farm: Farm, from: PlaceId, avoided: [PlaceId]) -> Set<PlaceId> {
+  graph.reachable([from], place => {
+    farm.gates
+      .filter(gate => gate.one_side == place or gate.other_side == place)
+      .map(gate => if gate.one_side == place { gate.other_side } else { gate.one_side })
+      .filter(next => not avoided.has(next))
+  })
+}
+
+test "while a rider is silent, no herd is stuck in the pasture of one that stepped aside" (
+  seed: u32,
+) {
+  set_time_limit(120s)
+  var rng = random.new(seed)
+  farm = farm_with_a_crossing(edit rng)
+  day = day_with_a_late_move(farm, 0)
+  silent = day.moves.first() else return
+  var lent = Set<PlaceId>()
+  for move in day.moves {
+    (herd, stop) = (move.order.herd, move.order.target())
+    destination = farm.herds[herd].destination
+    if move.order.route[0] == destination { lent.add(destination) }
+    is_at_risk = move.sent > silent.due(farm) and lent.has(stop) and stop != destination
+    goes_on =
+      reachable(farm, stop, silent.order.route).has(destination) and day.positions[herd] != stop
+    expect goes_on or not is_at_risk
+  }
 }
