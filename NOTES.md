@@ -71,5 +71,8 @@ None.
 - On a day with a herd to water, a new plan only takes a herd's planned home or water if it gets more home,
   or if a closure has cut off one of the old plan's moves.
 - A herd that was sent from its destination, out of another's way, comes before all the others. If a
-  delay leaves too little daylight, it's brought back even if others then don't get home.
+  delay leaves too little daylight, it's brought back even if others then don't get home. The one
+  exception is water: a dry herd may be sent to stop in its pasture, though only an overdue move's land leads on.
+- A herd that has water isn't sent to such a stop until the overdue move is confirmed. It counts as needing that
+  land if its planned way home crosses it, or if it has to wait for a herd whose way does.
 - The clock keeps the offset from UTC that it had when the day began.

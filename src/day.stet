@@ -320,6 +320,9 @@ pub fn Move.uses(self, passage: Passage) -> Bool {
 // When the move is expected to end.
 pub fn Move.due(self, farm: Farm) -> Int { @sent + farm.minutes_along(@order.route) }
 
+// A report at any time in the minute that the move is due is on time.
+pub fn Move.is_overdue(self, farm: Farm, now: Minute) -> Bool { @is_open() and now > @due(farm) }
+
 pub fn Order.target(self) -> PlaceId { @route.last() else panic("a route has two ends") }
 
 pub table Refusal | message: Str {

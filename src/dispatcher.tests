@@ -436,6 +436,23 @@ test "a herd isn't sent to wait for a silent rider in the pasture of one that st
   expect not day.moves[2].is_open()
 }
 
+// Calle is free, but Vacas can only leave Norte by Costa, which Ana takes first.
+test "nor is it if another herd has to use that rider's lane to make way" {
+  costa = """
+    lane Costa 20
+    pasture Este water 1
+    pasture Oeste water 1
+    gate Vieja Sur Costa
+    gate Nueva Norte Costa
+    gate Alta Este Costa
+    gate Baja Oeste Costa
+    herd Novillos 120 Este Oeste
+    """
+  farm = map_file.parse(bajo_map.replace("gate Vieja Sur Calle", costa))
+  expect destinations_of_moves(day_with_a_late_move(farm, each(17, 7) * 60))
+    == ["Novillos to Oeste", "Terneros to Monte", "Terneros to Bajo"]
+}
+
 test "a dry herd may be, since water matters more" {
   farm = map_file.parse(bajo_map.replace("Cerro water", "Cerro dry"))
   expect destinations_of_moves(day_with_a_late_move(farm, 17 * 60))
@@ -446,6 +463,19 @@ test "every herd still gets home if the late rider reports in time" {
   farm = map_file.parse(bajo_map)
   day = day_with_a_late_move(farm, 17 * 60, 17 * 60 + each(40, 55))
   expect day.positions == farm.herds.map(herd => herd.destination)
+}
+
+// The swap's only spare is C, which is free from 30 on. PQ is overdue from 21.
+test "a stop in a lent pasture waits just for an overdue move that the herd needs" {
+  apart = sketch("PQ AxB xCyE", "PQ AB BA CC")
+  expect day_with_a_late_move(apart, 0).positions[1..]
+    == apart.herds[1..].map(herd => herd.destination)
+
+  // Now the silent move has z, which is the only way to B. The stop waits, and the swap isn't given
+  // up.
+  crossing = sketch("PzQ AxzB xCyvE", "PQ AB BA CC", dark: 300, dry: "P")
+  day = day_with_a_late_move(crossing, 0, 60)
+  expect day.moves.map(move => move.sent)[..3] == [0, 0, 60] and day.moves.size == 6
 }
 
 // CC has to step aside for a herd from D, while AB has the lane x. The rest is drawn.

@@ -4,7 +4,7 @@ import graph
 import ./day { Day, Order }
 import ./farm { HerdId, PlaceId }
 import ./minutes { Minute }
-import ./timetable { Leg, Timetable, can_add, have_same_outset, is_way_to_water }
+import ./timetable { Leg, Stop, Timetable, can_add, have_same_outset, is_way_to_water }
 
 // The nearest spare isn't always the one that's most on the way, but that's seldom far off.
 const spares_considered = 8
@@ -37,7 +37,7 @@ pub fn plan(day: Day, now: Minute, unsent: [Leg] = []) -> Timetable {
   claim identical(result.day, day) and result.now == now
 
   blank = Timetable.new(day, now)
-  planner = Planner {
+  var planner = Planner {
     blank,
     ways_home: List.filled_by(day.farm.herds.size, herd => blank.ways_from_destination(herd)),
     destinations: Set.of(day.farm.herds.map(herd => herd.destination)),
@@ -47,28 +47,81 @@ pub fn plan(day: Day, now: Minute, unsent: [Leg] = []) -> Timetable {
     })),
   }
 
-  var best = planner.finish(blank)
-  last_plan = blank.followed_by(unsent)
+  // Each round puts off a stop to a later one of the overdue moves' times, so there's a last.
+  loop {
+    invariant identical(planner.blank.day, day) and planner.blank.now == now
+
+    best = planner.best_plan(day, unsent)
+    rash_stops = planner.rash_stops(day, now, best)
+    if rash_stops.is_empty() { return best }
+    for stop, until in rash_stops { planner.blank.put_off(stop, until) }
+  }
+}
+
+fn Planner.best_plan(self, day: Day, unsent: [Leg]) -> Timetable {
+  proved require every leg in unsent { is_way_to_water(@blank.day, leg.route) }
+  claim have_same_outset(result, @blank)
+
+  var best = @finish(@blank)
+  last_plan = @blank.followed_by(unsent)
   if not unsent.is_empty() and last_plan is some(kept) {
-    finished = planner.finish(kept)
-    if planner.beats(finished, best) { best = finished }
+    finished = @finish(kept)
+    if @beats(finished, best) { best = finished }
   }
 
   // Parking is only seen to be needless if the other legs fit the day, which may take packing.
-  while planner.improve(best) is some(better) {
-    best = planner.without_needless_parking(planner.packed(better), 0)
-  }
+  while @improve(best) is some(better) { best = @without_needless_parking(@packed(better), 0) }
 
-  best = planner.water(best)
+  best = @water(best)
 
   // A move to water was fitted around the last plan, and another might pay for it with a herd.
-  is_watering = day.moves.any(move => is_to_water(blank, move.order.herd, move.order.route))
-    or unsent.any(leg => is_to_water(blank, leg.herd, leg.route))
-  if is_watering and last_plan is some(kept) and planner.trades_a_herd(best, kept) {
-    return planner.water(kept)
-  }
+  is_watering = day.moves.any(move => is_to_water(@blank, move.order.herd, move.order.route))
+    or unsent.any(leg => is_to_water(@blank, leg.herd, leg.route))
+  if is_watering and last_plan is some(kept) and @trades_a_herd(best, kept) { return @water(kept) }
 
   best
+}
+
+// The stops in the pasture of a herd that has stepped aside, from which the plan only goes on by an
+// overdue move's land. Each comes with the minute when that land is expected to be free.
+fn Planner.rash_stops(self, day: Day, now: Minute, plan: Timetable) -> Map<Stop, Int> {
+  waits = @waits_for_overdue_moves(day, now, plan)
+  var lent = Set.of(@stepped_aside.map(herd => plan.destination(herd))), rash = Map<Stop, Int>()
+  for leg in plan.legs {
+    if leg.route[0] == plan.destination(leg.herd) { lent.add(leg.route[0]) }
+    stop = plan.stop_of(leg) else continue
+    is_borrowed = lent.has(stop.pasture) and stop.pasture != plan.destination(leg.herd)
+    if is_borrowed and leg.start < waits[leg.herd] { rash[stop] = waits[leg.herd] }
+  }
+
+  rash
+}
+
+// For each herd, when the last overdue move that it needs to get home is expected to end, or `now`
+// if there's none. It needs the moves whose land it crosses, and those that a herd in its way
+// needs.
+fn Planner.waits_for_overdue_moves(self, day: Day, now: Minute, plan: Timetable) -> List<Int> {
+  var waits = List<Int>.filled(day.farm.places.size, now)
+  for move in day.moves {
+    if not move.is_overdue(day.farm, now) { continue }
+    for place in move.order.route { waits[place] = @blank.places_free_at[place] }
+  }
+
+  for leg in plan.legs {
+    wait = highest_along(leg.route, waits)
+    waits[leg.route[0]] = wait
+    waits[leg.target()] = wait
+  }
+
+  List.filled_by(plan.positions.size, herd => {
+    pasture = plan.positions[herd]
+    way_on = if @has_way_home(herd) { route_to(@ways_home[herd], pasture) } else { [pasture] }
+    highest_along(way_on, waits)
+  })
+}
+
+fn highest_along(route: [PlaceId], by_place: [Int]) -> Int {
+  route.map(place => by_place[place]).max() else panic("a route has a place")
 }
 
 // The herds that have stepped aside, and that this plan doesn't bring back.

@@ -11,6 +11,9 @@ pub data Leg { herd: HerdId, route: List<PlaceId>, start: Int, end: Int }
 
 pub fn Leg.target(self) -> PlaceId { @route.last() else panic("a route has two ends") }
 
+// A herd's leg from water that ends in this pasture.
+pub data Stop { herd: HerdId, pasture: PlaceId }
+
 pub type Timetable {
   pub readonly farm: Frozen<Farm>,
   // The places, with an edge for each open gate. `neighbors` is the same, in a form that proofs can
@@ -22,8 +25,10 @@ pub type Timetable {
   pub readonly positions: List<PlaceId>,
   pub readonly occupants: List<HerdId?>,
   // When the last move that uses each place, and each rider, is expected to end.
-  places_free_at: List<Int>,
+  pub readonly places_free_at: List<Int>,
   riders_free_at: List<Int>,
+  // The stops that have been put off, with the minute from which each may start.
+  stops_allowed_at: Map<Stop, Int> = Map(),
   // What it was begun from.
   pub readonly day: ProofOnly<Day>,
   pub readonly now: ProofOnly<Minute>,
@@ -214,6 +219,30 @@ fn Timetable.next_rider(self) -> Size {
   @riders_free_at.find_min_by(minute => minute) else panic("a map has a rider")
 }
 
+// The stop that the leg makes, or none if it starts without water.
+pub fn Timetable.stop_of(self, leg: Leg) -> Stop? {
+  if @farm.has_water(leg.route[0]) { Stop { herd: leg.herd, pasture: leg.target() } } else { none }
+}
+
+// No leg that's added from now on makes this stop before that minute.
+pub fn Timetable.put_off(edit self, stop: Stop, until: Int) {
+  claim have_same_outset(self, old self)
+
+  @stops_allowed_at[stop] = until
+}
+
+// The minute that the leg's stop has been put off to, if any.
+fn Timetable.allowed_at(self, leg: Leg) -> Int? { @stops_allowed_at.get(try @stop_of(leg)) }
+
+// The same leg, or a later one if its stop has been put off, so long as that ends before dark.
+fn Timetable.when_allowed(self, take leg: Leg) -> Leg? {
+  claim if result is some(later) and can_add(self, old leg) { can_add(self, later) }
+
+  start = max(leg.start, @allowed_at(leg) else return leg)
+  end = start + (leg.end - leg.start)
+  if end < @farm.dark { Leg { ..leg, start, end } } else { none }
+}
+
 // Of the riders who are in by then, the one who has waited least.
 fn Timetable.last_rider_in_by(self, minute: Int) -> Size {
   var last = @next_rider()
@@ -252,7 +281,10 @@ pub fn Timetable.followed_by(self, legs: [Leg]) -> Timetable? {
   claim if result is some(longer) { have_same_outset(longer, self) }
 
   var longer = copy self
-  for leg in legs { longer.add(try longer.leg_along(leg.herd, leg.route)) }
+  for leg in legs {
+    longer.add(try longer.allowed_leg_along(leg.herd, leg.route))
+  }
+
   longer
 }
 
@@ -268,6 +300,12 @@ fn Timetable.leg_along(self, herd: HerdId, route: [PlaceId]) -> Leg? {
   for place in route { start = max(start, @places_free_at[place]) }
   end = start + @farm.minutes_along(route)
   if end < @farm.dark { Leg { herd, route, start, end } } else { none }
+}
+
+fn Timetable.allowed_leg_along(self, herd: HerdId, route: [PlaceId]) -> Leg? {
+  claim if result is some(leg) and is_way_to_water(@day, route) { can_add(self, leg) }
+
+  @when_allowed(try @leg_along(herd, route))
 }
 
 // Adds legs that can all be made at the times that they give, each as early as it can go without
@@ -289,7 +327,8 @@ pub fn Timetable.packed_with(self, legs: [Leg]) -> Timetable {
   for Leg { herd, route, .. } in moved_up.sorted_by(leg => leg.start) {
     invariant have_same_outset(packed, self)
 
-    leg = packed.leg_along(herd, route) else panic("a leg that's moved up can still be made")
+    leg = packed.allowed_leg_along(herd, route)
+      else panic("a leg that's moved up can still be made")
     packed.add_with(packed.last_rider_in_by(leg.start), leg)
   }
 
@@ -300,6 +339,7 @@ pub fn Timetable.packed_with(self, legs: [Leg]) -> Timetable {
 fn Timetable.first_gap(self, others: [Leg], leg: Leg) -> Int {
   rider_returns = (@riders_free_at + others.map(other => other.end)).sorted()
   var start = rider_returns[0]
+  if @allowed_at(leg) is some(minute) { start = max(start, minute) }
   for place in leg.route { start = max(start, @places_free_at[place]) }
 
   // The spans in which all riders are out, and those in which another herd is on the route.
@@ -367,7 +407,7 @@ pub fn Timetable.legs_by_any_route(
 
       route = so_far + [next]
       leg = @leg_along(herd, route) else continue
-      if @farm.has_water(next) { legs.push(leg) }
+      if @farm.has_water(next) and @when_allowed(leg) is some(allowed) { legs.push(allowed) }
       routes.push(route)
     }
   }
@@ -404,7 +444,8 @@ pub fn Timetable.legs_for(
     at = best[place]
     step = copy steps[at]
     if at > 0 and @farm.has_water(step.place) and is_wanted(step.place) {
-      legs.push(Leg { herd, route: route_of(steps, at), start: step.start, end: step.end })
+      leg = Leg { herd, route: route_of(steps, at), start: step.start, end: step.end }
+      if @when_allowed(leg) is some(allowed) { legs.push(allowed) }
     }
 
     for next in @neighbors[step.place] {
