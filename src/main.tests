@@ -1207,3 +1207,52 @@ test "a count that didn't fit comes after its move's other count, until a later 
       """)
   })
 }
+
+// The swap has no minute to spare, and needs D as soon as Novillos have left Calle.
+const tight_map = """
+  dark 07:37
+  rider Ana
+  rider Beto
+  lane Calle 4
+  pasture A water 1
+  pasture B water 2
+  pasture C water 2
+  pasture D water 4
+  pasture E water 3
+  gate a A Calle
+  gate d D Calle
+  gate b B A
+  gate c C A
+  gate e E Calle
+  herd Vacas 100 B A
+  herd Toros 100 A B
+  herd Novillos 100 D E
+  """
+
+test "a report late in the minute that it's due is on time" with scenarios {
+  files = [("map", tight_map.bytes)]
+  scenarios.run(main, autostart: false, settings: ["TZ=UYT2"], files: files, () => {
+    expect run_command("plan map --start 07:00") == CommandResult {
+      stdout: """
+        Start  End    Herd      Route
+        07:00  07:11  Novillos  D [d] Calle [e] E
+        07:00  07:03  Toros     A [c] C
+        07:11  07:22  Vacas     B [b] A [a] Calle [d] D
+        07:22  07:27  Toros     C [c] A [b] B
+        07:27  07:36  Vacas     D [d] Calle [a] A
+
+        """,
+    }
+
+    wait(15s)
+    process = start_command("run map day")
+    radio_after(process, 3m, "2 Toros C 100\n")
+    wait(7m + 58s)
+    expect not process.stdout().contains("move 3")
+    radio_after(process, 1s, "1 Novillos E 100\n")
+    radio_after(process, 11m, "3 Vacas D 100\n")
+    radio_after(process, 5m, "4 Toros B 100\n")
+    radio_after(process, 9m, "5 Vacas A 100\n")
+    expect process.exit_code() == 0
+  })
+}
