@@ -1,7 +1,9 @@
 import graph
 import random
 import ./farm { Farm, PlaceId }
-import ./farms { farm_in_halves, sketch, with_uneven_minutes }
+import ./farms {
+  farm_in_halves, random_farm, sketch, with_a_circular_wait, with_dry_starts, with_uneven_minutes,
+}
 import ./map_file
 import ./rehearsal { rehearse }
 
@@ -525,4 +527,44 @@ test "while a rider is silent, no herd is stuck in the pasture of one that stepp
       reachable(farm, stop, silent.order.route).has(destination) and day.positions[herd] != stop
     expect goes_on or not is_at_risk
   }
+}
+
+fn herds_home(day: Day) -> Int {
+  List
+    .filled_by(day.positions.size, id => day.positions[id] == day.farm.herds[id].destination)
+    .count(is_home => is_home)
+}
+
+// As in a run, orders are given when a minute begins, and after each report that's due in it.
+fn expect_homes_as_planned(edit rng: random.Rng, farm: Farm) {
+  planned = farm.herds.size - planner.plan(Day.new(farm), 0).away().size
+  var dispatcher = Dispatcher.new(Day.new(farm))
+  for now in 0..farm.dark {
+    var arrivals = moves_due(dispatcher.day, now)
+    if now > 0 and arrivals.is_empty() { continue }
+    rng.shuffle(edit arrivals)
+    loop {
+      _ = dispatcher.send_moves(now)
+      expect herds_home(rehearse(dispatcher.day, dispatcher.unsent)) >= planned
+      confirm(edit dispatcher, arrivals.pop() else break, now)
+    }
+  }
+
+  expect herds_home(dispatcher.day) >= planned
+}
+
+test "on a day that runs to time, at least as many herds get home as the plan showed" (seed: u32) {
+  set_time_limit(120s)
+  var rng = random.new(seed)
+  even = random_farm(edit rng, dark: 60 + rng.below(400))
+  farm = match each(0..3) {
+    0 => even
+    1 => with_uneven_minutes(edit rng, with_a_circular_wait(even))
+    else => with_dry_starts(edit rng, even)
+  }
+
+  // The second day has no minute to spare.
+  expect_homes_as_planned(edit rng, farm)
+  last_end = planner.plan(Day.new(farm), 0).legs.map(leg => leg.end).max() else 0
+  expect_homes_as_planned(edit rng, Farm { ..farm, dark: last_end + 1 })
 }
