@@ -23,6 +23,7 @@ None.
 16. A herd that's reported in a lane off its route stops all new moves, until that's cleared up.
 17. No rider stands idle while a planned move could be made without delaying another.
 18. A move's latest count, if it differs, is always in the day's report against that move.
+19. On a day that runs to time, at least as many herds get home as `plan` showed.
 
 ## Other rules
 - A herd is never sent to a destination without water. The other herds still move, and the report says why.
@@ -39,6 +40,8 @@ None.
 - A report that puts a herd off its route, or anywhere but the pasture that its move was confirmed in,
   holds all new moves until the doubt is cleared up. If the herd really is elsewhere, the rider has
   to bring it back, or the foreman begins a new day from a corrected map.
+- A report within the minute that its move is due is on time, and the move is overdue only after that minute.
+  A move that needs its land or its rider waits for the report.
 - A held move's rider is still called when it's overdue. Each warning's ten minutes run from when it was
   last said, and it comes before the calls of that minute.
 - An answer about one closure is followed by that closure's warning alone. An opening that leaves the

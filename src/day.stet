@@ -269,6 +269,17 @@ pub spec fn idle_riders(day: Day) -> Int {
   range_list(0, day.farm.riders.size).count(rider => not is_out(day.moves, rider))
 }
 
+// It's unconfirmed, and its report is expected within this minute.
+pub spec fn is_due_in(farm: Farm, move: Move, minute: Int) -> Bool {
+  move.confirmed is none and move.sent + total_minutes(farm, move.order.route) == minute
+}
+
+pub spec fn is_due_to_be_freed(day: Day, place: Int, minute: Int) -> Bool {
+  any move in day.moves {
+    is_due_in(day.farm, move, minute) and move.order.route.has(place)
+  }
+}
+
 spec fn may_be_sent(day: Day, order: Order, now: Int) -> Bool {
   (every move in day.moves { move.doubt is none })
     and order.rider < day.farm.riders.size
@@ -377,6 +388,15 @@ pub fn Day.free_rider(self) -> RiderId? {
 fn Day.is_free_for(self, herd: HerdId, place: PlaceId) -> Bool {
   (every other, pasture in @positions { other == herd or pasture != place })
     and not @moves.any(move => move.is_open() and move.order.route.has(place))
+}
+
+// Whether some of the route is reserved for a move whose report is due in this minute.
+pub fn Day.awaits_report_for(self, route: [PlaceId], now: Minute) -> Bool {
+  claim result == any place in route { is_due_to_be_freed(self, place, now) }
+
+  @moves.any(move => {
+    move.is_open() and move.due(@farm) == now and route.any(place => move.order.route.has(place))
+  })
 }
 
 // Why the order can't be given now, or none if it can.

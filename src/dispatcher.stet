@@ -1,10 +1,10 @@
 // Decides what to say on the radio, given the time and what has been heard. It uses no ports.
-import ./day { Day, MoveId, Order, Report, idle_riders, is_clear_for, is_closed_on_route }
+import ./day { Day, MoveId, Order, Report, idle_riders, is_closed_on_route, is_due_in }
 import ./farm { Passage }
 import ./minutes { Minute }
 import ./planner
 import ./radio { Message, Warning }
-import ./timetable { Leg, is_way_to_water }
+import ./timetable { Leg, is_clear_or_due, is_way_to_water }
 
 const minutes_between_calls = 10
 
@@ -84,11 +84,13 @@ pub fn Dispatcher.find_last_alarm(self, lines: [List<u8>], first: Size) -> Size?
   last
 }
 
-// Starts every move that can start now, and returns the orders.
+// Starts every move that can start now, and returns the orders. One that needs the land or the
+// rider of a move that's due in this minute waits for its report.
 pub fn Dispatcher.send_moves(edit self, now: Minute) -> List<Text> {
-  // The check refuses none of the planner's moves, and each finds a rider.
+  // The check refuses none of the planner's moves, and each finds a rider unless one is due in.
+  spec is_rider_due = any move in (old @day).moves { is_due_in((old @day).farm, move, now) }
   claim Day.send never failed
-  claim every Day.free_rider(_) returned rider { rider is not none }
+  claim every Day.free_rider(_) returned rider { rider is not none or is_rider_due }
 
   // Each new move gets its order, and there's no other.
   spec first = (old @day).moves.size
@@ -99,18 +101,22 @@ pub fn Dispatcher.send_moves(edit self, now: Minute) -> List<Text> {
 
   legs = planner.plan(@day, now, @unsent).legs
   @planned_at = now
-  @unsent = legs.filter(leg => leg.start > now)
+  @unsent = []
   sent_before = @day.moves.size
   for at, leg in legs {
     invariant every move in @day.moves { move.doubt is none }
     invariant every later in at..legs.size {
-      if legs[later].start == now { is_clear_for(@day, legs[later].herd, legs[later].route) }
+      if legs[later].start == now { is_clear_or_due(@day, legs[later], now) }
     }
 
-    invariant legs[at..].count(later => later.start == now) <= idle_riders(@day)
+    invariant is_rider_due or legs[at..].count(later => later.start == now) <= idle_riders(@day)
 
-    if leg.start != now { continue }
-    rider = @day.free_rider() else panic("a leg only starts when a rider is free")
+    is_ready = leg.start == now and not @day.awaits_report_for(leg.route, now)
+    rider = (if is_ready { @day.free_rider() } else { none }) else {
+      @unsent.push(leg)
+      continue
+    }
+
     order = Order { herd: leg.herd, rider, route: leg.route }
     id = @day.send(order, now) catch reason {
       panic("a planned move was refused: {reason.message}")

@@ -2,7 +2,7 @@
 // every move takes as long as the map says, and that the unconfirmed ones reach their targets.
 import graph
 import ./closures { has_open_gate, is_open_along }
-import ./day { Day, Move, idle_riders, is_clear_for, is_out }
+import ./day { Day, Move, is_clear_for, is_due_in, is_due_to_be_freed }
 import ./farm { Farm, HerdId, PlaceId, follows_gates, leads_to_water, total_minutes }
 import ./minutes { Minute }
 
@@ -43,12 +43,12 @@ pub type Timetable {
       }
     }
   }
-  // A leg that starts now has its route clear, and a rider.
+  // A leg that starts now has its route clear, and a rider, or waits for this minute's reports.
   claim every leg in @legs {
-    if leg.start == @now { is_clear_for(@day, leg.herd, leg.route) }
+    if leg.start == @now { is_clear_or_due(@day, leg, @now) }
   }
   claim @legs.count(leg => leg.start == @now) + @riders_free_at.count(minute => minute == @now)
-    <= idle_riders(@day)
+    <= riders_at_hand(@day, @now)
   // The rest say what the fields hold.
   claim @farm == @day.farm and are_neighbors(@day, @neighbors)
   claim @places_free_at.size == @farm.places.size and @occupants.size == @farm.places.size
@@ -62,14 +62,14 @@ pub type Timetable {
   }
   claim every move in @day.moves {
     every place in move.order.route {
-      if move.confirmed is none { is_busy_after(@places_free_at, place, @now) }
+      if move.confirmed is none { is_in_use(@day, @places_free_at, place, @now) }
     }
   }
   claim every herd, pasture in @day.positions {
     @positions.get(herd) is some(planned)
       and (planned == pasture
-        or (is_busy_after(@places_free_at, pasture, @now)
-          and is_busy_after(@places_free_at, planned, @now)))
+        or (is_in_use(@day, @places_free_at, pasture, @now)
+          and is_in_use(@day, @places_free_at, planned, @now)))
   }
 
 pub spec fn is_sound(day: Day, leg: Leg) -> Bool {
@@ -88,6 +88,26 @@ spec fn follows_open_gates(day: Day, route: [PlaceId]) -> Bool {
 
 spec fn is_busy_after(free_at: [Int], place: Int, minute: Int) -> Bool {
   0 <= place < free_at.size and free_at[place] > minute
+}
+
+spec fn is_in_use(day: Day, free_at: [Int], place: Int, now: Int) -> Bool {
+  is_busy_after(free_at, place, now) or is_due_to_be_freed(day, place, now)
+}
+
+pub spec fn is_clear_or_due(day: Day, leg: Leg, now: Int) -> Bool {
+  is_clear_for(day, leg.herd, leg.route)
+    or any place in leg.route { is_due_to_be_freed(day, place, now) }
+}
+
+// The riders who are in, or due in this minute.
+pub spec fn riders_at_hand(day: Day, now: Int) -> Int {
+  range_list(0, day.farm.riders.size).count(rider => is_at_hand(day.farm, day.moves, rider, now))
+}
+
+spec fn is_at_hand(farm: Farm, moves: [Move], rider: Int, now: Int) -> Bool {
+  every move in moves {
+    move.confirmed is not none or move.order.rider != rider or is_due_in(farm, move, now)
+  }
 }
 
 spec fn are_neighbors(day: Day, neighbors: [List<PlaceId>]) -> Bool {
@@ -128,7 +148,7 @@ pub fn Timetable.new(day: Day, now: Minute) -> Timetable {
   var riders_free_at = List<Int>.filled(farm.riders.size, now)
   for id, move in day.moves {
     invariant every rider, minute in riders_free_at {
-      minute >= now and (minute == now) == not is_out(day.moves[..id], rider)
+      minute >= now and (minute == now) == is_at_hand(farm, day.moves[..id], rider, now)
     }
 
     invariant every herd, pasture in positions {
@@ -163,13 +183,14 @@ pub fn Timetable.new(day: Day, now: Minute) -> Timetable {
   }
 }
 
-// This is always later than now, so no leg that starts now crosses a reserved route. A silence is
-// expected to last as long again, so the longer it goes on, the longer a detour is worth taking.
+// A silence is expected to last as long again, so the longer it goes on, the longer a detour is
+// worth taking.
 fn expected_confirmation(farm: Farm, move: Move, now: Minute) -> Int {
-  claim result > now
+  proved require move.confirmed is none
+  claim result >= now and (result == now) == is_due_in(farm, move, now)
 
   due = move.due(farm)
-  if now < due { due } else { now + (now - due) + 1 }
+  if move.is_overdue(farm, now) { now + (now - due) + 1 } else { due }
 }
 
 fn neighbors_of(day: Day) -> List<List<PlaceId>> {
