@@ -1256,3 +1256,38 @@ test "a report late in the minute that it's due is on time" with scenarios {
     expect process.exit_code() == 0
   })
 }
+
+test "a herd is given up if its destination lets three others get home" with scenarios {
+  map = """
+    dark 20:00
+    rider Ana
+    lane Calle 20
+    pasture Norte water 10
+    pasture Sur water 10
+    pasture Monte water 10
+    pasture Bajo water 10
+    pasture Cerro water 60
+    gate Blanca Norte Calle
+    gate Vieja Sur Calle
+    gate Cimbra Monte Calle
+    gate Paso Bajo Calle
+    gate Piedra Cerro Calle
+    gate Molino Norte Bajo
+    gate Nueva Bajo Sur
+    herd Vacas 200 Norte Sur
+    herd Toros 20 Sur Monte
+    herd Terneros 85 Monte Norte
+    herd Novillos 120 Cerro Bajo
+    """
+  with_map(map, () => {
+    expect run_command("plan map --start 17:55") == unsettled("""
+      Start  End    Herd      Route
+      17:55  18:15  Vacas     Norte [Molino] Bajo
+      18:15  18:55  Terneros  Monte [Cimbra] Calle [Blanca] Norte
+      18:55  19:35  Toros     Sur [Vieja] Calle [Cimbra] Monte
+      19:35  19:55  Vacas     Bajo [Nueva] Sur
+      Novillos ends the day in Cerro: no way to Bajo was found before dark.
+
+      """)
+  })
+}
