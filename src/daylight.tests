@@ -105,9 +105,9 @@ fn earliest_outcomes(farm: Farm) -> Map<Outcome, Int> {
   earliest
 }
 
-// Whether it has another herd home, and gives up none for it.
+// Whether it has more herds home, whichever they are.
 fn is_better(outcome: Outcome, than: Outcome) -> Bool {
-  outcome != than and every herd, is_home in than { not is_home or outcome[herd] }
+  outcome.count(is_home => is_home) > than.count(is_home => is_home)
 }
 
 // Tries each day that's just long enough for some outcome, and each that's a minute too short.
@@ -129,7 +129,7 @@ fn expect_best_use_of_daylight(long_day: Farm) {
   }
 }
 
-test "however short the day, no other plan gets one more herd home" (seed: u32) {
+test "however short the day, no other plan gets more herds home" (seed: u32) {
   var rng = random.new(seed)
   even = random_farm(edit rng, dark: 1439)
   expect_best_use_of_daylight(with_uneven_minutes(edit rng, even))
