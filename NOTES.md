@@ -65,8 +65,8 @@ None.
 - A folder holds one day, whose date is that of the run that sent its first move. Once a move has been
   sent or anything has been closed, its map can't change, apart from comments and spacing.
 - The planner puts herds at their destinations first, and few moves second. It doesn't favor a large
-  herd, or one that starts without water. If not all can get home, it looks for a plan that adds a herd
-  to those that do, and not for one that gives up one herd for two others.
+  herd, or one that starts without water. A plan that gets more herds home wins, even if it gives up a herd
+  that another would bring. No herd is taken from its destination for good, however many that would get home.
 - A dry herd's quickest route is the one that gets it to free water soonest, counting the wait for a lane
   or a rider. It goes after the moves that need those, unless only going ahead of them gets it there.
   It goes to farther water if that lets another dry herd have some too.

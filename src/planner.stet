@@ -124,16 +124,14 @@ fn highest_along(route: [PlaceId], by_place: [Int]) -> Int {
   route.map(place => by_place[place]).max() else panic("a route has a place")
 }
 
-// The herds that have stepped aside, and that this plan doesn't bring back.
-fn Planner.stranded(self, plan: Timetable) -> List<HerdId> {
-  plan.away().filter(herd => @stepped_aside.has(herd))
+// What it costs to leave these herds away. Those that have stepped aside count first, and then all.
+fn Planner.loss(self, away: [HerdId]) -> (Int, Int) {
+  (away.count(herd => @stepped_aside.has(herd)), away.size)
 }
 
-// A plan is judged first by the herds that it brings back, then by all that it gets home, and then
-// by how few moves it takes.
+// A plan is judged by the herds that it leaves away, and then by how few moves it takes.
 fn Planner.beats(self, plan: Timetable, other: Timetable) -> Bool {
-  (@stranded(plan).size, plan.away().size, plan.legs.size)
-    < (@stranded(other).size, other.away().size, other.legs.size)
+  (@loss(plan.away()), plan.legs.size) < (@loss(other.away()), other.legs.size)
 }
 
 // Adds the obvious legs for as long as there are any. The first `legs_to_keep` aren't taken out.
@@ -221,25 +219,35 @@ fn is_in_circular_wait(timetable: Timetable, herd: HerdId) -> Bool {
 
 // Looks for a plan that gets more herds home, by the cheapest search first. The last two start
 // over, since some legs can't be undone: a herd never goes back to a dry pasture, and time doesn't
-// either.
+// either. A `trade` gives up a herd that `plan` gets home, so it's only used if they find no other.
 fn Planner.improve(self, plan: Timetable) -> Timetable? {
   proved require have_same_outset(plan, @blank)
   claim if result is some(better) { have_same_outset(better, @blank) }
 
   if not @could_lead_to_progress(plan, @blank) { return none }
   packed = @packed(plan)
-  @untangle(plan, packed, :likely)
-    else @untangle(plan, packed, :all)
-    else @untangle(plan, @blank, :all)
-    else @beat_the_dark(plan)
+  var trade: Timetable? = none
+  @untangle(plan, packed, :likely, edit trade)
+    else @untangle(plan, packed, :all, edit trade)
+    else @untangle(plan, @blank, :all, edit trade)
+    else @beat_the_dark(plan, edit trade)
+    else @finish(try trade)
 }
 
-// Whether there's still time for a herd that `plan` strands, or else for the herds that it gets
-// home and for one more.
+fn Planner.keep_better(self, edit best: Timetable?, plan: Timetable) {
+  claim identical(best, old best) or (best is some(kept) and have_same_outset(kept, plan))
+
+  if best is not some(other) or @beats(plan, other) { best = plan }
+}
+
+spec fn Planner.is_from_blank(self, found: Timetable?) -> Bool {
+  if found is some(plan) { have_same_outset(plan, @blank) }
+}
+
+// Whether it would be progress on `plan` if every herd that still has the time got home.
 fn Planner.could_lead_to_progress(self, plan: Timetable, timetable: Timetable) -> Bool {
-  if @stranded(plan).any(herd => @has_time(timetable, herd)) { return true }
-  timetable.away().all(herd => not plan.is_home(herd) or @has_time(timetable, herd))
-    and plan.away().any(herd => @has_time(timetable, herd))
+  too_late = timetable.away().filter(herd => not @has_time(timetable, herd))
+  @loss(too_late) < @loss(plan.away()) and not timetable.evicted().any(herd => too_late.has(herd))
 }
 
 // Whether the herd is home, or could get there before dark if no other were in its way.
@@ -253,8 +261,9 @@ fn Planner.has_time(self, timetable: Timetable, herd: HerdId) -> Bool {
 
 // `untangle` tries each arrangement of the herds once, by the quickest routes. On a short day it
 // also matters how soon the arrangement is reached, so this tries every order and every route.
-fn Planner.beat_the_dark(self, plan: Timetable) -> Timetable? {
-  claim if result is some(better) { have_same_outset(better, @blank) }
+fn Planner.beat_the_dark(self, plan: Timetable, edit trade: Timetable?) -> Timetable? {
+  proved require @is_from_blank(trade)
+  claim @is_from_blank(result) and @is_from_blank(trade)
 
   places = @blank.farm.places.size
   routes_each = timed_search_effort / places
@@ -271,7 +280,11 @@ fn Planner.beat_the_dark(self, plan: Timetable) -> Timetable? {
 
         var trial = copy timetable
         trial.add(leg)
-        if @is_progress(plan, trial) { return @finish(trial) }
+        if @is_progress(plan, trial) {
+          if keeps_homes(trial, plan) { return @finish(trial) }
+          @keep_better(edit trade, trial)
+        }
+
         if not @could_lead_to_progress(plan, trial) { continue }
         if reached.add(trial, trial.free_times()) { waiting.push_back(trial) }
       }
@@ -305,9 +318,15 @@ type Breadth = likely | all
 
 // Searches for the fewest legs to add to `start`, after which the obvious ones get more herds home
 // than `plan` does. This is for herds that stand in each other's way, where pastures are crossed.
-fn Planner.untangle(self, plan: Timetable, start: Timetable, breadth: Breadth) -> Timetable? {
-  proved require have_same_outset(start, @blank)
-  claim if result is some(better) { have_same_outset(better, @blank) }
+fn Planner.untangle(
+  self,
+  plan: Timetable,
+  start: Timetable,
+  breadth: Breadth,
+  edit trade: Timetable?,
+) -> Timetable? {
+  proved require have_same_outset(start, @blank), @is_from_blank(trade)
+  claim @is_from_blank(result) and @is_from_blank(trade)
 
   var reached = Reached {}, level: List<Timetable> = [start]
   var best: Timetable? = none, effort = 0
@@ -323,8 +342,10 @@ fn Planner.untangle(self, plan: Timetable, start: Timetable, breadth: Breadth) -
         if not reached.add(trial) { continue }
 
         finished = @finish(trial)
-        is_best = best is not some(other) or @beats(finished, other)
-        if is_best and @is_progress(plan, finished) { best = finished }
+        if @is_progress(plan, finished) {
+          edit found = if keeps_homes(finished, plan) { best } else { trade }
+          @keep_better(edit found, finished)
+        }
 
         effort += effort_between(trial, finished)
         if effort > search_effort { return best }
@@ -344,16 +365,10 @@ fn effort_between(trial: Timetable, finished: Timetable) -> Int {
   choices * (1 + trial.away().size) * trial.farm.places.size
 }
 
-// More herds end at home, and none of those that were going to is given up for them, except to
-// bring back one that has stepped aside. No herd is ever taken from its destination for good.
+// More herds that have stepped aside end at home, or else more in all, whichever are given up for
+// them. No herd is ever taken from its destination for good.
 fn Planner.is_progress(self, before: Timetable, after: Timetable) -> Bool {
-  after.evicted().is_empty()
-    and (are_fewer(after.away(), before.away()) or are_fewer(@stranded(after), @stranded(before)))
-}
-
-// Whether these are some of the others, and not all.
-fn are_fewer(herds: [HerdId], others: [HerdId]) -> Bool {
-  herds.size < others.size and herds.all(herd => others.has(herd))
+  after.evicted().is_empty() and @loss(after.away()) < @loss(before.away())
 }
 
 fn Planner.extra_legs(self, timetable: Timetable, breadth: Breadth) -> List<Leg> {
@@ -515,6 +530,11 @@ fn Planner.plan_around_water(self, plan: Timetable, edit effort: Int) -> Timetab
   none
 }
 
+// Whether these are some of the others, and not all.
+fn are_fewer(herds: [HerdId], others: [HerdId]) -> Bool {
+  herds.size < others.size and herds.all(herd => others.has(herd))
+}
+
 // Whether every herd that's home in `other` is home in `plan` too.
 fn keeps_homes(plan: Timetable, other: Timetable) -> Bool {
   plan.away().all(herd => not other.is_home(herd))
@@ -527,6 +547,6 @@ fn is_to_water(timetable: Timetable, herd: HerdId, route: [PlaceId]) -> Bool {
 
 // Whether `plan` takes a herd's home or water that `other` has, and gets no more herds home for it.
 fn Planner.trades_a_herd(self, plan: Timetable, other: Timetable) -> Bool {
-  (@stranded(plan).size, plan.away().size) >= (@stranded(other).size, other.away().size)
+  @loss(plan.away()) >= @loss(other.away())
     and not (keeps_homes(plan, other) and Set.of(other.thirsty()).has_all(Set.of(plan.thirsty())))
 }

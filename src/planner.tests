@@ -112,6 +112,12 @@ test "of two herds that can't pass each other, one gets home if there's room to 
   expect legs_of(sketch("SABT", "AB BA")) == ["0-20 AB AS", "20-40 BA BA"]
 }
 
+// EA could get home in place of FD, and in fewer moves.
+test "no herd is given up for a plan that gets no more home" {
+  farm = sketch("CAxD EBA xF", "FD EA CE BC", riders: 2, dry: "BF")
+  expect plan(Day.new(farm), 0).away() == [1, 2]
+}
+
 test "every leg of a plan passes the check, and the day goes as the plan says" (seed: u32) {
   var rng = random.new(seed)
   even = random_farm(edit rng, dark: 20 + rng.below(300))
