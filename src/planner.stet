@@ -70,7 +70,10 @@ fn Planner.best_plan(self, day: Day, unsent: [Leg]) -> Timetable {
   }
 
   // Parking is only seen to be needless if the other legs fit the day, which may take packing.
-  while @improve(best) is some(better) { best = @without_needless_parking(@packed(better), 0) }
+  var has_traded = false
+  while @improve(best, edit has_traded) is some(better) {
+    best = @without_needless_parking(@packed(better), 0)
+  }
 
   best = @water(best)
 
@@ -157,13 +160,14 @@ fn Planner.next_leg(self, timetable: Timetable) -> Leg? {
 
   var choices = timetable.away().flat_map(herd => @obvious_legs(timetable, herd))
   choices.sort_by(leg => (leg.start, @earliest_home(leg)))
-  choices.first_where(leg => not shuts_a_herd_out(timetable, leg.target()))
+  before = regions(timetable, none)
+  choices.first_where(leg => not shuts_a_herd_out(timetable, before, leg.target()))
 }
 
 // Whether a herd in this pasture would close another herd's last way home. Only herds that are home
-// count as obstacles beside it, since the others are going to move.
-fn shuts_a_herd_out(timetable: Timetable, pasture: PlaceId) -> Bool {
-  before = regions(timetable, none)
+// count as obstacles beside it, since the others are going to move. `before` is the regions
+// without it.
+fn shuts_a_herd_out(timetable: Timetable, before: [u32], pasture: PlaceId) -> Bool {
   after = regions(timetable, pasture)
   timetable.away().any(herd => {
     (from, to) = (timetable.positions[herd], timetable.destination(herd))
@@ -220,18 +224,23 @@ fn is_in_circular_wait(timetable: Timetable, herd: HerdId) -> Bool {
 // Looks for a plan that gets more herds home, by the cheapest search first. The last two start
 // over, since some legs can't be undone: a herd never goes back to a dry pasture, and time doesn't
 // either. A `trade` gives up a herd that `plan` gets home, so it's only used if they find no other.
-fn Planner.improve(self, plan: Timetable) -> Timetable? {
+fn Planner.improve(self, plan: Timetable, edit has_traded: Bool) -> Timetable? {
   proved require have_same_outset(plan, @blank)
   claim if result is some(better) { have_same_outset(better, @blank) }
 
   if not @could_lead_to_progress(plan, @blank) { return none }
   packed = @packed(plan)
   var trade: Timetable? = none
-  @untangle(plan, packed, :likely, edit trade)
+
+  // The third search always sees the same plans, and a trade is the best of them.
+  found = @untangle(plan, packed, :likely, edit trade)
     else @untangle(plan, packed, :all, edit trade)
-    else @untangle(plan, @blank, :all, edit trade)
+    else (if has_traded { none } else { @untangle(plan, @blank, :all, edit trade) })
     else @beat_the_dark(plan, edit trade)
-    else @finish(try trade)
+  if found is not none { return found }
+
+  has_traded = true
+  @finish(try trade)
 }
 
 fn Planner.keep_better(self, edit best: Timetable?, plan: Timetable) {

@@ -28,15 +28,20 @@ def pasture(name, lane, minutes):
     return [f"pasture {name} water {minutes}", f"gate to{name} {name} {lane}"]
 
 
-def expect_quick_plan(title, lines):
+def plan_within(seconds, title, lines):
     with open("map", "w") as map_file:
         map_file.write("\n".join(["dark 20:00", "rider Ana", "rider Beto"] + lines))
     result = subprocess.run(
         [os.environ["PROGRAM"], "plan", "map", "--start", "07:00"],
         capture_output=True, text=True,
-        preexec_fn=lambda: resource.setrlimit(resource.RLIMIT_CPU, (CPU_SECONDS, CPU_SECONDS)),
+        preexec_fn=lambda: resource.setrlimit(resource.RLIMIT_CPU, (seconds, seconds)),
     )
-    assert result.returncode >= 0, f"{title}: no plan after {CPU_SECONDS} seconds"
+    assert result.returncode >= 0, f"{title}: no plan after {seconds} seconds"
+    return result
+
+
+def expect_quick_plan(title, lines):
+    result = plan_within(CPU_SECONDS, title, lines)
     assert result.returncode == 1 and "no way to" in result.stdout, (title, result)
 
 
@@ -76,6 +81,23 @@ def drought(rng):
         lines += pasture(f"S{n}", rng.choice(lanes), 5)
     return lines + ["pasture Island water 5"] + [f"rider R{n}" for n in range(18)]
 
+
+def row_of_swaps(count):
+    """On each lane an outer and an inner herd swap, which takes two spares and a rider's two hours."""
+    lines = []
+    for n in range(count):
+        lines += [f"lane L{n} 5"] + ([f"gate toL{n} L{n} L{n - 1}"] if n > 0 else [])
+        for name in (f"S{n}", f"T{n}", f"Outer{n}"):
+            lines += pasture(name, f"L{n}", 10)
+        lines += pasture(f"Inner{n}", f"Outer{n}", 10)
+        lines += [f"herd A{n} 100 Outer{n} Inner{n}", f"herd B{n} 100 Inner{n} Outer{n}"]
+    return lines
+
+
+# This one takes about six seconds. Ten riders need three rounds, if none of them is ever idle.
+swaps = plan_within(4 * CPU_SECONDS, "30 swaps", row_of_swaps(30) + [f"rider R{n}" for n in range(8)])
+assert swaps.returncode == 0, swaps
+assert max(row.split()[1] for row in swaps.stdout.splitlines()[1:]) == "13:00", swaps.stdout
 
 expect_quick_plan("a swap with no spare", swap_with_no_spare())
 for seed in range(16):
