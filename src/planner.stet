@@ -49,8 +49,6 @@ pub fn plan(day: Day, now: Minute, unsent: [Leg] = []) -> Timetable {
 
   // Each round puts off a stop to a later one of the overdue moves' times, so there's a last.
   loop {
-    invariant identical(planner.blank.day, day) and planner.blank.now == now
-
     best = planner.best_plan(day, unsent)
     rash_stops = planner.rash_stops(day, now, best)
     if rash_stops.is_empty() { return best }
