@@ -1,7 +1,9 @@
 # Notes
 
 ## Open questions about the spec
-None.
+- **Does a day with a restart count as running to time, for rule 19?** No. The day is saved and the plan isn't, so
+  a restarted run plans afresh, and on a tangled farm its searches may reach their limit before they find as good a
+  plan. Saving the plan in day.json would close that gap.
 
 ## Rules that must always hold
 1. Two herds are never sent into the same lane or pasture.

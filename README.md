@@ -35,6 +35,9 @@ Names are single words, and their capitals don't matter. List every herd on the 
 that stays put the same pasture twice. A move is expected to take the minutes of all the places on its
 route, including both ends.
 
+The plan gets as many herds home as it can find a way for, even if that gives up one for two others. No move
+waits if a free rider could make it sooner, on the same route and without delaying another.
+
 A herd that would end the day in a dry pasture, other than its destination, is taken to a free pasture with
 water by its quickest route. It has to be expected there before dark, and keep no other herd from getting
 home. `plan` shows that move, and still says why the herd isn't home.
@@ -73,6 +76,8 @@ may have the word `stopped` after its count, in any capitals. The rule is the sa
 - A garbled report gets "Say again", and repeating a move's latest report changes nothing. Once a move
   has ended, a new count corrects the old one, and the final report shows both. Reports carry no time,
   so an old one that comes late is taken as the latest.
+- A report within the minute that its move is due is on time. After that the move is overdue, and no herd that has
+  water is sent to stop in the pasture of one that stepped aside, if it needs that move's land to go on.
 - A rider who's ten minutes overdue is called every ten minutes. The route stays reserved, and other
   herds wait for it or go around. While it's safe to start, the call repeats the order, after `If you
   haven't started or said "stopped"`.
@@ -89,6 +94,8 @@ route too, and for any lane once the move has ended.
   the move's latest report that didn't. Each read-back and call about the move says which that is.
 - Any other report that fits is recorded as usual, but the doubt stays. Otherwise `not PLACE`, in any
   capitals, makes no difference, though an unknown place is garbled.
+- If a count that didn't fit differs, the day's report lists it as `counted in Cerro, 100 head, 20 short of 120`,
+  doubt or no doubt, until a later report on that move gives a count. It doesn't become the herd's count.
 
 If the place is on the route of another herd's unconfirmed move, the read-back is followed by a warning:
 
@@ -129,18 +136,34 @@ again.
 ## Limits
 - **A repeated `not` report can clear up a later doubt about the same place.** If a herd strays into
   Bañado twice on one move, the radio's repeat of the first `not Bañado` lets new moves start.
+- **Repeats can clear up a doubt about another place too.** A move keeps only its latest doubt. So a late or
+  repeated `2 Novillos Costa` replaces a real doubt about Bañado, and a repeat of its `not Costa` then clears it.
+- **Nothing says that two herds may have mixed, if one of them is standing.** A stray that's reported in its
+  pasture stops new moves, but no answer mentions the standing herd, and its row has no mark.
 - **A repeated `close` that comes after the opening closes it again,** under a new number.
 - **A line that comes in while the run is planning, or answering earlier ones, is read when that's done.** On
   a large farm an order may go out in those seconds. If it goes through what the line closes, its rider is warned.
+  The day may be planned again after each line of a burst. With 60 tangled herds, a `close` behind 15 lines waited 23 seconds.
 - **News that's delayed until after its move has ended is taken as a correction.** From the same pasture
   its count replaces the last, and from another, or from a lane, it puts the move in doubt. Either way it's
   read back, and the rider has to give the last report again.
 - **If the radio closes in the middle of a line,** the part that came is taken as a whole report, so a count
   of 85 that's cut to 8 is recorded as 77 short.
-- **The planner's searches have a limit,** of a second or two each. On a large farm that's tangled or short of
-  time, it may get fewer herds home, or to water, than the best plan would. `plan` shows that beforehand.
+- **The planner's searches have a limit.** On a farm that's tangled or short of time, it may get fewer herds
+  home, or to water, than the best plan would. That can happen with as few as seven herds, and in a tenth of a
+  second, since herds that stay put use up the limit too. `plan` shows it beforehand.
+- **Another rider can get fewer herds home,** since the searches then go another way.
+- **A run that keeps to time may leave out a different herd than `plan` did,** though no more of them. A run that's
+  started again has lost its plan, and because of the searches' limit, it may not find as good a one.
+- **A dry herd can wait on a silent rider until it's too late for other water.** The plan expects that rider to report.
+- **A silent rider can have a herd driven out and straight back,** for a move that then has no daylight left.
+- **A closure can leave a herd in its spare overnight,** though it began the day at home and only stepped aside.
+- **"Your route is clear again" is said even after dark,** with no word to stay.
+- **There's no dawn.** A run that's started at 01:00 sends its moves at once.
 - **A run that's started again with the wrong folder begins a new day** from the map's pastures, and knows
   nothing of the routes that are reserved. Only the missing "going on with the day" shows it.
+- **Don't rename the day's folder during a run.** A second run under the old name isn't kept out. It begins a new
+  day, and the first run's next save overwrites its reports.
 
 ## What's proved
 These hold for any map, and whatever the riders report. The steps between the parts are only tested: that
@@ -172,7 +195,8 @@ on to be printed, along with the latest record.
   add up to all that it has gained or lost. A corrected count is kept.
 
 **The planner** (src/timetable.stet, src/dispatcher.stet).
-- In a run, the check never refuses a planned move, and a rider is always free for it.
+- In a run, the check never refuses a planned move. When its minute comes, its route is clear and a rider is
+  free for it, unless it's waiting for a report that's due in that minute.
 - Every move of a plan, even a later one, keeps to open gates and lanes, and ends at water before dark. Two
   that share a lane or a pasture don't overlap in time.
 - A planner that made no moves would meet these too. That it finds a way, and doesn't hang or crash
@@ -196,8 +220,8 @@ ends when it's dark is only tested.
   heard of. It says IN DOUBT if one of that herd's moves is in doubt, and not otherwise.
 - If a move's final count differs, it's listed against that move, with the difference. Until there's a final
   count, the same goes for the latest from a pasture on the route.
-- **A count in a report that doesn't fit isn't covered.** It's shown only until that doubt is replaced or cleared
-  up, even by a report from a lane, which has no count. See bug 1 in [REVIEWS.md](REVIEWS.md).
+- The last count that was heard on a move is listed against it if it differs, whether or not its report fit, and
+  whatever has been said from a lane since.
 - The proof stops at the rows' cells. A library lays them out as a table, which is only tested.
 
 ## What's checked at run time
@@ -230,14 +254,20 @@ its minute comes. A saved day goes through the check too, as it's read.
   up stays cleared up.
 - That the planner finds a way. On generated farms of six pastures and up to four herds, it's compared
   with an exhaustive search, with uneven minutes and on days with no minute to spare. No other plan
-  gets one more herd home without giving up one of the planner's or taking one from its destination for
-  good, so all get home whenever they can.
+  gets more herds home without taking one from its destination for good.
+- That no rider is left idle. On generated farms, no move of a plan could be made at any sooner minute with the
+  others left as they are. In a run, on time or late, none that's waiting could be sent at once.
+- That on a day that runs to time, at least as many herds get home as `plan` showed, even with no minute to spare,
+  and however late in its minute each report comes.
+- That while a rider is silent, no herd that has water is left waiting for that rider's land in the pasture of one that
+  stepped aside.
 - That dry herds are watered, and that this costs no herd its destination. On such farms with dry pastures,
   the same comparison holds, and no herd is left dry if any move to water fits in beside the plan's. On a day
   that runs to time, each herd gets the home or the water that was planned, unless more herds get home.
 
-For up to 60 herds in 200 pastures, planning takes under a second, or about two if the farm is tangled.
-With every herd in a circular wait, and not all getting home, it took 5 seconds for 300 herds in 1,250
-pastures, and two minutes for 1,000 in 5,000. With every herd starting dry, watering added up to 10
+For up to 60 herds in 200 pastures, planning takes about a second or less, unless the farm is tangled. With 60
+herds in 30 swaps that each need two spares, it took 6 seconds on a long day, and up to 9 on a short one.
+With every herd in a circular wait, and not all getting home, it took 2 to 5 seconds for 300 herds in 1,250
+pastures, and up to two minutes for 1,000 in 5,000. With every herd starting dry, watering added up to 10
 seconds for 300 herds, and a minute and a half for 1,000.
-A run plans again every minute and after every report.
+A run plans again every minute and after every report. While a rider is overdue, that can take two or more plans.

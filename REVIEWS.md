@@ -1,5 +1,7 @@
 # Reviews
 
+Bugs 1 to 4 below have since been fixed. What was left for the owner to decide is under Limits in README.md.
+
 ## 2027-01-09, at c5901cc
 
 ### What was tried

@@ -47,7 +47,7 @@ pub fn plan(day: Day, now: Minute, unsent: [Leg] = []) -> Timetable {
     })),
   }
 
-  // Each round puts off a stop to a later one of the overdue moves' times, so there's a last.
+  // This ends, since each round puts a stop off further, and never past the last overdue move.
   loop {
     best = planner.best_plan(day, unsent)
     rash_stops = planner.rash_stops(day, now, best)
