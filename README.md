@@ -150,7 +150,7 @@ again.
 - **If the radio closes in the middle of a line,** the part that came is taken as a whole report, so a count
   of 85 that's cut to 8 is recorded as 77 short.
 - **The planner's searches have a limit.** On a farm that's tangled or short of time, it may get fewer herds
-  home, or to water, than the best plan would. That can happen with as few as seven herds, and in a tenth of a
+  home, or to water, than the best plan would. That can happen with as few as seven herds, and in well under a
   second, since herds that stay put use up the limit too. `plan` shows it beforehand.
 - **Another rider can get fewer herds home,** since the searches then go another way.
 - **A run that keeps to time may leave out a different herd than `plan` did,** though no more of them. A run that's
