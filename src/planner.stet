@@ -1,6 +1,10 @@
 // Chooses the moves. Nothing here has to be right for the herds to be safe, since `Day.send` tests
 // every order.
-part planner/obvious_legs, planner/more_homes, planner/watering, planner/lent_pastures
+part planner/goals
+part planner/obvious_legs
+part planner/more_homes
+part planner/watering
+part planner/lent_pastures
 
 import graph
 import ./day { Day, Order }
@@ -15,16 +19,8 @@ const spares_considered = 8
 // keeps the riders from waiting on it.
 const search_effort = 10_000_000
 
-// What stays the same while one plan is made.
-type Planner {
-  // The timetable before any leg is added.
-  blank: Timetable,
-  // For each herd, the ways between its destination and every place.
-  ways_home: List<graph.ShortestPaths>,
-  destinations: Set<PlaceId>,
-  // The herds that have been sent from their destinations today, and so were expected back.
-  stepped_aside: Set<HerdId>,
-}
+// Makes one plan. Every timetable that it tries is `blank` with some legs added.
+type Planner { blank: read Timetable, goals: read Goals }
 
 // Plans the rest of the day. The `unsent` legs of the last plan are kept if they're still the
 // better way, so that a change of mind never has a herd shuttled from one spare to another.
@@ -32,23 +28,16 @@ pub fn plan(day: Day, now: Minute, unsent: [Leg] = []) -> Timetable {
   proved require every leg in unsent { is_way_to_water(day, leg.route) }
   claim identical(result.day, day) and result.now == now
 
-  blank = Timetable.new(day, now)
-  var planner = Planner {
-    blank,
-    ways_home: List.filled_by(day.farm.herds.size, herd => blank.ways_from_destination(herd)),
-    destinations: Set.of(day.farm.herds.map(herd => herd.destination)),
-    stepped_aside: Set.of(day.moves.filter_map(move => {
-      Order { herd, route, .. } = move.order
-      if route[0] == blank.destination(herd) { herd } else { none }
-    })),
-  }
+  var blank = Timetable.new(day, now)
+  goals = Goals.new(day, blank)
 
   // This ends, since each round puts a stop off further, and never past the last overdue move.
   loop {
+    planner = Planner { blank, goals }
     best = planner.best_plan(day, unsent)
     rash_stops = planner.rash_stops(day, now, best)
     if rash_stops.is_empty() { return best }
-    for stop, until in rash_stops { planner.blank.put_off(stop, until) }
+    for stop, until in rash_stops { blank.put_off(stop, until) }
   }
 }
 
@@ -60,7 +49,7 @@ fn Planner.best_plan(self, day: Day, unsent: [Leg]) -> Timetable {
   last_plan = @blank.followed_by(unsent)
   if not unsent.is_empty() and last_plan is some(kept) {
     finished = @finish(kept)
-    if @beats(finished, best) { best = finished }
+    if @goals.beats(finished, best) { best = finished }
   }
 
   // Parking is only seen to be needless if the other legs fit the day, which may take packing.
@@ -77,32 +66,6 @@ fn Planner.best_plan(self, day: Day, unsent: [Leg]) -> Timetable {
   if is_watering and last_plan is some(kept) and @trades_a_herd(best, kept) { return @water(kept) }
 
   best
-}
-
-// What it costs to leave these herds away. Those that have stepped aside count first, and then all.
-fn Planner.loss(self, away: [HerdId]) -> (Int, Int) {
-  (away.count(herd => @stepped_aside.has(herd)), away.size)
-}
-
-// A plan is judged by the herds that it leaves away, and then by how few moves it takes.
-fn Planner.beats(self, plan: Timetable, other: Timetable) -> Bool {
-  (@loss(plan.away()), plan.legs.size) < (@loss(other.away()), other.legs.size)
-}
-
-// Whether every herd that's home in `other` is home in `plan` too.
-fn keeps_homes(plan: Timetable, other: Timetable) -> Bool {
-  plan.away().all(herd => not other.is_home(herd))
-}
-
-// Whether the herd could go home on an empty farm, with all the time that it needs.
-fn Planner.has_way_home(self, herd: HerdId) -> Bool {
-  @blank.farm.has_water(@blank.destination(herd))
-    and @ways_home[herd].cost(@blank.positions[herd]) is not none
-}
-
-fn route_to(paths: graph.ShortestPaths, place: PlaceId) -> List<PlaceId> {
-  path = paths.path(place) else panic("the search has reached this place")
-  path.nodes.map(node => PlaceId(node))
 }
 
 // A leg is added after all that use its places or its rider, which leaves gaps. This closes them.

@@ -6,7 +6,8 @@ part of planner
 // overdue move's land. Each comes with the minute when that land is expected to be free.
 fn Planner.rash_stops(self, day: Day, now: Minute, plan: Timetable) -> Map<Stop, Int> {
   waits = @waits_for_overdue_moves(day, now, plan)
-  var lent = Set.of(@stepped_aside.map(herd => plan.destination(herd))), rash = Map<Stop, Int>()
+  var lent = Set.of(@goals.stepped_aside.map(herd => plan.destination(herd)))
+  var rash = Map<Stop, Int>()
   for leg in plan.legs {
     if leg.route[0] == plan.destination(leg.herd) { lent.add(leg.route[0]) }
     stop = plan.stop_of(leg) else continue
@@ -34,8 +35,7 @@ fn Planner.waits_for_overdue_moves(self, day: Day, now: Minute, plan: Timetable)
   }
 
   List.filled_by(plan.positions.size, herd => {
-    pasture = plan.positions[herd]
-    way_on = if @has_way_home(herd) { route_to(@ways_home[herd], pasture) } else { [pasture] }
+    way_on = @goals.way_home(plan, herd) else [plan.positions[herd]]
     highest_along(way_on, waits)
   })
 }

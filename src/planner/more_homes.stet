@@ -14,7 +14,7 @@ fn Planner.improve(self, plan: Timetable, edit has_traded: Bool) -> Timetable? {
   proved require have_same_outset(plan, @blank)
   claim if result is some(better) { have_same_outset(better, @blank) }
 
-  if not @could_lead_to_progress(plan, @blank) { return none }
+  if not @goals.could_lead_to_progress(plan, @blank) { return none }
   packed = @packed(plan)
   var trade: Timetable? = none
 
@@ -32,26 +32,11 @@ fn Planner.improve(self, plan: Timetable, edit has_traded: Bool) -> Timetable? {
 fn Planner.keep_better(self, edit best: Timetable?, plan: Timetable) {
   claim identical(best, old best) or (best is some(kept) and have_same_outset(kept, plan))
 
-  if best is not some(other) or @beats(plan, other) { best = plan }
+  if best is not some(other) or @goals.beats(plan, other) { best = plan }
 }
 
 spec fn Planner.is_from_blank(self, found: Timetable?) -> Bool {
   if found is some(plan) { have_same_outset(plan, @blank) }
-}
-
-// Whether it would be progress on `plan` if every herd that still has the time got home.
-fn Planner.could_lead_to_progress(self, plan: Timetable, timetable: Timetable) -> Bool {
-  too_late = timetable.away().filter(herd => not @has_time(timetable, herd))
-  @loss(too_late) < @loss(plan.away()) and not timetable.evicted().any(herd => too_late.has(herd))
-}
-
-// Whether the herd is home, or could get there before dark if no other were in its way.
-fn Planner.has_time(self, timetable: Timetable, herd: HerdId) -> Bool {
-  if timetable.is_home(herd) { return true }
-  destination = timetable.destination(herd)
-  minutes_to_gate = @ways_home[herd].cost(timetable.positions[herd]) else return false
-  end = timetable.ready_at(herd) + minutes_to_gate + timetable.farm.places[destination].minutes
-  timetable.farm.has_water(destination) and end < timetable.farm.dark
 }
 
 // `untangle` tries each arrangement of the herds once, by the quickest routes. On a short day it
@@ -75,12 +60,12 @@ fn Planner.beat_the_dark(self, plan: Timetable, edit trade: Timetable?) -> Timet
 
         var trial = copy timetable
         trial.add(leg)
-        if @is_progress(plan, trial) {
+        if @goals.is_progress(plan, trial) {
           if keeps_homes(trial, plan) { return @finish(trial) }
           @keep_better(edit trade, trial)
         }
 
-        if not @could_lead_to_progress(plan, trial) { continue }
+        if not @goals.could_lead_to_progress(plan, trial) { continue }
         if reached.add(trial, trial.free_times()) { waiting.push_back(trial) }
       }
     }
@@ -137,7 +122,7 @@ fn Planner.untangle(
         if not reached.add(trial) { continue }
 
         finished = @finish(trial)
-        if @is_progress(plan, finished) {
+        if @goals.is_progress(plan, finished) {
           edit found = if keeps_homes(finished, plan) { best } else { trade }
           @keep_better(edit found, finished)
         }
@@ -152,12 +137,6 @@ fn Planner.untangle(
   }
 
   best
-}
-
-// More herds that have stepped aside end at home, or else more in all, whichever are given up for
-// them. No herd is ever taken from its destination for good.
-fn Planner.is_progress(self, before: Timetable, after: Timetable) -> Bool {
-  after.evicted().is_empty() and @loss(after.away()) < @loss(before.away())
 }
 
 fn Planner.extra_legs(self, timetable: Timetable, breadth: Breadth) -> List<Leg> {
@@ -186,8 +165,7 @@ fn Planner.legs_that_clear_the_way(self, timetable: Timetable) -> List<Leg> {
 
   var ways = Set<PlaceId>()
   for herd in timetable.away() {
-    if not @has_way_home(herd) { continue }
-    ways.extend(route_to(@ways_home[herd], timetable.positions[herd]))
+    if @goals.way_home(timetable, herd) is some(way) { ways.extend(way) }
   }
 
   var legs = timetable.away().filter_map(herd => timetable.leg_home(herd))

@@ -16,16 +16,16 @@ fn Planner.next_leg(self, timetable: Timetable) -> Leg? {
   claim if result is some(leg) { can_add(timetable, leg) }
 
   var choices = timetable.away().flat_map(herd => @obvious_legs(timetable, herd))
-  choices.sort_by(leg => (leg.start, @earliest_home(leg)))
-  before = regions(timetable, none)
+  choices.sort_by(leg => (leg.start, @goals.earliest_home(leg)))
+  before = regions(timetable, also_occupied: none)
   choices.first_where(leg => not shuts_a_herd_out(timetable, before, leg.target()))
 }
 
-// Whether a herd in this pasture would close another herd's last way home. Only herds that are home
-// count as obstacles beside it, since the others are going to move. `before` is the regions
+// Whether a herd in this pasture would cut off another herd's last way home. Only herds that are
+// home count as obstacles beside it, since the others are going to move. `before` is the regions
 // without it.
 fn shuts_a_herd_out(timetable: Timetable, before: [u32], pasture: PlaceId) -> Bool {
-  after = regions(timetable, pasture)
+  after = regions(timetable, also_occupied: pasture)
   timetable.away().any(herd => {
     (from, to) = (timetable.positions[herd], timetable.destination(herd))
     to != pasture
@@ -35,15 +35,17 @@ fn shuts_a_herd_out(timetable: Timetable, before: [u32], pasture: PlaceId) -> Bo
   })
 }
 
-// Gives places the same label if gates lead between them, past no herd that's home and not through
-// `closed`.
-fn regions(timetable: Timetable, closed: PlaceId?) -> List<u32> {
-  is_open = List.filled_by(timetable.occupants.size, place => {
-    place != closed and not (timetable.occupants[place] is some(herd) and timetable.is_home(herd))
+// Gives places the same label if open gates lead between them, past no herd that's home and not
+// through `also_occupied`.
+fn regions(timetable: Timetable, also_occupied: PlaceId?) -> List<u32> {
+  is_passable = List.filled_by(timetable.occupants.size, place => {
+    place != also_occupied
+      and not (timetable.occupants[place] is some(herd) and timetable.is_home(herd))
   })
 
-  open_land = timetable.land.filter_edges((from, edge) => is_open[from] and is_open[edge.target])
-  open_land.connected_components().labels
+  timetable.land
+    .filter_edges((from, edge) => is_passable[from] and is_passable[edge.target])
+    .connected_components().labels
 }
 
 // A herd goes home if it can, and to a spare pasture if it's in a circular wait.
@@ -51,13 +53,11 @@ fn Planner.obvious_legs(self, timetable: Timetable, herd: HerdId) -> List<Leg> {
   claim every leg in result { can_add(timetable, leg) }
 
   if timetable.leg_home(herd) is some(leg) { return [leg] }
-  if not is_in_circular_wait(timetable, herd) or not @has_way_home(herd) { return [] }
-  timetable.legs_for(herd, spares_considered, place => not @destinations.has(place))
-}
+  if not is_in_circular_wait(timetable, herd) or not @goals.has_way_home(timetable, herd) {
+    return []
+  }
 
-// About when the herd would be home, if it went on straight after this leg.
-fn Planner.earliest_home(self, leg: Leg) -> Int {
-  leg.end + (@ways_home[leg.herd].cost(leg.target()) else panic("the herd has a way home"))
+  timetable.legs_for(herd, spares_considered, place => not @goals.destinations.has(place))
 }
 
 // Whether the herd waits for another to leave its destination, which waits for another, and so on
