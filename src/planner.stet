@@ -52,18 +52,14 @@ fn Planner.best_plan(self, day: Day, unsent: [Leg]) -> Timetable {
     if @goals.beats(finished, best) { best = finished }
   }
 
-  // Parking is only seen to be needless if the other legs fit the day, which may take packing.
-  var has_traded = false
-  while @improve(best, edit has_traded) is some(better) {
-    best = @without_needless_parking(@packed(better), 0)
-  }
-
-  best = @water(best)
+  best = @water(@with_more_homes(best))
 
   // A move to water was fitted around the last plan, and another might pay for it with a herd.
   is_watering = day.moves.any(move => is_to_water(@blank, move.order.herd, move.order.route))
     or unsent.any(leg => is_to_water(@blank, leg.herd, leg.route))
-  if is_watering and last_plan is some(kept) and @trades_a_herd(best, kept) { return @water(kept) }
+  if is_watering and last_plan is some(kept) and @costs_a_herd_for_nothing(best, kept) {
+    return @water(kept)
+  }
 
   best
 }

@@ -7,80 +7,126 @@ const timed_search_effort = 1_000_000
 // How many routes that search may try in all. Among many lanes, most of them lead nowhere.
 const timed_search_routes = 1_000_000
 
-// Looks for a plan that gets more herds home, by the cheapest search first. The last two start
-// over, since some legs can't be undone: a herd never goes back to a dry pasture, and time doesn't
-// either. A `trade` gives up a herd that `plan` gets home, so it's only used if they find no other.
-fn Planner.improve(self, plan: Timetable, edit has_traded: Bool) -> Timetable? {
+// The cheapest comes first. The last two start over from the blank timetable, since some legs can't
+// be undone: a herd never goes back to a dry pasture, and time doesn't either.
+type Search = clear_the_way | add_any_legs | start_over | beat_the_dark
+
+// A plan that's progress on the last one. It may still give up a herd that the last one got home.
+data Gain { plan: Timetable, gives_up_a_herd: Bool }
+
+fn Gain.over(last: Timetable, take plan: Timetable) -> Gain {
+  Gain { gives_up_a_herd: not keeps_homes(plan, last), plan }
+}
+
+// Whether it's a gain that gives up no herd. There's then no need to search any further.
+fn is_outright(found: Gain?) -> Bool { found is some(gain) and not gain.gives_up_a_herd }
+
+// An outright gain wins, however many more herds the other gets home.
+fn Planner.better_gain(self, take best: Gain?, take gain: Gain) -> Gain {
+  claim identical(result, gain) or (best is some(other) and identical(result, other))
+
+  other = best else return gain
+  is_better = if gain.gives_up_a_herd == other.gives_up_a_herd {
+    @goals.beats(gain.plan, other.plan)
+  } else {
+    other.gives_up_a_herd
+  }
+
+  if is_better { gain } else { other }
+}
+
+// Takes one gain after another, until the searches find none.
+fn Planner.with_more_homes(self, take plan: Timetable) -> Timetable {
   proved require have_same_outset(plan, @blank)
-  claim if result is some(better) { have_same_outset(better, @blank) }
+  claim have_same_outset(result, @blank)
+
+  var searches: List<Search> = copy Search.all
+  while @find_gain(plan, searches) is some(gain) {
+    plan = gain.plan
+    if gain.gives_up_a_herd {
+      plan = @finish(plan)
+
+      // No search found an outright gain, so `start_over` went as far as it can. It sees the same
+      // plans whichever it has to beat, and none of them beat this one, so it would find no more.
+      searches.retain(search => search != :start_over)
+    }
+
+    // Parking is only seen to be needless if the other legs fit the day, which may take packing.
+    plan = @without_needless_parking(@packed(plan), 0)
+  }
+
+  plan
+}
+
+// The first outright gain that one of the searches finds, or else the best that gives up a herd.
+fn Planner.find_gain(self, plan: Timetable, searches: [Search]) -> Gain? {
+  proved require have_same_outset(plan, @blank)
+  claim if result is some(gain) { have_same_outset(gain.plan, @blank) }
 
   if not @goals.could_lead_to_progress(plan, @blank) { return none }
   packed = @packed(plan)
-  var trade: Timetable? = none
+  var best: Gain? = none
+  for search in searches {
+    found = match search {
+      :clear_the_way => @untangle(plan, packed, :likely)
+      :add_any_legs => @untangle(plan, packed, :all)
+      :start_over => @untangle(plan, @blank, :all)
+      :beat_the_dark => @beat_the_dark(plan)
+    }
 
-  // The third search always sees the same plans, and a trade is the best of them.
-  found = @untangle(plan, packed, :likely, edit trade)
-    else @untangle(plan, packed, :all, edit trade)
-    else (if has_traded { none } else { @untangle(plan, @blank, :all, edit trade) })
-    else @beat_the_dark(plan, edit trade)
-  if found is not none { return found }
+    if found is some(gain) { best = @better_gain(best, gain) }
+    if is_outright(best) { break }
+  }
 
-  has_traded = true
-  @finish(try trade)
-}
-
-fn Planner.keep_better(self, edit best: Timetable?, plan: Timetable) {
-  claim identical(best, old best) or (best is some(kept) and have_same_outset(kept, plan))
-
-  if best is not some(other) or @goals.beats(plan, other) { best = plan }
-}
-
-spec fn Planner.is_from_blank(self, found: Timetable?) -> Bool {
-  if found is some(plan) { have_same_outset(plan, @blank) }
+  best
 }
 
 // `untangle` tries each arrangement of the herds once, by the quickest routes. On a short day it
 // also matters how soon the arrangement is reached, so this tries every order and every route.
-fn Planner.beat_the_dark(self, plan: Timetable, edit trade: Timetable?) -> Timetable? {
-  proved require @is_from_blank(trade)
-  claim @is_from_blank(result) and @is_from_blank(trade)
+fn Planner.beat_the_dark(self, plan: Timetable) -> Gain? {
+  claim if result is some(gain) { have_same_outset(gain.plan, @blank) }
 
   places = @blank.farm.places.size
   routes_each = timed_search_effort / places
-  var waiting = Deque<Timetable>(), reached = Reached {}, effort = 0, routes_tried = 0
+  var waiting = Deque<Timetable>(), reached = Reached { minds_the_time: true }
+  var best: Gain? = none, effort = 0, routes_tried = 0
   waiting.push_back(@blank)
   while waiting.pop_front() is some(timetable) {
     invariant every other in waiting { have_same_outset(other, @blank) }
 
     for herd in 0..timetable.positions.size {
-      if routes_tried > timed_search_routes { return none }
+      if routes_tried > timed_search_routes { return best }
       for leg in timetable.legs_by_any_route(herd, routes_each, edit routes_tried) {
         effort += places
-        if effort > timed_search_effort { return none }
+        if effort > timed_search_effort { return best }
 
         var trial = copy timetable
         trial.add(leg)
         if @goals.is_progress(plan, trial) {
-          if keeps_homes(trial, plan) { return @finish(trial) }
-          @keep_better(edit trade, trial)
+          gain = Gain.over(plan, trial)
+          if not gain.gives_up_a_herd { return Gain { ..gain, plan: @finish(trial) } }
+          best = @better_gain(best, gain)
         }
 
-        if not @goals.could_lead_to_progress(plan, trial) { continue }
-        if reached.add(trial, trial.free_times()) { waiting.push_back(trial) }
+        if @goals.could_lead_to_progress(plan, trial) and reached.add(trial) {
+          waiting.push_back(trial)
+        }
       }
     }
   }
 
-  none
+  best
 }
 
-// The ways in which a search has reached each arrangement of the herds.
-type Reached { ways: Map<List<PlaceId>, List<Way>> = Map() }
+// The ways in which a search has reached each arrangement of the herds. Unless it `minds_the_time`,
+// a later way is as good as a sooner one.
+type Reached { minds_the_time: Bool, ways: Map<List<PlaceId>, List<Way>> = Map() }
 
 data Way { evicted: List<HerdId>, free_times: List<Int> }
 
-// Returns false if the arrangement was already reached as soon, with no other herd to bring back.
-fn Reached.add(edit self, timetable: Timetable, take free_times: List<Int> = []) -> Bool {
+// Returns false if the arrangement was already reached in a way that's as good.
+fn Reached.add(edit self, timetable: Timetable) -> Bool {
+  free_times = if @minds_the_time { timetable.free_times() } else { [] }
   way = Way { evicted: timetable.evicted(), free_times }
   edit ways = @ways.get_or_insert(timetable.positions, [])
   if ways.any(other => other.is_as_good_as(way)) { return false }
@@ -88,6 +134,7 @@ fn Reached.add(edit self, timetable: Timetable, take free_times: List<Int> = [])
   true
 }
 
+// Whether it frees every rider and place as soon, and leaves no other herd to bring back.
 fn Way.is_as_good_as(self, other: Way) -> Bool {
   (every at, time in @free_times { time <= other.free_times[at] })
     and @evicted.all(herd => other.evicted.has(herd))
@@ -98,20 +145,14 @@ type Breadth = likely | all
 
 // Searches for the fewest legs to add to `start`, after which the obvious ones get more herds home
 // than `plan` does. This is for herds that stand in each other's way, where pastures are crossed.
-fn Planner.untangle(
-  self,
-  plan: Timetable,
-  start: Timetable,
-  breadth: Breadth,
-  edit trade: Timetable?,
-) -> Timetable? {
-  proved require have_same_outset(start, @blank), @is_from_blank(trade)
-  claim @is_from_blank(result) and @is_from_blank(trade)
+fn Planner.untangle(self, plan: Timetable, start: Timetable, breadth: Breadth) -> Gain? {
+  proved require have_same_outset(start, @blank)
+  claim if result is some(gain) { have_same_outset(gain.plan, @blank) }
 
-  var reached = Reached {}, level: List<Timetable> = [start]
-  var best: Timetable? = none, effort = 0
+  var reached = Reached { minds_the_time: false }, level: List<Timetable> = [start]
+  var best: Gain? = none, effort = 0
   _ = reached.add(start)
-  while best is none and not level.is_empty() {
+  while not is_outright(best) and not level.is_empty() {
     invariant every other in level { have_same_outset(other, @blank) }
 
     var next_level = List<Timetable>()
@@ -122,12 +163,11 @@ fn Planner.untangle(
         if not reached.add(trial) { continue }
 
         finished = @finish(trial)
+        effort += effort_between(trial, finished)
         if @goals.is_progress(plan, finished) {
-          edit found = if keeps_homes(finished, plan) { best } else { trade }
-          @keep_better(edit found, finished)
+          best = @better_gain(best, Gain.over(plan, finished))
         }
 
-        effort += effort_between(trial, finished)
         if effort > search_effort { return best }
         next_level.push(trial)
       }

@@ -108,7 +108,7 @@ fn is_to_water(timetable: Timetable, herd: HerdId, route: [PlaceId]) -> Bool {
 }
 
 // Whether `plan` takes a herd's home or water that `other` has, and gets no more herds home for it.
-fn Planner.trades_a_herd(self, plan: Timetable, other: Timetable) -> Bool {
+fn Planner.costs_a_herd_for_nothing(self, plan: Timetable, other: Timetable) -> Bool {
   @goals.loss(plan.away()) >= @goals.loss(other.away())
     and not (keeps_homes(plan, other) and Set.of(other.thirsty()).has_all(Set.of(plan.thirsty())))
 }
