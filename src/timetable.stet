@@ -1,5 +1,7 @@
 // A guess at the rest of the day, which the planner builds one move at a time. It supposes that
 // every move takes as long as the map says, and that the unconfirmed ones reach their targets.
+part timetable/routes, timetable/packing
+
 import graph
 import ./closures { has_open_gate, is_open_along }
 import ./day { Day, Move, is_clear_for, is_due_in, is_due_to_be_freed }
@@ -80,10 +82,6 @@ pub spec fn is_sound(day: Day, leg: Leg) -> Bool {
 
 pub spec fn is_way_to_water(day: Day, route: [PlaceId]) -> Bool {
   leads_to_water(day.farm, route) and is_open_along(day.farm, day.closures, route)
-}
-
-spec fn follows_open_gates(day: Day, route: [PlaceId]) -> Bool {
-  follows_gates(day.farm, route) and is_open_along(day.farm, day.closures, route)
 }
 
 spec fn is_busy_after(free_at: [Int], place: Int, minute: Int) -> Bool {
@@ -264,16 +262,6 @@ fn Timetable.when_allowed(self, take leg: Leg) -> Leg? {
   if end < @farm.dark { Leg { ..leg, start, end } } else { none }
 }
 
-// Of the riders who are in by then, the one who has waited least.
-fn Timetable.last_rider_in_by(self, minute: Int) -> Size {
-  var last = @next_rider()
-  for rider, free_at in @riders_free_at {
-    if @riders_free_at[last] < free_at <= minute { last = rider }
-  }
-
-  last
-}
-
 // Adds a leg that was worked out from this timetable as it is now.
 pub fn Timetable.add(edit self, take leg: Leg) {
   proved require can_add(self, leg)
@@ -329,66 +317,6 @@ fn Timetable.allowed_leg_along(self, herd: HerdId, route: [PlaceId]) -> Leg? {
   @when_allowed(try @leg_along(herd, route))
 }
 
-// Adds legs that can all be made at the times that they give, each as early as it can go without
-// delaying another, even if that's ahead of it. As few riders as possible are kept busy.
-pub fn Timetable.packed_with(self, legs: [Leg]) -> Timetable {
-  proved require every leg in legs { is_way_to_water(@day, leg.route) }
-  claim have_same_outset(result, self)
-
-  // The time that a leg gives up is too late for those before it, so one pass is enough.
-  var moved_up = List<Leg>()
-  for leg in legs.sorted_by(leg => leg.start) {
-    invariant every other in moved_up { is_way_to_water(@day, other.route) }
-
-    start = @first_gap(moved_up, leg)
-    moved_up.push(Leg { ..leg, start, end: start + (leg.end - leg.start) })
-  }
-
-  var packed = copy self
-  for Leg { herd, route, .. } in moved_up.sorted_by(leg => leg.start) {
-    invariant have_same_outset(packed, self)
-
-    leg = packed.allowed_leg_along(herd, route)
-      else panic("a leg that's moved up can still be made")
-    packed.add_with(packed.last_rider_in_by(leg.start), leg)
-  }
-
-  packed
-}
-
-// The first minute from which the leg has a rider and its whole route, with `others` as they are.
-fn Timetable.first_gap(self, others: [Leg], leg: Leg) -> Int {
-  rider_returns = (@riders_free_at + others.map(other => other.end)).sorted()
-  var start = rider_returns[0]
-  if @allowed_at(leg) is some(minute) { start = max(start, minute) }
-  for place in leg.route { start = max(start, @places_free_at[place]) }
-
-  // The spans in which all riders are out, and those in which another herd is on the route.
-  var taken = List<(Int, Int)>()
-  for at, departure in others.map(other => other.start).sorted() {
-    if departure < rider_returns[at + 1] { taken.push((departure, rider_returns[at + 1])) }
-  }
-
-  var standing_since = List<Int>.filled(@positions.size, start)
-  for other in others {
-    if other.herd == leg.herd or other.route.has(leg.target()) {
-      start = max(start, other.end)
-    } else if leg.route.has(other.route[0]) {
-      taken.push((standing_since[other.herd], other.end))
-    } else if other.route.any(place => leg.route.has(place)) {
-      taken.push((other.start, other.end))
-    }
-
-    standing_since[other.herd] = other.end
-  }
-
-  for (from, until) in taken.sorted() {
-    if from < start + (leg.end - leg.start) { start = max(start, until) }
-  }
-
-  start
-}
-
 // The first minute at which the herd could set out again.
 pub fn Timetable.ready_at(self, herd: HerdId) -> Int {
   max(@riders_free_at[@next_rider()], @places_free_at[@positions[herd]])
@@ -401,175 +329,4 @@ pub fn Timetable.free_times(self) -> List<Int> {
   var soonest = riders[0]
   for leg in @legs { soonest = max(soonest, leg.start) }
   (riders + @places_free_at).map(minute => max(minute, soonest))
-}
-
-// Legs that take the herd to water by any route, since a slower one may leave a lane to another
-// herd. It stops at about `limit` routes, and tries those with the fewest places first. Each
-// counts in `routes_tried`, whether or not it reaches water.
-pub fn Timetable.legs_by_any_route(
-  self,
-  herd: HerdId,
-  limit: Int,
-  edit routes_tried: Int,
-) -> List<Leg> {
-  claim every leg in result { can_add(self, leg) }
-
-  var routes: List<List<PlaceId>> = [[@positions[herd]]], legs = List<Leg>(), at = 0
-  while at < routes.size < limit {
-    invariant every route in routes { route.size > 0 and follows_open_gates(@day, route) }
-    invariant every leg in legs { can_add(self, leg) }
-
-    so_far = copy routes[at]
-    at += 1
-    for next in @neighbors[so_far[so_far.size - 1]] {
-      // If an earlier place has a gate to this one too, the places between are used for nothing.
-      if so_far[..so_far.size - 1].any(place => @neighbors[place].has(next)) { continue }
-      if so_far.has(next) { continue }
-
-      route = so_far + [next]
-      leg = @leg_along(herd, route) else continue
-      if @farm.has_water(next) and @when_allowed(leg) is some(allowed) { legs.push(allowed) }
-      routes.push(route)
-    }
-  }
-
-  routes_tried += routes.size
-  legs
-}
-
-// Legs that take the herd to water before dark, past no other herd, for each pasture that
-// `is_wanted`. The soonest to end come first, and there are at most `limit`.
-pub fn Timetable.legs_for(
-  self,
-  herd: HerdId,
-  limit: Int,
-  is_wanted: fn(PlaceId) -> Bool,
-  not_before: Int? = none,
-) -> List<Leg> {
-  claim every leg in result { can_add(self, leg) }
-
-  from = @positions[herd]
-  ready = if not_before is some(minute) { max(@ready_at(herd), minute) } else { @ready_at(herd) }
-  gathered = ready + @farm.places[from].minutes
-
-  // `search` only says which place to go on from. The routes and their times come from `steps`,
-  // and `best` has the last step of the best route to each place so far.
-  var steps: List<Step> = [
-    Step { place: from, previous: 0, start: ready, end: gathered, route: proof_only([from]) },
-  ]
-  steps.reserve(@farm.places.size)
-  var best = List<Size>.filled(@farm.places.size, 0), legs = List<Leg>()
-  var search = graph.Search.new(@land.node_count)
-  search.start([graph.Step { to: from, cost: 0 }])
-  while legs.size < limit and search.next() is some((place, _)) {
-    at = best[place]
-    step = copy steps[at]
-    if at > 0 and @farm.has_water(step.place) and is_wanted(step.place) {
-      leg = Leg { herd, route: route_of(steps, at), start: step.start, end: step.end }
-      if @when_allowed(leg) is some(allowed) { legs.push(allowed) }
-    }
-
-    for next in @neighbors[step.place] {
-      invariant are_linked(steps) and at < steps.size and steps[at] == step
-      invariant every i, other in steps {
-        is_open_step(self, herd, other) and (i == 0 or other.end < @farm.dark)
-      }
-
-      // A move waits until its whole route is free, so a busy place delays its start.
-      start = max(step.start, @places_free_at[next])
-      end = step.end + (start - step.start) + @farm.places[next].minutes
-      if @occupants[next] is not none or end >= @farm.dark { continue }
-      if search.relax(graph.Step { to: next, cost: u32(end - step.end) }) {
-        best[next] = steps.size
-        steps.push(Step {
-          place: next,
-          previous: at,
-          start,
-          end,
-          route: proof_only(step.route + [next]),
-        })
-      }
-    }
-  }
-
-  legs
-}
-
-// The leg that gets the herd to a wanted pasture soonest, by the shortest route that does so.
-// `legs_for` can keep a detour that's no help once the leg has to wait for a later place, so this
-// searches from each minute when a move ends.
-pub fn Timetable.quickest_leg(self, herd: HerdId, is_wanted: fn(PlaceId) -> Bool) -> Leg? {
-  claim if result is some(leg) { can_add(self, leg) }
-
-  var quickest: Leg? = none, end = @farm.dark
-  for minute in Set.of(@riders_free_at.sorted()) {
-    if minute >= end { break }
-    if @legs_for(herd, 1, is_wanted, minute) is [leg] and leg.end <= end {
-      end = leg.end
-      quickest = leg
-    }
-  }
-
-  quickest
-}
-
-// The last place of a route, and when a move along that route would start and end. `previous` is
-// the position of the step before it, in a list whose first step is where the herd is.
-data Step { place: PlaceId, previous: Size, start: Int, end: Int, route: ProofOnly<List<PlaceId>> }
-
-spec fn are_linked(steps: [Step]) -> Bool {
-  every i, step in steps {
-    if i == 0 {
-      step.route == [step.place]
-    } else {
-      step.previous < i and step.route == steps[step.previous].route + [step.place]
-    }
-  }
-}
-
-spec fn is_open_step(timetable: Timetable, herd: Int, step: Step) -> Bool {
-  is_free_from(timetable, herd, step.route, step.start)
-    and step.route.last() == step.place
-    and follows_open_gates(timetable.day, step.route)
-    and step.start < step.end
-    and step.end == step.start + total_minutes(timetable.farm, step.route)
-}
-
-fn route_of(steps: [Step], last: Size) -> List<PlaceId> {
-  proved require are_linked(steps), last < steps.size
-  claim result == steps[last].route
-
-  var backward = List<PlaceId>(), at = last
-  while at > 0 {
-    invariant at <= last and steps[at].route + backward.reversed() == steps[last].route
-
-    backward.push(steps[at].place)
-    at = steps[at].previous
-  }
-
-  backward.push(steps[0].place)
-  backward.reversed()  // The copy has no spare room, and a search may hold millions of routes.
-}
-
-// The leg that takes the herd straight to its destination, if there's one.
-pub fn Timetable.leg_home(self, herd: HerdId) -> Leg? {
-  claim if result is some(leg) { can_add(self, leg) }
-
-  destination = @destination(herd)
-  if @occupants[destination] is not none { return none }
-  var legs = @legs_for(herd, 1, place => place == destination)
-  legs.pop()
-}
-
-// The quickest ways from the herd's destination to each place, as if no herd were in the way.
-pub fn Timetable.ways_from_destination(self, herd: HerdId) -> graph.ShortestPaths {
-  var search = graph.Search.new(@land.node_count)
-  search.start([graph.Step { to: @destination(herd), cost: 0 }])
-  while search.next() is some((place, _)) {
-    for next in @land.successors(place) {
-      _ = search.relax(graph.Step { to: next, cost: u32(@farm.places[next].minutes) })
-    }
-  }
-
-  search.paths
 }

@@ -1,0 +1,72 @@
+// Closes the gaps in a plan, so that no move waits if it could be made sooner.
+part of timetable
+
+// Adds legs that can all be made at the times that they give, each as early as it can go without
+// delaying another, even if that's ahead of it. As few riders as possible are kept busy.
+pub fn Timetable.packed_with(self, legs: [Leg]) -> Timetable {
+  proved require every leg in legs { is_way_to_water(@day, leg.route) }
+  claim have_same_outset(result, self)
+
+  // The time that a leg gives up is too late for those before it, so one pass is enough.
+  var moved_up = List<Leg>()
+  for leg in legs.sorted_by(leg => leg.start) {
+    invariant every other in moved_up { is_way_to_water(@day, other.route) }
+
+    start = @first_gap(moved_up, leg)
+    moved_up.push(Leg { ..leg, start, end: start + (leg.end - leg.start) })
+  }
+
+  var packed = copy self
+  for Leg { herd, route, .. } in moved_up.sorted_by(leg => leg.start) {
+    invariant have_same_outset(packed, self)
+
+    leg = packed.allowed_leg_along(herd, route)
+      else panic("a leg that's moved up can still be made")
+    packed.add_with(packed.last_rider_in_by(leg.start), leg)
+  }
+
+  packed
+}
+
+// The first minute from which the leg has a rider and its whole route, with `others` as they are.
+fn Timetable.first_gap(self, others: [Leg], leg: Leg) -> Int {
+  rider_returns = (@riders_free_at + others.map(other => other.end)).sorted()
+  var start = rider_returns[0]
+  if @allowed_at(leg) is some(minute) { start = max(start, minute) }
+  for place in leg.route { start = max(start, @places_free_at[place]) }
+
+  // The spans in which all riders are out, and those in which another herd is on the route.
+  var taken = List<(Int, Int)>()
+  for at, departure in others.map(other => other.start).sorted() {
+    if departure < rider_returns[at + 1] { taken.push((departure, rider_returns[at + 1])) }
+  }
+
+  var standing_since = List<Int>.filled(@positions.size, start)
+  for other in others {
+    if other.herd == leg.herd or other.route.has(leg.target()) {
+      start = max(start, other.end)
+    } else if leg.route.has(other.route[0]) {
+      taken.push((standing_since[other.herd], other.end))
+    } else if other.route.any(place => leg.route.has(place)) {
+      taken.push((other.start, other.end))
+    }
+
+    standing_since[other.herd] = other.end
+  }
+
+  for (from, until) in taken.sorted() {
+    if from < start + (leg.end - leg.start) { start = max(start, until) }
+  }
+
+  start
+}
+
+// Of the riders who are in by then, the one who has waited least.
+fn Timetable.last_rider_in_by(self, minute: Int) -> Size {
+  var last = @next_rider()
+  for rider, free_at in @riders_free_at {
+    if @riders_free_at[last] < free_at <= minute { last = rider }
+  }
+
+  last
+}
