@@ -10,7 +10,7 @@ import graph
 import ./day { Day, Order }
 import ./farm { HerdId, PlaceId }
 import ./minutes { Minute }
-import ./timetable { Leg, Stop, Timetable, can_add, have_same_outset, is_way_to_water }
+import ./timetable { Leg, Visit, Timetable, can_add, have_same_outset, is_way_to_water }
 
 // The nearest spare isn't always the one that's most on the way, but that's seldom far off.
 const spares_considered = 8
@@ -31,13 +31,13 @@ pub fn plan(day: Day, now: Minute, unsent: [Leg] = []) -> Timetable {
   var blank = Timetable.new(day, now)
   goals = Goals.new(day, blank)
 
-  // This ends, since each round puts a stop off further, and never past the last overdue move.
+  // This ends, since each round puts a visit off further, and never past the last overdue move.
   loop {
     planner = Planner { blank, goals }
     best = planner.best_plan(day, unsent)
-    rash_stops = planner.rash_stops(day, now, best)
-    if rash_stops.is_empty() { return best }
-    for stop, until in rash_stops { blank.put_off(stop, until) }
+    rash_visits = planner.rash_visits(day, now, best)
+    if rash_visits.is_empty() { return best }
+    for visit, until in rash_visits { blank.put_off(visit, until) }
   }
 }
 

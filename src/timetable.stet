@@ -13,8 +13,9 @@ pub data Leg { herd: HerdId, route: List<PlaceId>, start: Int, end: Int }
 
 pub fn Leg.target(self) -> PlaceId { @route.last() else panic("a route has two ends") }
 
-// A herd's leg from water that ends in this pasture.
-pub data Stop { herd: HerdId, pasture: PlaceId }
+// A herd's going to a pasture, by whichever route. The planner puts a visit off if the pasture is
+// only lent, and a silent rider could leave the herd stuck there.
+pub data Visit { herd: HerdId, pasture: PlaceId }
 
 pub type Timetable {
   pub readonly farm: Frozen<Farm>,
@@ -29,8 +30,8 @@ pub type Timetable {
   // When the last move that uses each place, and each rider, is expected to end.
   pub readonly places_free_at: List<Int>,
   riders_free_at: List<Int>,
-  // The stops that have been put off, with the minute from which each may start.
-  stops_allowed_at: Map<Stop, Int> = Map(),
+  // The visits that have been put off, with the minute from which each may start.
+  put_off_until: Map<Visit, Int> = Map(),
   // What it was begun from.
   pub readonly day: ProofOnly<Day>,
   pub readonly now: ProofOnly<Minute>,
@@ -238,28 +239,54 @@ fn Timetable.next_rider(self) -> Size {
   @riders_free_at.find_min_by(minute => minute) else panic("a map has a rider")
 }
 
-// The stop that the leg makes, or none if it starts without water.
-pub fn Timetable.stop_of(self, leg: Leg) -> Stop? {
-  if @farm.has_water(leg.route[0]) { Stop { herd: leg.herd, pasture: leg.target() } } else { none }
+// The visit that the route makes, or none if the herd starts without water, and so mustn't wait.
+pub fn Timetable.visit_by(self, herd: HerdId, route: [PlaceId]) -> Visit? {
+  if @farm.has_water(route[0]) { Visit { herd, pasture: route[route.size - 1] } } else { none }
 }
 
-// No leg that's added from now on makes this stop before that minute.
-pub fn Timetable.put_off(edit self, stop: Stop, until: Int) {
+// No leg that's added from now on starts on this visit before that minute.
+pub fn Timetable.put_off(edit self, visit: Visit, until: Int) {
   claim have_same_outset(self, old self)
 
-  @stops_allowed_at[stop] = until
+  @put_off_until[visit] = until
 }
 
-// The minute that the leg's stop has been put off to, if any.
-fn Timetable.allowed_at(self, leg: Leg) -> Int? { @stops_allowed_at.get(try @stop_of(leg)) }
+// The first minute at which a rider and the whole route are free.
+fn Timetable.free_at(self, route: [PlaceId]) -> Int {
+  claim any minute in @riders_free_at { minute <= result }
+  claim every place in route {
+    place < @places_free_at.size and @places_free_at[place] <= result
+  }
 
-// The same leg, or a later one if its stop has been put off, so long as that ends before dark.
-fn Timetable.when_allowed(self, take leg: Leg) -> Leg? {
-  claim if result is some(later) and can_add(self, old leg) { can_add(self, later) }
+  var minute = @riders_free_at[@next_rider()]
+  for place in route { minute = max(minute, @places_free_at[place]) }
+  minute
+}
 
-  start = max(leg.start, @allowed_at(leg) else return leg)
-  end = start + (leg.end - leg.start)
-  if end < @farm.dark { Leg { ..leg, start, end } } else { none }
+// The first minute at which the herd may set out along the route.
+fn Timetable.earliest_start(self, herd: HerdId, route: [PlaceId]) -> Int {
+  free_at = @free_at(route)
+  visit = @visit_by(herd, route) else return free_at
+  max(free_at, @put_off_until.get(visit) else free_at)
+}
+
+// The herd's soonest leg along the route, if it starts where the herd is, passes no other and ends
+// before dark. Every leg that's added is made here, so a search only has to find its route.
+fn Timetable.leg_along(
+  self,
+  herd: HerdId,
+  take route: List<PlaceId>,
+  not_before: Int? = none,
+) -> Leg? {
+  claim if result is some(leg) and is_way_to_water(@day, old route) { can_add(self, leg) }
+
+  if @positions[herd] != route[0] { return none }
+  if route[1..].any(place => @occupants[place] is not none) { return none }
+
+  earliest = @earliest_start(herd, route)
+  start = max(earliest, not_before else earliest)
+  end = start + @farm.minutes_along(route)
+  if end < @farm.dark { Leg { herd, route, start, end } } else { none }
 }
 
 // Adds a leg that was worked out from this timetable as it is now.
@@ -290,31 +317,9 @@ pub fn Timetable.followed_by(self, legs: [Leg]) -> Timetable? {
   claim if result is some(longer) { have_same_outset(longer, self) }
 
   var longer = copy self
-  for leg in legs {
-    longer.add(try longer.allowed_leg_along(leg.herd, leg.route))
-  }
+  for leg in legs { longer.add(try longer.leg_along(leg.herd, leg.route)) }
 
   longer
-}
-
-// The herd's soonest leg along the route, if it starts where the herd is, passes no other and ends
-// before dark.
-fn Timetable.leg_along(self, herd: HerdId, route: [PlaceId]) -> Leg? {
-  claim if result is some(leg) and is_way_to_water(@day, route) { can_add(self, leg) }
-
-  if @positions[herd] != route[0] { return none }
-  if route[1..].any(place => @occupants[place] is not none) { return none }
-
-  var start = @riders_free_at[@next_rider()]
-  for place in route { start = max(start, @places_free_at[place]) }
-  end = start + @farm.minutes_along(route)
-  if end < @farm.dark { Leg { herd, route, start, end } } else { none }
-}
-
-fn Timetable.allowed_leg_along(self, herd: HerdId, route: [PlaceId]) -> Leg? {
-  claim if result is some(leg) and is_way_to_water(@day, route) { can_add(self, leg) }
-
-  @when_allowed(try @leg_along(herd, route))
 }
 
 // The first minute at which the herd could set out again.

@@ -2,17 +2,17 @@
 // on a silent rider, the lender can't come back. This finds where a plan runs that risk.
 part of planner
 
-// The stops in the pasture of a herd that has stepped aside, from which the plan only goes on by an
-// overdue move's land. Each comes with the minute when that land is expected to be free.
-fn Planner.rash_stops(self, day: Day, now: Minute, plan: Timetable) -> Map<Stop, Int> {
+// The visits to the pasture of a herd that has stepped aside, from which the plan only goes on by
+// an overdue move's land. Each comes with the minute when that land is expected to be free.
+fn Planner.rash_visits(self, day: Day, now: Minute, plan: Timetable) -> Map<Visit, Int> {
   waits = @waits_for_overdue_moves(day, now, plan)
   var lent = Set.of(@goals.stepped_aside.map(herd => plan.destination(herd)))
-  var rash = Map<Stop, Int>()
+  var rash = Map<Visit, Int>()
   for leg in plan.legs {
     if leg.route[0] == plan.destination(leg.herd) { lent.add(leg.route[0]) }
-    stop = plan.stop_of(leg) else continue
-    is_borrowed = lent.has(stop.pasture) and stop.pasture != plan.destination(leg.herd)
-    if is_borrowed and leg.start < waits[leg.herd] { rash[stop] = waits[leg.herd] }
+    visit = plan.visit_by(leg.herd, leg.route) else continue
+    is_borrowed = lent.has(visit.pasture) and visit.pasture != plan.destination(leg.herd)
+    if is_borrowed and leg.start < waits[leg.herd] { rash[visit] = waits[leg.herd] }
   }
 
   rash

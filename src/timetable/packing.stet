@@ -20,8 +20,7 @@ pub fn Timetable.packed_with(self, legs: [Leg]) -> Timetable {
   for Leg { herd, route, .. } in moved_up.sorted_by(leg => leg.start) {
     invariant have_same_outset(packed, self)
 
-    leg = packed.allowed_leg_along(herd, route)
-      else panic("a leg that's moved up can still be made")
+    leg = packed.leg_along(herd, route) else panic("a leg that's moved up can still be made")
     packed.add_with(packed.last_rider_in_by(leg.start), leg)
   }
 
@@ -31,9 +30,7 @@ pub fn Timetable.packed_with(self, legs: [Leg]) -> Timetable {
 // The first minute from which the leg has a rider and its whole route, with `others` as they are.
 fn Timetable.first_gap(self, others: [Leg], leg: Leg) -> Int {
   rider_returns = (@riders_free_at + others.map(other => other.end)).sorted()
-  var start = rider_returns[0]
-  if @allowed_at(leg) is some(minute) { start = max(start, minute) }
-  for place in leg.route { start = max(start, @places_free_at[place]) }
+  var start = @earliest_start(leg.herd, leg.route)
 
   // The spans in which all riders are out, and those in which another herd is on the route.
   var taken = List<(Int, Int)>()

@@ -22,11 +22,11 @@ pub fn Timetable.legs_by_any_route(
     for next in @neighbors[so_far[so_far.size - 1]] {
       // If an earlier place has a gate to this one too, the places between are used for nothing.
       if so_far[..so_far.size - 1].any(place => @neighbors[place].has(next)) { continue }
-      if so_far.has(next) { continue }
+      if so_far.has(next) or @occupants[next] is not none { continue }
 
       route = so_far + [next]
-      leg = @leg_along(herd, route) else continue
-      if @farm.has_water(next) and @when_allowed(leg) is some(allowed) { legs.push(allowed) }
+      if @free_at(route) + @farm.minutes_along(route) >= @farm.dark { continue }
+      if @farm.has_water(next) and @leg_along(herd, route) is some(leg) { legs.push(leg) }
       routes.push(route)
     }
   }
@@ -63,14 +63,13 @@ pub fn Timetable.legs_for(
     at = best[place]
     step = copy steps[at]
     if at > 0 and @farm.has_water(step.place) and is_wanted(step.place) {
-      leg = Leg { herd, route: route_of(steps, at), start: step.start, end: step.end }
-      if @when_allowed(leg) is some(allowed) { legs.push(allowed) }
+      if @leg_along(herd, route_of(steps, at), not_before) is some(leg) { legs.push(leg) }
     }
 
     for next in @neighbors[step.place] {
       invariant are_linked(steps) and at < steps.size and steps[at] == step
       invariant every i, other in steps {
-        is_open_step(self, herd, other) and (i == 0 or other.end < @farm.dark)
+        is_open_step(@day, other) and (i == 0 or other.route.size > 1)
       }
 
       // A move waits until its whole route is free, so a busy place delays its start.
@@ -129,12 +128,8 @@ spec fn are_linked(steps: [Step]) -> Bool {
   }
 }
 
-spec fn is_open_step(timetable: Timetable, herd: Int, step: Step) -> Bool {
-  is_free_from(timetable, herd, step.route, step.start)
-    and step.route.last() == step.place
-    and follows_open_gates(timetable.day, step.route)
-    and step.start < step.end
-    and step.end == step.start + total_minutes(timetable.farm, step.route)
+spec fn is_open_step(day: Day, step: Step) -> Bool {
+  step.route.last() == step.place and follows_open_gates(day, step.route)
 }
 
 fn route_of(steps: [Step], last: Size) -> List<PlaceId> {
