@@ -28,23 +28,20 @@ pub fn Timetable.packed_with(self, legs: [Leg]) -> Timetable {
 }
 
 // The first minute from which the leg has a rider and its whole route, with `others` as they are.
+// Those were all to start no later than it, and each herd's are in order.
 fn Timetable.first_gap(self, others: [Leg], leg: Leg) -> Int {
-  rider_returns = (@riders_free_at + others.map(other => other.end)).sorted()
-  var start = @earliest_start(leg.herd, leg.route)
-
-  // The spans in which all riders are out, and those in which another herd is on the route.
-  var taken = List<(Int, Int)>()
-  for at, departure in others.map(other => other.start).sorted() {
-    if departure < rider_returns[at + 1] { taken.push((departure, rider_returns[at + 1])) }
-  }
-
+  var start = @earliest_start(leg.herd, leg.route), taken = @spans_with_no_rider(others)
   var standing_since = List<Int>.filled(@positions.size, start)
   for other in others {
     if other.herd == leg.herd or other.route.has(leg.target()) {
+      // The leg can't go ahead of its herd's earlier one, or leave the herd standing in another's
+      // way.
       start = max(start, other.end)
     } else if leg.route.has(other.route[0]) {
+      // The other herd blocks the route for as long as it stands there, as well as while it moves.
       taken.push((standing_since[other.herd], other.end))
     } else if other.route.any(place => leg.route.has(place)) {
+      // The routes only cross, so the leg can go before the other or after it.
       taken.push((other.start, other.end))
     }
 
@@ -56,6 +53,20 @@ fn Timetable.first_gap(self, others: [Leg], leg: Leg) -> Int {
   }
 
   start
+}
+
+// The spans from one minute until another in which these legs leave no rider free.
+fn Timetable.spans_with_no_rider(self, legs: [Leg]) -> List<(Int, Int)> {
+  returns = (@riders_free_at + legs.map(leg => leg.end)).sorted()
+  var spans = List<(Int, Int)>()
+  for at, departure in legs.map(leg => leg.start).sorted() {
+    // Each departure takes one rider who has come in. So this one and those before it have used
+    // `returns[..=at]`, and another leg would have to wait for the next.
+    next_return = returns[at + 1]
+    if departure < next_return { spans.push((departure, next_return)) }
+  }
+
+  spans
 }
 
 // Of the riders who are in by then, the one who has waited least.
