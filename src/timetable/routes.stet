@@ -57,8 +57,7 @@ pub fn Timetable.legs_for(
   ]
   steps.reserve(@farm.places.size)
   var best = List<Size>.filled(@farm.places.size, 0), legs = List<Leg>()
-  var search = graph.Search.new(@land.node_count)
-  search.start([graph.Step { to: from, cost: 0 }])
+  var search = search_from(@land, from)
   while legs.size < limit and search.next() is some((place, _)) {
     at = best[place]
     step = copy steps[at]
@@ -160,8 +159,7 @@ pub fn Timetable.leg_home(self, herd: HerdId) -> Leg? {
 
 // The quickest ways from the herd's destination to each place, as if no herd were in the way.
 pub fn Timetable.ways_from_destination(self, herd: HerdId) -> graph.ShortestPaths {
-  var search = graph.Search.new(@land.node_count)
-  search.start([graph.Step { to: @destination(herd), cost: 0 }])
+  var search = search_from(@land, @destination(herd))
   while search.next() is some((place, _)) {
     for next in @land.successors(place) {
       _ = search.relax(graph.Step { to: next, cost: u32(@farm.places[next].minutes) })
@@ -169,4 +167,12 @@ pub fn Timetable.ways_from_destination(self, herd: HerdId) -> graph.ShortestPath
   }
 
   search.paths
+}
+
+fn search_from(land: graph.Graph, place: PlaceId) -> graph.Search {
+  require place < land.node_count
+
+  var search = graph.Search.new(land.node_count)
+  search.start([graph.Step { to: place, cost: 0 }])
+  search
 }
