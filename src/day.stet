@@ -1,5 +1,7 @@
 // Where the herds are and which moves they've been sent on. The safety rules are all here. The
 // planner only proposes moves, and nothing outside this module can change a Day.
+part day/move, day/saved_reports
+
 import json { Json }
 import ./closures { Closures, are_first_open_gates, is_open_along }
 import ./farm {
@@ -19,32 +21,10 @@ pub data Sighting { pasture: PlaceId, head: Head }
 // Where a rider says that the herd is. Nobody can count in a lane.
 pub type Location = pasture(Sighting) | lane(PlaceId)
 
-pub data Move {
-  order: Order,
-  // The gate from each place of the route to the next. These aren't saved, since a replay finds the
-  // same ones open.
-  gates: List<GateId>,
-  sent: Minute,
-  // Where the herd was last heard of on the way, until the move is confirmed.
-  news: PlaceId? = none,
-  // The latest count in that news. News from a lane leaves it, so that it can't hide a loss.
-  news_count: Sighting? = none,
-  confirmed: Sighting? = none,
-  // Counts that a later one corrected, oldest first.
-  earlier_counts: List<Head> = [],
-  // The latest location that didn't fit this move, until a report that fits denies it.
-  doubt: Location? = none,
-  // The move's latest count, if its report didn't fit. Only another count replaces it.
-  stray_count: Sighting? = none,
-}
-
 // Where a rider says that the herd is not. Reports carry no time, so this is all that tells the
 // answer to a doubt from an older report. Only a report that an earlier version saved denies
 // `any_place`.
 pub type Denial = nothing | place(PlaceId) | any_place
-
-// These were first saved when only a pasture could be denied.
-pub Denial is Json { place as "pasture", any_place as "any_pasture" }
 
 pub data Report {
   move: MoveId,
@@ -53,51 +33,6 @@ pub data Report {
   is_stopped: Bool,
   denies: Denial = :nothing,
 }
-
-pub Report is Json {
-  version = 4
-
-  // In version 3 every report came from a pasture.
-  fn upgrade(take old: ReportV3) -> Report {
-    Report {
-      move: old.move,
-      location: :pasture(old.sighting),
-      is_stopped: old.is_stopped,
-      denies: old.denies,
-    }
-  }
-}
-
-data ReportV3 { move: MoveId, sighting: Sighting, is_stopped: Bool, denies: Denial = :nothing }
-
-pub ReportV3 is Json {
-  version = 3
-
-  // In version 2 any report that fit cleared up a doubt, and moves may have been sent since.
-  fn upgrade(take old: ReportV2) -> ReportV3 {
-    ReportV3 {
-      move: old.move,
-      sighting: old.sighting,
-      is_stopped: old.is_stopped,
-      denies: :any_place,
-    }
-  }
-}
-
-data ReportV2 { move: MoveId, sighting: Sighting, is_stopped: Bool }
-
-pub ReportV2 is Json {
-  version = 2
-
-  // In version 1 any report on the route ended its move, and the route may have been given away.
-  fn upgrade(take old: ReportV1) -> ReportV2 {
-    ReportV2 { move: old.move, sighting: old.sighting, is_stopped: true }
-  }
-}
-
-data ReportV1 { move: MoveId, sighting: Sighting }
-
-pub ReportV1 is Json
 
 // A herd that was reported where it shouldn't be.
 pub data Stray { herd: HerdId, place: PlaceId }
@@ -317,23 +252,6 @@ pub fn Location.is_on(self, farm: Farm) -> Bool {
   }
 }
 
-pub fn Move.is_open(self) -> Bool { @confirmed is none }
-
-pub fn Move.needs_report(self) -> Bool { @is_open() or @doubt is not none }
-
-pub fn Move.uses(self, passage: Passage) -> Bool {
-  match passage {
-    :gate(id) => @gates.has(id)
-    :lane(id) => @order.route.has(id)
-  }
-}
-
-// When the move is expected to end.
-pub fn Move.due(self, farm: Farm) -> Int { @sent + farm.minutes_along(@order.route) }
-
-// A report at any time in the minute that the move is due is on time.
-pub fn Move.is_overdue(self, farm: Farm, now: Minute) -> Bool { @is_open() and now > @due(farm) }
-
 pub fn Order.target(self) -> PlaceId { @route.last() else panic("a route has two ends") }
 
 pub table Refusal | message: Str {
@@ -501,8 +419,6 @@ pub fn Day.open(edit self, passage: Passage, number: Int) -> Bool {
   true
 }
 
-pub type Verdict = noted | confirmed | recounted | repeated | doubted
-
 // Takes in a rider's report on a move. It ends the move, and frees the route, if the herd has
 // reached the target or has stopped in a pasture of the route. Otherwise the rider may still be
 // driving it.
@@ -633,17 +549,4 @@ pub fn Day.hear(edit self, report: Report) -> Verdict {
   if known.head == sighting.head { return :repeated }
   move.earlier_counts.push(known.head)
   :recounted
-}
-
-fn Move.fits(self, location: Location) -> Bool {
-  known = @confirmed else return @order.route.has(location.place())
-  location is :pasture(sighting) and sighting.pasture == known.pasture
-}
-
-fn Denial.covers(self, place: PlaceId) -> Bool {
-  match self {
-    :nothing => false
-    :place(denied) => denied == place
-    :any_place => true
-  }
 }
