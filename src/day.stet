@@ -83,11 +83,7 @@ pub type Day {
   // No move forgets its latest count.
   claim every id: Int {
     last_count_heard(@history, id)
-      == if @moves.get(id) is some(move) {
-        move.stray_count else move.confirmed else move.news_count
-      } else {
-        none
-      }
+      == if @moves.get(id) is some(move) { latest_count_on(move) } else { none }
   }
   // No herd is left to ride on toward the place where another is in doubt.
   claim every doubted in @moves {
@@ -137,10 +133,6 @@ spec fn says_herd_is_at_rest(event: Event, id: Int, order: Order) -> Bool {
     and report.location is :pasture(seen)
     and order.route.has(seen.pasture)
     and (report.is_stopped or order.route.last() == seen.pasture)
-}
-
-spec fn count_in(location: Location) -> Sighting? {
-  if location is :pasture(seen) { seen } else { none }
 }
 
 // The count in the last report on that move that had one, whether or not it fit.
@@ -419,53 +411,18 @@ pub fn Day.open(edit self, passage: Passage, number: Int) -> Bool {
   true
 }
 
-// Takes in a rider's report on a move. It ends the move, and frees the route, if the herd has
-// reached the target or has stopped in a pasture of the route. Otherwise the rider may still be
-// driving it.
+// Takes in a rider's report on a move. `Move.after` says what it does to that move, and this adds
+// what it does to the rest of the day.
 pub fn Day.hear(edit self, report: Report) -> Verdict {
   require report.move < @moves.size, report.location.is_on(@farm)
-  spec id = report.move
   spec seen_in = report.location.place()
-  spec before = old @moves[id]
-  spec is_on_open_route = before.is_open() and before.order.route.has(seen_in)
+  spec before = old @moves[report.move]
 
   claim @history == old @history + [:heard(report)] and identical(@closures, old @closures)
 
-  // A report never touches another move. It frees a route just when the herd is at rest on it.
-  claim every other, move in old @moves { other == id or @moves[other] == move }
-  claim (result == :confirmed)
-    == (is_on_open_route and says_herd_is_at_rest(:heard(report), id, before.order))
-  claim (result == :noted) == (is_on_open_route and result != :confirmed)
-
-  // A report is doubted just when it puts the herd off its route, or away from where the move
-  // ended.
-  spec is_where_it_ended = report.location is :pasture(_) and before.confirmed?.pasture == seen_in
-  claim (result == :doubted) == not (is_on_open_route or is_where_it_ended)
-
-  // News takes the place of earlier news, but only a count takes the place of a count.
-  spec counted = count_in(report.location)
-  claim @moves[id].stray_count
-    == if counted is none {
-      before.stray_count
-    } else if result == :doubted {
-      counted
-    } else {
-      none
-    }
-
-  claim if result == :doubted {
-    @moves[id] == Move { ..before, doubt: report.location, stray_count: @moves[id].stray_count }
-  } else if result == :noted {
-    @moves[id] == Move {
-      ..before,
-      news: seen_in,
-      news_count: counted else before.news_count,
-      doubt: @moves[id].doubt,
-      stray_count: @moves[id].stray_count,
-    }
-  } else {
-    counted is not none and @moves[id].confirmed == counted and @moves[id].news is none
-  }
+  // A report never touches another move.
+  claim result == before.verdict_on(report) and @moves[report.move] == before.after(report)
+  claim every other, move in old @moves { other == report.move or @moves[other] == move }
 
   // A report from a lane ends no move, and so frees no route.
   claim if @farm.is_lane(seen_in) {
@@ -474,26 +431,12 @@ pub fn Day.hear(edit self, report: Report) -> Verdict {
   }
 
   // A herd in a lane that isn't reserved for its move stops all new moves.
-  claim if @farm.is_lane(seen_in) and not is_on_open_route { @is_in_doubt() }
-
-  // A report that fits clears up a doubt just when it denies that doubt's place.
-  spec is_denied = before.doubt is some(doubt)
-    and (report.denies == :place(doubt.place()) or report.denies == :any_place)
-  claim if result != :doubted {
-    @moves[id].doubt == if is_denied { none } else { before.doubt }
-  }
+  claim if @farm.is_lane(seen_in) and not is_on_open_route(before, seen_in) { @is_in_doubt() }
 
   // A herd is only believed to have moved when its move is confirmed.
   claim every herd, pasture in old @positions {
     @positions[herd]
       == if result == :confirmed and herd == before.order.herd { seen_in } else { pasture }
-  }
-
-  // A correction doesn't erase the count before it.
-  claim if before.confirmed is some(known) and result != :doubted and counted?.head != known.head {
-    @moves[id].earlier_counts == before.earlier_counts + [known.head]
-  } else {
-    @moves[id].earlier_counts == before.earlier_counts
   }
 
   // A stray holds the move whose route it's on. That lasts until the move ends or no doubt is left.
@@ -507,46 +450,20 @@ pub fn Day.hear(edit self, report: Report) -> Verdict {
     }
   }
 
-  in_the_way = @move_in_the_way(report)
+  (id, place) = (report.move, report.location.place())
+  herd = @moves[id].order.herd
+  verdict = @moves[id].verdict_on(report)
+  if verdict is :doubted and @move_in_the_way(report) is some(held) {
+    @holds[held] = Stray { herd, place }
+  }
+
+  if verdict is :confirmed {
+    @positions[herd] = place
+    _ = @holds.swap_remove(id)
+  }
+
+  @moves[id] = @moves[id].after(report)
+  if @moves.all(move => move.doubt is none) { @holds.clear() }
   @history.push(:heard(report))
-  place = report.location.place()
-  if not @moves[report.move].fits(report.location) {
-    if in_the_way is some(held) {
-      @holds[held] = Stray { herd: @moves[report.move].order.herd, place }
-    }
-
-    @moves[report.move].doubt = report.location
-    if report.location is :pasture(sighting) { @moves[report.move].stray_count = sighting }
-    return :doubted
-  }
-
-  if @moves[report.move].doubt is some(doubt) and report.denies.covers(doubt.place()) {
-    @moves[report.move].doubt = none
-    if @moves.all(move => move.doubt is none) { @holds.clear() }
-  }
-
-  edit move = @moves[report.move]
-  :pasture(sighting) = report.location else {
-    move.news = place
-    return :noted
-  }
-
-  move.stray_count = none
-  if move.is_open() and not report.is_stopped and place != move.order.target() {
-    move.news = place
-    move.news_count = sighting
-    return :noted
-  }
-
-  move.news = none
-  move.news_count = none
-  _ = @holds.swap_remove(report.move)
-  known = replace(edit move.confirmed, sighting) else {
-    @positions[move.order.herd] = sighting.pasture
-    return :confirmed
-  }
-
-  if known.head == sighting.head { return :repeated }
-  move.earlier_counts.push(known.head)
-  :recounted
+  verdict
 }
