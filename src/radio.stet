@@ -8,7 +8,7 @@ import ./farm { Passage, PlaceId, is_same_name, total_minutes }
 import ./map_file { parse_head }
 import ./minutes { Minute, clock_face, format_time }
 import ./report {
-  describe_count, describe_news_count, describe_passage, describe_route, describe_state,
+  describe_count, describe_unconfirmed_count, describe_passage, describe_route, describe_state,
   spelled_route,
 }
 
@@ -325,7 +325,7 @@ fn answer_text(day: Day, report: Report, verdict: Verdict) -> Text {
   seen = "{herd_name(day, id)} in {day.farm.places[report.location.place()].name}"
   answer = match verdict {
     :noted => match report.location {
-      :pasture(sighting) => "noted, {seen}, {describe_news_count(day, id, sighting)}. "
+      :pasture(sighting) => "noted, {seen}, {describe_unconfirmed_count(day, id, sighting)}. "
         + `The route is still yours. If the herd stays there, report again and add "stopped".`
       :lane(_) => "noted, {seen}. The route is still yours."
     }

@@ -58,7 +58,7 @@ pub fn describe_count(day: Day, id: MoveId) -> Text {
 }
 
 // The same for a count from on the way or off the route, which doesn't become the herd's count.
-pub fn describe_news_count(day: Day, id: MoveId, news: Sighting) -> Text {
+pub fn describe_unconfirmed_count(day: Day, id: MoveId, news: Sighting) -> Text {
   expected = counts.head_expected(day, id)
   describe_difference(expected, news.head - expected)
 }
@@ -202,7 +202,7 @@ fn count_note(day: Day, id: MoveId) -> Text? {
 
   if day.moves[id].news_count is some(news) and news.head != counts.head_expected(day, id) {
     pasture = day.farm.places[news.pasture].name
-    return "on the way in {pasture}, {describe_news_count(day, id, news)}"
+    return "on the way in {pasture}, {describe_unconfirmed_count(day, id, news)}"
   }
 
   earlier = day.moves[id].earlier_counts.map(head => "{head}")
@@ -222,7 +222,7 @@ fn stray_count_note(day: Day, id: MoveId) -> Text? {
 
   sighting = try day.moves[id].stray_count
   if sighting.head == counts.head_expected(day, id) { return none }
-  "counted in {day.farm.places[sighting.pasture].name}, {describe_news_count(day, id, sighting)}"
+  "counted in {day.farm.places[sighting.pasture].name}, {describe_unconfirmed_count(day, id, sighting)}"
 }
 
 fn doubt_note(day: Day, id: MoveId) -> Text? {
