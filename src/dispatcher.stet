@@ -3,7 +3,7 @@ import ./day { Day, MoveId, Order, Report, idle_riders, is_closed_on_route, is_d
 import ./farm { Passage }
 import ./minutes { Minute }
 import ./planner
-import ./radio { Message, Warning }
+import ./radio { Answers, Message, Warning }
 import ./timetable { Leg, is_clear_or_due, is_way_to_water }
 
 const minutes_between_calls = 10
@@ -39,23 +39,20 @@ pub fn Dispatcher.answer(edit self, message: Message, now: Minute) -> List<Text>
   }
 
   @planned_at = none
-  for warning in radio.warnings(@day) {
-    if answers.has(radio.warning_text(@day, warning)) {
-      @next_warnings[warning] = now + minutes_between_calls
-    }
-  }
 
-  answers
+  // A warning that has just been given isn't due again for ten minutes.
+  for warning in answers.warnings { @next_warnings[warning] = now + minutes_between_calls }
+  answers.texts
 }
 
-fn Dispatcher.answer_report(edit self, report: Report, now: Minute) -> List<Text> {
+fn Dispatcher.answer_report(edit self, report: Report, now: Minute) -> Answers {
   held = @day.holds.keys()
   verdict = @day.hear(report)
   if verdict is :doubted { @next_calls[report.move] = now + minutes_between_calls }
   radio.answers(@day, report, verdict, held)
 }
 
-fn Dispatcher.answer_close(edit self, passage: Passage) -> List<Text> {
+fn Dispatcher.answer_close(edit self, passage: Passage) -> Answers {
   _ = @day.close(passage)
 
   // The last plan's other legs may have counted on one that's now cut off, so none is kept.
@@ -63,7 +60,7 @@ fn Dispatcher.answer_close(edit self, passage: Passage) -> List<Text> {
   radio.passage_answers(@day, passage, was_opened: false)
 }
 
-fn Dispatcher.answer_open(edit self, passage: Passage, number: Int?) -> List<Text> {
+fn Dispatcher.answer_open(edit self, passage: Passage, number: Int?) -> Answers {
   was_opened = number is some(given) and @day.open(passage, given)
   radio.passage_answers(@day, passage, was_opened)
 }

@@ -274,49 +274,57 @@ fn is_route_clear(day: Day, id: MoveId) -> Bool {
   not day.holds.has(id) and day.closures_on(id).is_empty()
 }
 
+// What's said in answer to one line, and which warnings are among it.
+pub data Answers { texts: List<Text>, warnings: List<Warning> = [] }
+
+fn Answers.warn(edit self, day: Day, warning: Warning) {
+  @texts.push(warning_text(day, warning))
+  @warnings.push(warning)
+}
+
 // All that's said once the day has heard a `close` or an `open`: how things now stand, and then a
 // word to the rider who's out that way.
-pub fn passage_answers(day: Day, passage: Passage, was_opened: Bool) -> List<Text> {
+pub fn passage_answers(day: Day, passage: Passage, was_opened: Bool) -> Answers {
   claim every id in 0..day.moves.size {
-    if is_closed_on_route(day, id, passage) { result.has(warning_text(day, :closure(id, passage))) }
-  }
-
-  var messages: List<Text> = [describe_state(day, passage)]
-  for id, move in day.moves {
-    if not move.is_open() or not move.uses(passage) { continue }
-    if day.closures.has(passage) {
-      messages.push(warning_text(day, :closure(id, passage)))
-    } else if was_opened and is_route_clear(day, id) {
-      messages.push(clear_text(day, id))
+    if is_closed_on_route(day, id, passage) {
+      result.texts.has(warning_text(day, :closure(id, passage)))
     }
   }
 
-  messages
+  var said = Answers { texts: [describe_state(day, passage)] }
+  for id, move in day.moves {
+    if not move.is_open() or not move.uses(passage) { continue }
+    if day.closures.has(passage) {
+      said.warn(day, :closure(id, passage))
+    } else if was_opened and is_route_clear(day, id) {
+      said.texts.push(clear_text(day, id))
+    }
+  }
+
+  said
 }
 
 // All that's said once the day has heard a report: its read-back, and then a word to each rider
 // whom it holds or lets go on. `held_before` is the moves that were held until then.
-pub fn answers(day: Day, report: Report, verdict: Verdict, held_before: [MoveId]) -> List<Text> {
+pub fn answers(day: Day, report: Report, verdict: Verdict, held_before: [MoveId]) -> Answers {
   // The rider with a stray on the route is warned, straight after the read-back.
   spec stray = day.moves[report.move].order.herd
   claim every id, move in day.moves {
     if verdict == :doubted and is_headed_for_stray(move, stray, report.location.place()) {
-      result.size > 1 and result[1] == warning_text(day, :hold(id))
+      result.texts.size > 1 and result.texts[1] == warning_text(day, :hold(id))
     }
   }
 
-  var messages: List<Text> = [answer_text(day, report, verdict)]
-  if verdict is :doubted and day.move_in_the_way(report) is some(id) {
-    messages.push(warning_text(day, :hold(id)))
-  }
+  var said = Answers { texts: [answer_text(day, report, verdict)] }
+  if verdict is :doubted and day.move_in_the_way(report) is some(id) { said.warn(day, :hold(id)) }
 
   for id in held_before.sorted() {
     if not day.moves[id].is_open() or day.holds.has(id) { continue }
-    if is_route_clear(day, id) { messages.push(clear_text(day, id)) }
-    for passage in day.closures_on(id) { messages.push(warning_text(day, :closure(id, passage))) }
+    if is_route_clear(day, id) { said.texts.push(clear_text(day, id)) }
+    for passage in day.closures_on(id) { said.warn(day, :closure(id, passage)) }
   }
 
-  messages
+  said
 }
 
 // Reads a report back, so that the rider can tell whether it was heard right.
