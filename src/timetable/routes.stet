@@ -65,16 +65,19 @@ pub fn Timetable.legs_for(
       if @leg_along(herd, route_of(steps, at), not_before) is some(leg) { legs.push(leg) }
     }
 
+    came_from = steps[step.previous].place
     for next in @neighbors[step.place] {
       invariant are_linked(steps) and at < steps.size and steps[at] == step
       invariant every i, other in steps {
         is_open_step(@day, other) and (i == 0 or other.route.size > 1)
       }
 
+      if next == came_from or @occupants[next] is not none { continue }
+
       // A move waits until its whole route is free, so a busy place delays its start.
       start = max(step.start, @places_free_at[next])
       end = step.end + (start - step.start) + @farm.places[next].minutes
-      if @occupants[next] is not none or end >= @farm.dark { continue }
+      if end >= @farm.dark { continue }
       if search.relax(graph.Step { to: next, cost: u32(end - step.end) }) {
         best[next] = steps.size
         steps.push(Step {
