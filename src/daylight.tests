@@ -4,8 +4,8 @@ import random
 import ./day { Day, Move }
 import ./farm { Farm, HerdId, PlaceId }
 import ./farms {
-  farm_in_halves, random_farm, with_a_circular_wait, with_a_herd_that_stays, with_dry_starts,
-  with_uneven_minutes,
+  dry_farm, farm_in_halves, sketch, uneven_farm, with_a_circular_wait, with_a_herd_that_stays,
+  with_dry_starts, with_minutes,
 }
 import ./planner
 import ./rehearsal { rehearse }
@@ -131,26 +131,23 @@ fn expect_best_use_of_daylight(long_day: Farm) {
 
 test "however short the day, no other plan gets more herds home" (seed: u32) {
   var rng = random.new(seed)
-  even = random_farm(edit rng, dark: 1439)
-  expect_best_use_of_daylight(with_uneven_minutes(edit rng, even))
+  expect_best_use_of_daylight(uneven_farm(edit rng, dark: 1439))
 }
 
 test "a circular wait is broken if there's the daylight, to the minute" (seed: u32) {
   var rng = random.new(seed)
-  even = with_a_circular_wait(random_farm(edit rng, dark: 1439))
-  expect_best_use_of_daylight(with_uneven_minutes(edit rng, even))
+  expect_best_use_of_daylight(with_a_circular_wait(uneven_farm(edit rng, dark: 1439)))
 }
 
 test "a herd that's home only steps aside if it gets back, however short the day" (seed: u32) {
   var rng = random.new(seed)
-  even = with_a_herd_that_stays(random_farm(edit rng, dark: 1439))
-  expect_best_use_of_daylight(with_uneven_minutes(edit rng, even))
+  expect_best_use_of_daylight(with_a_herd_that_stays(uneven_farm(edit rng, dark: 1439)))
 }
 
 test "a farm on which the planner once left a herd behind" {
-  var rng = random.new(58)
-  even = random_farm(edit rng, dark: 1439)
-  expect_best_use_of_daylight(with_uneven_minutes(edit rng, even))
+  land = sketch("xE AE yE CA By FE Dx FE", "DA BC CD", riders: 2, dark: 1439)
+  farm = with_minutes(land, "x28 E30 A11 y21 C22 B28 F6 D27")
+  expect_best_use_of_daylight(farm)
 }
 
 fn passes_the_check(farm: Farm, legs: [Leg]) -> Bool {
@@ -171,12 +168,6 @@ fn expect_no_water_in_reach(farm: Farm) {
       }
     }
   }
-}
-
-fn dry_farm(edit rng: random.Rng, dark: Int) -> Farm {
-  even = random_farm(edit rng, dark)
-  uneven = with_uneven_minutes(edit rng, even)
-  with_dry_starts(edit rng, uneven)
 }
 
 test "no herd is left dry if a move to water fits in beside the others" (seed: u32) {

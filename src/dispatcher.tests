@@ -2,7 +2,8 @@ import graph
 import random
 import ./farm { Farm, PlaceId }
 import ./farms {
-  farm_in_halves, random_farm, sketch, with_a_circular_wait, with_dry_starts, with_uneven_minutes,
+  farm_in_halves, random_farm, sketch, uneven_farm, with_a_circular_wait, with_dry_starts,
+  with_uneven_minutes,
 }
 import ./map_file
 import ./rehearsal { rehearse }
@@ -556,11 +557,11 @@ fn expect_homes_as_planned(edit rng: random.Rng, farm: Farm) {
 test "on a day that runs to time, at least as many herds get home as the plan showed" (seed: u32) {
   set_time_limit(120s)
   var rng = random.new(seed)
-  even = random_farm(edit rng, dark: 60 + rng.below(400))
+  dark = 60 + rng.below(400)
   farm = match each(0..3) {
-    0 => even
-    1 => with_uneven_minutes(edit rng, with_a_circular_wait(even))
-    else => with_dry_starts(edit rng, even)
+    0 => random_farm(edit rng, dark)
+    1 => with_a_circular_wait(uneven_farm(edit rng, dark))
+    else => with_dry_starts(edit rng, random_farm(edit rng, dark))
   }
 
   // The second day has no minute to spare.

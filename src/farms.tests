@@ -95,6 +95,17 @@ pub fn with_closures(edit rng: random.Rng, take farm: Farm) -> Farm {
   Farm { ..farm, gates, closed }
 }
 
+// The same farm, where the places take the minutes that are listed, as in "A20 x7". All have to be.
+pub fn with_minutes(farm: Farm, minutes: Str) -> Farm {
+  by_name = Map<Text, Int?>.of(minutes.words().list(), word => (word[..1], word[1..].to_int()))
+  places = farm.places.map(each_place => {
+    some(some(listed)) = by_name.get(each_place.name) else panic("no minutes for {each_place.name}")
+    Place { ..each_place, minutes: listed }
+  })
+
+  Farm { ..farm, places }
+}
+
 // The same farm, where each place takes from 1 to 30 minutes.
 pub fn with_uneven_minutes(edit rng: random.Rng, farm: Farm) -> Farm {
   places = farm.places.map(each_place => Place { ..each_place, minutes: 1 + rng.below(30) })
@@ -156,7 +167,17 @@ pub fn random_farm(edit rng: random.Rng, dark: Int) -> Farm {
   )
 }
 
-// Two such farms with uneven minutes and up to two herds each, which share only their riders.
+pub fn uneven_farm(edit rng: random.Rng, dark: Int) -> Farm {
+  even = random_farm(edit rng, dark)
+  with_uneven_minutes(edit rng, even)
+}
+
+pub fn dry_farm(edit rng: random.Rng, dark: Int) -> Farm {
+  uneven = uneven_farm(edit rng, dark)
+  with_dry_starts(edit rng, uneven)
+}
+
+// Two random farms with uneven minutes and up to two herds each, which share only their riders.
 pub fn farm_in_halves(edit rng: random.Rng, dark: Int) -> Farm {
   west = random_farm(edit rng, dark)
   east = random_farm(edit rng, dark)

@@ -5,7 +5,7 @@ import server/scenarios {
   start_command, wait, write_file,
 }
 import ./farm { Farm }
-import ./farms { estancia_map, map_of, random_farm, sketch, with_closures, with_uneven_minutes }
+import ./farms { estancia_map, map_of, random_farm, sketch, uneven_farm, with_closures }
 import ./riders { Luck, Range }
 
 fn with_estancia(scene: fn()) {
@@ -547,8 +547,7 @@ test "on a bad day with restarts, herds never meet, and the report matches the g
     with scenarios {
   set_time_limit(120s)
   var rng = random.new(seed)
-  even = random_farm(edit rng, dark: 60 + rng.below(300))
-  farm = with_uneven_minutes(edit rng, even)
+  farm = uneven_farm(edit rng, dark: 60 + rng.below(300))
   expect_true_day_with_restarts(
     farm,
     Luck { radio: 30, trail: 25, slips: 40, strays: each(0, 20) },

@@ -1,6 +1,6 @@
 import random
-import ./farm { Farm, Gate, Passage, Place }
-import ./farms { random_farm, sketch, with_closures, with_dry_starts, with_uneven_minutes }
+import ./farm { Farm, Gate, Passage }
+import ./farms { dry_farm, random_farm, sketch, uneven_farm, with_closures, with_minutes }
 import ./rehearsal { rehearse }
 import ./report { plan_report }
 
@@ -68,10 +68,7 @@ test "a herd is only parked if another gets home by it" {
 }
 
 test "on a short day, a parked herd moves on while it waits for its destination" {
-  even = sketch("ASTBA", "AB BA", dark: 102)
-  minutes = [20, 7, 16, 19]
-  places = List.filled_by(4, id => Place { ..even.places[id], minutes: minutes[id] })
-  expect legs_of(Farm { ..even, places })
+  expect legs_of(with_minutes(sketch("ASTBA", "AB BA", dark: 102), "A20 S7 T16 B19"))
     == ["0-27 AB AS", "27-50 AB ST", "27-66 BA BA", "66-101 AB TB"]
 }
 
@@ -120,8 +117,7 @@ test "no herd is given up for a plan that gets no more home" {
 
 test "every leg of a plan passes the check, and the day goes as the plan says" (seed: u32) {
   var rng = random.new(seed)
-  even = random_farm(edit rng, dark: 20 + rng.below(300))
-  farm = with_uneven_minutes(edit rng, even)
+  farm = uneven_farm(edit rng, dark: 20 + rng.below(300))
   timetable = plan(Day.new(farm), 0)
   evening = rehearse(Day.new(farm), timetable.legs)
   expect evening.positions == timetable.positions
@@ -226,10 +222,9 @@ fn fenced_off(farm: Farm) -> Farm {
 
 test "a plan with closures is the plan for the land that's open, gate for gate" (seed: u32) {
   var rng = random.new(seed)
-  even = random_farm(edit rng, dark: 20 + rng.below(300))
-  uneven = with_uneven_minutes(edit rng, even)
-  dry = if each(false, true) { with_dry_starts(edit rng, uneven) } else { uneven }
-  day = Day.new(with_closures(edit rng, dry))
+  dark = 20 + rng.below(300)
+  farm = if each(false, true) { dry_farm(edit rng, dark) } else { uneven_farm(edit rng, dark) }
+  day = Day.new(with_closures(edit rng, farm))
   timetable = plan(day, 0)
   expect rehearse(day, timetable.legs).positions == timetable.positions
 

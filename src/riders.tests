@@ -6,8 +6,8 @@ import ./day { Day }
 import ./dispatcher { Dispatcher }
 import ./farm { Farm, PlaceId }
 import ./farms {
-  passages, place, random_farm, sketch, with_a_herd_that_stays, with_closures, words_for,
-  with_dry_starts, with_uneven_minutes,
+  dry_farm, passages, place, random_farm, sketch, uneven_farm, with_a_herd_that_stays,
+  with_closures, with_minutes, words_for,
 }
 import ./minutes { parse_time }
 import ./planner
@@ -514,8 +514,8 @@ fn live_a_day(farm: Farm, luck: Luck, seed: u32) -> (Day, Range) {
 // One farm on which every place takes as long, and so with many ties, and one on which few do.
 fn each_farm(seed: u32, dark: Int? = none) -> Farm {
   var rng = random.new(seed)
-  even = random_farm(edit rng, dark: dark else (60 + rng.below(400)))
-  if each(false, true) { with_uneven_minutes(edit rng, even) } else { even }
+  dusk = dark else (60 + rng.below(400))
+  if each(false, true) { uneven_farm(edit rng, dusk) } else { random_farm(edit rng, dusk) }
 }
 
 test "on a bad day, herds never meet, and the report matches the ground" (seed: u32) {
@@ -536,8 +536,7 @@ test "on a bad day with closures, no herd is sent that way, and riders who are o
 ) {
   set_time_limit(120s)
   var rng = random.new(seed)
-  even = random_farm(edit rng, dark: 60 + rng.below(300))
-  uneven = with_uneven_minutes(edit rng, even)
+  uneven = uneven_farm(edit rng, dark: 60 + rng.below(300))
   farm = with_closures(edit rng, uneven)
   luck = Luck { radio: 30, trail: 25, strays: rng.below(2) * 5, closures: 5, restarts: 2 }
   (day, range) = live_a_day(farm, luck, seed)
@@ -610,8 +609,7 @@ test "on a good day, no herd is driven from its destination and left elsewhere" 
   set_time_limit(120s)
   var rng = random.new(seed)
   for _ in 0..20 {
-    even = with_a_herd_that_stays(random_farm(edit rng, dark: 60 + rng.below(400)))
-    farm = with_uneven_minutes(edit rng, even)
+    farm = with_a_herd_that_stays(uneven_farm(edit rng, dark: 60 + rng.below(400)))
     luck = Luck { radio: 0, trail: 0, restarts: rng.below(2) * 100 }
     (_, range) = live_a_day(farm, luck, seed)
     for drive in range.drives {
@@ -621,15 +619,14 @@ test "on a good day, no herd is driven from its destination and left elsewhere" 
   }
 }
 
-// Draws a farm, and if its plan waters a herd, lives a day that runs to time.
-fn expect_homes_and_water_as_planned(edit rng: random.Rng) {
-  even = random_farm(edit rng, dark: 20 + rng.below(200))
-  uneven = with_uneven_minutes(edit rng, even)
-  farm = with_dry_starts(edit rng, uneven)
+fn plan_waters_a_herd(farm: Farm) -> Bool {
   planned = planner.plan(Day.new(farm), 0)
-  is_watering =
-    planned.legs.any(leg => not planned.is_home(leg.herd) and not farm.has_water(leg.route[0]))
-  if not is_watering { return }
+  planned.legs.any(leg => not planned.is_home(leg.herd) and not farm.has_water(leg.route[0]))
+}
+
+// Lives a day that runs to time.
+fn expect_homes_and_water_as_planned(farm: Farm) {
+  planned = planner.plan(Day.new(farm), 0)
 
   // A later plan may get more herds home, and that comes first.
   (_, range) = live_a_day(farm, Luck { radio: 0, trail: 0 }, 0)
@@ -643,10 +640,19 @@ fn expect_homes_and_water_as_planned(edit rng: random.Rng) {
 test "on a good day with a herd to water, none loses its planned home or water" (seed: u32) {
   set_time_limit(120s)
   var rng = random.new(seed)
-  for _ in 0..10 { expect_homes_and_water_as_planned(edit rng) }
+  for _ in 0..10 {
+    farm = dry_farm(edit rng, dark: 20 + rng.below(200))
+    if plan_waters_a_herd(farm) { expect_homes_and_water_as_planned(farm) }
+  }
 }
 
 test "farms on which a fresh plan would take one herd's water, and another's home" {
-  var rng = random.new(each(799, 36225))
-  expect_homes_and_water_as_planned(edit rng)
+  first = sketch("BD FB yF EB xD Ax CA Dx", "CA AF ED DC", riders: 3, dark: 202, dry: "ACDE")
+  second = sketch("yD By AD EA FD Cy xE Fy Bx", "AD BF FC CA", riders: 2, dark: 179, dry: "BF")
+  farm = each(
+    with_minutes(first, "B9 D25 F17 y7 E16 x1 A2 C9"),
+    with_minutes(second, "y27 D15 B3 A25 E11 F18 C12 x9"),
+  )
+  expect plan_waters_a_herd(farm)
+  expect_homes_and_water_as_planned(farm)
 }
