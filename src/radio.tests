@@ -1,11 +1,10 @@
-import ./day { Location, Order }
-import ./farms { estancia, place, route, words_for }
+import ./farms { estancia, words_for }
+import ./moves { ana, beto, novillos, report_on, send, terneros }
 
-// Ana has been sent with Terneros, and then Beto with Novillos.
 fn day_with_two_moves() -> Day {
   var day = Day.new(estancia())
-  _ = day.send(Order { herd: 2, rider: 0, route: route(day.farm, "Bañado Monte") }, 540)
-  _ = day.send(Order { herd: 0, rider: 1, route: route(day.farm, "Norte Callejón Tajamar") }, 540)
+  _ = send(edit day, terneros, ana, "Bañado Monte")
+  _ = send(edit day, novillos, beto, "Norte Callejón Tajamar")
   day
 }
 
@@ -17,26 +16,20 @@ test "an order names the rider, the gates and the last time to start" {
 
 test "a report may have any spacing and capitals" {
   day = day_with_two_moves()
-  location: Location = :pasture(Sighting { pasture: place(day.farm, "Bañado"), head: 85 })
-  expect parse_report(day, " 1  terneros\tBAÑADO 85 ")
-    == Report { move: 0, location, is_stopped: false }
+  expect parse_report(day, " 1  terneros\tBAÑADO 85 ") == report_on(day.farm, 0, "Bañado", 85)
   expect parse_report(day, "1 Terneros Bañado 85  {each("stopped", "STOPPED", "sToPPed")} ")
-    == Report { move: 0, location, is_stopped: true }
-
-  denies: Denial = :place(place(day.farm, "Sur"))
+    == report_on(day.farm, 0, "Bañado", 85, is_stopped: true)
   expect parse_report(day, "1 Terneros Bañado 85 {each("not Sur", "NOT  sur")}")
-    == Report { move: 0, location, is_stopped: false, denies }
+    == report_on(day.farm, 0, "Bañado", 85, denying: "Sur")
   expect parse_report(day, "1 Terneros Bañado 85 Stopped Not SUR")
-    == Report { move: 0, location, is_stopped: true, denies }
+    == report_on(day.farm, 0, "Bañado", 85, is_stopped: true, denying: "Sur")
 }
 
 test "a report from a lane may have any spacing and capitals" {
   day = day_with_two_moves()
-  location: Location = :lane(place(day.farm, "Callejón"))
-  expect parse_report(day, " 2  novillos\tCALLEJÓN ")
-    == Report { move: 1, location, is_stopped: false }
+  expect parse_report(day, " 2  novillos\tCALLEJÓN ") == report_on(day.farm, 1, "Callejón")
   expect parse_report(day, "2 Novillos Callejón NOT costa")
-    == Report { move: 1, location, is_stopped: false, denies: :place(place(day.farm, "Costa")) }
+    == report_on(day.farm, 1, "Callejón", denying: "Costa")
 }
 
 fn garbling_of(line: Str) -> Garbled? {

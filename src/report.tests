@@ -1,28 +1,13 @@
-import ./day { Denial, Location, Order, Report, Sighting }
-import ./farms { estancia, place, route, sketch }
-
-fn send(edit day: Day, herd: HerdId, rider: Size, names: Str) -> MoveId {
-  day.send(Order { herd, rider, route: route(day.farm, names) }, 9 * 60)
-}
-
-// A report that fits also clears up the move's doubt.
-fn hear_from(edit day: Day, id: MoveId, location: Location) {
-  denies: Denial = if day.moves[id].doubt is some(doubt) { :place(doubt.place()) } else { :nothing }
-
-  _ = day.hear(Report { move: id, location, is_stopped: false, denies })
-}
-
-fn hear(edit day: Day, id: MoveId, pasture: Str, head: Size) {
-  hear_from(edit day, id, :pasture(Sighting { pasture: place(day.farm, pasture), head }))
-}
+import ./farms { estancia, sketch }
+import ./moves { ana, hear, novillos, send, terneros }
 
 test "the report says where each herd is, and which counts differed" {
   var day = Day.new(estancia())
-  parking = send(edit day, 0, 0, "Norte Callejón Tajamar")
-  hear(edit day, parking, "Tajamar", 117)
-  short_hop = send(edit day, 2, 0, "Bañado Monte")
-  for head in [8, 85] { hear(edit day, short_hop, "Monte", head) }
-  hear(edit day, short_hop, "Bañado", 84)
+  parking = send(edit day, novillos, ana, "Norte Callejón Tajamar")
+  _ = hear(edit day, parking, "Tajamar", 117)
+  short_hop = send(edit day, terneros, ana, "Bañado Monte")
+  for head in [8, 85] { _ = hear(edit day, short_hop, "Monte", head) }
+  _ = hear(edit day, short_hop, "Bañado", 84)
   expect day_report(day) == """
     Herd         Head  Where
     Novillos      117  Tajamar, NOT in Sur
@@ -54,11 +39,11 @@ test "an unconfirmed move's row gives its latest news, even after a report that 
   var day = Day.new(sketch("ABCD", "AC"))
   id = send(edit day, 0, 0, "A B C")
   for (pasture, heard) in [("B", "B"), ("A", "A"), ("D", "A")] {
-    hear(edit day, id, pasture, 100)
+    _ = hear(edit day, id, pasture, 100)
     expect whereabouts(day, 0).ends_with("due 09:30, last heard in {heard}, on A [g0.1] B [g0.2] C")
   }
 
-  hear(edit day, id, "C", 100)
+  _ = hear(edit day, id, "C", 100, denying: "D")
   expect whereabouts(day, 0) == "C, its destination"
 }
 
@@ -82,7 +67,7 @@ test "only the latest news is listed, if its count differs, and only until the m
   ]
   for (pasture, head, expected) in steps {
     expect not is_all_well(day)
-    hear(edit day, id, pasture, head)
+    _ = hear(edit day, id, pasture, head, denying: "D")
     expect count_lines(day) == expected
   }
 
@@ -92,8 +77,8 @@ test "only the latest news is listed, if its count differs, and only until the m
 test "news from a lane moves the herd's row on, but doesn't hide a count that was short" {
   var day = Day.new(sketch("AxBC Ay", "AC"))
   id = send(edit day, 0, 0, "A x B C")
-  hear(edit day, id, "A", 98)
-  for lane in ["x", "y"] { hear_from(edit day, id, :lane(place(day.farm, lane))) }
+  _ = hear(edit day, id, "A", 98)
+  for lane in ["x", "y"] { _ = hear(edit day, id, lane) }
   expect day_report(day) == """
     Herd  Head  Where
     AC     100  IN DOUBT: UNCONFIRMED: move 1 with R1, due 09:40, last heard in x, on A [g0.1] x [g0.2] B [g0.3] C
@@ -103,18 +88,18 @@ test "news from a lane moves the herd's row on, but doesn't hide a count that wa
 
     """
 
-  hear(edit day, id, "B", 100)
+  _ = hear(edit day, id, "B", 100, denying: "y")
   expect count_lines(day) == "No confirmed count differs.\n"
 }
 
 test "news is compared with the herd's count before the move, even a corrected one" {
   var day = Day.new(sketch("ABC", "AC"))
   first = send(edit day, 0, 0, "A B")
-  hear(edit day, first, "B", 98)
+  _ = hear(edit day, first, "B", 98)
   second = send(edit day, 0, 0, "B C")
-  hear(edit day, second, "B", 98)
+  _ = hear(edit day, second, "B", 98)
   expect not count_lines(day).contains("Move 2")
-  hear(edit day, first, "B", 100)
+  _ = hear(edit day, first, "B", 100)
   expect count_lines(day).ends_with("on the way in B, 98 head, 2 short of 100.\n")
 }
 
@@ -124,7 +109,7 @@ test "all is well only with every herd confirmed at home and no count off" {
   id = send(edit day, 0, 0, "A B")
   expect not is_all_well(day)
   for (pasture, head, is_well) in [("B", 99, false), ("B", 100, true), ("A", 100, false)] {
-    hear(edit day, id, pasture, head)
+    _ = hear(edit day, id, pasture, head)
     expect is_all_well(day) == is_well
   }
 }
@@ -141,11 +126,12 @@ test "a count that didn't fit is listed just while it's the move's latest, and d
   id = send(edit day, 0, 0, "A x B")
   for Said { spot, head, is_stopped } in reports {
     if spot is :x | :y {
-      hear_from(edit day, id, :lane(place(day.farm, spot.name)))
+      // If it fits, it clears up the move's doubt.
+      denying = day.moves[id].doubt.map(doubt => day.farm.places[doubt.place()].name)
+      _ = hear(edit day, id, spot.name, denying: denying)
     } else {
       name = spot.name.upper_ascii()
-      location: Location = :pasture(Sighting { pasture: place(day.farm, name), head })
-      fits = day.hear(Report { move: id, location, is_stopped }) != :doubted
+      fits = hear(edit day, id, name, head, is_stopped) != :doubted
       difference = if head < 100 { "1 short of" } else { "1 over" }
       expected = if fits or head == 100 { [] } else { ["{name}, {head} head, {difference} 100."] }
     }
