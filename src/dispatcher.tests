@@ -360,6 +360,27 @@ fn moves_due(day: Day, minute: Int) -> List<MoveId> {
     .filter(id => day.moves[id].is_open() and day.moves[id].due(day.farm) == minute)
 }
 
+// Plays from `start` until dark. `bursts_at` gives the moves that are confirmed in a minute, in the
+// bursts that their reports come in. After each burst, even an empty one, the orders are given and
+// `check` is called.
+fn play_day(
+  farm: Farm,
+  start: Minute,
+  bursts_at: fn(Day, Minute) -> List<List<MoveId>>,
+  check: fn(Dispatcher, Minute),
+) -> Day {
+  var dispatcher = Dispatcher.new(Day.new(farm))
+  for now in start..farm.dark {
+    for burst in bursts_at(dispatcher.day, now) {
+      for id in burst { confirm(edit dispatcher, id, now) }
+      _ = dispatcher.send_moves(now)
+      check(dispatcher, now)
+    }
+  }
+
+  dispatcher.day
+}
+
 // Whether the planned move could be sent now, and all the others when they're planned.
 fn Dispatcher.could_send(self, at: Size, now: Minute) -> Bool {
   var day = copy @day, others = copy @unsent
@@ -380,14 +401,17 @@ test "no rider stands idle while a planned move could be made without delaying a
   delay = each(0, 7)
   halves = farm_in_halves(edit rng, dark: 600)
   farm = if delay == 0 { halves } else { Farm { ..halves, riders: ["R1", "R2"] } }
-  var dispatcher = Dispatcher.new(Day.new(farm))
-  for now in 0..farm.dark {
-    arrivals = moves_due(dispatcher.day, now - delay)
-    if now > 0 and arrivals.is_empty() { continue }
-    for id in arrivals { confirm(edit dispatcher, id, now) }
-    _ = dispatcher.send_moves(now)
-    for at in 0..dispatcher.unsent.size { expect not dispatcher.could_send(at, now) }
-  }
+  _ = play_day(
+    farm,
+    0,
+    (day, now) => {
+      arrivals = moves_due(day, now - delay)
+      if now > 0 and arrivals.is_empty() { [] } else { [arrivals] }
+    },
+    (dispatcher, now) => {
+      for at in 0..dispatcher.unsent.size { expect not dispatcher.could_send(at, now) }
+    },
+  )
 }
 
 // Terneros step aside for Toros, who then need the lane that Ana takes first.
@@ -414,17 +438,16 @@ const bajo_map = """
 // Runs to dark with every move on time, except that the first is confirmed at `first_ends` or
 // never.
 fn day_with_a_late_move(farm: Farm, start: Minute, first_ends: Int? = none) -> Day {
-  var dispatcher = Dispatcher.new(Day.new(farm))
-  for now in start..farm.dark {
-    if now == first_ends { confirm(edit dispatcher, 0, now) }
-    for id in moves_due(dispatcher.day, now) {
-      if id > 0 { confirm(edit dispatcher, id, now) }
-    }
-
-    _ = dispatcher.send_moves(now)
-  }
-
-  dispatcher.day
+  play_day(
+    farm,
+    start,
+    (day, now) => {
+      var arrivals = moves_due(day, now).filter(id => id > 0)
+      if now == first_ends { arrivals.insert(0, 0) }
+      [arrivals]
+    },
+    (_, _) => {},
+  )
 }
 
 fn destinations_of_moves(day: Day) -> List<Text> {
@@ -539,19 +562,23 @@ fn herds_home(day: Day) -> Int {
 // As in a run, orders are given when a minute begins, and after each report that's due in it.
 fn expect_homes_as_planned(edit rng: random.Rng, farm: Farm) {
   planned = farm.herds.size - planner.plan(Day.new(farm), 0).away().size
-  var dispatcher = Dispatcher.new(Day.new(farm))
-  for now in 0..farm.dark {
-    var arrivals = moves_due(dispatcher.day, now)
-    if now > 0 and arrivals.is_empty() { continue }
-    rng.shuffle(edit arrivals)
-    loop {
-      _ = dispatcher.send_moves(now)
+  evening = play_day(
+    farm,
+    0,
+    (day, now) => {
+      var arrivals = moves_due(day, now)
+      if now > 0 and arrivals.is_empty() { return [] }
+      rng.shuffle(edit arrivals)
+      var bursts: List<List<MoveId>> = [[]]
+      while arrivals.pop() is some(id) { bursts.push([id]) }
+      bursts
+    },
+    (dispatcher, _) => {
       expect herds_home(rehearse(dispatcher.day, dispatcher.unsent)) >= planned
-      confirm(edit dispatcher, arrivals.pop() else break, now)
-    }
-  }
+    },
+  )
 
-  expect herds_home(dispatcher.day) >= planned
+  expect herds_home(evening) >= planned
 }
 
 test "on a day that runs to time, at least as many herds get home as the plan showed" (seed: u32) {
