@@ -130,7 +130,7 @@ test "once a move has ended, the word stopped makes no difference" {
 
 test "no move is sent through a gate or a lane that's closed" {
   closed = each("gate Blanca", "gate Molino", "lane Callejón")
-  day = Day.new(map_file.parse("{estancia_map.utf8_lossy()}closed {closed}"))
+  day = Day.new(map_file.parse("{estancia_map}closed {closed}"))
   expect refusal_of(day, novillos, ana, "Norte Callejón Tajamar") == :route_is_closed
   expect refusal_of(day, terneros, ana, "Bañado Monte") is none
 }

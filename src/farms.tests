@@ -4,9 +4,10 @@ import ./farm { Farm, Gate, Herd, Passage, Place, PlaceId }
 import ./map_file
 import ./minutes { format_time }
 
-pub const estancia_map: [u8] = embed "../examples/estancia.txt"
+const estancia_file: [u8] = embed "../examples/estancia.txt"
+pub const estancia_map: Text = estancia_file.utf8_lossy()
 
-pub fn estancia() -> Farm { map_file.parse(estancia_map.utf8_lossy()) }
+pub fn estancia() -> Farm { map_file.parse(estancia_map) }
 
 pub fn place(farm: Farm, name: Str) -> PlaceId {
   farm.places.find_where(each_place => each_place.name == name) else panic("no place {name}")

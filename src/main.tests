@@ -8,12 +8,15 @@ import ./farm { Farm }
 import ./farms { estancia_map, map_of, random_farm, sketch, uneven_farm, with_closures }
 import ./riders { Luck, Range }
 
-fn with_estancia(scene: fn()) {
-  scenarios.run(main, autostart: false, files: [("map", estancia_map)], scene)
+// Plays the scene on a machine that has the file `map`, and day/day.json if a day is `saved`.
+fn with_farm(map: Str, saved: Str? = none, settings: [Str] = [], scene: fn()) {
+  var files: List<(Str, [u8])> = [("map", map.bytes)]
+  if saved is some(text) { files.push(("day/day.json", text.bytes)) }
+  scenarios.run(main, autostart: false, settings: settings, files: files, scene)
 }
 
 test "plan shows the day's moves" with scenarios {
-  with_estancia(() => {
+  with_farm(estancia_map, () => {
     expect run_command("plan map --start 07:00") == CommandResult {
       stdout: """
         Start  End    Herd         Route
@@ -29,8 +32,8 @@ test "plan shows the day's moves" with scenarios {
 }
 
 test "plan says which herds won't get home, and why" with scenarios {
-  with_estancia(() => {
-    write_file("map", estancia_map.utf8_lossy().replace("Monte   water", "Monte dry"))
+  with_farm(estancia_map, () => {
+    write_file("map", estancia_map.replace("Monte   water", "Monte dry"))
     expect run_command("plan map --start 19:30") == CommandResult {
       exit_code: 1,
       stdout: """
@@ -46,20 +49,14 @@ test "plan says which herds won't get home, and why" with scenarios {
 }
 
 test "plan starts now, by the local clock" with scenarios {
-  scenarios.run(
-    main,
-    autostart: false,
-    settings: ["TZ=UYT3"],
-    files: [("map", estancia_map)],
-    () => {
-      expect run_command("plan map").stdout
-        .contains("06:00  06:35  Terneros     Bañado [Cimbra] Monte")
-    },
-  )
+  with_farm(estancia_map, settings: ["TZ=UYT3"], () => {
+    expect run_command("plan map").stdout
+      .contains("06:00  06:35  Terneros     Bañado [Cimbra] Monte")
+  })
 }
 
 test "a map that's missing or wrong is refused" with scenarios {
-  with_estancia(() => {
+  with_farm(estancia_map, () => {
     expect run_command("plan x")
       == CommandResult { exit_code: 2, stderr: "herds: \"x\": no such file or folder\n" }
     write_file("map", "dark 20:00\nrider")
@@ -82,7 +79,7 @@ fn radio_after(process: HostProcess, time: Duration, text: Str) {
 }
 
 test "a whole day, with a swap and a short count" with scenarios {
-  with_estancia(() => {
+  with_farm(estancia_map, () => {
     process = start_command("run map day")
     radio_after(process, 35m, "1 Terneros Monte 85\n")
     radio_after(process, 20m, "2 Novillos Taj\n\n2 Novillos Tajamar 118\n")
@@ -114,7 +111,7 @@ test "a whole day, with a swap and a short count" with scenarios {
 }
 
 test "the report comes at dark, though a rider is still silent" with scenarios {
-  with_estancia(() => {
+  with_farm(estancia_map, () => {
     process = start_command("run map day")
     radio_after(process, 1m, "1 Terneros Mon")
     radio_after(process, 5m, "te 85\n3 Vaquillonas Bañado 60\n")
@@ -135,7 +132,7 @@ test "the report comes at dark, though a rider is still silent" with scenarios {
 }
 
 test "the report comes early if the radio closes" with scenarios {
-  with_estancia(() => {
+  with_farm(estancia_map, () => {
     result = run_command("run map day", input: "")
     expect result.exit_code == 1 and result.stdout.starts_with(first_orders + "\nHerd ")
     expect result.stdout.count("UNCONFIRMED") == 2
@@ -143,7 +140,7 @@ test "the report comes early if the radio closes" with scenarios {
 }
 
 test "after a power cut, routes are still reserved and counts are still there" with scenarios {
-  with_estancia(() => {
+  with_farm(estancia_map, () => {
     radio_after(start_command("run map day"), 35m, "1 Terneros Monte 84\n")
     power_loss()
     result = run_command("run map day", input: "")
@@ -158,7 +155,7 @@ test "after a power cut, routes are still reserved and counts are still there" w
 }
 
 test "a restart the next morning doesn't bring back the daylight" with scenarios {
-  with_estancia(() => {
+  with_farm(estancia_map, () => {
     _ = run_command("run map day", input: "")
     wait(23h)
     result = run_command("run map day", input: "1 Terneros Monte 85\n")
@@ -172,7 +169,7 @@ test "a restart the next morning doesn't bring back the daylight" with scenarios
 }
 
 test "whatever fails, an order that was heard is never forgotten" with scenarios {
-  with_estancia(() => {
+  with_farm(estancia_map, () => {
     reports = "1 Terneros Monte 84\n2 Novillos Tajamar 120\n"
     var heard = ""
     simulate(() => { heard = run_command("run map day", input: reports).stdout })
@@ -190,7 +187,7 @@ test "whatever fails, an order that was heard is never forgotten" with scenarios
 }
 
 test "an order that can't be saved isn't sent" with scenarios {
-  with_estancia(() => {
+  with_farm(estancia_map, () => {
     process = start_command("run map day")
     wait(1m)
     set_disk_fault(:full)
@@ -204,7 +201,7 @@ fn refused(message: Str) -> CommandResult {
 }
 
 test "a second run is kept out, but the report can be read meanwhile" with scenarios {
-  with_estancia(() => {
+  with_farm(estancia_map, () => {
     process = start_command("run map day")
     wait(1s)
     expect run_command("run map day") == refused("another herds command is using that folder")
@@ -215,10 +212,10 @@ test "a second run is kept out, but the report can be read meanwhile" with scena
 }
 
 test "a day can't go on with another map, or from a damaged file" with scenarios {
-  with_estancia(() => {
+  with_farm(estancia_map, () => {
     expect run_command("report day") == refused("no move has been sent from that folder")
     _ = run_command("run map day", input: "1 Terneros Monte 85\n")
-    write_file("other", estancia_map.utf8_lossy().replace("20:00", "21:00"))
+    write_file("other", estancia_map.replace("20:00", "21:00"))
     expect run_command("run other day")
       == refused("the day in that folder was begun with a different map")
 
@@ -231,7 +228,7 @@ test "a day can't go on with another map, or from a damaged file" with scenarios
 }
 
 test "a report that comes after dark can still be recorded" with scenarios {
-  with_estancia(() => {
+  with_farm(estancia_map, () => {
     _ = run_command("run map day", input: "")
     wait(12h)
     expect run_command("confirm day 1 Vacas Monte 80")
@@ -258,7 +255,7 @@ test "two commands at once act as if one ran after the other" (
   first: Concurrent,
   second: Concurrent,
 ) with scenarios {
-  with_estancia(() => {
+  with_farm(estancia_map, () => {
     _ = run_command("run map day", input: "")
     check_concurrent(first.arguments, second.arguments, reads: ["report day"], busy: [
       "is using that folder",
@@ -297,15 +294,14 @@ fn saved_day(map: Str, events: [Str]) -> Text {
 }
 
 // A day that was begun with version 1 reports. Terneros are home, and Beto has move 2, with Vacas.
-fn with_version_1_day(later_events: [Str], scene: fn()) {
+fn version_1_day(later_events: [Str]) -> Text {
   var events: List<Str> = [
     `{"sent":{"order":{"herd":0,"rider":0,"route":[4,5]},"minute":420}}`,
     `{"sent":{"order":{"herd":1,"rider":1,"route":[0,6,1,2]},"minute":420}}`,
     `{"heard":{"move":0,"sighting":{"pasture":5,"head":85}}}`,
   ]
   events.extend(later_events)
-  saved = saved_day(calle_map, events)
-  scenarios.run(main, autostart: false, files: [("day/day.json", saved.bytes)], scene)
+  saved_day(calle_map, events)
 }
 
 // What's printed for that day, with the rest of two herds' rows.
@@ -328,7 +324,7 @@ fn calle_report(
 fn unsettled(stdout: Str) -> CommandResult { CommandResult { exit_code: 1, stdout } }
 
 test "a report may end with stopped, and with no other single word" with scenarios {
-  with_version_1_day([], () => {
+  with_farm(calle_map, version_1_day([]), () => {
     expect run_command("confirm day 2 Vacas Sur 200 going")
       == refused("a report is MOVE HERD PASTURE HEAD [stopped] [not PASTURE]")
     expect run_command("confirm day 2 Vacas Norte 200 stopped") == unsettled(
@@ -343,7 +339,7 @@ test "a move that a version 1 report ended stays ended, even once it's saved aga
     `{"heard":{"move":1,"sighting":{"pasture":0,"head":200}}}`,
     `{"sent":{"order":{"herd":2,"rider":0,"route":[3,6,4]},"minute":480}}`,
   ]
-  with_version_1_day(later_events, () => {
+  with_farm(calle_map, version_1_day(later_events), () => {
     expected = calle_report(
       "200  Sur, NOT in Norte",
       "20  UNCONFIRMED: move 3 with Ana, due 08:40, on Cerro [Piedra] Calle [Molino] Isla",
@@ -356,7 +352,7 @@ test "a move that a version 1 report ended stays ended, even once it's saved aga
 }
 
 test "a rider who answers a call and rides on keeps the lane" with scenarios {
-  scenarios.run(main, autostart: false, files: [("map", calle_map.bytes)], () => {
+  with_farm(calle_map, () => {
     process = start_command("run map day")
     radio_after(process, 20m, "1 Terneros Monte 85\n")
     wait(40m)
@@ -392,16 +388,20 @@ const vacas_seen_in_cerro = "last reported in Cerro with 200 head, which doesn't
 
 test "confirm takes a report on the way as news, which clears up a doubt only with not"
     with scenarios {
-  with_version_1_day([`{"heard":{"move":1,"sighting":{"pasture":3,"head":200}}}`], () => {
-    expect run_command("report day").stdout.contains("IN DOUBT")
-    expect run_command("confirm day 2 Vacas Bajo 200") == unsettled(
-      noted("Vacas in Bajo, 200 head", until_not("Cerro"))
-        + calle_report(vacas_heard_in("Bajo").replace("UNCONFIRMED", "IN DOUBT: UNCONFIRMED"))
-        + "Move 2, Vacas from Sur to Norte with Beto: {vacas_seen_in_cerro}\n"
-    )
-    expect run_command("confirm day 2 Vacas Bajo 200 not Cerro")
-      == unsettled(noted("Vacas in Bajo, 200 head") + calle_report(vacas_heard_in("Bajo")))
-  })
+  with_farm(
+    calle_map,
+    version_1_day([`{"heard":{"move":1,"sighting":{"pasture":3,"head":200}}}`]),
+    () => {
+      expect run_command("report day").stdout.contains("IN DOUBT")
+      expect run_command("confirm day 2 Vacas Bajo 200") == unsettled(
+        noted("Vacas in Bajo, 200 head", until_not("Cerro"))
+          + calle_report(vacas_heard_in("Bajo").replace("UNCONFIRMED", "IN DOUBT: UNCONFIRMED"))
+          + "Move 2, Vacas from Sur to Norte with Beto: {vacas_seen_in_cerro}\n"
+      )
+      expect run_command("confirm day 2 Vacas Bajo 200 not Cerro")
+        == unsettled(noted("Vacas in Bajo, 200 head") + calle_report(vacas_heard_in("Bajo")))
+    },
+  )
 }
 
 // A report of 200 head on Beto's move, as version 2 saved it.
@@ -415,7 +415,7 @@ fn version_2_report(pasture: Int) -> Text {
 test "a move can end in doubt, and not has to name the latest pasture that didn't fit"
     with scenarios {
   (isla, cerro) = (version_2_report(4), version_2_report(3))
-  with_version_1_day([isla, cerro], () => {
+  with_farm(calle_map, version_1_day([isla, cerro]), () => {
     count = "199 head, 1 short of 200."
     title = "Move 2, Vacas from Sur to Bajo with Beto"
     expect run_command("confirm day 2 Vacas Bajo 199 stopped not Isla") == unsettled(
@@ -435,7 +435,7 @@ test "a doubt that a version 2 report cleared up stays so, even once it's saved 
     with scenarios {
   (cerro, norte) = (version_2_report(3), version_2_report(2))
   toros_sent = `{"sent":{"order":{"herd":2,"rider":0,"route":[3,6,4]},"minute":480}}`
-  with_version_1_day([cerro, norte, toros_sent], () => {
+  with_farm(calle_map, version_1_day([cerro, norte, toros_sent]), () => {
     expected = calle_report(
       "200  Norte, its destination",
       "20  UNCONFIRMED: move 3 with Ana, due 08:40, on Cerro [Piedra] Calle [Molino] Isla",
@@ -447,7 +447,7 @@ test "a doubt that a version 2 report cleared up stays so, even once it's saved 
 }
 
 test "news is kept and listed, until the report that ends the move replaces it" with scenarios {
-  with_version_1_day([], () => {
+  with_farm(calle_map, version_1_day([]), () => {
     expect run_command("confirm day 2 Vacas Sur 200")
       == unsettled(noted("Vacas in Sur, 200 head") + calle_report(vacas_heard_in("Sur")))
 
@@ -471,7 +471,7 @@ test "news is kept and listed, until the report that ends the move replaces it" 
 }
 
 test "after a restart, news still holds the lane, and stopped frees it" with scenarios {
-  scenarios.run(main, autostart: false, files: [("map", calle_map.bytes)], () => {
+  with_farm(calle_map, () => {
     _ = run_command("run map day", input: "1 Terneros Monte 85\n2 Vacas Bajo 198\n")
     power_loss()
     waiting = run_command("run map day", input: "").stdout
@@ -526,7 +526,7 @@ fn run_with_restarts(farm: Farm, edit range: Range, in_bursts: Bool) -> Text {
 fn expect_true_day_with_restarts(farm: Farm, luck: Luck, seed: u32) {
   map = map_of(farm)
   in_bursts = each(false, true)
-  scenarios.run(main, autostart: false, settings: ["TZ=UYT9"], files: [("map", map.bytes)], () => {
+  with_farm(map, settings: ["TZ=UYT9"], () => {
     var range = Range.new(farm, luck, seed)
     var dusk_report = run_with_restarts(farm, edit range, in_bursts)
     range.expect_doubts_in(dusk_report)
@@ -566,7 +566,7 @@ test "on a bad day with restarts and closures, no herd is sent that way" (seed: 
 
 // Terneros have move 1, and Vaquillonas wait for the pasture that they leave.
 test "a report that's already waiting holds the next order" with scenarios {
-  with_estancia(() => {
+  with_farm(estancia_map, () => {
     _ = run_command("run map day", input: "")
     backlog = "1 Terneros Monte 85\n1 Terneros Bañado 85\n"
     expect not run_command("run map day", input: backlog).stdout.contains("take ")
@@ -575,7 +575,7 @@ test "a report that's already waiting holds the next order" with scenarios {
 
 test "a correction that comes with the day's last report is recorded" with scenarios {
   map = map_of(sketch("AB", "AB", dark: 1200))
-  scenarios.run(main, autostart: false, files: [("map", map.bytes)], () => {
+  with_farm(map, () => {
     process = start_command("run map day")
     radio_after(process, 20m, "1 AB B 100\n1 AB B 90\n")
     expect process.exit_code() == 1
@@ -584,7 +584,7 @@ test "a correction that comes with the day's last report is recorded" with scena
 }
 
 test "reports that are waiting at dark are in the day's report" with scenarios {
-  with_estancia(() => {
+  with_farm(estancia_map, () => {
     _ = run_command("run map day", input: "")
     wait(11h)
     dusk = run_command("run map day", input: "1 Terneros Monte 80\n2 Novillos Tajamar 120\n").stdout
@@ -593,7 +593,7 @@ test "reports that are waiting at dark are in the day's report" with scenarios {
 }
 
 test "the radio's repeat of an old report sends no herd in with a stray" with scenarios {
-  with_estancia(() => {
+  with_farm(estancia_map, () => {
     is_restarted = each(true, false)
     if is_restarted { _ = run_command("run map day", input: "") }
     reports = "1 Terneros Monte 85\n1 Terneros Bañado 85\n1 Terneros Monte 85\n"
@@ -609,7 +609,7 @@ const hold_novillos =
   "Beto, move 2: hold Novillos. Terneros was reported in Tajamar, on your route."
 
 test "a rider is told of a stray on the route" with scenarios {
-  with_estancia(() => {
+  with_farm(estancia_map, () => {
     process = start_command("run map day")
     radio_after(process, 5m, "1 Terneros Tajamar 85\n")
     expect process.stdout()
@@ -620,7 +620,7 @@ test "a rider is told of a stray on the route" with scenarios {
 }
 
 test "a warning is repeated every ten minutes, and at once after a restart" with scenarios {
-  with_estancia(() => {
+  with_farm(estancia_map, () => {
     first = start_command("run map day")
     radio_after(first, 5m, "1 Terneros Tajamar 85\n")
     wait(12m)
@@ -633,7 +633,7 @@ test "a warning is repeated every ten minutes, and at once after a restart" with
 }
 
 test "confirm warns a rider too, and says when the route is clear" with scenarios {
-  with_version_1_day([], () => {
+  with_farm(calle_map, version_1_day([]), () => {
     title = "Move 1, Terneros from Isla to Monte with Ana"
     in_doubt = calle_report(vacas_unconfirmed).replace("85  Monte", "85  IN DOUBT: Monte")
       + "{title}: last reported in Bajo with 85 head, which doesn't fit.\n"
@@ -673,7 +673,7 @@ const dry_map = """
 
 test "a herd in a dry pasture that can't get home is taken to water that no other needs"
     with scenarios {
-  scenarios.run(main, autostart: false, files: [("map", dry_map.bytes)], () => {
+  with_farm(dry_map, () => {
     expect run_command("plan map --start 18:00") == unsettled("""
       Start  End    Herd   Route
       18:00  18:40  Toros  Cerro [Piedra] Calle [Molino] Tajamar
@@ -718,13 +718,8 @@ const costa_map = """
 
   """
 
-fn with_costa(more_lines: Str, scene: fn()) {
-  map = costa_map + more_lines
-  scenarios.run(main, autostart: false, files: [("map", map.bytes)], scene)
-}
-
 test "plan goes around what the map closes, and ends with how to open it" with scenarios {
-  with_costa("closed lane Calle\nclosed gate Paso\n", () => {
+  with_farm(costa_map + "closed lane Calle\nclosed gate Paso\n", () => {
     expect run_command("plan map --start 07:00") == unsettled("""
       Start  End    Herd   Route
       07:00  08:15  Vacas  Sur [Nueva] Costa [Puente] Bajo [Cimbra] Norte
@@ -737,7 +732,7 @@ test "plan goes around what the map closes, and ends with how to open it" with s
 }
 
 test "a closure is in the day's report, and alone is nothing to look into" with scenarios {
-  with_costa("closed gate Paso\n", () => {
+  with_farm(costa_map + "closed gate Paso\n", () => {
     expect run_command("plan map").exit_code == 0
     result = run_command("run map day", input: "1 Vacas Norte 200\n2 Toros Isla 20\n")
     expect result.exit_code == 0
@@ -748,7 +743,7 @@ test "a closure is in the day's report, and alone is nothing to look into" with 
 }
 
 test "closures, their numbers and a move's gates survive a power cut" with scenarios {
-  with_costa("closed lane Calle\nclosed gate Paso\n", () => {
+  with_farm(costa_map + "closed lane Calle\nclosed gate Paso\n", () => {
     _ = run_command("run map day", input: "")
     _ = run_command("run map day", input: "open gate Paso 2\nclose gate Molino\n")
     _ = run_command("confirm day close gate Paso")
@@ -783,51 +778,45 @@ test "a saved day is damaged if its closures couldn't have happened" with scenar
     ]
   }
 
-  with_version_1_day(events, () => {
+  with_farm(calle_map, version_1_day(events), () => {
     expect run_command("report day") == refused("day.json is damaged")
   })
 
-  with_version_1_day([closed], () => {
+  with_farm(calle_map, version_1_day([closed]), () => {
     expect run_command("report day").stdout.ends_with("open gate Piedra 1\".\n")
   })
-}
-
-// A day on that map, as it was saved before anything could be closed.
-fn with_costa_day(events: [Str], scene: fn()) {
-  scenarios.run(
-    main,
-    autostart: false,
-    files: [("day/day.json", saved_day(costa_map, events).bytes)],
-    scene,
-  )
 }
 
 const go_back = ` If you aren't past it, go back to a pasture and report "stopped".`
 
 test "confirm warns a rider of a closed gate, and a repeated open doesn't open it again"
     with scenarios {
-  with_costa_day([`{"sent":{"order":{"herd":0,"rider":0,"route":[0,5,1]},"minute":420}}`], () => {
-    herds = """
-      Herd   Head  Where
-      Vacas   200  UNCONFIRMED: move 1 with Ana, due 07:40, on Sur [Vieja] Calle [Blanca] Norte
-      Toros    20  Cerro, NOT in Isla
+  with_farm(
+    costa_map,
+    saved_day(costa_map, [`{"sent":{"order":{"herd":0,"rider":0,"route":[0,5,1]},"minute":420}}`]),
+    () => {
+      herds = """
+        Herd   Head  Where
+        Vacas   200  UNCONFIRMED: move 1 with Ana, due 07:40, on Sur [Vieja] Calle [Blanca] Norte
+        Toros    20  Cerro, NOT in Isla
 
-      No confirmed count differs.
+        No confirmed count differs.
 
-      """
-    warning = "Ana, move 1: gate Blanca is closed, on your route.{go_back}\n\n"
-    first = "Gate Blanca is closed. To open it, say \"open gate Blanca 1\".\n"
-    second = "Gate Blanca is closed. To open it, say \"open gate Blanca 2\".\n"
-    expect run_command("confirm day close gate blanca")
-      == unsettled(first + warning + herds + first)
-    expect run_command("confirm day OPEN Gate Blanca 1")
-      == unsettled("Gate Blanca is open.\nAna, move 1: your route is clear again.\n\n" + herds)
-    for line in ["close gate Blanca", "open gate Blanca 1"] {
-      expect run_command("confirm day {line}") == unsettled(second + warning + herds + second)
-    }
+        """
+      warning = "Ana, move 1: gate Blanca is closed, on your route.{go_back}\n\n"
+      first = "Gate Blanca is closed. To open it, say \"open gate Blanca 1\".\n"
+      second = "Gate Blanca is closed. To open it, say \"open gate Blanca 2\".\n"
+      expect run_command("confirm day close gate blanca")
+        == unsettled(first + warning + herds + first)
+      expect run_command("confirm day OPEN Gate Blanca 1")
+        == unsettled("Gate Blanca is open.\nAna, move 1: your route is clear again.\n\n" + herds)
+      for line in ["close gate Blanca", "open gate Blanca 1"] {
+        expect run_command("confirm day {line}") == unsettled(second + warning + herds + second)
+      }
 
-    expect run_command("confirm day close lane Bajo") == refused("there's no such lane")
-  })
+      expect run_command("confirm day close lane Bajo") == refused("there's no such lane")
+    },
+  )
 }
 
 test "confirm sends a held rider back from a closed gate only when the hold ends" with scenarios {
@@ -836,7 +825,7 @@ test "confirm sends a held rider back from a closed gate only when the hold ends
     `{"sent":{"order":{"herd":1,"rider":1,"route":[3,5,4]},"minute":420}}`,
     `{"heard":{"stet_version":3,"move":1,"sighting":{"pasture":2,"head":20},"is_stopped":false,"denies":"nothing"}}`,
   ]
-  with_costa_day(events, () => {
+  with_farm(costa_map, saved_day(costa_map, events), () => {
     expect run_command("confirm day close gate Paso") == unsettled("""
       Gate Paso is closed. To open it, say "open gate Paso 1".
       Ana, move 1: gate Paso is closed, on your route.
@@ -867,7 +856,7 @@ test "confirm sends a held rider back from a closed gate only when the hold ends
 
 test "a rider who says close and then stopped is warned, even after a restart, and sent another way"
     with scenarios {
-  with_costa("", () => {
+  with_farm(costa_map, () => {
     warning = "Ana, move 1: gate Blanca is closed, on your route.{go_back}\n"
     first = start_command("run map day")
     radio_after(first, 5m, "close gate Blanca\n")
@@ -882,7 +871,7 @@ test "a rider who says close and then stopped is warned, even after a restart, a
 
 test "a close that's waiting behind other lines keeps every order from going that way"
     with scenarios {
-  with_estancia(() => {
+  with_farm(estancia_map, () => {
     _ = run_command("run map day", input: "")
     wait(1h)
     ahead = each("", "close gate Paso\nopen gate Paso 1\n")
@@ -894,7 +883,7 @@ test "a close that's waiting behind other lines keeps every order from going tha
 
 test "a close that's waiting counts for the day's first orders, and after the open that's ahead of it"
     with scenarios {
-  with_costa("closed gate Blanca\n", () => {
+  with_farm(costa_map + "closed gate Blanca\n", () => {
     backlog = "open gate Blanca 1\nwhat?\nclose gate Blanca\n"
     said = run_command("run map day", input: backlog).stdout
     expect said.contains("take Vacas, 200 head, Sur [Paso]") and not said.contains("[Blanca]")
@@ -902,7 +891,7 @@ test "a close that's waiting counts for the day's first orders, and after the op
 }
 
 test "the run waits for an opening, until dark or until its input closes" with scenarios {
-  with_costa("closed lane Calle\nclosed lane Costa\n", () => {
+  with_farm(costa_map + "closed lane Calle\nclosed lane Costa\n", () => {
     expect run_command("run map day", input: "").exit_code == 1
     process = start_command("run map day")
     radio_after(process, 2h, "open lane Costa 2\n")
@@ -915,7 +904,7 @@ test "the run waits for an opening, until dark or until its input closes" with s
 }
 
 test "the run doesn't wait for an opening once every herd is home" with scenarios {
-  with_costa("closed lane Costa\n", () => {
+  with_farm(costa_map + "closed lane Costa\n", () => {
     process = start_command("run map day")
     radio_after(process, 1h, "1 Vacas Norte 200\n2 Toros Isla 20\n")
     expect process.exit_code() == 0
@@ -924,7 +913,7 @@ test "the run doesn't wait for an opening once every herd is home" with scenario
 
 test "a day whose closures have let no move start can be reported on, and opened by confirm"
     with scenarios {
-  with_costa("closed lane Calle\nclosed lane Costa\n", () => {
+  with_farm(costa_map + "closed lane Calle\nclosed lane Costa\n", () => {
     expect run_command("run map day", input: "").stdout == "\n" + run_command("report day").stdout
     expect run_command("confirm day open lane Calle 1").stdout.starts_with("Lane Calle is open.\n")
     expect run_command("run map day", input: "").stdout.contains("take Vacas")
@@ -932,7 +921,7 @@ test "a day whose closures have let no move start can be reported on, and opened
 }
 
 test "a gate that's closed the evening before is still closed when the day begins" with scenarios {
-  with_costa("", () => {
+  with_farm(costa_map, () => {
     wait(12h)
     _ = run_command("run map day", input: "close gate Blanca\n")
     wait(12h)
@@ -960,7 +949,7 @@ test "a version 3 report clears up just the doubt that it did, even once it's sa
       "{denied}",
     ),
   ]
-  with_costa_day(events.map(event => event[..]), () => {
+  with_farm(costa_map, saved_day(costa_map, events.map(event => event[..])), () => {
     before = run_command("report day").stdout
     expect before.contains("Cerro, NOT in Isla") and before.contains("IN DOUBT") == (denied != 2)
     expect run_command("confirm day 2 Toros Cerro 20").stdout.contains("already copied")
@@ -972,13 +961,21 @@ test "a saved day is damaged if a report has a lane for a pasture, or the revers
   report =
     `{"heard":{"stet_version":4,"move":0,"location":PLACE,"is_stopped":false,"denies":"nothing"}}`
   wrong = each(`{"lane":1}`, `{"lane":7}`, `{"pasture":{"pasture":6,"head":200}}`)
-  with_costa_day([vacas_by_costa, report.replace("PLACE", wrong)], () => {
-    expect run_command("report day") == refused("day.json is damaged")
-  })
+  with_farm(
+    costa_map,
+    saved_day(costa_map, [vacas_by_costa, report.replace("PLACE", wrong)]),
+    () => {
+      expect run_command("report day") == refused("day.json is damaged")
+    },
+  )
 
-  with_costa_day([vacas_by_costa, report.replace("PLACE", `{"lane":6}`)], () => {
-    expect run_command("report day").stdout.contains("last heard in Costa")
-  })
+  with_farm(
+    costa_map,
+    saved_day(costa_map, [vacas_by_costa, report.replace("PLACE", `{"lane":6}`)]),
+    () => {
+      expect run_command("report day").stdout.contains("last heard in Costa")
+    },
+  )
 }
 
 // What's printed for a day with both those moves.
@@ -999,7 +996,7 @@ fn toros_seen_in(lane: Str) -> Text {
 
 test "confirm takes a lane on the route as news, and doubts any other" with scenarios {
   in_sur = `{"heard":{"stet_version":3,"move":0,"sighting":{"pasture":0,"head":200},"is_stopped":false,"denies":"nothing"}}`
-  with_costa_day([vacas_by_costa, toros_by_calle, in_sur], () => {
+  with_farm(costa_map, saved_day(costa_map, [vacas_by_costa, toros_by_calle, in_sur]), () => {
     out = "UNCONFIRMED: move 2 with Beto, due 07:40, on Cerro [Piedra] Calle [Molino] Isla"
     expect run_command("confirm day 1 vacas COSTA") == unsettled(
       "Ana, move 1: noted, Vacas in Costa. The route is still yours.\n\n"
@@ -1046,7 +1043,7 @@ test "confirm takes a lane on the route as news, and doubts any other" with scen
 }
 
 test "news from a lane, and a stray in one, survive a power cut" with scenarios {
-  with_estancia(() => {
+  with_farm(estancia_map, () => {
     first = start_command("run map day")
     radio_after(
       first,
@@ -1095,13 +1092,9 @@ const halves_map = """
 
   """
 
-fn with_map(map: Str, scene: fn()) {
-  scenarios.run(main, autostart: false, files: [("map", map.bytes)], scene)
-}
-
 test "a rider works one half of the farm while a herd waits for a lane in the other"
     with scenarios {
-  with_map(halves_map + "herd Terneros 30 Tajamar Tajamar\n", () => {
+  with_farm(halves_map + "herd Terneros 30 Tajamar Tajamar\n", () => {
     expect run_command("plan map --start 07:00") == CommandResult {
       stdout: """
         Start  End    Herd      Route
@@ -1129,7 +1122,7 @@ test "a rider works one half of the farm while a herd waits for a lane in the ot
 
 test "a dry herd doesn't wait for water while a rider is free" with scenarios {
   map = halves_map.replace("Cerro water", "Cerro dry").replace("Monte water", "Monte dry")
-  with_map(map, () => {
+  with_farm(map, () => {
     expect run_command("plan map --start 07:00") == unsettled("""
       Start  End    Herd      Route
       07:00  09:30  Novillos  Norte [a] Calle [b] Sur
@@ -1143,19 +1136,18 @@ test "a dry herd doesn't wait for water while a rider is free" with scenarios {
 }
 
 // A day on the example farm, as it was saved while counts from off the route could be lost.
-fn with_estancia_day(reports: [Str], scene: fn()) {
+fn estancia_day(reports: [Str]) -> Text {
   var events: List<Str> = [
     `{"sent":{"order":{"herd":2,"rider":0,"route":[4,5]},"minute":420}}`,
     `{"sent":{"order":{"herd":0,"rider":1,"route":[0,6,2]},"minute":420}}`,
     `{"heard":{"stet_version":4,"move":1,"location":{"pasture":{"pasture":3,"head":100}},"is_stopped":false,"denies":"nothing"}}`,
   ]
   events.extend(reports)
-  saved = saved_day(estancia_map.utf8_lossy(), events)
-  scenarios.run(main, autostart: false, files: [("day/day.json", saved.bytes)], scene)
+  saved_day(estancia_map, events)
 }
 
 test "a short count from off the route outlasts reports from a lane, and its doubt" with scenarios {
-  with_estancia_day([], () => {
+  with_farm(estancia_map, estancia_day([]), () => {
     expect run_command("confirm day 2 Novillos Costa") == unsettled("""
       Beto, move 2: Novillos in Costa doesn't fit this move. No new move starts until you report it again with "not Costa".
 
@@ -1191,7 +1183,7 @@ test "a count that didn't fit comes after its move's other count, until a later 
     `{"heard":{"stet_version":4,"move":0,"location":{"pasture":{"pasture":4,"head":87}},"is_stopped":false,"denies":"nothing"}}`,
     `{"heard":{"stet_version":4,"move":1,"location":{"pasture":{"pasture":0,"head":120}},"is_stopped":false,"denies":{"pasture":3}}}`,
   ]
-  with_estancia_day(reports, () => {
+  with_farm(estancia_map, estancia_day(reports), () => {
     expect run_command("report day") == unsettled("""
       Herd         Head  Where
       Novillos      120  UNCONFIRMED: move 2 with Beto, due 07:55, last heard in Norte, on Norte [Blanca] Callejón [Molino] Tajamar
@@ -1229,8 +1221,7 @@ const tight_map = """
   """
 
 test "a report late in the minute that it's due is on time" with scenarios {
-  files = [("map", tight_map.bytes)]
-  scenarios.run(main, autostart: false, settings: ["TZ=UYT2"], files: files, () => {
+  with_farm(tight_map, settings: ["TZ=UYT2"], () => {
     expect run_command("plan map --start 07:00") == CommandResult {
       stdout: """
         Start  End    Herd      Route
@@ -1278,7 +1269,7 @@ test "a herd is given up if its destination lets three others get home" with sce
     herd Terneros 85 Monte Norte
     herd Novillos 120 Cerro Bajo
     """
-  with_map(map, () => {
+  with_farm(map, () => {
     expect run_command("plan map --start 17:55") == unsettled("""
       Start  End    Herd      Route
       17:55  18:15  Vacas     Norte [Molino] Bajo
