@@ -6,6 +6,7 @@ import server/scenarios {
 }
 import ./farm { Farm }
 import ./farms { estancia_map, map_of, random_farm, sketch, uneven_farm, with_closures }
+import ./journal { saved_after }
 import ./riders { Luck, Range }
 
 // Plays the scene on a machine that has the file `map`, and day/day.json if a day is `saved`.
@@ -287,6 +288,16 @@ const calle_map = """
 
   """
 
+// The day on that map once Terneros are home and Beto has move 2, with Vacas, and then `later`.
+fn calle_day(later: Str = "") -> Text {
+  saved_after(calle_map, """
+    07:00 Ana takes Terneros: Isla Monte
+    07:00 Beto takes Vacas: Sur Calle Bajo Norte
+    1 Terneros Monte 85
+    {later}
+    """)
+}
+
 fn saved_day(map: Str, events: [Str]) -> Text {
   `{"map":"MAP","midnight":"2027-01-08T03:00:00.000Z","events":[EVENTS]}`
     .replace("MAP", map.replace("\n", `\n`))
@@ -324,7 +335,7 @@ fn calle_report(
 fn unsettled(stdout: Str) -> CommandResult { CommandResult { exit_code: 1, stdout } }
 
 test "a report may end with stopped, and with no other single word" with scenarios {
-  with_farm(calle_map, version_1_day([]), () => {
+  with_farm(calle_map, calle_day(), () => {
     expect run_command("confirm day 2 Vacas Sur 200 going")
       == refused("a report is MOVE HERD PASTURE HEAD [stopped] [not PASTURE]")
     expect run_command("confirm day 2 Vacas Norte 200 stopped") == unsettled(
@@ -388,20 +399,16 @@ const vacas_seen_in_cerro = "last reported in Cerro with 200 head, which doesn't
 
 test "confirm takes a report on the way as news, which clears up a doubt only with not"
     with scenarios {
-  with_farm(
-    calle_map,
-    version_1_day([`{"heard":{"move":1,"sighting":{"pasture":3,"head":200}}}`]),
-    () => {
-      expect run_command("report day").stdout.contains("IN DOUBT")
-      expect run_command("confirm day 2 Vacas Bajo 200") == unsettled(
-        noted("Vacas in Bajo, 200 head", until_not("Cerro"))
-          + calle_report(vacas_heard_in("Bajo").replace("UNCONFIRMED", "IN DOUBT: UNCONFIRMED"))
-          + "Move 2, Vacas from Sur to Norte with Beto: {vacas_seen_in_cerro}\n"
-      )
-      expect run_command("confirm day 2 Vacas Bajo 200 not Cerro")
-        == unsettled(noted("Vacas in Bajo, 200 head") + calle_report(vacas_heard_in("Bajo")))
-    },
-  )
+  with_farm(calle_map, calle_day("2 Vacas Cerro 200"), () => {
+    expect run_command("report day").stdout.contains("IN DOUBT")
+    expect run_command("confirm day 2 Vacas Bajo 200") == unsettled(
+      noted("Vacas in Bajo, 200 head", until_not("Cerro"))
+        + calle_report(vacas_heard_in("Bajo").replace("UNCONFIRMED", "IN DOUBT: UNCONFIRMED"))
+        + "Move 2, Vacas from Sur to Norte with Beto: {vacas_seen_in_cerro}\n"
+    )
+    expect run_command("confirm day 2 Vacas Bajo 200 not Cerro")
+      == unsettled(noted("Vacas in Bajo, 200 head") + calle_report(vacas_heard_in("Bajo")))
+  })
 }
 
 // A report of 200 head on Beto's move, as version 2 saved it.
@@ -414,8 +421,7 @@ fn version_2_report(pasture: Int) -> Text {
 
 test "a move can end in doubt, and not has to name the latest pasture that didn't fit"
     with scenarios {
-  (isla, cerro) = (version_2_report(4), version_2_report(3))
-  with_farm(calle_map, version_1_day([isla, cerro]), () => {
+  with_farm(calle_map, calle_day("2 Vacas Isla 200\n2 Vacas Cerro 200"), () => {
     count = "199 head, 1 short of 200."
     title = "Move 2, Vacas from Sur to Bajo with Beto"
     expect run_command("confirm day 2 Vacas Bajo 199 stopped not Isla") == unsettled(
@@ -447,7 +453,7 @@ test "a doubt that a version 2 report cleared up stays so, even once it's saved 
 }
 
 test "news is kept and listed, until the report that ends the move replaces it" with scenarios {
-  with_farm(calle_map, version_1_day([]), () => {
+  with_farm(calle_map, calle_day(), () => {
     expect run_command("confirm day 2 Vacas Sur 200")
       == unsettled(noted("Vacas in Sur, 200 head") + calle_report(vacas_heard_in("Sur")))
 
@@ -633,7 +639,7 @@ test "a warning is repeated every ten minutes, and at once after a restart" with
 }
 
 test "confirm warns a rider too, and says when the route is clear" with scenarios {
-  with_farm(calle_map, version_1_day([]), () => {
+  with_farm(calle_map, calle_day(), () => {
     title = "Move 1, Terneros from Isla to Monte with Ana"
     in_doubt = calle_report(vacas_unconfirmed).replace("85  Monte", "85  IN DOUBT: Monte")
       + "{title}: last reported in Bajo with 85 head, which doesn't fit.\n"
@@ -787,45 +793,46 @@ test "a saved day is damaged if its closures couldn't have happened" with scenar
   })
 }
 
+// The day on that map once Ana has move 1, with Vacas, and Beto has move 2, and then `later`.
+fn costa_day(later: Str) -> Text {
+  saved_after(costa_map, """
+    07:00 Ana takes Vacas: Sur Costa Bajo Norte
+    07:00 Beto takes Toros: Cerro Calle Isla
+    {later}
+    """)
+}
+
 const go_back = ` If you aren't past it, go back to a pasture and report "stopped".`
 
 test "confirm warns a rider of a closed gate, and a repeated open doesn't open it again"
     with scenarios {
-  with_farm(
-    costa_map,
-    saved_day(costa_map, [`{"sent":{"order":{"herd":0,"rider":0,"route":[0,5,1]},"minute":420}}`]),
-    () => {
-      herds = """
-        Herd   Head  Where
-        Vacas   200  UNCONFIRMED: move 1 with Ana, due 07:40, on Sur [Vieja] Calle [Blanca] Norte
-        Toros    20  Cerro, NOT in Isla
+  saved = saved_after(costa_map, "07:00 Ana takes Vacas: Sur Calle Norte")
+  with_farm(costa_map, saved, () => {
+    herds = """
+      Herd   Head  Where
+      Vacas   200  UNCONFIRMED: move 1 with Ana, due 07:40, on Sur [Vieja] Calle [Blanca] Norte
+      Toros    20  Cerro, NOT in Isla
 
-        No confirmed count differs.
+      No confirmed count differs.
 
-        """
-      warning = "Ana, move 1: gate Blanca is closed, on your route.{go_back}\n\n"
-      first = "Gate Blanca is closed. To open it, say \"open gate Blanca 1\".\n"
-      second = "Gate Blanca is closed. To open it, say \"open gate Blanca 2\".\n"
-      expect run_command("confirm day close gate blanca")
-        == unsettled(first + warning + herds + first)
-      expect run_command("confirm day OPEN Gate Blanca 1")
-        == unsettled("Gate Blanca is open.\nAna, move 1: your route is clear again.\n\n" + herds)
-      for line in ["close gate Blanca", "open gate Blanca 1"] {
-        expect run_command("confirm day {line}") == unsettled(second + warning + herds + second)
-      }
+      """
+    warning = "Ana, move 1: gate Blanca is closed, on your route.{go_back}\n\n"
+    first = "Gate Blanca is closed. To open it, say \"open gate Blanca 1\".\n"
+    second = "Gate Blanca is closed. To open it, say \"open gate Blanca 2\".\n"
+    expect run_command("confirm day close gate blanca")
+      == unsettled(first + warning + herds + first)
+    expect run_command("confirm day OPEN Gate Blanca 1")
+      == unsettled("Gate Blanca is open.\nAna, move 1: your route is clear again.\n\n" + herds)
+    for line in ["close gate Blanca", "open gate Blanca 1"] {
+      expect run_command("confirm day {line}") == unsettled(second + warning + herds + second)
+    }
 
-      expect run_command("confirm day close lane Bajo") == refused("there's no such lane")
-    },
-  )
+    expect run_command("confirm day close lane Bajo") == refused("there's no such lane")
+  })
 }
 
 test "confirm sends a held rider back from a closed gate only when the hold ends" with scenarios {
-  events: List<Str> = [
-    `{"sent":{"order":{"herd":0,"rider":0,"route":[0,6,2,1]},"minute":420}}`,
-    `{"sent":{"order":{"herd":1,"rider":1,"route":[3,5,4]},"minute":420}}`,
-    `{"heard":{"stet_version":3,"move":1,"sighting":{"pasture":2,"head":20},"is_stopped":false,"denies":"nothing"}}`,
-  ]
-  with_farm(costa_map, saved_day(costa_map, events), () => {
+  with_farm(costa_map, costa_day("2 Toros Bajo 20"), () => {
     expect run_command("confirm day close gate Paso") == unsettled("""
       Gate Paso is closed. To open it, say "open gate Paso 1".
       Ana, move 1: gate Paso is closed, on your route.
@@ -957,25 +964,71 @@ test "a version 3 report clears up just the doubt that it did, even once it's sa
   })
 }
 
+// The day that an earlier version saved is reported on, and goes on, just as the one saved now
+// does.
+fn expect_same_day(map: Str, earlier: Str, saved_now: Str) {
+  with_farm(map, earlier, () => {
+    write_file("now/day.json", saved_now)
+    expect run_command("report day") == run_command("report now")
+    expect run_command("report day").exit_code == 1
+    expect run_command("run map day", input: "") == run_command("run map now", input: "")
+  })
+}
+
+test "a doubt that a version 1 or 2 report left is still there, and is about the same place"
+    with scenarios {
+  in_cerro = `{"heard":{"move":1,"sighting":{"pasture":3,"head":200}}}`
+  expect_same_day(calle_map, version_1_day([in_cerro]), calle_day("2 Vacas Cerro 200"))
+
+  (isla, cerro) = (version_2_report(4), version_2_report(3))
+  expect_same_day(
+    calle_map,
+    version_1_day([isla, cerro]),
+    calle_day("2 Vacas Isla 200\n2 Vacas Cerro 200"),
+  )
+}
+
+test "a version 3 report is still news, or still holds another move" with scenarios {
+  (event, line) = each(
+    (
+      `{"heard":{"stet_version":3,"move":0,"sighting":{"pasture":0,"head":200},"is_stopped":false,"denies":"nothing"}}`,
+      "1 Vacas Sur 200",
+    ),
+    (
+      `{"heard":{"stet_version":3,"move":1,"sighting":{"pasture":2,"head":20},"is_stopped":false,"denies":"nothing"}}`,
+      "2 Toros Bajo 20",
+    ),
+  )
+  earlier = saved_day(costa_map, [vacas_by_costa, toros_by_calle, event])
+  expect_same_day(costa_map, earlier, costa_day(line))
+}
+
+test "version 4 reports keep their counts from off the route, and what they deny" with scenarios {
+  earlier = saved_day(estancia_map, [
+    `{"sent":{"order":{"herd":2,"rider":0,"route":[4,5]},"minute":420}}`,
+    `{"sent":{"order":{"herd":0,"rider":1,"route":[0,6,2]},"minute":420}}`,
+    `{"heard":{"stet_version":4,"move":1,"location":{"pasture":{"pasture":3,"head":100}},"is_stopped":false,"denies":"nothing"}}`,
+    `{"heard":{"stet_version":4,"move":0,"location":{"pasture":{"pasture":5,"head":84}},"is_stopped":false,"denies":"nothing"}}`,
+    `{"heard":{"stet_version":4,"move":0,"location":{"pasture":{"pasture":4,"head":87}},"is_stopped":false,"denies":"nothing"}}`,
+    `{"heard":{"stet_version":4,"move":1,"location":{"pasture":{"pasture":0,"head":120}},"is_stopped":false,"denies":{"pasture":3}}}`,
+  ])
+  later = "1 Terneros Monte 84\n1 Terneros Bañado 87\n2 Novillos Norte 120 not Cerro"
+  expect_same_day(estancia_map, earlier, day_with_a_stray_count(later))
+}
+
 test "a saved day is damaged if a report has a lane for a pasture, or the reverse" with scenarios {
   report =
     `{"heard":{"stet_version":4,"move":0,"location":PLACE,"is_stopped":false,"denies":"nothing"}}`
   wrong = each(`{"lane":1}`, `{"lane":7}`, `{"pasture":{"pasture":6,"head":200}}`)
-  with_farm(
-    costa_map,
-    saved_day(costa_map, [vacas_by_costa, report.replace("PLACE", wrong)]),
-    () => {
-      expect run_command("report day") == refused("day.json is damaged")
-    },
-  )
+  damaged = saved_day(costa_map, [vacas_by_costa, report.replace("PLACE", wrong)])
+  with_farm(costa_map, damaged, () => {
+    expect run_command("report day") == refused("day.json is damaged")
+  })
 
-  with_farm(
-    costa_map,
-    saved_day(costa_map, [vacas_by_costa, report.replace("PLACE", `{"lane":6}`)]),
-    () => {
-      expect run_command("report day").stdout.contains("last heard in Costa")
-    },
-  )
+  sound = saved_day(costa_map, [vacas_by_costa, report.replace("PLACE", `{"lane":6}`)])
+  with_farm(costa_map, sound, () => {
+    expect run_command("report day").stdout.contains("last heard in Costa")
+  })
 }
 
 // What's printed for a day with both those moves.
@@ -995,8 +1048,7 @@ fn toros_seen_in(lane: Str) -> Text {
 }
 
 test "confirm takes a lane on the route as news, and doubts any other" with scenarios {
-  in_sur = `{"heard":{"stet_version":3,"move":0,"sighting":{"pasture":0,"head":200},"is_stopped":false,"denies":"nothing"}}`
-  with_farm(costa_map, saved_day(costa_map, [vacas_by_costa, toros_by_calle, in_sur]), () => {
+  with_farm(costa_map, costa_day("1 Vacas Sur 200"), () => {
     out = "UNCONFIRMED: move 2 with Beto, due 07:40, on Cerro [Piedra] Calle [Molino] Isla"
     expect run_command("confirm day 1 vacas COSTA") == unsettled(
       "Ana, move 1: noted, Vacas in Costa. The route is still yours.\n\n"
@@ -1135,19 +1187,18 @@ test "a dry herd doesn't wait for water while a rider is free" with scenarios {
   })
 }
 
-// A day on the example farm, as it was saved while counts from off the route could be lost.
-fn estancia_day(reports: [Str]) -> Text {
-  var events: List<Str> = [
-    `{"sent":{"order":{"herd":2,"rider":0,"route":[4,5]},"minute":420}}`,
-    `{"sent":{"order":{"herd":0,"rider":1,"route":[0,6,2]},"minute":420}}`,
-    `{"heard":{"stet_version":4,"move":1,"location":{"pasture":{"pasture":3,"head":100}},"is_stopped":false,"denies":"nothing"}}`,
-  ]
-  events.extend(reports)
-  saved_day(estancia_map, events)
+// The day on the example farm once Novillos have been counted off their route, and then `later`.
+fn day_with_a_stray_count(later: Str = "") -> Text {
+  saved_after(estancia_map, """
+    07:00 Ana takes Terneros: Bañado Monte
+    07:00 Beto takes Novillos: Norte Callejón Tajamar
+    2 Novillos Cerro 100
+    {later}
+    """)
 }
 
 test "a short count from off the route outlasts reports from a lane, and its doubt" with scenarios {
-  with_farm(estancia_map, estancia_day([]), () => {
+  with_farm(estancia_map, day_with_a_stray_count(), () => {
     expect run_command("confirm day 2 Novillos Costa") == unsettled("""
       Beto, move 2: Novillos in Costa doesn't fit this move. No new move starts until you report it again with "not Costa".
 
@@ -1178,12 +1229,8 @@ test "a short count from off the route outlasts reports from a lane, and its dou
 
 test "a count that didn't fit comes after its move's other count, until a later one replaces it"
     with scenarios {
-  reports: List<Str> = [
-    `{"heard":{"stet_version":4,"move":0,"location":{"pasture":{"pasture":5,"head":84}},"is_stopped":false,"denies":"nothing"}}`,
-    `{"heard":{"stet_version":4,"move":0,"location":{"pasture":{"pasture":4,"head":87}},"is_stopped":false,"denies":"nothing"}}`,
-    `{"heard":{"stet_version":4,"move":1,"location":{"pasture":{"pasture":0,"head":120}},"is_stopped":false,"denies":{"pasture":3}}}`,
-  ]
-  with_farm(estancia_map, estancia_day(reports), () => {
+  later = "1 Terneros Monte 84\n1 Terneros Bañado 87\n2 Novillos Norte 120 not Cerro"
+  with_farm(estancia_map, day_with_a_stray_count(later), () => {
     expect run_command("report day") == unsettled("""
       Herd         Head  Where
       Novillos      120  UNCONFIRMED: move 2 with Beto, due 07:55, last heard in Norte, on Norte [Blanca] Callejón [Molino] Tajamar
