@@ -1,8 +1,13 @@
-// These tests run the real main on a simulated machine, whose clock starts just after 09:00.
+// The tests in commands/ run the real main on a simulated machine, whose clock starts just after
+// 09:00.
 import random
 import server/scenarios {
   CommandResult, HostProcess, check_concurrent, power_loss, read_file, run_command, set_disk_fault,
   start_command, wait, write_file,
+}
+import ./commands/scenes {
+  calle_day, calle_map, calle_report, costa_day, costa_map, day_with_a_stray_count, first_orders,
+  noted, radio_after, refused, unsettled, until_not, vacas_heard_in, vacas_unconfirmed,
 }
 import ./farm { Farm }
 import ./farms { estancia_map, map_of, random_farm, sketch, uneven_farm, with_closures }
@@ -10,7 +15,7 @@ import ./journal { saved_after }
 import ./riders { Luck, Range }
 
 // Plays the scene on a machine that has the file `map`, and day/day.json if a day is `saved`.
-fn with_farm(map: Str, saved: Str? = none, settings: [Str] = [], scene: fn()) {
+pub fn with_farm(map: Str, saved: Str? = none, settings: [Str] = [], scene: fn()) {
   var files: List<(Str, [u8])> = [("map", map.bytes)]
   if saved is some(text) { files.push(("day/day.json", text.bytes)) }
   scenarios.run(main, autostart: false, settings: settings, files: files, scene)
@@ -64,19 +69,6 @@ test "a map that's missing or wrong is refused" with scenarios {
     expect run_command("plan map")
       == CommandResult { exit_code: 2, stderr: "herds: line 2 of the map: expected: rider NAME\n" }
   })
-}
-
-const first_orders = """
-  09:00 Ana, move 1: take Terneros, 85 head, Bañado [Cimbra] Monte. About 35 min. Don't start after 19:24.
-  09:00 Beto, move 2: take Novillos, 120 head, Norte [Blanca] Callejón [Molino] Tajamar. About 55 min. Don't start after 19:04.
-
-  """
-
-// Lets time pass, says something on the radio, and gives the program a moment to answer.
-fn radio_after(process: HostProcess, time: Duration, text: Str) {
-  wait(time)
-  process.type_text(text)
-  wait(1s)
 }
 
 test "a whole day, with a swap and a short count" with scenarios {
@@ -197,10 +189,6 @@ test "an order that can't be saved isn't sent" with scenarios {
   })
 }
 
-fn refused(message: Str) -> CommandResult {
-  CommandResult { exit_code: 2, stderr: "herds: {message}\n" }
-}
-
 test "a second run is kept out, but the report can be read meanwhile" with scenarios {
   with_farm(estancia_map, () => {
     process = start_command("run map day")
@@ -264,40 +252,6 @@ test "two commands at once act as if one ran after the other" (
   })
 }
 
-// Vacas and Toros both need Calle, and Vacas cross the pasture Bajo on their way.
-const calle_map = """
-  dark 20:00
-  rider Ana
-  rider Beto
-  pasture Sur water 10
-  pasture Bajo water 10
-  pasture Norte water 10
-  pasture Cerro water 10
-  pasture Isla water 10
-  pasture Monte water 10
-  lane Calle 20
-  gate Vieja Sur Calle
-  gate Paso Calle Bajo
-  gate Blanca Bajo Norte
-  gate Piedra Cerro Calle
-  gate Molino Calle Isla
-  gate Cimbra Isla Monte
-  herd Terneros 85 Isla Monte
-  herd Vacas 200 Sur Norte
-  herd Toros 20 Cerro Isla
-
-  """
-
-// The day on that map once Terneros are home and Beto has move 2, with Vacas, and then `later`.
-fn calle_day(later: Str = "") -> Text {
-  saved_after(calle_map, """
-    07:00 Ana takes Terneros: Isla Monte
-    07:00 Beto takes Vacas: Sur Calle Bajo Norte
-    1 Terneros Monte 85
-    {later}
-    """)
-}
-
 fn saved_day(map: Str, events: [Str]) -> Text {
   `{"map":"MAP","midnight":"2027-01-08T03:00:00.000Z","events":[EVENTS]}`
     .replace("MAP", map.replace("\n", `\n`))
@@ -314,25 +268,6 @@ fn version_1_day(later_events: [Str]) -> Text {
   events.extend(later_events)
   saved_day(calle_map, events)
 }
-
-// What's printed for that day, with the rest of two herds' rows.
-fn calle_report(
-  vacas: Str,
-  toros: Str = "20  Cerro, NOT in Isla",
-  counts: Str = "No confirmed count differs.",
-) -> Text {
-  """
-    Herd      Head  Where
-    Terneros    85  Monte, its destination
-    Vacas      {vacas}
-    Toros       {toros}
-
-    {counts}
-
-    """
-}
-
-fn unsettled(stdout: Str) -> CommandResult { CommandResult { exit_code: 1, stdout } }
 
 test "a report may end with stopped, and with no other single word" with scenarios {
   with_farm(calle_map, calle_day(), () => {
@@ -377,22 +312,6 @@ test "a rider who answers a call and rides on keeps the lane" with scenarios {
     radio_after(process, 1m, "2 Vacas Norte 200\n")
     expect process.stdout().contains("10:12 Ana, move 3: take Toros")
   })
-}
-
-const vacas_unconfirmed =
-  "200  UNCONFIRMED: move 2 with Beto, due 07:50, on Sur [Vieja] Calle [Paso] Bajo [Blanca] Norte"
-
-fn vacas_heard_in(place: Str) -> Text {
-  vacas_unconfirmed.replace("07:50, ", "07:50, last heard in {place}, ")
-}
-
-fn noted(news: Str, ending: Str = "") -> Text {
-  "Beto, move 2: noted, {news}. The route is still yours. "
-    + "If the herd stays there, report again and add \"stopped\".{ending}\n\n"
-}
-
-fn until_not(pasture: Str) -> Text {
-  " No new move starts until you report it again with \"not {pasture}\"."
 }
 
 const vacas_seen_in_cerro = "last reported in Cerro with 200 head, which doesn't fit."
@@ -699,31 +618,6 @@ test "a herd in a dry pasture that can't get home is taken to water that no othe
   })
 }
 
-// Vacas have a short way by Calle and a long one by Costa, which has two gates from Sur.
-const costa_map = """
-  dark 20:00
-  rider Ana
-  rider Beto
-  pasture Sur water 10
-  pasture Norte water 10
-  pasture Bajo water 15
-  pasture Cerro water 10
-  pasture Isla water 10
-  lane Calle 20
-  lane Costa 40
-  gate Vieja Sur Calle
-  gate Blanca Calle Norte
-  gate Paso Sur Costa
-  gate Nueva Sur Costa
-  gate Puente Costa Bajo
-  gate Cimbra Bajo Norte
-  gate Piedra Cerro Calle
-  gate Molino Calle Isla
-  herd Vacas 200 Sur Norte
-  herd Toros 20 Cerro Isla
-
-  """
-
 test "plan goes around what the map closes, and ends with how to open it" with scenarios {
   with_farm(costa_map + "closed lane Calle\nclosed gate Paso\n", () => {
     expect run_command("plan map --start 07:00") == unsettled("""
@@ -791,15 +685,6 @@ test "a saved day is damaged if its closures couldn't have happened" with scenar
   with_farm(calle_map, version_1_day([closed]), () => {
     expect run_command("report day").stdout.ends_with("open gate Piedra 1\".\n")
   })
-}
-
-// The day on that map once Ana has move 1, with Vacas, and Beto has move 2, and then `later`.
-fn costa_day(later: Str) -> Text {
-  saved_after(costa_map, """
-    07:00 Ana takes Vacas: Sur Costa Bajo Norte
-    07:00 Beto takes Toros: Cerro Calle Isla
-    {later}
-    """)
 }
 
 const go_back = ` If you aren't past it, go back to a pasture and report "stopped".`
@@ -1185,16 +1070,6 @@ test "a dry herd doesn't wait for water while a rider is free" with scenarios {
       """)
     expect run_command("run map day", input: "").stdout.contains("09:00 Beto, move 2: take Toros")
   })
-}
-
-// The day on the example farm once Novillos have been counted off their route, and then `later`.
-fn day_with_a_stray_count(later: Str = "") -> Text {
-  saved_after(estancia_map, """
-    07:00 Ana takes Terneros: Bañado Monte
-    07:00 Beto takes Novillos: Norte Callejón Tajamar
-    2 Novillos Cerro 100
-    {later}
-    """)
 }
 
 test "a short count from off the route outlasts reports from a lane, and its doubt" with scenarios {
