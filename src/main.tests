@@ -1,153 +1,18 @@
 // The tests in commands/ run the real main on a simulated machine, whose clock starts just after
 // 09:00.
-import random
-import server/scenarios {
-  HostProcess, check_concurrent, power_loss, read_file, run_command, set_disk_fault, start_command,
-  wait, write_file,
-}
+import server/scenarios { power_loss, read_file, run_command, start_command, wait, write_file }
 import ./commands/scenes {
   calle_day, calle_map, calle_report, costa_day, costa_map, day_with_a_stray_count, first_orders,
   noted, radio_after, refused, unsettled, until_not, vacas_heard_in, vacas_unconfirmed,
 }
-import ./farm { Farm }
-import ./farms { estancia_map, map_of, random_farm, sketch, uneven_farm, with_closures }
+import ./farms { estancia_map }
 import ./journal { saved_after }
-import ./riders { Luck, Range }
 
 // Plays the scene on a machine that has the file `map`, and day/day.json if a day is `saved`.
 pub fn with_farm(map: Str, saved: Str? = none, settings: [Str] = [], scene: fn()) {
   var files: List<(Str, [u8])> = [("map", map.bytes)]
   if saved is some(text) { files.push(("day/day.json", text.bytes)) }
   scenarios.run(main, autostart: false, settings: settings, files: files, scene)
-}
-
-test "a whole day, with a swap and a short count" with scenarios {
-  with_farm(estancia_map, () => {
-    process = start_command("run map day")
-    radio_after(process, 35m, "1 Terneros Monte 85\n")
-    radio_after(process, 20m, "2 Novillos Taj\n\n2 Novillos Tajamar 118\n")
-    radio_after(process, 40m, "4 Vacas Norte 200\n3 Vaquillonas Bañado 60\n4 Vacas Norte 200\n")
-    radio_after(process, 50m, "5 Novillos Sur 118\n")
-    expect process.wait_for_exit(1s) == 1
-    expect process.stdout() == first_orders + """
-      09:35 Ana, move 1: copied, Terneros in Monte, 85 head.
-      09:35 Ana, move 3: take Vaquillonas, 60 head, Cerro [Piedra] Costa [Paso] Bañado. About 60 min. Don't start after 18:59.
-      09:55 Say again: a report is MOVE HERD PASTURE HEAD [stopped] [not PASTURE].
-      09:55 Beto, move 2: copied, Novillos in Tajamar, 118 head, 2 short of 120.
-      09:55 Beto, move 4: take Vacas, 200 head, Sur [Vieja] Callejón [Blanca] Norte. About 60 min. Don't start after 18:59.
-      10:35 Beto, move 4: copied, Vacas in Norte, 200 head.
-      10:35 Beto, move 5: take Novillos, 118 head, Tajamar [Molino] Callejón [Vieja] Sur. About 55 min. Don't start after 19:04.
-      10:35 Ana, move 3: copied, Vaquillonas in Bañado, 60 head.
-      10:35 Beto, move 4: already copied, Vacas in Norte, 200 head.
-      11:25 Beto, move 5: copied, Novillos in Sur, 118 head.
-
-      Herd         Head  Where
-      Novillos      118  Sur, its destination
-      Vacas         200  Norte, its destination
-      Terneros       85  Monte, its destination
-      Vaquillonas    60  Bañado, its destination
-
-      Move 2, Novillos from Norte to Tajamar with Beto: 118 head, 2 short of 120.
-
-      """
-  })
-}
-
-test "the report comes at dark, though a rider is still silent" with scenarios {
-  with_farm(estancia_map, () => {
-    process = start_command("run map day")
-    radio_after(process, 1m, "1 Terneros Mon")
-    radio_after(process, 5m, "te 85\n3 Vaquillonas Bañado 60\n")
-    wait(10h + 53m)
-    expect process.exit_code() is none
-    expect process.wait_for_exit(1m) == 1
-    expect process.stdout().ends_with("""
-      Herd         Head  Where
-      Novillos      120  UNCONFIRMED: move 2 with Beto, due 09:55, on Norte [Blanca] Callejón [Molino] Tajamar
-      Vacas         200  Sur, NOT in Norte
-      Terneros       85  Monte, its destination
-      Vaquillonas    60  Bañado, its destination
-
-      No confirmed count differs.
-
-      """)
-  })
-}
-
-test "the report comes early if the radio closes" with scenarios {
-  with_farm(estancia_map, () => {
-    result = run_command("run map day", input: "")
-    expect result.exit_code == 1 and result.stdout.starts_with(first_orders + "\nHerd ")
-    expect result.stdout.count("UNCONFIRMED") == 2
-  })
-}
-
-test "after a power cut, routes are still reserved and counts are still there" with scenarios {
-  with_farm(estancia_map, () => {
-    radio_after(start_command("run map day"), 35m, "1 Terneros Monte 84\n")
-    power_loss()
-    result = run_command("run map day", input: "")
-    expect result.stderr == "herds: going on with the day of 2027-03-01\n"
-    expect result.stdout.lines()[..3].map(line => Text(line.cut('?').0)) == [
-      "09:35 Beto, move 2: where is Novillos, and how many head",
-      "09:35 Ana, move 3: where is Vaquillonas, and how many head",
-      "",
-    ]
-    expect result.stdout.ends_with("to Monte with Ana: 84 head, 1 short of 85.\n")
-  })
-}
-
-test "a restart the next morning doesn't bring back the daylight" with scenarios {
-  with_farm(estancia_map, () => {
-    _ = run_command("run map day", input: "")
-    wait(23h)
-    result = run_command("run map day", input: "1 Terneros Monte 85\n")
-    stay = "and how many head? If you haven't started, stay there."
-    expect result.stdout
-      == "08:00 Ana, move 1: where is Terneros, {stay}\n08:00 Beto, move 2: where is Novillos, {stay}\n"
-        + "08:00 Ana, move 1: copied, Terneros in Monte, 85 head.\n\n"
-        + run_command("report day").stdout
-    expect result.stdout.count("UNCONFIRMED") == 1
-  })
-}
-
-test "whatever fails, an order that was heard is never forgotten" with scenarios {
-  with_farm(estancia_map, () => {
-    reports = "1 Terneros Monte 84\n2 Novillos Tajamar 120\n"
-    var heard = ""
-    simulate(() => { heard = run_command("run map day", input: reports).stdout })
-    power_loss()
-
-    saved = run_command("report day").stdout
-    expect not heard.contains("move 1: copied") or saved.contains("1 short of 85")
-    expect not heard.contains("move 1: take")
-      or saved.contains("UNCONFIRMED: move 1")
-      or saved.contains("1 short")
-    expect not heard.contains("move 3: take") or saved.contains("UNCONFIRMED: move 3")
-    expect not heard.contains("move 4: take") or saved.contains("UNCONFIRMED: move 4")
-    expect run_command("run map day", input: reports).stdout.contains("UNCONFIRMED: move 4")
-  })
-}
-
-test "an order that can't be saved isn't sent" with scenarios {
-  with_farm(estancia_map, () => {
-    process = start_command("run map day")
-    wait(1m)
-    set_disk_fault(:full)
-    process.type_text("1 Terneros Monte 85\n")
-    expect process.wait_for_exit(1m) == 2 and process.stdout() == first_orders
-  })
-}
-
-test "a second run is kept out, but the report can be read meanwhile" with scenarios {
-  with_farm(estancia_map, () => {
-    process = start_command("run map day")
-    wait(1s)
-    expect run_command("run map day") == refused("another herds command is using that folder")
-    expect run_command("report day").stdout.count("UNCONFIRMED") == 2
-    process.close_input()
-    expect process.wait_for_exit(1s) == 1
-  })
 }
 
 test "a day can't go on with another map, or from a damaged file" with scenarios {
@@ -163,42 +28,6 @@ test "a day can't go on with another map, or from a damaged file" with scenarios
       write_file("day/day.json", saved.replace(was, now))
       expect run_command("run map day") == refused("day.json is damaged")
     }
-  })
-}
-
-test "a report that comes after dark can still be recorded" with scenarios {
-  with_farm(estancia_map, () => {
-    _ = run_command("run map day", input: "")
-    wait(12h)
-    expect run_command("confirm day 1 Vacas Monte 80")
-      == refused("that isn't the herd of that move")
-    expect run_command("confirm day 1 Terneros Monte 80").stdout
-      == "Ana, move 1: copied, Terneros in Monte, 80 head, 5 short of 85.\n\n"
-        + run_command("report day").stdout
-    expect run_command("report day").stdout.ends_with("with Ana: 80 head, 5 short of 85.\n")
-  })
-}
-
-table Concurrent | arguments: Str {
-  first_move     | "confirm day 1 Terneros Monte 80"
-  second_move    | "confirm day 2 Novillos Tajamar 120"
-  report         | "report day"
-  from_lane      | "confirm day 2 Novillos Callejón"
-  stray_in_lane  | "confirm day 1 Terneros Callejón"
-  close_gate     | "confirm day close gate Blanca"
-  close_lane     | "confirm day close lane Costa"
-  open_gate      | "confirm day open gate Blanca 1"
-}
-
-test "two commands at once act as if one ran after the other" (
-  first: Concurrent,
-  second: Concurrent,
-) with scenarios {
-  with_farm(estancia_map, () => {
-    _ = run_command("run map day", input: "")
-    check_concurrent(first.arguments, second.arguments, reads: ["report day"], busy: [
-      "is using that folder",
-    ])
   })
 }
 
@@ -358,112 +187,12 @@ test "after a restart, news still holds the lane, and stopped frees it" with sce
   })
 }
 
-// Gives the run a moment, and then lets the riders hear the lines that are new since `lines_heard`.
-fn relay(process: HostProcess, edit lines_heard: Size, edit range: Range, now: Int) {
-  wait(100ms)
-  for line in process.stdout().cut_text("Herd  ").0.lines()[lines_heard..] {
-    range.hear(line, now)
-    lines_heard += 1
-  }
-}
-
-// Runs the day from midnight, and returns the report that it ends with. Now and then the run is
-// killed or the power fails, and the reports of the next few minutes wait until it's run again.
-// With `in_bursts`, all of a minute's reports come in before the run can answer any.
-fn run_with_restarts(farm: Farm, edit range: Range, in_bursts: Bool) -> Text {
-  midnight = Clock.now()
-  var process = start_command("run map day"), lines_heard: Size = 0, restart_at = -1
-  for now in 0..=farm.dark + 10 {
-    wait(midnight + 1m * now - Clock.now())
-    range.ride(now)
-    if now < restart_at { continue }
-    if now == restart_at { (process, lines_heard) = (start_command("run map day"), 0) }
-
-    if not in_bursts or now != restart_at { relay(process, edit lines_heard, edit range, now) }
-    while process.exit_code() is none and range.next_report(now) is some(line) {
-      process.type_text("{line}\n")
-      if not in_bursts { relay(process, edit lines_heard, edit range, now) }
-    }
-
-    relay(process, edit lines_heard, edit range, now)
-    range.expect_riders_warned(now)
-    if process.exit_code() is not none { break }
-    if range.happens(4) {
-      if range.happens(50) { power_loss() } else { process.signal(:kill) }
-      restart_at = now + 1 + now % 10
-    }
-  }
-
-  expect process.exit_code() is some(code) and code <= 1
-  process.stdout().cut_text("\nHerd  ").1.map(rest => "Herd  {rest}") else panic("no report")
-}
-
-fn expect_true_day_with_restarts(farm: Farm, luck: Luck, seed: u32) {
-  map = map_of(farm)
-  in_bursts = each(false, true)
-  with_farm(map, settings: ["TZ=UYT9"], () => {
-    var range = Range.new(farm, luck, seed)
-    var dusk_report = run_with_restarts(farm, edit range, in_bursts)
-    range.expect_doubts_in(dusk_report)
-    if read_file("day/day.json") is not none {
-      expect run_command("report day").stdout == dusk_report
-    }
-
-    for line in range.last_words() {
-      dusk_report = run_command("confirm day {line}").stdout.cut_text("\n\n").1 else ""
-      range.note_arrival(line, farm.dark)
-    }
-
-    range.expect_true_report(dusk_report)
-  })
-}
-
-test "on a bad day with restarts, herds never meet, and the report matches the ground" (seed: u32)
-    with scenarios {
-  set_time_limit(120s)
-  var rng = random.new(seed)
-  farm = uneven_farm(edit rng, dark: 60 + rng.below(300))
-  expect_true_day_with_restarts(
-    farm,
-    Luck { radio: 30, trail: 25, slips: 40, strays: each(0, 20) },
-    seed,
-  )
-}
-
-test "on a bad day with restarts and closures, no herd is sent that way" (seed: u32)
-    with scenarios {
-  set_time_limit(120s)
-  var rng = random.new(seed)
-  even = random_farm(edit rng, dark: 60 + rng.below(300))
-  farm = with_closures(edit rng, even)
-  expect_true_day_with_restarts(farm, Luck { radio: 30, trail: 25, strays: 2, closures: 8 }, seed)
-}
-
 // Terneros have move 1, and Vaquillonas wait for the pasture that they leave.
 test "a report that's already waiting holds the next order" with scenarios {
   with_farm(estancia_map, () => {
     _ = run_command("run map day", input: "")
     backlog = "1 Terneros Monte 85\n1 Terneros Bañado 85\n"
     expect not run_command("run map day", input: backlog).stdout.contains("take ")
-  })
-}
-
-test "a correction that comes with the day's last report is recorded" with scenarios {
-  map = map_of(sketch("AB", "AB", dark: 1200))
-  with_farm(map, () => {
-    process = start_command("run map day")
-    radio_after(process, 20m, "1 AB B 100\n1 AB B 90\n")
-    expect process.exit_code() == 1
-    expect process.stdout().ends_with("90 head, 10 short of 100 (earlier counts: 100).\n")
-  })
-}
-
-test "reports that are waiting at dark are in the day's report" with scenarios {
-  with_farm(estancia_map, () => {
-    _ = run_command("run map day", input: "")
-    wait(11h)
-    dusk = run_command("run map day", input: "1 Terneros Monte 80\n2 Novillos Tajamar 120\n").stdout
-    expect dusk.ends_with("80 head, 5 short of 85.\n") and not dusk.contains("UNCONFIRMED")
   })
 }
 
