@@ -4,7 +4,7 @@ import ../farms { estancia_map }
 import ../main { with_farm }
 import ./scenes {
   calle_day, calle_map, calle_report, costa_day, costa_map, day_with_a_stray_count, noted,
-  radio_after, refused, unsettled, until_not, vacas_heard_in,
+  radio_after, refused, swap_day, swap_map, unsettled, until_not, vacas_heard_in,
 }
 
 test "a report may end with stopped, and with no other single word" with scenarios {
@@ -202,6 +202,22 @@ test "a count that didn't fit comes after its move's other count, until a later 
       Move 1, Terneros from Bañado to Monte with Ana: 84 head, 1 short of 85.
       Move 1, Terneros from Bañado to Monte with Ana: counted in Bañado, 87 head, 2 over 85.
       Move 1, Terneros from Bañado to Monte with Ana: last reported in Bañado with 87 head, which doesn't fit.
+
+      """)
+  })
+}
+
+test "a matching count that doesn't fit replaces a short one that didn't" with scenarios {
+  with_farm(swap_map, swap_day("2 Vacas Cerro 190"), () => {
+    expect run_command("confirm day 2 Vacas Cerro 200") == unsettled("""
+      Ana, move 2: Vacas in Cerro doesn't fit this move. No new move starts until you report it again with "not Cerro".
+
+      Herd      Head  Where
+      Novillos   120  Sur, its destination
+      Vacas      200  IN DOUBT: Norte, its destination
+
+      No confirmed count differs.
+      Move 2, Vacas from Sur to Norte with Ana: last reported in Cerro with 200 head, which doesn't fit.
 
       """)
   })

@@ -2,7 +2,7 @@
 import server/scenarios { CommandResult, run_command, start_command, wait, write_file }
 import ../farms { estancia_map }
 import ../main { with_farm }
-import ./scenes { radio_after, unsettled }
+import ./scenes { radio_after, refused, swap_map, unsettled }
 
 test "plan shows the day's moves" with scenarios {
   with_farm(estancia_map, () => {
@@ -51,6 +51,32 @@ test "a map that's missing or wrong is refused" with scenarios {
     write_file("map", "dark 20:00\nrider")
     expect run_command("plan map")
       == CommandResult { exit_code: 2, stderr: "herds: line 2 of the map: expected: rider NAME\n" }
+  })
+}
+
+test "a map that sends two herds to one pasture is refused" with scenarios {
+  with_farm(swap_map + "herd Toros 20 Cerro Sur\n", () => {
+    expect run_command("plan map --start 07:00")
+      == refused("line 13 of the map: Novillos is already going to Sur")
+  })
+}
+
+test "a move is planned only if it ends at least a minute before dark" with scenarios {
+  map = """
+    dark 20:00
+    rider Ana
+    pasture Norte water 10
+    pasture Sur water 15
+    gate Blanca Norte Sur
+    herd Vacas 200 Norte Sur
+    """
+  with_farm(map, () => {
+    expect run_command("plan map --start 19:34") == CommandResult {
+      stdout: "Start  End    Herd   Route\n19:34  19:59  Vacas  Norte [Blanca] Sur\n",
+    }
+
+    expect run_command("plan map --start 19:35")
+      == unsettled("No moves.\nVacas ends the day in Norte: no way to Sur was found before dark.\n")
   })
 }
 

@@ -2,7 +2,7 @@
 import server/scenarios { check_concurrent, run_command, start_command, wait }
 import ../farms { estancia_map, map_of, sketch }
 import ../main { with_farm }
-import ./scenes { first_orders, radio_after, refused }
+import ./scenes { first_orders, radio_after, refused, swap_day, swap_map, unsettled }
 
 test "a whole day, with a swap and a short count" with scenarios {
   with_farm(estancia_map, () => {
@@ -94,6 +94,29 @@ test "a report that comes after dark can still be recorded" with scenarios {
       == "Ana, move 1: copied, Terneros in Monte, 80 head, 5 short of 85.\n\n"
         + run_command("report day").stdout
     expect run_command("report day").stdout.ends_with("with Ana: 80 head, 5 short of 85.\n")
+  })
+}
+
+test "a finished day is only reported on again, and a correction changes the next move's difference"
+    with scenarios {
+  with_farm(swap_map, swap_day(), () => {
+    herds = """
+
+      Herd      Head  Where
+      Novillos   120  Sur, its destination
+      Vacas      200  Norte, its destination
+
+      """
+    again = run_command("run map day", input: "")
+    expect again.exit_code == 0 and again.stderr.contains("going on with the day")
+    expect again.stdout == "{herds}\nNo confirmed count differs.\n"
+    expect run_command("confirm day 1 Novillos Tajamar 117") == unsettled("""
+      Ana, move 1: corrected, Novillos in Tajamar, 117 head, 3 short of 120.
+      {herds}
+      Move 1, Novillos from Norte to Tajamar with Ana: 117 head, 3 short of 120 (earlier counts: 120).
+      Move 3, Novillos from Tajamar to Sur with Ana: 120 head, 3 over 117.
+
+      """)
   })
 }
 

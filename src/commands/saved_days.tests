@@ -5,7 +5,7 @@ import ../farms { estancia_map }
 import ../main { with_farm }
 import ./scenes {
   calle_day, calle_map, calle_report, costa_day, costa_map, day_with_a_stray_count, refused,
-  unsettled,
+  swap_day, swap_map, unsettled,
 }
 
 fn saved_day(map: Str, events: [Str]) -> Text {
@@ -154,6 +154,24 @@ test "a day can't go on with another map, or from a damaged file" with scenarios
       write_file("day/day.json", saved.replace(was, now))
       expect run_command("run map day") == refused("day.json is damaged")
     }
+  })
+}
+
+test "a finished day can't go on with a later dark" with scenarios {
+  with_farm(swap_map.replace("20:00", "21:00"), swap_day(), () => {
+    expect run_command("run map day", input: "")
+      == refused("the day in that folder was begun with a different map")
+  })
+}
+
+test "a saved day is damaged if a move was sent before the last one had freed its route"
+    with scenarios {
+  saved = saved_day(swap_map, [
+    `{"sent":{"order":{"herd":0,"rider":0,"route":[0,4,2]},"minute":420}}`,
+    `{"sent":{"order":{"herd":1,"rider":0,"route":[1,4,0]},"minute":455}}`,
+  ])
+  with_farm(swap_map, saved, () => {
+    expect run_command("report day") == refused("day.json is damaged")
   })
 }
 

@@ -26,6 +26,36 @@ pub const first_orders = """
 
   """
 
+// Ana swaps two herds by way of Tajamar, and nobody needs Cerro.
+pub const swap_map = """
+  dark 20:00
+  rider Ana
+  pasture Norte water 10
+  pasture Sur water 15
+  pasture Tajamar water 5
+  pasture Cerro water 10
+  lane Calle 20
+  gate Blanca Norte Calle
+  gate Vieja Sur Calle
+  gate Molino Tajamar Calle
+  herd Novillos 120 Norte Sur
+  herd Vacas 200 Sur Norte
+
+  """
+
+// The day on that map once the swap is done, and then `later`.
+pub fn swap_day(later: Str = "") -> Text {
+  saved_after(swap_map, """
+    07:00 Ana takes Novillos: Norte Calle Tajamar
+    1 Novillos Tajamar 120
+    07:35 Ana takes Vacas: Sur Calle Norte
+    2 Vacas Norte 200
+    08:20 Ana takes Novillos: Tajamar Calle Sur
+    3 Novillos Sur 120
+    {later}
+    """)
+}
+
 // Vacas and Toros both need Calle, and Vacas cross the pasture Bajo on their way.
 pub const calle_map = """
   dark 20:00
