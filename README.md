@@ -1,21 +1,75 @@
 # Move the Herds Today
 
-`herds` guides riders who move several cattle herds through shared lanes and gates. It runs separate
-moves together, parks a herd in a spare pasture to untangle a swap, and by dark reports where every
-herd is and where counts fell short.
+`herds` is a command for the foreman of a cattle farm, on a day when several herds have to change pastures
+through shared lanes and gates. It reads a map, tells each rider which herd to take and by which route, and
+waits for the riders' reports on the radio. It runs separate moves together, and parks a herd in a spare pasture
+to untangle a swap. By dark it reports where every herd is, and where counts fell short.
 
-    stet build                                          # writes tmp/main
-    tmp/main plan examples/estancia.txt --start 07:00   # look over the day first
-    tmp/main run examples/estancia.txt tmp/today        # run it, in daylight
-    tmp/main report tmp/today                           # at any time, even during the run
-    tmp/main confirm tmp/today 1 Terneros Monte 84      # a report that came after the run ended
+## Run a day
+These commands build the program and play a whole day on [an example farm](examples/estancia.txt). The riders'
+reports come from [examples/reports.txt](examples/reports.txt), whose lines look like `2 Novillos Tajamar 118`.
+That one says that on move 2, the herd Novillos is in the pasture Tajamar with 118 head.
 
-`run` keeps the day in the folder that you name. If it's stopped, run the same command again, and it
-goes on with the same routes reserved. Use a new folder for each day. Times are the machine's local
-time, so check its clock and time zone.
+    stet build
+    TZ=FARM$(expr $(date -u +%H) - 9) tmp/main run examples/estancia.txt tmp/today < examples/reports.txt
 
-The exit code is 0 if every herd is at its destination and every count matches, 1 if there's something
-to look into, and 2 if the command couldn't do its job.
+The run prints what to say on the radio, with the gates in brackets, and then the day's report:
+
+    09:00 Ana, move 1: take Terneros, 85 head, Bañado [Cimbra] Monte. About 35 min. Don't start after 19:24.
+    09:00 Beto, move 2: take Novillos, 120 head, Norte [Blanca] Callejón [Molino] Tajamar. About 55 min. Don't start after 19:04.
+    09:00 Ana, move 1: copied, Terneros in Monte, 85 head.
+    09:00 Ana, move 3: take Vaquillonas, 60 head, Cerro [Piedra] Costa [Paso] Bañado. About 60 min. Don't start after 18:59.
+    09:00 Beto, move 2: copied, Novillos in Tajamar, 118 head, 2 short of 120.
+    09:00 Beto, move 4: take Vacas, 200 head, Sur [Vieja] Callejón [Blanca] Norte. About 60 min. Don't start after 18:59.
+    09:00 Ana, move 3: copied, Vaquillonas in Bañado, 60 head.
+    09:00 Beto, move 4: copied, Vacas in Norte, 200 head.
+    09:00 Ana, move 5: take Novillos, 118 head, Tajamar [Molino] Callejón [Vieja] Sur. About 55 min. Don't start after 19:04.
+    09:00 Ana, move 5: copied, Novillos in Sur, 118 head.
+
+    Herd         Head  Where
+    Novillos      118  Sur, its destination
+    Vacas         200  Norte, its destination
+    Terneros       85  Monte, its destination
+    Vaquillonas    60  Bañado, its destination
+
+    Move 2, Novillos from Norte to Tajamar with Beto: 118 head, 2 short of 120.
+
+**A run goes by the machine's clock.** Each radio line begins with the local time, so your minutes will differ. No
+move is sent unless it can end before dark, which is 20:00 on this map. So late in the day fewer moves go out, and
+after dark none do, which leaves nothing to report on. The `TZ=` setting makes the example work at any hour, by
+choosing a time zone in which it's between 09:00 and 10:00. To play it again, remove tmp/today first.
+
+On a real day, leave out that setting and the file of reports, and check the machine's clock and time zone. The run
+then waits, and you type each report as it comes in.
+
+## How far you can rely on it
+Stet, the language that it's written in, proves some rules for every map and whatever the riders report.
+
+**It's proved** that no move is sent onto land that has another herd on record or is reserved for one, or through
+anything that's closed. A route stays reserved until its rider says that the herd has arrived or stopped. Every move
+is expected to end at water before dark, and none is sent while a herd's place is in doubt. The day's report has a
+row for every herd, and lists each move's latest count if it differs.
+
+**It's only tested** that the planner finds a way to get herds home or to water, and keeps the riders busy. So are
+the reading of the map, the clock and the riders' lines, the steps between the proved parts, and that a day survives
+a restart.
+
+The rest of this page has the detail, including the program's [limits](#limits) and a full account of
+[what's proved](#whats-proved) and [what's only tested](#whats-only-tested).
+
+## The commands
+| Command | What it does |
+|-|-|
+| `plan MAP [--start 07:00]` | It shows the day's moves if all of them run to time. The day starts now unless you give `--start` |
+| `run MAP FOLDER` | It sends the moves, reads reports from standard input, and keeps the day in the folder |
+| `report FOLDER` | It prints the day's report, even during a run |
+| `confirm FOLDER 1 Terneros Monte 84` | It records a report that came after the run ended, and works after dark too |
+
+If a run is stopped, give the same command again, and it goes on with the same routes reserved. Use a new folder for
+each day.
+
+The exit code is 0 if every herd is at its destination and every count matches, and 2 if the command couldn't do its
+job. It's 1 if there's something to look into, as with the short count above.
 
 ## The map
 Each line is one of these, and `#` begins a comment. [examples/estancia.txt](examples/estancia.txt) is
@@ -35,6 +89,7 @@ Names are single words, and their capitals don't matter. List every herd on the 
 that stays put the same pasture twice. A move is expected to take the minutes of all the places on its
 route, including both ends.
 
+## The plan
 The plan gets as many herds home as it can find a way for, even if that gives up one for two others. No move
 waits if a free rider could make it sooner, on the same route and without delaying another.
 
@@ -43,9 +98,8 @@ water by its quickest route. It has to be expected there before dark, and keep n
 home. `plan` shows that move, and still says why the herd isn't home.
 
 ## The radio
-`run` prints what to say on the radio, with the gates in brackets. Type each rider's report as
-`MOVE HERD PASTURE HEAD [stopped] [not PLACE]`, or from a lane as `MOVE HERD LANE [not PLACE]`, or have a
-radio bridge write it to standard input. A place is a pasture or a lane.
+Type each rider's report as `MOVE HERD PASTURE HEAD [stopped] [not PLACE]`, or from a lane as
+`MOVE HERD LANE [not PLACE]`, or have a radio bridge write it to standard input. A place is a pasture or a lane.
 
     09:00 Ana, move 1: take Terneros, 85 head, Bañado [Cimbra] Monte. About 35 min. Don't start after 19:24.
     1 Terneros Monte 84
@@ -152,9 +206,10 @@ again.
 - **The planner's searches have a limit.** On a farm that's tangled or short of time, it may get fewer herds
   home, or to water, than the best plan would. That can happen with as few as seven herds, and in well under a
   second, since herds that stay put use up the limit too. `plan` shows it beforehand.
-- **Another rider can get fewer herds home,** since the searches then go another way.
-- **A run that keeps to time may leave out a different herd than `plan` did,** though no more of them. A run that's
-  started again has lost its plan, and because of the searches' limit, it may not find as good a one.
+- **Another rider can get fewer herds home,** since the searches then go another way. It was seen on 2 of 600 farms.
+- **A run that keeps to time may leave out a different herd than `plan` did,** though no more of them.
+- **A run that's started again may get fewer herds home than `plan` showed.** The day is saved and the plan isn't, and
+  because of the searches' limit, it may not find as good a one. So such a day doesn't count as running to time.
 - **A dry herd can wait on a silent rider until it's too late for other water.** The plan expects that rider to report.
 - **A silent rider can have a herd driven out and straight back,** for a move that then has no daylight left.
 - **A closure can leave a herd in its spare overnight,** though it began the day at home and only stepped aside.
@@ -166,11 +221,11 @@ again.
   day, and the first run's next save overwrites its reports.
 
 ## What's proved
-These hold for any map, and whatever the riders report. The steps between the parts are only tested: that
+These rules hold for any map, and whatever the riders report. The steps between the parts are only tested: that
 each line from the radio or `confirm` reaches the record, and that each order, answer and warning is passed
 on to be printed, along with the latest record.
 
-**The record** (src/day.stet, src/counts.stet). Every move goes through one check when it's sent.
+**The record** is in src/day.stet, src/day/ and src/counts.stet. Every move goes through one check when it's sent.
 - No two herds are on record in the same pasture. An unconfirmed move shares no lane, pasture or rider
   with another, and its route has no other herd on it.
 - A move's route never changes. It stays reserved until a report puts its herd in the route's last
@@ -194,7 +249,7 @@ on to be printed, along with the latest record.
 - A confirmed move's difference is its count less the herd's count before it, so a herd's differences
   add up to all that it has gained or lost. A corrected count is kept.
 
-**The planner** (src/timetable.stet, src/dispatcher.stet).
+**The planner's** rules are in src/timetable.stet, src/timetable/ and src/dispatcher.stet.
 - In a run, the check never refuses a planned move. When its minute comes, its route is clear and a rider is
   free for it, unless it's waiting for a report that's due in that minute.
 - Every move of a plan, even a later one, keeps to open gates and lanes, and ends at water before dark. Two
@@ -202,7 +257,7 @@ on to be printed, along with the latest record.
 - A planner that made no moves would meet these too. That it finds a way, and doesn't hang or crash
   while it looks, is only tested.
 
-**The radio** (src/radio.stet, src/dispatcher.stet, src/session.stet).
+**The radio** is in src/radio.stet, src/dispatcher.stet and src/session.stet.
 - Each move that's sent gets one order. It names that move's rider, herd and count, every place of the
   reserved route with the gates between, and the last minute to start.
 - A call repeats that order if the move is unconfirmed, nothing is in doubt, nothing on its route is
@@ -213,8 +268,8 @@ on to be printed, along with the latest record.
 - Before a batch of messages is printed, the day's history is written, if it has grown. Reading it back
   skips no event.
 
-**The dusk report** (src/report.stet, src/main.stet). A run that ends without an error prints it. That the run
-ends when it's dark is only tested.
+**The dusk report** is in src/report.stet and src/main.stet. A run that ends without an error prints it. That the
+run ends when it's dark is only tested.
 - Every herd has a row, with its last confirmed count, or else the map's. A count from on the way doesn't change it.
 - The row gives the herd's pasture, or the route of its unconfirmed move and where on it the herd was last
   heard of. It says IN DOUBT if one of that herd's moves is in doubt, and not otherwise.
@@ -230,44 +285,56 @@ proved that a plan's later moves all pass. In a run, each is planned again and c
 its minute comes. A saved day goes through the check too, as it's read.
 
 ## What's only tested
-- Reading the map, the clock and the riders' lines, when riders are called, and the exit code.
-- That reports which are waiting get answered before the run ends, and that one of them that doesn't fit,
-  or a `close`, holds new moves before its turn comes.
-- That a change has the day planned again, and that the run waits for an opening. On generated farms, the plan
-  with closures is the same as for a map without those gates.
-- That riders are told when their route is clear again, and that `confirm` prints the same lines as a run.
-- The rest of the wording: read-backs, warnings and their order, the sentence on clearing up a doubt, the
-  answers to `close` and `open`, `plan`'s table, and in the dusk report the destinations, earlier counts,
-  details of a doubt and what's still closed, and that no news or count is listed that shouldn't be.
-- Whole days, against simulated riders who keep their own account of the herds. They answer calls on the way,
-  from pastures and lanes, stop short, lose animals and name places off their route, over a radio that loses,
-  delays and repeats messages, or delivers them in bursts. On some days the run is killed or loses power, and
-  is started again. Some herds really stray, and once that's reported no move may start until they're back.
-  Every rider with a stray on the route has to be warned at once, and every ten minutes. No herd strays once
-  its rider has said `not` on that move, because of the first limit above. On some days gates and lanes are
-  closed and opened over the same radio. No order may name one that's closed, and a rider who's out that way
-  has to be warned in the same way.
-- That a herd which is sent from its destination is brought back, on a day that runs to time.
-- That an order, news, a doubt, a hold and a closure survive a kill or a power cut, and that no order goes out on a
-  full disk.
-- That in a day saved by an earlier version, a move that had ended stays ended, and a doubt that was cleared
-  up stays cleared up.
-- That the planner finds a way. On generated farms of six pastures and up to four herds, it's compared
-  with an exhaustive search, with uneven minutes and on days with no minute to spare. No other plan
-  gets more herds home without taking one from its destination for good.
-- That no rider is left idle. On generated farms, no move of a plan could be made at any sooner minute with the
-  others left as they are. In a run, on time or late, none that's waiting could be sent at once.
-- That on a day that runs to time, at least as many herds get home as `plan` showed, even with no minute to spare,
-  and however late in its minute each report comes.
-- That while a rider is silent, no herd that has water is left waiting for that rider's land in the pasture of one that
-  stepped aside.
-- That dry herds are watered, and that this costs no herd its destination. On such farms with dry pastures,
-  the same comparison holds, and no herd is left dry if any move to water fits in beside the plan's. On a day
-  that runs to time, each herd gets the home or the water that was planned, unless more herds get home.
+Nothing in this section is proved. Tests try it on chosen cases, or on generated ones.
 
-For up to 60 herds in 200 pastures, planning takes about a second or less, unless the farm is tangled. With 60
-herds in 30 swaps that each need two spares, it took 6 seconds on a long day, and up to 9 on a short one.
-With every herd in a circular wait, and not all getting home, it took 2 to 5 seconds for 300 herds in 1,250
-pastures, and up to two minutes for 1,000 in 5,000. With every herd starting dry, watering added up to 10
-seconds for 300 herds, and a minute and a half for 1,000.
+**The command and the radio**
+- The map, the clock and the riders' lines are read correctly. Riders are called when they should be, and the exit
+  code is right.
+- Reports that are waiting get answered before the run ends. One of them that doesn't fit, or a `close`, holds new
+  moves before its turn comes.
+- A closing or an opening has the day planned again, and the run waits for an opening. On generated farms, the plan
+  with closures is the same as for a map without those gates.
+- Riders are told when their route is clear again, and `confirm` prints the same lines as a run.
+- The rest of the wording is as this page gives it. That covers read-backs, warnings and their order, the sentence on
+  clearing up a doubt, the answers to `close` and `open`, and `plan`'s table. In the dusk report it covers the
+  destinations, earlier counts, details of a doubt and what's still closed, and that no news or count is listed that
+  shouldn't be.
+
+**Saved days**
+- An order, news, a doubt, a hold and a closure survive a kill or a power cut, and no order goes out on a full disk.
+- In a day that an earlier version saved, a move that had ended stays ended, and a doubt that was cleared up stays
+  cleared up.
+
+**The planner**
+- It finds a way. On generated farms of six pastures and up to four herds, it's compared with an exhaustive search,
+  with uneven minutes and on days with no minute to spare. No other plan gets more herds home without taking one
+  from its destination for good.
+- No rider is left idle. On generated farms, no move of a plan could be made at any sooner minute with the others
+  left as they are. In a run, on time or late, none that's waiting could be sent at once.
+- On a day that runs to time, at least as many herds get home as `plan` showed, even with no minute to spare, and
+  however late in its minute each report comes. A herd that's sent from its destination is brought back.
+- While a rider is silent, no herd that has water is left waiting for that rider's land in the pasture of one that
+  stepped aside.
+- Dry herds are watered, and this costs no herd its destination. On generated farms with dry pastures, the comparison
+  with the exhaustive search still holds, and no herd is left dry if any move to water fits in beside the plan's. On a
+  day that runs to time, each herd gets the home or the water that was planned, unless more herds get home.
+
+**Whole days** are played against simulated riders, who keep their own account of the herds.
+- They answer calls on the way, from pastures and lanes, stop short, lose animals and name places off their route.
+  Their radio loses, delays and repeats messages, or delivers them in bursts.
+- On some days the run is killed or loses power, and is started again.
+- Some herds really stray, and once that's reported no move may start until they're back. Every rider with a stray on
+  the route has to be warned at once, and every ten minutes. No herd strays once its rider has said `not` on that
+  move, because of the first limit above.
+- On some days gates and lanes are closed and opened over the same radio. No order may name one that's closed, and a
+  rider who's out that way has to be warned in the same way.
+
+## Planning times
+For up to 60 herds in 200 pastures, planning takes about a second or less, unless the farm is tangled.
+
+- With 60 herds in 30 swaps that each need two spares, it took 6 seconds on a long day, and up to 9 on a short one.
+- With every herd in a circular wait, and not all getting home, it took 2 to 5 seconds for 300 herds in 1,250
+  pastures, and up to two minutes for 1,000 in 5,000.
+- With every herd starting dry, watering added up to 10 seconds for 300 herds, and a minute and a half for 1,000.
+
 A run plans again every minute and after every report. While a rider is overdue, that can take two or more plans.

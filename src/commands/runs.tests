@@ -4,6 +4,18 @@ import ../farms { estancia_map, map_of, sketch }
 import ../main { with_farm }
 import ./scenes { first_orders, radio_after, refused, swap_day, swap_map, unsettled }
 
+const readme: [u8] = embed "../../README.md"
+const example_reports: [u8] = embed "../../examples/reports.txt"
+
+test "the first example in README.md prints what it shows" with scenarios {
+  with_farm(estancia_map, () => {
+    result = run_command("run map day", input: example_reports.utf8_lossy())
+    indented = result.stdout.lines().map(line => if line.is_empty() { "" } else { "    {line}" })
+    expect result.exit_code == 1
+    expect readme.contains("the day's report:\n\n{indented.join("\n")}\n\n")
+  })
+}
+
 test "a whole day, with a swap and a short count" with scenarios {
   with_farm(estancia_map, () => {
     process = start_command("run map day")
