@@ -10,7 +10,7 @@ import graph
 import ./day { Day, Order }
 import ./farm { HerdId, PlaceId }
 import ./minutes { Minute }
-import ./timetable { Leg, Visit, Timetable, can_add, have_same_outset, is_way_to_water }
+import ./timetable { Leg, Timetable, Visit, can_add, have_same_outset, is_way_to_water }
 
 // The nearest spare isn't always the one that's most on the way, but that's seldom far off.
 const spares_considered = 8

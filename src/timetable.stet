@@ -318,7 +318,6 @@ pub fn Timetable.followed_by(self, legs: [Leg]) -> Timetable? {
 
   var longer = copy self
   for leg in legs { longer.add(try longer.leg_along(leg.herd, leg.route)) }
-
   longer
 }
 
