@@ -30,6 +30,8 @@ pub type Timetable {
   // When the last move that uses each place, and each rider, is expected to end.
   pub readonly places_free_at: List<Int>,
   riders_free_at: List<Int>,
+  // The rider who's free first. It's kept since every leg that a search tries asks for it.
+  next_rider: Size,
   // The visits that have been put off, with the minute from which each may start.
   put_off_until: Map<Visit, Int> = Map(),
   // What it was begun from.
@@ -60,6 +62,7 @@ pub type Timetable {
     @occupants.get(pasture) is some(some(found)) and found == herd
   }
   claim every minute in @riders_free_at { minute >= @now }
+  claim is_first_one_free(@riders_free_at, @next_rider)
   claim every leg in @legs {
     every place in leg.route { is_busy_after(@places_free_at, place, leg.end - 1) }
   }
@@ -83,6 +86,10 @@ pub spec fn is_sound(day: Day, leg: Leg) -> Bool {
 
 pub spec fn is_way_to_water(day: Day, route: [PlaceId]) -> Bool {
   leads_to_water(day.farm, route) and is_open_along(day.farm, day.closures, route)
+}
+
+spec fn is_first_one_free(free_at: [Int], rider: Size) -> Bool {
+  rider < free_at.size and every minute in free_at { free_at[rider] <= minute }
 }
 
 spec fn is_busy_after(free_at: [Int], place: Int, minute: Int) -> Bool {
@@ -176,6 +183,7 @@ pub fn Timetable.new(day: Day, now: Minute) -> Timetable {
     positions,
     occupants,
     places_free_at,
+    next_rider: first_one_free(riders_free_at),
     riders_free_at,
     day: proof_only(day),
     now: proof_only(now),
@@ -235,8 +243,10 @@ pub fn Timetable.evicted(self) -> List<HerdId> {
   })
 }
 
-fn Timetable.next_rider(self) -> Size {
-  @riders_free_at.find_min_by(minute => minute) else panic("a map has a rider")
+fn first_one_free(riders_free_at: [Int]) -> Size {
+  claim is_first_one_free(riders_free_at, result)
+
+  riders_free_at.find_min_by(minute => minute) else panic("a map has a rider")
 }
 
 // The visit that the route makes, or none if the herd starts without water, and so mustn't wait.
@@ -258,7 +268,7 @@ fn Timetable.free_at(self, route: [PlaceId]) -> Int {
     place < @places_free_at.size and @places_free_at[place] <= result
   }
 
-  var minute = @riders_free_at[@next_rider()]
+  var minute = @riders_free_at[@next_rider]
   for place in route { minute = max(minute, @places_free_at[place]) }
   minute
 }
@@ -294,7 +304,7 @@ pub fn Timetable.add(edit self, take leg: Leg) {
   proved require can_add(self, leg)
   claim have_same_outset(self, old self)
 
-  @add_with(@next_rider(), leg)
+  @add_with(@next_rider, leg)
 }
 
 fn Timetable.add_with(edit self, rider: Size, take leg: Leg) {
@@ -303,6 +313,7 @@ fn Timetable.add_with(edit self, rider: Size, take leg: Leg) {
   claim have_same_outset(self, old self)
 
   @riders_free_at[rider] = leg.end
+  @next_rider = first_one_free(@riders_free_at)
   for place in leg.route { @places_free_at[place] = leg.end }
   @occupants[@positions[leg.herd]] = none
   @occupants[leg.target()] = leg.herd
@@ -323,7 +334,7 @@ pub fn Timetable.followed_by(self, legs: [Leg]) -> Timetable? {
 
 // The first minute at which the herd could set out again.
 pub fn Timetable.ready_at(self, herd: HerdId) -> Int {
-  max(@riders_free_at[@next_rider()], @places_free_at[@positions[herd]])
+  max(@riders_free_at[@next_rider], @places_free_at[@positions[herd]])
 }
 
 // When each rider, soonest first, and each place could next be used, by a leg that starts no sooner

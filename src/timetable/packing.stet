@@ -71,7 +71,7 @@ fn Timetable.spans_with_no_rider(self, legs: [Leg]) -> List<(Int, Int)> {
 
 // Of the riders who are in by then, the one who has waited least.
 fn Timetable.last_rider_in_by(self, minute: Int) -> Size {
-  var last = @next_rider()
+  var last = @next_rider
   for rider, free_at in @riders_free_at {
     if @riders_free_at[last] < free_at <= minute { last = rider }
   }
