@@ -411,7 +411,7 @@ pub fn Day.open(edit self, passage: Passage, number: Int) -> Bool {
   true
 }
 
-// Takes in a rider's report on a move. `Move.after` says what it does to that move, and this adds
+// Takes in a rider's report on a move. `Move.take_in` says what it does to that move, and this adds
 // what it does to the rest of the day.
 pub fn Day.hear(edit self, report: Report) -> Verdict {
   require report.move < @moves.size, report.location.is_on(@farm)
@@ -421,7 +421,7 @@ pub fn Day.hear(edit self, report: Report) -> Verdict {
   claim @history == old @history + [:heard(report)] and identical(@closures, old @closures)
 
   // A report never touches another move.
-  claim result == before.verdict_on(report) and @moves[report.move] == before.after(report)
+  claim result == before.verdict_on(report) and @moves[report.move] == after_report(before, report)
   claim every other, move in old @moves { other == report.move or @moves[other] == move }
 
   // A report from a lane ends no move, and so frees no route.
@@ -462,7 +462,7 @@ pub fn Day.hear(edit self, report: Report) -> Verdict {
     _ = @holds.swap_remove(id)
   }
 
-  @moves[id] = @moves[id].after(report)
+  @moves[id].take_in(report)
   if @moves.all(move => move.doubt is none) { @holds.clear() }
   @history.push(:heard(report))
   verdict

@@ -80,53 +80,65 @@ fn Move.verdict_on(self, report: Report) -> Verdict {
   if report.is_stopped or sighting.pasture == @order.target() { :confirmed } else { :noted }
 }
 
-// The move once it has taken in the report.
-fn Move.after(self, report: Report) -> Move {
-  spec outcome = @verdict_on(report)
+fn Move.take_in(edit self, report: Report) {
+  spec before = old self
+  spec outcome = before.verdict_on(report)
   spec counted = count_in(report.location)
 
   // News takes the place of earlier news, but only a count takes the place of a count.
-  claim result.stray_count
-    == if counted is none { @stray_count } else if outcome == :doubted { counted } else { none }
+  claim @stray_count
+    == if counted is none {
+      before.stray_count
+    } else if outcome == :doubted {
+      counted
+    } else {
+      none
+    }
+
   claim if outcome == :doubted {
-    result == Move { ..self, doubt: report.location, stray_count: result.stray_count }
+    self == Move { ..before, doubt: report.location, stray_count: @stray_count }
   } else if outcome == :noted {
-    result == Move {
-      ..self,
+    self == Move {
+      ..before,
       news: report.location.place(),
-      news_count: counted else @news_count,
-      doubt: result.doubt,
-      stray_count: result.stray_count,
+      news_count: counted else before.news_count,
+      doubt: @doubt,
+      stray_count: @stray_count,
     }
   } else {
-    counted is not none and result.confirmed == counted and result.news is none
+    counted is not none and @confirmed == counted and @news is none
   }
 
   // A report that fits clears up a doubt just when it denies that doubt's place.
-  spec is_denied = @doubt is some(doubt)
+  spec is_denied = before.doubt is some(doubt)
     and (report.denies == :place(doubt.place()) or report.denies == :any_place)
   claim if outcome != :doubted {
-    result.doubt == if is_denied { none } else { @doubt }
+    @doubt == if is_denied { none } else { before.doubt }
   }
 
   // A correction doesn't erase the count before it.
-  claim if @confirmed is some(known) and outcome != :doubted and counted?.head != known.head {
-    result.earlier_counts == @earlier_counts + [known.head]
+  claim if before.confirmed is some(known) and outcome != :doubted and counted?.head != known.head {
+    @earlier_counts == before.earlier_counts + [known.head]
   } else {
-    result.earlier_counts == @earlier_counts
+    @earlier_counts == before.earlier_counts
   }
 
   verdict = @verdict_on(report)
-  var move = copy self
   if verdict is :doubted {
-    move.doubt = report.location
+    @doubt = report.location
   } else {
-    move.news = if verdict is :noted { report.location.place() } else { none }
-    if @doubt is some(doubt) and report.denies.covers(doubt.place()) { move.doubt = none }
+    @news = if verdict is :noted { report.location.place() } else { none }
+    if @doubt is some(doubt) and report.denies.covers(doubt.place()) { @doubt = none }
   }
 
-  if report.location is :pasture(sighting) { move.record_count(sighting, verdict) }
-  move
+  if report.location is :pasture(sighting) { @record_count(sighting, verdict) }
+}
+
+// What `take_in` makes of the move, so that `Day.hear` can claim all that it does.
+spec fn after_report(move: Move, report: Report) -> Move {
+  var after = copy move
+  after.take_in(report)
+  after
 }
 
 fn Move.record_count(edit self, count: Sighting, verdict: Verdict) {
