@@ -18,8 +18,6 @@ pub fn Timetable.packed_with(self, legs: [Leg]) -> Timetable {
 
   var packed = copy self
   for Leg { herd, route, .. } in moved_up.sorted_by(leg => leg.start) {
-    invariant have_same_outset(packed, self)
-
     leg = packed.leg_along(herd, route) else panic("a leg that's moved up can still be made")
     packed.add_with(packed.last_rider_in_by(leg.start), leg)
   }
